@@ -1,0 +1,100 @@
+// Upright boxes, and the rule that says when two of them clash. Every length is a whole number of
+// micrometers, so nothing is rounded before it's compared.
+
+// 10,000 km, which leaves room for a model that's placed on a map grid.
+pub const max_coordinate = 10_000_000_000_000
+
+// 1 km, so that the squares of three gaps can be added in an Int.
+pub const max_clearance = 1_000_000_000
+
+pub type Coordinate = Int where -max_coordinate <= it <= max_coordinate
+pub type Clearance = Int where 0 <= it <= max_clearance
+
+// What a box covers along one axis.
+pub data Extent { low: Coordinate, high: Coordinate } where low <= high
+
+pub data Bounds { x: Extent, y: Extent, z: Extent }
+
+// A part's box, and the room that it needs around it.
+pub data Shape { bounds: Bounds, clearance: Clearance }
+
+pub type Severity =
+  // The depth is the shortest move along an axis that would part the two.
+  | overlap(depth: Int)
+  // The distance is rounded down, so it's always less than what's required.
+  | too_close(distance: Clearance, required: Clearance)
+
+// Returns how two parts clash, or none if they don't. Parts that only touch don't overlap.
+pub fn clash(a: Shape, b: Shape) -> Severity? {
+  claim (result is not none)
+    == (overlaps(a.bounds, b.bounds) or crowds(a.bounds, b) or crowds(b.bounds, a))
+  claim (result is some(:overlap(_))) == overlaps(a.bounds, b.bounds)
+  claim if result is some(:too_close(distance, required)) {
+    required == max(a.clearance, b.clearance)
+      and distance < required
+      and distance * distance <= squared_distance(a.bounds, b.bounds)
+      and squared_distance(a.bounds, b.bounds) < (distance + 1) * (distance + 1)
+  }
+
+  x = gap(a.bounds.x, b.bounds.x)
+  y = gap(a.bounds.y, b.bounds.y)
+  z = gap(a.bounds.z, b.bounds.z)
+  widest = max(x, max(y, z))
+  if widest < 0 { return :overlap(-widest) }
+
+  required = max(a.clearance, b.clearance)
+  if widest >= required { return none }
+  squared = square(max(x, 0)) + square(max(y, 0)) + square(max(z, 0))
+  if squared >= square(required) { return none }
+  :too_close(squared.isqrt(), required)
+}
+
+// Returns the room between two extents, which is negative if they overlap.
+fn gap(a: Extent, b: Extent) -> Int { max(a.low - b.high, b.low - a.high) }
+
+fn square(length: Clearance) -> Int { length * length }
+
+// Returns a number that's larger for a worse clash. Every overlap outranks every missed clearance.
+pub fn Severity.rank(self) -> Int {
+  match self {
+    :overlap(depth) => max_clearance + depth
+    :too_close(distance, required) => required - distance
+  }
+}
+
+// The terms of the claims above. They share no helper with the code.
+pub spec fn overlaps(a: Bounds, b: Bounds) -> Bool {
+  a.x.low < b.x.high
+    and b.x.low < a.x.high
+    and a.y.low < b.y.high
+    and b.y.low < a.y.high
+    and a.z.low < b.z.high
+    and b.z.low < a.z.high
+}
+
+// Whether a box is inside the clearance that a part asks for.
+pub spec fn crowds(bounds: Bounds, part: Shape) -> Bool {
+  squared_distance(bounds, part.bounds) < part.clearance * part.clearance
+}
+
+pub spec fn squared_distance(a: Bounds, b: Bounds) -> Int {
+  apart(a.x, b.x) * apart(a.x, b.x)
+    + apart(a.y, b.y) * apart(a.y, b.y)
+    + apart(a.z, b.z) * apart(a.z, b.z)
+}
+
+pub spec fn apart(a: Extent, b: Extent) -> Int {
+  if a.high < b.low { b.low - a.high } else if b.high < a.low { a.low - b.high } else { 0 }
+}
+
+// Which of two parts comes first in the model makes no difference.
+pub proof fn order_is_ignored(a: Shape, b: Shape) { claim clash(a, b) == clash(b, a) }
+
+// Asking for more room never hides a clash, or makes it look less severe.
+pub proof fn more_clearance_hides_nothing(a: Shape, wider: Shape, b: Shape) {
+  require wider.bounds == a.bounds, wider.clearance >= a.clearance
+
+  claim if clash(a, b) is some(before) {
+    clash(wider, b) is some(after) and after.rank() >= before.rank()
+  }
+}
