@@ -1,3 +1,3 @@
-import ./geometry
+import ./model
 
 fn main() {}

@@ -1,0 +1,77 @@
+// What the lines of a model and of a survey have in common: words, lengths in millimeters, and the
+// ways in which they can be wrong.
+import ./geometry { Bounds, Clearance, Coordinate, Extent }
+
+// Its units are micrometers.
+pub type Millimeters = Decimal(3)
+
+pub type Problem =
+  | not_text
+  | wrong_form(expected: Text)
+  | bad_name(Text)
+  | bad_coordinate(Text)
+  | bad_clearance(Text)
+  | inside_out(low: Text, high: Text)
+  | repeated_part(Text)
+  | unknown_part(Text)
+  | joined_to_itself(Text)
+
+pub data BadLine { number: Int, problem: Problem }
+
+pub fn Problem.message(self) -> Text {
+  match self {
+    :not_text => "the line isn't UTF-8 text"
+    :wrong_form(expected) => "expected {expected}"
+    :bad_name(name) => "{name} has a control character in it"
+    :bad_coordinate(word) =>
+      "{word} isn't a coordinate: millimeters, with at most 3 decimals, within 10,000 km of 0"
+    :bad_clearance(word) =>
+      "{word} isn't a clearance: millimeters, with at most 3 decimals, from 0 to 1 km"
+    :inside_out(low, high) => "the box ends at {high}, before it starts at {low}"
+    :repeated_part(name) => "there's already a part called {name}"
+    :unknown_part(name) => "the model has no part called {name}"
+    :joined_to_itself(name) => "{name} can't be joined to itself"
+  }
+}
+
+// Replaces `words` with the line's. A comment has none, and needn't be text.
+pub fn split(line: [u8], edit words: List<Str>) {
+  from line
+
+  words.clear()
+  if line.trim_start().starts_with("#") { return }
+  text = line.utf8() else fail Problem.not_text
+  for word in text.words() { words.push(word) }
+}
+
+// Names and trades are printed as they are, so they mustn't be able to steer a terminal.
+pub fn check_name(word: Str) {
+  if word.chars.any(char => char.is_unsafe_to_print()) { fail Problem.bad_name(word) }
+}
+
+// Reads the lowest corner of a box, and then the highest.
+pub fn bounds(words: [Str]) -> Bounds {
+  require words.size == 6
+
+  Bounds {
+    x: extent(words[0], words[3]),
+    y: extent(words[1], words[4]),
+    z: extent(words[2], words[5]),
+  }
+}
+
+fn extent(low_word: Str, high_word: Str) -> Extent {
+  (low, high) = (coordinate(low_word), coordinate(high_word))
+  if low > high { fail Problem.inside_out(low_word, high_word) }
+  Extent { low, high }
+}
+
+fn coordinate(word: Str) -> Coordinate {
+  length = Millimeters.read(word) else fail Problem.bad_coordinate(word)
+  Coordinate.of(length.units) else fail Problem.bad_coordinate(word)
+}
+
+pub fn clearance(word: Str) -> Clearance {
+  length = Millimeters.read(word) else fail Problem.bad_clearance(word)
+  Clearance.of(length.units) else fail Problem.bad_clearance(word)
+}
