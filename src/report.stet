@@ -1,0 +1,43 @@
+// The wording of what's printed.
+import io
+import ./clashes { Clash }
+import ./geometry { Severity }
+import ./lines { Millimeters }
+import ./model { Model, Pair }
+
+pub fn write_list(model: Model, clashes: [Clash], add: fn([u8]) fails io.Error) {
+  var line = ""
+  for clash in clashes {
+    line.clear()
+    add_clash(edit line, model, clash.pair, clash.severity)
+    line.push('\n')
+    add(line)
+  }
+}
+
+pub fn model_heading(model: Model, clash_count: Int) -> Text {
+  "Model: {counted_parts(model.shapes.size)}, {counted_clashes(clash_count)}\n"
+}
+
+fn counted_parts(count: Int) -> Text { count.with_noun("part", "parts") }
+fn counted_clashes(count: Int) -> Text { count.with_noun("clash", "clashes") }
+
+fn add_clash(edit line: Text, model: Model, pair: Pair, severity: Severity) {
+  first = model.labels[pair.first]
+  second = model.labels[pair.second]
+  line.add(if severity is :overlap(_) { "overlap    " } else { "too close  " })
+  line.add("{first.name} ({first.trade}) and {second.name} ({second.trade}): ")
+  add_measure(edit line, severity)
+  if severity is :too_close(_, required) { line.add(", needs {millimeters(required)} mm") }
+}
+
+fn add_measure(edit line: Text, severity: Severity) {
+  match severity {
+    :overlap(depth) => line.add("{millimeters(depth)} mm deep")
+    :too_close(distance, _) => line.add("{millimeters(distance)} mm apart")
+  }
+}
+
+fn millimeters(micrometers: Int) -> Text {
+  Millimeters.units(micrometers).text().without_trailing_zeros()
+}

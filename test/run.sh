@@ -1,0 +1,32 @@
+#!/bin/sh
+# Tests the output and exit codes of the built program, $PROGRAM. It runs in an empty folder.
+set -eu
+
+expect_exit() {
+  expected_code=$1
+  shift
+  code=0
+  "$@" 2> err || code=$?
+  if [ "$code" != "$expected_code" ]; then
+    echo "$*: expected exit code $expected_code, but got $code: $(cat err)" >&2
+    exit 1
+  fi
+}
+
+cat > model <<END
+part beam steel 0 0 0 40000 300 600 0
+part bolt steel 39000 100 595 39008 108 635 0
+END
+cat > expected <<END
+Model: 2 parts, 1 clash
+overlap    beam (steel) and bolt (steel): 5 mm deep
+END
+expect_exit 1 "$PROGRAM" model > out
+diff expected out
+
+expect_exit 2 "$PROGRAM" missing
+grep -q 'no such file or folder' err
+
+if [ -w /dev/full ]; then
+  expect_exit 3 "$PROGRAM" model > /dev/full
+fi
