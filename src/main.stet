@@ -4,7 +4,7 @@
 import cli
 import io
 import system
-import ./clashes
+import ./clashes { Finder }
 import ./lines { BadLine }
 import ./model { Model }
 import ./report
@@ -38,11 +38,11 @@ fn print(fill: fn(fn([u8]) fails io.Error) fails io.Error) {
 
 // Returns how many clashes there are.
 fn run(options: Options) -> Int {
-  model = read_model(options.model.path())
-  found = clashes.find_all(model)
+  finder = Finder.new(read_model(options.model.path()))
+  found = finder.find_all()
   print(add => {
-    add(report.model_heading(model, found.size))
-    report.write_list(model, found, add)
+    add(report.model_heading(finder.model, found.size))
+    report.write_list(finder.model, found, add)
   })
 
   found.size
