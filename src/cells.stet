@@ -68,6 +68,35 @@ pub inline fn Reach.each_cell(self, level: Level, visit: fn(Cell)) {
   }
 }
 
+// Returns the cell of the next level up that holds this one, or none at the top.
+pub fn Cell.parent(self) -> Cell? {
+  if @level == level_count - 1 { return none }
+  Cell { x: @x >> 2, y: @y >> 2, z: @z >> 2, level: @level + 1 }
+}
+
+// Returns the bit that stands for this cell among its parent's 64 children.
+pub fn Cell.child_bit(self) -> u64 { u64(1) << ((@x & 3) | ((@y & 3) << 2) | ((@z & 3) << 4)) }
+
+// Visits each of the cell's children that the reach touches.
+pub inline fn Reach.each_child(self, cell: Cell, visit: fn(Cell)) {
+  require cell.level > 0
+
+  level = cell.level - 1
+  (first_x, last_x) = children_along(@x, cell.x, level)
+  (first_y, last_y) = children_along(@y, cell.y, level)
+  (first_z, last_z) = children_along(@z, cell.z, level)
+  for z in first_z..=last_z {
+    for y in first_y..=last_y {
+      for x in first_x..=last_x { visit(Cell { x: i32(x), y: i32(y), z: i32(z), level }) }
+    }
+  }
+}
+
+inline fn children_along(span: Span, parent: i32, child_level: Level) -> (Int, Int) {
+  first = 4 * Int(parent)
+  (max(index_at(span.low, child_level), first), min(index_at(span.high, child_level), first + 3))
+}
+
 // Where a reach lies within one cell. Each axis has a lane of 20 bits:
 // - Bits 0 to 15 say which sixteenths of the cell it touches.
 // - Bit 16 is clear, to take a carry.

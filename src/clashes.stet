@@ -1,7 +1,7 @@
-// Finds a model's clashes, and puts them in order.
+// Finds a model's clashes, and how they change when parts move.
 import parallel
 import ./cells { Reach }
-import ./geometry { Severity }
+import ./geometry { Bounds, Severity }
 import ./grid { Grid }
 import ./model { Model, Pair, PartId }
 
@@ -9,6 +9,14 @@ import ./model { Model, Pair, PartId }
 const search_shares = 64
 
 pub data Clash { pair: Pair, severity: Severity }
+
+pub type Change = appeared(Clash) | altered(Clash, was: Severity) | cleared(Clash)
+
+pub data Recheck {
+  moved_count: Int,
+  // The clashes that are new or different, worst first, and then those that are gone.
+  changes: List<Change>,
+}
 
 // A model, with each of its parts filed in a grid.
 pub type Finder { pub readonly model: Model, grid: Grid }
@@ -21,22 +29,70 @@ pub fn Finder.new(take model: Model) -> Finder {
 
 // Returns every clash, worst first.
 pub fn Finder.find_all(self) -> List<Clash> {
-  var all = parallel.fold(
-    @model.shapes.size,
-    search_shares,
-    List<Clash>(),
-    (edit found, index) => {
-      part = PartId(index)
-      @grid.each_senior_neighbor(part, Reach.of_shape(@model.shapes[part]), other => {
-        @compare(part, other, edit found)
-      })
-    },
-    (edit found, take more) => found.append(more),
-  )
+  gather(@model.shapes.size, (edit found, index) => {
+    part = PartId(index)
+    @grid.each_senior_neighbor(part, @reach_of(part), other => @compare(part, other, edit found))
+  })
+}
+
+// Puts parts where they were measured. Only those that moved are checked, once in the old place and
+// once in the new, so the work doesn't grow with the model or with its list of clashes.
+pub fn Finder.recheck(edit self, measured: Map<PartId, Bounds>) -> Recheck {
+  var moved = Set<PartId>()
+  for part, bounds in measured {
+    if bounds != @model.shapes[part].bounds { moved.add(part) }
+  }
+
+  before = @find_involving(moved)
+  for part, bounds in measured {
+    if not moved.has(part) { continue }
+    @grid.remove(part, @reach_of(part))
+    @model.move_part(part, bounds)
+    @grid.add(part, @reach_of(part))
+  }
+
+  Recheck { moved_count: moved.size, changes: changes_between(before, @find_involving(moved)) }
+}
+
+// Returns the clashes that any of these parts is in, worst first.
+fn Finder.find_involving(self, parts: Set<PartId>) -> List<Clash> {
+  ids = parts.keys()
+  gather(ids.size, (edit found, index) => {
+    part = ids[index]
+    @grid.each_neighbor(@reach_of(part), other => {
+      // If both are among the parts, the pair is left to the later one.
+      if other < part or not parts.has(other) { @compare(part, other, edit found) }
+    })
+  })
+}
+
+fn changes_between(before: [Clash], after: [Clash]) -> List<Change> {
+  var unmatched = Map.of(before, clash => (clash.pair, clash.severity)), changes = List<Change>()
+  for clash in after {
+    match unmatched.swap_remove(clash.pair) {
+      none => changes.push(:appeared(clash))
+      some(was) => if was != clash.severity { changes.push(:altered(clash, was)) }
+    }
+  }
+
+  for clash in before {
+    if unmatched.has(clash.pair) { changes.push(:cleared(clash)) }
+  }
+
+  changes
+}
+
+// Runs a search for each number below `count`, on all cores, and sorts what they find.
+inline fn gather(count: Int, search: pure fn(edit List<Clash>, Int)) -> List<Clash> {
+  var all = parallel.fold(count, search_shares, List<Clash>(), search, (edit found, take more) => {
+    found.append(more)
+  })
 
   sort_worst_first(edit all)
   all
 }
+
+fn Finder.reach_of(self, part: PartId) -> Reach { Reach.of_shape(@model.shapes[part]) }
 
 fn Finder.compare(self, a: PartId, b: PartId, edit found: List<Clash>) {
   pair = Pair.of_parts(a, b)

@@ -1,5 +1,7 @@
+import arrays
 import random
-import ./plain { Building, PlainClash }
+import ./geometry { Extent }
+import ./plain { Building, PlainClash, PlainPart }
 
 fn finder_for(building: Building) -> Finder { Finder.new(Model.parse(building.model_file())) }
 
@@ -49,4 +51,67 @@ test "beams that share many cells clash once, and a bolt is found at their far e
     Clash { pair: Pair.of_parts(0, 1), severity: :overlap(10_000) },
     Clash { pair: Pair.of_parts(0, 2), severity: :too_close(5000, 6000) },
   ]
+}
+
+fn bounds_of(part: PlainPart) -> Bounds {
+  [x, y, z] = arrays.map([0, 1, 2], axis => Extent { low: part.low[axis], high: part.high[axis] })
+  Bounds { x, y, z }
+}
+
+// A pair's clash before and after.
+type PlainChange = (PlainClash?, PlainClash?)
+
+fn as_plain_change(change: Change) -> PlainChange {
+  match change {
+    :appeared(clash) => (none, as_plain(clash))
+    :altered(clash, was) => (as_plain(Clash { ..clash, severity: was }), as_plain(clash))
+    :cleared(clash) => (as_plain(clash), none)
+  }
+}
+
+fn plain_changes(before: [PlainClash], after: [PlainClash]) -> List<PlainChange> {
+  var changes = List<PlainChange>()
+  for clash in after {
+    if not before.has(clash) {
+      changes.push((before.first_where(was => was.is_same_pair(clash)), clash))
+    }
+  }
+
+  for was in before {
+    if not after.any(clash => clash.is_same_pair(was)) { changes.push((was, none)) }
+  }
+
+  changes
+}
+
+test "a recheck reports just what checking everything again would" (seed: u64, size: u8) {
+  var rng = random.new(seed)
+  var building = plain.any_building(edit rng, 1 + size % 32)
+  var finder = finder_for(building)
+  for _ in 0..4 {
+    earlier = building
+    var measured = Map<PartId, Bounds>()
+    for _ in 0..rng.below(12) {
+      index = building.measure_any(edit rng)
+      measured[PartId(index)] = bounds_of(building.parts[index])
+    }
+
+    recheck = finder.recheck(measured)
+    expect recheck.changes.map(as_plain_change)
+      == plain_changes(earlier.clashes(), building.clashes())
+    expect recheck.moved_count
+      == measured.count((part, _) => building.parts[part] != earlier.parts[part])
+    expect finder.find_all().map(as_plain) == building.clashes()
+  }
+}
+
+test "a beam that moves finds a bolt that didn't" {
+  var finder = Finder.new(
+    Model.parse("part beam steel 0 0 0 40000 300 600 0\npart bolt steel 39000 9 610 39004 13 618 0")
+  )
+  planned = finder.model.shapes[0].bounds
+  raised = Bounds { ..planned, z: Extent { low: 12_000, high: 612_000 } }
+  clash = Clash { pair: Pair.of_parts(0, 1), severity: :overlap(2000) }
+  expect finder.recheck(Map.of_pairs([(0, raised)])).changes == [:appeared(clash)]
+  expect finder.recheck(Map.of_pairs([(0, planned)])).changes == [:cleared(clash)]
 }

@@ -1,5 +1,5 @@
 // A building's parts and joins, and how they're read from a model file.
-import ./geometry { Severity, Shape }
+import ./geometry { Bounds, Severity, Shape }
 import ./lines { BadLine, Problem }
 
 const line_forms = "`part NAME TRADE X0 Y0 Z0 X1 Y1 Z1 CLEARANCE` or `join NAME NAME`"
@@ -77,6 +77,8 @@ fn Model.add_join(edit self, a: Str, b: Str) {
 pub fn Model.id_of(self, name: Str) -> PartId {
   @ids.get(name) else fail Problem.unknown_part(name)
 }
+
+pub fn Model.move_part(edit self, part: PartId, bounds: Bounds) { @shapes[part].bounds = bounds }
 
 // Returns how the two parts clash, or none if they don't.
 pub fn Model.judge(self, pair: Pair) -> Severity? {

@@ -4,7 +4,7 @@ import random
 
 // In micrometers.
 pub data PlainPart { low: [Int; 3], high: [Int; 3], clearance: Int }
-pub data Building { parts: List<PlainPart>, joins: List<(Int, Int)> }
+pub data Building { parts: List<PlainPart>, joins: List<(Int, Int)>, size_bits: Int }
 
 // The amount is an overlap's depth, or else the distance between the two.
 pub data PlainClash { first: Int, second: Int, is_overlap: Bool, amount: Int, required: Int }
@@ -61,10 +61,9 @@ const edge_of_world = 10_000_000_000_000
 
 // Each building has its own range of sizes, which may be anything from a speck to the whole world.
 pub fn any_building(edit rng: random.Rng, part_count: Int) -> Building {
-  var building = Building { parts: [], joins: [] }
-  size_bits = 12 + rng.below(33)
+  var building = Building { parts: [], joins: [], size_bits: 12 + rng.below(33) }
   for index in 0..part_count {
-    building.parts.push(building.any_part(edit rng, size_bits))
+    building.parts.push(building.any_part(edit rng))
     if index > 0 and rng.below(3) == 0 { building.joins.push((index, rng.below(index))) }
   }
 
@@ -72,7 +71,8 @@ pub fn any_building(edit rng: random.Rng, part_count: Int) -> Building {
 }
 
 // Most parts are put against an earlier one, at about the distance where a clash begins.
-pub fn Building.any_part(self, edit rng: random.Rng, size_bits: Int) -> PlainPart {
+fn Building.any_part(self, edit rng: random.Rng) -> PlainPart {
+  size_bits = @size_bits
   clearance = if rng.below(2) == 0 { 0 } else { any_length(edit rng, min(size_bits, 29)) }
   var part = PlainPart { low: [0; 3], high: [0; 3], clearance }
   neighbor = if rng.below(8) == 0 { none } else { rng.choice(@parts) }
@@ -95,6 +95,28 @@ pub fn Building.any_part(self, edit rng: random.Rng, size_bits: Int) -> PlainPar
   }
 
   part
+}
+
+// Measures a part at random, and returns its number. It may be found just where it was, a little
+// off, or somewhere else at another size.
+pub fn Building.measure_any(edit self, edit rng: random.Rng) -> Int {
+  index = rng.below(@parts.size)
+  match rng.below(4) {
+    0 => {}
+    1 => {
+      (axis, shift) = (rng.below(3), rng.below(2001) - 1000)
+      edit part = @parts[index]
+      part.low[axis] = (part.low[axis] + shift).clamp(-edge_of_world, edge_of_world)
+      part.high[axis] = (part.high[axis] + shift).clamp(-edge_of_world, edge_of_world)
+    }
+    else => @parts[index] = PlainPart { ..@any_part(edit rng), clearance: @parts[index].clearance }
+  }
+
+  index
+}
+
+pub fn PlainClash.is_same_pair(self, other: PlainClash) -> Bool {
+  @first == other.first and @second == other.second
 }
 
 // Half of them are a power of two or one less, as the edges of cells are.

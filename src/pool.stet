@@ -2,7 +2,7 @@
 // allocation for each cell.
 
 // A list in a pool. Its room is its count rounded up to a power of two, so that needn't be stored.
-pub type Run { start: u32, count: u32 }
+pub type Run { start: u32, pub readonly count: u32 }
 
 pub fn Run.new() -> Run { Run { start: 0, count: 0 } }
 
