@@ -18,6 +18,11 @@ pub data Recheck {
   changes: List<Change>,
 }
 
+// Returns how many more clashes there are than before, which may be negative.
+pub fn Recheck.growth(self) -> Int {
+  @changes.count(change => change is :appeared(_)) - @changes.count(change => change is :cleared(_))
+}
+
 // A model, with each of its parts filed in a grid.
 pub type Finder { pub readonly model: Model, grid: Grid }
 

@@ -1,4 +1,4 @@
-// clash-finder MODEL
+// clash-finder MODEL [SURVEY...]
 //
 // This is the only module that reads or writes anything.
 import cli
@@ -8,15 +8,19 @@ import ./clashes { Finder }
 import ./lines { BadLine }
 import ./model { Model }
 import ./report
+import ./survey { Round, Survey }
 
-// Lists the parts of a building that collide or stand too close, worst first. Exits with 0 if
-// there's no clash, 1 if there is, 2 for bad input and 3 if output was lost.
+// Lists the parts of a building that collide or stand too close, worst first, and then what
+// each round of site measurements changes. Exits with 0 if no clash is left, 1 if any is, 2 for bad
+// input and 3 if output was lost.
 data Options {
   // lines of `part NAME TRADE X0 Y0 Z0 X1 Y1 Z1 CLEARANCE`, in mm, and `join NAME NAME`
   model: cli.File,
+  // lines of `move NAME X0 Y0 Z0 X1 Y1 Z1`, where a blank line ends a round. - is standard input
+  surveys: List<cli.FileOrDash>,
 }
 
-Options is cli.Cli { model as "MODEL" }
+Options is cli.Cli { model as "MODEL", surveys as "SURVEY" }
 
 // Each case holds the message for the user.
 type Failure = bad_input(Text) | lost_output(Text)
@@ -36,16 +40,51 @@ fn print(fill: fn(fn([u8]) fails io.Error) fails io.Error) {
   }
 }
 
-// Returns how many clashes there are.
-fn run(options: Options) -> Int {
-  finder = Finder.new(read_model(options.model.path()))
+type Inspection { finder: Finder, clash_count: Int, round_count: Int }
+
+// Checks the whole model, and prints its clashes.
+fn Inspection.start(take model: Model) -> Inspection {
+  finder = Finder.new(model)
   found = finder.find_all()
   print(add => {
     add(report.model_heading(finder.model, found.size))
     report.write_list(finder.model, found, add)
   })
 
-  found.size
+  Inspection { finder, clash_count: found.size, round_count: 0 }
+}
+
+// Answers each round as soon as it ends. The path is none for standard input.
+fn Inspection.follow(edit self, path: Path?) {
+  name = if path is some(file) { "{file}" } else { "standard input" }
+  var survey = Survey.new()
+  {
+    io.reader_or_stdin(path).each_line(line => {
+      ended = survey.add_line(@finder.model, line) catch bad { fail bad_line(name, bad) }
+      if ended is some(round) { @answer(round) }
+    })
+  } catch io.Error(e) {
+    fail Failure.bad_input(e.unquoted())
+  }
+
+  if survey.end_round() is some(round) { @answer(round) }
+}
+
+fn Inspection.answer(edit self, round: Round) {
+  recheck = @finder.recheck(round)
+  @clash_count += recheck.growth()
+  @round_count += 1
+  print(add => {
+    add(report.round_heading(@round_count, recheck.moved_count, @clash_count))
+    report.write_changes(@finder.model, recheck.changes, add)
+  })
+}
+
+// Returns how many clashes are left.
+fn run(options: Options) -> Int {
+  var inspection = Inspection.start(read_model(options.model.path()))
+  for survey in options.surveys { inspection.follow(survey.path()) }
+  inspection.clash_count
 }
 
 fn complain(exit_code: u8, message: Str) -> u8 {

@@ -1,7 +1,9 @@
 // These tests run the real main on a simulated machine.
-import server/scenarios { CommandResult, run_command, start_command, write_file }
+import server/scenarios { CommandResult, becomes_true, run_command, start_command, write_file }
 
 const plant_room: Str = embed "../example/plant-room.model"
+
+const plant_room_survey: Str = embed "../example/plant-room.survey"
 
 const plant_room_list = """
   Model: 7 parts, 2 clashes
@@ -11,7 +13,12 @@ const plant_room_list = """
   """
 
 fn with_tool(scene: fn()) {
-  scenarios.run(main, autostart: false, files: [("model", plant_room)], scene)
+  scenarios.run(
+    main,
+    autostart: false,
+    files: [("model", plant_room), ("survey", plant_room_survey)],
+    scene,
+  )
 }
 
 fn refused(message: Str) -> CommandResult {
@@ -72,5 +79,77 @@ test "a reader that goes away ends the tool with 141" with scenarios {
     process = start_command("model")
     process.close_output()
     expect process.wait_for_exit(1m) == 141
+  })
+}
+
+const lowered_duct = "move duct 8000 -900 2550 8600 5000 2970\n"
+const shifted_tray = "move tray 0 950 2300 12000 1250 2360\n"
+
+test "the example's survey" with scenarios {
+  rounds = """
+
+    Round 1: 2 parts moved, 3 clashes now
+    new      too close  duct (air) and tray (power): 80 mm apart, needs 150 mm
+    changed  too close  main (water) and tray (power): 90 mm apart, needs 150 mm, was 120 mm apart
+    new      too close  duct (air) and main (water): 40 mm apart, needs 50 mm
+    cleared  overlap    beam-1 (steel) and duct (air): 120 mm deep
+
+    Round 2: 1 part moved, 4 clashes now
+    new      overlap    beam-1 (steel) and drain (water): 20 mm deep
+
+    """
+  expected = CommandResult { exit_code: 1, stdout: plant_room_list + rounds }
+  with_tool(() => {
+    expect run_command("model survey") == expected
+    expect run_command("model -", input: plant_room_survey.replace("\n", "\r\n")) == expected
+  })
+}
+
+test "surveys build on each other, and the exit code is for the last state" with scenarios {
+  with_tool(() => {
+    write_file("first", shifted_tray)
+    write_file("second", lowered_duct)
+    result = run_command("model first second")
+    expect result.exit_code == 0 and result.stdout.contains("Round 2: 1 part moved, 0 clashes now")
+  })
+}
+
+test "a part's last measurement stands, and an empty round isn't reported" with scenarios {
+  input = "\n\n{lowered_duct}# again\nmove duct 8000 -900 2700 8600 5000 3120\n \n\n# done\n"
+  with_tool(() => {
+    expect run_command("model -", input: input).stdout
+      == "{plant_room_list}\nRound 1: 0 parts moved, 2 clashes now\n"
+  })
+}
+
+test "each round is answered as it arrives" with scenarios {
+  with_tool(() => {
+    process = start_command("model -")
+    expect becomes_true(1s, () => process.stdout() == plant_room_list)
+    process.type_text("{shifted_tray}\n")
+    expect becomes_true(1s, () => process.stdout().contains("cleared  too close  main"))
+    process.type_text(lowered_duct)
+    process.close_input()
+    expect process.wait_for_exit(1m) == 0
+  })
+}
+
+test "a bad measurement stops the run before its round is reported" with scenarios {
+  (line, message) = each(
+    ("move dcut 0 0 0 1 1 1", "the model has no part called dcut"),
+    ("move duct 0 0 0 1 1", "expected `move NAME X0 Y0 Z0 X1 Y1 Z1`"),
+    ("join duct main", "expected `move NAME X0 Y0 Z0 X1 Y1 Z1`"),
+    ("move duct 2 0 0 1 1 1", "the box ends at 1, before it starts at 2"),
+  )
+  with_tool(() => {
+    expect run_command("model -", input: "{shifted_tray}{line}\n")
+      == CommandResult { ..refused("standard input:2: {message}"), stdout: plant_room_list }
+  })
+}
+
+test "a missing survey is an error" with scenarios {
+  with_tool(() => {
+    expect run_command("model missing")
+      == CommandResult { ..refused("missing: no such file or folder"), stdout: plant_room_list }
   })
 }

@@ -1,6 +1,6 @@
 // The wording of what's printed.
 import io
-import ./clashes { Clash }
+import ./clashes { Change, Clash }
 import ./geometry { Severity }
 import ./lines { Millimeters }
 import ./model { Model, Pair }
@@ -15,8 +15,34 @@ pub fn write_list(model: Model, clashes: [Clash], add: fn([u8]) fails io.Error) 
   }
 }
 
+pub fn write_changes(model: Model, changes: [Change], add: fn([u8]) fails io.Error) {
+  var line = ""
+  for change in changes {
+    (label, clash) = match change {
+      :appeared(found) => ("new      ", found)
+      :altered(found, _) => ("changed  ", found)
+      :cleared(gone) => ("cleared  ", gone)
+    }
+
+    line.clear()
+    line.add(label)
+    add_clash(edit line, model, clash.pair, clash.severity)
+    if change is :altered(_, was) {
+      line.add(", was ")
+      add_measure(edit line, was)
+    }
+
+    line.push('\n')
+    add(line)
+  }
+}
+
 pub fn model_heading(model: Model, clash_count: Int) -> Text {
   "Model: {counted_parts(model.shapes.size)}, {counted_clashes(clash_count)}\n"
+}
+
+pub fn round_heading(number: Int, moved_count: Int, clash_count: Int) -> Text {
+  "\nRound {number}: {counted_parts(moved_count)} moved, {counted_clashes(clash_count)} now\n"
 }
 
 fn counted_parts(count: Int) -> Text { count.with_noun("part", "parts") }
