@@ -12,6 +12,12 @@ pub data Clash { pair: Pair, severity: Severity }
 
 pub type Change = appeared(Clash) | altered(Clash, was: Severity) | cleared(Clash)
 
+pub fn Change.clash(self) -> Clash {
+  match self {
+    :appeared(clash) | :altered(clash, _) | :cleared(clash) => clash
+  }
+}
+
 pub data Recheck {
   moved_count: Int,
   // The clashes that are new or different, worst first, and then those that are gone.
@@ -21,6 +27,17 @@ pub data Recheck {
 // Returns how many more clashes there are than before, which may be negative.
 pub fn Recheck.growth(self) -> Int {
   @changes.count(change => change is :appeared(_)) - @changes.count(change => change is :cleared(_))
+}
+
+// Brings the list of all clashes from before the recheck up to date.
+pub fn Recheck.apply_to(self, edit clashes: List<Clash>) {
+  changed = Set.of(@changes.map(change => change.clash().pair))
+  clashes.retain(clash => not changed.has(clash.pair))
+  for change in @changes {
+    if change is not :cleared(_) { clashes.push(change.clash()) }
+  }
+
+  sort_worst_first(edit clashes)
 }
 
 // A model, with each of its parts filed in a grid.

@@ -4,7 +4,7 @@
 import cli
 import io
 import system
-import ./clashes { Finder }
+import ./clashes { Clash, Finder }
 import ./lines { BadLine }
 import ./model { Model }
 import ./report
@@ -18,6 +18,8 @@ data Options {
   model: cli.File,
   // lines of `move NAME X0 Y0 Z0 X1 Y1 Z1`, where a blank line ends a round. - is standard input
   surveys: List<cli.FileOrDash>,
+  // after each round, list every clash and not just the changes
+  full: Bool,
 }
 
 Options is cli.Cli { model as "MODEL", surveys as "SURVEY" }
@@ -40,10 +42,16 @@ fn print(fill: fn(fn([u8]) fails io.Error) fails io.Error) {
   }
 }
 
-type Inspection { finder: Finder, clash_count: Int, round_count: Int }
+type Inspection {
+  finder: Finder,
+  clash_count: Int,
+  round_count: Int,
+  // It's only kept for --full, since updating it takes a pass over every clash.
+  full_list: List<Clash>?,
+}
 
 // Checks the whole model, and prints its clashes.
-fn Inspection.start(take model: Model) -> Inspection {
+fn Inspection.start(take model: Model, is_full: Bool) -> Inspection {
   finder = Finder.new(model)
   found = finder.find_all()
   print(add => {
@@ -51,7 +59,12 @@ fn Inspection.start(take model: Model) -> Inspection {
     report.write_list(finder.model, found, add)
   })
 
-  Inspection { finder, clash_count: found.size, round_count: 0 }
+  Inspection {
+    finder,
+    clash_count: found.size,
+    round_count: 0,
+    full_list: if is_full { found } else { none },
+  }
 }
 
 // Answers each round as soon as it ends. The path is none for standard input.
@@ -74,15 +87,19 @@ fn Inspection.answer(edit self, round: Round) {
   recheck = @finder.recheck(round)
   @clash_count += recheck.growth()
   @round_count += 1
+  if edit @full_list is some(list) { recheck.apply_to(edit list) }
   print(add => {
     add(report.round_heading(@round_count, recheck.moved_count, @clash_count))
-    report.write_changes(@finder.model, recheck.changes, add)
+    match @full_list {
+      some(list) => report.write_list(@finder.model, list, add)
+      none => report.write_changes(@finder.model, recheck.changes, add)
+    }
   })
 }
 
 // Returns how many clashes are left.
 fn run(options: Options) -> Int {
-  var inspection = Inspection.start(read_model(options.model.path()))
+  var inspection = Inspection.start(read_model(options.model.path()), options.full)
   for survey in options.surveys { inspection.follow(survey.path()) }
   inspection.clash_count
 }

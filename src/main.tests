@@ -1,5 +1,7 @@
 // These tests run the real main on a simulated machine.
+import random
 import server/scenarios { CommandResult, becomes_true, run_command, start_command, write_file }
+import ./plain { Building }
 
 const plant_room: Str = embed "../example/plant-room.model"
 
@@ -151,5 +153,55 @@ test "a missing survey is an error" with scenarios {
   with_tool(() => {
     expect run_command("model missing")
       == CommandResult { ..refused("missing: no such file or folder"), stdout: plant_room_list }
+  })
+}
+
+fn plain_millimeters(micrometers: Int) -> Text {
+  var text = "{micrometers / 1000}.{(micrometers % 1000).zero_pad(3)}"
+  while text.ends_with("0") { _ = text.pop() }
+  "{text.trim_suffix(".")} mm"
+}
+
+fn plain_list(building: Building) -> Text {
+  var list = ""
+  for clash in building.clashes() {
+    names = "p{clash.first} (t) and p{clash.second} (t)"
+    amount = plain_millimeters(clash.amount)
+    if clash.is_overlap {
+      list.add("overlap    {names}: {amount} deep\n")
+    } else {
+      list.add("too close  {names}: {amount} apart, needs {plain_millimeters(clash.required)}\n")
+    }
+  }
+
+  list
+}
+
+fn plain_count(building: Building) -> Text { building.clashes().size.with_noun("clash", "clashes") }
+
+test "--full prints what comparing every pair would, after each round" (seed: u64) with scenarios {
+  var rng = random.new(seed), input = ""
+  var building = plain.any_building(edit rng, 12)
+  model_file = building.model_file()
+  var expected = "Model: 12 parts, {plain_count(building)}\n{plain_list(building)}"
+  for round in 1..=3 {
+    earlier = building
+    for _ in 0..=rng.below(4) {
+      index = building.measure_any(edit rng)
+      input.add("move p{index} {building.parts[index].corners()}\n")
+    }
+
+    input.add("\n")
+    var moved = 0
+    for index, part in building.parts { moved += Int(part != earlier.parts[index]) }
+    expected.add("\nRound {round}: {moved.with_noun("part", "parts")} moved, ")
+    expected.add("{plain_count(building)} now\n{plain_list(building)}")
+  }
+
+  with_tool(() => {
+    write_file("model", model_file)
+    result = run_command("--full model -", input: input)
+    expect result.stdout == expected and result.stderr == ""
+    expect result.exit_code == if building.clashes().is_empty() { 0 } else { 1 }
   })
 }

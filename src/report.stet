@@ -3,13 +3,13 @@ import io
 import ./clashes { Change, Clash }
 import ./geometry { Severity }
 import ./lines { Millimeters }
-import ./model { Model, Pair }
+import ./model { Model }
 
 pub fn write_list(model: Model, clashes: [Clash], add: fn([u8]) fails io.Error) {
   var line = ""
   for clash in clashes {
     line.clear()
-    add_clash(edit line, model, clash.pair, clash.severity)
+    add_clash(edit line, model, clash)
     line.push('\n')
     add(line)
   }
@@ -18,15 +18,14 @@ pub fn write_list(model: Model, clashes: [Clash], add: fn([u8]) fails io.Error) 
 pub fn write_changes(model: Model, changes: [Change], add: fn([u8]) fails io.Error) {
   var line = ""
   for change in changes {
-    (label, clash) = match change {
-      :appeared(found) => ("new      ", found)
-      :altered(found, _) => ("changed  ", found)
-      :cleared(gone) => ("cleared  ", gone)
-    }
-
     line.clear()
-    line.add(label)
-    add_clash(edit line, model, clash.pair, clash.severity)
+    line.add(match change {
+      :appeared(_) => "new      "
+      :altered(_, _) => "changed  "
+      :cleared(_) => "cleared  "
+    })
+
+    add_clash(edit line, model, change.clash())
     if change is :altered(_, was) {
       line.add(", was ")
       add_measure(edit line, was)
@@ -48,7 +47,8 @@ pub fn round_heading(number: Int, moved_count: Int, clash_count: Int) -> Text {
 fn counted_parts(count: Int) -> Text { count.with_noun("part", "parts") }
 fn counted_clashes(count: Int) -> Text { count.with_noun("clash", "clashes") }
 
-fn add_clash(edit line: Text, model: Model, pair: Pair, severity: Severity) {
+fn add_clash(edit line: Text, model: Model, clash: Clash) {
+  Clash { pair, severity } = clash
   first = model.labels[pair.first]
   second = model.labels[pair.second]
   line.add(if severity is :overlap(_) { "overlap    " } else { "too close  " })
