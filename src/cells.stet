@@ -8,7 +8,7 @@ import ./geometry { Extent, Shape, max_clearance, max_coordinate }
 pub const level_count = 17
 const finest_width_bits = 13
 
-// A part that's longer than this is laid across several cells. See `Reach.level`.
+// 2 m. A part that's longer than this is laid across several cells. See `Reach.level`.
 const long_part = 1 << 21
 
 pub type Level = Int where 0 <= it < level_count
@@ -41,14 +41,14 @@ fn width_bits(level: Level) -> Int { finest_width_bits + 2 * level }
 // Returns the finest level whose cells are wide enough for the part. Any level would give the same
 // clashes, so this only decides the speed.
 //
-// A small part gets cells that are as wide as it's long. That would put most of a building's beams
-// and pipes in the same few cells, for every bolt to look through. So a long part gets cells that
-// suit its width, and is filed in a row of up to 33 of them.
+// A small part gets cells that are twice as wide as it's long, so it usually touches one or two.
+// That would put most of a building's beams and pipes in the same few cells, for every bolt to look
+// through. So a long part gets cells that suit its width, and is filed in a row of up to 33.
 pub fn Reach.level(self) -> Level {
   (x, y, z) = (@x.high - @x.low, @y.high - @y.low, @z.high - @z.low)
   longest = max(x, max(y, z))
   middle = max(min(x, y), min(max(x, y), z))
-  wanted = max(min(longest, long_part), max(middle, longest.ceil_div(32)))
+  wanted = max(min(2 * longest, long_part), max(middle, longest.ceil_div(32)))
   var level: Level = 0
   while 1 << width_bits(level) < wanted { level += 1 }
   level

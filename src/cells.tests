@@ -12,8 +12,9 @@ fn cells_of(reach: Reach, level: Level) -> List<Cell> {
 
 test "each part gets a level that suits its size" {
   expect sized(0, 0, 0).level() == 0
-  expect sized(8 * mm, 8 * mm, 30 * mm).level() == 1
-  expect sized(400 * mm, 400 * mm, 400 * mm).level() == 3
+  expect sized(3 * mm, 3 * mm, 12 * mm).level() == 1
+  expect sized(8 * mm, 8 * mm, 30 * mm).level() == 2
+  expect sized(400 * mm, 400 * mm, 400 * mm).level() == 4
   expect sized(40_000 * mm, 300 * mm, 600 * mm).level() == 4
   expect sized(30_000 * mm, 30_000 * mm, 200 * mm).level() == 6
 }
