@@ -30,3 +30,13 @@ grep -q 'no such file or folder' err
 if [ -w /dev/full ]; then
   expect_exit 3 "$PROGRAM" model > /dev/full
 fi
+
+# A round is answered while the pipe that it came through is still open.
+mkfifo site answers
+"$PROGRAM" model site > answers &
+exec 4< answers 3> site
+printf 'move bolt 39000 100 600 39008 108 640\n\n' >&3
+for _ in 1 2 3 4; do read -r answer <&4; done
+[ "$answer" = 'Round 1: 1 part moved, 0 clashes now' ]
+exec 3>&-
+wait $!
