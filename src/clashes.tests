@@ -1,4 +1,3 @@
-import arrays
 import random
 import ./geometry { Extent }
 import ./plain { Building, PlainClash, PlainPart }
@@ -54,8 +53,11 @@ test "beams that share many cells clash once, and a bolt is found at their far e
 }
 
 fn bounds_of(part: PlainPart) -> Bounds {
-  [x, y, z] = arrays.map([0, 1, 2], axis => Extent { low: part.low[axis], high: part.high[axis] })
-  Bounds { x, y, z }
+  Bounds {
+    x: Extent { low: part.low[0], high: part.high[0] },
+    y: Extent { low: part.low[1], high: part.high[1] },
+    z: Extent { low: part.low[2], high: part.high[2] },
+  }
 }
 
 // A pair's clash before and after.
