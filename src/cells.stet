@@ -3,6 +3,8 @@
 //
 // A cell is 4 times as wide as those of the level below, so it has 64 children. The widths are
 // 8 mm, 33 mm, 131 mm, 0.5 m, 2 m, 8 m, 34 m and so on, up to one that's wider than any model.
+part proofs/cells
+
 import ./geometry { Extent, Shape, max_clearance, max_coordinate }
 
 pub const level_count = 17
@@ -109,14 +111,23 @@ const started_earlier_bits: u64 = 0x20000_20000_20000
 
 // The reach has to touch the cell.
 pub inline fn Reach.footprint(self, cell: Cell) -> Footprint {
-  lane(@x, cell.x, cell.level)
-    | (lane(@y, cell.y, cell.level) << 20)
-    | (lane(@z, cell.z, cell.level) << 40)
+  packed(lane(@x, cell.x, cell.level), lane(@y, cell.y, cell.level), lane(@z, cell.z, cell.level))
 }
 
+inline fn packed(x: u64, y: u64, z: u64) -> Footprint { x | (y << 20) | (z << 40) }
+
 inline fn lane(span: Span, index: i32, level: Level) -> u64 {
-  first = (span.low >> (width_bits(level) - 4)) - 16 * Int(index)
-  last = (span.high >> (width_bits(level) - 4)) - 16 * Int(index)
+  start = 16 * Int(index)
+  lane_between(slice_at(span.low, level) - start, slice_at(span.high, level) - start)
+}
+
+// It's like `index_at`, for sixteenths of a cell.
+inline fn slice_at(position: Position, level: Level) -> Int { position >> (width_bits(level) - 4) }
+
+// The slices are counted from the cell's start, and may lie beyond either end of it.
+inline fn lane_between(first: Int, last: Int) -> u64 {
+  require first <= last, first < 16, last >= 0
+
   slices = (u64(2) << min(last, 15)) - (u64(1) << max(first, 0))
   slices | (u64(first < 0) << 17)
 }

@@ -31,6 +31,8 @@ pub fn Recheck.growth(self) -> Int {
 
 // Brings the list of all clashes from before the recheck up to date.
 pub fn Recheck.apply_to(self, edit clashes: List<Clash>) {
+  claim is_worst_first(clashes)
+
   changed = Set.of(@changes.map(change => change.clash().pair))
   clashes.retain(clash => not changed.has(clash.pair))
   for change in @changes {
@@ -51,6 +53,8 @@ pub fn Finder.new(take model: Model) -> Finder {
 
 // Returns every clash, worst first.
 pub fn Finder.find_all(self) -> List<Clash> {
+  claim is_worst_first(result)
+
   gather(@model.shapes.size, (edit found, index) => {
     part = PartId(index)
     @grid.each_senior_neighbor(part, @reach_of(part), other => @compare(part, other, edit found))
@@ -123,7 +127,17 @@ fn Finder.compare(self, a: PartId, b: PartId, edit found: List<Clash>) {
 
 // Ties go by the parts' order in the model, so the list doesn't depend on how it was found.
 fn sort_worst_first(edit clashes: [Clash]) {
+  claim is_permutation(clashes, old clashes), is_worst_first(clashes)
+
   parallel.sort_by(edit clashes, clash => {
     (-clash.severity.rank(), clash.pair.first, clash.pair.second)
   })
+}
+
+pub spec fn is_worst_first(clashes: [Clash]) -> Bool {
+  every later in 0..clashes.size {
+    every earlier in 0..later {
+      not geometry.is_worse(clashes[later].severity, clashes[earlier].severity)
+    }
+  }
 }

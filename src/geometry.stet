@@ -9,6 +9,7 @@ pub const max_clearance = 1_000_000_000
 
 pub type Coordinate = Int where -max_coordinate <= it <= max_coordinate
 pub type Clearance = Int where 0 <= it <= max_clearance
+pub type Depth = Int where 1 <= it <= 2 * max_coordinate
 
 // What a box covers along one axis.
 pub data Extent { low: Coordinate, high: Coordinate } where low <= high
@@ -20,7 +21,7 @@ pub data Shape { bounds: Bounds, clearance: Clearance }
 
 pub type Severity =
   // The depth is the shortest move along an axis that would part the two.
-  | overlap(depth: Int)
+  | overlap(depth: Depth)
   // The distance is rounded down, so it's always less than what's required.
   | too_close(distance: Clearance, required: Clearance)
 
@@ -87,6 +88,15 @@ pub spec fn apart(a: Extent, b: Extent) -> Int {
   if a.high < b.low { b.low - a.high } else if b.high < a.low { a.low - b.high } else { 0 }
 }
 
+pub spec fn is_worse(a: Severity, b: Severity) -> Bool {
+  match (a, b) {
+    (:overlap(a_depth), :overlap(b_depth)) => a_depth > b_depth
+    (:overlap(_), :too_close(_, _)) => true
+    (:too_close(_, _), :overlap(_)) => false
+    (:too_close(a_has, a_needs), :too_close(b_has, b_needs)) => a_needs - a_has > b_needs - b_has
+  }
+}
+
 // Which of two parts comes first in the model makes no difference.
 pub proof fn order_is_ignored(a: Shape, b: Shape) { claim clash(a, b) == clash(b, a) }
 
@@ -95,6 +105,6 @@ pub proof fn more_clearance_hides_nothing(a: Shape, wider: Shape, b: Shape) {
   require wider.bounds == a.bounds, wider.clearance >= a.clearance
 
   claim if clash(a, b) is some(before) {
-    clash(wider, b) is some(after) and after.rank() >= before.rank()
+    clash(wider, b) is some(after) and not is_worse(before, after)
   }
 }

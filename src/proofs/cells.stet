@@ -1,0 +1,145 @@
+part of cells
+
+// At any level, two parts that clash both touch the cell where their reaches first meet. They're
+// compared in that cell, and in no other that they share.
+pub proof fn a_clash_has_one_cell(a: Shape, b: Shape, cell: Cell) {
+  require geometry.clash(a, b) is not none
+
+  claim if is_first_shared(Reach.of_shape(a), Reach.of_shape(b), cell) {
+    touches(Reach.of_shape(a), cell) and touches(Reach.of_shape(b), cell)
+  }
+
+  claim if touches(Reach.of_shape(a), cell) and touches(Reach.of_shape(b), cell) {
+    meet_here(Reach.of_shape(a).footprint(cell), Reach.of_shape(b).footprint(cell))
+      == is_first_shared(Reach.of_shape(a), Reach.of_shape(b), cell)
+  }
+
+  p = Reach.of_shape(a)
+  q = Reach.of_shape(b)
+  prove spans_overlap(p.x, q.x) and spans_overlap(p.y, q.y) and spans_overlap(p.z, q.z)
+  first_shared_is_covered(p.x, q.x, cell.level)
+  first_shared_is_covered(p.y, q.y, cell.level)
+  first_shared_is_covered(p.z, q.z, cell.level)
+  if touches(p, cell) and touches(q, cell) {
+    along_one_axis(p.x, q.x, cell.x, cell.level)
+    along_one_axis(p.y, q.y, cell.y, cell.level)
+    along_one_axis(p.z, q.z, cell.z, cell.level)
+    lanes_are_independent(
+      lane(p.x, cell.x, cell.level),
+      lane(p.y, cell.y, cell.level),
+      lane(p.z, cell.z, cell.level),
+      lane(q.x, cell.x, cell.level),
+      lane(q.y, cell.y, cell.level),
+      lane(q.z, cell.z, cell.level),
+    )
+  }
+}
+
+// A parent holds all that its child does, so a search that goes down from it misses nothing.
+pub proof fn a_parent_holds_its_child(reach: Reach, cell: Cell) {
+  require touches(reach, cell)
+
+  claim if cell.parent() is some(parent) { touches(reach, parent) }
+
+  if cell.level < level_count - 1 {
+    levels_nest(reach.x.low, cell.level)
+    levels_nest(reach.x.high, cell.level)
+    levels_nest(reach.y.low, cell.level)
+    levels_nest(reach.y.high, cell.level)
+    levels_nest(reach.z.low, cell.level)
+    levels_nest(reach.z.high, cell.level)
+  }
+}
+
+pub spec fn touches(reach: Reach, cell: Cell) -> Bool {
+  covers(reach.x, cell.x, cell.level)
+    and covers(reach.y, cell.y, cell.level)
+    and covers(reach.z, cell.z, cell.level)
+}
+
+pub spec fn is_first_shared(a: Reach, b: Reach, cell: Cell) -> Bool {
+  cell.x == first_shared(a.x, b.x, cell.level)
+    and cell.y == first_shared(a.y, b.y, cell.level)
+    and cell.z == first_shared(a.z, b.z, cell.level)
+}
+
+spec fn spans_overlap(a: Span, b: Span) -> Bool { a.low <= b.high and b.low <= a.high }
+
+spec fn covers(span: Span, index: Int, level: Level) -> Bool {
+  index_at(span.low, level) <= index <= index_at(span.high, level)
+}
+
+spec fn first_shared(a: Span, b: Span, level: Level) -> Int {
+  max(index_at(a.low, level), index_at(b.low, level))
+}
+
+spec fn is_lane(bits: u64) -> Bool { bits & ~0x2ffff == 0 }
+spec fn lanes_meet(a: u64, b: u64) -> Bool { a & b & 0xffff != 0 and a & b & 0x20000 == 0 }
+
+proof fn levels_nest(position: Position, level: Level) {
+  require level < level_count - 1
+
+  claim index_at(position, level + 1) == index_at(position, level) >> 2 by { cases level }
+}
+
+proof fn slices_nest(position: Position, level: Level) {
+  claim 0 <= slice_at(position, level) - 16 * index_at(position, level) < 16 by { cases level }
+}
+
+proof fn order_is_kept(low: Position, high: Position, level: Level) {
+  require low <= high
+
+  claim slice_at(low, level) <= slice_at(high, level) by { cases level }
+  claim index_at(low, level) <= index_at(high, level) by { cases level }
+}
+
+proof fn first_shared_is_covered(a: Span, b: Span, level: Level) {
+  require spans_overlap(a, b)
+
+  claim covers(a, first_shared(a, b, level), level), covers(b, first_shared(a, b, level), level)
+
+  order_is_kept(a.low, a.high, level)
+  order_is_kept(a.low, b.high, level)
+  order_is_kept(b.low, a.high, level)
+  order_is_kept(b.low, b.high, level)
+}
+
+proof fn along_one_axis(a: Span, b: Span, index: i32, level: Level) {
+  require spans_overlap(a, b), covers(a, index, level), covers(b, index, level)
+
+  claim is_lane(lane(a, index, level)), is_lane(lane(b, index, level))
+  claim lanes_meet(lane(a, index, level), lane(b, index, level))
+    == (index == first_shared(a, b, level))
+
+  slices_nest(a.low, level)
+  slices_nest(a.high, level)
+  slices_nest(b.low, level)
+  slices_nest(b.high, level)
+  order_is_kept(a.low, a.high, level)
+  order_is_kept(a.low, b.high, level)
+  order_is_kept(b.low, a.high, level)
+  order_is_kept(b.low, b.high, level)
+  start = 16 * Int(index)
+  overlapping_lanes(
+    slice_at(a.low, level) - start,
+    slice_at(a.high, level) - start,
+    slice_at(b.low, level) - start,
+    slice_at(b.high, level) - start,
+  )
+}
+
+proof fn overlapping_lanes(a_first: Int, a_last: Int, b_first: Int, b_last: Int) {
+  require max(a_first, b_first) <= min(a_last, b_last)
+  require max(a_first, b_first) < 16, min(a_last, b_last) >= 0
+
+  claim is_lane(lane_between(a_first, a_last)), is_lane(lane_between(b_first, b_last))
+  claim lanes_meet(lane_between(a_first, a_last), lane_between(b_first, b_last))
+    == (a_first >= 0 or b_first >= 0) by bits
+}
+
+proof fn lanes_are_independent(a_x: u64, a_y: u64, a_z: u64, b_x: u64, b_y: u64, b_z: u64) {
+  require is_lane(a_x), is_lane(a_y), is_lane(a_z), is_lane(b_x), is_lane(b_y), is_lane(b_z)
+
+  claim meet_here(packed(a_x, a_y, a_z), packed(b_x, b_y, b_z))
+    == (lanes_meet(a_x, b_x) and lanes_meet(a_y, b_y) and lanes_meet(a_z, b_z)) by bits
+}
