@@ -17,6 +17,8 @@ pub proof fn a_clash_has_one_cell(a: Shape, b: Shape, cell: Cell) {
   p = Reach.of_shape(a)
   q = Reach.of_shape(b)
   prove spans_overlap(p.x, q.x) and spans_overlap(p.y, q.y) and spans_overlap(p.z, q.z)
+
+  // The three axes are argued alike.
   first_shared_is_covered(p.x, q.x, cell.level)
   first_shared_is_covered(p.y, q.y, cell.level)
   first_shared_is_covered(p.z, q.z, cell.level)
@@ -41,6 +43,7 @@ pub proof fn a_parent_holds_its_child(reach: Reach, cell: Cell) {
 
   claim if cell.parent() is some(parent) { touches(reach, parent) }
 
+  // Both ends of each span keep their side of the cell, one level up.
   if cell.level < level_count - 1 {
     levels_nest(reach.x.low, cell.level)
     levels_nest(reach.x.high, cell.level)
@@ -79,29 +82,24 @@ spec fn lanes_meet(a: u64, b: u64) -> Bool { a & b & 0xffff != 0 and a & b & 0x2
 proof fn levels_nest(position: Position, level: Level) {
   require level < level_count - 1
 
-  claim index_at(position, level + 1) == index_at(position, level) >> 2 by { cases level }
+  claim index_at(position, level + 1) == index_at(position, level) >> 2
 }
 
 proof fn slices_nest(position: Position, level: Level) {
-  claim 0 <= slice_at(position, level) - 16 * index_at(position, level) < 16 by { cases level }
+  claim 0 <= slice_at(position, level) - 16 * index_at(position, level) < 16
 }
 
 proof fn order_is_kept(low: Position, high: Position, level: Level) {
   require low <= high
 
-  claim slice_at(low, level) <= slice_at(high, level) by { cases level }
-  claim index_at(low, level) <= index_at(high, level) by { cases level }
+  claim slice_at(low, level) <= slice_at(high, level)
+  claim index_at(low, level) <= index_at(high, level)
 }
 
 proof fn first_shared_is_covered(a: Span, b: Span, level: Level) {
   require spans_overlap(a, b)
 
   claim covers(a, first_shared(a, b, level), level), covers(b, first_shared(a, b, level), level)
-
-  order_is_kept(a.low, a.high, level)
-  order_is_kept(a.low, b.high, level)
-  order_is_kept(b.low, a.high, level)
-  order_is_kept(b.low, b.high, level)
 }
 
 proof fn along_one_axis(a: Span, b: Span, index: i32, level: Level) {
