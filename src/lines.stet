@@ -7,6 +7,7 @@ pub type Millimeters = Decimal(3)
 
 pub type Problem =
   | not_text
+  | lone_carriage_return
   | wrong_form(expected: Text)
   | bad_name(Text)
   | bad_coordinate(Text)
@@ -21,6 +22,7 @@ pub data BadLine { number: Int, problem: Problem }
 pub fn Problem.message(self) -> Text {
   match self {
     :not_text => "the line isn't UTF-8 text"
+    :lone_carriage_return => "lines have to end in LF or CR LF, and not in CR alone"
     :wrong_form(expected) => "expected {expected}"
     :bad_name(name) => "{name} has a control character in it"
     :bad_coordinate(word) =>
@@ -39,6 +41,9 @@ pub fn split(line: [u8], edit words: List<Str>) {
   from line
 
   words.clear()
+
+  // Otherwise a file whose lines end in CR alone could be taken for one long comment.
+  if line.trim_end().has('\r') { fail Problem.lone_carriage_return }
   if line.trim_start().starts_with("#") { return }
   text = line.utf8() else fail Problem.not_text
   for word in text.words() { words.push(word) }

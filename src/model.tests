@@ -38,6 +38,10 @@ test "a line of the wrong form is refused, with its number" {
   expect refusal("# first\n\n{line}") == (3, :wrong_form(line_forms))
 }
 
+test "a comment can't hide parts behind a CR" {
+  expect refusal("# note\rpart a t {cube} 0\r") == (1, :lone_carriage_return)
+}
+
 test "a number that can't be held exactly is refused" {
   word = each("x", "1,5", "nan", "0.0001", "10000000000.001", "-10000000000.001", "1e30")
   expect refusal("part a t 0 0 0 1 {word} 1 0") == (1, :bad_coordinate(word))
