@@ -18,4 +18,22 @@
 5. A worse clash is never listed below a lesser one.
 6. After site measurements, I'm told just what checking the whole model again would tell me, though
    only the moved parts are rechecked.
-7. A line that can't be understood is never skipped, so a damaged file can't pass for a clean model.
+7. A line that can't be understood is never skipped: I'm told which it is, and the run stops.
+
+## Other rules
+- Parts that only touch don't overlap, and parts that are exactly the clearance apart don't clash.
+- A box may have no thickness. It overlaps a part that it cuts through.
+- An overlap's depth is the shortest move along an axis that would part the two.
+- A distance is rounded down to the micrometer, but only after the verdict.
+- Equally severe clashes are in the model's order, and each names its earlier part first.
+- A length with a fourth decimal that isn't 0 is refused, and not rounded. `1.5e3` is accepted.
+- Names are case-sensitive and unique. Neither a name nor a trade may have a control character.
+- Files are UTF-8, with LF or CR LF. A `#` only starts a comment at the start of a line.
+- A join may come before its parts, and may be repeated. A part can't be joined to itself.
+- A measurement may change a part's size, but not its trade, clearance or joins. It can't add a part.
+- A round's measurements take effect together. If a part is measured twice, the later one stands.
+- A part that's measured just where it was hasn't moved. A round with no measurements isn't reported.
+- A round lists its new and changed clashes worst first, and then the cleared ones as they last were.
+  A clash that stays the same isn't listed again.
+- A bad survey line ends the run before its round is reported. Earlier rounds have been printed.
+- No file is changed, and nothing is kept between runs. To carry on later, name the surveys again.
