@@ -47,7 +47,10 @@ pub type Finder { pub readonly model: Model, grid: Grid }
 
 pub fn Finder.new(take model: Model) -> Finder {
   var grid = Grid.new()
-  for part, shape in model.shapes { grid.add(PartId(part), Reach.of_shape(shape)) }
+  for part in 0..PartId(model.shapes.count()) {
+    grid.add(part, Reach.of_shape(model.shapes.get(part)))
+  }
+
   Finder { model, grid }
 }
 
@@ -55,7 +58,7 @@ pub fn Finder.new(take model: Model) -> Finder {
 pub fn Finder.find_all(self) -> List<Clash> {
   claim is_worst_first(result)
 
-  gather(@model.shapes.size, (edit found, index) => {
+  gather(@model.shapes.count(), (edit found, index) => {
     part = PartId(index)
     @grid.each_senior_neighbor(part, @reach_of(part), other => @compare(part, other, edit found))
   })
@@ -66,7 +69,7 @@ pub fn Finder.find_all(self) -> List<Clash> {
 pub fn Finder.recheck(edit self, measured: Map<PartId, Bounds>) -> Recheck {
   var moved = Set<PartId>()
   for part, bounds in measured {
-    if bounds != @model.shapes[part].bounds { moved.add(part) }
+    if bounds != @model.shapes.get(part).bounds { moved.add(part) }
   }
 
   before = @find_involving(moved)
@@ -118,7 +121,7 @@ inline fn gather(count: Int, search: pure fn(edit List<Clash>, Int)) -> List<Cla
   all
 }
 
-fn Finder.reach_of(self, part: PartId) -> Reach { Reach.of_shape(@model.shapes[part]) }
+fn Finder.reach_of(self, part: PartId) -> Reach { Reach.of_shape(@model.shapes.get(part)) }
 
 fn Finder.compare(self, a: PartId, b: PartId, edit found: List<Clash>) {
   pair = Pair.of_parts(a, b)

@@ -32,7 +32,7 @@ test "larger buildings, which have both kinds of clash at many levels" {
     found = finder.find_all()
     expect found.map(as_plain) == building.clashes()
     for clash in found {
-      levels.add(Reach.of_shape(finder.model.shapes[clash.pair.first]).level())
+      levels.add(Reach.of_shape(finder.model.shapes.get(clash.pair.first)).level())
       kinds.add(clash.severity is :overlap(_))
     }
   }
@@ -111,7 +111,7 @@ test "a beam that moves finds a bolt that didn't" {
   var finder = Finder.new(
     Model.parse("part beam steel 0 0 0 40000 300 600 0\npart bolt steel 39000 9 610 39004 13 618 0")
   )
-  planned = finder.model.shapes[0].bounds
+  planned = finder.model.shapes.get(0).bounds
   raised = Bounds { ..planned, z: Extent { low: 12_000, high: 612_000 } }
   clash = Clash { pair: Pair.of_parts(0, 1), severity: :overlap(2000) }
   expect finder.recheck(Map.of_pairs([(0, raised)])).changes == [:appeared(clash)]

@@ -1,5 +1,7 @@
 // A building's parts and joins, and how they're read from a model file.
 import ./geometry { Bounds, Severity, Shape }
+import ./joins { Joins }
+import ./shapes { Shapes }
 import ./lines { BadLine, Problem }
 
 const line_forms = "`part NAME TRADE X0 Y0 Z0 X1 Y1 Z1 CLEARANCE` or `join NAME NAME`"
@@ -20,9 +22,9 @@ pub data Label { name: Text, trade: Text }
 
 // The shapes are kept apart from the labels, since the search only reads the shapes.
 pub type Model {
-  pub readonly shapes: List<Shape> = [],
+  pub readonly shapes: Shapes = Shapes.new(),
   pub readonly labels: List<Label> = [],
-  pub readonly joins: Set<Pair> = Set(),
+  pub readonly joins: Joins = Joins.new(0),
   ids: Map<Text, PartId> = Map(),
 }
 
@@ -50,6 +52,7 @@ pub fn Model.parse(file: [u8]) -> Model {
   }
 
   // A join may come before the parts that it names.
+  model.joins = Joins.new(model.shapes.count())
   for join in joins {
     model.add_join(join.a, join.b) catch problem {
       fail BadLine { number: join.line_number, problem }
@@ -62,7 +65,7 @@ pub fn Model.parse(file: [u8]) -> Model {
 fn Model.add_part(edit self, name: Str, trade: Str, shape: Shape) {
   lines.check_name(name)
   lines.check_name(trade)
-  id = PartId(@shapes.size)
+  id = PartId(@shapes.count())
   if @ids.get_or_insert(name, id) != id { fail Problem.repeated_part(name) }
   @shapes.push(shape)
   @labels.push(Label { name, trade })
@@ -78,17 +81,19 @@ pub fn Model.id_of(self, name: Str) -> PartId {
   @ids.get(name) else fail Problem.unknown_part(name)
 }
 
-pub fn Model.move_part(edit self, part: PartId, bounds: Bounds) { @shapes[part].bounds = bounds }
+pub fn Model.move_part(edit self, part: PartId, bounds: Bounds) {
+  @shapes.set(part, Shape { ..@shapes.get(part), bounds })
+}
 
 // Returns how the two parts clash, or none if they don't.
 pub fn Model.judge(self, pair: Pair) -> Severity? {
   // A join exempts its own two parts from each other, and has no effect on any other pair.
-  claim if @joins.has(pair) {
+  tested claim if @joins.has(pair.first, pair.second) {
     result is none
   } else {
-    result == geometry.clash(@shapes[pair.first], @shapes[pair.second])
+    result == geometry.clash(@shapes.get(pair.first), @shapes.get(pair.second))
   }
 
-  severity = try geometry.clash(@shapes[pair.first], @shapes[pair.second])
-  if @joins.has(pair) { none } else { severity }
+  severity = try geometry.clash(@shapes.get(pair.first), @shapes.get(pair.second))
+  if @joins.has(pair.first, pair.second) { none } else { severity }
 }

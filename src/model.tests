@@ -15,7 +15,7 @@ test "lengths are read exactly, in micrometers" {
     z: Extent { low: 2000, high: 2000 },
   }
 
-  expect model.shapes == [Shape { bounds, clearance: 12_250 }]
+  expect model.shapes.count() == 1 and model.shapes.get(0) == Shape { bounds, clearance: 12_250 }
   expect model.labels == [Label { name: "bolt#1", trade: "steel" }]
 }
 

@@ -37,7 +37,7 @@ pub fn write_changes(model: Model, changes: [Change], add: fn([u8]) fails io.Err
 }
 
 pub fn model_heading(model: Model, clash_count: Int) -> Text {
-  "Model: {counted_parts(model.shapes.size)}, {counted_clashes(clash_count)}\n"
+  "Model: {counted_parts(model.shapes.count())}, {counted_clashes(clash_count)}\n"
 }
 
 pub fn round_heading(number: Int, moved_count: Int, clash_count: Int) -> Text {

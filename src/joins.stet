@@ -1,0 +1,40 @@
+// Which pairs of parts are joined.
+//
+// Most parts are fixings, which are joined to one or two others. So each part has two places for
+// partners, and a join is kept in a place of either of its parts. That needs no hashing, and
+// neighbors in the model are neighbors in memory.
+import ./model { Pair, PartId }
+
+// Each is a partner's id plus 1, or 0 if it's free. The first is filled first.
+type Places = [u32; 2]
+
+// A join is only in `spilled` if both of its parts' places were full.
+pub type Joins { places: List<Places>, spilled: Set<Pair> }
+
+pub fn Joins.new(part_count: Size) -> Joins {
+  Joins { places: List.filled(part_count, [0; 2]), spilled: Set() }
+}
+
+// A fixing tends to come after what it holds, so the later part is tried first.
+pub inline fn Joins.add(edit self, pair: Pair) {
+  if not (place(edit @places[pair.second], pair.first)
+      or place(edit @places[pair.first], pair.second)) {
+    @spilled.add(pair)
+  }
+}
+
+// Returns false if there's no room.
+inline fn place(edit places: Places, partner: PartId) -> Bool {
+  if places[1] != 0 { return false }
+  places[Int(places[0] != 0)] = partner + 1
+  true
+}
+
+pub inline fn Joins.has(self, a: PartId, b: PartId) -> Bool {
+  (of_a, of_b) = (@places[a], @places[b])
+  if (of_a[0] == b + 1) | (of_a[1] == b + 1) | (of_b[0] == a + 1) | (of_b[1] == a + 1) {
+    return true
+  }
+
+  of_a[1] != 0 and of_b[1] != 0 and a != b and @spilled.has(Pair.of_parts(a, b))
+}

@@ -1,0 +1,26 @@
+import ./geometry { max_coordinate }
+
+test "any shape comes back as it was last set" (first: Shape, second: Shape, third: Shape) {
+  var shapes = Shapes.new()
+  shapes.push(first)
+  shapes.push(second)
+  expect shapes.get(0) == first and shapes.get(1) == second
+  shapes.set(0, third)
+  expect shapes.get(0) == third and shapes.get(1) == second
+}
+
+test "shapes at the edges of what can be packed" {
+  low = each(-max_coordinate, -1, max_coordinate - length_mask - 1)
+  (length, clearance) =
+    (each(0, length_mask, length_mask + 1), each(0, length_mask, length_mask + 1))
+  (short, long) = (extent(low, 1), extent(low, length))
+  bounds = each(
+    Bounds { x: long, y: short, z: short },
+    Bounds { x: short, y: long, z: short },
+    Bounds { x: short, y: short, z: long },
+  )
+  var shapes = Shapes.new()
+  shapes.push(Shape { bounds, clearance })
+  expect shapes.get(0) == Shape { bounds, clearance }
+  expect shapes.oversize.is_empty() == (max(length, clearance) <= length_mask)
+}
