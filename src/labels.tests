@@ -1,0 +1,70 @@
+fn piece_of(names: [Text]) -> NewLabels {
+  var piece = NewLabels.new()
+  for name in names { piece.push("{name} trade-of-{name}", name.size) }
+  piece
+}
+
+fn find_together(labels: Labels, names: [Text]) -> List<PartId> {
+  var text = "", words = List<Word>()
+  for name in names {
+    words.push(Word { start: text.size, end: text.size + name.size })
+    text.add(name)
+  }
+
+  labels.find_all(text, words)
+}
+
+// Names of every length up to 40, which differ in one place.
+fn name_from(length: u8, place: u8) -> Text {
+  size = Int(length) % 40
+  at = Int(place) % (size + 1)
+  "{"a".repeat(at)}b{"a".repeat(size - at)}"
+}
+
+test "it finds what a list of the names would" (added: List<(u8, u8)>, others: List<(u8, u8)>) {
+  var labels = Labels.new(0, 0)
+  names = added.map(((length, place)) => name_from(length, place))
+  pieces = names.chunks(3).map(piece_of)
+  repeated =
+    List.filled_by(names.size, index => index).first_where(at => names[..at].has(names[at]))
+  expect labels.append(pieces, 0).map(part => Int(part)) == repeated
+  if repeated is not none { return }
+
+  asked = names + others.map(((length, place)) => name_from(length, place))
+  expect find_together(labels, asked) == asked.map(name => PartId(names.find(name) else unknown))
+  for part, name in names {
+    expect labels.name_and_trade(PartId(part)) == (name.bytes, "trade-of-{name}".bytes)
+  }
+}
+
+test "the index grows past a low guess, and full buckets spill over" {
+  var labels = Labels.new(0, 0)
+  names = List.filled_by(6000, n => "level-{n % 10}-bolt-{n}")
+  for wave in names.chunks(500) {
+    expect labels.append(wave.chunks(200).map(piece_of), 10) is none
+  }
+
+  expect labels.shards.any(shard => shard.buckets.any(bucket => bucket[15] != 0))
+  expect find_together(labels, names) == List.filled_by(6000, n => PartId(n))
+  expect find_together(labels, names.map(name => "{name}x")).all(part => part == unknown)
+  expect labels.append([piece_of(["new", names[4321], names[7]])], 10) == 6001
+}
+
+test "a name only matches a whole name" (length: u8, place: u8, other_place: u8) {
+  name = name_from(length, place)
+  var labels = Labels.new(0, 0)
+  _ = labels.append([piece_of([name])], 1)
+  for other in [
+    name_from(length, other_place),
+    "{name}a",
+    copy name[1..],
+    copy name[..name.size - 1],
+  ] {
+    expect labels.texts.is_called(0, other) == (other == name)
+  }
+}
+
+test "offsets go past 4 GB" {
+  at = each(0, 1, (1 << 32) - 1, 1 << 32, (1 << 40) - 1)
+  expect from_offset(to_offset(at)) == at
+}
