@@ -47,7 +47,7 @@ pub type Finder { pub readonly model: Model, grid: Grid }
 
 pub fn Finder.new(take model: Model) -> Finder {
   var grid = Grid.new()
-  for part in 0..PartId(model.shapes.count()) {
+  for part in 0..PartId(model.shapes.count) {
     grid.add(part, Reach.of_shape(model.shapes.get(part)))
   }
 
@@ -58,7 +58,7 @@ pub fn Finder.new(take model: Model) -> Finder {
 pub fn Finder.find_all(self) -> List<Clash> {
   claim is_worst_first(result)
 
-  gather(@model.shapes.count(), (edit found, index) => {
+  gather(@model.shapes.count, (edit found, index) => {
     part = PartId(index)
     @grid.each_senior_neighbor(part, @reach_of(part), other => @compare(part, other, edit found))
   })

@@ -1,8 +1,11 @@
 import random
 import ./geometry { Extent }
+import ./reading
 import ./plain { Building, PlainClash, PlainPart }
 
-fn finder_for(building: Building) -> Finder { Finder.new(Model.parse(building.model_file())) }
+fn finder_for(building: Building) -> Finder {
+  Finder.new(reading.read_model(building.model_file()))
+}
 
 fn as_plain(clash: Clash) -> PlainClash {
   (first, second) = (Int(clash.pair.first), Int(clash.pair.second))
@@ -46,7 +49,7 @@ test "beams that share many cells clash once, and a bolt is found at their far e
     part b steel -20000 140 -300 20000 440 300 0
     part bolt steel 19990 -10 305 19998 -2 335 6
     """
-  expect Finder.new(Model.parse(model)).find_all() == [
+  expect Finder.new(reading.read_model(model)).find_all() == [
     Clash { pair: Pair.of_parts(0, 1), severity: :overlap(10_000) },
     Clash { pair: Pair.of_parts(0, 2), severity: :too_close(5000, 6000) },
   ]
@@ -109,7 +112,9 @@ test "a recheck reports just what checking everything again would" (seed: u64, s
 
 test "a beam that moves finds a bolt that didn't" {
   var finder = Finder.new(
-    Model.parse("part beam steel 0 0 0 40000 300 600 0\npart bolt steel 39000 9 610 39004 13 618 0")
+    reading.read_model(
+      "part beam steel 0 0 0 40000 300 600 0\npart bolt steel 39000 9 610 39004 13 618 0"
+    )
   )
   planned = finder.model.shapes.get(0).bounds
   raised = Bounds { ..planned, z: Extent { low: 12_000, high: 612_000 } }

@@ -3,6 +3,7 @@
 // Most parts are fixings, which are joined to one or two others. So each part has two places for
 // partners, and a join is kept in a place of either of its parts. That needs no hashing, and
 // neighbors in the model are neighbors in memory.
+import ./lists
 import ./model { Pair, PartId }
 
 // Each is a partner's id plus 1, or 0 if it's free. The first is filled first.
@@ -15,8 +16,18 @@ pub fn Joins.new(part_count: Size) -> Joins {
   Joins { places: List.filled(part_count, [0; 2]), spilled: Set() }
 }
 
+pub fn Joins.make_room(edit self, part_count: Size) {
+  lists.make_room(edit @places, part_count, [0; 2])
+}
+
+pub fn Joins.add_all(edit self, batches: [List<Pair>]) {
+  for pairs in batches {
+    for pair in pairs { @add(pair) }
+  }
+}
+
 // A fixing tends to come after what it holds, so the later part is tried first.
-pub inline fn Joins.add(edit self, pair: Pair) {
+inline fn Joins.add(edit self, pair: Pair) {
   if not (place(edit @places[pair.second], pair.first)
       or place(edit @places[pair.first], pair.second)) {
     @spilled.add(pair)

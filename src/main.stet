@@ -1,10 +1,12 @@
 // clash-finder MODEL [SURVEY...]
 //
-// This is the only module that reads or writes anything.
+// Only this module and `input` read or write anything.
 import cli
 import io
 import system
 import ./clashes { Clash, Finder }
+import ./input { Input }
+import ./model_file { ModelReader }
 import ./lines { BadLine }
 import ./model { Model }
 import ./report
@@ -32,8 +34,17 @@ fn bad_line(file_name: Str, bad: BadLine) -> Failure {
 }
 
 fn read_model(path: Path) -> Model {
-  file = io.reader(path).read_all() catch e { fail Failure.bad_input(e.unquoted()) }
-  Model.parse(file) catch bad { fail bad_line("{path}", bad) }
+  {
+    var input = Input.open(path)
+    var reader = ModelReader.new(input.size else 0)
+    while input.next(false, piece => model_file.parse(piece)) is some(wave) { reader.add(wave) }
+    reader.finish()
+  } catch failure {
+    match failure {
+      io.Error(e) => fail Failure.bad_input(e.unquoted())
+      BadLine(bad) => fail bad_line("{path}", bad)
+    }
+  }
 }
 
 fn print(fill: fn(fn([u8]) fails io.Error) fails io.Error) {

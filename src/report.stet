@@ -37,7 +37,7 @@ pub fn write_changes(model: Model, changes: [Change], add: fn([u8]) fails io.Err
 }
 
 pub fn model_heading(model: Model, clash_count: Int) -> Text {
-  "Model: {counted_parts(model.shapes.count())}, {counted_clashes(clash_count)}\n"
+  "Model: {counted_parts(model.shapes.count)}, {counted_clashes(clash_count)}\n"
 }
 
 pub fn round_heading(number: Int, moved_count: Int, clash_count: Int) -> Text {
@@ -49,10 +49,12 @@ fn counted_clashes(count: Int) -> Text { count.with_noun("clash", "clashes") }
 
 fn add_clash(edit line: Text, model: Model, clash: Clash) {
   Clash { pair, severity } = clash
-  first = model.labels[pair.first]
-  second = model.labels[pair.second]
+  (first, first_trade) = model.labels.name_and_trade(pair.first)
+  (second, second_trade) = model.labels.name_and_trade(pair.second)
   line.add(if severity is :overlap(_) { "overlap    " } else { "too close  " })
-  line.add("{first.name} ({first.trade}) and {second.name} ({second.trade}): ")
+  line.add(
+    concat([first, " (", first_trade, ") and ", second, " (", second_trade, "): "]).utf8_lossy()
+  )
   add_measure(edit line, severity)
   if severity is :too_close(_, required) { line.add(", needs {millimeters(required)} mm") }
 }

@@ -1,5 +1,7 @@
 // Every part's shape, in 32 bytes where a Shape takes 56.
 import hint
+import parallel
+import ./lists
 import ./geometry { Bounds, Coordinate, Extent, Shape }
 import ./model { PartId }
 
@@ -46,11 +48,40 @@ inline fn Packed.unpack(self) -> Shape {
 
 inline fn extent(low: Coordinate, length: Int) -> Extent { Extent { low, high: low + length } }
 
-pub type Shapes { packed: List<Packed>, oversize: Map<PartId, Shape> }
+// The shapes from one piece of a model file.
+pub type NewShapes { packed: List<Packed>, oversize: List<(Int, Shape)> }
 
-pub fn Shapes.new() -> Shapes { Shapes { packed: [], oversize: Map() } }
+pub fn NewShapes.new() -> NewShapes { NewShapes { packed: [], oversize: [] } }
 
-pub inline fn Shapes.count(self) -> Size { @packed.size }
+pub fn NewShapes.count(self) -> Size { @packed.size }
+
+pub inline fn NewShapes.push(edit self, shape: Shape) {
+  packed = pack(shape) else {
+    @oversize.push((@packed.size, shape))
+    oversize
+  }
+
+  @packed.push(packed)
+}
+
+const unused = Packed { x: 0, y: 0, z: 0, lengths: 0 }
+
+pub type Shapes { packed: List<Packed>, oversize: Map<PartId, Shape>, pub readonly count: Size }
+
+// It starts with room for that many, and grows if need be.
+pub fn Shapes.new(room: Size) -> Shapes {
+  Shapes { packed: List.filled(room, unused), oversize: Map(), count: 0 }
+}
+
+pub fn Shapes.append(edit self, pieces: [NewShapes]) {
+  starts = lists.boundaries(pieces, @count, piece => piece.count())
+  @count = starts[pieces.size]
+  lists.make_room(edit @packed, @count, unused)
+  parallel.parts(edit @packed, starts, (k, edit packed) => packed.copy_from(pieces[k].packed))
+  for k, piece in pieces {
+    for (index, shape) in piece.oversize { @oversize.put(PartId(starts[k] + index), shape) }
+  }
+}
 
 pub inline fn Shapes.get(self, part: PartId) -> Shape {
   packed = @packed[part]
@@ -67,9 +98,4 @@ pub inline fn Shapes.set(edit self, part: PartId, shape: Shape) {
     @oversize.put(part, shape)
     oversize
   }
-}
-
-pub inline fn Shapes.push(edit self, shape: Shape) {
-  @packed.push(oversize)
-  @set(PartId(@packed.size - 1), shape)
 }

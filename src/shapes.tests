@@ -1,9 +1,18 @@
 import ./geometry { max_coordinate }
 
+fn shapes_of(list: [Shape]) -> Shapes {
+  var shapes = Shapes.new(0)
+  shapes.append(list.map(shape => {
+    var piece = NewShapes.new()
+    piece.push(shape)
+    piece
+  }))
+
+  shapes
+}
+
 test "any shape comes back as it was last set" (first: Shape, second: Shape, third: Shape) {
-  var shapes = Shapes.new()
-  shapes.push(first)
-  shapes.push(second)
+  var shapes = shapes_of([first, second])
   expect shapes.get(0) == first and shapes.get(1) == second
   shapes.set(0, third)
   expect shapes.get(0) == third and shapes.get(1) == second
@@ -19,8 +28,7 @@ test "shapes at the edges of what can be packed" {
     Bounds { x: short, y: long, z: short },
     Bounds { x: short, y: short, z: long },
   )
-  var shapes = Shapes.new()
-  shapes.push(Shape { bounds, clearance })
+  shapes = shapes_of([Shape { bounds, clearance }])
   expect shapes.get(0) == Shape { bounds, clearance }
   expect shapes.oversize.is_empty() == (max(length, clearance) <= length_mask)
 }

@@ -1,31 +1,35 @@
+import random
 import ./geometry { Bounds, Extent }
+import ./plain_files
+import ./reading
 
 const cube = "0 0 0 10 10 10"
 
 fn refusal(file: [u8]) -> (Int, Problem)? {
-  _ = Model.parse(file) catch bad { return (bad.number, bad.problem) }
+  _ = reading.read_model(file) catch bad { return (bad.number, bad.problem) }
   none
 }
 
 test "lengths are read exactly, in micrometers" {
-  model = Model.parse("part bolt#1 steel -1.5 0 2 0.001 1e3 2 12.25")
+  model = reading.read_model("part bolt#1 steel -1.5 0 2 0.001 1e3 2 12.25")
   bounds = Bounds {
     x: Extent { low: -1500, high: 1 },
     y: Extent { low: 0, high: 1_000_000 },
     z: Extent { low: 2000, high: 2000 },
   }
 
-  expect model.shapes.count() == 1 and model.shapes.get(0) == Shape { bounds, clearance: 12_250 }
-  expect model.labels == [Label { name: "bolt#1", trade: "steel" }]
+  expect model.shapes.count == 1 and model.shapes.get(0) == Shape { bounds, clearance: 12_250 }
+  expect model.labels.name_and_trade(0) == ("bolt#1".bytes, "steel".bytes)
 }
 
 test "comments, blank lines, tabs, CR LF and a byte-order mark are accepted" {
-  model = Model.parse("\u{feff}part a t {cube} 0\r\n\r\n  # note\r\n\tpart\tbø  t {cube} 0\r\n")
-  expect model.labels.map(label => label.name) == ["a", "bø"]
+  model =
+    reading.read_model("\u{feff}part a t {cube} 0\r\n\r\n  # note\r\n\tpart\tbø  t {cube} 0\r\n")
+  expect model.labels.count == 2 and model.id_of("a") == 0 and model.id_of("bø") == 1
 }
 
 test "a join exempts two parts only from each other" {
-  model = Model.parse(
+  model = reading.read_model(
     "join b a\npart a t {cube} 0\npart b t {cube} 0\npart c t {cube} 0\njoin b c\njoin c b"
   )
   expect model.judge(Pair.of_parts(0, 1)) is none
@@ -69,4 +73,39 @@ test "damaged input is read or refused, and never panics" (position: u16, new_by
   index = Int(position) % file.size
   if new_byte is some(byte) { file[index] = byte } else { file.truncate(index) }
   _ = refusal(file)
+}
+
+fn as_plain(model: Model) -> plain_files.PlainModel {
+  var plain = plain_files.PlainModel { labels: [], shapes: [], joins: Set() }
+  for part in 0..PartId(model.shapes.count) {
+    (name, trade) = model.labels.name_and_trade(part)
+    plain.labels.push((name.utf8_lossy(), trade.utf8_lossy()))
+    plain.shapes.push(model.shapes.get(part))
+    for other in 0..PartId(model.shapes.count) {
+      if model.joins.has(part, other) { plain.joins.add((Int(part), Int(other))) }
+    }
+  }
+
+  plain
+}
+
+test "a file is read or refused just as it is a line at a time" (seed: u64) {
+  var rng = random.new(seed)
+  var file = plain_files.any_model_file(edit rng, 1 + rng.below(16))
+  for damage_count in 0..4 {
+    (piece_size, pieces_per_wave) = (1 + rng.below(2000), 1 + rng.below(3))
+    expected = plain_files.read_model(file) catch bad {
+      expect damage_count > 0
+      _ = reading.read_model(file, piece_size, pieces_per_wave) catch found {
+        expect found == bad
+        plain_files.damage(edit rng, edit file)
+        continue
+      }
+
+      panic("it accepted {bad}")
+    }
+
+    expect as_plain(reading.read_model(file, piece_size, pieces_per_wave)) == expected
+    plain_files.damage(edit rng, edit file)
+  }
 }
