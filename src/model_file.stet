@@ -1,4 +1,5 @@
 // Reads a model file. Its pieces are parsed apart, and then put together in order.
+import hint
 import parallel
 import ./geometry { Shape }
 import ./joins { Joins }
@@ -7,6 +8,7 @@ import ./lines { BadLine, Problem }
 import ./lists
 import ./model { Model, Pair, PartId }
 import ./pieces { Piece }
+import ./scan
 import ./shapes { NewShapes, Shapes }
 
 pub const line_forms = "`part NAME TRADE X0 Y0 Z0 X1 Y1 Z1 CLEARANCE` or `join NAME NAME`"
@@ -24,12 +26,28 @@ pub type Parsed {
   problem: Problem?,
 }
 
-pub fn parse(take piece: Piece) -> Parsed {
+pub simd fn parse(take piece: Piece) -> Parsed {
   var shapes = NewShapes.new(), labels = NewLabels.new(), joined_names = List<Word>()
   var at = piece.start, line_count = 0, problem: Problem? = none
   text = piece.bytes[..]
   while at < piece.end and problem is none {
     line_count += 1
+    if text.slice(at, at + scan.lookahead) is some(line) {
+      if scan.has_keyword(line, "join") and scan.join_line(line) is some(join) {
+        joined_names.push(Word { start: at + scan.name_start, end: at + join.first_end })
+        joined_names.push(Word { start: at + join.first_end + 1, end: at + join.second_end })
+        at += join.size
+        continue
+      }
+
+      if scan.has_keyword(line, "part") and scan.part_line(line) is some(part) {
+        shapes.push(part.shape)
+        labels.push(line[scan.name_start..part.trade_end], part.name_end - scan.name_start)
+        at += part.size
+        continue
+      }
+    }
+
     end = pieces.line_end(text, at)
     add_any_line(text, at, end, edit shapes, edit labels, edit joined_names) catch found {
       problem = found
@@ -49,6 +67,7 @@ fn add_any_line(
   edit labels: NewLabels,
   edit joined_names: List<Word>,
 ) {
+  hint.no_inline()
   var words = List<Str>()
   lines.split(text[start..end], edit words)
   match words {
