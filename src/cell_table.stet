@@ -1,7 +1,7 @@
 // The one flat hash table that holds the cells of every level, with open addressing. A slot is 32
 // bytes and holds its own key, so most lookups touch one cache line.
 import ./cells { Cell }
-import ./pool { Run }
+import ./blocks { Run }
 
 const initial_slots = 16
 
@@ -10,7 +10,7 @@ const vacant = Cell { x: i32.min_value(), y: 0, z: 0, level: 0 }
 
 pub type Slot {
   pub readonly cell: Cell,
-  pub entries: Run = Run.new(),
+  pub entries: Run = Run { start: 0, count: 0 },
   // A bit for each of the cell's 64 children that's in the table.
   pub children: u64 = 0,
 }

@@ -2,16 +2,13 @@
 // cell speaks for a pair.
 //
 // A cell is 4 times as wide as those of the level below, so it has 64 children. The widths are
-// 8 mm, 33 mm, 131 mm, 0.5 m, 2 m, 8 m, 34 m and so on, up to one that's wider than any model.
+// 16 mm, 66 mm, 0.26 m, 1 m, 4 m, 17 m, 67 m and so on, up to one that's wider than any model.
 part proofs/cells
 
 import ./geometry { Extent, Shape, max_clearance, max_coordinate }
 
 pub const level_count = 17
-const finest_width_bits = 13
-
-// 2 m. A part that's longer than this is laid across several cells. See `Reach.level`.
-const long_part = 1 << 21
+const finest_width_bits = 14
 
 pub type Level = Int where 0 <= it < level_count
 
@@ -26,7 +23,7 @@ pub data Reach { x: Span, y: Span, z: Span }
 
 pub data Cell { x: i32, y: i32, z: i32, level: u8 } where level < level_count
 
-pub fn Reach.of_shape(shape: Shape) -> Reach {
+pub inline fn Reach.of_shape(shape: Shape) -> Reach {
   Reach {
     x: grown(shape.bounds.x, shape.clearance),
     y: grown(shape.bounds.y, shape.clearance),
@@ -34,7 +31,7 @@ pub fn Reach.of_shape(shape: Shape) -> Reach {
   }
 }
 
-fn grown(extent: Extent, clearance: geometry.Clearance) -> Span {
+inline fn grown(extent: Extent, clearance: geometry.Clearance) -> Span {
   Span { low: extent.low - clearance, high: extent.high + clearance }
 }
 
@@ -43,17 +40,14 @@ fn width_bits(level: Level) -> Int { finest_width_bits + 2 * level }
 // Returns the finest level whose cells are wide enough for the part. Any level would give the same
 // clashes, so this only decides the speed.
 //
-// A small part gets cells that are twice as wide as it's long, so it usually touches one or two.
-// That would put most of a building's beams and pipes in the same few cells, for every bolt to look
-// through. So a long part gets cells that suit its width, and is filed in a row of up to 33.
-pub fn Reach.level(self) -> Level {
+// Cells as wide as a beam is long would put most of a building's beams and pipes in the same few.
+// So a long part gets cells that suit its width, and is filed in a row of up to 5.
+pub inline fn Reach.level(self) -> Level {
   (x, y, z) = (@x.high - @x.low, @y.high - @y.low, @z.high - @z.low)
   longest = max(x, max(y, z))
   middle = max(min(x, y), min(max(x, y), z))
-  wanted = max(min(2 * longest, long_part), max(middle, longest.ceil_div(32)))
-  var level: Level = 0
-  while 1 << width_bits(level) < wanted { level += 1 }
-  level
+  wanted = max(middle, longest >> 2)
+  ((wanted >> finest_width_bits).bit_width() + 1) >> 1
 }
 
 // Returns the number, along one axis, of the cell that holds a position.
@@ -74,6 +68,18 @@ pub inline fn Reach.each_cell(self, level: Level, visit: fn(Cell)) {
 pub fn Cell.parent(self) -> Cell? {
   if @level == level_count - 1 { return none }
   Cell { x: @x >> 2, y: @y >> 2, z: @z >> 2, level: @level + 1 }
+}
+
+pub inline fn Cell.ancestor(self, level: Level) -> Cell {
+  require level >= @level
+
+  shift = 2 * (level - @level)
+  Cell {
+    x: i32(Int(@x) >> shift),
+    y: i32(Int(@y) >> shift),
+    z: i32(Int(@z) >> shift),
+    level: u8(level),
+  }
 }
 
 // Returns the bit that stands for this cell among its parent's 64 children.
@@ -99,43 +105,92 @@ inline fn children_along(span: Span, parent: i32, child_level: Level) -> (Int, I
   (max(index_at(span.low, child_level), first), min(index_at(span.high, child_level), first + 3))
 }
 
-// Where a reach lies within one cell. Each axis has a lane of 20 bits:
-// - Bits 0 to 15 say which sixteenths of the cell it touches.
-// - Bit 16 is clear, to take a carry.
-// - Bit 17 is set if it started in an earlier cell.
-pub type Footprint = u64
+// Along each axis, a cell is cut into slices, which are numbered from 1.
+const slice_bits = 14
+const slice_count = 1 << slice_bits
 
-const slice_bits: u64 = 0x0ffff_0ffff_0ffff
-const carry_bits: u64 = 0x10000_10000_10000
-const started_earlier_bits: u64 = 0x20000_20000_20000
+// The first and last slices that a reach touches. `low` is 0 if it started in an earlier cell.
+pub data Stretch { low: i16, high: i16 }
+
+// Where a reach lies within one cell.
+pub data Footprint { x: Stretch, y: Stretch, z: Stretch }
 
 // The reach has to touch the cell.
 pub inline fn Reach.footprint(self, cell: Cell) -> Footprint {
-  packed(lane(@x, cell.x, cell.level), lane(@y, cell.y, cell.level), lane(@z, cell.z, cell.level))
+  Footprint {
+    x: stretch(@x, cell.x, cell.level),
+    y: stretch(@y, cell.y, cell.level),
+    z: stretch(@z, cell.z, cell.level),
+  }
 }
 
-inline fn packed(x: u64, y: u64, z: u64) -> Footprint { x | (y << 20) | (z << 40) }
-
-inline fn lane(span: Span, index: i32, level: Level) -> u64 {
-  start = 16 * Int(index)
-  lane_between(slice_at(span.low, level) - start, slice_at(span.high, level) - start)
+inline fn stretch(span: Span, index: i32, level: Level) -> Stretch {
+  start = slice_count * Int(index)
+  clipped(slice_at(span.low, level) - start + 1, slice_at(span.high, level) - start + 1)
 }
 
-// It's like `index_at`, for sixteenths of a cell.
-inline fn slice_at(position: Position, level: Level) -> Int { position >> (width_bits(level) - 4) }
-
-// The slices are counted from the cell's start, and may lie beyond either end of it.
-inline fn lane_between(first: Int, last: Int) -> u64 {
-  require first <= last, first < 16, last >= 0
-
-  slices = (u64(2) << min(last, 15)) - (u64(1) << max(first, 0))
-  slices | (u64(first < 0) << 17)
+// It's like `index_at`, for slices.
+inline fn slice_at(position: Position, level: Level) -> Int {
+  position >> (width_bits(level) - slice_bits)
 }
 
-// Returns whether two parts should be compared in the cell that these footprints are for. They have
-// to share a slice on each axis, and the cell has to be the first that they share, so that parts
-// which run side by side through many cells are compared only once.
+// The slices may lie beyond either end of the cell.
+inline fn clipped(first: Int, last: Int) -> Stretch {
+  require first <= slice_count, last >= 1
+
+  Stretch { low: i16(max(first, 0)), high: i16(min(last, slice_count)) }
+}
+
+// Returns whether two parts should be compared in the cell that these footprints are for. What they
+// share has to start in it, so that parts which run side by side through many cells are compared
+// only once.
 pub inline fn meet_here(a: Footprint, b: Footprint) -> Bool {
-  // Adding 0xffff to a lane carries unless all of its slices are clear.
-  ((a & b) +% slice_bits) & (carry_bits | started_earlier_bits) == carry_bits
+  start_together(a.x, b.x) & start_together(a.y, b.y) & start_together(a.z, b.z)
+}
+
+inline fn start_together(a: Stretch, b: Stretch) -> Bool {
+  first = max(a.low, b.low)
+  (first > 0) & (first <= min(a.high, b.high))
+}
+
+// Returns the cell's own footprint in its ancestor at that level.
+pub inline fn Cell.outline_at(self, level: Level) -> Footprint {
+  require level > @level
+
+  shift = 2 * (level - @level)
+  Footprint { x: outline(@x, shift), y: outline(@y, shift), z: outline(@z, shift) }
+}
+
+// A slice of the ancestor is as wide as 2^shift of the cell's.
+type Shift = Int where 0 <= it <= 2 * (level_count - 1)
+
+// Returns how many of the cell's slices would fit between its ancestor's start and its own.
+inline fn slices_before(index: i32, shift: Shift) -> Int {
+  (Int(index) & ((1 << shift) - 1)) * slice_count
+}
+
+inline fn outline(index: i32, shift: Shift) -> Stretch {
+  before = slices_before(index, shift)
+  clipped((before >> shift) + 1, ((before + slice_count - 1) >> shift) + 1)
+}
+
+// Turns a footprint in the cell's ancestor at that level into one in the cell, whose outline it has
+// to meet. The result may be a little wider than the reach's own footprint there.
+pub inline fn Footprint.within(self, cell: Cell, level: Level) -> Footprint {
+  require level > cell.level
+
+  shift = 2 * (level - cell.level)
+  Footprint {
+    x: magnified(@x, cell.x, shift),
+    y: magnified(@y, cell.y, shift),
+    z: magnified(@z, cell.z, shift),
+  }
+}
+
+inline fn magnified(coarse: Stretch, index: i32, shift: Shift) -> Stretch {
+  before = slices_before(index, shift)
+  clipped(
+    (Int(coarse.low) - 1) * (1 << shift) - before + 1,
+    Int(coarse.high) * (1 << shift) - before,
+  )
 }

@@ -1,12 +1,14 @@
 // Finds a model's clashes, and how they change when parts move.
 import parallel
 import ./cells { Reach }
+import ./filing { Filing }
 import ./geometry { Bounds, Severity }
 import ./grid { Grid }
 import ./model { Model, Pair, PartId }
 
 // The search is cut into this many jobs, so that a crowded corner doesn't leave cores idle.
 const search_shares = 64
+const blocks_per_job = 128
 
 pub data Clash { pair: Pair, severity: Severity }
 
@@ -45,22 +47,24 @@ pub fn Recheck.apply_to(self, edit clashes: List<Clash>) {
 // A model, with each of its parts filed in a grid.
 pub type Finder { pub readonly model: Model, grid: Grid }
 
-pub fn Finder.new(take model: Model) -> Finder {
-  var grid = Grid.new()
-  for part in 0..PartId(model.shapes.count) {
-    grid.add(part, Reach.of_shape(model.shapes.get(part)))
-  }
-
+pub fn Finder.new(take model: Model, crowd_limit: Int = filing.usual_crowd_limit) -> Finder {
+  grid = Grid.new(model.shapes, Filing.of(model.shapes, crowd_limit))
   Finder { model, grid }
 }
 
-// Returns every clash, worst first.
+// Returns every clash, worst first. No part can have moved yet.
 pub fn Finder.find_all(self) -> List<Clash> {
-  claim is_worst_first(result)
+  tested claim is_worst_first(result)
 
-  gather(@model.shapes.count, (edit found, index) => {
-    part = PartId(index)
-    @grid.each_senior_neighbor(part, @reach_of(part), other => @compare(part, other, edit found))
+  block_count = @grid.block_count
+  gather(block_count.ceil_div(blocks_per_job), (edit found, job) => {
+    @search(job * blocks_per_job, min((job + 1) * blocks_per_job, block_count), edit found)
+  })
+}
+
+simd fn Finder.search(self, first_block: Int, end_block: Int, edit found: List<Clash>) {
+  @grid.each_pair(first_block, end_block, (a, b) => {
+    if not @model.joins.has(a, b) { @compare(a, b, edit found) }
   })
 }
 
@@ -88,10 +92,12 @@ fn Finder.find_involving(self, parts: Set<PartId>) -> List<Clash> {
   ids = parts.keys()
   gather(ids.size, (edit found, index) => {
     part = ids[index]
-    @grid.each_neighbor(@reach_of(part), other => {
+    var neighbors = List<PartId>()
+    @grid.find_neighbors(@reach_of(part), edit neighbors)
+    for other in neighbors {
       // If both are among the parts, the pair is left to the later one.
       if other < part or not parts.has(other) { @compare(part, other, edit found) }
-    })
+    }
   })
 }
 

@@ -3,8 +3,9 @@ import ./geometry { Extent }
 import ./reading
 import ./plain { Building, PlainClash, PlainPart }
 
-fn finder_for(building: Building) -> Finder {
-  Finder.new(reading.read_model(building.model_file()))
+// With a limit of 0, two small parts in one cell are enough to bring in a finer grid.
+fn finder_for(building: Building, crowd_limit: Int = 0) -> Finder {
+  Finder.new(reading.read_model(building.model_file()), crowd_limit)
 }
 
 fn as_plain(clash: Clash) -> PlainClash {
@@ -24,7 +25,7 @@ fn as_plain(clash: Clash) -> PlainClash {
 test "it lists just what comparing every pair would" (seed: u64, size: u8) {
   var rng = random.new(seed)
   building = plain.any_building(edit rng, size % 64)
-  expect finder_for(building).find_all().map(as_plain) == building.clashes()
+  expect finder_for(building, each(0, 100)).find_all().map(as_plain) == building.clashes()
 }
 
 test "larger buildings, which have both kinds of clash at many levels" {
@@ -92,7 +93,7 @@ fn plain_changes(before: [PlainClash], after: [PlainClash]) -> List<PlainChange>
 test "a recheck reports just what checking everything again would" (seed: u64, size: u8) {
   var rng = random.new(seed)
   var building = plain.any_building(edit rng, 1 + size % 32)
-  var finder = finder_for(building)
+  var finder = finder_for(building, each(0, 100))
   for _ in 0..4 {
     earlier = building
     var measured = Map<PartId, Bounds>()
@@ -106,7 +107,7 @@ test "a recheck reports just what checking everything again would" (seed: u64, s
       == plain_changes(earlier.clashes(), building.clashes())
     expect recheck.moved_count
       == measured.count((part, _) => building.parts[part] != earlier.parts[part])
-    expect finder.find_all().map(as_plain) == building.clashes()
+    expect Finder.new(finder.model).find_all().map(as_plain) == building.clashes()
   }
 }
 

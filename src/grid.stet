@@ -1,38 +1,93 @@
 // The hierarchical spatial hash. It proposes the pairs of parts that are worth comparing: each pair
 // whose reaches meet, exactly once, and a few that nearly do.
 //
-// A full check only looks from each part toward coarser levels. But a beam that has moved also has
+// A full check only looks from each cell toward coarser levels. But a beam that has moved also has
 // to find the bolts that haven't, and trying every fine cell along it would take too long. So each
 // cell's ancestors are in the table too, and say which of their children are. A cell stays there
 // when its parts move out.
+import parallel
+import ./blocks { Block, Run, each_lane, lane_count }
 import ./cell_table { CellTable }
-import ./cells { Cell, Footprint, Level, Reach, level_count }
+import ./cells { Cell, Level, Reach, level_count }
+import ./filing { Filing, Occupied }
+import ./lists
 import ./model { PartId }
-import ./pool { Pool, Run }
+import ./shapes { Shapes }
 
-// The footprint lets a search pass over most parts without fetching their shapes.
-data Entry { footprint: Footprint, part: PartId }
+// How many cells a core fills at a time.
+const cells_per_job = 64
 
-pub type Grid { table: CellTable, entries: Pool<Entry>, parts_at_level: [Int; level_count] }
-
-pub fn Grid.new() -> Grid {
-  Grid { table: CellTable.new(), entries: Pool.new(), parts_at_level: [0; level_count] }
+pub type Grid {
+  table: CellTable,
+  // The first `block_count` have been given to cells.
+  blocks: List<Block>,
+  pub readonly block_count: Size,
+  // The cells that the grid was built with, in the order of their blocks, and where those start.
+  first_cells: List<Cell>,
+  first_starts: List<Int>,
+  finest: Level,
+  // A bit for each level that has had a part.
+  occupied_levels: u32,
 }
 
-pub fn Grid.add(edit self, part: PartId, reach: Reach) {
-  level = reach.level()
-  @parts_at_level[level] += 1
-  reach.each_cell(level, cell => {
-    edit slot = @table.get_or_insert(cell)
-    @entries.push(edit slot.entries, Entry { footprint: reach.footprint(cell), part })
-    if slot.entries.count == 1 { @link_ancestors(cell) }
-  })
+pub fn Grid.new(shapes: Shapes, take filing: Filing) -> Grid {
+  var table = replace(edit filing.table, CellTable.new())
+  occupied = filing.occupied
+  starts = lists.boundaries(occupied, 0, one => Int(one.count).ceil_div(lane_count))
+  block_count = starts[occupied.size]
+
+  // The other half is for cells that outgrow their blocks.
+  var all_blocks = List.filled(2 * block_count, blocks.empty), occupied_levels: u32 = 0
+  jobs = occupied.chunks(cells_per_job).list()
+  bounds = List.filled_by(jobs.size + 1, k => starts[min(k * cells_per_job, occupied.size)])
+  _ = parallel.both_complete(
+    () => parallel.parts(
+      edit all_blocks,
+      bounds,
+      (k, edit part) => fill(shapes, filing, jobs[k], edit part),
+    ),
+    () => for k, one in occupied {
+      table.get_or_insert(one.cell).entries = Run {
+        start: u32(starts[k]),
+        count: u32(starts[k + 1] - starts[k]),
+      }
+
+      link_ancestors(edit table, one.cell)
+      occupied_levels |= u32(1) << one.cell.level
+    },
+  )
+
+  Grid {
+    table,
+    blocks: all_blocks,
+    block_count,
+    first_cells: occupied.map(one => one.cell),
+    first_starts: starts,
+    finest: filing.finest,
+    occupied_levels,
+  }
 }
 
-fn Grid.link_ancestors(edit self, cell: Cell) {
+simd fn fill(shapes: Shapes, filing: Filing, occupied: [Occupied], edit out: [Block]) {
+  var at: Size = 0
+  for one in occupied {
+    filing.each_group(
+      one,
+      parts => for part in parts {
+        footprint = Reach.of_shape(shapes.get(part)).footprint(one.cell)
+        out[at / lane_count].set(at % lane_count, part, footprint)
+        at += 1
+      },
+    )
+
+    at = at.round_up(lane_count)
+  }
+}
+
+fn link_ancestors(edit table: CellTable, cell: Cell) {
   var child = cell
   while child.parent() is some(parent) {
-    edit slot = @table.get_or_insert(parent)
+    edit slot = table.get_or_insert(parent)
     is_linked = slot.children != 0
     slot.children |= child.child_bit()
     if is_linked { return }
@@ -40,57 +95,131 @@ fn Grid.link_ancestors(edit self, cell: Cell) {
   }
 }
 
-// The reach has to be the one that the part was added with.
-pub fn Grid.remove(edit self, part: PartId, reach: Reach) {
-  level = reach.level()
-  @parts_at_level[level] -= 1
-  reach.each_cell(level, cell => {
-    edit slot = @table.get_or_insert(cell)
-    at = @entries.items_of(slot.entries).find_where(entry => entry.part == part)
-      else panic("a part is in each cell that it was added to")
-    @entries.swap_remove(edit slot.entries, at)
-  })
-}
+inline fn Grid.level_of(self, reach: Reach) -> Level { max(reach.level(), @finest) }
 
-// Visits the part's neighbors at coarser levels, and those at its own that come before it in the
-// model. So calling this for every part visits each pair from just one side.
-pub inline fn Grid.each_senior_neighbor(self, part: PartId, reach: Reach, visit: fn(PartId)) {
-  own_level = reach.level()
-  @each_at_level(reach, own_level, other => if other < part { visit(other) })
-  @each_coarser(reach, own_level, visit)
-}
-
-// Visits the neighbors of a reach at every level. That includes its own part, if it's in the grid.
-pub fn Grid.each_neighbor(self, reach: Reach, visit: fn(PartId)) {
-  own_level = reach.level()
-  reach.each_cell(own_level, cell => @each_in_and_below(reach, cell, visit))
-  @each_coarser(reach, own_level, visit)
-}
-
-inline fn Grid.each_coarser(self, reach: Reach, own_level: Level, visit: fn(PartId)) {
-  for level in own_level + 1..level_count {
-    if @parts_at_level[level] > 0 { @each_at_level(reach, level, visit) }
+inline fn Grid.each_level_above(self, level: Level, visit: fn(Level)) {
+  var levels = @occupied_levels >> (level + 1) << (level + 1)
+  while levels != 0 {
+    visit(levels.trailing_zeros())
+    levels &= levels - 1
   }
 }
 
-fn Grid.each_in_and_below(self, reach: Reach, cell: Cell, visit: fn(PartId)) {
+inline fn Grid.blocks_of(self, run: Run) -> [Block] { @blocks[run.start..run.end()] }
+
+// Visits the pairs of a part in these blocks and one that's earlier in its cell or at a coarser
+// level. So all the blocks together give each pair once. Nothing can have been added or removed.
+pub inline fn Grid.each_pair(self, first_block: Int, end_block: Int, visit: fn(PartId, PartId)) {
+  var k = @first_starts.partition_point(start => start <= first_block) - 1
+  while @first_starts[k] < end_block {
+    (cell, cell_start) = (@first_cells[k], @first_starts[k])
+    (start, end) = (max(cell_start, first_block), min(@first_starts[k + 1], end_block))
+    each_pair_within(@blocks[cell_start..end], start - cell_start, visit)
+    @each_level_above(
+      cell.level,
+      level => @each_pair_across(cell, @blocks[start..end], level, visit),
+    )
+    k += 1
+  }
+}
+
+inline fn each_pair_within(own: [Block], first: Int, visit: fn(PartId, PartId)) {
+  for at in first..own.size {
+    block = own[at]
+    each_lane(block.used_lanes(), lane => {
+      (part, footprint) = (block.parts[lane], block.footprint(lane))
+      for earlier in own[..at] {
+        each_lane(earlier.lanes_that_meet(footprint), other => visit(part, earlier.parts[other]))
+      }
+
+      earlier_lanes = block.lanes_that_meet(footprint) & u16((1 << lane) - 1)
+      each_lane(earlier_lanes, other => visit(part, block.parts[other]))
+    })
+  }
+}
+
+// The coarser cell is looked up and sifted once for all of the fine cell's parts.
+inline fn Grid.each_pair_across(
+  self,
+  cell: Cell,
+  own: [Block],
+  level: Level,
+  visit: fn(PartId, PartId),
+) {
+  slot = @table.get(cell.ancestor(level)) else return
+  outline = cell.outline_at(level)
+  for coarse in @blocks_of(slot.entries) {
+    each_lane(coarse.lanes_that_meet(outline), lane => {
+      (senior, footprint) = (coarse.parts[lane], coarse.footprint(lane).within(cell, level))
+      for block in own {
+        each_lane(block.lanes_that_meet(footprint), other => visit(block.parts[other], senior))
+      }
+    })
+  }
+}
+
+pub simd fn Grid.add(edit self, part: PartId, reach: Reach) {
+  level = @level_of(reach)
+  @occupied_levels |= u32(1) << level
+  reach.each_cell(level, cell => {
+    run = @table.get_or_insert(cell).entries
+    if run.count == 0 { link_ancestors(edit @table, cell) }
+    at = match @blocks_of(run).find_last_where(block => block.used_lanes() != 0xffff) {
+      some(index) => run.start + index
+      none => @enlarge(cell, run)
+    }
+
+    edit block = @blocks[at]
+    block.set((~block.used_lanes()).trailing_zeros(), part, reach.footprint(cell))
+  })
+}
+
+// Moves a cell's blocks to where they have room for more, and returns the place of an empty one.
+fn Grid.enlarge(edit self, cell: Cell, run: Run) -> Int {
+  larger = Run { start: u32(@block_count), count: run.count + run.count / 4 + 1 }
+  @block_count = larger.end()
+  lists.make_room(edit @blocks, @block_count, blocks.empty)
+  @blocks.copy_items(run.start, larger.start, run.count)
+  @table.get_or_insert(cell).entries = larger
+  larger.end() - 1
+}
+
+// The reach has to be one that the part was added with.
+pub simd fn Grid.remove(edit self, part: PartId, reach: Reach) {
+  reach.each_cell(@level_of(reach), cell => {
+    (run, footprint) = (@table.get_or_insert(cell).entries, reach.footprint(cell))
+    for at in reverse Int(run.start)..run.end() {
+      if @blocks[at].find(part, footprint) is some(lane) {
+        @blocks[at].clear(lane)
+        return
+      }
+    }
+
+    panic("a part is in each cell that it was added to")
+  })
+}
+
+// Adds the neighbors of a reach at every level. That includes its own part, if it's in the grid.
+pub simd fn Grid.find_neighbors(self, reach: Reach, edit found: List<PartId>) {
+  own_level = @level_of(reach)
+  reach.each_cell(own_level, cell => @find_in_and_below(reach, cell, edit found))
+  @each_level_above(own_level, level => reach.each_cell(level, cell => {
+    if @table.get(cell) is some(slot) { @find_in_cell(reach, cell, slot.entries, edit found) }
+  }))
+}
+
+simd fn Grid.find_in_and_below(self, reach: Reach, cell: Cell, edit found: List<PartId>) {
   slot = @table.get(cell) else return
-  @each_in_cell(reach, cell, slot.entries, visit)
+  @find_in_cell(reach, cell, slot.entries, edit found)
   if slot.children == 0 { return }
   reach.each_child(cell, child => {
-    if slot.children & child.child_bit() != 0 { @each_in_and_below(reach, child, visit) }
+    if slot.children & child.child_bit() != 0 { @find_in_and_below(reach, child, edit found) }
   })
 }
 
-inline fn Grid.each_at_level(self, reach: Reach, level: Level, visit: fn(PartId)) {
-  reach.each_cell(level, cell => {
-    if @table.get(cell) is some(slot) { @each_in_cell(reach, cell, slot.entries, visit) }
-  })
-}
-
-inline fn Grid.each_in_cell(self, reach: Reach, cell: Cell, run: Run, visit: fn(PartId)) {
+inline fn Grid.find_in_cell(self, reach: Reach, cell: Cell, run: Run, edit found: List<PartId>) {
   footprint = reach.footprint(cell)
-  for entry in @entries.items_of(run) {
-    if cells.meet_here(footprint, entry.footprint) { visit(entry.part) }
+  for block in @blocks_of(run) {
+    each_lane(block.lanes_that_meet(footprint), lane => found.push(block.parts[lane]))
   }
 }

@@ -26,14 +26,6 @@ pub proof fn a_clash_has_one_cell(a: Shape, b: Shape, cell: Cell) {
     along_one_axis(p.x, q.x, cell.x, cell.level)
     along_one_axis(p.y, q.y, cell.y, cell.level)
     along_one_axis(p.z, q.z, cell.z, cell.level)
-    lanes_are_independent(
-      lane(p.x, cell.x, cell.level),
-      lane(p.y, cell.y, cell.level),
-      lane(p.z, cell.z, cell.level),
-      lane(q.x, cell.x, cell.level),
-      lane(q.y, cell.y, cell.level),
-      lane(q.z, cell.z, cell.level),
-    )
   }
 }
 
@@ -76,9 +68,6 @@ spec fn first_shared(a: Span, b: Span, level: Level) -> Int {
   max(index_at(a.low, level), index_at(b.low, level))
 }
 
-spec fn is_lane(bits: u64) -> Bool { bits & ~0x2ffff == 0 }
-spec fn lanes_meet(a: u64, b: u64) -> Bool { a & b & 0xffff != 0 and a & b & 0x20000 == 0 }
-
 proof fn levels_nest(position: Position, level: Level) {
   require level < level_count - 1
 
@@ -86,7 +75,7 @@ proof fn levels_nest(position: Position, level: Level) {
 }
 
 proof fn slices_nest(position: Position, level: Level) {
-  claim 0 <= slice_at(position, level) - 16 * index_at(position, level) < 16
+  claim 0 <= slice_at(position, level) - slice_count * index_at(position, level) < slice_count
 }
 
 proof fn order_is_kept(low: Position, high: Position, level: Level) {
@@ -105,8 +94,7 @@ proof fn first_shared_is_covered(a: Span, b: Span, level: Level) {
 proof fn along_one_axis(a: Span, b: Span, index: i32, level: Level) {
   require spans_overlap(a, b), covers(a, index, level), covers(b, index, level)
 
-  claim is_lane(lane(a, index, level)), is_lane(lane(b, index, level))
-  claim lanes_meet(lane(a, index, level), lane(b, index, level))
+  claim start_together(stretch(a, index, level), stretch(b, index, level))
     == (index == first_shared(a, b, level))
 
   slices_nest(a.low, level)
@@ -117,27 +105,4 @@ proof fn along_one_axis(a: Span, b: Span, index: i32, level: Level) {
   order_is_kept(a.low, b.high, level)
   order_is_kept(b.low, a.high, level)
   order_is_kept(b.low, b.high, level)
-  start = 16 * Int(index)
-  overlapping_lanes(
-    slice_at(a.low, level) - start,
-    slice_at(a.high, level) - start,
-    slice_at(b.low, level) - start,
-    slice_at(b.high, level) - start,
-  )
-}
-
-proof fn overlapping_lanes(a_first: Int, a_last: Int, b_first: Int, b_last: Int) {
-  require max(a_first, b_first) <= min(a_last, b_last)
-  require max(a_first, b_first) < 16, min(a_last, b_last) >= 0
-
-  claim is_lane(lane_between(a_first, a_last)), is_lane(lane_between(b_first, b_last))
-  claim lanes_meet(lane_between(a_first, a_last), lane_between(b_first, b_last))
-    == (a_first >= 0 or b_first >= 0) by bits
-}
-
-proof fn lanes_are_independent(a_x: u64, a_y: u64, a_z: u64, b_x: u64, b_y: u64, b_z: u64) {
-  require is_lane(a_x), is_lane(a_y), is_lane(a_z), is_lane(b_x), is_lane(b_y), is_lane(b_z)
-
-  claim meet_here(packed(a_x, a_y, a_z), packed(b_x, b_y, b_z))
-    == (lanes_meet(a_x, b_x) and lanes_meet(a_y, b_y) and lanes_meet(a_z, b_z)) by bits
 }

@@ -1,0 +1,130 @@
+// Works out, on all cores, which of a model's parts are in each cell.
+import parallel
+import ./blocks { Run }
+import ./cell_table { CellTable }
+import ./cells { Cell, Level, Reach }
+import ./model { PartId }
+import ./shapes { Shapes }
+
+const batch_size = 1 << 15
+
+// 4 m. Sifting a few dozen parts takes less time than looking up a cell, so the finer grids are
+// only used if this one is crowded.
+const usual_finest_level = 4
+
+// A grid is crowded if a part has more than this many others in its cell, on average.
+pub const usual_crowd_limit = 500
+
+// Some parts that are next to each other in the model, grouped by cell. The parts of `cells[k]` are
+// from `starts[k]` to `starts[k + 1]`.
+type Batch { cells: List<Cell>, starts: List<u32>, parts: List<PartId>, lowest_level: Level }
+
+simd fn Batch.of(shapes: Shapes, first: PartId, end: PartId, finest: Level) -> Batch {
+  var table = CellTable.new(), found = List<Cell>(), starts = List<u32>()
+  var entries = List<(u32, PartId)>(), lowest_level = finest
+  entries.reserve(2 * (end - first))
+  for part in first..end {
+    reach = Reach.of_shape(shapes.get(part))
+    suited = reach.level()
+    lowest_level = min(lowest_level, suited)
+    reach.each_cell(max(suited, finest), cell => {
+      edit slot = table.get_or_insert(cell)
+      if slot.entries.count == 0 {
+        slot.entries = Run { start: u32(found.size), count: 1 }
+        found.push(cell)
+        starts.push(0)
+      }
+
+      starts[slot.entries.start] += 1
+      entries.push((slot.entries.start, part))
+    })
+  }
+
+  // A counting sort. Each count becomes its cell's end, and is moved back to its start.
+  for k in 1..starts.size { starts[k] += starts[k - 1] }
+  var parts = List.filled(entries.size, PartId(0))
+  for (k, part) in reverse entries {
+    starts[k] -= 1
+    parts[starts[k]] = part
+  }
+
+  starts.push(u32(parts.size))
+  Batch { cells: found, starts, parts, lowest_level }
+}
+
+// One batch's parts in a cell. `earlier` is the place of that cell's previous group plus 1, or 0.
+data Group { batch: u32, index: u32, earlier: u32 }
+
+pub data Occupied { cell: Cell, count: u32, last_group: u32 }
+
+pub type Filing {
+  pub readonly finest: Level,
+  // They're in the order that the model first touches them, which keeps neighbors together.
+  pub readonly occupied: List<Occupied>,
+  // It has those cells, and each one's `entries.start` is its place among them.
+  pub table: CellTable,
+  batches: List<Batch>,
+  groups: List<Group>,
+}
+
+pub fn Filing.of(shapes: Shapes, crowd_limit: Int) -> Filing {
+  var finest: Level = usual_finest_level
+  loop {
+    filing = Filing.from_level(shapes, finest)
+    has_smaller_parts = filing.batches.any(batch => batch.lowest_level < finest)
+    if not has_smaller_parts or filing.crowding() <= F64(crowd_limit) * F64(shapes.count) {
+      return filing
+    }
+
+    finest -= 1
+  }
+}
+
+// Returns how many pairs share a cell of the finest grid, counting each both ways.
+fn Filing.crowding(self) -> F64 {
+  @occupied.sum(one => if one.cell.level == @finest {
+    F64(one.count) * F64(one.count - 1)
+  } else {
+    0.0
+  })
+}
+
+fn Filing.from_level(shapes: Shapes, finest: Level) -> Filing {
+  batches = parallel.filled_by(shapes.count.ceil_div(batch_size), k => {
+    Batch.of(
+      shapes,
+      PartId(k * batch_size),
+      PartId(min((k + 1) * batch_size, shapes.count)),
+      finest,
+    )
+  })
+
+  var table = CellTable.new(), occupied = List<Occupied>(), groups = List<Group>()
+  for number, batch in batches {
+    for index, cell in batch.cells {
+      edit slot = table.get_or_insert(cell)
+      if slot.entries.count == 0 {
+        slot.entries = Run { start: u32(occupied.size), count: 1 }
+        occupied.push(Occupied { cell, count: 0, last_group: 0 })
+      }
+
+      edit one = occupied[slot.entries.start]
+      groups.push(Group { batch: u32(number), index: u32(index), earlier: one.last_group })
+      one.count += batch.starts[index + 1] - batch.starts[index]
+      one.last_group = u32(groups.size)
+    }
+  }
+
+  Filing { finest, occupied, table, batches, groups }
+}
+
+// Visits the cell's parts, some at a time.
+pub inline fn Filing.each_group(self, occupied: Occupied, visit: fn([PartId])) {
+  var next = occupied.last_group
+  while next != 0 {
+    group = @groups[next - 1]
+    batch = @batches[group.batch]
+    visit(batch.parts[batch.starts[group.index]..batch.starts[group.index + 1]])
+    next = group.earlier
+  }
+}
