@@ -2,9 +2,10 @@
 import parallel
 import ./cells { Reach }
 import ./filing { Filing }
-import ./geometry { Bounds, Severity }
+import ./geometry { Severity }
 import ./grid { Grid }
 import ./model { Model, Pair, PartId }
+import ./survey { Measurement }
 
 // The search is cut into this many jobs, so that a crowded corner doesn't leave cores idle.
 const search_shares = 64
@@ -70,7 +71,8 @@ simd fn Finder.search(self, first_block: Int, end_block: Int, edit found: List<C
 
 // Puts parts where they were measured. Only those that moved are checked, once in the old place and
 // once in the new, so the work doesn't grow with the model or with its list of clashes.
-pub fn Finder.recheck(edit self, measured: Map<PartId, Bounds>) -> Recheck {
+pub fn Finder.recheck(edit self, round: [Measurement]) -> Recheck {
+  measured = Map.of(round, one => (one.part, one.bounds))
   var moved = Set<PartId>()
   for part, bounds in measured {
     if bounds != @model.shapes.get(part).bounds { moved.add(part) }

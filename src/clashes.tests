@@ -1,5 +1,5 @@
 import random
-import ./geometry { Extent }
+import ./geometry { Bounds, Extent }
 import ./reading
 import ./plain { Building, PlainClash, PlainPart }
 
@@ -102,7 +102,7 @@ test "a recheck reports just what checking everything again would" (seed: u64, s
       measured[PartId(index)] = bounds_of(building.parts[index])
     }
 
-    recheck = finder.recheck(measured)
+    recheck = finder.recheck(measured.map((part, bounds) => Measurement { part, bounds }))
     expect recheck.changes.map(as_plain_change)
       == plain_changes(earlier.clashes(), building.clashes())
     expect recheck.moved_count
@@ -120,6 +120,6 @@ test "a beam that moves finds a bolt that didn't" {
   planned = finder.model.shapes.get(0).bounds
   raised = Bounds { ..planned, z: Extent { low: 12_000, high: 612_000 } }
   clash = Clash { pair: Pair.of_parts(0, 1), severity: :overlap(2000) }
-  expect finder.recheck(Map.of_pairs([(0, raised)])).changes == [:appeared(clash)]
-  expect finder.recheck(Map.of_pairs([(0, planned)])).changes == [:cleared(clash)]
+  expect finder.recheck([Measurement { part: 0, bounds: raised }]).changes == [:appeared(clash)]
+  expect finder.recheck([Measurement { part: 0, bounds: planned }]).changes == [:cleared(clash)]
 }

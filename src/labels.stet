@@ -223,6 +223,10 @@ pub inline fn Labels.name_and_trade(self, part: PartId) -> ([u8], [u8]) {
   (label[..space], label[space + 1..])
 }
 
+pub inline fn Labels.prefetch(self, part: PartId) {
+  @texts.bytes.prefetch(from_offset(@texts.offsets[part]))
+}
+
 // The name has no space in it.
 pub simd fn Labels.find(self, name: [u8]) -> PartId? {
   hashed = hash(name)

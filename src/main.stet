@@ -10,7 +10,10 @@ import ./model_file { ModelReader }
 import ./lines { BadLine }
 import ./model { Model }
 import ./report
-import ./survey { Round, Survey }
+import ./survey { Measurement, Survey }
+
+// A long list is worded and written this much at a time.
+const lines_per_write = 1 << 14
 
 // Lists the parts of a building that collide or stand too close, worst first, and then what
 // each round of site measurements changes. Exits with 0 if no clash is left, 1 if any is, 2 for bad
@@ -53,6 +56,12 @@ fn print(fill: fn(fn([u8]) fails io.Error) fails io.Error) {
   }
 }
 
+fn write_list(model: Model, clashes: [Clash], add: fn([u8]) fails io.Error) {
+  for some_clashes in clashes.chunks(lines_per_write) {
+    for text in report.list(model.labels, some_clashes) { add(text) }
+  }
+}
+
 type Inspection {
   finder: Finder,
   clash_count: Int,
@@ -66,8 +75,8 @@ fn Inspection.start(take model: Model, is_full: Bool) -> Inspection {
   finder = Finder.new(model)
   found = finder.find_all()
   print(add => {
-    add(report.model_heading(finder.model, found.size))
-    report.write_list(finder.model, found, add)
+    add(report.model_heading(finder.model.shapes.count, found.size))
+    write_list(finder.model, found, add)
   })
 
   Inspection {
@@ -81,20 +90,22 @@ fn Inspection.start(take model: Model, is_full: Bool) -> Inspection {
 // Answers each round as soon as it ends. The path is none for standard input.
 fn Inspection.follow(edit self, path: Path?) {
   name = if path is some(file) { "{file}" } else { "standard input" }
-  var survey = Survey.new()
+  var rounds = Survey.new()
   {
-    io.reader_or_stdin(path).each_line(line => {
-      ended = survey.add_line(@finder.model, line) catch bad { fail bad_line(name, bad) }
-      if ended is some(round) { @answer(round) }
-    })
+    var input = Input.open(path)
+    while input.next(true, piece => survey.parse(@finder.model.labels, piece)) is some(wave) {
+      for parsed in wave {
+        if rounds.add(parsed, round => @answer(round)) is some(bad) { fail bad_line(name, bad) }
+      }
+    }
   } catch io.Error(e) {
     fail Failure.bad_input(e.unquoted())
   }
 
-  if survey.end_round() is some(round) { @answer(round) }
+  rounds.end_round(round => @answer(round))
 }
 
-fn Inspection.answer(edit self, round: Round) {
+fn Inspection.answer(edit self, round: [Measurement]) {
   recheck = @finder.recheck(round)
   @clash_count += recheck.growth()
   @round_count += 1
@@ -102,8 +113,8 @@ fn Inspection.answer(edit self, round: Round) {
   print(add => {
     add(report.round_heading(@round_count, recheck.moved_count, @clash_count))
     match @full_list {
-      some(list) => report.write_list(@finder.model, list, add)
-      none => report.write_changes(@finder.model, recheck.changes, add)
+      some(list) => write_list(@finder.model, list, add)
+      none => for text in report.changes(@finder.model.labels, recheck.changes) { add(text) }
     }
   })
 }
@@ -111,7 +122,7 @@ fn Inspection.answer(edit self, round: Round) {
 // Returns how many clashes are left.
 fn run(options: Options) -> Int {
   var inspection = Inspection.start(read_model(options.model.path()), options.full)
-  for survey in options.surveys { inspection.follow(survey.path()) }
+  for file in options.surveys { inspection.follow(file.path()) }
   inspection.clash_count
 }
 

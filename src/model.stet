@@ -2,7 +2,6 @@
 import ./geometry { Bounds, Severity, Shape }
 import ./joins { Joins }
 import ./labels { Labels }
-import ./lines { Problem }
 import ./shapes { Shapes }
 
 // A part's place in the model file, counted from 0.
@@ -26,10 +25,6 @@ pub type Model {
 
 pub fn Model.new(take shapes: Shapes, take labels: Labels, take joins: Joins) -> Model {
   Model { shapes, labels, joins }
-}
-
-pub fn Model.id_of(self, name: Str) -> PartId {
-  @labels.find(name) else fail Problem.unknown_part(name)
 }
 
 pub fn Model.move_part(edit self, part: PartId, bounds: Bounds) {

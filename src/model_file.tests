@@ -25,7 +25,7 @@ test "lengths are read exactly, in micrometers" {
 test "comments, blank lines, tabs, CR LF and a byte-order mark are accepted" {
   model =
     reading.read_model("\u{feff}part a t {cube} 0\r\n\r\n  # note\r\n\tpart\tbø  t {cube} 0\r\n")
-  expect model.labels.count == 2 and model.id_of("a") == 0 and model.id_of("bø") == 1
+  expect model.labels.count == 2 and model.labels.find("a") == 0 and model.labels.find("bø") == 1
 }
 
 test "a join exempts two parts only from each other" {

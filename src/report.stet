@@ -1,43 +1,70 @@
 // The wording of what's printed.
-import io
+import parallel
 import ./clashes { Change, Clash }
 import ./geometry { Severity }
-import ./lines { Millimeters }
-import ./model { Model }
+import ./labels { Labels }
+import ./model { PartId }
 
-pub fn write_list(model: Model, clashes: [Clash], add: fn([u8]) fails io.Error) {
-  var line = ""
-  for clash in clashes {
-    line.clear()
-    add_clash(edit line, model, clash)
-    line.push('\n')
-    add(line)
-  }
+// How many lines a core words at a time.
+const lines_per_job = 512
+const usual_line_size = 128
+
+// These return the text in pieces.
+pub fn list(labels: Labels, clashes: [Clash]) -> List<List<u8>> {
+  lines_for(
+    labels,
+    clashes,
+    clash => clash,
+    (edit out, clash) => add_clash(edit out, labels, clash),
+  )
 }
 
-pub fn write_changes(model: Model, changes: [Change], add: fn([u8]) fails io.Error) {
-  var line = ""
-  for change in changes {
-    line.clear()
-    line.add(match change {
-      :appeared(_) => "new      "
-      :altered(_, _) => "changed  "
-      :cleared(_) => "cleared  "
-    })
+pub fn changes(labels: Labels, all: [Change]) -> List<List<u8>> {
+  lines_for(
+    labels,
+    all,
+    change => change.clash(),
+    (edit out, change) => {
+      match change {
+        :appeared(_) => out.extend("new      ")
+        :altered(_, _) => out.extend("changed  ")
+        :cleared(_) => out.extend("cleared  ")
+      }
 
-    add_clash(edit line, model, change.clash())
-    if change is :altered(_, was) {
-      line.add(", was ")
-      add_measure(edit line, was)
+      add_clash(edit out, labels, change.clash())
+      if change is :altered(_, was) {
+        out.extend(", was ")
+        add_measure(edit out, was)
+      }
+    },
+  )
+}
+
+inline fn lines_for<T: Plain>(
+  labels: Labels,
+  items: [T],
+  clash_of: pure fn(T) -> Clash,
+  add_line: pure fn(edit List<u8>, T),
+) -> List<List<u8>> {
+  parallel.map(items.chunks(lines_per_job).list(), job => {
+    for item in job {
+      labels.prefetch(clash_of(item).pair.first)
+      labels.prefetch(clash_of(item).pair.second)
     }
 
-    line.push('\n')
-    add(line)
-  }
+    var out = List<u8>()
+    out.reserve(job.size * usual_line_size)
+    for item in job {
+      add_line(edit out, item)
+      out.push('\n')
+    }
+
+    out
+  })
 }
 
-pub fn model_heading(model: Model, clash_count: Int) -> Text {
-  "Model: {counted_parts(model.shapes.count)}, {counted_clashes(clash_count)}\n"
+pub fn model_heading(part_count: Int, clash_count: Int) -> Text {
+  "Model: {counted_parts(part_count)}, {counted_clashes(clash_count)}\n"
 }
 
 pub fn round_heading(number: Int, moved_count: Int, clash_count: Int) -> Text {
@@ -47,25 +74,48 @@ pub fn round_heading(number: Int, moved_count: Int, clash_count: Int) -> Text {
 fn counted_parts(count: Int) -> Text { count.with_noun("part", "parts") }
 fn counted_clashes(count: Int) -> Text { count.with_noun("clash", "clashes") }
 
-fn add_clash(edit line: Text, model: Model, clash: Clash) {
+fn add_clash(edit out: List<u8>, labels: Labels, clash: Clash) {
   Clash { pair, severity } = clash
-  (first, first_trade) = model.labels.name_and_trade(pair.first)
-  (second, second_trade) = model.labels.name_and_trade(pair.second)
-  line.add(if severity is :overlap(_) { "overlap    " } else { "too close  " })
-  line.add(
-    concat([first, " (", first_trade, ") and ", second, " (", second_trade, "): "]).utf8_lossy()
-  )
-  add_measure(edit line, severity)
-  if severity is :too_close(_, required) { line.add(", needs {millimeters(required)} mm") }
-}
-
-fn add_measure(edit line: Text, severity: Severity) {
-  match severity {
-    :overlap(depth) => line.add("{millimeters(depth)} mm deep")
-    :too_close(distance, _) => line.add("{millimeters(distance)} mm apart")
+  if severity is :overlap(_) { out.extend("overlap    ") } else { out.extend("too close  ") }
+  add_label(edit out, labels, pair.first)
+  out.extend(") and ")
+  add_label(edit out, labels, pair.second)
+  out.extend("): ")
+  add_measure(edit out, severity)
+  if severity is :too_close(_, required) {
+    out.extend(", needs ")
+    add_millimeters(edit out, required)
+    out.extend(" mm")
   }
 }
 
-fn millimeters(micrometers: Int) -> Text {
-  Millimeters.units(micrometers).text().without_trailing_zeros()
+inline fn add_label(edit out: List<u8>, labels: Labels, part: PartId) {
+  (name, trade) = labels.name_and_trade(part)
+  out.extend(name)
+  out.extend(" (")
+  out.extend(trade)
+}
+
+fn add_measure(edit out: List<u8>, severity: Severity) {
+  match severity {
+    :overlap(depth) => {
+      add_millimeters(edit out, depth)
+      out.extend(" mm deep")
+    }
+    :too_close(distance, _) => {
+      add_millimeters(edit out, distance)
+      out.extend(" mm apart")
+    }
+  }
+}
+
+// It has no trailing zeros.
+inline fn add_millimeters(edit out: List<u8>, micrometers: Size) {
+  out.extend_number(micrometers / 1000, 10)
+  var rest = micrometers % 1000
+  if rest != 0 { out.push('.') }
+  while rest != 0 {
+    out.push('0' + u8(rest / 100))
+    rest = rest % 100 * 10
+  }
 }
