@@ -3,8 +3,10 @@
 // Only this module and `input` read or write anything.
 import cli
 import io
+import parallel
 import system
-import ./clashes { Clash, Finder }
+import ./clashes { Clash }
+import ./finder { Finder }
 import ./input { Input }
 import ./model_file { ModelReader }
 import ./lines { BadLine }
@@ -72,22 +74,22 @@ type Inspection {
 
 // Checks the whole model, and prints its clashes.
 fn Inspection.start(take model: Model, is_full: Bool) -> Inspection {
-  finder = Finder.new(model)
-  found = finder.find_all()
+  (checked, found) = finder.check(model)
   print(add => {
-    add(report.model_heading(finder.model.shapes.count, found.size))
-    write_list(finder.model, found, add)
+    add(report.model_heading(checked.model.shapes.count, found.size))
+    write_list(checked.model, found, add)
   })
 
   Inspection {
-    finder,
+    finder: checked,
     clash_count: found.size,
     round_count: 0,
     full_list: if is_full { found } else { none },
   }
 }
 
-// Answers each round as soon as it ends. The path is none for standard input.
+// Answers all the rounds that have ended before it waits for more.
+// The path is none for standard input.
 fn Inspection.follow(edit self, path: Path?) {
   name = if path is some(file) { "{file}" } else { "standard input" }
   var rounds = Survey.new()
@@ -95,28 +97,56 @@ fn Inspection.follow(edit self, path: Path?) {
     var input = Input.open(path)
     while input.next(true, piece => survey.parse(@finder.model.labels, piece)) is some(wave) {
       for parsed in wave {
-        if rounds.add(parsed, round => @answer(round)) is some(bad) { fail bad_line(name, bad) }
+        if rounds.add(parsed, round => @add_round(round)) is some(bad) {
+          @answer()
+          fail bad_line(name, bad)
+        }
       }
+
+      @answer()
     }
   } catch io.Error(e) {
     fail Failure.bad_input(e.unquoted())
   }
 
-  rounds.end_round(round => @answer(round))
+  rounds.end_round(round => @add_round(round))
+  @answer()
 }
 
-fn Inspection.answer(edit self, round: [Measurement]) {
-  recheck = @finder.recheck(round)
-  @clash_count += recheck.growth()
-  @round_count += 1
-  if edit @full_list is some(list) { recheck.apply_to(edit list) }
-  print(add => {
-    add(report.round_heading(@round_count, recheck.moved_count, @clash_count))
-    match @full_list {
-      some(list) => write_list(@finder.model, list, add)
-      none => for text in report.changes(@finder.model.labels, recheck.changes) { add(text) }
+fn Inspection.add_round(edit self, round: [Measurement]) {
+  @finder.add_round(round)
+  if @finder.is_recheck_due() { @answer() }
+}
+
+// Prints what the rounds since the last call have changed.
+fn Inspection.answer(edit self) {
+  rechecks = @finder.recheck()
+  if rechecks.is_empty() { return }
+  var headings = List<Text>()
+  for recheck in rechecks {
+    @clash_count += recheck.growth()
+    @round_count += 1
+    headings.push(report.round_heading(@round_count, recheck.moved_count, @clash_count))
+  }
+
+  model = @finder.model
+  if edit @full_list is some(list) {
+    return print(
+      add => for k, recheck in rechecks {
+        recheck.apply_to(edit list)
+        add(headings[k])
+        write_list(model, list, add)
+      }
+    )
+  }
+
+  texts = parallel.map(rechecks, recheck => report.changes(model.labels, recheck.changes))
+  print(
+    add => for k, heading in headings {
+      add(heading)
+      for text in texts[k] { add(text) }
     }
-  })
+  )
 }
 
 // Returns how many clashes are left.

@@ -1,5 +1,5 @@
 // A building's parts and joins.
-import ./geometry { Bounds, Severity, Shape }
+import ./geometry { Severity, Shape }
 import ./joins { Joins }
 import ./labels { Labels }
 import ./shapes { Shapes }
@@ -27,9 +27,7 @@ pub fn Model.new(take shapes: Shapes, take labels: Labels, take joins: Joins) ->
   Model { shapes, labels, joins }
 }
 
-pub fn Model.move_part(edit self, part: PartId, bounds: Bounds) {
-  @shapes.set(part, Shape { ..@shapes.get(part), bounds })
-}
+pub inline fn Model.set_shape(edit self, part: PartId, shape: Shape) { @shapes.set(part, shape) }
 
 // Returns how the two parts clash, or none if they don't.
 pub fn Model.judge(self, pair: Pair) -> Severity? {

@@ -83,6 +83,8 @@ pub fn Shapes.append(edit self, pieces: [NewShapes]) {
   }
 }
 
+pub inline fn Shapes.prefetch(self, part: PartId) { @packed.prefetch(part) }
+
 pub inline fn Shapes.get(self, part: PartId) -> Shape {
   packed = @packed[part]
   if packed.lengths == oversize.lengths { @get_oversize(part) } else { packed.unpack() }

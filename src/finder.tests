@@ -4,8 +4,8 @@ import ./reading
 import ./plain { Building, PlainClash, PlainPart }
 
 // With a limit of 0, two small parts in one cell are enough to bring in a finer grid.
-fn finder_for(building: Building, crowd_limit: Int = 0) -> Finder {
-  Finder.new(reading.read_model(building.model_file()), crowd_limit)
+fn check_building(building: Building, crowd_limit: Int = 0) -> (Finder, List<Clash>) {
+  check(reading.read_model(building.model_file()), crowd_limit)
 }
 
 fn as_plain(clash: Clash) -> PlainClash {
@@ -25,15 +25,14 @@ fn as_plain(clash: Clash) -> PlainClash {
 test "it lists just what comparing every pair would" (seed: u64, size: u8) {
   var rng = random.new(seed)
   building = plain.any_building(edit rng, size % 64)
-  expect finder_for(building, each(0, 100)).find_all().map(as_plain) == building.clashes()
+  expect check_building(building, each(0, 100)).1.map(as_plain) == building.clashes()
 }
 
 test "larger buildings, which have both kinds of clash at many levels" {
   var rng = random.new(1), levels = Set<Int>(), kinds = Set<Bool>()
   for _ in 0..20 {
     building = plain.any_building(edit rng, 200)
-    finder = finder_for(building)
-    found = finder.find_all()
+    (finder, found) = check_building(building)
     expect found.map(as_plain) == building.clashes()
     for clash in found {
       levels.add(Reach.of_shape(finder.model.shapes.get(clash.pair.first)).level())
@@ -50,7 +49,7 @@ test "beams that share many cells clash once, and a bolt is found at their far e
     part b steel -20000 140 -300 20000 440 300 0
     part bolt steel 19990 -10 305 19998 -2 335 6
     """
-  expect Finder.new(reading.read_model(model)).find_all() == [
+  expect check(reading.read_model(model)).1 == [
     Clash { pair: Pair.of_parts(0, 1), severity: :overlap(10_000) },
     Clash { pair: Pair.of_parts(0, 2), severity: :too_close(5000, 6000) },
   ]
@@ -93,33 +92,36 @@ fn plain_changes(before: [PlainClash], after: [PlainClash]) -> List<PlainChange>
 test "a recheck reports just what checking everything again would" (seed: u64, size: u8) {
   var rng = random.new(seed)
   var building = plain.any_building(edit rng, 1 + size % 32)
-  var finder = finder_for(building, each(0, 100))
-  for _ in 0..4 {
-    earlier = building
-    var measured = Map<PartId, Bounds>()
-    for _ in 0..rng.below(12) {
-      index = building.measure_any(edit rng)
-      measured[PartId(index)] = bounds_of(building.parts[index])
+  var finder = check_building(building, each(0, 100)).0
+  for _ in 0..3 {
+    // Some rounds are rechecked alone, and some together.
+    var expected = List<(Int, List<PlainChange>)>()
+    for _ in 0..=rng.below(3) {
+      earlier = building
+      finder.add_round(List.filled_by(rng.below(12), _ => {
+        index = building.measure_any(edit rng)
+        Measurement { part: PartId(index), bounds: bounds_of(building.parts[index]) }
+      }))
+
+      var moved_count = 0
+      for index, part in building.parts { moved_count += Int(part != earlier.parts[index]) }
+      expected.push((moved_count, plain_changes(earlier.clashes(), building.clashes())))
     }
 
-    recheck = finder.recheck(measured.map((part, bounds) => Measurement { part, bounds }))
-    expect recheck.changes.map(as_plain_change)
-      == plain_changes(earlier.clashes(), building.clashes())
-    expect recheck.moved_count
-      == measured.count((part, _) => building.parts[part] != earlier.parts[part])
-    expect Finder.new(finder.model).find_all().map(as_plain) == building.clashes()
+    expect finder.recheck().map(one => (one.moved_count, one.changes.map(as_plain_change)))
+      == expected
+    expect check(finder.model).1.map(as_plain) == building.clashes()
   }
 }
 
 test "a beam that moves finds a bolt that didn't" {
-  var finder = Finder.new(
-    reading.read_model(
-      "part beam steel 0 0 0 40000 300 600 0\npart bolt steel 39000 9 610 39004 13 618 0"
-    )
-  )
+  model = "part beam steel 0 0 0 40000 300 600 0\npart bolt steel 39000 9 610 39004 13 618 0"
+  var finder = check(reading.read_model(model)).0
   planned = finder.model.shapes.get(0).bounds
   raised = Bounds { ..planned, z: Extent { low: 12_000, high: 612_000 } }
   clash = Clash { pair: Pair.of_parts(0, 1), severity: :overlap(2000) }
-  expect finder.recheck([Measurement { part: 0, bounds: raised }]).changes == [:appeared(clash)]
-  expect finder.recheck([Measurement { part: 0, bounds: planned }]).changes == [:cleared(clash)]
+  finder.add_round([Measurement { part: 0, bounds: raised }])
+  expect finder.recheck() == [Recheck { moved_count: 1, changes: [:appeared(clash)] }]
+  finder.add_round([Measurement { part: 0, bounds: planned }])
+  expect finder.recheck() == [Recheck { moved_count: 1, changes: [:cleared(clash)] }]
 }
