@@ -5,34 +5,45 @@
 // 16 mm, 66 mm, 0.26 m, 1 m, 4 m, 17 m, 67 m and so on, up to one that's wider than any model.
 part proofs/cells
 
-import ./geometry { Extent, Shape, max_clearance, max_coordinate }
+import ./geometry { Bounds, Extent, Shape, max_clearance, max_coordinate }
 
 pub const level_count = 17
 const finest_width_bits = 14
 
 pub type Level = Int where 0 <= it < level_count
 
-type Position = Int where -(max_coordinate + max_clearance) <= it <= max_coordinate + max_clearance
+// 12 mm, which is more than a part is usually found to be off by.
+const max_margin = 12_000
+const max_position = max_coordinate + max_clearance + max_margin
+
+type Margin = Int where 0 <= it <= max_margin
+type Position = Int where -max_position <= it <= max_position
 
 // Both ends are included.
 pub data Span { low: Position, high: Position } where low <= high
 
-// A part's box, grown by its own clearance. Two parts can only clash if their reaches meet, since
-// the larger of two clearances is no more than their sum.
+// A part's box, grown by its own clearance and its margin. Two parts can only clash if their
+// reaches meet, since the larger of two clearances is no more than their sum.
 pub data Reach { x: Span, y: Span, z: Span }
 
 pub data Cell { x: i32, y: i32, z: i32, level: u8 } where level < level_count
 
 pub inline fn Reach.of_shape(shape: Shape) -> Reach {
-  Reach {
-    x: grown(shape.bounds.x, shape.clearance),
-    y: grown(shape.bounds.y, shape.clearance),
-    z: grown(shape.bounds.z, shape.clearance),
-  }
+  by = shape.clearance + margin(shape)
+  Reach { x: grown(shape.bounds.x, by), y: grown(shape.bounds.y, by), z: grown(shape.bounds.z, by) }
 }
 
-inline fn grown(extent: Extent, clearance: geometry.Clearance) -> Span {
-  Span { low: extent.low - clearance, high: extent.high + clearance }
+// Returns how far a part may stray before it has to be filed again. A fine wire or a speck gets
+// less, or it might have thousands of others in its margin.
+pub inline fn margin(shape: Shape) -> Margin {
+  Bounds { x, y, z } = shape.bounds
+  min(median(x.high - x.low, y.high - y.low, z.high - z.low) + 2 * shape.clearance, max_margin)
+}
+
+inline fn median(a: Int, b: Int, c: Int) -> Int { max(min(a, b), min(max(a, b), c)) }
+
+inline fn grown(extent: Extent, by: Int) -> Span {
+  Span { low: extent.low - by, high: extent.high + by }
 }
 
 fn width_bits(level: Level) -> Int { finest_width_bits + 2 * level }
@@ -45,8 +56,7 @@ fn width_bits(level: Level) -> Int { finest_width_bits + 2 * level }
 pub inline fn Reach.level(self) -> Level {
   (x, y, z) = (@x.high - @x.low, @y.high - @y.low, @z.high - @z.low)
   longest = max(x, max(y, z))
-  middle = max(min(x, y), min(max(x, y), z))
-  wanted = max(middle, longest >> 2)
+  wanted = max(median(x, y, z), longest >> 2)
   ((wanted >> finest_width_bits).bit_width() + 1) >> 1
 }
 

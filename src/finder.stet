@@ -8,9 +8,11 @@ import ./grid { Grid }
 import ./history { History, Move }
 import ./model { Model, Pair, PartId }
 import ./survey { Measurement }
+import ./watch { Limits, Sightings, Watch }
 
 const blocks_per_job = 128
 const moves_per_job = 256
+const searches_per_job = 32
 
 // How many measurements ahead a part's records are asked for.
 const prefetch_distance = 12
@@ -21,41 +23,74 @@ data Filed { part: PartId, reach: Reach }
 // A model, with each of its parts filed in a grid.
 pub type Finder {
   pub readonly model: Model,
-  // It has every place that a part has had since the last recheck.
+  // A part's first entries stay for good. If it strays, it also has entries where it's gone.
   grid: Grid,
+  strays: Map<PartId, Reach>,
+  watch: Watch,
   history: History,
-  // The places that parts have left since then.
+  // The places that parts have strayed to since the last recheck, and those that strays have left.
+  arrivals: List<Filed>,
   vacated: List<Filed>,
 }
 
-// Checks the whole model. It also returns every clash, worst first.
+// Checks the whole model. It also returns every clash, worst first. The limits only affect how much
+// time and memory it takes.
 pub fn check(
   take model: Model,
   crowd_limit: Int = filing.usual_crowd_limit,
+  limits: Limits = watch.usual_limits,
 ) -> (Finder, List<Clash>) {
   tested claim is_worst_first(result.1)
 
   grid = Grid.new(model.shapes, Filing.of(model.shapes, crowd_limit))
-  var found = parallel
-    .filled_by(grid.block_count.ceil_div(blocks_per_job), job => {
-      search(model, grid, job * blocks_per_job, min((job + 1) * blocks_per_job, grid.block_count))
-    })
-    .flatten()
+  findings = parallel.filled_by(grid.block_count.ceil_div(blocks_per_job), job => {
+    search(
+      model,
+      grid,
+      job * blocks_per_job,
+      min((job + 1) * blocks_per_job, grid.block_count),
+      limits,
+    )
+  })
 
-  clashes.sort_worst_first(edit found)
+  var lists = Watch.new(model.shapes.count, limits)
+  (found, _) = parallel.both_complete(
+    () => all_clashes(findings),
+    () => for one in findings { lists.add(one.sightings) },
+  )
   history = History.new(model.shapes.count)
-  (Finder { model, grid, history, vacated: [] }, found)
+  (Finder { model, grid, strays: Map(), watch: lists, history, arrivals: [], vacated: [] }, found)
 }
 
-simd fn search(model: Model, grid: Grid, first_block: Int, end_block: Int) -> List<Clash> {
-  var found = List<Clash>()
+data Findings { clashes: List<Clash>, sightings: Sightings }
+
+simd fn search(
+  model: Model,
+  grid: Grid,
+  first_block: Int,
+  end_block: Int,
+  limits: Limits,
+) -> Findings {
+  var found = Findings { clashes: [], sightings: Sightings.new(limits) }
   grid.each_pair(first_block, end_block, (a, b) => {
-    if model.joins.has(a, b) { return }
-    pair = Pair.of_parts(a, b)
-    if model.judge(pair) is some(severity) { found.push(Clash { pair, severity }) }
+    if not model.joins.has(a, b) { found.compare(model, Pair.of_parts(a, b)) }
   })
 
   found
+}
+
+fn Findings.compare(edit self, model: Model, pair: Pair) {
+  if not watch.are_near(model.shapes.get(pair.first), model.shapes.get(pair.second)) { return }
+  @sightings.add(pair)
+  if model.judge(pair) is some(severity) { @clashes.push(Clash { pair, severity }) }
+}
+
+fn all_clashes(findings: [Findings]) -> List<Clash> {
+  var all = List<Clash>()
+  all.reserve(findings.sum(one => one.clashes.size))
+  for one in findings { all.extend(one.clashes) }
+  clashes.sort_worst_first(edit all)
+  all
 }
 
 // Puts parts where they were measured. What that changes is left for `recheck` to find.
@@ -65,6 +100,7 @@ pub simd fn Finder.add_round(edit self, round: [Measurement]) {
     if round.get(at + prefetch_distance) is some(later) {
       @model.shapes.prefetch(later.part)
       @history.prefetch(later.part)
+      @watch.prefetch(later.part)
     }
 
     was = @model.shapes.get(part)
@@ -72,9 +108,15 @@ pub simd fn Finder.add_round(edit self, round: [Measurement]) {
     now = Shape { ..was, bounds }
     @history.record(part, was.bounds, bounds)
     @model.set_shape(part, now)
-    @vacated.push(Filed { part, reach: Reach.of_shape(was) })
-    @grid.add(part, Reach.of_shape(now))
+    if not @watch.absorb(part, was, bounds) { @file_again(part, Reach.of_shape(now)) }
   }
+}
+
+fn Finder.file_again(edit self, part: PartId, reach: Reach) {
+  if @strays.get(part) is some(earlier) { @vacated.push(Filed { part, reach: earlier }) }
+  @strays.put(part, reach)
+  @arrivals.push(Filed { part, reach })
+  @grid.add(part, reach)
 }
 
 // Whether enough rounds have been added that they're best rechecked before any more are.
@@ -83,6 +125,9 @@ pub fn Finder.is_recheck_due(self) -> Bool { @history.is_full() }
 // Returns what each round changed, since the last call. Only the parts that moved are checked, so
 // the work doesn't grow with the model or with its list of clashes.
 pub fn Finder.recheck(edit self) -> List<Recheck> {
+  seen = parallel.map(@arrivals.chunks(searches_per_job).list(), arrivals => @look_around(arrivals))
+  for sightings in seen { @watch.add(sightings) }
+
   found = parallel
     .map(@history.moves.chunks(moves_per_job).list(), moves => @find_changes(moves))
     .flatten()
@@ -97,8 +142,31 @@ pub fn Finder.recheck(edit self) -> List<Recheck> {
 
   for filed in @vacated { @grid.remove(filed.part, filed.reach) }
   @vacated.clear()
+  @arrivals.clear()
   @history.clear()
   rechecks
+}
+
+// Returns the pairs that have to be watched, now that these parts have strayed.
+simd fn Finder.look_around(self, arrivals: [Filed]) -> Sightings {
+  var sightings = Sightings.new(@watch.limits), neighbors = List<PartId>(), watched = List<PartId>()
+  for Filed { part, reach } in arrivals {
+    neighbors.clear()
+    watched.clear()
+    @grid.find_neighbors(reach, edit neighbors)
+    _ = @watch.find_near(part, edit watched)
+    for other in neighbors {
+      if @may_clash(part, other) and not watched.has(other) {
+        sightings.add(Pair.of_parts(part, other))
+      }
+    }
+  }
+
+  sightings
+}
+
+inline fn Finder.may_clash(self, part: PartId, other: PartId) -> Bool {
+  other != part and not @model.joins.has(part, other)
 }
 
 data RoundChange { round: u32, change: Change }
@@ -106,14 +174,24 @@ data RoundChange { round: u32, change: Change }
 // It may find a change more than once.
 simd fn Finder.find_changes(self, moves: [Move]) -> List<RoundChange> {
   var found = List<RoundChange>(), neighbors = List<PartId>()
-  for Move { part, round, before, .. } in moves {
+  for at, Move { part, round, before, .. } in moves {
+    if moves.get(at + prefetch_distance) is some(later) { @watch.prefetch(later.part) }
+    neighbors.clear()
+    is_listed = @watch.find_near(part, edit neighbors)
+    if is_listed and neighbors.is_empty() { continue }
+
     shape = @model.shapes.get(part)
     was = Shape { ..shape, bounds: before }
     now = Shape { ..shape, bounds: @history.during(round, part, shape.bounds).after }
-    neighbors.clear()
-    @grid.find_neighbors(Reach.of_shape(was), edit neighbors)
-    @grid.find_neighbors(Reach.of_shape(now), edit neighbors)
-    neighbors.retain(other => other != part and not @model.joins.has(part, other))
+    if not is_listed {
+      @grid.find_neighbors(Reach.of_shape(was), edit neighbors)
+      if watch.drift(before, now.bounds) > cells.margin(was) {
+        @grid.find_neighbors(Reach.of_shape(now), edit neighbors)
+      }
+
+      neighbors.retain(other => @may_clash(part, other))
+    }
+
     for other in neighbors {
       if @change_between(round, part, was, now, other) is some(change) {
         found.push(RoundChange { round, change })

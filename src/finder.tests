@@ -3,9 +3,17 @@ import ./geometry { Bounds, Extent }
 import ./reading
 import ./plain { Building, PlainClash, PlainPart }
 
-// With a limit of 0, two small parts in one cell are enough to bring in a finer grid.
-fn check_building(building: Building, crowd_limit: Int = 0) -> (Finder, List<Clash>) {
-  check(reading.read_model(building.model_file()), crowd_limit)
+// With a crowd limit of 0, two small parts in one cell are enough to bring in a finer grid. With
+// low limits on the watch lists, some parts lose theirs.
+fn check_building(edit rng: random.Rng, building: Building) -> (Finder, List<Clash>) {
+  crowd_limit = 100 * rng.below(2)
+  limits = if rng.below(2) == 0 {
+    Limits { ..watch.usual_limits, average: 1000 }
+  } else {
+    Limits { per_part: u16(rng.below(8)), average: rng.below(8), per_job: rng.below(100) }
+  }
+
+  check(reading.read_model(building.model_file()), crowd_limit, limits)
 }
 
 fn as_plain(clash: Clash) -> PlainClash {
@@ -25,14 +33,14 @@ fn as_plain(clash: Clash) -> PlainClash {
 test "it lists just what comparing every pair would" (seed: u64, size: u8) {
   var rng = random.new(seed)
   building = plain.any_building(edit rng, size % 64)
-  expect check_building(building, each(0, 100)).1.map(as_plain) == building.clashes()
+  expect check_building(edit rng, building).1.map(as_plain) == building.clashes()
 }
 
 test "larger buildings, which have both kinds of clash at many levels" {
   var rng = random.new(1), levels = Set<Int>(), kinds = Set<Bool>()
   for _ in 0..20 {
     building = plain.any_building(edit rng, 200)
-    (finder, found) = check_building(building)
+    (finder, found) = check_building(edit rng, building)
     expect found.map(as_plain) == building.clashes()
     for clash in found {
       levels.add(Reach.of_shape(finder.model.shapes.get(clash.pair.first)).level())
@@ -92,7 +100,7 @@ fn plain_changes(before: [PlainClash], after: [PlainClash]) -> List<PlainChange>
 test "a recheck reports just what checking everything again would" (seed: u64, size: u8) {
   var rng = random.new(seed)
   var building = plain.any_building(edit rng, 1 + size % 32)
-  var finder = check_building(building, each(0, 100)).0
+  var finder = check_building(edit rng, building).0
   for _ in 0..3 {
     // Some rounds are rechecked alone, and some together.
     var expected = List<(Int, List<PlainChange>)>()
@@ -112,6 +120,38 @@ test "a recheck reports just what checking everything again would" (seed: u64, s
       == expected
     expect check(finder.model).1.map(as_plain) == building.clashes()
   }
+}
+
+test "two bolts that creep together are caught, and so is one that comes back" {
+  (step, is_batched) = (each(1000, 5000, 11_999, 12_000, 12_001), each(false, true))
+  var building = Building {
+    parts: [0, 100_000].map(x => PlainPart {
+      low: [x, 0, 0],
+      high: [x + 20_000, 20_000, 80_000],
+      clearance: 5000,
+    }),
+    joins: [],
+    size_bits: 20,
+  }
+
+  var finder = check(reading.read_model(building.model_file())).0
+  var expected = List<List<PlainChange>>(), found = List<Recheck>()
+  for round in 0..240_000 / step {
+    before = building.clashes()
+    index = round % 2
+    shift = if (index == 0) == (round < 120_000 / step) { step } else { -step }
+    building.parts[index].low[0] += shift
+    building.parts[index].high[0] += shift
+    expected.push(plain_changes(before, building.clashes()))
+    finder.add_round([
+      Measurement { part: PartId(index), bounds: bounds_of(building.parts[index]) },
+    ])
+    if not is_batched { found.append(finder.recheck()) }
+  }
+
+  found.append(finder.recheck())
+  expect found.map(one => one.changes.map(as_plain_change)) == expected
+  expect expected.any(changes => not changes.is_empty())
 }
 
 test "a beam that moves finds a bolt that didn't" {

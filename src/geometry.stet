@@ -50,6 +50,11 @@ pub fn clash(a: Shape, b: Shape) -> Severity? {
   :too_close(squared.isqrt(), required)
 }
 
+// Returns the most room that there is between two boxes along any one axis.
+pub inline fn widest_gap(a: Bounds, b: Bounds) -> Int {
+  max(gap(a.x, b.x), max(gap(a.y, b.y), gap(a.z, b.z)))
+}
+
 // Returns the room between two extents, which is negative if they overlap.
 fn gap(a: Extent, b: Extent) -> Int { max(a.low - b.high, b.low - a.high) }
 

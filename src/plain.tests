@@ -101,10 +101,11 @@ fn Building.any_part(self, edit rng: random.Rng) -> PlainPart {
 // off, or somewhere else at another size.
 pub fn Building.measure_any(edit self, edit rng: random.Rng) -> Int {
   index = rng.below(@parts.size)
-  match rng.below(4) {
+  match rng.below(6) {
     0 => {}
-    1 => {
-      (axis, shift) = (rng.below(3), rng.below(2001) - 1000)
+    1..=3 => {
+      most = [1000, 15_000, 1 << rng.below(@size_bits)][rng.below(3)]
+      (axis, shift) = (rng.below(3), rng.below(2 * most + 1) - most)
       edit part = @parts[index]
       part.low[axis] = (part.low[axis] + shift).clamp(-edge_of_world, edge_of_world)
       part.high[axis] = (part.high[axis] + shift).clamp(-edge_of_world, edge_of_world)
