@@ -3,6 +3,7 @@
 // Most parts are fixings, which are joined to one or two others. So each part has two places for
 // partners, and a join is kept in a place of either of its parts. That needs no hashing, and
 // neighbors in the model are neighbors in memory.
+import parallel
 import ./lists
 import ./model { Pair, PartId }
 
@@ -10,24 +11,49 @@ import ./model { Pair, PartId }
 type Places = [u32; 2]
 
 // A join is only in `spilled` if both of its parts' places were full.
-pub type Joins { places: List<Places>, spilled: Set<Pair> }
+pub type Joins { places: List<Places>, spilled: Set<Pair>, part_count: Size }
 
-pub fn Joins.new(part_count: Size) -> Joins {
-  Joins { places: List.filled(part_count, [0; 2]), spilled: Set() }
+// It starts with no parts but room for that many, and grows if need be.
+pub fn Joins.new(room: Size) -> Joins {
+  Joins { places: List.filled(room, [0; 2]), spilled: Set(), part_count: 0 }
 }
 
-pub fn Joins.make_room(edit self, part_count: Size) {
-  lists.make_room(edit @places, part_count, [0; 2])
+pub inline fn Joins.push_part(edit self) {
+  if @part_count == @places.size { @places.push([0; 2]) }
+  @part_count += 1
+}
+
+// Adds the parts of each piece, with the joins among them.
+pub fn Joins.append(edit self, pieces: [Joins]) {
+  starts = lists.boundaries(pieces, @part_count, piece => piece.part_count)
+  @part_count = starts[pieces.size]
+  lists.make_room(edit @places, @part_count, [0; 2])
+  parallel.parts(edit @places, starts, (k, edit places) => {
+    first = PartId(starts[k])
+    for index, [a, b] in pieces[k].places[..places.size] {
+      places[index] = [if a == 0 { 0 } else { a + first }, if b == 0 { 0 } else { b + first }]
+    }
+  })
+
+  for k, piece in pieces {
+    first = PartId(starts[k])
+    for pair in piece.spilled {
+      @spilled.add(Pair.of_parts(pair.first + first, pair.second + first))
+    }
+  }
 }
 
 pub fn Joins.add_all(edit self, batches: [List<Pair>]) {
   for pairs in batches {
-    for pair in pairs { @add(pair) }
+    for at, pair in pairs {
+      if pairs.get(at + 32) is some(later) { @places.prefetch(later.second) }
+      @add(pair)
+    }
   }
 }
 
 // A fixing tends to come after what it holds, so the later part is tried first.
-inline fn Joins.add(edit self, pair: Pair) {
+pub inline fn Joins.add(edit self, pair: Pair) {
   if not (place(edit @places[pair.second], pair.first)
       or place(edit @places[pair.first], pair.second)) {
     @spilled.add(pair)

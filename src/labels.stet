@@ -11,8 +11,22 @@ const shard_count = 1 << shard_bits
 // How many names are looked up together, so that their waits for memory overlap.
 const group_size = 64
 
+const names_per_job = 1 << 14
+const usual_label_size = 32
+
 // Where a word is in some text.
 pub data Word { start: Int, end: Int }
+
+// Most words are short enough to be copied in one step, along with what follows them.
+pub inline fn Word.add_to(self, edit out: List<u8>, text: [u8]) {
+  if @end - @start <= 32 and text.slice(@start, @start + 32) is some(run) {
+    size = out.size + @end - @start
+    out.extend(run)
+    out.truncate(size)
+  } else {
+    out.extend(text[@start..@end])
+  }
+}
 
 // An offset into the text, in 40 bits.
 type Offset = [u8; 5]
@@ -30,7 +44,15 @@ inline fn Texts.label(self, part: PartId) -> [u8] {
   @bytes[from_offset(@offsets[part])..from_offset(@offsets[Int(part) + 1])]
 }
 
-fn Texts.name(self, part: PartId) -> [u8] { @label(part).cut(' ').0 }
+inline fn Texts.name(self, part: PartId) -> [u8] {
+  start = from_offset(@offsets[part])
+  if @bytes.slice(start, start + 32) is some(run) {
+    spaces = masks.bitmask_x32(k => run[k] == ' ')
+    if spaces != 0 { return run[..spaces.trailing_zeros()] }
+  }
+
+  @label(part).cut(' ').0
+}
 
 // The name has no space in it.
 inline fn Texts.is_called(self, part: PartId, name: [u8]) -> Bool {
@@ -70,45 +92,48 @@ inline fn mix(a: u64, b: u64) -> u64 {
 
 inline fn shard_of(hashed: u64) -> Int { Int(hashed >> (64 - shard_bits)) }
 
+// What a shard knows a name by. The high bits choose a bucket, and the low ones are its tag.
+type Key = u32
+
 // One cache line of slots, which are filled in order. A slot is 0 if it's free. Otherwise its low
-// bits are a part's id plus 1, and the others are from the hash of its name.
+// bits are a part's id plus 1, and any others are a tag.
 type Bucket = [u32; 16]
 
 // A name whose bucket is full goes in the next, and at least an eighth of the slots are free.
 type Shard { buckets: List<Bucket>, id_mask: u32, count: Int }
 
-fn Shard.new(bucket_count: Size, highest_id: Int) -> Shard {
-  id_bits = min((highest_id + 1).bit_width(), 32)
-  Shard { buckets: List.filled(bucket_count, [0; 16]), id_mask: u32((1 << id_bits) - 1), count: 0 }
+const most_per_bucket = 14
+const usual_per_bucket = 11
+
+fn Shard.new(room: Size, highest_id: Int) -> Shard {
+  id_mask = u32((1 << min((highest_id + 1).bit_width(), 32)) - 1)
+  Shard { buckets: List.filled(room / usual_per_bucket + 1, [0; 16]), id_mask, count: 0 }
 }
 
-inline fn Shard.home(self, hashed: u64) -> Int {
-  Int((hashed <<% shard_bits).mul_high(u64(@buckets.size)))
-}
+inline fn Shard.home(self, key: Key) -> Int { Int((u64(key) << 32).mul_high(u64(@buckets.size))) }
 
 inline fn Shard.next(self, at: Int) -> Int {
   if at + 1 == @buckets.size { 0 } else { at + 1 }
 }
 
-// The top bit is set if ids leave it over, so that a free slot doesn't match.
-inline fn Shard.tag(self, hashed: u64) -> u32 { (u32.wrap(hashed) | (1 << 31)) & ~@id_mask }
+inline fn Shard.tag(self, key: Key) -> u32 { key.swap_bytes() & ~@id_mask }
 
-inline fn Shard.matching_slots(self, at: Int, hashed: u64) -> u64 {
-  (tag, tag_mask, bucket) = (@tag(hashed), ~@id_mask, @buckets[at])
+inline fn Shard.matching_slots(self, at: Int, key: Key) -> u64 {
+  (tag, tag_mask, bucket) = (@tag(key), ~@id_mask, @buckets[at])
   masks.bitmask_x16(k => bucket[k] & tag_mask == tag)
 }
 
 // Returns the id plus 1 of the first part that may have the name, or 0.
-inline fn Shard.guess(self, hashed: u64) -> u32 {
-  at = @home(hashed)
-  matching = @matching_slots(at, hashed)
+inline fn Shard.guess(self, key: Key) -> u32 {
+  at = @home(key)
+  matching = @matching_slots(at, key)
   if matching == 0 { 0 } else { @buckets[at][matching.trailing_zeros()] & @id_mask }
 }
 
-inline fn Shard.find(self, hashed: u64, is_wanted: fn(PartId) -> Bool) -> PartId? {
-  var at = @home(hashed)
+inline fn Shard.find(self, key: Key, is_wanted: fn(PartId) -> Bool) -> PartId? {
+  var at = @home(key)
   loop {
-    var matching = @matching_slots(at, hashed)
+    var matching = @matching_slots(at, key)
     while matching != 0 {
       id = @buckets[at][matching.trailing_zeros()] & @id_mask
       if id != 0 and is_wanted(id - 1) { return id - 1 }
@@ -120,107 +145,124 @@ inline fn Shard.find(self, hashed: u64, is_wanted: fn(PartId) -> Bool) -> PartId
   }
 }
 
-inline fn Shard.insert(edit self, hashed: u64, part: PartId) {
-  var at = @home(hashed)
+inline fn Shard.insert(edit self, key: Key, part: PartId) {
+  var at = @home(key)
   while @buckets[at][15] != 0 { at = @next(at) }
   bucket = @buckets[at]
   free = masks.bitmask_x16(k => bucket[k] == 0)
-  @buckets[at][free.trailing_zeros()] = @tag(hashed) | (part + 1)
+  @buckets[at][free.trailing_zeros()] = @tag(key) | (part + 1)
   @count += 1
 }
 
-// `part_count` and `expected_count` are for all the shards together.
-fn Shard.make_room(edit self, texts: Texts, more: Int, part_count: Int, expected_count: Int) {
-  if @count + more <= 14 * @buckets.size and part_count <= @id_mask { return }
-  wanted = max(expected_count / shard_count, 2 * @count + more)
-  var larger = Shard.new(wanted / 12 + 1, 2 * max(part_count, expected_count))
-  for bucket in @buckets {
-    for slot in bucket {
-      if slot == 0 { break }
-      part = (slot & @id_mask) - 1
-      larger.insert(hash(texts.name(part)), part)
-    }
-  }
-
-  self = larger
-}
-
-data Hashed { hashed: u64, index: Int }
+data Keyed { key: Key, part: PartId }
 
 // Returns the first of these parts whose name was taken.
-simd fn Shard.add_all(edit self, texts: Texts, first_part: Int, names: [Hashed]) -> PartId? {
-  for at, name in names {
-    if names.get(at + 12) is some(later) { @buckets.prefetch(@home(later.hashed)) }
-    part = PartId(first_part + name.index)
-    if @find(name.hashed, other => texts.name(other) == texts.name(part)) is not none {
-      return part
-    }
-
-    @insert(name.hashed, part)
+simd fn Shard.add_all(edit self, texts: Texts, names: [Keyed]) -> PartId? {
+  for at, Keyed { key, part } in names {
+    if names.get(at + 16) is some(later) { @buckets.prefetch(@home(later.key)) }
+    if @find(key, other => texts.name(other) == texts.name(part)) is not none { return part }
+    @insert(key, part)
   }
 
   none
 }
 
-// The labels from one piece of a model file.
-pub type NewLabels { bytes: List<u8>, ends: List<Int>, by_shard: List<List<Hashed>> }
-
-pub fn NewLabels.new() -> NewLabels {
-  NewLabels { bytes: [], ends: [], by_shard: List.filled_by(shard_count, _ => []) }
+// Returns a list for each shard, in each of several jobs.
+fn Texts.keys(self, first: Int, end: Int) -> List<List<List<Keyed>>> {
+  parallel.filled_by((end - first).ceil_div(names_per_job), job => {
+    start = first + job * names_per_job
+    @keys_by_shard(PartId(start), PartId(min(start + names_per_job, end)))
+  })
 }
 
-// The label is a name of that many bytes, a space and a trade.
-pub inline fn NewLabels.push(edit self, label: [u8], name_size: Int) {
-  hashed = hash(label[..name_size])
-  @by_shard[shard_of(hashed)].push(Hashed { hashed, index: @ends.size })
-  @bytes.extend(label)
+simd fn Texts.keys_by_shard(self, first: PartId, end: PartId) -> List<List<Keyed>> {
+  var found =
+    List.filled_by(shard_count, _ => lists.with_room<Keyed>((end - first) / (shard_count - 2)))
+  for part in first..end {
+    hashed = hash(@name(part))
+    found[shard_of(hashed)].push(Keyed { key: Key.wrap(hashed), part })
+  }
+
+  found
+}
+
+// The labels from one piece of a model file.
+pub type NewLabels { bytes: List<u8>, ends: List<Int> }
+
+pub fn NewLabels.new(room: Size) -> NewLabels {
+  NewLabels { bytes: lists.with_room(room * usual_label_size), ends: lists.with_room(room) }
+}
+
+// The label is a name, a space and a trade.
+pub inline fn NewLabels.push(edit self, text: [u8], label: Word) {
+  label.add_to(edit @bytes, text)
   @ends.push(@bytes.size)
 }
 
-pub type Labels { texts: Texts, shards: List<Shard>, pub readonly count: Int }
+// Only the first `indexed_count` parts can be found by name.
+pub type Labels { texts: Texts, shards: List<Shard>, pub readonly count: Int, indexed_count: Int }
 
 // It starts with room for that many labels and bytes, and grows if need be.
 pub fn Labels.new(part_room: Size, byte_room: Size) -> Labels {
   texts = Texts { bytes: List.filled(byte_room, 0), offsets: List.filled(part_room + 1, [0; 5]) }
-  Labels { texts, shards: List.filled_by(shard_count, _ => Shard.new(1, 0)), count: 0 }
+  Labels {
+    texts,
+    shards: List.filled_by(shard_count, _ => Shard.new(0, 0)),
+    count: 0,
+    indexed_count: 0,
+  }
 }
 
-// Gives the labels the next ids, and returns the first part whose name was taken. After that, not
-// every part can be found. `expected_count` is a guess at how many there will be in the end.
-pub fn Labels.append(edit self, pieces: [NewLabels], expected_count: Int) -> PartId? {
+// Gives the labels the next ids.
+pub fn Labels.append(edit self, pieces: [NewLabels]) {
   parts = lists.boundaries(pieces, @count, piece => piece.ends.size)
   starts = lists.boundaries(pieces, from_offset(@texts.offsets[@count]), piece => piece.bytes.size)
-  count = parts[pieces.size]
-  if count == @count { return none }
-  @count = count
+  @count = parts[pieces.size]
   lists.make_room(edit @texts.bytes, starts[pieces.size], 0)
-  lists.make_room(edit @texts.offsets, count + 1, [0; 5])
+  lists.make_room(edit @texts.offsets, @count + 1, [0; 5])
   parallel.parts(edit @texts.bytes, starts, (k, edit bytes) => bytes.copy_from(pieces[k].bytes))
   parallel.parts(edit @texts.offsets[1..], parts, (k, edit offsets) => {
     for index, end in pieces[k].ends { offsets[index] = to_offset(starts[k] + end) }
   })
+}
 
+// Lets every part be found, or else returns the first whose name was taken.
+pub fn Labels.index(edit self) -> PartId? {
+  if @indexed_count == @count { return none }
+  var jobs = @texts.keys(@indexed_count, @count)
+  sizes = List.filled_by(shard_count, s => @shards[s].count + jobs.sum(job => job[s].size))
+  is_outgrown = @count > @shards[0].id_mask
+    or any s in 0..shard_count { sizes[s] > most_per_bucket * @shards[s].buckets.size }
+
+  // An index that's been outgrown once is likely to be again, so then it's given room to spare.
+  if is_outgrown {
+    growth = if @indexed_count == 0 { 1 } else { 2 }
+    @shards = sizes.map(size => Shard.new(growth * size, growth * @count))
+    jobs = @texts.keys(0, @indexed_count) + jobs
+  }
+
+  @indexed_count = @count
   texts = @texts
-  var repeated = [PartId.max_value(); shard_count]
   edit shards = @shards[..]
+  var repeated = [unknown; shard_count]
   parallel.each_index(shard_count, s => {
     edit shard = shards[s]
-    shard.make_room(texts, pieces.sum(piece => piece.by_shard[s].size), count, expected_count)
-    for k, piece in pieces {
-      if shard.add_all(texts, parts[k], piece.by_shard[s]) is some(part) {
+    for job in jobs {
+      if shard.add_all(texts, job[s]) is some(part) {
         repeated[s] = part
         break
       }
     }
   })
 
-  repeated.filter(part => part < count).min()
+  repeated.filter(part => part != unknown).min()
 }
 
+pub fn Labels.name(self, part: PartId) -> Text { @texts.name(part).utf8_lossy() }
+
 pub inline fn Labels.name_and_trade(self, part: PartId) -> ([u8], [u8]) {
-  label = @texts.label(part)
-  space = label.find_or_end(' ')
-  (label[..space], label[space + 1..])
+  name = @texts.name(part)
+  (name, @texts.label(part)[name.size + 1..])
 }
 
 pub inline fn Labels.prefetch(self, part: PartId) {
@@ -230,7 +272,7 @@ pub inline fn Labels.prefetch(self, part: PartId) {
 // The name has no space in it.
 pub simd fn Labels.find(self, name: [u8]) -> PartId? {
   hashed = hash(name)
-  @shards[shard_of(hashed)].find(hashed, part => @texts.is_called(part, name))
+  @shards[shard_of(hashed)].find(Key.wrap(hashed), part => @texts.is_called(part, name))
 }
 
 // What `find_all` gives for a name that no part has.
@@ -246,11 +288,11 @@ pub simd fn Labels.find_all(self, text: [u8], words: [Word]) -> List<PartId> {
     for k, word in group {
       hashes[k] = hash(text[word.start..word.end])
       shard = shards[shard_of(hashes[k])]
-      shard.buckets.prefetch(shard.home(hashes[k]))
+      shard.buckets.prefetch(shard.home(Key.wrap(hashes[k])))
     }
 
     for k in 0..group.size {
-      guesses[k] = shards[shard_of(hashes[k])].guess(hashes[k])
+      guesses[k] = shards[shard_of(hashes[k])].guess(Key.wrap(hashes[k]))
       @texts.offsets.prefetch(Int(guesses[k]) - 1)
     }
 

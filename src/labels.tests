@@ -1,6 +1,10 @@
 fn piece_of(names: [Text]) -> NewLabels {
-  var piece = NewLabels.new()
-  for name in names { piece.push("{name} trade-of-{name}", name.size) }
+  var piece = NewLabels.new(0)
+  for name in names {
+    label = "{name} trade-of-{name}"
+    piece.push("({label})", Word { start: 1, end: 1 + label.size })
+  }
+
   piece
 }
 
@@ -27,7 +31,8 @@ test "it finds what a list of the names would" (added: List<(u8, u8)>, others: L
   pieces = names.chunks(3).map(piece_of)
   repeated =
     List.filled_by(names.size, index => index).first_where(at => names[..at].has(names[at]))
-  expect labels.append(pieces, 0).map(part => Int(part)) == repeated
+  labels.append(pieces)
+  expect labels.index().map(part => Int(part)) == repeated
   if repeated is not none { return }
 
   asked = names + others.map(((length, place)) => name_from(length, place))
@@ -37,23 +42,29 @@ test "it finds what a list of the names would" (added: List<(u8, u8)>, others: L
   }
 }
 
-test "the index grows past a low guess, and full buckets spill over" {
+test "the index grows, and full buckets spill over" {
   var labels = Labels.new(0, 0)
   names = List.filled_by(6000, n => "level-{n % 10}-bolt-{n}")
-  for wave in names.chunks(500) {
-    expect labels.append(wave.chunks(200).map(piece_of), 10) is none
+  var has_spilled = false
+  for wave in names.chunks(1500) {
+    labels.append(wave.chunks(200).map(piece_of))
+    expect labels.index() is none
+    expect find_together(labels, names[..labels.count])
+      == List.filled_by(labels.count, n => PartId(n))
+    has_spilled =
+      has_spilled or labels.shards.any(shard => shard.buckets.any(bucket => bucket[15] != 0))
   }
 
-  expect labels.shards.any(shard => shard.buckets.any(bucket => bucket[15] != 0))
-  expect find_together(labels, names) == List.filled_by(6000, n => PartId(n))
+  expect has_spilled
   expect find_together(labels, names.map(name => "{name}x")).all(part => part == unknown)
-  expect labels.append([piece_of(["new", names[4321], names[7]])], 10) == 6001
+  labels.append([piece_of(["new", names[4321], names[7]])])
+  expect labels.index() == 6001
 }
 
 test "a name only matches a whole name" (length: u8, place: u8, other_place: u8) {
   name = name_from(length, place)
   var labels = Labels.new(0, 0)
-  _ = labels.append([piece_of([name])], 1)
+  labels.append([piece_of([name])])
   for other in [
     name_from(length, other_place),
     "{name}a",

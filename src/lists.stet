@@ -9,6 +9,12 @@ pub inline fn make_room<T: Plain>(edit items: List<T>, needed: Size, zero: T) {
   items = longer
 }
 
+pub inline fn with_room<T>(room: Size) -> List<T> {
+  var items = List<T>()
+  items.reserve(room)
+  items
+}
+
 // Returns where each of some runs would start if they were laid end to end, and where they'd end.
 pub inline fn boundaries<T: Any>(runs: [T], start: Int, size_of: fn(T) -> Int) -> List<Int> {
   var found: List<Int> = [start]

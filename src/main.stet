@@ -2,6 +2,7 @@
 //
 // Only this module and `input` read or write anything.
 import cli
+import cores
 import io
 import parallel
 import system
@@ -161,6 +162,7 @@ fn complain(exit_code: u8, message: Str) -> u8 {
 }
 
 fn main() -> u8 {
+  cores.use_huge_pages()
   options = cli.read<Options>("clash-finder") catch e { return cli.report(e) }
   clash_count = run(options) catch failure {
     return match failure {

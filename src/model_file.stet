@@ -8,215 +8,277 @@ import ./lines { BadLine, Problem }
 import ./lists
 import ./model { Model, Pair, PartId }
 import ./pieces { Piece }
+import ./recent_names { RecentNames }
 import ./scan
 import ./shapes { NewShapes, Shapes }
 
 pub const line_forms = "`part NAME TRADE X0 Y0 Z0 X1 Y1 Z1 CLEARANCE` or `join NAME NAME`"
 const shortest_part_line = "part a t 0 0 0 0 0 0 0\n".size
+const usual_line_size = 64
+
+// How a join names a part. It's twice the number of one of the piece's own parts, or 1 more than
+// twice the number of one of its outside names.
+type Mention = u32
+
+// In here, lines are counted from the start of their piece.
+data OpenJoin { a: Mention, b: Mention, line: u32 }
+
+// A piece's joins that need the index of names.
+type OpenJoins {
+  joins: List<OpenJoin> = [],
+  // The outside names, end to end.
+  text: List<u8> = [],
+  names: List<Word> = [],
+}
 
 // What a piece holds, up to its first bad line.
 pub type Parsed {
-  piece: Piece,
   shapes: NewShapes,
   labels: NewLabels,
-  // Two for each join.
-  joined_names: List<Word>,
+  part_lines: List<u32>,
+  // The joins between its own parts.
+  joins: Joins,
+  open: OpenJoins,
   line_count: Int,
   // What's wrong with the last line that was counted.
   problem: Problem?,
 }
 
-pub simd fn parse(take piece: Piece) -> Parsed {
-  var shapes = NewShapes.new(), labels = NewLabels.new(), joined_names = List<Word>()
-  var at = piece.start, line_count = 0, problem: Problem? = none
+pub simd fn parse(piece: Piece) -> Parsed {
+  room = (piece.end - piece.start) / usual_line_size
+  var parsed = Parsed {
+    shapes: NewShapes.new(room),
+    labels: NewLabels.new(room),
+    part_lines: lists.with_room(room),
+    joins: Joins.new(0),
+    open: OpenJoins {},
+    line_count: 0,
+    problem: none,
+  }
+
+  var recent = RecentNames.new(), at = piece.start
   text = piece.bytes[..]
-  while at < piece.end and problem is none {
-    line_count += 1
+  while at < piece.end and parsed.problem is none {
+    parsed.line_count += 1
     if text.slice(at, at + scan.lookahead) is some(line) {
       if scan.has_keyword(line, "join") and scan.join_line(line) is some(join) {
-        joined_names.push(Word { start: at + scan.name_start, end: at + join.first_end })
-        joined_names.push(Word { start: at + join.first_end + 1, end: at + join.second_end })
+        a = parsed.mention(edit recent, line, Word { start: scan.name_start, end: join.first_end })
+        b = parsed.mention(edit recent, line, Word {
+          start: join.first_end + 1,
+          end: join.second_end,
+        })
+
+        parsed.add_join(a, b)
         at += join.size
         continue
       }
 
       if scan.has_keyword(line, "part") and scan.part_line(line) is some(part) {
-        shapes.push(part.shape)
-        labels.push(line[scan.name_start..part.trade_end], part.name_end - scan.name_start)
+        label = Word { start: scan.name_start, end: part.trade_end }
+        parsed.add_part(edit recent, line, label, part.name_end, part.shape)
         at += part.size
         continue
       }
     }
 
     end = pieces.line_end(text, at)
-    add_any_line(text, at, end, edit shapes, edit labels, edit joined_names) catch found {
-      problem = found
-    }
-
+    parsed.add_any_line(edit recent, text[at..end]) catch problem { parsed.problem = problem }
     at = end
   }
 
-  Parsed { piece, shapes, labels, joined_names, line_count, problem }
+  parsed
 }
 
-fn add_any_line(
-  text: [u8],
-  start: Int,
-  end: Int,
-  edit shapes: NewShapes,
-  edit labels: NewLabels,
-  edit joined_names: List<Word>,
-) {
+fn Parsed.add_any_line(edit self, edit recent: RecentNames, line: [u8]) {
   hint.no_inline()
   var words = List<Str>()
-  lines.split(text[start..end], edit words)
+  lines.split(line, edit words)
   match words {
     [] => {}
     ["part", name, trade, _, _, _, _, _, _, clearance] => {
       shape = Shape { bounds: lines.bounds(words[3..9]), clearance: lines.clearance(clearance) }
       lines.check_name(name)
       lines.check_name(trade)
-      shapes.push(shape)
-      labels.push("{name} {trade}", name.size)
+      label = "{name} {trade}"
+      @add_part(edit recent, label, Word { start: 0, end: label.size }, name.size, shape)
     }
     ["join", a, b] => {
-      first = lines.next_word(text, text.skip(start, lines.spaces) + "join".size, a.size)
-      joined_names.push(first)
-      joined_names.push(lines.next_word(text, first.end, b.size))
+      first = @mention(edit recent, a, Word { start: 0, end: a.size })
+      @add_join(first, @mention(edit recent, b, Word { start: 0, end: b.size }))
     }
     else => fail Problem.wrong_form(line_forms)
   }
 }
 
-// Returns the number within the piece, and the name, of one of its parts' lines.
-fn Parsed.find_part_line(self, index: Int) -> (Int, Text) {
-  var seen = 0, number = 0
-  for line in @piece.bytes[@piece.start..@piece.end].split('\n') {
-    number += 1
-    if line.words().list() is ["part", name, ..] {
-      if seen == index { return (number, name.utf8_lossy()) }
-      seen += 1
-    }
+inline fn Parsed.add_part(
+  edit self,
+  edit recent: RecentNames,
+  text: [u8],
+  label: Word,
+  name_end: Int,
+  shape: Shape,
+) {
+  recent.put(text[label.start..name_end], Mention(2 * @part_lines.size))
+  @shapes.push(shape)
+  @labels.push(text, label)
+  @joins.push_part()
+  @part_lines.push(u32(@line_count))
+}
+
+inline fn Parsed.mention(edit self, edit recent: RecentNames, text: [u8], name: Word) -> Mention {
+  outside = Mention(2 * @open.names.size + 1)
+  found = recent.get_or_put(text[name.start..name.end], outside)
+  if found == outside {
+    start = @open.text.size
+    name.add_to(edit @open.text, text)
+    @open.names.push(Word { start, end: @open.text.size })
   }
 
-  panic("each part came from a line")
+  found
 }
 
-// Joins that have to wait for the end of the file, since they may name parts that come later.
-type Waiting { text: List<u8>, names: List<Word>, line_numbers: List<Int> }
-
-// Returns the piece's joins whose parts are known, and the others.
-fn Parsed.resolve_joins(self, labels: Labels, lines_before: Int) -> (List<Pair>, Waiting) {
-  parts = labels.find_all(@piece.bytes, @joined_names)
-  var pairs = List<Pair>(), waiting = Waiting { text: [], names: [], line_numbers: [] }
-  var counted_to = @piece.start, line_number = lines_before + 1
-  pairs.reserve(parts.size / 2)
-  for at in 0..parts.size by 2 {
-    if pair_of(parts[at], parts[at + 1]) is some(pair) {
-      pairs.push(pair)
-      continue
-    }
-
-    line_number += @piece.count_lines(counted_to, @joined_names[at].start)
-    counted_to = @joined_names[at].start
-    waiting.line_numbers.push(line_number)
-    for name in @joined_names[at..at + 2] {
-      start = waiting.text.size
-      waiting.text.extend(@piece.bytes[name.start..name.end])
-      waiting.names.push(Word { start, end: waiting.text.size })
-    }
+inline fn Parsed.add_join(edit self, a: Mention, b: Mention) {
+  if (a | b) & 1 == 0 and a != b {
+    @joins.add(Pair.of_parts(a >> 1, b >> 1))
+  } else {
+    @open.joins.push(OpenJoin { a, b, line: u32(@line_count) })
   }
-
-  (pairs, waiting)
 }
 
-inline fn pair_of(a: PartId, b: PartId) -> Pair? {
-  if a == b or max(a, b) == labels.unknown { none } else { Pair.of_parts(a, b) }
-}
+// How many parts and lines come before a piece.
+data Start { part: Int, line: Int }
 
-fn Waiting.resolve(self, known: Labels) -> List<Pair> {
-  parts = known.find_all(@text, @names)
-  List.filled_by(@line_numbers.size, index => {
-    (a, b) = (parts[2 * index], parts[2 * index + 1])
-    pair_of(a, b) else {
-      word = @names[2 * index + Int(a != labels.unknown)]
-      name = @text[word.start..word.end].utf8_lossy()
-      is_known = max(a, b) != labels.unknown
-      problem: Problem = if is_known { :joined_to_itself(name) } else { :unknown_part(name) }
-      fail BadLine { number: @line_numbers[index], problem }
-    }
+// Fails with the first join that doesn't name two of the parts that have been indexed.
+fn OpenJoins.resolve(self, start: Start, known: Labels) -> List<Pair> {
+  outside = known.find_all(@text, @names)
+  @joins.map(join => {
+    (a, b) = (part_for(join.a, start, outside), part_for(join.b, start, outside))
+    if a == b or max(a, b) == labels.unknown { fail @refusal(join, a, b, start, known) }
+    Pair.of_parts(a, b)
   })
+}
+
+inline fn part_for(mention: Mention, start: Start, outside: [PartId]) -> PartId {
+  if mention & 1 == 0 { PartId(start.part + (mention >> 1)) } else { outside[mention >> 1] }
+}
+
+fn OpenJoins.refusal(
+  self,
+  join: OpenJoin,
+  a: PartId,
+  b: PartId,
+  start: Start,
+  known: Labels,
+) -> BadLine {
+  number = start.line + join.line
+  if max(a, b) != labels.unknown {
+    return BadLine { number, problem: :joined_to_itself(known.name(a)) }
+  }
+
+  name = @names[(if a == labels.unknown { join.a } else { join.b }) >> 1]
+  BadLine { number, problem: :unknown_part(@text[name.start..name.end].utf8_lossy()) }
 }
 
 pub type ModelReader {
   shapes: Shapes,
   labels: Labels,
   joins: Joins,
+  // The lines of the parts whose names haven't been indexed, in case one is repeated.
+  part_lines: List<(Start, List<u32>)>,
+  // A join may come before its parts, so these wait for the end of the file.
+  waiting: List<(Start, OpenJoins)>,
   // The last wave's joins, which one core adds while the others look up the next wave's.
   resolved: List<List<Pair>>,
-  waiting: List<Waiting>,
-  // It's 0 if it isn't known.
-  file_size: Size,
-  byte_count: Int,
   line_count: Int,
 }
 
+// The size is 0 if it isn't known.
 pub fn ModelReader.new(file_size: Size) -> ModelReader {
   part_room = file_size / shortest_part_line + 1
   ModelReader {
     shapes: Shapes.new(part_room),
     labels: Labels.new(part_room, file_size),
     joins: Joins.new(part_room),
-    resolved: [],
+    part_lines: [],
     waiting: [],
-    file_size,
-    byte_count: 0,
+    resolved: [],
     line_count: 0,
   }
 }
 
-// Adds the next pieces of the file, or fails with their first bad line.
+// Adds the next pieces of the file. It fails with the file's first bad line, though it may not
+// notice a repeated name or a bad join until later.
 pub fn ModelReader.add(edit self, take wave: List<Parsed>) {
-  if wave.find_where(parsed => parsed.problem is not none) is some(bad) { wave.truncate(bad + 1) }
-  line_starts = lists.boundaries(wave, @line_count, parsed => parsed.line_count)
-  part_starts = lists.boundaries(wave, @labels.count, parsed => parsed.shapes.count())
-  @line_count = line_starts[wave.size]
-  @byte_count += wave.sum(parsed => parsed.piece.end - parsed.piece.start)
-  expected_count = part_starts[wave.size] * (16 * @file_size / max(@byte_count, 1)) / 16
-
-  var new_labels = List<NewLabels>(), new_shapes = List<NewShapes>()
-  for edit parsed in wave {
-    new_labels.push(replace(edit parsed.labels, NewLabels.new()))
-    new_shapes.push(replace(edit parsed.shapes, NewShapes.new()))
+  var new_shapes = List<NewShapes>(), new_labels = List<NewLabels>(), new_joins = List<Joins>()
+  var open = List<(Start, OpenJoins)>(), part_count = @shapes.count, problem: Problem? = none
+  for parsed in take wave {
+    start = Start { part: part_count, line: @line_count }
+    part_count += parsed.part_lines.size
+    @line_count += parsed.line_count
+    new_shapes.push(take parsed.shapes)
+    new_labels.push(take parsed.labels)
+    new_joins.push(take parsed.joins)
+    if not parsed.part_lines.is_empty() { @part_lines.push((start, take parsed.part_lines)) }
+    if not parsed.open.joins.is_empty() { open.push((start, take parsed.open)) }
+    problem = take parsed.problem
+    if problem is not none { break }
   }
 
-  if @labels.append(new_labels, expected_count) is some(part) {
-    k = part_starts.partition_point(start => start <= part) - 1
-    (number, name) = wave[k].find_part_line(part - part_starts[k])
-    fail BadLine { number: line_starts[k] + number, problem: :repeated_part(name) }
+  new_part_count = part_count - @shapes.count
+  @labels.append(new_labels)
+  if problem is some(found) {
+    @index_names()
+    fail BadLine { number: @line_count, problem: found }
   }
 
-  if wave.last()?.problem is some(problem) { fail BadLine { number: @line_count, problem } }
   @shapes.append(new_shapes)
-  @joins.make_room(@labels.count)
+  @joins.append(new_joins)
 
-  (labels, resolved) = (@labels, @resolved.take())
-  edit joins = @joins
-  (outcomes, _) = parallel.both_complete(
-    () => parallel.filled_by(wave.size, k => wave[k].resolve_joins(labels, line_starts[k])),
-    () => joins.add_all(resolved),
-  )
-  for (pairs, waiting) in take outcomes {
-    @resolved.push(pairs)
-    if not waiting.names.is_empty() { @waiting.push(waiting) }
+  // Names are quickest to index all at once, so a few open joins can wait.
+  if open.sum(((_, some_joins)) => some_joins.names.size) <= new_part_count {
+    @waiting.append(open)
+  } else {
+    @index_names()
+    @try_to_resolve(open)
   }
 }
 
-// Fails with the first join that doesn't name two parts.
+fn ModelReader.index_names(edit self) {
+  if @labels.index() is some(part) {
+    (start, numbers) = @part_lines.last_where(((start, _)) => start.part <= part)
+      else panic("the part is one of those that were just indexed")
+    number = start.line + numbers[part - start.part]
+    fail BadLine { number, problem: :repeated_part(@labels.name(part)) }
+  }
+
+  @part_lines.clear()
+}
+
+fn ModelReader.try_to_resolve(edit self, take open: List<(Start, OpenJoins)>) {
+  (known, earlier) = (@labels, @resolved.take())
+  edit joins = @joins
+  (outcomes, _) = parallel.both_complete(
+    () => parallel.map(open, ((start, some_joins)) => {
+      pairs: List<Pair>? = some_joins.resolve(start, known) catch BadLine(_) { none }
+      pairs
+    }),
+    () => joins.add_all(earlier),
+  )
+  for k, one in take open {
+    if outcomes[k] is none { @waiting.push(one) }
+  }
+
+  for outcome in take outcomes {
+    if take outcome is some(pairs) { @resolved.push(pairs) }
+  }
+}
+
 pub fn ModelReader.finish(take self) -> Model {
-  ModelReader { shapes, labels, joins, resolved, waiting, .. } = take self
-  var all_joins = joins
-  all_joins.add_all(resolved)
-  all_joins.add_all(parallel.map(waiting, some_joins => some_joins.resolve(labels)))
-  Model.new(shapes, labels, all_joins)
+  @index_names()
+  known = @labels
+  @resolved.append(
+    parallel.map(@waiting, ((start, some_joins)) => some_joins.resolve(start, known))
+  )
+  @joins.add_all(@resolved)
+  Model.new(take @shapes, take @labels, take @joins)
 }

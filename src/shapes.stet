@@ -51,9 +51,9 @@ inline fn extent(low: Coordinate, length: Int) -> Extent { Extent { low, high: l
 // The shapes from one piece of a model file.
 pub type NewShapes { packed: List<Packed>, oversize: List<(Int, Shape)> }
 
-pub fn NewShapes.new() -> NewShapes { NewShapes { packed: [], oversize: [] } }
-
-pub fn NewShapes.count(self) -> Size { @packed.size }
+pub fn NewShapes.new(room: Size) -> NewShapes {
+  NewShapes { packed: lists.with_room(room), oversize: [] }
+}
 
 pub inline fn NewShapes.push(edit self, shape: Shape) {
   packed = pack(shape) else {
@@ -74,7 +74,7 @@ pub fn Shapes.new(room: Size) -> Shapes {
 }
 
 pub fn Shapes.append(edit self, pieces: [NewShapes]) {
-  starts = lists.boundaries(pieces, @count, piece => piece.count())
+  starts = lists.boundaries(pieces, @count, piece => piece.packed.size)
   @count = starts[pieces.size]
   lists.make_room(edit @packed, @count, unused)
   parallel.parts(edit @packed, starts, (k, edit packed) => packed.copy_from(pieces[k].packed))

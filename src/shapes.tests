@@ -3,7 +3,7 @@ import ./geometry { max_coordinate }
 fn shapes_of(list: [Shape]) -> Shapes {
   var shapes = Shapes.new(0)
   shapes.append(list.map(shape => {
-    var piece = NewShapes.new()
+    var piece = NewShapes.new(0)
     piece.push(shape)
     piece
   }))
