@@ -22,6 +22,8 @@ pub fn CellTable.new() -> CellTable {
   CellTable { slots: List.filled(initial_slots, Slot { cell: vacant }), size: 0 }
 }
 
+pub inline fn CellTable.prefetch(self, cell: Cell) { @slots.prefetch(home(@slots, cell)) }
+
 pub inline fn CellTable.get(self, cell: Cell) -> read Slot? {
   at = find_slot(@slots, cell)
   if @slots[at].cell == vacant { none } else { @slots[at] }
@@ -54,10 +56,12 @@ fn CellTable.grow(edit self) {
 inline fn find_slot(slots: [Slot], cell: Cell) -> Int {
   require slots.size > 0
 
-  var at = Int(hash(cell) & u64(slots.size - 1))
+  var at = home(slots, cell)
   while slots[at].cell != cell and slots[at].cell != vacant { at = (at + 1) & (slots.size - 1) }
   at
 }
+
+inline fn home(slots: [Slot], cell: Cell) -> Int { Int(hash(cell) & u64(slots.size - 1)) }
 
 // Buildings repeat at regular steps, so every bit of a cell has to affect the low bits here.
 inline fn hash(cell: Cell) -> u64 {

@@ -12,8 +12,8 @@ const finest_width_bits = 14
 
 pub type Level = Int where 0 <= it < level_count
 
-// 12 mm, which is more than a part is usually found to be off by.
-const max_margin = 12_000
+// 16 mm, which is more than a part is usually found to be off by.
+const max_margin = 16_000
 const max_position = max_coordinate + max_clearance + max_margin
 
 type Margin = Int where 0 <= it <= max_margin

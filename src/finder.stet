@@ -4,21 +4,19 @@ import ./cells { Reach }
 import ./clashes { Change, Clash, Recheck, is_worst_first }
 import ./filing { Filing }
 import ./geometry { Shape }
-import ./grid { Grid }
+import ./grid { Filed, Grid }
 import ./history { History, Move }
+import ./lists
 import ./model { Model, Pair, PartId }
 import ./survey { Measurement }
 import ./watch { Limits, Sightings, Watch }
 
 const blocks_per_job = 128
 const moves_per_job = 256
-const searches_per_job = 32
+const searches_per_job = 64
 
 // How many measurements ahead a part's records are asked for.
-const prefetch_distance = 12
-
-// A part, and a reach that it's been filed by.
-data Filed { part: PartId, reach: Reach }
+const prefetch_distance = 16
 
 // A model, with each of its parts filed in a grid.
 pub type Finder {
@@ -53,13 +51,22 @@ pub fn check(
     )
   })
 
-  var lists = Watch.new(model.shapes.count, limits)
-  (found, _) = parallel.both_complete(
-    () => all_clashes(findings),
-    () => for one in findings { lists.add(one.sightings) },
+  var found = lists.with_room<Clash>(findings.sum(one => one.clashes.size))
+  var seen = List<Sightings>()
+  for one in take findings {
+    found.extend(one.clashes)
+    seen.push(take one.sightings)
+  }
+
+  (watching, _) = parallel.both_complete(
+    () => Watch.new(model.shapes.count, limits, seen),
+    () => clashes.sort_worst_first(edit found),
   )
   history = History.new(model.shapes.count)
-  (Finder { model, grid, strays: Map(), watch: lists, history, arrivals: [], vacated: [] }, found)
+  (
+    Finder { model, grid, strays: Map(), watch: watching, history, arrivals: [], vacated: [] },
+    found,
+  )
 }
 
 data Findings { clashes: List<Clash>, sightings: Sightings }
@@ -85,21 +92,12 @@ fn Findings.compare(edit self, model: Model, pair: Pair) {
   if model.judge(pair) is some(severity) { @clashes.push(Clash { pair, severity }) }
 }
 
-fn all_clashes(findings: [Findings]) -> List<Clash> {
-  var all = List<Clash>()
-  all.reserve(findings.sum(one => one.clashes.size))
-  for one in findings { all.extend(one.clashes) }
-  clashes.sort_worst_first(edit all)
-  all
-}
-
 // Puts parts where they were measured. What that changes is left for `recheck` to find.
 pub simd fn Finder.add_round(edit self, round: [Measurement]) {
   @history.start_round()
   for at, Measurement { part, bounds } in round {
     if round.get(at + prefetch_distance) is some(later) {
-      @model.shapes.prefetch(later.part)
-      @history.prefetch(later.part)
+      @prefetch(later.part)
       @watch.prefetch(later.part)
     }
 
@@ -116,7 +114,6 @@ fn Finder.file_again(edit self, part: PartId, reach: Reach) {
   if @strays.get(part) is some(earlier) { @vacated.push(Filed { part, reach: earlier }) }
   @strays.put(part, reach)
   @arrivals.push(Filed { part, reach })
-  @grid.add(part, reach)
 }
 
 // Whether enough rounds have been added that they're best rechecked before any more are.
@@ -125,6 +122,7 @@ pub fn Finder.is_recheck_due(self) -> Bool { @history.is_full() }
 // Returns what each round changed, since the last call. Only the parts that moved are checked, so
 // the work doesn't grow with the model or with its list of clashes.
 pub fn Finder.recheck(edit self) -> List<Recheck> {
+  @grid.add_all(@arrivals)
   seen = parallel.map(@arrivals.chunks(searches_per_job).list(), arrivals => @look_around(arrivals))
   for sightings in seen { @watch.add(sightings) }
 
@@ -140,7 +138,7 @@ pub fn Finder.recheck(edit self) -> List<Recheck> {
     Recheck.new(@history.moved_counts[round], own.map(one => one.change))
   })
 
-  for filed in @vacated { @grid.remove(filed.part, filed.reach) }
+  @grid.remove_all(@vacated)
   @vacated.clear()
   @arrivals.clear()
   @history.clear()
@@ -149,12 +147,18 @@ pub fn Finder.recheck(edit self) -> List<Recheck> {
 
 // Returns the pairs that have to be watched, now that these parts have strayed.
 simd fn Finder.look_around(self, arrivals: [Filed]) -> Sightings {
-  var sightings = Sightings.new(@watch.limits), neighbors = List<PartId>(), watched = List<PartId>()
+  var sightings = Sightings.new(@watch.limits), neighbors = List<PartId>()
+  @grid.prefetch(arrivals)
+  for arrival in arrivals {
+    @watch.prefetch(arrival.part)
+    @model.joins.prefetch(arrival.part)
+  }
+
   for Filed { part, reach } in arrivals {
     neighbors.clear()
-    watched.clear()
     @grid.find_neighbors(reach, edit neighbors)
-    _ = @watch.find_near(part, edit watched)
+    watched = @watch.list_of(part) else []
+    for other in neighbors { @model.joins.prefetch(other) }
     for other in neighbors {
       if @may_clash(part, other) and not watched.has(other) {
         sightings.add(Pair.of_parts(part, other))
@@ -171,52 +175,83 @@ inline fn Finder.may_clash(self, part: PartId, other: PartId) -> Bool {
 
 data RoundChange { round: u32, change: Change }
 
-// It may find a change more than once.
+// It may find a change more than once. Each step asks for all the memory that the next one needs.
 simd fn Finder.find_changes(self, moves: [Move]) -> List<RoundChange> {
-  var found = List<RoundChange>(), neighbors = List<PartId>()
-  for at, Move { part, round, before, .. } in moves {
-    if moves.get(at + prefetch_distance) is some(later) { @watch.prefetch(later.part) }
-    neighbors.clear()
-    is_listed = @watch.find_near(part, edit neighbors)
-    if is_listed and neighbors.is_empty() { continue }
+  for move in moves { @watch.prefetch(move.part) }
+  for move in moves {
+    if @watch.list_of(move.part) is some(list) and not list.is_empty() {
+      list.prefetch(0)
+      @prefetch(move.part)
+    }
+  }
 
-    shape = @model.shapes.get(part)
-    was = Shape { ..shape, bounds: before }
-    now = Shape { ..shape, bounds: @history.during(round, part, shape.bounds).after }
-    if not is_listed {
-      @grid.find_neighbors(Reach.of_shape(was), edit neighbors)
-      if watch.drift(before, now.bounds) > cells.margin(was) {
-        @grid.find_neighbors(Reach.of_shape(now), edit neighbors)
-      }
-
-      neighbors.retain(other => @may_clash(part, other))
+  var neighbors = List<PartId>(), ends = List<Int>()
+  for move in moves {
+    match @watch.list_of(move.part) {
+      some(list) => if not list.is_empty() { neighbors.extend(list) }
+      none => neighbors.append(@search_around(move))
     }
 
-    for other in neighbors {
-      if @change_between(round, part, was, now, other) is some(change) {
-        found.push(RoundChange { round, change })
+    ends.push(neighbors.size)
+  }
+
+  var found = List<RoundChange>(), start = 0
+  for other in neighbors.first_items(prefetch_distance) { @prefetch(other) }
+  for k, move in moves {
+    if start == ends[k] { continue }
+    (was, now) = @shapes_of(move)
+    for at in start..ends[k] {
+      if neighbors.get(at + prefetch_distance) is some(later) { @prefetch(later) }
+      if @change_between(move, was, now, neighbors[at]) is some(change) {
+        found.push(RoundChange { round: move.round, change })
       }
     }
+
+    start = ends[k]
   }
 
   found
 }
 
+inline fn Finder.prefetch(self, part: PartId) {
+  @model.shapes.prefetch(part)
+  @history.prefetch(part)
+}
+
+// Returns the part's shape before the move's round, and after it.
+inline fn Finder.shapes_of(self, move: Move) -> (Shape, Shape) {
+  shape = @model.shapes.get(move.part)
+  after = @history.during(move.round, move.part, shape.bounds).after
+  (Shape { ..shape, bounds: move.before }, Shape { ..shape, bounds: after })
+}
+
+// Stands in for the watch list of a part that has lost its own.
+fn Finder.search_around(self, move: Move) -> List<PartId> {
+  (was, now) = @shapes_of(move)
+  var neighbors = List<PartId>()
+  @grid.find_neighbors(Reach.of_shape(was), edit neighbors)
+  if watch.drift(was.bounds, now.bounds) > cells.margin(was) {
+    @grid.find_neighbors(Reach.of_shape(now), edit neighbors)
+  }
+
+  neighbors.retain(other => @may_clash(move.part, other))
+  neighbors
+}
+
 inline fn Finder.change_between(
   self,
-  round: u32,
-  part: PartId,
+  move: Move,
   was: Shape,
   now: Shape,
   other: PartId,
 ) -> Change? {
   shape = @model.shapes.get(other)
-  during = @history.during(round, other, shape.bounds)
+  during = @history.during(move.round, other, shape.bounds)
 
   // If both moved, the pair is left to the later one.
-  if during.before is not none and other > part { return none }
+  if during.before is not none and other > move.part { return none }
   Change.between(
-    Pair.of_parts(part, other),
+    Pair.of_parts(move.part, other),
     geometry.clash(was, Shape { ..shape, bounds: during.before else during.after }),
     geometry.clash(now, Shape { ..shape, bounds: during.after }),
   )

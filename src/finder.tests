@@ -123,7 +123,7 @@ test "a recheck reports just what checking everything again would" (seed: u64, s
 }
 
 test "two bolts that creep together are caught, and so is one that comes back" {
-  (step, is_batched) = (each(1000, 5000, 11_999, 12_000, 12_001), each(false, true))
+  (step, is_batched) = (each(1000, 5000, 15_999, 16_000, 16_001), each(false, true))
   var building = Building {
     parts: [0, 100_000].map(x => PlainPart {
       low: [x, 0, 0],

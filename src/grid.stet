@@ -17,6 +17,8 @@ import ./shapes { Shapes }
 // How many cells a core fills at a time.
 const cells_per_job = 64
 
+const prefetched_together = 32
+
 pub type Grid {
   table: CellTable,
   // The first `block_count` have been given to cells.
@@ -158,7 +160,38 @@ inline fn Grid.each_pair_across(
   }
 }
 
-pub simd fn Grid.add(edit self, part: PartId, reach: Reach) {
+// A part, and a reach that it's filed by.
+pub data Filed { part: PartId, reach: Reach }
+
+// Asks for the cells that these parts are in, and then for the last block of each.
+pub inline fn Grid.prefetch(self, group: [Filed]) {
+  for Filed { reach, .. } in group {
+    reach.each_cell(@level_of(reach), cell => @table.prefetch(cell))
+  }
+
+  for Filed { reach, .. } in group {
+    reach.each_cell(@level_of(reach), cell => {
+      if @table.get(cell) is some(slot) { @blocks.prefetch(slot.entries.end() - 1) }
+    })
+  }
+}
+
+pub simd fn Grid.add_all(edit self, all: [Filed]) {
+  for group in all.chunks(prefetched_together) {
+    @prefetch(group)
+    for Filed { part, reach } in group { @add(part, reach) }
+  }
+}
+
+// Each has to have been added.
+pub simd fn Grid.remove_all(edit self, all: [Filed]) {
+  for group in all.chunks(prefetched_together) {
+    @prefetch(group)
+    for Filed { part, reach } in group { @remove(part, reach) }
+  }
+}
+
+inline fn Grid.add(edit self, part: PartId, reach: Reach) {
   level = @level_of(reach)
   @occupied_levels |= u32(1) << level
   reach.each_cell(level, cell => {
@@ -184,8 +217,7 @@ fn Grid.enlarge(edit self, cell: Cell, run: Run) -> Int {
   larger.end() - 1
 }
 
-// The reach has to be one that the part was added with.
-pub simd fn Grid.remove(edit self, part: PartId, reach: Reach) {
+inline fn Grid.remove(edit self, part: PartId, reach: Reach) {
   reach.each_cell(@level_of(reach), cell => {
     (run, footprint) = (@table.get_or_insert(cell).entries, reach.footprint(cell))
     for at in reverse Int(run.start)..run.end() {

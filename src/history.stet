@@ -18,16 +18,24 @@ pub type History {
   pub readonly moves: List<Move>,
   // How many parts ended each round somewhere else than they began it.
   pub readonly moved_counts: List<Int>,
-  // Each part's last move. It isn't cleared between batches, so it's checked when it's read.
-  latest: List<Link>,
+  // Each part's last move, counted from the first batch so that it needn't be cleared. It may wrap.
+  latest: List<u32>,
+  earlier_move_count: u32,
   repeat_count: Int,
 }
 
 pub fn History.new(part_count: Size) -> History {
-  History { moves: [], moved_counts: [], latest: List.filled(part_count, 0), repeat_count: 0 }
+  History {
+    moves: [],
+    moved_counts: [],
+    latest: List.filled(part_count, 0),
+    earlier_move_count: 0,
+    repeat_count: 0,
+  }
 }
 
 pub fn History.clear(edit self) {
+  @earlier_move_count = @earlier_move_count +% u32(@moves.size)
   @moves.clear()
   @moved_counts.clear()
   @repeat_count = 0
@@ -42,7 +50,7 @@ pub fn History.start_round(edit self) { @moved_counts.push(0) }
 pub inline fn History.prefetch(self, part: PartId) { @latest.prefetch(part) }
 
 inline fn History.last_move(self, part: PartId) -> Link {
-  link = @latest[part]
+  link = @latest[part] -% @earlier_move_count
   if @moves.get(Int(link) - 1)?.part == part { link } else { 0 }
 }
 
@@ -58,7 +66,7 @@ pub inline fn History.record(edit self, part: PartId, from: Bounds, to: Bounds) 
   }
 
   @moves.push(Move { part, round: u32(round), earlier, before: from })
-  @latest[part] = Link(@moves.size)
+  @latest[part] = @earlier_move_count +% u32(@moves.size)
   @moved_counts[round] += 1
   @repeat_count += Int(earlier != 0)
 }

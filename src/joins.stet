@@ -67,6 +67,8 @@ inline fn place(edit places: Places, partner: PartId) -> Bool {
   true
 }
 
+pub inline fn Joins.prefetch(self, part: PartId) { @places.prefetch(part) }
+
 pub inline fn Joins.has(self, a: PartId, b: PartId) -> Bool {
   (of_a, of_b) = (@places[a], @places[b])
   if (of_a[0] == b + 1) | (of_a[1] == b + 1) | (of_b[0] == a + 1) | (of_b[1] == a + 1) {

@@ -36,67 +36,108 @@ pub inline fn drift(from: Bounds, to: Bounds) -> Size {
 
 inline fn growth(from: Extent, to: Extent) -> Int { max(from.low - to.low, to.high - from.high) }
 
-// A place in `nodes` plus 1, or 0 for none.
-type Link = u32
-
-data Node { part: PartId, next: Link }
-
-// `leeway` is 1 more than what's left of the part's margin, or 0 if it has all of it.
-data Watcher { first: Link, count: u16, leeway: u16 }
+// A part's list is `count` entries from `start`. `leeway` is 1 more than what's left of its margin,
+// or 0 if it has all of it.
+data Watcher { start: u32, count: u16, leeway: u16 }
 
 // It's in place of the count, for a part that has lost its list.
 const unlisted = u16.max_value()
 
-pub type Watch { watchers: List<Watcher>, nodes: List<Node>, pub readonly limits: Limits }
+pub type Watch {
+  watchers: List<Watcher>,
+  // The first `packed_size` are the lists from the full check, with no room between them. A list
+  // that grows moves to the end, where its room is its count rounded up to a power of two.
+  entries: List<PartId>,
+  packed_size: Size,
+  max_size: Size,
+  pub readonly limits: Limits,
+}
 
-pub fn Watch.new(part_count: Size, limits: Limits) -> Watch {
-  Watch {
-    watchers: List.filled(part_count, Watcher { first: 0, count: 0, leeway: 0 }),
-    nodes: [],
-    limits,
+pub fn Watch.new(part_count: Size, limits: Limits, found: [Sightings]) -> Watch {
+  var watchers = List.filled(part_count, Watcher { start: 0, count: 0, leeway: 0 })
+  for sightings in found {
+    for part in sightings.crowded { watchers[part].count = unlisted }
+    each_side(sightings.pairs, edit watchers, (edit watcher, _) => {
+      watcher.count = if watcher.count < limits.per_part { watcher.count + 1 } else { unlisted }
+    })
+  }
+
+  // Each list is filled from its end.
+  max_size = min(limits.average * part_count, u32.max_value())
+  var size = 0
+  for edit watcher in watchers {
+    if size + watcher.count > max_size { watcher.count = unlisted }
+    if watcher.count != unlisted { size += watcher.count }
+    watcher.start = u32(size)
+  }
+
+  var entries = List.filled(2 * size, PartId(0))
+  entries.truncate(size)
+  for sightings in found {
+    each_side(
+      sightings.pairs,
+      edit watchers,
+      (edit watcher, other) => if watcher.count != unlisted {
+        watcher.start -= 1
+        entries[watcher.start] = other
+      },
+    )
+  }
+
+  Watch { watchers, entries, packed_size: size, max_size, limits }
+}
+
+// Visits both parts of each pair, with the other.
+inline fn each_side(pairs: [Pair], edit watchers: [Watcher], visit: fn(edit Watcher, PartId)) {
+  for at, pair in pairs {
+    if pairs.get(at + 16) is some(later) {
+      watchers.prefetch(later.first)
+      watchers.prefetch(later.second)
+    }
+
+    visit(edit watchers[pair.first], pair.second)
+    visit(edit watchers[pair.second], pair.first)
   }
 }
 
-pub inline fn Watch.prefetch(self, part: PartId) { @watchers.prefetch(part) }
-
 pub fn Watch.add(edit self, sightings: Sightings) {
   for part in sightings.crowded { @watchers[part].count = unlisted }
-  for at, pair in sightings.pairs {
-    if sightings.pairs.get(at + 8) is some(later) {
-      @prefetch(later.first)
-      @prefetch(later.second)
-    }
-
+  each_side(sightings.pairs, edit @watchers, (edit watcher, _) => @entries.prefetch(watcher.start))
+  for pair in sightings.pairs {
     @add_to_list(pair.first, pair.second)
     @add_to_list(pair.second, pair.first)
   }
 }
 
 inline fn Watch.add_to_list(edit self, owner: PartId, part: PartId) {
-  is_full = @nodes.size >= min(@limits.average * @watchers.size, Link.max_value())
   edit watcher = @watchers[owner]
-  if is_full or watcher.count >= @limits.per_part {
+  if watcher.count >= @limits.per_part {
     watcher.count = unlisted
     return
   }
 
-  @nodes.push(Node { part, next: watcher.first })
-  watcher.first = Link(@nodes.size)
+  if watcher.start < @packed_size or watcher.count == 0 or watcher.count.is_power_of_two() {
+    (start, room) = (@entries.size, 1 << watcher.count.bit_width())
+    if start + room > @max_size {
+      watcher.count = unlisted
+      return
+    }
+
+    @entries.grow_by(room, 0)
+    @entries.copy_items(watcher.start, start, watcher.count)
+    watcher.start = u32(start)
+  }
+
+  @entries[Int(watcher.start) + watcher.count] = part
   watcher.count += 1
 }
 
-// Adds the parts on its list, or returns false if it has lost its list.
-pub inline fn Watch.find_near(self, part: PartId, edit found: List<PartId>) -> Bool {
-  watcher = @watchers[part]
-  if watcher.count == unlisted { return false }
-  var link = watcher.first
-  while link != 0 {
-    node = @nodes[link - 1]
-    found.push(node.part)
-    link = node.next
-  }
+pub inline fn Watch.prefetch(self, part: PartId) { @watchers.prefetch(part) }
 
-  true
+// Returns none if the part has lost its list.
+pub inline fn Watch.list_of(self, part: PartId) -> [PartId]? {
+  Watcher { start, count, .. } = @watchers[part]
+  if count == unlisted { none } else { @entries[start..Int(start) + count] }
 }
 
 // Takes a move out of the part's margin. If there isn't enough left, it returns false, and the part
