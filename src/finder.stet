@@ -8,27 +8,36 @@ import ./grid { Filed, Grid }
 import ./history { History, Move }
 import ./lists
 import ./model { Model, Pair, PartId }
-import ./survey { Measurement }
+import ./shapes { Packed, Unpacked, zone_of }
+import ./survey { Round }
 import ./watch { Limits, Sightings, Watch }
 
 const blocks_per_job = 128
 const moves_per_job = 256
 const searches_per_job = 64
 
-// How many measurements ahead a part's records are asked for.
-const prefetch_distance = 16
+// How many parts' records are asked for ahead of their use.
+const prefetch_distance = 32
+
+// A batch's changes are all in memory together, and a part that strays again and again in one is in
+// the grid many times over. So batches grow from one round, and shrink if they have much of either.
+const max_batch_rounds = 256
+const max_batch_changes = 1 << 16
+const harmless_repeats = 64
+
+// Where a measurement is in a batch.
+data Pending { round: u16, index: Int }
+
+type Zone { history: History, pending: List<Pending> }
 
 // A model, with each of its parts filed in a grid.
 pub type Finder {
   pub readonly model: Model,
   // A part's first entries stay for good. If it strays, it also has entries where it's gone.
   grid: Grid,
-  strays: Map<PartId, Reach>,
   watch: Watch,
-  history: History,
-  // The places that parts have strayed to since the last recheck, and those that strays have left.
-  arrivals: List<Filed>,
-  vacated: List<Filed>,
+  zones: List<Zone>,
+  batch_rounds: Int where 1 <= it <= max_batch_rounds,
 }
 
 // Checks the whole model. It also returns every clash, worst first. The limits only affect how much
@@ -62,11 +71,9 @@ pub fn check(
     () => Watch.new(model.shapes.count, limits, seen),
     () => clashes.sort_worst_first(edit found),
   )
-  history = History.new(model.shapes.count)
-  (
-    Finder { model, grid, strays: Map(), watch: watching, history, arrivals: [], vacated: [] },
-    found,
-  )
+  zones =
+    List.filled_by(model.shapes.zone_count(), _ => Zone { history: History.new(), pending: [] })
+  (Finder { model, grid, watch: watching, zones, batch_rounds: 1 }, found)
 }
 
 data Findings { clashes: List<Clash>, sightings: Sightings }
@@ -92,57 +99,107 @@ fn Findings.compare(edit self, model: Model, pair: Pair) {
   if model.judge(pair) is some(severity) { @clashes.push(Clash { pair, severity }) }
 }
 
-// Puts parts where they were measured. What that changes is left for `recheck` to find.
-pub simd fn Finder.add_round(edit self, round: [Measurement]) {
-  @history.start_round()
-  for at, Measurement { part, bounds } in round {
-    if round.get(at + prefetch_distance) is some(later) {
-      @prefetch(later.part)
-      @watch.prefetch(later.part)
-    }
-
-    was = @model.shapes.get(part)
-    if bounds == was.bounds { continue }
-    now = Shape { ..was, bounds }
-    @history.record(part, was.bounds, bounds)
-    @model.set_shape(part, now)
-    if not @watch.absorb(part, was, bounds) { @file_again(part, Reach.of_shape(now)) }
+// Returns how many of these rounds are best rechecked together, which is at least one.
+pub fn Finder.batch_size(self, rounds: [Round]) -> Int {
+  var count = 0, measured = 0
+  while count < min(rounds.size, @batch_rounds) and measured <= history.max_earlier_moves {
+    measured += rounds[count].parts.size
+    count += 1
   }
+
+  count
 }
 
-fn Finder.file_again(edit self, part: PartId, reach: Reach) {
-  if @strays.get(part) is some(earlier) { @vacated.push(Filed { part, reach: earlier }) }
-  @strays.put(part, reach)
-  @arrivals.push(Filed { part, reach })
+// Puts parts where they were measured, and returns what each round changed. Only the parts that
+// moved are checked, so the work doesn't grow with the model or with its list of clashes.
+//
+// Only one core can file the parts that have strayed, so `meanwhile` is called on the others.
+pub inline fn Finder.recheck<E>(
+  edit self,
+  rounds: [Round],
+  meanwhile: nonblocking fn() fails E,
+) -> List<Recheck> {
+  require rounds.size <= max_batch_rounds
+  require rounds.first_items(max(rounds.size - 1, 0)).sum(round => round.parts.size)
+    <= history.max_earlier_moves
+
+  @move_parts(rounds)
+  arrivals = @zones.flat_map(zone => zone.history.arrivals)
+  edit filed = @grid
+  _ = parallel.both_complete(meanwhile, () => filed.add_all(arrivals))
+  @finish_recheck(rounds, arrivals)
 }
 
-// Whether enough rounds have been added that they're best rechecked before any more are.
-pub fn Finder.is_recheck_due(self) -> Bool { @history.is_full() }
-
-// Returns what each round changed, since the last call. Only the parts that moved are checked, so
-// the work doesn't grow with the model or with its list of clashes.
-pub fn Finder.recheck(edit self) -> List<Recheck> {
-  @grid.add_all(@arrivals)
-  seen = parallel.map(@arrivals.chunks(searches_per_job).list(), arrivals => @look_around(arrivals))
+fn Finder.finish_recheck(edit self, rounds: [Round], arrivals: [Filed]) -> List<Recheck> {
+  seen = parallel.map(arrivals.chunks(searches_per_job).list(), group => @look_around(group))
   for sightings in seen { @watch.add(sightings) }
 
-  found = parallel
-    .map(@history.moves.chunks(moves_per_job).list(), moves => @find_changes(moves))
-    .flatten()
-  rechecks = parallel.filled_by(@history.moved_counts.size, round => {
-    own = found[
-      found.partition_point(one => one.round < round)..found.partition_point(
-        one => one.round <= round
-      )
-    ]
-    Recheck.new(@history.moved_counts[round], own.map(one => one.change))
-  })
+  jobs = @zones.flat_map(zone => zone.history.moves.chunks(moves_per_job).list())
+  found = parallel.map(jobs, moves => @find_changes(moves))
+  rechecks = @by_round(rounds.size, found)
 
-  @grid.remove_all(@vacated)
-  @vacated.clear()
-  @arrivals.clear()
-  @history.clear()
+  is_heavy = rechecks.sum(one => one.changes.size) > max_batch_changes
+    or @zones.sum(zone => zone.history.repeat_count) > harmless_repeats + arrivals.size / 2
+  next_size = if is_heavy { rounds.size / 2 } else { max(@batch_rounds, 2 * rounds.size) }
+  @batch_rounds = next_size.clamp(1, max_batch_rounds)
+
+  @grid.remove_all(@zones.flat_map(zone => zone.history.vacated))
+  for edit zone in @zones { zone.history.end_batch() }
   rechecks
+}
+
+fn Finder.move_parts(edit self, rounds: [Round]) {
+  for number, round in rounds {
+    for index, part in round.parts {
+      @zones[zone_of(part)].pending.push(Pending { round: u16(number), index })
+    }
+  }
+
+  @model.shapes.each_zone(edit @zones, (edit zone, edit packed, edit unpacked) => {
+    if not zone.pending.is_empty() { zone.move_parts(rounds, edit packed, edit unpacked) }
+  })
+}
+
+simd fn Zone.move_parts(
+  edit self,
+  rounds: [Round],
+  edit packed: [Packed],
+  edit unpacked: Unpacked,
+) {
+  @history.start_batch(rounds.size)
+  for group in @pending.take().chunks(prefetch_distance) {
+    for Pending { round, index } in group {
+      part = rounds[round].parts[index]
+      packed.prefetch(shapes.place_in_zone(part))
+      @history.prefetch(part)
+      rounds[round].bounds.prefetch(index)
+    }
+
+    for Pending { round, index } in group {
+      (part, bounds) = (rounds[round].parts[index], rounds[round].bounds[index])
+      @history.record(round, part, shapes.move(edit packed, edit unpacked, part, bounds), bounds)
+    }
+  }
+
+  @history.settle_strays()
+}
+
+fn Finder.by_round(self, round_count: Size, found: [List<RoundChanges>]) -> List<Recheck> {
+  var moved_counts = List.filled(round_count, 0)
+  for zone in @zones {
+    for round, count in zone.history.moved_counts { moved_counts[round] += count }
+  }
+
+  var changes = List.filled_by(round_count, _ => List<[Change]>())
+  for job in found {
+    for run in job { changes[run.round].push(run.changes) }
+  }
+
+  parallel.filled_by(round_count, round => {
+    var all = List<Change>()
+    for run in changes[round] { all.extend(run) }
+    Recheck.new(moved_counts[round], all)
+  })
 }
 
 // Returns the pairs that have to be watched, now that these parts have strayed.
@@ -173,10 +230,10 @@ inline fn Finder.may_clash(self, part: PartId, other: PartId) -> Bool {
   other != part and not @model.joins.has(part, other)
 }
 
-data RoundChange { round: u32, change: Change }
+data RoundChanges { round: u16, changes: List<Change> }
 
 // It may find a change more than once. Each step asks for all the memory that the next one needs.
-simd fn Finder.find_changes(self, moves: [Move]) -> List<RoundChange> {
+simd fn Finder.find_changes(self, moves: [Move]) -> List<RoundChanges> {
   for move in moves { @watch.prefetch(move.part) }
   for move in moves {
     if @watch.list_of(move.part) is some(list) and not list.is_empty() {
@@ -195,7 +252,7 @@ simd fn Finder.find_changes(self, moves: [Move]) -> List<RoundChange> {
     ends.push(neighbors.size)
   }
 
-  var found = List<RoundChange>(), start = 0
+  var found = List<RoundChanges>(), start = 0
   for other in neighbors.first_items(prefetch_distance) { @prefetch(other) }
   for k, move in moves {
     if start == ends[k] { continue }
@@ -203,7 +260,11 @@ simd fn Finder.find_changes(self, moves: [Move]) -> List<RoundChange> {
     for at in start..ends[k] {
       if neighbors.get(at + prefetch_distance) is some(later) { @prefetch(later) }
       if @change_between(move, was, now, neighbors[at]) is some(change) {
-        found.push(RoundChange { round: move.round, change })
+        if found.last()?.round != move.round {
+          found.push(RoundChanges { round: move.round, changes: [] })
+        }
+
+        found[found.size - 1].changes.push(change)
       }
     }
 
@@ -215,13 +276,13 @@ simd fn Finder.find_changes(self, moves: [Move]) -> List<RoundChange> {
 
 inline fn Finder.prefetch(self, part: PartId) {
   @model.shapes.prefetch(part)
-  @history.prefetch(part)
+  @zones[zone_of(part)].history.prefetch(part)
 }
 
 // Returns the part's shape before the move's round, and after it.
 inline fn Finder.shapes_of(self, move: Move) -> (Shape, Shape) {
   shape = @model.shapes.get(move.part)
-  after = @history.during(move.round, move.part, shape.bounds).after
+  after = @zones[zone_of(move.part)].history.during(move.round, move.part, shape.bounds).after
   (Shape { ..shape, bounds: move.before }, Shape { ..shape, bounds: after })
 }
 
@@ -230,7 +291,7 @@ fn Finder.search_around(self, move: Move) -> List<PartId> {
   (was, now) = @shapes_of(move)
   var neighbors = List<PartId>()
   @grid.find_neighbors(Reach.of_shape(was), edit neighbors)
-  if watch.drift(was.bounds, now.bounds) > cells.margin(was) {
+  if history.drift(was.bounds, now.bounds) > cells.margin(was) {
     @grid.find_neighbors(Reach.of_shape(now), edit neighbors)
   }
 
@@ -246,7 +307,7 @@ inline fn Finder.change_between(
   other: PartId,
 ) -> Change? {
   shape = @model.shapes.get(other)
-  during = @history.during(move.round, other, shape.bounds)
+  during = @zones[zone_of(other)].history.during(move.round, other, shape.bounds)
 
   // If both moved, the pair is left to the later one.
   if during.before is not none and other > move.part { return none }

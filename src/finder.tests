@@ -103,20 +103,22 @@ test "a recheck reports just what checking everything again would" (seed: u64, s
   var finder = check_building(edit rng, building).0
   for _ in 0..3 {
     // Some rounds are rechecked alone, and some together.
-    var expected = List<(Int, List<PlainChange>)>()
+    var rounds = List<Round>(), expected = List<(Int, List<PlainChange>)>()
     for _ in 0..=rng.below(3) {
       earlier = building
-      finder.add_round(List.filled_by(rng.below(12), _ => {
+      rounds.push(reading.round_of(List.filled_by(rng.below(12), _ => {
         index = building.measure_any(edit rng)
-        Measurement { part: PartId(index), bounds: bounds_of(building.parts[index]) }
-      }))
+        (PartId(index), bounds_of(building.parts[index]))
+      })))
 
       var moved_count = 0
       for index, part in building.parts { moved_count += Int(part != earlier.parts[index]) }
       expected.push((moved_count, plain_changes(earlier.clashes(), building.clashes())))
     }
 
-    expect finder.recheck().map(one => (one.moved_count, one.changes.map(as_plain_change)))
+    expect finder
+        .recheck(rounds, () => {})
+        .map(one => (one.moved_count, one.changes.map(as_plain_change)))
       == expected
     expect check(finder.model).1.map(as_plain) == building.clashes()
   }
@@ -135,7 +137,7 @@ test "two bolts that creep together are caught, and so is one that comes back" {
   }
 
   var finder = check(reading.read_model(building.model_file())).0
-  var expected = List<List<PlainChange>>(), found = List<Recheck>()
+  var expected = List<List<PlainChange>>(), rounds = List<Round>()
   for round in 0..240_000 / step {
     before = building.clashes()
     index = round % 2
@@ -143,13 +145,12 @@ test "two bolts that creep together are caught, and so is one that comes back" {
     building.parts[index].low[0] += shift
     building.parts[index].high[0] += shift
     expected.push(plain_changes(before, building.clashes()))
-    finder.add_round([
-      Measurement { part: PartId(index), bounds: bounds_of(building.parts[index]) },
-    ])
-    if not is_batched { found.append(finder.recheck()) }
+    rounds.push(reading.round_of([(PartId(index), bounds_of(building.parts[index]))]))
   }
 
-  found.append(finder.recheck())
+  found = rounds.chunks(if is_batched { rounds.size } else { 1 })
+    .map(batch => finder.recheck(batch, () => {}))
+    .flatten()
   expect found.map(one => one.changes.map(as_plain_change)) == expected
   expect expected.any(changes => not changes.is_empty())
 }
@@ -160,8 +161,8 @@ test "a beam that moves finds a bolt that didn't" {
   planned = finder.model.shapes.get(0).bounds
   raised = Bounds { ..planned, z: Extent { low: 12_000, high: 612_000 } }
   clash = Clash { pair: Pair.of_parts(0, 1), severity: :overlap(2000) }
-  finder.add_round([Measurement { part: 0, bounds: raised }])
-  expect finder.recheck() == [Recheck { moved_count: 1, changes: [:appeared(clash)] }]
-  finder.add_round([Measurement { part: 0, bounds: planned }])
-  expect finder.recheck() == [Recheck { moved_count: 1, changes: [:cleared(clash)] }]
+  expect finder.recheck([reading.round_of([(0, raised)])], () => {})
+    == [Recheck { moved_count: 1, changes: [:appeared(clash)] }]
+  expect finder.recheck([reading.round_of([(0, planned)])], () => {})
+    == [Recheck { moved_count: 1, changes: [:cleared(clash)] }]
 }

@@ -1,80 +1,107 @@
-// Where parts were before each move in a batch of rounds. The model only has where they are now, so
-// this is what lets a batch's rounds be rechecked all at once.
-import ./geometry { Bounds }
+// What has happened to the parts of one zone: where they were before each move in a batch of
+// rounds, and how much of their margins is left. The model only has where they are now, so this is
+// what lets a batch's rounds be rechecked all at once.
+import ./cells { Reach }
+import ./geometry { Bounds, Extent, Shape }
+import ./grid { Filed }
 import ./model { PartId }
+import ./shapes { place_in_zone, zone_size }
 
-// Looking back takes a step for each later move of a part, so a batch ends after this many rounds,
-// or sooner if it keeps moving the same parts.
-const max_rounds = 256
-const harmless_repeats = 64
+// A batch can have this many measurements before its last round, which may move every part.
+pub const max_earlier_moves = Link.max_value() - zone_size
 
 // Rounds are counted from the batch's first. A part has at most one move in each.
-pub data Move { part: PartId, round: u32, earlier: Link, before: Bounds }
+pub data Move { part: PartId, round: u16, earlier: Link, before: Bounds }
 
 // A place in the list of moves plus 1, or 0 for none.
-type Link = u32
+type Link = u16
+
+data Mark {
+  // The part's last move, counted from the first batch so that it needn't be cleared. It may wrap.
+  latest: u16,
+  // 1 more than what's left of its margin, or 0 if it has all of it.
+  leeway: u16,
+}
 
 pub type History {
-  pub readonly moves: List<Move>,
+  // There are none until one of the parts is measured.
+  marks: List<Mark> = [],
+  earlier_move_count: u16 = 0,
+  // The reaches of the parts that have been filed again, after straying beyond their margins.
+  strays: Map<PartId, Reach> = Map(),
+  // The rest are for this batch.
+  pub readonly moves: List<Move> = [],
   // How many parts ended each round somewhere else than they began it.
-  pub readonly moved_counts: List<Int>,
-  // Each part's last move, counted from the first batch so that it needn't be cleared. It may wrap.
-  latest: List<u32>,
-  earlier_move_count: u32,
-  repeat_count: Int,
+  pub readonly moved_counts: List<Int> = [],
+  // The places that parts have strayed to, and those that strays have left.
+  pub readonly arrivals: List<Filed> = [],
+  pub readonly vacated: List<Filed> = [],
+  // How many of the arrivals are of a part that had already moved.
+  pub readonly repeat_count: Int = 0,
 }
 
-pub fn History.new(part_count: Size) -> History {
-  History {
-    moves: [],
-    moved_counts: [],
-    latest: List.filled(part_count, 0),
-    earlier_move_count: 0,
-    repeat_count: 0,
-  }
+pub fn History.new() -> History { History {} }
+
+pub fn History.start_batch(edit self, round_count: Size) {
+  @marks.grow_to(zone_size, Mark { latest: 0, leeway: 0 })
+  @moved_counts.grow_to(round_count, 0)
 }
 
-pub fn History.clear(edit self) {
-  @earlier_move_count = @earlier_move_count +% u32(@moves.size)
-  @moves.clear()
-  @moved_counts.clear()
-  @repeat_count = 0
+pub fn History.end_batch(edit self) {
+  @earlier_move_count = @earlier_move_count +% Link(@moves.size)
+  (@moves, @moved_counts, @arrivals, @vacated, @repeat_count) = ([], [], [], [], 0)
 }
 
-pub fn History.is_full(self) -> Bool {
-  @moved_counts.size >= max_rounds or @repeat_count > harmless_repeats + @moves.size / 2
-}
-
-pub fn History.start_round(edit self) { @moved_counts.push(0) }
-
-pub inline fn History.prefetch(self, part: PartId) { @latest.prefetch(part) }
+pub inline fn History.prefetch(self, part: PartId) { @marks.prefetch(place_in_zone(part)) }
 
 inline fn History.last_move(self, part: PartId) -> Link {
-  link = @latest[part] -% @earlier_move_count
+  if @moves.is_empty() { return 0 }
+  link = @marks[place_in_zone(part)].latest -% @earlier_move_count
   if @moves.get(Int(link) - 1)?.part == part { link } else { 0 }
 }
 
-pub inline fn History.record(edit self, part: PartId, from: Bounds, to: Bounds) {
-  require from != to
-
-  round = @moved_counts.size - 1
+pub inline fn History.record(edit self, round: u16, part: PartId, was: Shape, now: Bounds) {
+  if now == was.bounds { return }
   earlier = @last_move(part)
   if earlier != 0 and @moves[earlier - 1].round == round {
     before = @moves[earlier - 1].before
-    @moved_counts[round] += Int(to != before) - Int(from != before)
-    return
+    @moved_counts[round] += Int(now != before) - Int(was.bounds != before)
+  } else {
+    @moves.push(Move { part, round, earlier, before: was.bounds })
+    @marks[place_in_zone(part)].latest = @earlier_move_count +% Link(@moves.size)
+    @moved_counts[round] += 1
   }
 
-  @moves.push(Move { part, round: u32(round), earlier, before: from })
-  @latest[part] = @earlier_move_count +% u32(@moves.size)
-  @moved_counts[round] += 1
-  @repeat_count += Int(earlier != 0)
+  edit mark = @marks[place_in_zone(part)]
+  had = if mark.leeway == 0 { cells.margin(was) } else { Int(mark.leeway) - 1 }
+  left = had - drift(was.bounds, now)
+  mark.leeway = u16(max(left + 1, 0))
+  if left < 0 {
+    @repeat_count += Int(earlier != 0)
+    @arrivals.push(Filed { part, reach: Reach.of_shape(Shape { ..was, bounds: now }) })
+  }
 }
+
+// Notes where the batch's strays have gone, once all of its moves have been recorded.
+pub fn History.settle_strays(edit self) {
+  for Filed { part, reach } in @arrivals {
+    count = @strays.size
+    earlier = replace(edit @strays.get_or_insert(part, reach), reach)
+    if @strays.size == count { @vacated.push(Filed { part, reach: earlier }) }
+  }
+}
+
+// Returns how far any side has moved outward.
+pub inline fn drift(from: Bounds, to: Bounds) -> Size {
+  max(max(growth(from.x, to.x), growth(from.y, to.y)), max(growth(from.z, to.z), 0))
+}
+
+inline fn growth(from: Extent, to: Extent) -> Int { max(from.low - to.low, to.high - from.high) }
 
 // Where a part was at a round's end, and at its start if it has a move in that round.
 pub data During { before: Bounds?, after: Bounds }
 
-pub inline fn History.during(self, round: u32, part: PartId, now: Bounds) -> During {
+pub inline fn History.during(self, round: u16, part: PartId, now: Bounds) -> During {
   var after = now, link = @last_move(part)
   while link != 0 {
     move = @moves[link - 1]

@@ -6,14 +6,15 @@ import cores
 import io
 import parallel
 import system
-import ./clashes { Clash }
+import ./clashes { Clash, Recheck }
 import ./finder { Finder }
 import ./input { Input }
 import ./model_file { ModelReader }
+import ./labels { Labels }
 import ./lines { BadLine }
 import ./model { Model }
 import ./report
-import ./survey { Measurement, Survey }
+import ./survey { Round, Survey }
 
 // A long list is worded and written this much at a time.
 const lines_per_write = 1 << 14
@@ -39,7 +40,7 @@ fn bad_line(file_name: Str, bad: BadLine) -> Failure {
   :bad_input("{file_name}:{bad.number}: {bad.problem.message()}")
 }
 
-fn read_model(path: Path) -> Model {
+fn read_model(path: Path) -> (Model, Labels) {
   {
     var input = Input.open(path)
     var reader = ModelReader.new(input.size else 0)
@@ -59,69 +60,79 @@ fn print(fill: fn(fn([u8]) fails io.Error) fails io.Error) {
   }
 }
 
-fn write_list(model: Model, clashes: [Clash], add: fn([u8]) fails io.Error) {
+fn write_list(labels: Labels, clashes: [Clash], add: fn([u8]) fails io.Error) {
   for some_clashes in clashes.chunks(lines_per_write) {
-    for text in report.list(model.labels, some_clashes) { add(text) }
+    for text in report.list(labels, some_clashes) { add(text) }
   }
 }
 
-type Inspection {
-  finder: Finder,
+// What has been reported so far.
+type Tally {
   clash_count: Int,
   round_count: Int,
   // It's only kept for --full, since updating it takes a pass over every clash.
   full_list: List<Clash>?,
 }
 
+type Inspection { finder: Finder, tally: Tally, unprinted: List<Recheck> }
+
 // Checks the whole model, and prints its clashes.
-fn Inspection.start(take model: Model, is_full: Bool) -> Inspection {
+fn Inspection.start(take model: Model, labels: Labels, is_full: Bool) -> Inspection {
   (checked, found) = finder.check(model)
   print(add => {
     add(report.model_heading(checked.model.shapes.count, found.size))
-    write_list(checked.model, found, add)
+    write_list(labels, found, add)
   })
 
-  Inspection {
-    finder: checked,
+  tally = Tally {
     clash_count: found.size,
     round_count: 0,
     full_list: if is_full { found } else { none },
   }
+
+  Inspection { finder: checked, tally, unprinted: [] }
 }
 
 // Answers all the rounds that have ended before it waits for more.
 // The path is none for standard input.
-fn Inspection.follow(edit self, path: Path?) {
+fn Inspection.follow(edit self, labels: Labels, path: Path?) {
   name = if path is some(file) { "{file}" } else { "standard input" }
-  var rounds = Survey.new()
+  var progress = Survey.new(), rounds = List<Round>()
   {
     var input = Input.open(path)
-    while input.next(true, piece => survey.parse(@finder.model.labels, piece)) is some(wave) {
-      for parsed in wave {
-        if rounds.add(parsed, round => @add_round(round)) is some(bad) {
-          @answer()
-          fail bad_line(name, bad)
-        }
-      }
-
-      @answer()
+    while input.next(true, piece => survey.parse(labels, piece)) is some(wave) {
+      bad = progress.add(wave, edit rounds)
+      @answer(labels, rounds.take())
+      if bad is some(line) { fail bad_line(name, line) }
+      if input.size is none { @catch_up(labels) }
     }
-  } catch io.Error(e) {
-    fail Failure.bad_input(e.unquoted())
+  } catch failure {
+    @catch_up(labels)
+    match failure {
+      io.Error(e) => fail Failure.bad_input(e.unquoted())
+      Failure(other) => fail other
+    }
   }
 
-  rounds.end_round(round => @add_round(round))
-  @answer()
+  progress.end_round(edit rounds)
+  @answer(labels, rounds)
+  @catch_up(labels)
 }
 
-fn Inspection.add_round(edit self, round: [Measurement]) {
-  @finder.add_round(round)
-  if @finder.is_recheck_due() { @answer() }
+// Each batch is printed while the next is rechecked.
+fn Inspection.answer(edit self, labels: Labels, rounds: [Round]) {
+  edit tally = @tally
+  var left = rounds
+  while not left.is_empty() {
+    (count, earlier) = (@finder.batch_size(left), @unprinted.take())
+    @unprinted = @finder.recheck(left[..count], () => tally.print(labels, earlier))
+    left = left[count..]
+  }
 }
 
-// Prints what the rounds since the last call have changed.
-fn Inspection.answer(edit self) {
-  rechecks = @finder.recheck()
+fn Inspection.catch_up(edit self, labels: Labels) { @tally.print(labels, @unprinted.take()) }
+
+fn Tally.print(edit self, labels: Labels, rechecks: [Recheck]) {
   if rechecks.is_empty() { return }
   var headings = List<Text>()
   for recheck in rechecks {
@@ -130,18 +141,17 @@ fn Inspection.answer(edit self) {
     headings.push(report.round_heading(@round_count, recheck.moved_count, @clash_count))
   }
 
-  model = @finder.model
   if edit @full_list is some(list) {
     return print(
       add => for k, recheck in rechecks {
         recheck.apply_to(edit list)
         add(headings[k])
-        write_list(model, list, add)
+        write_list(labels, list, add)
       }
     )
   }
 
-  texts = parallel.map(rechecks, recheck => report.changes(model.labels, recheck.changes))
+  texts = parallel.map(rechecks, recheck => report.changes(labels, recheck.changes))
   print(
     add => for k, heading in headings {
       add(heading)
@@ -152,9 +162,10 @@ fn Inspection.answer(edit self) {
 
 // Returns how many clashes are left.
 fn run(options: Options) -> Int {
-  var inspection = Inspection.start(read_model(options.model.path()), options.full)
-  for file in options.surveys { inspection.follow(file.path()) }
-  inspection.clash_count
+  (model, labels) = read_model(options.model.path())
+  var inspection = Inspection.start(model, labels, options.full)
+  for file in options.surveys { inspection.follow(labels, file.path()) }
+  inspection.tally.clash_count
 }
 
 fn complain(exit_code: u8, message: Str) -> u8 {

@@ -1,7 +1,6 @@
 // A building's parts and joins.
 import ./geometry { Severity, Shape }
 import ./joins { Joins }
-import ./labels { Labels }
 import ./shapes { Shapes }
 
 // A part's place in the model file, counted from 0.
@@ -16,18 +15,8 @@ pub fn Pair.of_parts(a: PartId, b: PartId) -> Pair {
   Pair { first: min(a, b), second: max(a, b) }
 }
 
-// The shapes are kept apart from the labels, since the search only reads the shapes.
-pub type Model {
-  pub readonly shapes: Shapes,
-  pub readonly labels: Labels,
-  pub readonly joins: Joins,
-}
-
-pub fn Model.new(take shapes: Shapes, take labels: Labels, take joins: Joins) -> Model {
-  Model { shapes, labels, joins }
-}
-
-pub inline fn Model.set_shape(edit self, part: PartId, shape: Shape) { @shapes.set(part, shape) }
+// It's what the search needs. The parts' labels are kept apart.
+pub data Model { shapes: Shapes, joins: Joins }
 
 // Returns how the two parts clash, or none if they don't.
 pub fn Model.judge(self, pair: Pair) -> Severity? {

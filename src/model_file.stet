@@ -273,12 +273,12 @@ fn ModelReader.try_to_resolve(edit self, take open: List<(Start, OpenJoins)>) {
   }
 }
 
-pub fn ModelReader.finish(take self) -> Model {
+pub fn ModelReader.finish(take self) -> (Model, Labels) {
   @index_names()
   known = @labels
   @resolved.append(
     parallel.map(@waiting, ((start, some_joins)) => some_joins.resolve(start, known))
   )
   @joins.add_all(@resolved)
-  Model.new(take @shapes, take @labels, take @joins)
+  (Model { shapes: take @shapes, joins: take @joins }, take @labels)
 }

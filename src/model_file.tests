@@ -11,7 +11,7 @@ fn refusal(file: [u8]) -> (Int, Problem)? {
 }
 
 test "lengths are read exactly, in micrometers" {
-  model = reading.read_model("part bolt#1 steel -1.5 0 2 0.001 1e3 2 12.25")
+  (model, known) = reading.read_labeled("part bolt#1 steel -1.5 0 2 0.001 1e3 2 12.25")
   bounds = Bounds {
     x: Extent { low: -1500, high: 1 },
     y: Extent { low: 0, high: 1_000_000 },
@@ -19,13 +19,13 @@ test "lengths are read exactly, in micrometers" {
   }
 
   expect model.shapes.count == 1 and model.shapes.get(0) == Shape { bounds, clearance: 12_250 }
-  expect model.labels.name_and_trade(0) == ("bolt#1".bytes, "steel".bytes)
+  expect known.name_and_trade(0) == ("bolt#1".bytes, "steel".bytes)
 }
 
 test "comments, blank lines, tabs, CR LF and a byte-order mark are accepted" {
-  model =
-    reading.read_model("\u{feff}part a t {cube} 0\r\n\r\n  # note\r\n\tpart\tbø  t {cube} 0\r\n")
-  expect model.labels.count == 2 and model.labels.find("a") == 0 and model.labels.find("bø") == 1
+  (_, known) =
+    reading.read_labeled("\u{feff}part a t {cube} 0\r\n\r\n  # note\r\n\tpart\tbø  t {cube} 0\r\n")
+  expect known.count == 2 and known.find("a") == 0 and known.find("bø") == 1
 }
 
 test "a join exempts two parts only from each other" {
@@ -75,10 +75,11 @@ test "damaged input is read or refused, and never panics" (position: u16, new_by
   _ = refusal(file)
 }
 
-fn as_plain(model: Model) -> plain_files.PlainModel {
+fn as_plain(labeled: (Model, Labels)) -> plain_files.PlainModel {
+  (model, known) = labeled
   var plain = plain_files.PlainModel { labels: [], shapes: [], joins: Set() }
   for part in 0..PartId(model.shapes.count) {
-    (name, trade) = model.labels.name_and_trade(part)
+    (name, trade) = known.name_and_trade(part)
     plain.labels.push((name.utf8_lossy(), trade.utf8_lossy()))
     plain.shapes.push(model.shapes.get(part))
     for other in 0..PartId(model.shapes.count) {
@@ -96,7 +97,7 @@ test "a file is read or refused just as it is a line at a time" (seed: u64) {
     (piece_size, pieces_per_wave) = (1 + rng.below(2000), 1 + rng.below(3))
     expected = plain_files.read_model(file) catch bad {
       expect damage_count > 0
-      _ = reading.read_model(file, piece_size, pieces_per_wave) catch found {
+      _ = reading.read_labeled(file, piece_size, pieces_per_wave) catch found {
         expect found == bad
         plain_files.damage(edit rng, edit file)
         continue
@@ -105,7 +106,7 @@ test "a file is read or refused just as it is a line at a time" (seed: u64) {
       panic("it accepted {bad}")
     }
 
-    expect as_plain(reading.read_model(file, piece_size, pieces_per_wave)) == expected
+    expect as_plain(reading.read_labeled(file, piece_size, pieces_per_wave)) == expected
     plain_files.damage(edit rng, edit file)
   }
 }

@@ -1,13 +1,26 @@
 // Reads text that's in memory, as main reads a file.
-import ./model { Model }
+import ./geometry { Bounds }
+import ./labels { Labels }
+import ./model { Model, PartId }
 import ./model_file { ModelReader }
 import ./pieces
+import ./survey { Round }
 
-pub fn read_model(file: [u8], piece_size: Int = 1000, pieces_per_wave: Int = 3) -> Model {
+pub fn read_labeled(
+  file: [u8],
+  piece_size: Int = 1000,
+  pieces_per_wave: Int = 3,
+) -> (Model, Labels) {
   var reader = ModelReader.new(0)
   for wave in pieces.cut(file[pieces.mark_size(file)..], piece_size).chunks(pieces_per_wave) {
     reader.add(wave.map(piece => model_file.parse(piece)))
   }
 
   reader.finish()
+}
+
+pub fn read_model(file: [u8]) -> Model { read_labeled(file).0 }
+
+pub fn round_of(measurements: [(PartId, Bounds)]) -> Round {
+  Round { parts: measurements.map(one => one.0), bounds: measurements.map(one => one.1) }
 }

@@ -66,20 +66,37 @@ pub inline fn NewShapes.push(edit self, shape: Shape) {
 
 const unused = Packed { x: 0, y: 0, z: 0, lengths: 0 }
 
-pub type Shapes { packed: List<Packed>, oversize: Map<PartId, Shape>, pub readonly count: Size }
+// Parts that are next to each other in the model make up a zone, and one core can move a zone's
+// parts while others move the rest.
+const zone_bits = 14
+pub const zone_size = 1 << zone_bits
+
+pub inline fn zone_of(part: PartId) -> Int { Int(part) >> zone_bits }
+pub inline fn place_in_zone(part: PartId) -> Int { Int(part) & (zone_size - 1) }
+
+// The shapes in a zone that aren't packed.
+pub type Unpacked { shapes: Map<PartId, Shape> }
+
+pub type Shapes { packed: List<Packed>, unpacked: List<Unpacked>, pub readonly count: Size }
 
 // It starts with room for that many, and grows if need be.
 pub fn Shapes.new(room: Size) -> Shapes {
-  Shapes { packed: List.filled(room, unused), oversize: Map(), count: 0 }
+  Shapes { packed: List.filled(room, unused), unpacked: [], count: 0 }
 }
+
+pub fn Shapes.zone_count(self) -> Size { @unpacked.size }
 
 pub fn Shapes.append(edit self, pieces: [NewShapes]) {
   starts = lists.boundaries(pieces, @count, piece => piece.packed.size)
   @count = starts[pieces.size]
   lists.make_room(edit @packed, @count, unused)
   parallel.parts(edit @packed, starts, (k, edit packed) => packed.copy_from(pieces[k].packed))
+  @unpacked.grow_to(@count.ceil_div(zone_size), Unpacked { shapes: Map() })
   for k, piece in pieces {
-    for (index, shape) in piece.oversize { @oversize.put(PartId(starts[k] + index), shape) }
+    for (index, shape) in piece.oversize {
+      part = PartId(starts[k] + index)
+      @unpacked[zone_of(part)].shapes.put(part, shape)
+    }
   }
 }
 
@@ -87,17 +104,46 @@ pub inline fn Shapes.prefetch(self, part: PartId) { @packed.prefetch(part) }
 
 pub inline fn Shapes.get(self, part: PartId) -> Shape {
   packed = @packed[part]
-  if packed.lengths == oversize.lengths { @get_oversize(part) } else { packed.unpack() }
+  if packed.lengths == oversize.lengths {
+    @unpacked[zone_of(part)].get(part)
+  } else {
+    packed.unpack()
+  }
 }
 
-fn Shapes.get_oversize(self, part: PartId) -> Shape {
+fn Unpacked.get(self, part: PartId) -> Shape {
   hint.no_inline()
-  @oversize.get(part) else panic("a shape that isn't packed is in the map")
+  @shapes.get(part) else panic("a shape that isn't packed is in the map")
 }
 
-pub inline fn Shapes.set(edit self, part: PartId, shape: Shape) {
-  @packed[part] = pack(shape) else {
-    @oversize.put(part, shape)
+// Visits each zone's shapes on all cores, along with the caller's own record for that zone.
+pub inline fn Shapes.each_zone<T>(
+  edit self,
+  edit records: [T],
+  visit: pure fn(edit T, edit [Packed], edit Unpacked),
+) {
+  require records.size == @unpacked.size
+
+  edit packed = @packed[..@count]
+  edit unpacked = @unpacked[..]
+  parallel.each_index(records.size, zone => {
+    visit(edit records[zone], edit packed.chunk_up_to(zone, zone_size), edit unpacked[zone])
+  })
+}
+
+// Moves one of a zone's parts, and returns the shape that it had.
+pub inline fn move(
+  edit zone: [Packed],
+  edit unpacked: Unpacked,
+  part: PartId,
+  bounds: Bounds,
+) -> Shape {
+  edit packed = zone[place_in_zone(part)]
+  was = if packed.lengths == oversize.lengths { unpacked.get(part) } else { packed.unpack() }
+  packed = pack(Shape { ..was, bounds }) else {
+    unpacked.shapes.put(part, Shape { ..was, bounds })
     oversize
   }
+
+  was
 }

@@ -11,11 +11,16 @@ fn shapes_of(list: [Shape]) -> Shapes {
   shapes
 }
 
-test "any shape comes back as it was last set" (first: Shape, second: Shape, third: Shape) {
+test "any shape comes back as it was last set" (first: Shape, second: Shape, bounds: Bounds) {
   var shapes = shapes_of([first, second])
   expect shapes.get(0) == first and shapes.get(1) == second
-  shapes.set(0, third)
-  expect shapes.get(0) == third and shapes.get(1) == second
+  var earlier: List<Shape?> = [none]
+  shapes.each_zone(edit earlier, (edit was, edit zone, edit unpacked) => {
+    was = move(edit zone, edit unpacked, 0, bounds)
+  })
+
+  expect earlier == [first]
+  expect shapes.get(0) == Shape { ..first, bounds } and shapes.get(1) == second
 }
 
 test "shapes at the edges of what can be packed" {
@@ -30,5 +35,5 @@ test "shapes at the edges of what can be packed" {
   )
   shapes = shapes_of([Shape { bounds, clearance }])
   expect shapes.get(0) == Shape { bounds, clearance }
-  expect shapes.oversize.is_empty() == (max(length, clearance) <= length_mask)
+  expect shapes.unpacked[0].shapes.is_empty() == (max(length, clearance) <= length_mask)
 }

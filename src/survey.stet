@@ -3,6 +3,7 @@ import hint
 import ./geometry { Bounds }
 import ./labels { Labels, Word }
 import ./lines { BadLine, Problem }
+import ./lists
 import ./model { PartId }
 import ./pieces { Piece }
 import ./scan
@@ -10,68 +11,71 @@ import ./scan
 pub const line_form = "`move NAME X0 Y0 Z0 X1 Y1 Z1`"
 const usual_line_size = 64
 
-pub data Measurement { part: PartId, bounds: Bounds }
+// Measurements that take effect together. If a part is measured twice, the later one stands.
+pub data Round { parts: List<PartId>, bounds: List<Bounds> } where parts.size == bounds.size
+
+pub fn Round.new() -> Round { Round { parts: [], bounds: [] } }
 
 // What a piece holds, up to its first bad line.
 pub type Parsed {
-  measurements: List<Measurement>,
-  // How many measurements come before each blank line.
-  round_ends: List<Int>,
+  // There's a blank line between each of these and the next.
+  stretches: List<Round>,
   line_count: Int,
   // What's wrong with the last line that was counted.
   problem: Problem?,
 }
 
+type Found {
+  names: List<Word>,
+  bounds: List<Bounds>,
+  // How many measurements come before each blank line.
+  round_ends: List<Int>,
+}
+
 pub simd fn parse(known: Labels, piece: Piece) -> Parsed {
-  var parsed = Parsed { measurements: [], round_ends: [], line_count: 0, problem: none }
-  var names = List<Word>(), at = piece.start
-  parsed.measurements.reserve((piece.end - piece.start) / usual_line_size)
-  names.reserve((piece.end - piece.start) / usual_line_size)
+  room = (piece.end - piece.start) / usual_line_size
+  var found = Found { names: lists.with_room(room), bounds: lists.with_room(room), round_ends: [] }
+  var at = piece.start, line_count = 0, problem: Problem? = none
   text = piece.bytes[..]
-  while at < piece.end and parsed.problem is none {
-    parsed.line_count += 1
+  while at < piece.end and problem is none {
+    line_count += 1
     if text.slice(at, at + scan.lookahead) is some(line)
         and scan.has_keyword(line, "move")
         and scan.move_line(line) is some(move) {
-      parsed.measurements.push(Measurement { part: 0, bounds: move.bounds })
-      names.push(Word { start: at + scan.name_start, end: at + move.name_end })
+      found.bounds.push(move.bounds)
+      found.names.push(Word { start: at + scan.name_start, end: at + move.name_end })
       at += move.size
       continue
     }
 
     end = pieces.line_end(text, at)
-    parsed.add_any_line(known, text, at, end, edit names) catch problem { parsed.problem = problem }
+    found.add_any_line(known, text, at, end) catch wrong { problem = wrong }
     at = end
   }
 
   // The names are quicker to look up together.
-  for index, part in known.find_all(text, names) {
-    if part == labels.unknown {
-      name = names[index]
-      parsed.round_ends.retain(end => end <= index)
-      parsed.measurements.truncate(index)
-      parsed.line_count = piece.count_lines(piece.start, name.start) + 1
-      parsed.problem = :unknown_part(text[name.start..name.end].utf8_lossy())
-      break
-    }
-
-    parsed.measurements[index].part = part
+  var parts = known.find_all(text, found.names)
+  if parts.find(labels.unknown) is some(index) {
+    name = found.names[index]
+    parts.truncate(index)
+    found.round_ends.retain(end => end <= index)
+    line_count = piece.count_lines(piece.start, name.start) + 1
+    problem = :unknown_part(text[name.start..name.end].utf8_lossy())
   }
 
-  parsed
+  var stretches = List<Round>(), start = 0
+  for end in found.round_ends + [parts.size] {
+    stretches.push(Round { parts: copy parts[start..end], bounds: copy found.bounds[start..end] })
+    start = end
+  }
+
+  Parsed { stretches, line_count, problem }
 }
 
-fn Parsed.add_any_line(
-  edit self,
-  known: Labels,
-  text: [u8],
-  start: Int,
-  end: Int,
-  edit names: List<Word>,
-) {
+fn Found.add_any_line(edit self, known: Labels, text: [u8], start: Int, end: Int) {
   hint.no_inline()
   if text[start..end].trim().is_empty() {
-    @round_ends.push(@measurements.size)
+    @round_ends.push(@names.size)
     return
   }
 
@@ -80,44 +84,44 @@ fn Parsed.add_any_line(
   match words {
     [] => {}
     ["move", name, _, _, _, _, _, _] => {
-      part = known.find(name) else fail Problem.unknown_part(name)
-      @measurements.push(Measurement { part, bounds: lines.bounds(words[2..]) })
-      names.push(lines.next_word(text, text.skip(start, lines.spaces) + "move".size, name.size))
+      if known.find(name) is none { fail Problem.unknown_part(name) }
+      @bounds.push(lines.bounds(words[2..]))
+      @names.push(lines.next_word(text, text.skip(start, lines.spaces) + "move".size, name.size))
     }
     else => fail Problem.wrong_form(line_form)
   }
 }
 
-// `pending` has the measurements of a round that hasn't ended.
-pub type Survey { line_count: Int, pending: List<Measurement> }
+// `pending` is the round that hasn't ended.
+pub type Survey { line_count: Int, pending: Round }
 
-pub fn Survey.new() -> Survey { Survey { line_count: 0, pending: [] } }
+pub fn Survey.new() -> Survey { Survey { line_count: 0, pending: Round.new() } }
 
-// Passes on each round that ends in the piece, and then returns its bad line, if it has one.
-pub inline fn Survey.add<E>(
-  edit self,
-  parsed: Parsed,
-  on_round: fn([Measurement]) fails E,
-) -> BadLine? {
-  var start = 0
-  for end in parsed.round_ends {
-    if @pending.is_empty() {
-      if start < end { on_round(parsed.measurements[start..end]) }
-    } else {
-      @pending.extend(parsed.measurements[start..end])
-      @end_round(on_round)
+// Adds the rounds that end in these pieces to `ended`, up to the first bad line, which it returns.
+pub fn Survey.add(edit self, take wave: List<Parsed>, edit ended: List<Round>) -> BadLine? {
+  for parsed in take wave {
+    for index, stretch in take parsed.stretches {
+      if index > 0 { @end_round(edit ended) }
+      @pending = if @pending.parts.is_empty() {
+        stretch
+      } else {
+        joined(replace(edit @pending, Round.new()), stretch)
+      }
     }
 
-    start = end
+    @line_count += parsed.line_count
+    if parsed.problem is some(problem) { return BadLine { number: @line_count, problem } }
   }
 
-  @pending.extend(parsed.measurements[start..])
-  @line_count += parsed.line_count
-  BadLine { number: @line_count, problem: try parsed.problem }
+  none
 }
 
-// Passes on the measurements since the last round, if there are any.
-pub inline fn Survey.end_round<E>(edit self, on_round: fn([Measurement]) fails E) {
-  if not @pending.is_empty() { on_round(@pending) }
-  @pending.clear()
+fn joined(take first: Round, second: Round) -> Round {
+  Round { parts, bounds } = take first
+  Round { parts: parts + second.parts, bounds: bounds + second.bounds }
+}
+
+// Adds the measurements since the last round to `ended`, if there are any.
+pub fn Survey.end_round(edit self, edit ended: List<Round>) {
+  if not @pending.parts.is_empty() { ended.push(replace(edit @pending, Round.new())) }
 }

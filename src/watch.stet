@@ -2,7 +2,7 @@
 //
 // A part is filed with a margin around it. While it stays within that, it can only clash with the
 // few parts on its watch list, so a move of a few millimeters needs no search.
-import ./geometry { Bounds, Extent, Shape }
+import ./geometry { Shape }
 import ./cells
 import ./model { Pair, PartId }
 
@@ -29,16 +29,8 @@ pub inline fn are_near(a: Shape, b: Shape) -> Bool {
     < max(a.clearance, b.clearance) + cells.margin(a) + cells.margin(b)
 }
 
-// Returns how far any side has moved outward.
-pub inline fn drift(from: Bounds, to: Bounds) -> Size {
-  max(max(growth(from.x, to.x), growth(from.y, to.y)), max(growth(from.z, to.z), 0))
-}
-
-inline fn growth(from: Extent, to: Extent) -> Int { max(from.low - to.low, to.high - from.high) }
-
-// A part's list is `count` entries from `start`. `leeway` is 1 more than what's left of its margin,
-// or 0 if it has all of it.
-data Watcher { start: u32, count: u16, leeway: u16 }
+// A part's list is `count` entries from `start`.
+data Watcher { start: u32, count: u16 }
 
 // It's in place of the count, for a part that has lost its list.
 const unlisted = u16.max_value()
@@ -54,7 +46,7 @@ pub type Watch {
 }
 
 pub fn Watch.new(part_count: Size, limits: Limits, found: [Sightings]) -> Watch {
-  var watchers = List.filled(part_count, Watcher { start: 0, count: 0, leeway: 0 })
+  var watchers = List.filled(part_count, Watcher { start: 0, count: 0 })
   for sightings in found {
     for part in sightings.crowded { watchers[part].count = unlisted }
     each_side(sightings.pairs, edit watchers, (edit watcher, _) => {
@@ -136,16 +128,6 @@ pub inline fn Watch.prefetch(self, part: PartId) { @watchers.prefetch(part) }
 
 // Returns none if the part has lost its list.
 pub inline fn Watch.list_of(self, part: PartId) -> [PartId]? {
-  Watcher { start, count, .. } = @watchers[part]
+  Watcher { start, count } = @watchers[part]
   if count == unlisted { none } else { @entries[start..Int(start) + count] }
-}
-
-// Takes a move out of the part's margin. If there isn't enough left, it returns false, and the part
-// has to be filed again, with a new one.
-pub inline fn Watch.absorb(edit self, part: PartId, from: Shape, to: Bounds) -> Bool {
-  edit watcher = @watchers[part]
-  had = if watcher.leeway == 0 { cells.margin(from) } else { Int(watcher.leeway) - 1 }
-  left = had - drift(from.bounds, to)
-  watcher.leeway = u16(max(left + 1, 0))
-  left >= 0
 }
