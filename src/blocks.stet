@@ -56,6 +56,27 @@ pub inline fn Block.lanes_that_meet(self, other: Footprint) -> u16 {
   masks.bitmask_x16(lane => cells.meet_here(@footprint(lane), other))
 }
 
+// For each of this block's lanes, returns which of the other block's first `count` it meets.
+pub inline fn Block.sift(self, other: Block, count: Int) -> [u16; lane_count] {
+  require count <= lane_count
+
+  var met = [u16(0); lane_count]
+  for other_lane in reverse 0..count {
+    footprint = other.footprint(other_lane)
+    for lane in 0..lane_count {
+      met[lane] = met[lane] +% met[lane] +% u16(cells.meet_here(@footprint(lane), footprint))
+    }
+  }
+
+  met
+}
+
+// It takes ids plus 1, as joins are kept.
+pub inline fn Block.lanes_with(self, partners: [u32; 2]) -> u16 {
+  (first, second) = (partners[0] -% 1, partners[1] -% 1)
+  masks.bitmask_x16(lane => (@parts[lane] == first) | (@parts[lane] == second))
+}
+
 pub inline fn Block.find(self, part: PartId, footprint: Footprint) -> Lane? {
   if not @parts.has(part) { return none }
   for lane in 0..lane_count {

@@ -3,6 +3,7 @@ import parallel
 import ./blocks { Run }
 import ./cell_table { CellTable }
 import ./cells { Cell, Level, Reach }
+import ./lists
 import ./model { PartId }
 import ./shapes { Shapes }
 
@@ -19,24 +20,32 @@ pub const usual_crowd_limit = 500
 // from `starts[k]` to `starts[k + 1]`.
 type Batch { cells: List<Cell>, starts: List<u32>, parts: List<PartId>, lowest_level: Level }
 
+// A batch only remembers its recent cells, and lists one again if it has forgotten it. Cells that
+// are near each other get different places.
+const recent_cells = 1 << 13
+
+inline fn place_among_recent(cell: Cell) -> Int {
+  (Int(cell.x) + 43 * Int(cell.y) + 1171 * Int(cell.z) + 3571 * Int(cell.level))
+    & (recent_cells - 1)
+}
+
 simd fn Batch.of(shapes: Shapes, first: PartId, end: PartId, finest: Level) -> Batch {
-  var table = CellTable.new(), found = List<Cell>(), starts = List<u32>()
-  var entries = List<(u32, PartId)>(), lowest_level = finest
-  entries.reserve(2 * (end - first))
+  var found = List<Cell>(), starts = List<u32>(), recent = [u32(0); recent_cells]
+  var entries = lists.with_room<(u32, PartId)>(2 * (end - first)), lowest_level = finest
   for part in first..end {
     reach = Reach.of_shape(shapes.get(part))
     suited = reach.level()
     lowest_level = min(lowest_level, suited)
     reach.each_cell(max(suited, finest), cell => {
-      edit slot = table.get_or_insert(cell)
-      if slot.entries.count == 0 {
-        slot.entries = Run { start: u32(found.size), count: 1 }
+      edit number = recent[place_among_recent(cell)]
+      if found.get(number) != cell {
+        number = u32(found.size)
         found.push(cell)
         starts.push(0)
       }
 
-      starts[slot.entries.start] += 1
-      entries.push((slot.entries.start, part))
+      starts[number] += 1
+      entries.push((number, part))
     })
   }
 
@@ -102,6 +111,7 @@ fn Filing.from_level(shapes: Shapes, finest: Level) -> Filing {
   var table = CellTable.new(), occupied = List<Occupied>(), groups = List<Group>()
   for number, batch in batches {
     for index, cell in batch.cells {
+      if batch.cells.get(index + 8) is some(later) { table.prefetch(later) }
       edit slot = table.get_or_insert(cell)
       if slot.entries.count == 0 {
         slot.entries = Run { start: u32(occupied.size), count: 1 }

@@ -12,7 +12,7 @@ import ./shapes { Packed, Unpacked, zone_of }
 import ./survey { Round }
 import ./watch { Limits, Sightings, Watch }
 
-const blocks_per_job = 128
+const blocks_per_job = 256
 const moves_per_job = 256
 const searches_per_job = 64
 
@@ -86,17 +86,30 @@ simd fn search(
   limits: Limits,
 ) -> Findings {
   var found = Findings { clashes: [], sightings: Sightings.new(limits) }
-  grid.each_pair(first_block, end_block, (a, b) => {
-    if not model.joins.has(a, b) { found.compare(model, Pair.of_parts(a, b)) }
+  var candidates = List<Pair>()
+  grid.each_pair(model.joins, first_block, end_block, (a, b) => {
+    // They're compared a group at a time, once their shapes have had time to arrive.
+    if candidates.size == 256 {
+      found.compare(model, candidates)
+      candidates.clear()
+    }
+
+    model.shapes.prefetch(a)
+    model.shapes.prefetch(b)
+    candidates.push(Pair.of_parts(a, b))
   })
 
+  found.compare(model, candidates)
   found
 }
 
-fn Findings.compare(edit self, model: Model, pair: Pair) {
-  if not watch.are_near(model.shapes.get(pair.first), model.shapes.get(pair.second)) { return }
-  @sightings.add(pair)
-  if model.judge(pair) is some(severity) { @clashes.push(Clash { pair, severity }) }
+simd fn Findings.compare(edit self, model: Model, candidates: [Pair]) {
+  for pair in candidates {
+    if model.joins.has(pair.first, pair.second) { continue }
+    if not watch.are_near(model.shapes.get(pair.first), model.shapes.get(pair.second)) { continue }
+    @sightings.add(pair)
+    if model.judge(pair) is some(severity) { @clashes.push(Clash { pair, severity }) }
+  }
 }
 
 // Returns how many of these rounds are best rechecked together, which is at least one.

@@ -5,17 +5,19 @@
 // to find the bolts that haven't, and trying every fine cell along it would take too long. So each
 // cell's ancestors are in the table too, and say which of their children are. A cell stays there
 // when its parts move out.
+import masks
 import parallel
 import ./blocks { Block, Run, each_lane, lane_count }
 import ./cell_table { CellTable }
 import ./cells { Cell, Level, Reach, level_count }
 import ./filing { Filing, Occupied }
+import ./joins { Joins }
 import ./lists
 import ./model { PartId }
 import ./shapes { Shapes }
 
 // How many cells a core fills at a time.
-const cells_per_job = 64
+const cells_per_job = 256
 
 const prefetched_together = 32
 
@@ -72,7 +74,11 @@ pub fn Grid.new(shapes: Shapes, take filing: Filing) -> Grid {
 
 simd fn fill(shapes: Shapes, filing: Filing, occupied: [Occupied], edit out: [Block]) {
   var at: Size = 0
-  for one in occupied {
+  for k, one in occupied {
+    if occupied.get(k + 2) is some(later) {
+      filing.each_group(later, parts => for part in parts.first_items(64) { shapes.prefetch(part) })
+    }
+
     filing.each_group(
       one,
       parts => for part in parts {
@@ -110,54 +116,71 @@ inline fn Grid.each_level_above(self, level: Level, visit: fn(Level)) {
 inline fn Grid.blocks_of(self, run: Run) -> [Block] { @blocks[run.start..run.end()] }
 
 // Visits the pairs of a part in these blocks and one that's earlier in its cell or at a coarser
-// level. So all the blocks together give each pair once. Nothing can have been added or removed.
-pub inline fn Grid.each_pair(self, first_block: Int, end_block: Int, visit: fn(PartId, PartId)) {
-  var k = @first_starts.partition_point(start => start <= first_block) - 1
+// level, so all the blocks together give each pair once. It leaves out most of the pairs that are
+// joined. Nothing can have been added or removed.
+pub inline fn Grid.each_pair(
+  self,
+  joins: Joins,
+  first_block: Int,
+  end_block: Int,
+  visit: fn(PartId, PartId),
+) {
+  var k = @first_starts.partition_point(start => start <= first_block) - 1, seniors = List<Block>()
   while @first_starts[k] < end_block {
     (cell, cell_start) = (@first_cells[k], @first_starts[k])
-    (start, end) = (max(cell_start, first_block), min(@first_starts[k + 1], end_block))
-    each_pair_within(@blocks[cell_start..end], start - cell_start, visit)
-    @each_level_above(
-      cell.level,
-      level => @each_pair_across(cell, @blocks[start..end], level, visit),
-    )
+    @find_seniors(cell, edit seniors)
+    for at in max(cell_start, first_block)..min(@first_starts[k + 1], end_block) {
+      @blocks.prefetch(at + 4)
+      if at + 2 < end_block {
+        for part in @blocks[at + 2].parts { joins.prefetch(part) }
+      }
+
+      // The seniors come after the cell's own blocks, up to this one.
+      block = @blocks[at]
+      for turn in cell_start..=at + seniors.size {
+        other = if turn <= at { @blocks[turn] } else { seniors[turn - at - 1] }
+        var met = block.sift(other, other.used_lanes().count_ones())
+        if turn == at {
+          for lane in 0..lane_count { met[lane] &= earlier_lanes[lane] }
+        }
+
+        each_lane(nonzero(met), lane => {
+          met[lane] &= ~other.lanes_with(joins.some_partners(block.parts[lane]))
+        })
+
+        each_lane(nonzero(met), lane => {
+          each_lane(met[lane], other_lane => visit(block.parts[lane], other.parts[other_lane]))
+        })
+      }
+    }
+
     k += 1
   }
 }
 
-inline fn each_pair_within(own: [Block], first: Int, visit: fn(PartId, PartId)) {
-  for at in first..own.size {
-    block = own[at]
-    each_lane(block.used_lanes(), lane => {
-      (part, footprint) = (block.parts[lane], block.footprint(lane))
-      for earlier in own[..at] {
-        each_lane(earlier.lanes_that_meet(footprint), other => visit(part, earlier.parts[other]))
-      }
+const earlier_lanes: [u16; lane_count] = [
+  0, 1, 3, 7, 15, 31, 63, 127, 255, 511, 1023, 2047, 4095, 8191, 16_383, 32_767,
+]
 
-      earlier_lanes = block.lanes_that_meet(footprint) & u16((1 << lane) - 1)
-      each_lane(earlier_lanes, other => visit(part, block.parts[other]))
-    })
-  }
-}
+inline fn nonzero(row: [u16; lane_count]) -> u16 { masks.bitmask_x16(lane => row[lane] != 0) }
 
-// The coarser cell is looked up and sifted once for all of the fine cell's parts.
-inline fn Grid.each_pair_across(
-  self,
-  cell: Cell,
-  own: [Block],
-  level: Level,
-  visit: fn(PartId, PartId),
-) {
-  slot = @table.get(cell.ancestor(level)) else return
-  outline = cell.outline_at(level)
-  for coarse in @blocks_of(slot.entries) {
-    each_lane(coarse.lanes_that_meet(outline), lane => {
-      (senior, footprint) = (coarse.parts[lane], coarse.footprint(lane).within(cell, level))
-      for block in own {
-        each_lane(block.lanes_that_meet(footprint), other => visit(block.parts[other], senior))
-      }
-    })
-  }
+// Replaces `found` with the parts at coarser levels that touch the cell, as if they were filed in
+// it.
+inline fn Grid.find_seniors(self, cell: Cell, edit found: List<Block>) {
+  found.clear()
+  var count: Size = 0
+  @each_level_above(cell.level, level => {
+    slot = @table.get(cell.ancestor(level)) else return
+    outline = cell.outline_at(level)
+    for coarse in @blocks_of(slot.entries) {
+      each_lane(coarse.lanes_that_meet(outline), lane => {
+        if count % lane_count == 0 { found.push(blocks.empty) }
+        footprint = coarse.footprint(lane).within(cell, level)
+        found[count / lane_count].set(count % lane_count, coarse.parts[lane], footprint)
+        count += 1
+      })
+    }
+  })
 }
 
 // A part, and a reach that it's filed by.

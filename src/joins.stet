@@ -69,6 +69,9 @@ inline fn place(edit places: Places, partner: PartId) -> Bool {
 
 pub inline fn Joins.prefetch(self, part: PartId) { @places.prefetch(part) }
 
+// Returns the ids plus 1 of up to two of the parts that it's joined to, and otherwise 0.
+pub inline fn Joins.some_partners(self, part: PartId) -> [u32; 2] { @places[part] }
+
 pub inline fn Joins.has(self, a: PartId, b: PartId) -> Bool {
   (of_a, of_b) = (@places[a], @places[b])
   if (of_a[0] == b + 1) | (of_a[1] == b + 1) | (of_b[0] == a + 1) | (of_b[1] == a + 1) {

@@ -10,7 +10,7 @@ import ./model { Pair, PartId }
 // goes over a limit loses its list, and is searched for whenever it moves.
 pub data Limits { per_part: u16 where it < u16.max_value(), average: Size, per_job: Size }
 
-pub const usual_limits = Limits { per_part: 1000, average: 8, per_job: 8192 }
+pub const usual_limits = Limits { per_part: 1000, average: 8, per_job: 16_384 }
 
 // What one core's job found.
 pub type Sightings { pairs: List<Pair>, crowded: Set<PartId>, limit: Size }
