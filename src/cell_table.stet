@@ -18,8 +18,10 @@ pub type Slot {
 // The number of slots is a power of two, and over a quarter are vacant, so every search ends.
 pub type CellTable { slots: List<Slot>, pub readonly size: Size } where slots.size > 0
 
-pub fn CellTable.new() -> CellTable {
-  CellTable { slots: List.filled(initial_slots, Slot { cell: vacant }), size: 0 }
+// It starts with room for that many cells, and grows if need be.
+pub fn CellTable.new(room: Size = 0) -> CellTable {
+  slot_count = max(1 << (room + room / 3).bit_width(), initial_slots)
+  CellTable { slots: List.filled(slot_count, Slot { cell: vacant }), size: 0 }
 }
 
 pub inline fn CellTable.prefetch(self, cell: Cell) { @slots.prefetch(home(@slots, cell)) }

@@ -21,7 +21,7 @@ pub inline fn Change.between(pair: Pair, before: Severity?, after: Severity?) ->
   }
 }
 
-pub fn Change.clash(self) -> Clash {
+pub inline fn Change.clash(self) -> Clash {
   match self {
     :appeared(clash) | :altered(clash, _) | :cleared(clash) => clash
   }
@@ -34,15 +34,23 @@ pub data Recheck {
 }
 
 // The changes may come in any order, and be repeated.
-pub fn Recheck.new(moved_count: Int, take changes: List<Change>) -> Recheck {
-  parallel.sort_by(edit changes, change => {
-    Clash { pair, severity } = change.clash()
-    (change is :cleared(_), -severity.rank(), pair.first, pair.second)
+pub fn Recheck.new(moved_count: Int, changes: [Change]) -> Recheck {
+  var places = List.filled_by(changes.size, index => {
+    Clash { pair, severity } = changes[index].clash()
+    standing = if changes[index] is :cleared(_) { 0 } else { Int.min_value() / 2 }
+    Place { rank: standing - severity.rank(), pair: pair.order(), index }
   })
 
-  changes.dedup()
-  Recheck { moved_count, changes }
+  parallel.sort_with(
+    edit places,
+    (a, b) => (a.rank < b.rank) | ((a.rank == b.rank) & (a.pair < b.pair)),
+  )
+  places.dedup_by(place => place.pair)
+  Recheck { moved_count, changes: places.map(place => changes[place.index]) }
 }
+
+// Where a change goes in its round's list. These are quicker to sort than the changes.
+data Place { rank: Int, pair: Int, index: Int }
 
 // Returns how many more clashes there are than before, which may be negative.
 pub fn Recheck.growth(self) -> Int {
@@ -64,11 +72,10 @@ pub fn Recheck.apply_to(self, edit clashes: List<Clash>) {
 
 // Ties go by the parts' order in the model, so the list doesn't depend on how it was found.
 pub fn sort_worst_first(edit clashes: [Clash]) {
-  claim is_permutation(clashes, old clashes), is_worst_first(clashes)
+  tested claim is_permutation(clashes, old clashes), is_worst_first(clashes)
 
-  parallel.sort_by(edit clashes, clash => {
-    (-clash.severity.rank(), clash.pair.first, clash.pair.second)
-  })
+  parallel.sort_by_int(edit clashes, clash => clash.pair.order())
+  parallel.sort_by_int(edit clashes, clash => -clash.severity.rank())
 }
 
 pub spec fn is_worst_first(clashes: [Clash]) -> Bool {

@@ -108,7 +108,11 @@ fn Filing.from_level(shapes: Shapes, finest: Level) -> Filing {
     )
   })
 
-  var table = CellTable.new(), occupied = List<Occupied>(), groups = List<Group>()
+  // If the model is in no order, its batches all list the same cells.
+  group_count = batches.sum(batch => batch.cells.size)
+  var table = CellTable.new(min(group_count, shapes.count / 12))
+  var occupied = lists.with_room<Occupied>(group_count)
+  var groups = lists.with_room<Group>(group_count)
   for number, batch in batches {
     for index, cell in batch.cells {
       if batch.cells.get(index + 8) is some(later) { table.prefetch(later) }

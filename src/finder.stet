@@ -14,6 +14,10 @@ import ./watch { Limits, Sightings, Watch }
 
 const blocks_per_job = 256
 const moves_per_job = 256
+
+// Pairs are looked at a group at a time, once their parts' records have had time to arrive.
+const candidates_per_group = 256
+
 const searches_per_job = 64
 
 // How many parts' records are asked for ahead of their use.
@@ -88,8 +92,7 @@ simd fn search(
   var found = Findings { clashes: [], sightings: Sightings.new(limits) }
   var candidates = List<Pair>()
   grid.each_pair(model.joins, first_block, end_block, (a, b) => {
-    // They're compared a group at a time, once their shapes have had time to arrive.
-    if candidates.size == 256 {
+    if candidates.size == candidates_per_group {
       found.compare(model, candidates)
       candidates.clear()
     }
@@ -145,7 +148,7 @@ pub inline fn Finder.recheck<E>(
 
 fn Finder.finish_recheck(edit self, rounds: [Round], arrivals: [Filed]) -> List<Recheck> {
   seen = parallel.map(arrivals.chunks(searches_per_job).list(), group => @look_around(group))
-  for sightings in seen { @watch.add(sightings) }
+  @watch.add(seen)
 
   jobs = @zones.flat_map(zone => zone.history.moves.chunks(moves_per_job).list())
   found = parallel.map(jobs, moves => @find_changes(moves))
@@ -217,30 +220,30 @@ fn Finder.by_round(self, round_count: Size, found: [List<RoundChanges>]) -> List
 
 // Returns the pairs that have to be watched, now that these parts have strayed.
 simd fn Finder.look_around(self, arrivals: [Filed]) -> Sightings {
-  var sightings = Sightings.new(@watch.limits), neighbors = List<PartId>()
-  @grid.prefetch(arrivals)
   for arrival in arrivals {
     @watch.prefetch(arrival.part)
     @model.joins.prefetch(arrival.part)
   }
 
-  for Filed { part, reach } in arrivals {
-    neighbors.clear()
-    @grid.find_neighbors(reach, edit neighbors)
-    watched = @watch.list_of(part) else []
-    for other in neighbors { @model.joins.prefetch(other) }
-    for other in neighbors {
-      if @may_clash(part, other) and not watched.has(other) {
-        sightings.add(Pair.of_parts(part, other))
-      }
-    }
-  }
+  var sightings = Sightings.new(@watch.limits), candidates = List<(PartId, PartId)>()
+  @grid.each_neighbor(arrivals, (part, other) => {
+    if other == part or @model.joins.some_partners(part).has(other + 1) { return }
+    if candidates.size == candidates_per_group { @note_new(edit sightings, candidates.take()) }
+    @model.joins.prefetch(other)
+    candidates.push((part, other))
+  })
 
+  @note_new(edit sightings, candidates)
   sightings
 }
 
-inline fn Finder.may_clash(self, part: PartId, other: PartId) -> Bool {
-  other != part and not @model.joins.has(part, other)
+simd fn Finder.note_new(self, edit sightings: Sightings, candidates: [(PartId, PartId)]) {
+  for (part, _) in candidates { (@watch.list_of(part) else []).prefetch(0) }
+  for (part, other) in candidates {
+    if not @model.joins.has(part, other) and not (@watch.list_of(part) else []).has(other) {
+      sightings.add(Pair.of_parts(part, other))
+    }
+  }
 }
 
 data RoundChanges { round: u16, changes: List<Change> }
@@ -300,15 +303,18 @@ inline fn Finder.shapes_of(self, move: Move) -> (Shape, Shape) {
 }
 
 // Stands in for the watch list of a part that has lost its own.
-fn Finder.search_around(self, move: Move) -> List<PartId> {
+simd fn Finder.search_around(self, move: Move) -> List<PartId> {
   (was, now) = @shapes_of(move)
-  var neighbors = List<PartId>()
-  @grid.find_neighbors(Reach.of_shape(was), edit neighbors)
+  var places: List<Filed> = [Filed { part: move.part, reach: Reach.of_shape(was) }]
   if history.drift(was.bounds, now.bounds) > cells.margin(was) {
-    @grid.find_neighbors(Reach.of_shape(now), edit neighbors)
+    places.push(Filed { part: move.part, reach: Reach.of_shape(now) })
   }
 
-  neighbors.retain(other => @may_clash(move.part, other))
+  var neighbors = List<PartId>()
+  @grid.each_neighbor(places, (part, other) => {
+    if other != part and not @model.joins.has(part, other) { neighbors.push(other) }
+  })
+
   neighbors
 }
 

@@ -187,7 +187,7 @@ inline fn Grid.find_seniors(self, cell: Cell, edit found: List<Block>) {
 pub data Filed { part: PartId, reach: Reach }
 
 // Asks for the cells that these parts are in, and then for the last block of each.
-pub inline fn Grid.prefetch(self, group: [Filed]) {
+inline fn Grid.prefetch(self, group: [Filed]) {
   for Filed { reach, .. } in group {
     reach.each_cell(@level_of(reach), cell => @table.prefetch(cell))
   }
@@ -254,27 +254,56 @@ inline fn Grid.remove(edit self, part: PartId, reach: Reach) {
   })
 }
 
-// Adds the neighbors of a reach at every level. That includes its own part, if it's in the grid.
-pub simd fn Grid.find_neighbors(self, reach: Reach, edit found: List<PartId>) {
-  own_level = @level_of(reach)
-  reach.each_cell(own_level, cell => @find_in_and_below(reach, cell, edit found))
-  @each_level_above(own_level, level => reach.each_cell(level, cell => {
-    if @table.get(cell) is some(slot) { @find_in_cell(reach, cell, slot.entries, edit found) }
-  }))
-}
+// One of a search's reaches, and a cell that it touches.
+data Visit { index: Int, cell: Cell, goes_down: Bool }
 
-simd fn Grid.find_in_and_below(self, reach: Reach, cell: Cell, edit found: List<PartId>) {
-  slot = @table.get(cell) else return
-  @find_in_cell(reach, cell, slot.entries, edit found)
-  if slot.children == 0 { return }
-  reach.each_child(cell, child => {
-    if slot.children & child.child_bit() != 0 { @find_in_and_below(reach, child, edit found) }
-  })
-}
+// Visits each of these parts with each of its neighbors at every level, which may include itself.
+// The searches go in step, so that their waits for memory overlap.
+pub inline fn Grid.each_neighbor(self, group: [Filed], visit: fn(PartId, PartId)) {
+  runs = @find_runs(group)
+  for at, (one, run) in runs {
+    if runs.get(at + 6) is some((_, later)) {
+      for block in 0..min(later.count, 4) { @blocks.prefetch(later.start + block) }
+    }
 
-inline fn Grid.find_in_cell(self, reach: Reach, cell: Cell, run: Run, edit found: List<PartId>) {
-  footprint = reach.footprint(cell)
-  for block in @blocks_of(run) {
-    each_lane(block.lanes_that_meet(footprint), lane => found.push(block.parts[lane]))
+    Filed { part, reach } = group[one.index]
+    footprint = reach.footprint(one.cell)
+    for block in @blocks_of(run) {
+      each_lane(block.lanes_that_meet(footprint), lane => visit(part, block.parts[lane]))
+    }
   }
+}
+
+// Returns the occupied cells that the reaches touch, with their blocks.
+simd fn Grid.find_runs(self, group: [Filed]) -> List<(Visit, Run)> {
+  var queue = lists.with_room<Visit>(8 * group.size)
+  for index, Filed { reach, .. } in group {
+    own_level = @level_of(reach)
+    reach.each_cell(own_level, cell => @enqueue(edit queue, Visit { index, cell, goes_down: true }))
+    @each_level_above(own_level, level => reach.each_cell(level, cell => {
+      @enqueue(edit queue, Visit { index, cell, goes_down: false })
+    }))
+  }
+
+  var found = lists.with_room<(Visit, Run)>(queue.size), at = 0
+  while at < queue.size {
+    one = queue[at]
+    at += 1
+    slot = @table.get(one.cell) else continue
+    if slot.entries.count > 0 { found.push((one, slot.entries)) }
+    if one.goes_down and slot.children != 0 {
+      group[one.index].reach.each_child(one.cell, child => {
+        if slot.children & child.child_bit() != 0 {
+          @enqueue(edit queue, Visit { ..one, cell: child })
+        }
+      })
+    }
+  }
+
+  found
+}
+
+inline fn Grid.enqueue(self, edit queue: List<Visit>, visit: Visit) {
+  @table.prefetch(visit.cell)
+  queue.push(visit)
 }

@@ -6,7 +6,7 @@ import ./pieces { Piece }
 
 // A piece fits in a core's cache, with what's made from it.
 const usual_piece_size = 1 << 18
-const pieces_per_wave = 16
+const pieces_per_wave = 32
 
 // How far a piece is first read past its share of the file, to find the end of its last line.
 const overhang = 1024

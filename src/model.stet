@@ -15,6 +15,9 @@ pub fn Pair.of_parts(a: PartId, b: PartId) -> Pair {
   Pair { first: min(a, b), second: max(a, b) }
 }
 
+// Returns a number that puts pairs in the model's order.
+pub inline fn Pair.order(self) -> Int { (Int(@first) - (1 << 31)) * (1 << 32) + @second }
+
 // It's what the search needs. The parts' labels are kept apart.
 pub data Model { shapes: Shapes, joins: Joins }
 

@@ -60,6 +60,7 @@ pub simd fn parse(piece: Piece) -> Parsed {
   text = piece.bytes[..]
   while at < piece.end and parsed.problem is none {
     parsed.line_count += 1
+    text.prefetch(at + 512)
     if text.slice(at, at + scan.lookahead) is some(line) {
       if scan.has_keyword(line, "join") and scan.join_line(line) is some(join) {
         a = parsed.mention(edit recent, line, Word { start: scan.name_start, end: join.first_end })
@@ -225,14 +226,22 @@ pub fn ModelReader.add(edit self, take wave: List<Parsed>) {
   }
 
   new_part_count = part_count - @shapes.count
-  @labels.append(new_labels)
+
+  // Cores that write to the same fresh page wait for each other, so they start on different lists.
+  edit all_shapes = @shapes
+  edit all_labels = @labels
+  edit all_joins = @joins
+  _ = parallel.both_complete(
+    () => all_shapes.append(new_shapes),
+    () => parallel.both_complete(
+      () => all_labels.append(new_labels),
+      () => all_joins.append(new_joins),
+    ),
+  )
   if problem is some(found) {
     @index_names()
     fail BadLine { number: @line_count, problem: found }
   }
-
-  @shapes.append(new_shapes)
-  @joins.append(new_joins)
 
   // Names are quickest to index all at once, so a few open joins can wait.
   if open.sum(((_, some_joins)) => some_joins.names.size) <= new_part_count {

@@ -39,6 +39,7 @@ pub simd fn parse(known: Labels, piece: Piece) -> Parsed {
   text = piece.bytes[..]
   while at < piece.end and problem is none {
     line_count += 1
+    text.prefetch(at + 512)
     if text.slice(at, at + scan.lookahead) is some(line)
         and scan.has_keyword(line, "move")
         and scan.move_line(line) is some(move) {

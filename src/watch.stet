@@ -2,8 +2,10 @@
 //
 // A part is filed with a margin around it. While it stays within that, it can only clash with the
 // few parts on its watch list, so a move of a few millimeters needs no search.
+import parallel
 import ./geometry { Shape }
 import ./cells
+import ./lists
 import ./model { Pair, PartId }
 
 // These keep the lists' memory in step with the model's size, however crowded it is. A part that
@@ -13,13 +15,27 @@ pub data Limits { per_part: u16 where it < u16.max_value(), average: Size, per_j
 pub const usual_limits = Limits { per_part: 1000, average: 8, per_job: 16_384 }
 
 // What one core's job found.
-pub type Sightings { pairs: List<Pair>, crowded: Set<PartId>, limit: Size }
+pub type Sightings {
+  pairs: List<Pair>,
+  crowded: Set<PartId>,
+  limit: Size,
+  // No pair has a part outside these.
+  lowest: PartId,
+  highest: PartId,
+}
 
 pub fn Sightings.new(limits: Limits) -> Sightings {
-  Sightings { pairs: [], crowded: Set(), limit: limits.per_job }
+  Sightings {
+    pairs: [],
+    crowded: Set(),
+    limit: limits.per_job,
+    lowest: PartId.max_value(),
+    highest: 0,
+  }
 }
 
 pub inline fn Sightings.add(edit self, pair: Pair) {
+  (@lowest, @highest) = (min(@lowest, pair.first), max(@highest, pair.second))
   if @pairs.size < @limit { @pairs.push(pair) } else { @crowded.extend([pair.first, pair.second]) }
 }
 
@@ -29,30 +45,32 @@ pub inline fn are_near(a: Shape, b: Shape) -> Bool {
     < max(a.clearance, b.clearance) + cells.margin(a) + cells.margin(b)
 }
 
+// The parts are split among this many regions at most, whose lists are made on different cores.
+const max_regions = 8
+
 // A part's list is `count` entries from `start`.
 data Watcher { start: u32, count: u16 }
 
 // It's in place of the count, for a part that has lost its list.
 const unlisted = u16.max_value()
 
-pub type Watch {
+// The lists of the parts from `first` on.
+type Region {
+  first: Int,
   watchers: List<Watcher>,
   // The first `packed_size` are the lists from the full check, with no room between them. A list
   // that grows moves to the end, where its room is its count rounded up to a power of two.
   entries: List<PartId>,
   packed_size: Size,
   max_size: Size,
-  pub readonly limits: Limits,
 }
 
-pub fn Watch.new(part_count: Size, limits: Limits, found: [Sightings]) -> Watch {
+fn Region.new(first: Int, part_count: Size, limits: Limits, found: [Sightings]) -> Region {
   var watchers = List.filled(part_count, Watcher { start: 0, count: 0 })
-  for sightings in found {
-    for part in sightings.crowded { watchers[part].count = unlisted }
-    each_side(sightings.pairs, edit watchers, (edit watcher, _) => {
-      watcher.count = if watcher.count < limits.per_part { watcher.count + 1 } else { unlisted }
-    })
-  }
+  drop_crowded(found, first, edit watchers)
+  each_side(found, first, edit watchers, (edit watcher, _) => {
+    watcher.count = if watcher.count < limits.per_part { watcher.count + 1 } else { unlisted }
+  })
 
   // Each list is filled from its end.
   max_size = min(limits.average * part_count, u32.max_value())
@@ -63,71 +81,98 @@ pub fn Watch.new(part_count: Size, limits: Limits, found: [Sightings]) -> Watch 
     watcher.start = u32(size)
   }
 
-  var entries = List.filled(2 * size, PartId(0))
-  entries.truncate(size)
+  var entries = lists.with_room<PartId>(size + size / 2)
+  entries.grow_to(size, 0)
+  each_side(found, first, edit watchers, (edit watcher, other) => if watcher.count != unlisted {
+    watcher.start -= 1
+    entries[watcher.start] = other
+  })
+
+  Region { first, watchers, entries, packed_size: size, max_size }
+}
+
+fn drop_crowded(found: [Sightings], first: Int, edit watchers: [Watcher]) {
   for sightings in found {
-    each_side(
-      sightings.pairs,
-      edit watchers,
-      (edit watcher, other) => if watcher.count != unlisted {
-        watcher.start -= 1
-        entries[watcher.start] = other
-      },
-    )
-  }
-
-  Watch { watchers, entries, packed_size: size, max_size, limits }
-}
-
-// Visits both parts of each pair, with the other.
-inline fn each_side(pairs: [Pair], edit watchers: [Watcher], visit: fn(edit Watcher, PartId)) {
-  for at, pair in pairs {
-    if pairs.get(at + 16) is some(later) {
-      watchers.prefetch(later.first)
-      watchers.prefetch(later.second)
+    for part in sightings.crowded {
+      if edit watchers.get(part - first) is some(watcher) { watcher.count = unlisted }
     }
-
-    visit(edit watchers[pair.first], pair.second)
-    visit(edit watchers[pair.second], pair.first)
   }
 }
 
-pub fn Watch.add(edit self, sightings: Sightings) {
-  for part in sightings.crowded { @watchers[part].count = unlisted }
-  each_side(sightings.pairs, edit @watchers, (edit watcher, _) => @entries.prefetch(watcher.start))
-  for pair in sightings.pairs {
-    @add_to_list(pair.first, pair.second)
-    @add_to_list(pair.second, pair.first)
+// Visits each of these watchers that's for a part in a pair, with the pair's other part.
+inline fn each_side(
+  found: [Sightings],
+  first: Int,
+  edit watchers: [Watcher],
+  visit: fn(edit Watcher, PartId),
+) {
+  for sightings in found {
+    if sightings.highest < first or sightings.lowest >= first + watchers.size { continue }
+    for at, pair in sightings.pairs {
+      if sightings.pairs.get(at + 16) is some(later) {
+        watchers.prefetch(later.first - first)
+        watchers.prefetch(later.second - first)
+      }
+
+      if edit watchers.get(pair.first - first) is some(watcher) { visit(edit watcher, pair.second) }
+      if edit watchers.get(pair.second - first) is some(watcher) { visit(edit watcher, pair.first) }
+    }
   }
 }
 
-inline fn Watch.add_to_list(edit self, owner: PartId, part: PartId) {
-  edit watcher = @watchers[owner]
-  if watcher.count >= @limits.per_part {
-    watcher.count = unlisted
-    return
-  }
-
-  if watcher.start < @packed_size or watcher.count == 0 or watcher.count.is_power_of_two() {
-    (start, room) = (@entries.size, 1 << watcher.count.bit_width())
-    if start + room > @max_size {
+fn Region.add(edit self, limits: Limits, found: [Sightings]) {
+  drop_crowded(found, @first, edit @watchers)
+  each_side(found, @first, edit @watchers, (edit watcher, other) => {
+    is_full = watcher.start < @packed_size or watcher.count == 0 or watcher.count.is_power_of_two()
+    room = if is_full { 1 << watcher.count.bit_width() } else { 0 }
+    if watcher.count >= limits.per_part or @entries.size + room > @max_size {
       watcher.count = unlisted
       return
     }
 
-    @entries.grow_by(room, 0)
-    @entries.copy_items(watcher.start, start, watcher.count)
-    watcher.start = u32(start)
-  }
+    if is_full {
+      start = @entries.size
+      @entries.grow_by(room, 0)
+      @entries.copy_items(watcher.start, start, watcher.count)
+      watcher.start = u32(start)
+    }
 
-  @entries[Int(watcher.start) + watcher.count] = part
-  watcher.count += 1
+    @entries[Int(watcher.start) + watcher.count] = other
+    watcher.count += 1
+  })
 }
 
-pub inline fn Watch.prefetch(self, part: PartId) { @watchers.prefetch(part) }
+pub type Watch {
+  regions: List<Region>,
+  region_bits: Int where 0 <= it <= 32,
+  pub readonly limits: Limits,
+}
+
+pub fn Watch.new(part_count: Size, limits: Limits, found: [Sightings]) -> Watch {
+  region_bits = (part_count / max_regions).bit_width()
+  size = 1 << region_bits
+  regions = parallel.filled_by(part_count.ceil_div(size), k => {
+    Region.new(k * size, min(size, part_count - k * size), limits, found)
+  })
+
+  Watch { regions, region_bits, limits }
+}
+
+pub fn Watch.add(edit self, found: [Sightings]) {
+  limits = @limits
+  if not found.is_empty() {
+    @regions.parallel_each((_, edit region) => region.add(limits, found))
+  }
+}
+
+pub inline fn Watch.prefetch(self, part: PartId) {
+  region = @regions[Int(part) >> @region_bits]
+  region.watchers.prefetch(part - region.first)
+}
 
 // Returns none if the part has lost its list.
 pub inline fn Watch.list_of(self, part: PartId) -> [PartId]? {
-  Watcher { start, count } = @watchers[part]
-  if count == unlisted { none } else { @entries[start..Int(start) + count] }
+  region = @regions[Int(part) >> @region_bits]
+  Watcher { start, count } = region.watchers[part - region.first]
+  if count == unlisted { none } else { region.entries[start..Int(start) + count] }
 }
