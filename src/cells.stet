@@ -37,7 +37,9 @@ pub inline fn Reach.of_shape(shape: Shape) -> Reach {
 // less, or it might have thousands of others in its margin.
 pub inline fn margin(shape: Shape) -> Margin {
   Bounds { x, y, z } = shape.bounds
-  min(median(x.high - x.low, y.high - y.low, z.high - z.low) + 2 * shape.clearance, max_margin)
+  (width, depth, height) = (x.high - x.low, y.high - y.low, z.high - z.low)
+  size = min(median(width, depth, height), max(width, max(depth, height)) >> 1)
+  min(size + 2 * shape.clearance, max_margin)
 }
 
 inline fn median(a: Int, b: Int, c: Int) -> Int { max(min(a, b), min(max(a, b), c)) }

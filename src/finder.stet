@@ -221,7 +221,7 @@ fn Finder.by_round(self, round_count: Size, found: [List<RoundChanges>]) -> List
 // Returns the pairs that have to be watched, now that these parts have strayed.
 simd fn Finder.look_around(self, arrivals: [Filed]) -> Sightings {
   for arrival in arrivals {
-    @watch.prefetch(arrival.part)
+    @watch.prefetch_start(arrival.part)
     @model.joins.prefetch(arrival.part)
   }
 
@@ -238,7 +238,7 @@ simd fn Finder.look_around(self, arrivals: [Filed]) -> Sightings {
 }
 
 simd fn Finder.note_new(self, edit sightings: Sightings, candidates: [(PartId, PartId)]) {
-  for (part, _) in candidates { (@watch.list_of(part) else []).prefetch(0) }
+  for (part, _) in candidates { @watch.prefetch_list(part) }
   for (part, other) in candidates {
     if not @model.joins.has(part, other) and not (@watch.list_of(part) else []).has(other) {
       sightings.add(Pair.of_parts(part, other))
@@ -250,12 +250,9 @@ data RoundChanges { round: u16, changes: List<Change> }
 
 // It may find a change more than once. Each step asks for all the memory that the next one needs.
 simd fn Finder.find_changes(self, moves: [Move]) -> List<RoundChanges> {
-  for move in moves { @watch.prefetch(move.part) }
+  for move in moves { @watch.prefetch_start(move.part) }
   for move in moves {
-    if @watch.list_of(move.part) is some(list) and not list.is_empty() {
-      list.prefetch(0)
-      @prefetch(move.part)
-    }
+    if @watch.prefetch_list(move.part) { @prefetch(move.part) }
   }
 
   var neighbors = List<PartId>(), ends = List<Int>()

@@ -3,6 +3,7 @@ import masks
 import parallel
 import ./lists
 import ./model { PartId }
+import ./trades { Spelling, Trades }
 
 // The index is split by the top bits of a name's hash, so that the cores can fill it together.
 const shard_bits = 4
@@ -37,7 +38,8 @@ inline fn to_offset(at: Int) -> Offset {
 
 inline fn from_offset(offset: Offset) -> Int { Int(offset.load_le32(0)) | (Int(offset[4]) << 32) }
 
-// A part's label is its name, a space and its trade. It runs from its own offset to the next.
+// A part's label is its name, and then either its trade's code or a space and its trade. It runs
+// from its own offset to the next.
 type Texts { bytes: List<u8>, offsets: List<Offset> }
 
 inline fn Texts.label(self, part: PartId) -> [u8] {
@@ -47,17 +49,18 @@ inline fn Texts.label(self, part: PartId) -> [u8] {
 inline fn Texts.name(self, part: PartId) -> [u8] {
   start = from_offset(@offsets[part])
   if @bytes.slice(start, start + 32) is some(run) {
-    spaces = masks.bitmask_x32(k => run[k] == ' ')
-    if spaces != 0 { return run[..spaces.trailing_zeros()] }
+    ends = masks.bitmask_x32(k => run[k] <= ' ')
+    if ends != 0 { return run[..ends.trailing_zeros()] }
   }
 
-  @label(part).cut(' ').0
+  label = @label(part)
+  label[..label.find_where(byte => byte <= ' ') else panic("a label has a trade")]
 }
 
 // The name has no space in it.
 inline fn Texts.is_called(self, part: PartId, name: [u8]) -> Bool {
   label = @label(part)
-  name.size < label.size and label[name.size] == ' ' and is_same(label[..name.size], name)
+  name.size < label.size and label[name.size] <= ' ' and is_same(label[..name.size], name)
 }
 
 // Three words cover any name of 8 to 24 bytes, with no branch on its length.
@@ -187,26 +190,45 @@ simd fn Texts.keys_by_shard(self, first: PartId, end: PartId) -> List<List<Keyed
 }
 
 // The labels from one piece of a model file.
-pub type NewLabels { bytes: List<u8>, ends: List<Int> }
+pub type NewLabels { bytes: List<u8>, ends: List<Int>, known_trades: Trades, new_trades: Trades }
 
-pub fn NewLabels.new(room: Size) -> NewLabels {
-  NewLabels { bytes: lists.with_room(room * usual_label_size), ends: lists.with_room(room) }
+// The trades are those of the labels that it will be appended to, now or at any time before.
+pub fn NewLabels.new(room: Size, known_trades: Trades) -> NewLabels {
+  bytes = lists.with_room<u8>(room * usual_label_size)
+  NewLabels { bytes, ends: lists.with_room(room), known_trades, new_trades: Trades.new() }
 }
 
 // The label is a name, a space and a trade.
-pub inline fn NewLabels.push(edit self, text: [u8], label: Word) {
-  label.add_to(edit @bytes, text)
+pub inline fn NewLabels.push(edit self, text: [u8], label: Word, name_end: Int) {
+  var end = label.end, code: u8? = none
+  trade_size = label.end - (name_end + 1)
+  if trade_size <= trades.max_size
+      and text.slice(name_end + 1, name_end + 1 + trades.max_size) is some(bytes) {
+    trade = Spelling.of(bytes, trade_size)
+    code = @known_trades.code_of(trade)
+    if code is none { @new_trades.add(trade) } else { end = name_end }
+  }
+
+  Word { ..label, end }.add_to(edit @bytes, text)
+  if code is some(byte) { @bytes.push(byte) }
   @ends.push(@bytes.size)
 }
 
 // Only the first `indexed_count` parts can be found by name.
-pub type Labels { texts: Texts, shards: List<Shard>, pub readonly count: Int, indexed_count: Int }
+pub type Labels {
+  texts: Texts,
+  pub readonly trades: Trades,
+  shards: List<Shard>,
+  pub readonly count: Int,
+  indexed_count: Int,
+}
 
 // It starts with room for that many labels and bytes, and grows if need be.
 pub fn Labels.new(part_room: Size, byte_room: Size) -> Labels {
   texts = Texts { bytes: List.filled(byte_room, 0), offsets: List.filled(part_room + 1, [0; 5]) }
   Labels {
     texts,
+    trades: Trades.new(),
     shards: List.filled_by(shard_count, _ => Shard.new(0, 0)),
     count: 0,
     indexed_count: 0,
@@ -215,6 +237,7 @@ pub fn Labels.new(part_room: Size, byte_room: Size) -> Labels {
 
 // Gives the labels the next ids.
 pub fn Labels.append(edit self, pieces: [NewLabels]) {
+  for piece in pieces { @trades.add_all(piece.new_trades) }
   parts = lists.boundaries(pieces, @count, piece => piece.ends.size)
   starts = lists.boundaries(pieces, from_offset(@texts.offsets[@count]), piece => piece.bytes.size)
   @count = parts[pieces.size]
@@ -262,7 +285,8 @@ pub fn Labels.name(self, part: PartId) -> Text { @texts.name(part).utf8_lossy() 
 
 pub inline fn Labels.name_and_trade(self, part: PartId) -> ([u8], [u8]) {
   name = @texts.name(part)
-  (name, @texts.label(part)[name.size + 1..])
+  rest = @texts.label(part)[name.size..]
+  (name, if rest[0] == ' ' { rest[1..] } else { @trades.name(rest[0]) })
 }
 
 pub inline fn Labels.prefetch(self, part: PartId) {

@@ -1,8 +1,8 @@
 fn piece_of(names: [Text]) -> NewLabels {
-  var piece = NewLabels.new(0)
+  var piece = NewLabels.new(0, Trades.new())
   for name in names {
     label = "{name} trade-of-{name}"
-    piece.push("({label})", Word { start: 1, end: 1 + label.size })
+    piece.push("({label})", Word { start: 1, end: 1 + label.size }, 1 + name.size)
   }
 
   piece
@@ -78,4 +78,26 @@ test "a name only matches a whole name" (length: u8, place: u8, other_place: u8)
 test "offsets go past 4 GB" {
   at = each(0, 1, (1 << 32) - 1, 1 << 32, (1 << 40) - 1)
   expect from_offset(to_offset(at)) == at
+}
+
+test "a trade comes back whole, whether or not it has a code" (choices: List<(u8, u8)>) {
+  var labels = Labels.new(0, 0), added = List<Text>()
+  for wave in (choices + choices).chunks(5) {
+    var piece = NewLabels.new(0, labels.trades)
+    for (length, place) in wave {
+      (name, trade) = ("p{added.size}", name_from(length % 18, place))
+      line = "{name} {trade} 0 0 0 10 10 10 0"
+      piece.push(line, Word { start: 0, end: name.size + 1 + trade.size }, name.size)
+      added.push(trade)
+    }
+
+    labels.append([piece])
+  }
+
+  expect labels.index() is none
+  for part, trade in added {
+    expect labels.name_and_trade(PartId(part)) == ("p{part}".bytes, trade.bytes)
+    expect labels.find("p{part}") == PartId(part)
+    expect not labels.texts.is_called(PartId(part), labels.texts.label(PartId(part)))
+  }
 }

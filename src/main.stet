@@ -44,7 +44,10 @@ fn read_model(path: Path) -> (Model, Labels) {
   {
     var input = Input.open(path)
     var reader = ModelReader.new(input.size else 0)
-    while input.next(false, piece => model_file.parse(piece)) is some(wave) { reader.add(wave) }
+    while input.next(false, piece => model_file.parse(reader.trades(), piece)) is some(wave) {
+      reader.add(wave)
+    }
+
     reader.finish()
   } catch failure {
     match failure {

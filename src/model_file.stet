@@ -11,6 +11,7 @@ import ./pieces { Piece }
 import ./recent_names { RecentNames }
 import ./scan
 import ./shapes { NewShapes, Shapes }
+import ./trades { Trades }
 
 pub const line_forms = "`part NAME TRADE X0 Y0 Z0 X1 Y1 Z1 CLEARANCE` or `join NAME NAME`"
 const shortest_part_line = "part a t 0 0 0 0 0 0 0\n".size
@@ -44,11 +45,11 @@ pub type Parsed {
   problem: Problem?,
 }
 
-pub simd fn parse(piece: Piece) -> Parsed {
+pub simd fn parse(known_trades: Trades, piece: Piece) -> Parsed {
   room = (piece.end - piece.start) / usual_line_size
   var parsed = Parsed {
     shapes: NewShapes.new(room),
-    labels: NewLabels.new(room),
+    labels: NewLabels.new(room, known_trades),
     part_lines: lists.with_room(room),
     joins: Joins.new(0),
     open: OpenJoins {},
@@ -121,7 +122,7 @@ inline fn Parsed.add_part(
 ) {
   recent.put(text[label.start..name_end], Mention(2 * @part_lines.size))
   @shapes.push(shape)
-  @labels.push(text, label)
+  @labels.push(text, label, name_end)
   @joins.push_part()
   @part_lines.push(u32(@line_count))
 }
@@ -206,6 +207,8 @@ pub fn ModelReader.new(file_size: Size) -> ModelReader {
     line_count: 0,
   }
 }
+
+pub fn ModelReader.trades(self) -> read Trades { @labels.trades }
 
 // Adds the next pieces of the file. It fails with the file's first bad line, though it may not
 // notice a repeated name or a bad join until later.

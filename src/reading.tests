@@ -13,7 +13,7 @@ pub fn read_labeled(
 ) -> (Model, Labels) {
   var reader = ModelReader.new(0)
   for wave in pieces.cut(file[pieces.mark_size(file)..], piece_size).chunks(pieces_per_wave) {
-    reader.add(wave.map(piece => model_file.parse(piece)))
+    reader.add(wave.map(piece => model_file.parse(reader.trades(), piece)))
   }
 
   reader.finish()

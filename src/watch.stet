@@ -10,14 +10,18 @@ import ./model { Pair, PartId }
 
 // These keep the lists' memory in step with the model's size, however crowded it is. A part that
 // goes over a limit loses its list, and is searched for whenever it moves.
-pub data Limits { per_part: u16 where it < u16.max_value(), average: Size, per_job: Size }
+pub data Limits { per_part: u16, average: Size, per_job: Size }
 
 pub const usual_limits = Limits { per_part: 1000, average: 8, per_job: 16_384 }
+
+const recent_count = 4093
 
 // What one core's job found.
 pub type Sightings {
   pairs: List<Pair>,
   crowded: Set<PartId>,
+  // Some of those, to save looking them up again and again.
+  recently_crowded: List<PartId?>,
   limit: Size,
   // No pair has a part outside these.
   lowest: PartId,
@@ -28,6 +32,7 @@ pub fn Sightings.new(limits: Limits) -> Sightings {
   Sightings {
     pairs: [],
     crowded: Set(),
+    recently_crowded: [],
     limit: limits.per_job,
     lowest: PartId.max_value(),
     highest: 0,
@@ -36,7 +41,11 @@ pub fn Sightings.new(limits: Limits) -> Sightings {
 
 pub inline fn Sightings.add(edit self, pair: Pair) {
   (@lowest, @highest) = (min(@lowest, pair.first), max(@highest, pair.second))
-  if @pairs.size < @limit { @pairs.push(pair) } else { @crowded.extend([pair.first, pair.second]) }
+  if @pairs.size < @limit { return @pairs.push(pair) }
+  @recently_crowded.grow_to(recent_count, none)
+  for part in [pair.first, pair.second] {
+    if replace(edit @recently_crowded[part % recent_count], part) != part { @crowded.add(part) }
+  }
 }
 
 // Returns whether two parts could clash while both stay within their margins.
@@ -48,97 +57,109 @@ pub inline fn are_near(a: Shape, b: Shape) -> Bool {
 // The parts are split among this many regions at most, whose lists are made on different cores.
 const max_regions = 8
 
-// A part's list is `count` entries from `start`.
-data Watcher { start: u32, count: u16 }
+// Where a part's list is among its region's entries. The first entry there is the list's length.
+type Start = u32
 
-// It's in place of the count, for a part that has lost its list.
-const unlisted = u16.max_value()
+// The entries begin with an empty list.
+const empty: Start = 0
+
+// It's for a part that has lost its list.
+const unlisted = Start.max_value()
 
 // The lists of the parts from `first` on.
 type Region {
   first: Int,
-  watchers: List<Watcher>,
+  starts: List<Start>,
   // The first `packed_size` are the lists from the full check, with no room between them. A list
-  // that grows moves to the end, where its room is its count rounded up to a power of two.
-  entries: List<PartId>,
+  // that grows moves to the end, where its room is its length rounded up to a power of two.
+  entries: List<u32>,
   packed_size: Size,
   max_size: Size,
 }
 
 fn Region.new(first: Int, part_count: Size, limits: Limits, found: [Sightings]) -> Region {
-  var watchers = List.filled(part_count, Watcher { start: 0, count: 0 })
-  drop_crowded(found, first, edit watchers)
-  each_side(found, first, edit watchers, (edit watcher, _) => {
-    watcher.count = if watcher.count < limits.per_part { watcher.count + 1 } else { unlisted }
+  // At first these are the lists' lengths.
+  var starts = List.filled(part_count, empty)
+  drop_crowded(found, first, edit starts)
+  each_side(found, first, edit starts, (edit length, _) => {
+    length = if length < limits.per_part { length + 1 } else { unlisted }
   })
 
-  // Each list is filled from its end.
-  max_size = min(limits.average * part_count, u32.max_value())
-  var size = 0
-  for edit watcher in watchers {
-    if size + watcher.count > max_size { watcher.count = unlisted }
-    if watcher.count != unlisted { size += watcher.count }
-    watcher.start = u32(size)
+  max_size = min(limits.average * part_count, unlisted)
+  var size = 1
+  for edit start in starts {
+    length = start
+    if length == 0 { continue }
+    if size + 1 + length > max_size {
+      start = unlisted
+    } else {
+      (start, size) = (Start(size), size + 1 + length)
+    }
   }
 
-  var entries = lists.with_room<PartId>(size + size / 2)
+  var entries = lists.with_room<u32>(size + size / 2)
   entries.grow_to(size, 0)
-  each_side(found, first, edit watchers, (edit watcher, other) => if watcher.count != unlisted {
-    watcher.start -= 1
-    entries[watcher.start] = other
+  each_side(found, first, edit starts, (edit start, other) => {
+    if start != unlisted { push(edit entries, start, other) }
   })
 
-  Region { first, watchers, entries, packed_size: size, max_size }
+  Region { first, starts, entries, packed_size: size, max_size }
 }
 
-fn drop_crowded(found: [Sightings], first: Int, edit watchers: [Watcher]) {
+inline fn push(edit entries: [u32], start: Start, part: PartId) {
+  entries[start] += 1
+  entries[Int(start) + entries[start]] = part
+}
+
+fn drop_crowded(found: [Sightings], first: Int, edit starts: [Start]) {
   for sightings in found {
     for part in sightings.crowded {
-      if edit watchers.get(part - first) is some(watcher) { watcher.count = unlisted }
+      if edit starts.get(part - first) is some(start) { start = unlisted }
     }
   }
 }
 
-// Visits each of these watchers that's for a part in a pair, with the pair's other part.
+// Visits each of these starts that's for a part in a pair, with the pair's other part.
 inline fn each_side(
   found: [Sightings],
   first: Int,
-  edit watchers: [Watcher],
-  visit: fn(edit Watcher, PartId),
+  edit starts: [Start],
+  visit: fn(edit Start, PartId),
 ) {
   for sightings in found {
-    if sightings.highest < first or sightings.lowest >= first + watchers.size { continue }
+    if sightings.highest < first or sightings.lowest >= first + starts.size { continue }
     for at, pair in sightings.pairs {
       if sightings.pairs.get(at + 16) is some(later) {
-        watchers.prefetch(later.first - first)
-        watchers.prefetch(later.second - first)
+        starts.prefetch(later.first - first)
+        starts.prefetch(later.second - first)
       }
 
-      if edit watchers.get(pair.first - first) is some(watcher) { visit(edit watcher, pair.second) }
-      if edit watchers.get(pair.second - first) is some(watcher) { visit(edit watcher, pair.first) }
+      if edit starts.get(pair.first - first) is some(start) { visit(edit start, pair.second) }
+      if edit starts.get(pair.second - first) is some(start) { visit(edit start, pair.first) }
     }
   }
 }
 
 fn Region.add(edit self, limits: Limits, found: [Sightings]) {
-  drop_crowded(found, @first, edit @watchers)
-  each_side(found, @first, edit @watchers, (edit watcher, other) => {
-    is_full = watcher.start < @packed_size or watcher.count == 0 or watcher.count.is_power_of_two()
-    room = if is_full { 1 << watcher.count.bit_width() } else { 0 }
-    if watcher.count >= limits.per_part or @entries.size + room > @max_size {
-      watcher.count = unlisted
+  drop_crowded(found, @first, edit @starts)
+  each_side(found, @first, edit @starts, (edit start, other) => {
+    if start == unlisted { return }
+    length = @entries[start]
+    is_full = start < @packed_size or length.is_power_of_two()
+    room = if is_full { 1 + (1 << length.bit_width()) } else { 0 }
+    if length >= limits.per_part or @entries.size + room > @max_size {
+      start = unlisted
       return
     }
 
     if is_full {
-      start = @entries.size
+      end = @entries.size
       @entries.grow_by(room, 0)
-      @entries.copy_items(watcher.start, start, watcher.count)
-      watcher.start = u32(start)
+      @entries.copy_items(start, end, 1 + length)
+      start = Start(end)
     }
 
-    @entries[Int(watcher.start) + watcher.count] = other
-    watcher.count += 1
+    push(edit @entries, start, other)
   })
 }
 
@@ -165,14 +186,25 @@ pub fn Watch.add(edit self, found: [Sightings]) {
   }
 }
 
-pub inline fn Watch.prefetch(self, part: PartId) {
-  region = @regions[Int(part) >> @region_bits]
-  region.watchers.prefetch(part - region.first)
+inline fn Watch.region_of(self, part: PartId) -> read Region { @regions[Int(part) >> @region_bits] }
+
+pub inline fn Watch.prefetch_start(self, part: PartId) {
+  region = @region_of(part)
+  region.starts.prefetch(part - region.first)
+}
+
+// Returns false if the list is empty.
+pub inline fn Watch.prefetch_list(self, part: PartId) -> ignorable Bool {
+  region = @region_of(part)
+  start = region.starts[part - region.first]
+  region.entries.prefetch(start)
+  start != empty
 }
 
 // Returns none if the part has lost its list.
 pub inline fn Watch.list_of(self, part: PartId) -> [PartId]? {
-  region = @regions[Int(part) >> @region_bits]
-  Watcher { start, count } = region.watchers[part - region.first]
-  if count == unlisted { none } else { region.entries[start..Int(start) + count] }
+  region = @region_of(part)
+  start = region.starts[part - region.first]
+  if start == unlisted { return none }
+  region.entries[Int(start) + 1..Int(start) + 1 + region.entries[start]]
 }
