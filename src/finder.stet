@@ -109,9 +109,10 @@ simd fn search(
 simd fn Findings.compare(edit self, model: Model, candidates: [Pair]) {
   for pair in candidates {
     if model.joins.has(pair.first, pair.second) { continue }
-    if not watch.are_near(model.shapes.get(pair.first), model.shapes.get(pair.second)) { continue }
-    @sightings.add(pair)
-    if model.judge(pair) is some(severity) { @clashes.push(Clash { pair, severity }) }
+    (a, b) = (model.shapes.get(pair.first), model.shapes.get(pair.second))
+    spare = geometry.spare_room(a, b)
+    if spare <= 0 or spare < cells.margin(a) + cells.margin(b) { @sightings.add(pair) }
+    if spare < 0 and model.judge(pair) is some(severity) { @clashes.push(Clash { pair, severity }) }
   }
 }
 

@@ -50,9 +50,12 @@ pub fn clash(a: Shape, b: Shape) -> Severity? {
   :too_close(squared.isqrt(), required)
 }
 
-// Returns the most room that there is between two boxes along any one axis.
-pub inline fn widest_gap(a: Bounds, b: Bounds) -> Int {
-  max(gap(a.x, b.x), max(gap(a.y, b.y), gap(a.z, b.z)))
+// Returns how much nearer two parts can surely come before they clash. It's negative if they may
+// now.
+pub inline fn spare_room(a: Shape, b: Shape) -> Int {
+  (x, y, z) =
+    (gap(a.bounds.x, b.bounds.x), gap(a.bounds.y, b.bounds.y), gap(a.bounds.z, b.bounds.z))
+  max(x, max(y, z)) - max(a.clearance, b.clearance)
 }
 
 // Returns the room between two extents, which is negative if they overlap.

@@ -46,6 +46,13 @@ inline fn Texts.label(self, part: PartId) -> [u8] {
   @bytes[from_offset(@offsets[part])..from_offset(@offsets[Int(part) + 1])]
 }
 
+// A name may run into a second cache line.
+inline fn Texts.prefetch(self, part: PartId) {
+  start = from_offset(@offsets[part])
+  @bytes.prefetch(start)
+  @bytes.prefetch(start + 31)
+}
+
 inline fn Texts.name(self, part: PartId) -> [u8] {
   start = from_offset(@offsets[part])
   if @bytes.slice(start, start + 32) is some(run) {
@@ -182,6 +189,7 @@ simd fn Texts.keys_by_shard(self, first: PartId, end: PartId) -> List<List<Keyed
   var found =
     List.filled_by(shard_count, _ => lists.with_room<Keyed>((end - first) / (shard_count - 2)))
   for part in first..end {
+    @bytes.prefetch(from_offset(@offsets[part]) + 1024)
     hashed = hash(@name(part))
     found[shard_of(hashed)].push(Keyed { key: Key.wrap(hashed), part })
   }
@@ -270,7 +278,11 @@ pub fn Labels.index(edit self) -> PartId? {
   var repeated = [unknown; shard_count]
   parallel.each_index(shard_count, s => {
     edit shard = shards[s]
-    for job in jobs {
+    for k, job in jobs {
+      if jobs.get(k + 1) is some(next) {
+        for at in 0..next[s].size by 8 { next[s].prefetch(at) }
+      }
+
       if shard.add_all(texts, job[s]) is some(part) {
         repeated[s] = part
         break
@@ -289,9 +301,7 @@ pub inline fn Labels.name_and_trade(self, part: PartId) -> ([u8], [u8]) {
   (name, if rest[0] == ' ' { rest[1..] } else { @trades.name(rest[0]) })
 }
 
-pub inline fn Labels.prefetch(self, part: PartId) {
-  @texts.bytes.prefetch(from_offset(@texts.offsets[part]))
-}
+pub inline fn Labels.prefetch(self, part: PartId) { @texts.prefetch(part) }
 
 // The name has no space in it.
 pub simd fn Labels.find(self, name: [u8]) -> PartId? {
@@ -321,9 +331,7 @@ pub simd fn Labels.find_all(self, text: [u8], words: [Word]) -> List<PartId> {
     }
 
     for k in 0..group.size {
-      if guesses[k] != 0 {
-        @texts.bytes.prefetch(from_offset(@texts.offsets[guesses[k] - 1]))
-      }
+      if guesses[k] != 0 { @texts.prefetch(guesses[k] - 1) }
     }
 
     for k, word in group {

@@ -3,8 +3,6 @@
 // A part is filed with a margin around it. While it stays within that, it can only clash with the
 // few parts on its watch list, so a move of a few millimeters needs no search.
 import parallel
-import ./geometry { Shape }
-import ./cells
 import ./lists
 import ./model { Pair, PartId }
 
@@ -46,12 +44,6 @@ pub inline fn Sightings.add(edit self, pair: Pair) {
   for part in [pair.first, pair.second] {
     if replace(edit @recently_crowded[part % recent_count], part) != part { @crowded.add(part) }
   }
-}
-
-// Returns whether two parts could clash while both stay within their margins.
-pub inline fn are_near(a: Shape, b: Shape) -> Bool {
-  geometry.widest_gap(a.bounds, b.bounds)
-    < max(a.clearance, b.clearance) + cells.margin(a) + cells.margin(b)
 }
 
 // The parts are split among this many regions at most, whose lists are made on different cores.
