@@ -1,0 +1,59 @@
+#!/bin/sh
+# Moves parts about for 600 rounds, and checks that the changes add up to what a fresh check of the
+# last positions finds. The model is in no order and spans several zones, so that neighbors are moved
+# on different cores. It's also read from a pipe, which has to give the same report as a file.
+set -eu
+
+awk 'function corners(p) {
+  return x[p] " " y[p] " " z[p] " " x[p] + width[p] " " y[p] + depth[p] " " z[p] + height[p]
+}
+function below(n) { return int(rand() * n) }
+function write_model(file,   p) {
+  for (p = 0; p < count; p++) {
+    print "part building-1-part-" p, "trade-" p % 20, corners(p), p % 4 * 20 > file
+    if (p % 3 == 0) print "join building-1-part-" p, "building-1-part-" (p + 20000) % count > file
+  }
+}
+BEGIN {
+  srand(1); count = 40000
+  for (p = 0; p < count; p++) {
+    if (p < 20000) { x[p] = below(60000); y[p] = below(60000); z[p] = below(9000) }
+    else { x[p] = x[p - 20000] + below(120); y[p] = y[p - 20000]; z[p] = z[p - 20000] + below(120) }
+    width[p] = p % 500 ? 10 + below(p % 5 ? 20 : 6000) : 40000
+    depth[p] = p % 10000 ? 10 + below(50) : 40000
+    height[p] = 10 + below(100)
+  }
+  write_model("model")
+  for (round = 0; round < 600; round++) {
+    for (n = 0; n < 400; n++) {
+      p = below(count); most = below(10) ? 6 : 200
+      x[p] += below(2 * most + 1) - most; z[p] += below(2 * most + 1) - most
+      print "move building-1-part-" p, corners(p) > "survey"
+    }
+    print "" > "survey"
+  }
+  write_model("moved")
+}'
+
+# Each of these runs has clashes, and so exits with 1.
+run() { "$PROGRAM" "$@" && exit 1 || [ $? = 1 ]; }
+run model survey > report
+run moved > fresh
+cat survey | run model - | cmp - report
+cat model | run /dev/stdin survey | cmp - report
+
+awk 'function pair() { match($0, /building.*\): /); return substr($0, RSTART, RLENGTH) }
+/^(overlap|too close)/ { listed[pair()] = $0; next }
+/^(new|changed|cleared)/ {
+  key = pair(); clash = substr($0, 10); sub(/, was .*/, "", clash)
+  if (($1 == "new") == (key in listed) || $1 == "cleared" && listed[key] != clash) {
+    print "this does not follow:", $0
+  }
+  if ($1 == "cleared") delete listed[key]; else listed[key] = clash
+}
+END { for (key in listed) print listed[key] }' report | sort > summed
+tail -n +2 fresh | sort | cmp - summed
+
+[ "$(grep -c '^cleared' report)" -gt 1000 ]
+last=$(grep '^Round 600:' report | sed 's/.* moved, //; s/ now//')
+[ "$(head -n 1 fresh)" = "Model: 40,000 parts, $last" ]
