@@ -9,10 +9,10 @@ import system
 import ./clashes { Clash, Recheck }
 import ./finder { Finder }
 import ./input { Input }
-import ./model_file { ModelReader }
 import ./labels { Labels }
 import ./lines { BadLine }
 import ./model { Model }
+import ./model_file { ModelReader }
 import ./report
 import ./survey { Round, Survey }
 
@@ -77,6 +77,7 @@ type Tally {
   full_list: List<Clash>?,
 }
 
+// `unprinted` is the last batch of rounds, until the next is under way.
 type Inspection { finder: Finder, tally: Tally, unprinted: List<Recheck> }
 
 // Checks the whole model, and prints its clashes.
@@ -96,8 +97,8 @@ fn Inspection.start(take model: Model, labels: Labels, is_full: Bool) -> Inspect
   Inspection { finder: checked, tally, unprinted: [] }
 }
 
-// Answers all the rounds that have ended before it waits for more.
-// The path is none for standard input.
+// It prints every round that has ended before it waits for a pipe, or fails. The path is none for
+// standard input.
 fn Inspection.follow(edit self, labels: Labels, path: Path?) {
   name = if path is some(file) { "{file}" } else { "standard input" }
   var progress = Survey.new(), rounds = List<Round>()

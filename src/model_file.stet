@@ -1,5 +1,4 @@
 // Reads a model file. Its pieces are parsed apart, and then put together in order.
-import hint
 import parallel
 import ./geometry { Shape }
 import ./joins { Joins }
@@ -16,6 +15,10 @@ import ./trades { Trades }
 pub const line_forms = "`part NAME TRADE X0 Y0 Z0 X1 Y1 Z1 CLEARANCE` or `join NAME NAME`"
 const shortest_part_line = "part a t 0 0 0 0 0 0 0\n".size
 const usual_line_size = 64
+
+// The lists for a larger file grow as they fill, so as not to ask for far more memory than it
+// needs.
+const most_bytes_planned_for = 1 << 30
 
 // How a join names a part. It's twice the number of one of the piece's own parts, or 1 more than
 // twice the number of one of its outside names.
@@ -92,7 +95,6 @@ pub simd fn parse(known_trades: Trades, piece: Piece) -> Parsed {
 }
 
 fn Parsed.add_any_line(edit self, edit recent: RecentNames, line: [u8]) {
-  hint.no_inline()
   var words = List<Str>()
   lines.split(line, edit words)
   match words {
@@ -196,10 +198,11 @@ pub type ModelReader {
 
 // The size is 0 if it isn't known.
 pub fn ModelReader.new(file_size: Size) -> ModelReader {
-  part_room = file_size / shortest_part_line + 1
+  byte_room = min(file_size, most_bytes_planned_for)
+  part_room = byte_room / shortest_part_line + 1
   ModelReader {
     shapes: Shapes.new(part_room),
-    labels: Labels.new(part_room, file_size),
+    labels: Labels.new(part_room, byte_room),
     joins: Joins.new(part_room),
     part_lines: [],
     waiting: [],

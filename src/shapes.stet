@@ -1,5 +1,4 @@
 // Every part's shape, in 32 bytes where a Shape takes 56.
-import hint
 import parallel
 import ./lists
 import ./geometry { Bounds, Coordinate, Extent, Shape }
@@ -112,7 +111,6 @@ pub inline fn Shapes.get(self, part: PartId) -> Shape {
 }
 
 fn Unpacked.get(self, part: PartId) -> Shape {
-  hint.no_inline()
   @shapes.get(part) else panic("a shape that isn't packed is in the map")
 }
 

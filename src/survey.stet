@@ -1,5 +1,4 @@
 // Reads site measurements a piece at a time, as they arrive, and gathers them into rounds.
-import hint
 import ./geometry { Bounds }
 import ./labels { Labels, Word }
 import ./lines { BadLine, Problem }
@@ -74,7 +73,6 @@ pub simd fn parse(known: Labels, piece: Piece) -> Parsed {
 }
 
 fn Found.add_any_line(edit self, known: Labels, text: [u8], start: Int, end: Int) {
-  hint.no_inline()
   if text[start..end].trim().is_empty() {
     @round_ends.push(@names.size)
     return
