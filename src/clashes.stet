@@ -72,7 +72,7 @@ pub fn Recheck.apply_to(self, edit clashes: List<Clash>) {
 
 // Ties go by the parts' order in the model, so the list doesn't depend on how it was found.
 pub fn sort_worst_first(edit clashes: [Clash]) {
-  tested claim is_permutation(clashes, old clashes), is_worst_first(clashes)
+  claim is_permutation(clashes, old clashes), is_worst_first(clashes)
 
   parallel.sort_by_int(edit clashes, clash => clash.pair.order())
   parallel.sort_by_int(edit clashes, clash => -clash.severity.rank())

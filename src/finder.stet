@@ -36,7 +36,7 @@ pub fn check(
   crowd_limit: Int = filing.usual_crowd_limit,
   limits: Limits = watch.usual_limits,
 ) -> (Finder, List<Clash>) {
-  tested claim is_worst_first(result.1)
+  claim is_worst_first(result.1)
 
   grid = Grid.new(model.shapes, Filing.of(model.shapes, crowd_limit))
   findings = parallel.filled_by(grid.block_count.ceil_div(blocks_per_job), job => {

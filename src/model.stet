@@ -24,12 +24,12 @@ pub data Model { shapes: Shapes, joins: Joins }
 // Returns how the two parts clash, or none if they don't.
 pub fn Model.judge(self, pair: Pair) -> Severity? {
   // A join exempts its own two parts from each other, and has no effect on any other pair.
-  tested claim if @joins.has(pair.first, pair.second) {
+  claim if @joins.has(pair.first, pair.second) {
     result is none
   } else {
     result == geometry.clash(@shapes.get(pair.first), @shapes.get(pair.second))
   }
 
-  severity = try geometry.clash(@shapes.get(pair.first), @shapes.get(pair.second))
-  if @joins.has(pair.first, pair.second) { none } else { severity }
+  if @joins.has(pair.first, pair.second) { return none }
+  geometry.clash(@shapes.get(pair.first), @shapes.get(pair.second))
 }
