@@ -16,6 +16,8 @@ pub proof fn a_clash_has_one_cell(a: Shape, b: Shape, cell: Cell) {
 
   p = Reach.of_shape(a)
   q = Reach.of_shape(b)
+
+  // The proof is found without this step, but it's the heart of it: a clash makes the reaches meet.
   prove spans_overlap(p.x, q.x) and spans_overlap(p.y, q.y) and spans_overlap(p.z, q.z)
 
   // The three axes are argued alike.
@@ -78,13 +80,6 @@ proof fn slices_nest(position: Position, level: Level) {
   claim 0 <= slice_at(position, level) - slice_count * index_at(position, level) < slice_count
 }
 
-proof fn order_is_kept(low: Position, high: Position, level: Level) {
-  require low <= high
-
-  claim slice_at(low, level) <= slice_at(high, level)
-  claim index_at(low, level) <= index_at(high, level)
-}
-
 proof fn first_shared_is_covered(a: Span, b: Span, level: Level) {
   require spans_overlap(a, b)
 
@@ -100,9 +95,4 @@ proof fn along_one_axis(a: Span, b: Span, index: i32, level: Level) {
   slices_nest(a.low, level)
   slices_nest(a.high, level)
   slices_nest(b.low, level)
-  slices_nest(b.high, level)
-  order_is_kept(a.low, a.high, level)
-  order_is_kept(a.low, b.high, level)
-  order_is_kept(b.low, a.high, level)
-  order_is_kept(b.low, b.high, level)
 }
