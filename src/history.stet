@@ -114,7 +114,8 @@ pub inline fn History.during(self, round: u16, part: PartId, now: Bounds) -> Dur
 }
 
 // Two parts with room to spare can't clash until their sides have moved out by more than that, in
-// all. So two that aren't on each other's watch lists are safe while they keep within their margins.
+// all. So two that aren't on each other's watch lists are safe while they keep within their
+// margins.
 pub proof fn spare_room_is_safe(a: Shape, b: Shape, a_now: Bounds, b_now: Bounds) {
   require drift(a.bounds, a_now) + drift(b.bounds, b_now) <= geometry.spare_room(a, b)
 

@@ -6,7 +6,14 @@ import ./pieces { Piece }
 
 // A piece fits in a core's cache, with what's made from it.
 const usual_piece_size = 1 << 18
-const pieces_per_wave = 32
+
+// The cores wait for each other after each wave, so long ones are quicker. But a survey is read
+// when the most memory is in use, and a stream's wave is held twice over.
+const pieces_per_long_wave = 128
+const pieces_per_short_wave = 32
+
+// A survey's rounds are answered as they arrive.
+pub type Kind = model | survey
 
 // How far a piece is first read past its share of the file, to find the end of its last line.
 const overhang = 1024
@@ -43,15 +50,16 @@ fn Input.of_stream(take reader: io.Reader, piece_size: Size) -> Input {
   Input { source: :stream(reader), piece_size, size, position: 0 }
 }
 
-// Parses the next wave's pieces, or returns none at the end. If `is_live`, it only waits for a pipe
+// Parses the next wave's pieces, or returns none at the end. For a survey, it only waits for a pipe
 // until one line has arrived.
 pub fn Input.next<R: Copy + Owned>(
   edit self,
-  is_live: Bool,
+  kind: Kind,
   parse: pure fn(take Piece) -> R,
 ) -> List<R>? {
   (start, piece_size) = (@position, @piece_size)
-  wave_size = pieces_per_wave * piece_size
+  is_long = kind is :model and @source is :file(_)
+  wave_size = piece_size * if is_long { pieces_per_long_wave } else { pieces_per_short_wave }
   match edit @source {
     :file(file) => {
       size = @size else panic("a file has a size")
@@ -61,7 +69,8 @@ pub fn Input.next<R: Copy + Owned>(
       cores.map(shares, from => parse(read_piece(file, size, from, min(from + piece_size, size))))
     }
     :stream(reader) => {
-      size = fill_with_lines(edit reader, if is_live and @size is none { 1 } else { wave_size })
+      size =
+        fill_with_lines(edit reader, if kind is :survey and @size is none { 1 } else { wave_size })
       if size == 0 { return none }
       text = reader.buffered()[..size]
       wave = pieces.cut(text[if start == 0 { pieces.mark_size(text) } else { 0 }..], piece_size)

@@ -44,7 +44,7 @@ fn read_model(path: Path) -> (Model, Labels) {
   {
     var input = Input.open(path)
     var reader = ModelReader.new(input.size else 0)
-    while input.next(false, piece => model_file.parse(reader.trades(), piece)) is some(wave) {
+    while input.next(:model, piece => model_file.parse(reader.trades(), piece)) is some(wave) {
       reader.add(wave)
     }
 
@@ -104,7 +104,7 @@ fn Inspection.follow(edit self, labels: Labels, path: Path?) {
   var progress = Survey.new(), rounds = List<Round>()
   {
     var input = Input.open(path)
-    while input.next(true, piece => survey.parse(labels, piece)) is some(wave) {
+    while input.next(:survey, piece => survey.parse(labels, piece)) is some(wave) {
       bad = progress.add(wave, edit rounds)
       @answer(labels, rounds.take())
       if bad is some(line) { fail bad_line(name, line) }
