@@ -64,7 +64,8 @@ def add_floor(prefix, east, north, up):
     for bundle in range(10):
         x, y, z = 500 + bundle % 2 * 40000, rng.randrange(500, 39000), rng.randrange(2100, 2900)
         for n in range(12):
-            conduit = part("conduit", "power", x, y + n % 6 * 40, z + n // 6 * 40, 39000, 25, 25, 10)
+            start = (x, y + n % 6 * 40, z + n // 6 * 40)
+            conduit = part("conduit", "power", *start, 39000, 25, 25, 10)
             for at in range(x + 900 + n * 60, x + 39000, 20000):
                 anchor = (at, y + n % 6 * 40 + 7, z - 10 + n // 6 * 55, 10, 10, 30)
                 part("anchor", "fixings", *anchor, 0, conduit, slabs[bundle % 2])
@@ -89,5 +90,6 @@ with open(f"{folder}/site.survey", "w") as file:
         for name, box in rng.sample(rng.choice(floors), 400):
             error = 5 if rng.random() < 0.9 else 100
             shift = [rng.uniform(-error, error) for _ in range(3)]
-            file.write(f"move {name} {numbers(at + round(by, 1) for at, by in zip(box, shift * 2))}\n")
+            measured = (at + round(by, 1) for at, by in zip(box, shift * 2))
+            file.write(f"move {name} {numbers(measured)}\n")
         file.write("\n")

@@ -53,7 +53,8 @@ fn one_of(edit rng: random.Rng, choices: [Str]) -> Text { choices[rng.below(choi
 
 // Each number has its own name, and their lengths vary.
 pub fn name_for(number: Int) -> Text {
-  "{if number % 11 == 10 { "ø" } else { "" }}{"block-floor-bolt-".repeat(5)[..(number * 7 % 80) >> (number % 3)]}{number}"
+  (start, length) = (if number % 11 == 10 { "ø" } else { "" }, (number * 7 % 80) >> (number % 3))
+  "{start}{"block-floor-bolt-".repeat(5)[..length]}{number}"
 }
 
 // Returns a length of up to that many whole digits, which may be written in any way.

@@ -1,7 +1,7 @@
 #!/bin/sh
 # Moves parts about for 600 rounds, and checks that the changes add up to what a fresh check of the
-# last positions finds. The model is in no order and spans several zones, so that neighbors are moved
-# on different cores. It's also read from a pipe, which has to give the same report as a file.
+# last positions finds. The model is in no order and spans several zones, so neighbors are moved on
+# different cores. It's also read from a pipe, which has to give the same report as a file.
 set -eu
 
 awk 'function corners(p) {
