@@ -126,7 +126,7 @@ test "a recheck reports just what checking everything again would" (seed: u64, s
 
 test "two bolts that creep together are caught, and so is one that comes back" {
   (step, is_batched) = (each(1000, 5000, 15_999, 16_000, 16_001), each(false, true))
-  var building = Building {
+  building = Building {
     parts: [0, 100_000].map(x => PlainPart {
       low: [x, 0, 0],
       high: [x + 20_000, 20_000, 80_000],
@@ -136,23 +136,12 @@ test "two bolts that creep together are caught, and so is one that comes back" {
     size_bits: 20,
   }
 
-  var finder = check(reading.read_model(building.model_file())).0
-  var expected = List<List<PlainChange>>(), rounds = List<Round>()
-  for round in 0..240_000 / step {
-    before = building.clashes()
+  steps = List.filled_by(240_000 / step, round => {
     index = round % 2
-    shift = if (index == 0) == (round < 120_000 / step) { step } else { -step }
-    building.parts[index].low[0] += shift
-    building.parts[index].high[0] += shift
-    expected.push(plain_changes(before, building.clashes()))
-    rounds.push(reading.round_of([(PartId(index), bounds_of(building.parts[index]))]))
-  }
+    (index, if (index == 0) == (round < 120_000 / step) { step } else { -step })
+  })
 
-  found = rounds.chunks(if is_batched { rounds.size } else { 1 })
-    .map(batch => finder.recheck(batch, () => {}))
-    .flatten()
-  expect found.map(one => one.changes.map(as_plain_change)) == expected
-  expect expected.any(changes => not changes.is_empty())
+  expect follow_steps(building, 0, steps, is_batched).any(changes => not changes.is_empty())
 }
 
 test "a beam that moves finds a bolt that didn't" {
@@ -165,4 +154,50 @@ test "a beam that moves finds a bolt that didn't" {
     == [Recheck { moved_count: 1, changes: [:appeared(clash)] }]
   expect finder.recheck([reading.round_of([(0, planned)])], () => {})
     == [Recheck { moved_count: 1, changes: [:cleared(clash)] }]
+}
+
+// Moves parts along an axis, one in each round, and expects what comparing every pair would give.
+// Returns each round's changes.
+fn follow_steps(
+  take building: Building,
+  axis: Int,
+  steps: [(Int, Int)],
+  is_batched: Bool,
+) -> List<List<PlainChange>> {
+  var finder = check(reading.read_model(building.model_file())).0
+  var expected = List<List<PlainChange>>(), rounds = List<Round>()
+  for (index, shift) in steps {
+    before = building.clashes()
+    building.parts[index].low[axis] += shift
+    building.parts[index].high[axis] += shift
+    expected.push(plain_changes(before, building.clashes()))
+    rounds.push(reading.round_of([(PartId(index), bounds_of(building.parts[index]))]))
+  }
+
+  found = rounds.chunks(if is_batched { rounds.size } else { 1 })
+    .map(batch => finder.recheck(batch, () => {}))
+    .flatten()
+  expect found.map(one => one.changes.map(as_plain_change)) == expected
+  expected
+}
+
+// A cube of 100 mm has a margin of 16 mm.
+test "cubes that use up their margins to the micrometer are caught" {
+  (axis, clearance, is_batched) = (each(0..3), each(0, 5000), each(false, true))
+  (room, steps): (Int, List<(Int, Int)>) = each(
+    (31_999, [(0, 16_000), (1, -16_000)]),
+    (32_000, [(0, 16_000), (1, -16_001)]),
+    (32_000, [(0, 16_000), (1, -8000), (1, -8001)]),
+    (32_000, [(1, -16_000), (0, 16_000), (0, 1)]),
+    (32_001, [(0, 16_001), (1, -16_001)]),
+    (131_999, [(0, 100_000), (0, 16_000), (1, -16_000)]),
+    (132_000, [(0, 100_000), (1, -16_000), (0, 8000), (0, 8001)]),
+  )
+  near = PlainPart { low: [0; 3], high: [100_000; 3], clearance }
+  var far = PlainPart { ..near, clearance: 0 }
+  far.low[axis] += 100_000 + clearance + room
+  far.high[axis] += 100_000 + clearance + room
+  building = Building { parts: [near, far], joins: [], size_bits: 20 }
+  expect follow_steps(building, axis, steps, is_batched).map(changes => changes.size)
+    == List.filled(steps.size - 1, 0) + [1]
 }
