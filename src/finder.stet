@@ -26,6 +26,8 @@ pub type Finder {
   grid: Grid,
   watch: Watch,
   zones: List<Zone>,
+  // Room to tick off a round's parts.
+  is_due: List<Bool>,
   batch_rounds: Int where 1 <= it <= max_batch_rounds,
 }
 
@@ -57,7 +59,8 @@ pub fn check(
   )
   zones =
     List.filled_by(model.shapes.zone_count(), _ => Zone { history: History.new(), pending: [] })
-  (Finder { model, grid, watch: watching, zones, batch_rounds: 1 }, found)
+  is_due = List.filled(model.shapes.count, false)
+  (Finder { model, grid, watch: watching, zones, is_due, batch_rounds: 1 }, found)
 }
 
 data Findings { clashes: List<Clash>, sightings: Sightings }

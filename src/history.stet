@@ -60,19 +60,15 @@ inline fn History.last_move(self, part: PartId) -> Link {
   if @moves.get(Int(link) - 1)?.part == part { link } else { 0 }
 }
 
+// A part may only be recorded once in a round.
 pub inline fn History.record(edit self, round: u16, part: PartId, was: Shape, now: Bounds) {
   if now == was.bounds { return }
   earlier = @last_move(part)
-  if earlier != 0 and @moves[earlier - 1].round == round {
-    before = @moves[earlier - 1].before
-    @moved_counts[round] += Int(now != before) - Int(was.bounds != before)
-  } else {
-    @moves.push(Move { part, round, earlier, before: was.bounds })
-    @marks[place_in_zone(part)].latest = @earlier_move_count +% Link(@moves.size)
-    @moved_counts[round] += 1
-  }
+  @moves.push(Move { part, round, earlier, before: was.bounds })
+  @moved_counts[round] += 1
 
   edit mark = @marks[place_in_zone(part)]
+  mark.latest = @earlier_move_count +% Link(@moves.size)
   had = if mark.leeway == 0 { cells.margin(was) } else { Int(mark.leeway) - 1 }
   left = had - drift(was.bounds, now)
   mark.leeway = u16(max(left + 1, 0))

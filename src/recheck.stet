@@ -72,8 +72,12 @@ fn Finder.finish_recheck(edit self, rounds: [Round], arrivals: [Filed]) -> List<
 
 fn Finder.move_parts(edit self, rounds: [Round]) {
   for number, round in rounds {
-    for index, part in round.parts {
-      @zones[zone_of(part)].pending.push(Pending { round: u16(number), index })
+    // If a part is measured twice, only the later one is made.
+    for part in round.parts { @is_due[part] = true }
+    for index, part in reverse round.parts {
+      if replace(edit @is_due[part], false) {
+        @zones[zone_of(part)].pending.push(Pending { round: u16(number), index })
+      }
     }
   }
 
