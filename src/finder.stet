@@ -2,9 +2,9 @@
 part recheck
 
 import parallel
-import ./cells { Reach }
+import ./cells { Level, Reach }
 import ./clashes { Change, Clash, Recheck, is_worst_first }
-import ./filing { Filing }
+import ./filing
 import ./geometry { Shape }
 import ./grid { Filed, Grid }
 import ./history { History, Move }
@@ -40,7 +40,7 @@ pub fn check(
 ) -> (Finder, List<Clash>) {
   claim is_worst_first(result.1)
 
-  grid = Grid.new(model.shapes, Filing.of(model.shapes, crowd_limit))
+  grid = Grid.new(model.shapes, crowd_limit)
   findings = parallel.filled_by(grid.block_count.ceil_div(blocks_per_job), job => {
     first = job * blocks_per_job
     search(model, grid, first, min(first + blocks_per_job, grid.block_count), limits)

@@ -29,12 +29,15 @@ pub type Grid {
   // The cells that the grid was built with, in the order of their blocks, and where those start.
   first_cells: List<Cell>,
   first_starts: List<Int>,
+  // Finer levels are only used for parts that stray into a crowd.
   finest: Level,
+  crowd_limit: Int,
   // A bit for each level that has had a part.
   occupied_levels: u32,
 }
 
-pub fn Grid.new(shapes: Shapes, take filing: Filing) -> Grid {
+pub fn Grid.new(shapes: Shapes, crowd_limit: Int) -> Grid {
+  var filing = Filing.of(shapes, crowd_limit)
   var table = replace(edit filing.table, CellTable.new())
   occupied = filing.occupied
   starts = lists.boundaries(occupied, 0, one => Int(one.count).ceil_div(lane_count))
@@ -68,6 +71,7 @@ pub fn Grid.new(shapes: Shapes, take filing: Filing) -> Grid {
     first_cells: occupied.map(one => one.cell),
     first_starts: starts,
     finest: filing.finest,
+    crowd_limit,
     occupied_levels,
   }
 }
@@ -186,36 +190,66 @@ inline fn Grid.find_seniors(self, cell: Cell, edit found: List<Block>) {
 // A part, and a reach that it's filed by.
 pub data Filed { part: PartId, reach: Reach }
 
-// Asks for the cells that these parts are in, and then for the last block of each.
-inline fn Grid.prefetch(self, group: [Filed]) {
-  for Filed { reach, .. } in group {
+// Where a part was added.
+pub data Placed { part: PartId, reach: Reach, level: Level }
+
+// Asks for the cells that these parts are usually in, and then for the last block of each.
+inline fn Grid.prefetch<T: Plain>(self, group: [T], reach_of: fn(T) -> Reach) {
+  for one in group {
+    reach = reach_of(one)
     reach.each_cell(@level_of(reach), cell => @table.prefetch(cell))
   }
 
-  for Filed { reach, .. } in group {
+  for one in group {
+    reach = reach_of(one)
     reach.each_cell(@level_of(reach), cell => {
       if @table.get(cell) is some(slot) { @blocks.prefetch(slot.entries.end() - 1) }
     })
   }
 }
 
-pub simd fn Grid.add_all(edit self, all: [Filed]) {
+// Returns the level that each was added at.
+pub simd fn Grid.add_all(edit self, all: [Filed]) -> List<Level> {
+  var levels = lists.with_room<Level>(all.size)
   for group in all.chunks(prefetched_together) {
-    @prefetch(group)
-    for Filed { part, reach } in group { @add(part, reach) }
+    @prefetch(group, one => one.reach)
+    for Filed { part, reach } in group {
+      level = @level_with_room(reach)
+      @add(Placed { part, reach, level })
+      levels.push(level)
+    }
   }
+
+  levels
 }
 
 // Each has to have been added.
-pub simd fn Grid.remove_all(edit self, all: [Filed]) {
+pub simd fn Grid.remove_all(edit self, all: [Placed]) {
   for group in all.chunks(prefetched_together) {
-    @prefetch(group)
-    for Filed { part, reach } in group { @remove(part, reach) }
+    @prefetch(group, one => one.reach)
+    for placed in group { @remove(placed) }
   }
 }
 
-inline fn Grid.add(edit self, part: PartId, reach: Reach) {
-  level = @level_of(reach)
+// The model may not have been crowded when its finest level was chosen. So a small part goes below
+// that if its cells have filled up since, and a search finds it on the way down.
+inline fn Grid.level_with_room(self, reach: Reach) -> Level {
+  var level = @level_of(reach)
+  while level > reach.level() and @is_crowded(reach, level) { level -= 1 }
+  level
+}
+
+inline fn Grid.is_crowded(self, reach: Reach, level: Level) -> Bool {
+  var most_blocks = 0
+  reach.each_cell(level, cell => {
+    if @table.get(cell) is some(slot) { most_blocks = max(most_blocks, slot.entries.count) }
+  })
+
+  most_blocks * lane_count > @crowd_limit
+}
+
+inline fn Grid.add(edit self, placed: Placed) {
+  Placed { part, reach, level } = placed
   @occupied_levels |= u32(1) << level
   reach.each_cell(level, cell => {
     run = @table.get_or_insert(cell).entries
@@ -240,8 +274,9 @@ fn Grid.enlarge(edit self, cell: Cell, run: Run) -> Int {
   larger.end() - 1
 }
 
-inline fn Grid.remove(edit self, part: PartId, reach: Reach) {
-  reach.each_cell(@level_of(reach), cell => {
+inline fn Grid.remove(edit self, placed: Placed) {
+  Placed { part, reach, level } = placed
+  reach.each_cell(level, cell => {
     (run, footprint) = (@table.get_or_insert(cell).entries, reach.footprint(cell))
     for at in reverse Int(run.start)..run.end() {
       if @blocks[at].find(part, footprint) is some(lane) {

@@ -1,9 +1,9 @@
 // What has happened to the parts of one zone: where they were before each move in a batch of
 // rounds, and how much of their margins is left. The model only has where they are now, so this is
 // what lets a batch's rounds be rechecked all at once.
-import ./cells { Reach }
+import ./cells { Level, Reach }
 import ./geometry { Bounds, Extent, Shape }
-import ./grid { Filed }
+import ./grid { Filed, Placed }
 import ./model { PartId }
 import ./shapes { place_in_zone, zone_size }
 
@@ -27,15 +27,15 @@ pub type History {
   // There are none until one of the parts is measured.
   marks: List<Mark> = [],
   earlier_move_count: u16 = 0,
-  // The reaches of the parts that have been filed again, after straying beyond their margins.
-  strays: Map<PartId, Reach> = Map(),
+  // The parts that have been filed again, after straying beyond their margins.
+  strays: Map<PartId, Placed> = Map(),
   // The rest are for this batch.
   pub readonly moves: List<Move> = [],
   // How many parts ended each round somewhere else than they began it.
   pub readonly moved_counts: List<Int> = [],
   // The places that parts have strayed to, and those that strays have left.
   pub readonly arrivals: List<Filed> = [],
-  pub readonly vacated: List<Filed> = [],
+  pub readonly vacated: List<Placed> = [],
   // How many of the arrivals are of a part that had already moved.
   pub readonly repeat_count: Int = 0,
 }
@@ -78,12 +78,12 @@ pub inline fn History.record(edit self, round: u16, part: PartId, was: Shape, no
   }
 }
 
-// Notes where the batch's strays have gone, once all of its moves have been recorded.
-pub fn History.settle_strays(edit self) {
-  for Filed { part, reach } in @arrivals {
-    count = @strays.size
-    earlier = replace(edit @strays.get_or_insert(part, reach), reach)
-    if @strays.size == count { @vacated.push(Filed { part, reach: earlier }) }
+// Notes where the batch's strays have gone, given the levels that its arrivals were added at.
+pub fn History.settle_strays(edit self, levels: [Level]) {
+  for k, Filed { part, reach } in @arrivals {
+    (placed, count) = (Placed { part, reach, level: levels[k] }, @strays.size)
+    earlier = replace(edit @strays.get_or_insert(part, placed), placed)
+    if @strays.size == count { @vacated.push(earlier) }
   }
 }
 

@@ -48,8 +48,17 @@ pub inline fn Finder.recheck<E>(
   @move_parts(rounds)
   arrivals = @zones.flat_map(zone => zone.history.arrivals)
   edit filed = @grid
-  _ = parallel.both_complete(meanwhile, () => filed.add_all(arrivals))
+  (_, levels) = parallel.both_complete(meanwhile, () => filed.add_all(arrivals))
+  @settle_strays(levels)
   @finish_recheck(rounds, arrivals)
+}
+
+fn Finder.settle_strays(edit self, levels: [Level]) {
+  if levels.is_empty() { return }
+  starts = lists.boundaries(@zones, 0, zone => zone.history.arrivals.size)
+  @zones.parallel_each((k, edit zone) => {
+    zone.history.settle_strays(levels[starts[k]..starts[k + 1]])
+  })
 }
 
 fn Finder.finish_recheck(edit self, rounds: [Round], arrivals: [Filed]) -> List<Recheck> {
@@ -106,8 +115,6 @@ simd fn Zone.move_parts(
       @history.record(round, part, shapes.move(edit packed, edit unpacked, part, bounds), bounds)
     }
   }
-
-  @history.settle_strays()
 }
 
 fn Finder.by_round(self, round_count: Size, found: [List<RoundChanges>]) -> List<Recheck> {
