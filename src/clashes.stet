@@ -1,4 +1,6 @@
 // Clashes, the ways in which they change, and the order that they're listed in.
+part proofs/clashes
+
 import parallel
 import ./geometry { Severity }
 import ./model { Pair }
@@ -27,30 +29,59 @@ pub inline fn Change.clash(self) -> Clash {
   }
 }
 
-pub data Recheck {
-  moved_count: Int,
+pub type Recheck {
+  pub readonly moved_count: Int,
   // The clashes that are new or different, worst first, and then those that are gone.
-  changes: List<Change>,
+  pub readonly changes: List<Change>,
 }
+  claim every later in 0..@changes.size {
+    every earlier in 0..later { is_listed_before(@changes[earlier], @changes[later]) }
+  }
 
 // The changes may come in any order, and be repeated.
 pub fn Recheck.new(moved_count: Int, changes: [Change]) -> Recheck {
-  var places = List.filled_by(changes.size, index => {
-    Clash { pair, severity } = changes[index].clash()
-    standing = if changes[index] is :cleared(_) { 0 } else { Int.min_value() / 2 }
-    Place { rank: standing - severity.rank(), pair: pair.order(), index }
-  })
+  claim result.moved_count == moved_count
 
-  parallel.sort_with(
-    edit places,
-    (a, b) => (a.rank < b.rank) | ((a.rank == b.rank) & (a.pair < b.pair)),
-  )
+  // No change is made up, and no pair's is lost.
+  claim every kept in result.changes { changes.has(kept) }
+  claim every change in changes {
+    any kept in result.changes { kept.clash().pair == change.clash().pair }
+  }
+
+  var places = List.filled_by(changes.size, index => Place.of(changes[index], index))
+  spec unsorted = places
+  parallel.sort_with(edit places, (a, b) => a.is_before(b))
+  spec sorted = places
   places.dedup_by(place => place.pair)
+  proof places_are_thinned(sorted)
+  prove every place in sorted {
+    0 <= place.index < changes.size and place == Place.of(changes[place.index], place.index)
+  }
+
+  prove every place in places {
+    0 <= place.index < changes.size and place == Place.of(changes[place.index], place.index)
+  }
+
+  prove every index in 0..changes.size { sorted.has(unsorted[index]) }
+  prove every index in 0..changes.size {
+    any place in places { place.pair == unsorted[index].pair }
+  }
+
   Recheck { moved_count, changes: places.map(place => changes[place.index]) }
 }
 
 // Where a change goes in its round's list. These are quicker to sort than the changes.
 data Place { rank: Int, pair: Int, index: Int }
+
+inline fn Place.of(change: Change, index: Int) -> Place {
+  Clash { pair, severity } = change.clash()
+  standing = if change is :cleared(_) { 0 } else { Int.min_value() / 2 }
+  Place { rank: standing - severity.rank(), pair: pair.order(), index }
+}
+
+inline fn Place.is_before(self, other: Place) -> Bool {
+  (@rank < other.rank) | ((@rank == other.rank) & (@pair < other.pair))
+}
 
 // Returns how many more clashes there are than before, which may be negative.
 pub fn Recheck.growth(self) -> Int {
@@ -84,4 +115,16 @@ pub spec fn is_worst_first(clashes: [Clash]) -> Bool {
       not geometry.is_worse(clashes[later].severity, clashes[earlier].severity)
     }
   }
+}
+
+// The worse clash goes first, or else the pair that's first in the model. None goes before itself.
+pub spec fn goes_before(a: Clash, b: Clash) -> Bool {
+  if geometry.is_worse(a.severity, b.severity) { return true }
+  if geometry.is_worse(b.severity, a.severity) { return false }
+  a.pair.first < b.pair.first or (a.pair.first == b.pair.first and a.pair.second < b.pair.second)
+}
+
+pub spec fn is_listed_before(a: Change, b: Change) -> Bool {
+  if (a is :cleared(_)) != (b is :cleared(_)) { return b is :cleared(_) }
+  goes_before(a.clash(), b.clash())
 }

@@ -150,10 +150,14 @@ test "a beam that moves finds a bolt that didn't" {
   planned = finder.model.shapes.get(0).bounds
   raised = Bounds { ..planned, z: Extent { low: 12_000, high: 612_000 } }
   clash = Clash { pair: Pair.of_parts(0, 1), severity: :overlap(2000) }
-  expect finder.recheck([reading.round_of([(0, raised)])], () => {})
-    == [Recheck { moved_count: 1, changes: [:appeared(clash)] }]
-  expect finder.recheck([reading.round_of([(0, planned)])], () => {})
-    == [Recheck { moved_count: 1, changes: [:cleared(clash)] }]
+  expect finder
+      .recheck([reading.round_of([(0, raised)])], () => {})
+      .map(one => (one.moved_count, one.changes))
+    == [(1, [:appeared(clash)])]
+  expect finder
+      .recheck([reading.round_of([(0, planned)])], () => {})
+      .map(one => (one.moved_count, one.changes))
+    == [(1, [:cleared(clash)])]
 }
 
 // Moves parts along an axis, one in each round, and expects what comparing every pair would give.

@@ -30,6 +30,11 @@ pub fn clash(a: Shape, b: Shape) -> Severity? {
   claim (result is not none)
     == (overlaps(a.bounds, b.bounds) or crowds(a.bounds, b) or crowds(b.bounds, a))
   claim (result is some(:overlap(_))) == overlaps(a.bounds, b.bounds)
+  claim if result is some(:overlap(depth)) {
+    can_part(a.bounds, b.bounds, depth)
+      and every shorter in 0..depth { not can_part(a.bounds, b.bounds, shorter) }
+  }
+
   claim if result is some(:too_close(distance, required)) {
     required == max(a.clearance, b.clearance)
       and distance < required
@@ -79,6 +84,17 @@ pub spec fn overlaps(a: Bounds, b: Bounds) -> Bool {
     and b.y.low < a.y.high
     and a.z.low < b.z.high
     and b.z.low < a.z.high
+}
+
+// Whether moving a box that far, one way or the other along some axis, takes it out of another.
+pub spec fn can_part(a: Bounds, b: Bounds, distance: Int) -> Bool {
+  slides_clear(a.x, b.x, distance)
+    or slides_clear(a.y, b.y, distance)
+    or slides_clear(a.z, b.z, distance)
+}
+
+pub spec fn slides_clear(a: Extent, b: Extent, distance: Int) -> Bool {
+  a.low + distance >= b.high or a.high - distance <= b.low
 }
 
 // Whether a box is inside the clearance that a part asks for.

@@ -1,0 +1,19 @@
+part of clashes
+
+// Dropping the repeats from sorted places leaves one for each pair, and no ties.
+proof fn places_are_thinned(sorted: [Place]) {
+  require sorted.sorted((a, b) => a.is_before(b))
+
+  claim every kept in thinned(sorted) { sorted.has(kept) }
+  claim every place in sorted {
+    any kept in thinned(sorted) { kept.pair == place.pair }
+  }
+
+  claim every later in 0..thinned(sorted).size {
+    every earlier in 0..later { thinned(sorted)[earlier].is_before(thinned(sorted)[later]) }
+  }
+
+  if sorted.size > 0 { places_are_thinned(sorted[..sorted.size - 1]) }
+}
+
+spec fn thinned(places: [Place]) -> [Place] { places.deduped_by(place => place.pair) }
