@@ -17,6 +17,9 @@ pub inline fn with_room<T>(room: Size) -> List<T> {
 
 // Returns where each of some runs would start if they were laid end to end, and where they'd end.
 pub inline fn boundaries<T: Any>(runs: [T], start: Int, size_of: fn(T) -> Int) -> List<Int> {
+  claim result.size == runs.size + 1, result[0] == start
+  claim every k in 0..runs.size { result[k + 1] == result[k] + size_of(runs[k]) }
+
   var found: List<Int> = [start]
   for index, run in runs { found.push(found[index] + size_of(run)) }
   found

@@ -24,7 +24,7 @@ pub data Model { shapes: Shapes, joins: Joins }
 // Returns how the two parts clash, or none if they don't.
 pub fn Model.judge(self, pair: Pair) -> Severity? {
   // A join exempts its own two parts from each other, and has no effect on any other pair.
-  claim if @joins.has(pair.first, pair.second) {
+  claim if @joins.holds(pair) {
     result is none
   } else {
     result == geometry.clash(@shapes.get(pair.first), @shapes.get(pair.second))
