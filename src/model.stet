@@ -21,14 +21,16 @@ pub inline fn Pair.order(self) -> Int { (Int(@first) - (1 << 31)) * (1 << 32) + 
 // It's what the search needs. The parts' labels are kept apart.
 pub data Model { shapes: Shapes, joins: Joins }
 
+// What comparing two parts has to give. A join exempts its own two parts from each other, and has
+// no effect on any other pair.
+pub spec fn Model.verdict(self, pair: Pair) -> Severity? {
+  if @joins.holds(pair) { return none }
+  geometry.clash(@shapes.at(pair.first), @shapes.at(pair.second))
+}
+
 // Returns how the two parts clash, or none if they don't.
 pub fn Model.judge(self, pair: Pair) -> Severity? {
-  // A join exempts its own two parts from each other, and has no effect on any other pair.
-  claim if @joins.holds(pair) {
-    result is none
-  } else {
-    result == geometry.clash(@shapes.get(pair.first), @shapes.get(pair.second))
-  }
+  claim result == @verdict(pair)
 
   if @joins.has(pair.first, pair.second) { return none }
   geometry.clash(@shapes.get(pair.first), @shapes.get(pair.second))

@@ -1,7 +1,7 @@
 // Every part's shape, in 32 bytes where a Shape takes 56.
 import parallel
 import ./lists
-import ./geometry { Bounds, Coordinate, Extent, Shape }
+import ./geometry { Bounds, Coordinate, Extent, Shape, max_coordinate }
 import ./model { PartId }
 
 // A coordinate has 45 bits, which leaves 19 beside it.
@@ -16,11 +16,22 @@ const length_mask = (1 << length_bits) - 1
 // - `lengths` has the lengths along x and y, at bits 0 and 32.
 // - The low bits of x, y and z, end to end, have the length along z and then the clearance.
 pub type Packed { x: Int, y: Int, z: Int, lengths: u64 }
+  claim is_in_range(@x >> spare_bits, Int(@lengths & length_mask))
+  claim is_in_range(@y >> spare_bits, Int((@lengths >> 32) & length_mask))
+  claim is_in_range(@z >> spare_bits, rest_of(@x, @y, @z) & length_mask)
+
+spec fn is_in_range(low: Int, length: Int) -> Bool {
+  -max_coordinate <= low and low + length <= max_coordinate
+}
 
 // It stands for a shape that didn't fit.
 const oversize = Packed { x: 0, y: 0, z: 0, lengths: u64.max_value() }
 
 inline fn pack(shape: Shape) -> Packed? {
+  claim if result is some(packed) {
+    packed.lengths != oversize.lengths and packed.unpack() == shape
+  }
+
   Bounds { x, y, z } = shape.bounds
   (width, depth, height) = (x.high - x.low, y.high - y.low, z.high - z.low)
   if (width | depth | height | shape.clearance) > length_mask { return none }
@@ -34,8 +45,9 @@ inline fn pack(shape: Shape) -> Packed? {
 }
 
 inline fn Packed.unpack(self) -> Shape {
-  rest =
-    (@x & spare_mask) | ((@y & spare_mask) << spare_bits) | ((@z & spare_mask) << (2 * spare_bits))
+  claim never panics
+
+  rest = rest_of(@x, @y, @z)
   bounds = Bounds {
     x: extent(@x >> spare_bits, Int(@lengths & length_mask)),
     y: extent(@y >> spare_bits, Int((@lengths >> 32) & length_mask)),
@@ -43,6 +55,10 @@ inline fn Packed.unpack(self) -> Shape {
   }
 
   Shape { bounds, clearance: (rest >> length_bits) & length_mask }
+}
+
+inline fn rest_of(x: Int, y: Int, z: Int) -> Int {
+  (x & spare_mask) | ((y & spare_mask) << spare_bits) | ((z & spare_mask) << (2 * spare_bits))
 }
 
 inline fn extent(low: Coordinate, length: Int) -> Extent { Extent { low, high: low + length } }
@@ -102,12 +118,31 @@ pub fn Shapes.append(edit self, pieces: [NewShapes]) {
 pub inline fn Shapes.prefetch(self, part: PartId) { @packed.prefetch(part) }
 
 pub inline fn Shapes.get(self, part: PartId) -> Shape {
+  claim result == @at(part)
+
   packed = @packed[part]
   if packed.lengths == oversize.lengths {
     @unpacked[zone_of(part)].get(part)
   } else {
     packed.unpack()
   }
+}
+
+// It's `get` for claims, and has a value even for a part that doesn't exist.
+pub spec fn Shapes.at(self, part: PartId) -> Shape {
+  opaque
+
+  packed = @packed.get(part) else unused
+  if @unpacked.get(zone_of(part)) is some(unpacked) {
+    unpacked.shape_of(packed, part)
+  } else {
+    packed.unpack()
+  }
+}
+
+pub spec fn Unpacked.shape_of(self, packed: Packed, part: PartId) -> Shape {
+  if packed.lengths == oversize.lengths and @shapes.get(part) is some(shape) { return shape }
+  packed.unpack()
 }
 
 fn Unpacked.get(self, part: PartId) -> Shape {
@@ -136,6 +171,18 @@ pub inline fn move(
   part: PartId,
   bounds: Bounds,
 ) -> Shape {
+  claim zone.size == old zone.size, place_in_zone(part) < zone.size
+  claim result == (old unpacked).shape_of((old zone)[place_in_zone(part)], part)
+  claim unpacked.shape_of(zone[place_in_zone(part)], part) == Shape { ..result, bounds }
+
+  // No other part is disturbed.
+  claim every other: PartId {
+    if other != part and zone_of(other) == zone_of(part) and place_in_zone(other) < zone.size {
+      unpacked.shape_of(zone[place_in_zone(other)], other)
+        == (old unpacked).shape_of((old zone)[place_in_zone(other)], other)
+    }
+  }
+
   edit packed = zone[place_in_zone(part)]
   was = if packed.lengths == oversize.lengths { unpacked.get(part) } else { packed.unpack() }
   packed = pack(Shape { ..was, bounds }) else {

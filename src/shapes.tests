@@ -1,5 +1,3 @@
-import ./geometry { max_coordinate }
-
 fn shapes_of(list: [Shape]) -> Shapes {
   var shapes = Shapes.new(0)
   shapes.append(list.map(shape => {
