@@ -101,12 +101,30 @@ pub fn Recheck.apply_to(self, edit clashes: List<Clash>) {
   sort_worst_first(edit clashes)
 }
 
+// Puts the clashes that a search found in order, with one for each pair.
+pub fn put_in_order(edit clashes: List<Clash>) {
+  proved require every a in clashes {
+    every b in clashes { a.pair != b.pair or a == b }
+  }
+
+  claim is_worst_first(clashes), is_in_order(clashes)
+  claim every clash: Clash { clashes.has(clash) == (old clashes).has(clash) }
+
+  sort_worst_first(edit clashes)
+  spec sorted = clashes
+  clashes.dedup()
+  proof clashes_are_thinned(sorted)
+}
+
 // Ties go by the parts' order in the model, so the list doesn't depend on how it was found.
 pub fn sort_worst_first(edit clashes: [Clash]) {
   claim is_permutation(clashes, old clashes), is_worst_first(clashes)
+  claim clashes.sorted((a, b) => goes_before(a, b))
 
-  parallel.sort_by_int(edit clashes, clash => clash.pair.order())
-  parallel.sort_by_int(edit clashes, clash => -clash.severity.rank())
+  parallel.sort_with(edit clashes, (a, b) => {
+    (a_rank, b_rank) = (a.severity.rank(), b.severity.rank())
+    (a_rank > b_rank) | ((a_rank == b_rank) & (a.pair.order() < b.pair.order()))
+  })
 }
 
 pub spec fn is_worst_first(clashes: [Clash]) -> Bool {
@@ -114,6 +132,12 @@ pub spec fn is_worst_first(clashes: [Clash]) -> Bool {
     every earlier in 0..later {
       not geometry.is_worse(clashes[later].severity, clashes[earlier].severity)
     }
+  }
+}
+
+pub spec fn is_in_order(clashes: [Clash]) -> Bool {
+  every later in 0..clashes.size {
+    every earlier in 0..later { goes_before(clashes[earlier], clashes[later]) }
   }
 }
 

@@ -3,7 +3,7 @@ part recheck
 
 import parallel
 import ./cells { Level, Reach }
-import ./clashes { Change, Clash, Recheck, is_worst_first }
+import ./clashes { Change, Clash, Recheck, is_in_order, is_worst_first }
 import ./filing
 import ./geometry { Shape }
 import ./grid { Filed, Grid }
@@ -38,7 +38,14 @@ pub fn check(
   crowd_limit: Int = filing.usual_crowd_limit,
   limits: Limits = watch.usual_limits,
 ) -> (Finder, List<Clash>) {
-  claim is_worst_first(result.1)
+  claim identical(result.0.model, old model)
+  claim is_worst_first(result.1), is_in_order(result.1)
+
+  // No clash is made up, and no pair is listed twice.
+  claim are_real(old model, result.1)
+  claim every later in 0..result.1.size {
+    every earlier in 0..later { result.1[earlier].pair != result.1[later].pair }
+  }
 
   grid = Grid.new(model.shapes, crowd_limit)
   findings = parallel.filled_by(grid.block_count.ceil_div(blocks_per_job), job => {
@@ -49,18 +56,27 @@ pub fn check(
   var found = lists.with_room<Clash>(findings.sum(one => one.clashes.size))
   var seen = List<Sightings>()
   for one in take findings {
+    invariant are_real(model, found)
+
     found.extend(one.clashes)
     seen.push(take one.sightings)
   }
 
   (watching, _) = parallel.both_complete(
     () => Watch.new(model.shapes.count, limits, seen),
-    () => clashes.sort_worst_first(edit found),
+    () => clashes.put_in_order(edit found),
   )
   zones =
     List.filled_by(model.shapes.zone_count(), _ => Zone { history: History.new(), pending: [] })
   is_due = List.filled(model.shapes.count, false)
   (Finder { model, grid, watch: watching, zones, is_due, batch_rounds: 1 }, found)
+}
+
+// Whether each is between two of the model's parts, and is just what comparing them gives.
+pub spec fn are_real(model: Model, clashes: [Clash]) -> Bool {
+  every clash in clashes {
+    clash.pair.second < model.shapes.count and model.verdict(clash.pair) == clash.severity
+  }
 }
 
 data Findings { clashes: List<Clash>, sightings: Sightings }
@@ -72,9 +88,13 @@ simd fn search(
   end_block: Int,
   limits: Limits,
 ) -> Findings {
+  claim are_real(model, result.clashes)
+
   var found = Findings { clashes: [], sightings: Sightings.new(limits) }
   var candidates = List<Pair>()
   grid.each_pair(model.joins, first_block, end_block, (a, b) => {
+    invariant are_real(model, found.clashes)
+
     if candidates.size == candidates_per_group {
       found.compare(model, candidates)
       candidates.clear()
@@ -90,6 +110,8 @@ simd fn search(
 }
 
 simd fn Findings.compare(edit self, model: Model, candidates: [Pair]) {
+  claim if are_real(model, old @clashes) { are_real(model, @clashes) }
+
   for pair in candidates {
     if model.joins.has(pair.first, pair.second) { continue }
     (a, b) = (model.shapes.get(pair.first), model.shapes.get(pair.second))

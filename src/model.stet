@@ -30,6 +30,7 @@ pub spec fn Model.verdict(self, pair: Pair) -> Severity? {
 
 // Returns how the two parts clash, or none if they don't.
 pub fn Model.judge(self, pair: Pair) -> Severity? {
+  require pair.second < @shapes.count
   claim result == @verdict(pair)
 
   if @joins.has(pair.first, pair.second) { return none }
