@@ -42,6 +42,32 @@ pub inline fn margin(shape: Shape) -> Margin {
   min(size + 2 * shape.clearance, max_margin)
 }
 
+// Whether a part that was filed as `home` would be inside its margin if it grew by `left` more.
+pub spec fn keeps_within(home: Shape, now: Bounds, left: Int) -> Bool {
+  room = margin(home) - left
+  left >= 0
+    and is_inside(now.x, home.bounds.x, room)
+    and is_inside(now.y, home.bounds.y, room)
+    and is_inside(now.z, home.bounds.z, room)
+}
+
+pub spec fn is_inside(now: Extent, home: Extent, room: Int) -> Bool {
+  home.low - room <= now.low and now.high <= home.high + room
+}
+
+// Whether two parts can't clash, wherever they go within their margins.
+pub spec fn stay_clear(a: Shape, b: Shape) -> Bool {
+  opaque
+
+  every a_now: Bounds {
+    every b_now: Bounds {
+      if keeps_within(a, a_now, 0) and keeps_within(b, b_now, 0) {
+        geometry.clash(Shape { ..a, bounds: a_now }, Shape { ..b, bounds: b_now }) is none
+      }
+    }
+  }
+}
+
 inline fn median(a: Int, b: Int, c: Int) -> Int { max(min(a, b), min(max(a, b), c)) }
 
 inline fn grown(extent: Extent, by: Int) -> Span {

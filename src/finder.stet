@@ -109,13 +109,38 @@ simd fn search(
   found
 }
 
+// Whether the pair's clash is listed if it has one, and it's watched if it could get one.
+spec fn Findings.account_for(self, model: Model, pair: Pair) -> Bool {
+  (if model.verdict(pair) is some(severity) {
+    @clashes.has(Clash { pair, severity })
+  } else {
+    true
+  }) and (@sightings.covers(pair) or needs_no_watch(model, pair))
+}
+
+pub spec fn needs_no_watch(model: Model, pair: Pair) -> Bool {
+  model.joins.holds(pair)
+    or cells.stay_clear(model.shapes.at(pair.first), model.shapes.at(pair.second))
+}
+
 simd fn Findings.compare(edit self, model: Model, candidates: [Pair]) {
   claim if are_real(model, old @clashes) { are_real(model, @clashes) }
+  claim every pair: Pair {
+    if candidates.has(pair) or (old self).account_for(model, pair) { @account_for(model, pair) }
+  }
 
-  for pair in candidates {
+  for at, pair in candidates {
+    invariant if are_real(model, old @clashes) { are_real(model, @clashes) }
+    invariant every done: Pair {
+      if candidates[..at].has(done) or (old self).account_for(model, done) {
+        @account_for(model, done)
+      }
+    }
+
     if model.joins.has(pair.first, pair.second) { continue }
     (a, b) = (model.shapes.get(pair.first), model.shapes.get(pair.second))
     spare = geometry.spare_room(a, b)
+    proof history.spare_room_is_enough(a, b)
     if spare < cells.margin(a) + cells.margin(b) { @sightings.add(pair) }
     if spare < 0 and model.judge(pair) is some(severity) { @clashes.push(Clash { pair, severity }) }
   }

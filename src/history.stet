@@ -1,14 +1,16 @@
 // What has happened to the parts of one zone: where they were before each move in a batch of
 // rounds, and how much of their margins is left. The model only has where they are now, so this is
 // what lets a batch's rounds be rechecked all at once.
-import ./cells { Level, Reach }
+import ./cells { Level, Reach, keeps_within }
 import ./geometry { Bounds, Extent, Shape }
 import ./grid { Filed, Placed }
 import ./model { PartId }
 import ./shapes { place_in_zone, zone_size }
 
+pub const max_moves = Int(Link.max_value())
+
 // A batch can have this many measurements before its last round, which may move every part.
-pub const max_earlier_moves = Link.max_value() - zone_size
+pub const max_earlier_moves = max_moves - zone_size
 
 // Rounds are counted from the batch's first. A part has at most one move in each.
 pub data Move { part: PartId, round: u16, earlier: Link, before: Bounds }
@@ -43,11 +45,15 @@ pub type History {
 pub fn History.new() -> History { History {} }
 
 pub fn History.start_batch(edit self, round_count: Size) {
+  claim @has_leeways_of(old self)
+
   @marks.grow_to(zone_size, Mark { latest: 0, leeway: 0 })
   @moved_counts.grow_to(round_count, 0)
 }
 
 pub fn History.end_batch(edit self) {
+  claim @has_leeways_of(old self)
+
   @earlier_move_count = @earlier_move_count +% Link(@moves.size)
   (@moves, @moved_counts, @arrivals, @vacated, @repeat_count) = ([], [], [], [], 0)
 }
@@ -60,8 +66,40 @@ inline fn History.last_move(self, part: PartId) -> Link {
   if @moves.get(Int(link) - 1)?.part == part { link } else { 0 }
 }
 
+// How much farther a part that has this shape now may move before it's filed again.
+pub spec fn History.leeway(self, part: PartId, shape: Shape) -> Int {
+  if @marks.get(place_in_zone(part)) is some(mark) and mark.leeway > 0 { return mark.leeway - 1 }
+  cells.margin(shape)
+}
+
+pub spec fn History.has_leeways_of(self, earlier: History) -> Bool {
+  every part: PartId {
+    every shape: Shape { @leeway(part, shape) == earlier.leeway(part, shape) }
+  }
+}
+
 // A part may only be recorded once in a round.
 pub inline fn History.record(edit self, round: u16, part: PartId, was: Shape, now: Bounds) {
+  // A part has no more leeway than is left of the margin that it was last filed with.
+  claim if @arrivals.size == old @arrivals.size {
+    every home: Shape {
+      if keeps_within(home, was.bounds, (old self).leeway(part, was)) {
+        keeps_within(home, now, @leeway(part, Shape { ..was, bounds: now }))
+      }
+    }
+  } else {
+    moved = Shape { ..was, bounds: now }
+    @arrivals == old @arrivals + [Filed { part, reach: Reach.of_shape(moved) }]
+      and keeps_within(moved, now, @leeway(part, moved))
+  }
+
+  claim every other: PartId {
+    every shape: Shape {
+      place_in_zone(other) == place_in_zone(part)
+        or @leeway(other, shape) == (old self).leeway(other, shape)
+    }
+  }
+
   if now == was.bounds { return }
   earlier = @last_move(part)
   @moves.push(Move { part, round, earlier, before: was.bounds })
@@ -110,10 +148,15 @@ pub inline fn History.during(self, round: u16, part: PartId, now: Bounds) -> Dur
 }
 
 // Two parts with room to spare can't clash until their sides have moved out by more than that, in
-// all. So two that aren't on each other's watch lists are safe while they keep within their
-// margins.
+// all.
 pub proof fn spare_room_is_safe(a: Shape, b: Shape, a_now: Bounds, b_now: Bounds) {
   require drift(a.bounds, a_now) + drift(b.bounds, b_now) <= geometry.spare_room(a, b)
 
   claim geometry.clash(Shape { ..a, bounds: a_now }, Shape { ..b, bounds: b_now }) is none
+}
+
+// So two with as much room as their margins add up to needn't be watched.
+pub proof fn spare_room_is_enough(a: Shape, b: Shape) {
+  claim if geometry.spare_room(a, b) >= 0 { geometry.clash(a, b) is none }
+  claim if geometry.spare_room(a, b) >= cells.margin(a) + cells.margin(b) { cells.stay_clear(a, b) }
 }

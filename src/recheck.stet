@@ -22,10 +22,22 @@ data Pending { round: u16, index: Int }
 
 type Zone { history: History, pending: List<Pending> }
 
+// Whether a zone can number all of these rounds' moves, even if the last moves each of its parts.
+pub spec fn is_a_batch(rounds: [Round]) -> Bool {
+  earlier = rounds[..max(rounds.size - 1, 0)].sum(round => round.parts.size)
+  rounds.size <= max_batch_rounds and earlier + shapes.zone_size <= history.max_moves
+}
+
 // Returns how many of these rounds are best rechecked together, which is at least one.
 pub fn Finder.batch_size(self, rounds: [Round]) -> Int {
+  claim min(rounds.size, 1) <= result <= rounds.size and is_a_batch(rounds[..result])
+
   var count = 0, measured = 0
   while count < min(rounds.size, @batch_rounds) and measured <= history.max_earlier_moves {
+    invariant 0 <= count <= rounds.size
+    invariant measured == rounds[..count].sum(round => round.parts.size),
+      is_a_batch(rounds[..count])
+
     measured += rounds[count].parts.size
     count += 1
   }
@@ -44,6 +56,7 @@ pub inline fn Finder.recheck<E>(
   meanwhile: nonblocking fn() fails E,
 ) -> List<Recheck> {
   require rounds.size <= max_batch_rounds
+  proved require is_a_batch(rounds)
 
   @move_parts(rounds)
   arrivals = @zones.flat_map(zone => zone.history.arrivals)

@@ -25,6 +25,15 @@ pub type Sightings {
   lowest: PartId,
   highest: PartId,
 }
+  claim every recent in @recently_crowded {
+    if recent is some(part) { @crowded.has(part) }
+  }
+  claim every pair in @pairs { @lowest <= pair.first and pair.second <= @highest }
+
+// Whether the pair will be watched, or else both of its parts will lose their lists.
+pub spec fn Sightings.covers(self, pair: Pair) -> Bool {
+  @pairs.has(pair) or (@crowded.has(pair.first) and @crowded.has(pair.second))
+}
 
 pub fn Sightings.new(limits: Limits) -> Sightings {
   Sightings {
@@ -38,6 +47,11 @@ pub fn Sightings.new(limits: Limits) -> Sightings {
 }
 
 pub inline fn Sightings.add(edit self, pair: Pair) {
+  claim @covers(pair),
+    every other: Pair {
+      if (old self).covers(other) { @covers(other) }
+    }
+
   (@lowest, @highest) = (min(@lowest, pair.first), max(@highest, pair.second))
   if @pairs.size < @limit { return @pairs.push(pair) }
   @recently_crowded.grow_to(recent_count, none)
