@@ -155,6 +155,8 @@ pub data Footprint { x: Stretch, y: Stretch, z: Stretch }
 
 // The reach has to touch the cell.
 pub inline fn Reach.footprint(self, cell: Cell) -> Footprint {
+  claim result.shows(self, cell, cell.level)
+
   Footprint {
     x: stretch(@x, cell.x, cell.level),
     y: stretch(@y, cell.y, cell.level),
@@ -163,6 +165,8 @@ pub inline fn Reach.footprint(self, cell: Cell) -> Footprint {
 }
 
 inline fn stretch(span: Span, index: i32, level: Level) -> Stretch {
+  claim result.shows(span, index, level, level)
+
   start = slice_count * Int(index)
   clipped(slice_at(span.low, level) - start + 1, slice_at(span.high, level) - start + 1)
 }
@@ -194,6 +198,7 @@ inline fn start_together(a: Stretch, b: Stretch) -> Bool {
 // Returns the cell's own footprint in its ancestor at that level.
 pub inline fn Cell.outline_at(self, level: Level) -> Footprint {
   require level > @level
+  claim result.outlines(self, level)
 
   shift = 2 * (level - @level)
   Footprint { x: outline(@x, shift), y: outline(@y, shift), z: outline(@z, shift) }
@@ -208,6 +213,8 @@ inline fn slices_before(index: i32, shift: Shift) -> Int {
 }
 
 inline fn outline(index: i32, shift: Shift) -> Stretch {
+  claim result.outlines(index, shift) by { cases shift }
+
   before = slices_before(index, shift)
   clipped((before >> shift) + 1, ((before + slice_count - 1) >> shift) + 1)
 }
@@ -216,6 +223,9 @@ inline fn outline(index: i32, shift: Shift) -> Stretch {
 // to meet. The result may be a little wider than the reach's own footprint there.
 pub inline fn Footprint.within(self, cell: Cell, level: Level) -> Footprint {
   require level > cell.level
+  claim every reach: Reach {
+    if @shows(reach, cell.ancestor(level), level) { result.shows(reach, cell, level) }
+  }
 
   shift = 2 * (level - cell.level)
   Footprint {
@@ -226,6 +236,16 @@ pub inline fn Footprint.within(self, cell: Cell, level: Level) -> Footprint {
 }
 
 inline fn magnified(coarse: Stretch, index: i32, shift: Shift) -> Stretch {
+  claim every first: Int {
+    every end: Int {
+      if coarse.is_cut_from(first, end, Int(index) >> shift) {
+        result.is_cut_from(first * (1 << shift), end * (1 << shift), index)
+      }
+    }
+  } by {
+    cases shift
+  }
+
   before = slices_before(index, shift)
   clipped(
     (Int(coarse.low) - 1) * (1 << shift) - before + 1,
