@@ -116,13 +116,14 @@ fn Filing.from_level(shapes: Shapes, finest: Level) -> Filing {
   for number, batch in batches {
     for index, cell in batch.cells {
       if batch.cells.get(index + 8) is some(later) { table.prefetch(later) }
-      edit slot = table.get_or_insert(cell)
-      if slot.entries.count == 0 {
-        slot.entries = Run { start: u32(occupied.size), count: 1 }
+      var place = table.entries(cell)
+      if place.count == 0 {
+        place = Run { start: u32(occupied.size), count: 1 }
+        table.set_entries(cell, place)
         occupied.push(Occupied { cell, count: 0, last_group: 0 })
       }
 
-      edit one = occupied[slot.entries.start]
+      edit one = occupied[place.start]
       groups.push(Group { batch: u32(number), index: u32(index), earlier: one.last_group })
       one.count += batch.starts[index + 1] - batch.starts[index]
       one.last_group = u32(groups.size)

@@ -54,11 +54,8 @@ pub fn Grid.new(shapes: Shapes, crowd_limit: Int) -> Grid {
       (k, edit part) => fill(shapes, filing, jobs[k], edit part),
     ),
     () => for k, one in occupied {
-      table.get_or_insert(one.cell).entries = Run {
-        start: u32(starts[k]),
-        count: u32(starts[k + 1] - starts[k]),
-      }
-
+      run = Run { start: u32(starts[k]), count: u32(starts[k + 1] - starts[k]) }
+      table.set_entries(one.cell, run)
       link_ancestors(edit table, one.cell)
       occupied_levels |= u32(1) << one.cell.level
     },
@@ -99,9 +96,7 @@ simd fn fill(shapes: Shapes, filing: Filing, occupied: [Occupied], edit out: [Bl
 fn link_ancestors(edit table: CellTable, cell: Cell) {
   var child = cell
   while child.parent() is some(parent) {
-    edit slot = table.get_or_insert(parent)
-    is_linked = slot.children != 0
-    slot.children |= child.child_bit()
+    is_linked = table.add_child(parent, child.child_bit())
     if is_linked { return }
     child = parent
   }
@@ -241,10 +236,7 @@ inline fn Grid.level_with_room(self, reach: Reach) -> Level {
 
 inline fn Grid.is_crowded(self, reach: Reach, level: Level) -> Bool {
   var most_blocks = 0
-  reach.each_cell(level, cell => {
-    if @table.get(cell) is some(slot) { most_blocks = max(most_blocks, slot.entries.count) }
-  })
-
+  reach.each_cell(level, cell => { most_blocks = max(most_blocks, @table.entries(cell).count) })
   most_blocks * lane_count > @crowd_limit
 }
 
@@ -252,7 +244,7 @@ inline fn Grid.add(edit self, placed: Placed) {
   Placed { part, reach, level } = placed
   @occupied_levels |= u32(1) << level
   reach.each_cell(level, cell => {
-    run = @table.get_or_insert(cell).entries
+    run = @table.entries(cell)
     if run.count == 0 { link_ancestors(edit @table, cell) }
     at = match @blocks_of(run).find_last_where(block => block.used_lanes() != 0xffff) {
       some(index) => run.start + index
@@ -270,14 +262,14 @@ fn Grid.enlarge(edit self, cell: Cell, run: Run) -> Int {
   @block_count = larger.end()
   lists.make_room(edit @blocks, @block_count, blocks.empty)
   @blocks.copy_items(run.start, larger.start, run.count)
-  @table.get_or_insert(cell).entries = larger
+  @table.set_entries(cell, larger)
   larger.end() - 1
 }
 
 inline fn Grid.remove(edit self, placed: Placed) {
   Placed { part, reach, level } = placed
   reach.each_cell(level, cell => {
-    (run, footprint) = (@table.get_or_insert(cell).entries, reach.footprint(cell))
+    (run, footprint) = (@table.entries(cell), reach.footprint(cell))
     for at in reverse Int(run.start)..run.end() {
       if @blocks[at].find(part, footprint) is some(lane) {
         @blocks[at].clear(lane)
