@@ -91,13 +91,38 @@ pub inline fn Reach.level(self) -> Level {
 // Returns the number, along one axis, of the cell that holds a position.
 inline fn index_at(position: Position, level: Level) -> Int { position >> width_bits(level) }
 
+// Returns the lowest and the highest of the level's cells that the reach touches.
+pub inline fn Reach.corner_cells(self, level: Level) -> (Cell, Cell) {
+  claim result.0.level == level,
+    every cell: Cell {
+      cell.is_between(result.0, result.1) == (cell.level == level and touches(self, cell))
+    }
+
+  (cell_at(@x.low, @y.low, @z.low, level), cell_at(@x.high, @y.high, @z.high, level))
+}
+
+pub spec fn Cell.is_between(self, first: Cell, last: Cell) -> Bool {
+  @level == first.level
+    and first.x <= @x <= last.x
+    and first.y <= @y <= last.y
+    and first.z <= @z <= last.z
+}
+
+inline fn cell_at(x: Position, y: Position, z: Position, level: Level) -> Cell {
+  Cell {
+    x: i32(index_at(x, level)),
+    y: i32(index_at(y, level)),
+    z: i32(index_at(z, level)),
+    level: u8(level),
+  }
+}
+
 // Visits each cell of the level that the reach touches.
 pub inline fn Reach.each_cell(self, level: Level, visit: fn(Cell)) {
-  for z in index_at(@z.low, level)..=index_at(@z.high, level) {
-    for y in index_at(@y.low, level)..=index_at(@y.high, level) {
-      for x in index_at(@x.low, level)..=index_at(@x.high, level) {
-        visit(Cell { x: i32(x), y: i32(y), z: i32(z), level: u8(level) })
-      }
+  (first, last) = @corner_cells(level)
+  for z in first.z..=last.z {
+    for y in first.y..=last.y {
+      for x in first.x..=last.x { visit(Cell { ..first, x, y, z }) }
     }
   }
 }

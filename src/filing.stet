@@ -1,8 +1,11 @@
 // Works out, on all cores, which of a model's parts are in each cell.
+part proofs/filing
+
 import parallel
 import ./blocks { Run }
 import ./cell_table { CellTable }
-import ./cells { Cell, Level, Reach }
+import ./cells { Cell, Level, Reach, touches }
+import ./geometry { Shape }
 import ./lists
 import ./model { PartId }
 import ./shapes { Shapes }
@@ -20,6 +23,15 @@ pub const usual_crowd_limit = 500
 // from `starts[k]` to `starts[k + 1]`.
 type Batch { cells: List<Cell>, starts: List<u32>, parts: List<PartId>, lowest_level: Level }
 
+// Whether a part of this shape has to be filed in the cell.
+pub spec fn belongs_in(shape: Shape, finest: Level, cell: Cell) -> Bool {
+  cell.level == level_for(shape, finest) and touches(Reach.of_shape(shape), cell)
+}
+
+pub spec fn level_for(shape: Shape, finest: Level) -> Level {
+  max(Reach.of_shape(shape).level(), finest)
+}
+
 // A batch only remembers its recent cells, and lists one again if it has forgotten it. Cells that
 // are near each other get different places.
 const recent_cells = 1 << 13
@@ -29,35 +41,110 @@ inline fn place_among_recent(cell: Cell) -> Int {
     & (recent_cells - 1)
 }
 
+// A batch's cells so far, how many parts each has, and each of those parts with its cell's number.
+type Listing { cells: List<Cell>, counts: List<u32>, entries: List<(u32, PartId)> }
+  claim @counts.size == @cells.size, are_counted(@entries, @counts)
+
 simd fn Batch.of(shapes: Shapes, first: PartId, end: PartId, finest: Level) -> Batch {
-  var found = List<Cell>(), starts = List<u32>(), recent = [u32(0); recent_cells]
-  var entries = lists.with_room<(u32, PartId)>(2 * (end - first)), lowest_level = finest
+  claim every part in first..end {
+    every cell: Cell {
+      if belongs_in(shapes.at(part), finest, cell) { result.lists(cell, part) }
+    }
+  }
+
+  var listing = Listing { cells: [], counts: [], entries: lists.with_room(2 * (end - first)) }
+  var recent = [u32(0); recent_cells], lowest_level = finest
   for part in first..end {
+    invariant every done in first..part {
+      every cell: Cell {
+        if belongs_in(shapes.at(done), finest, cell) { listing.lists(cell, done) }
+      }
+    }
+
     reach = Reach.of_shape(shapes.get(part))
     suited = reach.level()
     lowest_level = min(lowest_level, suited)
-    reach.each_cell(max(suited, finest), cell => {
-      edit number = recent[place_among_recent(cell)]
-      if found.get(number) != cell {
-        number = u32(found.size)
-        found.push(cell)
-        starts.push(0)
-      }
-
-      starts[number] += 1
-      entries.push((number, part))
-    })
+    listing.add_part(edit recent, part, reach, max(suited, finest))
   }
 
-  // A counting sort. Each count becomes its cell's end, and is moved back to its start.
-  for k in 1..starts.size { starts[k] += starts[k - 1] }
-  var parts = List.filled(entries.size, PartId(0))
-  for (k, part) in reverse entries {
+  Batch.sorted(listing, lowest_level)
+}
+
+inline fn Listing.add_part(
+  edit self,
+  edit recent: [u32; recent_cells],
+  part: PartId,
+  reach: Reach,
+  level: Level,
+) {
+  claim @extends(old self)
+  claim every cell: Cell {
+    if cell.level == level and touches(reach, cell) { @lists(cell, part) }
+  }
+
+  (first, last) = reach.corner_cells(level)
+  for z in Int(first.z)..Int(last.z) + 1 {
+    invariant @extends(old self), @lists_up_to(part, first, last, first.x, first.y, z)
+
+    for y in Int(first.y)..Int(last.y) + 1 {
+      invariant @extends(old self), @lists_up_to(part, first, last, first.x, y, z)
+
+      for x in Int(first.x)..Int(last.x) + 1 {
+        invariant @extends(old self), @lists_up_to(part, first, last, x, y, z)
+
+        cell = Cell { x: i32(x), y: i32(y), z: i32(z), level: u8(level) }
+        @add(edit recent[place_among_recent(cell)], cell, part)
+      }
+    }
+  }
+}
+
+// `number` may be the cell's, and is afterward.
+inline fn Listing.add(edit self, edit number: u32, cell: Cell, part: PartId) {
+  claim @extends(old self), @lists(cell, part)
+
+  if @cells.get(number) != cell {
+    number = u32(@cells.size)
+    @cells.push(cell)
+    @counts.push(0)
+  }
+
+  @counts[number] += 1
+  @entries.push((number, part))
+  prove @entries[@entries.size - 1] == (number, part)
+}
+
+// A counting sort. Each count becomes its cell's end, and is moved back to its start.
+inline fn Batch.sorted(take listing: Listing, lowest_level: Level) -> Batch {
+  claim every cell: Cell {
+    every part: PartId {
+      if (old listing).lists(cell, part) { result.lists(cell, part) }
+    }
+  }
+
+  Listing { cells: found, counts, entries } = take listing
+  var starts = lists.with_room<u32>(counts.size + 1), total: u32 = 0
+  for k, count in counts {
+    invariant are_ends(starts, counts[..k]), total == end_before(starts, k)
+
+    total += count
+    starts.push(total)
+  }
+
+  spec ends = starts
+  var parts = List.filled(total, PartId(0))
+  for at, (k, part) in reverse entries {
+    invariant parts.size == total, are_sorted_from(at, entries, ends, starts, parts)
+
+    spec (old_starts, old_parts) = (starts, parts)
     starts[k] -= 1
     parts[starts[k]] = part
+    proof one_more_is_sorted(at, entries, counts, ends, old_starts, old_parts, starts, parts)
   }
 
-  starts.push(u32(parts.size))
+  prove every k in 0..starts.size { starts[k] == end_before(ends, k) }
+  starts.push(total)
+  prove every k in 0..ends.size { starts[k + 1] == ends[k] }
   Batch { cells: found, starts, parts, lowest_level }
 }
 

@@ -1,0 +1,118 @@
+part of filing
+
+spec fn Listing.lists(self, cell: Cell, part: PartId) -> Bool {
+  any entry in @entries { entry.1 == part and @cells.get(entry.0) == cell }
+}
+
+spec fn Listing.extends(self, earlier: Listing) -> Bool {
+  every cell: Cell {
+    every part: PartId {
+      if earlier.lists(cell, part) { @lists(cell, part) }
+    }
+  }
+}
+
+// Whether the part is listed in the cells between two corners, up to the one at (x, y, z).
+spec fn Listing.lists_up_to(
+  self,
+  part: PartId,
+  first: Cell,
+  last: Cell,
+  x: Int,
+  y: Int,
+  z: Int,
+) -> Bool {
+  every cell: Cell {
+    if cell.is_between(first, last)
+        and (cell.z < z or (cell.z == z and (cell.y < y or (cell.y == y and cell.x < x)))) {
+      @lists(cell, part)
+    }
+  }
+}
+
+spec fn Batch.lists(self, cell: Cell, part: PartId) -> Bool {
+  any k in 0..@cells.size { @cells[k] == cell and @group_has(k, part) }
+}
+
+spec fn Batch.group_has(self, k: Int, part: PartId) -> Bool {
+  0 <= k < @starts.size - 1 and has_between(@parts, @starts[k], @starts[k + 1], part)
+}
+
+spec fn has_between(parts: [PartId], start: Int, end: Int, part: PartId) -> Bool {
+  any at in 0..parts.size { start <= at < end and parts[at] == part }
+}
+
+spec fn count_in(entries: [(u32, PartId)], k: Int) -> Int { entries.count(entry => entry.0 == k) }
+
+spec fn are_counted(entries: [(u32, PartId)], counts: [u32]) -> Bool {
+  (every entry in entries { entry.0 < counts.size })
+    and every k in 0..counts.size { counts[k] == count_in(entries, k) }
+}
+
+spec fn end_before(ends: [u32], k: Int) -> Int {
+  if 0 < k <= ends.size { ends[k - 1] } else { 0 }
+}
+
+spec fn are_ends(ends: [u32], counts: [u32]) -> Bool {
+  ends.size == counts.size
+    and (every k in 0..ends.size { ends[k] == end_before(ends, k) + counts[k] })
+    and every k in 0..ends.size {
+      every j in 0..k { ends[j] <= end_before(ends, k) }
+    }
+}
+
+// Whether the entries from `at` on are in their cells' runs of `parts`, with room for the rest.
+spec fn are_sorted_from(
+  at: Int,
+  entries: [(u32, PartId)],
+  ends: [u32],
+  starts: [u32],
+  parts: [PartId],
+) -> Bool {
+  0 <= at <= entries.size
+    and starts.size == ends.size
+    and (every k in 0..ends.size {
+      starts[k] == end_before(ends, k) + count_in(entries[..at], k) and starts[k] <= ends[k]
+    })
+    and every done in at..entries.size {
+      k = entries[done].0
+      k < ends.size and has_between(parts, starts[k], ends[k], entries[done].1)
+    }
+}
+
+proof fn one_more_is_sorted(
+  at: Size,
+  entries: [(u32, PartId)],
+  counts: [u32],
+  ends: [u32],
+  starts: [u32],
+  parts: [PartId],
+  new_starts: [u32],
+  new_parts: [PartId],
+) {
+  require are_counted(entries, counts), are_ends(ends, counts)
+  require are_sorted_from(at + 1, entries, ends, starts, parts)
+  require new_starts.size == starts.size, new_parts.size == parts.size
+  require every k in 0..starts.size { new_starts[k] == starts[k] - Int(k == entries[at].0) }
+  require new_starts[entries[at].0] < parts.size
+  require every i in 0..parts.size {
+    new_parts[i] == if i == new_starts[entries[at].0] { entries[at].1 } else { parts[i] }
+  }
+
+  claim are_sorted_from(at, entries, ends, new_starts, new_parts)
+
+  prove every k in 0..ends.size {
+    count_in(entries[..at + 1], k) == count_in(entries[..at], k) + Int(k == entries[at].0)
+  }
+
+  prove end_before(ends, entries[at].0) <= new_starts[entries[at].0] < ends[entries[at].0]
+  prove every k in 0..ends.size { not (starts[k] <= new_starts[entries[at].0] < ends[k]) }
+  prove new_parts[new_starts[entries[at].0]] == entries[at].1
+  prove every done in at + 1..entries.size {
+    has_between(new_parts, new_starts[entries[done].0], ends[entries[done].0], entries[done].1)
+  } by {
+    prove every i in 0..parts.size {
+      if starts[entries[done].0] <= i < ends[entries[done].0] { new_parts[i] == parts[i] }
+    }
+  }
+}
