@@ -163,7 +163,28 @@ pub type Filing {
   groups: List<Group>,
 }
 
+// Whether no cell is listed twice, and each has all the parts that belong in it.
+pub spec fn Filing.is_complete(self, shapes: Shapes) -> Bool {
+  (every k in 0..@occupied.size {
+    every j in 0..k { @occupied[j].cell != @occupied[k].cell }
+  })
+    and every part: PartId {
+      every cell: Cell {
+        if part < shapes.count and belongs_in(shapes.at(part), @finest, cell) {
+          any one in @occupied { one.cell == cell and @leads_to(one.last_group, part) }
+        }
+      }
+    }
+}
+
+// Whether the part is in that group, or in one of its cell's earlier ones.
+pub spec fn Filing.leads_to(self, link: u32, part: PartId) -> Bool {
+  chain_has(@batches, @groups, link, part)
+}
+
 pub fn Filing.of(shapes: Shapes, crowd_limit: Int) -> Filing {
+  claim result.is_complete(shapes)
+
   var finest: Level = usual_finest_level
   loop {
     filing = Filing.from_level(shapes, finest)
@@ -186,6 +207,8 @@ fn Filing.crowding(self) -> F64 {
 }
 
 fn Filing.from_level(shapes: Shapes, finest: Level) -> Filing {
+  claim result.is_complete(shapes)
+
   batches = parallel.filled_by(shapes.count.ceil_div(batch_size), k => {
     Batch.of(
       shapes,
@@ -197,36 +220,79 @@ fn Filing.from_level(shapes: Shapes, finest: Level) -> Filing {
 
   // If the model is in no order, its batches all list the same cells.
   group_count = batches.sum(batch => batch.cells.size)
-  var table = CellTable.new(min(group_count, shapes.count / 12))
-  var occupied = lists.with_room<Occupied>(group_count)
-  var groups = lists.with_room<Group>(group_count)
-  for number, batch in batches {
-    for index, cell in batch.cells {
-      if batch.cells.get(index + 8) is some(later) { table.prefetch(later) }
-      var place = table.entries(cell)
-      if place.count == 0 {
-        place = Run { start: u32(occupied.size), count: 1 }
-        table.set_entries(cell, place)
-        occupied.push(Occupied { cell, count: 0, last_group: 0 })
-      }
+  var census = Census {
+    table: CellTable.new(min(group_count, shapes.count / 12)),
+    occupied: lists.with_room(group_count),
+    groups: lists.with_room(group_count),
+  }
 
-      edit one = occupied[place.start]
-      groups.push(Group { batch: u32(number), index: u32(index), earlier: one.last_group })
-      one.count += batch.starts[index + 1] - batch.starts[index]
-      one.last_group = u32(groups.size)
+  for number, batch in batches {
+    invariant census.has_groups_up_to(batches, number, 0)
+
+    for index in 0..batch.cells.size {
+      invariant census.has_groups_up_to(batches, number, index)
+
+      if batch.cells.get(index + 8) is some(later) { census.table.prefetch(later) }
+      census.add_group(batches, u32(number), u32(index))
     }
   }
 
+  prove every part: PartId {
+    every cell: Cell {
+      if part < shapes.count and belongs_in(shapes.at(part), finest, cell) {
+        batches[part / batch_size].lists(cell, part) and census.lists(batches, cell, part)
+      }
+    }
+  }
+
+  Census { table, occupied, groups } = take census
   Filing { finest, occupied, table, batches, groups }
 }
 
-// Visits the cell's parts, some at a time.
-pub inline fn Filing.each_group(self, occupied: Occupied, visit: fn([PartId])) {
-  var next = occupied.last_group
-  while next != 0 {
-    group = @groups[next - 1]
-    batch = @batches[group.batch]
-    visit(batch.parts[batch.starts[group.index]..batch.starts[group.index + 1]])
-    next = group.earlier
+// The cells that the batches so far have listed.
+type Census { table: CellTable, occupied: List<Occupied>, groups: List<Group> }
+  claim every k, one in @occupied {
+    @table.entries_of(one.cell).start == k and @table.entries_of(one.cell).count != 0
   }
+  claim every cell: Cell {
+    @table.entries_of(cell).count == 0 or @occupied.get(@table.entries_of(cell).start)?.cell == cell
+  }
+
+inline fn Census.add_group(edit self, batches: [Batch], number: u32, index: u32) {
+  claim number < batches.size and index < batches[number].cells.size
+  claim every cell: Cell {
+    every part: PartId {
+      if (old self).lists(batches, cell, part)
+          or (cell == batches[number].cells[index] and batches[number].group_has(index, part)) {
+        @lists(batches, cell, part)
+      }
+    }
+  }
+
+  batch = batches[number]
+  cell = batch.cells[index]
+  var place = @table.entries(cell)
+  if place.count == 0 {
+    place = Run { start: u32(@occupied.size), count: 1 }
+    @table.set_entries(cell, place)
+    @occupied.push(Occupied { cell, count: 0, last_group: 0 })
+  }
+
+  edit one = @occupied[place.start]
+  group = Group { batch: number, index, earlier: one.last_group }
+  proof chains_are_kept(batches, @groups, group)
+  @groups.push(group)
+  one.count += batch.starts[index + 1] - batch.starts[index]
+  one.last_group = u32(@groups.size)
+}
+
+// Returns one group of a cell's parts, and the link to the group before it, or 0.
+pub inline fn Filing.group(self, link: u32) -> ([PartId], u32) {
+  claim every part: PartId {
+    if @leads_to(link, part) { result.0.has(part) or @leads_to(result.1, part) }
+  }
+
+  group = @groups[link - 1]
+  batch = @batches[group.batch]
+  (batch.parts[batch.starts[group.index]..batch.starts[group.index + 1]], group.earlier)
 }

@@ -76,18 +76,24 @@ pub fn Grid.new(shapes: Shapes, crowd_limit: Int) -> Grid {
 simd fn fill(shapes: Shapes, filing: Filing, occupied: [Occupied], edit out: [Block]) {
   var at: Size = 0
   for k, one in occupied {
-    if occupied.get(k + 2) is some(later) {
-      filing.each_group(later, parts => for part in parts.first_items(64) { shapes.prefetch(part) })
+    var link = occupied.get(k + 2)?.last_group else 0
+    while link != 0 {
+      (parts, earlier) = filing.group(link)
+      for part in parts.first_items(64) { shapes.prefetch(part) }
+      link = earlier
     }
 
-    filing.each_group(
-      one,
-      parts => for part in parts {
+    link = one.last_group
+    while link != 0 {
+      (parts, earlier) = filing.group(link)
+      for part in parts {
         footprint = Reach.of_shape(shapes.get(part)).footprint(one.cell)
         out[at / lane_count].set(at % lane_count, part, footprint)
         at += 1
-      },
-    )
+      }
+
+      link = earlier
+    }
 
     at = at.round_up(lane_count)
   }

@@ -116,3 +116,39 @@ proof fn one_more_is_sorted(
     }
   }
 }
+
+spec fn chain_has(batches: [Batch], groups: [Group], link: Int, part: PartId) -> Bool {
+  decreases max(link, 0)
+  claim if result { 0 < link <= groups.size }
+
+  group = groups.get(link - 1) else return false
+  (group.batch < batches.size and batches[group.batch].group_has(group.index, part))
+    or (group.earlier < link and chain_has(batches, groups, group.earlier, part))
+}
+
+proof fn chains_are_kept(batches: [Batch], groups: [Group], added: Group) {
+  claim every link in 0..=groups.size {
+    every part: PartId {
+      chain_has(batches, groups + [added], link, part) == chain_has(batches, groups, link, part)
+    }
+  }
+}
+
+spec fn Census.lists(self, batches: [Batch], cell: Cell, part: PartId) -> Bool {
+  @occupied.get(@table.entries_of(cell).start) is some(one)
+    and one.cell == cell
+    and chain_has(batches, @groups, one.last_group, part)
+}
+
+spec fn Census.has_groups_up_to(self, batches: [Batch], end_batch: Int, end_index: Int) -> Bool {
+  every number, batch in batches {
+    every index, cell in batch.cells {
+      every part: PartId {
+        if (number < end_batch or (number == end_batch and index < end_index))
+            and batch.group_has(index, part) {
+          @lists(batches, cell, part)
+        }
+      }
+    }
+  }
+}
