@@ -2,6 +2,7 @@
 // against a whole block at once.
 import masks
 import ./cells { Footprint, Stretch }
+import ./joins
 import ./model { PartId }
 
 pub const lane_count = 16
@@ -41,6 +42,13 @@ pub inline fn Block.footprint(self, lane: Lane) -> Footprint {
 }
 
 pub inline fn Block.set(edit self, lane: Lane, part: PartId, footprint: Footprint) {
+  claim @parts[lane] == part and @footprint(lane) == footprint
+  claim every other in 0..lane_count {
+    other == lane
+      or (@parts[other] == (old self).parts[other]
+        and @footprint(other) == (old self).footprint(other))
+  }
+
   Footprint { x, y, z } = footprint
   (@low_x[lane], @low_y[lane], @low_z[lane]) = (x.low, y.low, z.low)
   (@high_x[lane], @high_y[lane], @high_z[lane]) = (x.high, y.high, z.high)
@@ -50,29 +58,88 @@ pub inline fn Block.set(edit self, lane: Lane, part: PartId, footprint: Footprin
 pub inline fn Block.clear(edit self, lane: Lane) { @set(lane, 0, empty.footprint(0)) }
 
 // These return a bit for each lane.
-pub inline fn Block.used_lanes(self) -> u16 { masks.bitmask_x16(lane => @high_x[lane] != 0) }
+pub inline fn Block.used_lanes(self) -> u16 {
+  claim every lane in 0..lane_count { has_lane(result, lane) == (@footprint(lane).x.high != 0) }
+
+  masks.bitmask_x16(lane => @high_x[lane] != 0)
+}
 
 pub inline fn Block.lanes_that_meet(self, other: Footprint) -> u16 {
+  claim every lane in 0..lane_count {
+    has_lane(result, lane) == cells.meet_here(@footprint(lane), other)
+  }
+
   masks.bitmask_x16(lane => cells.meet_here(@footprint(lane), other))
 }
 
-// For each of this block's lanes, returns which of the other block's first `count` it meets.
-pub inline fn Block.sift(self, other: Block, count: Int) -> [u16; lane_count] {
-  require count <= lane_count
+// For each of this block's lanes, returns which of the other block's it meets.
+pub inline fn Block.sift(self, other: Block) -> [u16; lane_count] {
+  claim every lane in 0..lane_count {
+    every other_lane in 0..lane_count {
+      has_lane(result[lane], other_lane) == @meets(lane, other, other_lane)
+    }
+  }
 
   var met = [u16(0); lane_count]
+  count = other.used_lanes().bit_width()
+  proof none_is_past_the_width(other.used_lanes())
   for other_lane in reverse 0..count {
+    invariant every lane in 0..lane_count {
+      is_sifted_from(met[lane], self, lane, other, other_lane)
+    }
+
     footprint = other.footprint(other_lane)
     for lane in 0..lane_count {
-      met[lane] = met[lane] +% met[lane] +% u16(cells.meet_here(@footprint(lane), footprint))
+      invariant every one in 0..lane_count {
+        is_sifted_from(
+          met[one],
+          self,
+          one,
+          other,
+          if one < lane { other_lane } else { other_lane + 1 },
+        )
+      }
+
+      met[lane] = shifted_in(met[lane], cells.meet_here(@footprint(lane), footprint))
     }
   }
 
   met
 }
 
+pub spec fn Block.meets(self, lane: Lane, other: Block, other_lane: Lane) -> Bool {
+  opaque
+
+  cells.meet_here(@footprint(lane), other.footprint(other_lane))
+}
+
+spec fn is_sifted_from(met: u16, block: Block, lane: Lane, other: Block, first: Int) -> Bool {
+  every k in 0..lane_count {
+    has_lane(met, k) == (0 <= first + k < lane_count and block.meets(lane, other, first + k))
+  }
+}
+
+inline fn shifted_in(lanes: u16, first: Bool) -> u16 {
+  claim has_lane(result, 0) == first
+  claim every lane in 1..lane_count { has_lane(result, lane) == has_lane(lanes, lane - 1) }
+
+  lanes +% lanes +% u16(first)
+}
+
+proof fn none_is_past_the_width(lanes: u16) {
+  claim every lane in 0..lane_count {
+    if has_lane(lanes, lane) { lane < lanes.bit_width() }
+  }
+}
+
 // It takes ids plus 1, as joins are kept.
 pub inline fn Block.lanes_with(self, partners: [u32; 2]) -> u16 {
+  claim every lane in 0..lane_count {
+    if @parts[lane] < PartId.max_value() {
+      has_lane(result, lane) == joins.names(partners, @parts[lane])
+    }
+  }
+
   (first, second) = (partners[0] -% 1, partners[1] -% 1)
   masks.bitmask_x16(lane => (@parts[lane] == first) | (@parts[lane] == second))
 }
@@ -86,11 +153,24 @@ pub inline fn Block.find(self, part: PartId, footprint: Footprint) -> Lane? {
   none
 }
 
-pub inline fn each_lane(lanes: u16, visit: fn(Lane)) {
-  var left = lanes
-  while left != 0 {
-    visit(left.trailing_zeros())
-    left &= left - 1
+pub spec fn has_lane(lanes: u16, lane: Lane) -> Bool { (u64(lanes) >> lane) & 1 == 1 }
+
+// A loop over these visits the lanes whose bits are set.
+pub data Lanes { left: u16 }
+
+pub inline fn each_lane(lanes: u16) -> Lanes { Lanes { left: lanes } }
+
+pub Lanes is Iterator {
+  inline fn next(edit self) -> Lane? {
+    claim (result is none) == (old @left == 0)
+    claim every lane in 0..lane_count {
+      has_lane(old @left, lane) == (has_lane(@left, lane) or result == lane)
+    }
+
+    if @left == 0 { return none }
+    lane = @left.trailing_zeros()
+    @left &= @left - 1
+    lane
   }
 }
 

@@ -144,18 +144,20 @@ pub inline fn Grid.each_pair(
       block = @blocks[at]
       for turn in cell_start..=at + seniors.size {
         other = if turn <= at { @blocks[turn] } else { seniors[turn - at - 1] }
-        var met = block.sift(other, other.used_lanes().count_ones())
+        var met = block.sift(other)
         if turn == at {
           for lane in 0..lane_count { met[lane] &= earlier_lanes[lane] }
         }
 
-        each_lane(nonzero(met), lane => {
+        for lane in each_lane(nonzero(met)) {
           met[lane] &= ~other.lanes_with(joins.some_partners(block.parts[lane]))
-        })
+        }
 
-        each_lane(nonzero(met), lane => {
-          each_lane(met[lane], other_lane => visit(block.parts[lane], other.parts[other_lane]))
-        })
+        for lane in each_lane(nonzero(met)) {
+          for other_lane in each_lane(met[lane]) {
+            visit(block.parts[lane], other.parts[other_lane])
+          }
+        }
       }
     }
 
@@ -178,12 +180,12 @@ inline fn Grid.find_seniors(self, cell: Cell, edit found: List<Block>) {
     slot = @table.get(cell.ancestor(level)) else return
     outline = cell.outline_at(level)
     for coarse in @blocks_of(slot.entries) {
-      each_lane(coarse.lanes_that_meet(outline), lane => {
+      for lane in each_lane(coarse.lanes_that_meet(outline)) {
         if count % lane_count == 0 { found.push(blocks.empty) }
         footprint = coarse.footprint(lane).within(cell, level)
         found[count / lane_count].set(count % lane_count, coarse.parts[lane], footprint)
         count += 1
-      })
+      }
     }
   })
 }
@@ -302,7 +304,7 @@ pub inline fn Grid.each_neighbor(self, group: [Filed], visit: fn(PartId, PartId)
     Filed { part, reach } = group[one.index]
     footprint = reach.footprint(one.cell)
     for block in @blocks_of(run) {
-      each_lane(block.lanes_that_meet(footprint), lane => visit(part, block.parts[lane]))
+      for lane in each_lane(block.lanes_that_meet(footprint)) { visit(part, block.parts[lane]) }
     }
   }
 }
