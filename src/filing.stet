@@ -179,6 +179,8 @@ pub spec fn Filing.is_complete(self, shapes: Shapes) -> Bool {
 
 // Whether the part is in that group, or in one of its cell's earlier ones.
 pub spec fn Filing.leads_to(self, link: u32, part: PartId) -> Bool {
+  claim if result { link != 0 }
+
   chain_has(@batches, @groups, link, part)
 }
 

@@ -5,19 +5,18 @@
 // to find the bolts that haven't, and trying every fine cell along it would take too long. So each
 // cell's ancestors are in the table too, and say which of their children are. A cell stays there
 // when its parts move out.
+part proofs/grid
+
 import masks
 import parallel
-import ./blocks { Block, Run, each_lane, lane_count }
+import ./blocks { Block, Lane, Run, each_lane, lane_count }
 import ./cell_table { CellTable }
-import ./cells { Cell, Level, Reach, level_count }
-import ./filing { Filing, Occupied }
+import ./cells { Cell, Footprint, Level, Reach, level_count }
+import ./filing { Filing, Occupied, belongs_in, level_for }
 import ./joins { Joins }
 import ./lists
 import ./model { PartId }
 import ./shapes { Shapes }
-
-// How many cells a core fills at a time.
-const cells_per_job = 256
 
 const prefetched_together = 32
 
@@ -37,28 +36,21 @@ pub type Grid {
 }
 
 pub fn Grid.new(shapes: Shapes, crowd_limit: Int) -> Grid {
+  require shapes.count <= PartId.max_value()
+  claim result.is_fresh(shapes)
+
   var filing = Filing.of(shapes, crowd_limit)
   var table = replace(edit filing.table, CellTable.new())
   occupied = filing.occupied
   starts = lists.boundaries(occupied, 0, one => Int(one.count).ceil_div(lane_count))
   block_count = starts[occupied.size]
+  prove is_rising(starts)
 
   // The other half is for cells that outgrow their blocks.
-  var all_blocks = List.filled(2 * block_count, blocks.empty), occupied_levels: u32 = 0
-  jobs = occupied.chunks(cells_per_job).list()
-  bounds = List.filled_by(jobs.size + 1, k => starts[min(k * cells_per_job, occupied.size)])
-  _ = parallel.both_complete(
-    () => parallel.parts(
-      edit all_blocks,
-      bounds,
-      (k, edit part) => fill(shapes, filing, jobs[k], edit part),
-    ),
-    () => for k, one in occupied {
-      run = Run { start: u32(starts[k]), count: u32(starts[k + 1] - starts[k]) }
-      table.set_entries(one.cell, run)
-      link_ancestors(edit table, one.cell)
-      occupied_levels |= u32(1) << one.cell.level
-    },
+  var all_blocks = List.filled(2 * block_count, blocks.empty)
+  (_, occupied_levels) = parallel.both_complete(
+    () => fill_all(shapes, filing, starts, edit all_blocks),
+    () => enter_all(edit table, occupied, starts),
   )
 
   Grid {
@@ -73,35 +65,125 @@ pub fn Grid.new(shapes: Shapes, crowd_limit: Int) -> Grid {
   }
 }
 
-simd fn fill(shapes: Shapes, filing: Filing, occupied: [Occupied], edit out: [Block]) {
-  var at: Size = 0
-  for k, one in occupied {
-    var link = occupied.get(k + 2)?.last_group else 0
-    while link != 0 {
-      (parts, earlier) = filing.group(link)
-      for part in parts.first_items(64) { shapes.prefetch(part) }
-      link = earlier
+fn fill_all(shapes: Shapes, filing: Filing, starts: [Int], edit all: [Block]) {
+  proved require starts.size == filing.occupied.size + 1, is_rising(starts)
+  claim all.size == old all.size, are_filled(shapes, filing, starts, all, filing.occupied.size)
+
+  parallel.parts(edit all, starts, (k, edit out) => {
+    invariant all.size == old all.size, are_filled(shapes, filing, starts, all, k)
+
+    fill(shapes, filing, k, edit out)
+  })
+}
+
+// Fills the blocks of the filing's cell number k.
+simd fn fill(shapes: Shapes, filing: Filing, k: Size, edit out: [Block]) {
+  require k < filing.occupied.size
+  claim is_filled(shapes, filing, filing.occupied[k], out)
+
+  if filing.occupied.get(k + 2) is some(later) { prefetch_shapes(shapes, filing, later) }
+  one = filing.occupied[k]
+  var count: Size = 0, link = one.last_group
+  while link != 0 {
+    invariant every part: PartId {
+      if filing.leads_to(one.last_group, part)
+          and belongs_in(shapes.at(part), filing.finest, one.cell) {
+        filing.leads_to(link, part)
+          or is_among(out, count, entry_for(shapes, filing.finest, part, one.cell))
+      }
     }
 
-    link = one.last_group
-    while link != 0 {
-      (parts, earlier) = filing.group(link)
-      for part in parts {
-        footprint = Reach.of_shape(shapes.get(part)).footprint(one.cell)
-        out[at / lane_count].set(at % lane_count, part, footprint)
-        at += 1
+    (parts, earlier) = filing.group(link)
+    spec (before, count_before) = (out, count)
+    for at, part in parts {
+      invariant every entry: Entry {
+        if is_among(before, count_before, entry) { is_among(out, count, entry) }
       }
 
-      link = earlier
+      invariant every done in parts[..at] {
+        if belongs_in(shapes.at(done), filing.finest, one.cell) {
+          is_among(out, count, entry_for(shapes, filing.finest, done, one.cell))
+        }
+      }
+
+      put(edit out, count, part, Reach.of_shape(shapes.get(part)).footprint(one.cell))
+      count += 1
     }
 
-    at = at.round_up(lane_count)
+    link = earlier
   }
 }
 
+inline fn prefetch_shapes(shapes: Shapes, filing: Filing, one: Occupied) {
+  var link = one.last_group
+  while link != 0 {
+    (parts, earlier) = filing.group(link)
+    for part in parts.first_items(64) { shapes.prefetch(part) }
+    link = earlier
+  }
+}
+
+// Puts an entry after the first `count`.
+inline fn put(edit out: [Block], count: Size, part: PartId, footprint: Footprint) {
+  claim out.size == old out.size
+  claim every entry: Entry {
+    if is_among(old out, count, entry) or entry.matches(part, footprint) {
+      is_among(out, count + 1, entry)
+    }
+  }
+
+  out[count / lane_count].set(count % lane_count, part, footprint)
+  prove every entry: Entry {
+    if entry.matches(part, footprint) { entry.is_at(out[count / lane_count], count % lane_count) }
+  }
+}
+
+// Tells the table where each cell's blocks are, and returns a bit for each level that has a cell.
+fn enter_all(edit table: CellTable, occupied: [Occupied], starts: [Int]) -> u32 {
+  proved require starts.size == occupied.size + 1
+  proved require every k in 0..occupied.size {
+    every j in 0..k { occupied[j].cell != occupied[k].cell }
+  }
+
+  claim every k, one in occupied {
+    is_entered(table, result, one.cell, starts[k], starts[k + 1])
+  }
+
+  var levels: u32 = 0
+  for k, one in occupied {
+    invariant every j in 0..k {
+      is_entered(table, levels, occupied[j].cell, starts[j], starts[j + 1])
+    }
+
+    table.set_entries(one.cell, Run {
+      start: u32(starts[k]),
+      count: u32(starts[k + 1] - starts[k]),
+    })
+
+    link_ancestors(edit table, one.cell)
+    levels = with_level(levels, one.cell.level)
+  }
+
+  levels
+}
+
+inline fn with_level(levels: u32, added: Level) -> u32 {
+  claim every level in 0..level_count {
+    has_level(result, level) == (level == added or has_level(levels, level))
+  }
+
+  levels | (u32(1) << added)
+}
+
+inline fn has_level(levels: u32, level: Level) -> Bool { (levels >> level) & 1 == 1 }
+
 fn link_ancestors(edit table: CellTable, cell: Cell) {
+  claim every other: Cell { table.entries_of(other) == (old table).entries_of(other) }
+
   var child = cell
   while child.parent() is some(parent) {
+    invariant every other: Cell { table.entries_of(other) == (old table).entries_of(other) }
+
     is_linked = table.add_child(parent, child.child_bit())
     if is_linked { return }
     child = parent
@@ -250,7 +332,7 @@ inline fn Grid.is_crowded(self, reach: Reach, level: Level) -> Bool {
 
 inline fn Grid.add(edit self, placed: Placed) {
   Placed { part, reach, level } = placed
-  @occupied_levels |= u32(1) << level
+  @occupied_levels = with_level(@occupied_levels, level)
   reach.each_cell(level, cell => {
     run = @table.entries(cell)
     if run.count == 0 { link_ancestors(edit @table, cell) }
