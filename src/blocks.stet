@@ -155,6 +155,20 @@ pub inline fn Block.find(self, part: PartId, footprint: Footprint) -> Lane? {
 
 pub spec fn has_lane(lanes: u16, lane: Lane) -> Bool { (u64(lanes) >> lane) & 1 == 1 }
 
+pub inline fn lanes_from(first: Lane) -> u16 {
+  claim every lane in 0..lane_count { has_lane(result, lane) == (lane >= first) }
+
+  u16.max_value() <<% first
+}
+
+pub inline fn without(lanes: u16, others: u16) -> u16 {
+  claim every lane in 0..lane_count {
+    has_lane(result, lane) == (has_lane(lanes, lane) and not has_lane(others, lane))
+  }
+
+  lanes & ~others
+}
+
 // A loop over these visits the lanes whose bits are set.
 pub data Lanes { left: u16 }
 

@@ -1,5 +1,5 @@
 // Finds a model's clashes, and how they change when parts move.
-part recheck
+part recheck, proofs/finder
 
 import parallel
 import ./cells { Level, Reach }
@@ -41,7 +41,8 @@ pub fn check(
   claim identical(result.0.model, old model)
   claim is_worst_first(result.1), is_in_order(result.1)
 
-  // No clash is made up, and no pair is listed twice.
+  // No clash is missed, none is made up, and no pair is listed twice.
+  claim are_all(old model, result.1)
   claim are_real(old model, result.1)
   claim every later in 0..result.1.size {
     every earlier in 0..later { result.1[earlier].pair != result.1[later].pair }
@@ -53,15 +54,28 @@ pub fn check(
     search(model, grid, first, min(first + blocks_per_job, grid.block_count), limits)
   })
 
+  prove every pair: Pair {
+    if pair.second < model.shapes.count {
+      is_out_of_reach(model, pair) or any one in findings { one.account_for(model, pair) }
+    }
+  } by {
+    proof some_job_has_it(model, grid, findings, pair)
+  }
+
+  spec all = findings
   var found = lists.with_room<Clash>(findings.sum(one => one.clashes.size))
   var seen = List<Sightings>()
-  for one in take findings {
+  for job, one in take findings {
     invariant are_real(model, found)
+    invariant every done in 0..job {
+      every clash in all[done].clashes { found.has(clash) }
+    }
 
     found.extend(one.clashes)
     seen.push(take one.sightings)
   }
 
+  prove are_all(model, found)
   (watching, _) = parallel.both_complete(
     () => Watch.new(model.shapes.count, limits, seen),
     () => clashes.put_in_order(edit found),
@@ -70,6 +84,15 @@ pub fn check(
     List.filled_by(model.shapes.zone_count(), _ => Zone { history: History.new(), pending: [] })
   is_due = List.filled(model.shapes.count, false)
   (Finder { model, grid, watch: watching, zones, is_due, batch_rounds: 1 }, found)
+}
+
+// Whether they include each clash that comparing every pair would find.
+pub spec fn are_all(model: Model, clashes: [Clash]) -> Bool {
+  every pair: Pair {
+    if pair.second < model.shapes.count and model.verdict(pair) is some(severity) {
+      clashes.has(Clash { pair, severity })
+    }
+  }
 }
 
 // Whether each is between two of the model's parts, and is just what comparing them gives.
@@ -84,26 +107,38 @@ data Findings { clashes: List<Clash>, sightings: Sightings }
 simd fn search(
   model: Model,
   grid: Grid,
-  first_block: Int,
+  first_block: Size,
   end_block: Int,
   limits: Limits,
 ) -> Findings {
+  proved require grid.is_fresh(model.shapes)
   claim are_real(model, result.clashes)
+  claim result.account_for_blocks(model, grid, first_block, end_block)
 
   var found = Findings { clashes: [], sightings: Sightings.new(limits) }
-  var candidates = List<Pair>()
-  grid.each_pair(model.joins, first_block, end_block, (a, b) => {
-    invariant are_real(model, found.clashes)
+  var candidates = List<Pair>(), sweep = grid.sweep_from(model.shapes, first_block)
+  for at in first_block..end_block {
+    invariant are_real(model, found.clashes), sweep.is_for(grid, model.shapes)
+    invariant every done in first_block..at {
+      every pair: Pair {
+        if grid.is_due(model.shapes, done, pair) {
+          candidates.has(pair) or found.account_for(model, pair)
+        }
+      }
+    }
 
-    if candidates.size == candidates_per_group {
+    if candidates.size >= candidates_per_group {
       found.compare(model, candidates)
       candidates.clear()
     }
 
-    model.shapes.prefetch(a)
-    model.shapes.prefetch(b)
-    candidates.push(Pair.of_parts(a, b))
-  })
+    earlier_count = candidates.size
+    grid.add_pairs(model, edit sweep, at, edit candidates)
+    for pair in candidates[earlier_count..] {
+      model.shapes.prefetch(pair.first)
+      model.shapes.prefetch(pair.second)
+    }
+  }
 
   found.compare(model, candidates)
   found

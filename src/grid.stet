@@ -9,13 +9,13 @@ part proofs/grid
 
 import masks
 import parallel
-import ./blocks { Block, Lane, Run, each_lane, lane_count }
+import ./blocks { Block, Lane, Run, each_lane, has_lane, lane_count }
 import ./cell_table { CellTable }
 import ./cells { Cell, Footprint, Level, Reach, level_count }
 import ./filing { Filing, Occupied, belongs_in, level_for }
 import ./joins { Joins }
 import ./lists
-import ./model { PartId }
+import ./model { Model, Pair, PartId }
 import ./shapes { Shapes }
 
 const prefetched_together = 32
@@ -202,74 +202,239 @@ inline fn Grid.each_level_above(self, level: Level, visit: fn(Level)) {
 
 inline fn Grid.blocks_of(self, run: Run) -> [Block] { @blocks[run.start..run.end()] }
 
-// Visits the pairs of a part in these blocks and one that's earlier in its cell or at a coarser
-// level, so all the blocks together give each pair once. It leaves out most of the pairs that are
-// joined. Nothing can have been added or removed.
-pub inline fn Grid.each_pair(
+// How far a pass over the blocks of a fresh grid has got.
+pub type Sweep {
+  cell_number: Size,
+  // The parts at coarser levels that touch that cell, as if they were filed in it.
+  seniors: List<Block>,
+}
+
+// `shapes` has what the grid was built from, here and below.
+pub inline fn Grid.sweep_from(self, shapes: Shapes, block: Size) -> Sweep {
+  proved require @is_fresh(shapes)
+  claim result.is_for(self, shapes)
+
+  var sweep = Sweep {
+    cell_number: @first_starts.partition_point(start => start <= block) - 1,
+    seniors: [],
+  }
+
+  @find_seniors(proof_only(shapes), @first_cells[sweep.cell_number], edit sweep.seniors)
+  sweep
+}
+
+// Adds the pairs of a part in this block and one that's earlier in its cell or at a coarser level,
+// so all the blocks together give each pair once. It leaves out most of the pairs that are joined.
+// A sweep has to take its blocks in order.
+pub inline fn Grid.add_pairs(
   self,
-  joins: Joins,
-  first_block: Int,
-  end_block: Int,
-  visit: fn(PartId, PartId),
+  model: Model,
+  edit sweep: Sweep,
+  at: Size,
+  edit pairs: List<Pair>,
 ) {
-  var k = @first_starts.partition_point(start => start <= first_block) - 1, seniors = List<Block>()
-  while @first_starts[k] < end_block {
-    (cell, cell_start) = (@first_cells[k], @first_starts[k])
-    @find_seniors(cell, edit seniors)
-    for at in max(cell_start, first_block)..min(@first_starts[k + 1], end_block) {
-      @blocks.prefetch(at + 4)
-      if at + 2 < end_block {
-        for part in @blocks[at + 2].parts { joins.prefetch(part) }
-      }
+  proved require @is_fresh(model.shapes), sweep.is_for(self, model.shapes)
+  require @first_starts[sweep.cell_number] <= at
+  claim sweep.is_for(self, model.shapes)
+  claim every pair: Pair {
+    if (old pairs).has(pair) or (@is_due(model.shapes, at, pair) and not model.joins.holds(pair)) {
+      pairs.has(pair)
+    }
+  }
 
-      // The seniors come after the cell's own blocks, up to this one.
-      block = @blocks[at]
-      for turn in cell_start..=at + seniors.size {
-        other = if turn <= at { @blocks[turn] } else { seniors[turn - at - 1] }
-        var met = block.sift(other)
-        if turn == at {
-          for lane in 0..lane_count { met[lane] &= earlier_lanes[lane] }
-        }
+  while @first_starts[sweep.cell_number + 1] <= at {
+    invariant sweep.is_for(self, model.shapes), @first_starts[sweep.cell_number] <= at
 
-        for lane in each_lane(nonzero(met)) {
-          met[lane] &= ~other.lanes_with(joins.some_partners(block.parts[lane]))
-        }
+    sweep.cell_number += 1
+    @find_seniors(proof_only(model.shapes), @first_cells[sweep.cell_number], edit sweep.seniors)
+  }
 
-        for lane in each_lane(nonzero(met)) {
-          for other_lane in each_lane(met[lane]) {
-            visit(block.parts[lane], other.parts[other_lane])
-          }
-        }
-      }
+  @blocks.prefetch(at + 4)
+  if @blocks.get(at + 2) is some(later) {
+    for part in later.parts { model.joins.prefetch(part) }
+  }
+
+  // The seniors come after the cell's own blocks, up to this one.
+  start = @first_starts[sweep.cell_number]
+  for turn in start..at + 1 + sweep.seniors.size {
+    invariant every pair: Pair {
+      if (old pairs).has(pair) { pairs.has(pair) }
     }
 
-    k += 1
+    invariant every own in start..min(turn, at + 1) {
+      are_listed(pairs, model.joins, @blocks[at], @blocks[own], own == at)
+    }
+
+    invariant every k in 0..turn - at - 1 {
+      are_listed(pairs, model.joins, @blocks[at], sweep.seniors[k], false)
+    }
+
+    other = if turn <= at { @blocks[turn] } else { sweep.seniors[turn - at - 1] }
+    add_meetings(model.joins, @blocks[at], other, turn == at, edit pairs)
+  }
+
+  prove every a: PartId {
+    every b: PartId {
+      if @pairs_up(model.shapes, at, a, b) { is_listed(pairs, model.joins, a, b) }
+    }
+  } by {
+    proof block_is_done(self, model, sweep, at, pairs, a, b)
   }
 }
 
-const earlier_lanes: [u16; lane_count] = [
-  0, 1, 3, 7, 15, 31, 63, 127, 255, 511, 1023, 2047, 4095, 8191, 16_383, 32_767,
-]
+inline fn add_meetings(
+  joins: Joins,
+  block: Block,
+  other: Block,
+  is_same: Bool,
+  edit pairs: List<Pair>,
+) {
+  claim every pair: Pair {
+    if (old pairs).has(pair) { pairs.has(pair) }
+  }
 
-inline fn nonzero(row: [u16; lane_count]) -> u16 { masks.bitmask_x16(lane => row[lane] != 0) }
+  claim are_listed(pairs, joins, block, other, is_same)
+
+  met = unjoined_meetings(joins, block, other, is_same)
+  for lane in each_lane(nonzero(met)) {
+    invariant every pair: Pair {
+      if (old pairs).has(pair) { pairs.has(pair) }
+    }
+
+    invariant every done in 0..lane_count {
+      has_lane(_rest.left, done) or has_pairs(pairs, block.parts[done], other, met[done], 0)
+    }
+
+    spec before = pairs
+    for other_lane in each_lane(met[lane]) {
+      invariant every pair: Pair {
+        if before.has(pair) { pairs.has(pair) }
+      }
+
+      invariant has_pairs(pairs, block.parts[lane], other, met[lane], _rest.left)
+
+      pairs.push(Pair.of_parts(block.parts[lane], other.parts[other_lane]))
+    }
+  }
+}
+
+// For each of a block's lanes, returns those of the other that it has to be compared with.
+inline fn unjoined_meetings(
+  joins: Joins,
+  block: Block,
+  other: Block,
+  is_same: Bool,
+) -> [u16; lane_count] {
+  claim every lane in 0..lane_count {
+    has_meetings(result[lane], joins, block, lane, other, is_same)
+  }
+
+  var met = block.sift(other)
+  if is_same {
+    for lane in 0..lane_count {
+      invariant every one in 0..lane_count {
+        has_meetings(met[one], joins, block, one, other, one < lane)
+      }
+
+      met[lane] = blocks.without(met[lane], blocks.lanes_from(lane))
+    }
+  }
+
+  for lane in each_lane(nonzero(met)) {
+    invariant every one in 0..lane_count {
+      has_meetings(met[one], joins, block, one, other, is_same)
+    }
+
+    met[lane] = blocks.without(met[lane], other.lanes_with(joins.some_partners(block.parts[lane])))
+  }
+
+  met
+}
+
+inline fn nonzero(row: [u16; lane_count]) -> u16 {
+  claim every lane in 0..lane_count { has_lane(result, lane) == (row[lane] != 0) }
+
+  masks.bitmask_x16(lane => row[lane] != 0)
+}
 
 // Replaces `found` with the parts at coarser levels that touch the cell, as if they were filed in
 // it.
-inline fn Grid.find_seniors(self, cell: Cell, edit found: List<Block>) {
+inline fn Grid.find_seniors(self, shapes: ProofOnly<Shapes>, cell: Cell, edit found: List<Block>) {
+  proved require @is_fresh(shapes)
+  claim @has_seniors(shapes, cell, found, lane_count * found.size, level_count)
+
   found.clear()
   var count: Size = 0
-  @each_level_above(cell.level, level => {
-    slot = @table.get(cell.ancestor(level)) else return
-    outline = cell.outline_at(level)
-    for coarse in @blocks_of(slot.entries) {
-      for lane in each_lane(coarse.lanes_that_meet(outline)) {
-        if count % lane_count == 0 { found.push(blocks.empty) }
-        footprint = coarse.footprint(lane).within(cell, level)
-        found[count / lane_count].set(count % lane_count, coarse.parts[lane], footprint)
-        count += 1
+  for level in cell.level + 1..level_count {
+    invariant @has_seniors(shapes, cell, found, count, level)
+
+    if not has_level(@occupied_levels, level) { continue }
+    run = @table.entries(cell.ancestor(level))
+    add_seniors(@blocks, run, cell, level, edit found, edit count)
+  }
+}
+
+// Adds those of an ancestor's entries that touch the cell to the `count` that have been found.
+inline fn add_seniors(
+  all: [Block],
+  run: Run,
+  cell: Cell,
+  level: Level,
+  edit found: List<Block>,
+  edit count: Size,
+) {
+  require level > cell.level
+  claim every entry: Entry {
+    if is_among(old found, old count, entry)
+        or (entry.is_senior(cell, level)
+          and is_between(all, run.start, run.end(), entry.at_home())) {
+      is_among(found, count, entry)
+    }
+  }
+
+  outline = cell.outline_at(level)
+  for at in Int(run.start)..run.end() {
+    invariant every entry: Entry {
+      if is_among(old found, old count, entry)
+          or (entry.is_senior(cell, level) and is_between(all, run.start, at, entry.at_home())) {
+        is_among(found, count, entry)
       }
     }
-  })
+
+    coarse = all[at]
+    spec (before, count_before) = (found, count)
+    for lane in each_lane(coarse.lanes_that_meet(outline)) {
+      invariant every entry: Entry {
+        if is_among(before, count_before, entry) { is_among(found, count, entry) }
+      }
+
+      invariant every entry: Entry {
+        every done in 0..lane_count {
+          if entry.is_senior(cell, level) and entry.at_home().is_at(coarse, done) {
+            has_lane(_rest.left, done) or is_among(found, count, entry)
+          }
+        }
+      }
+
+      push(edit found, count, coarse.parts[lane], coarse.footprint(lane).within(cell, level))
+      count += 1
+    }
+  }
+}
+
+inline fn push(edit out: List<Block>, count: Size, part: PartId, footprint: Footprint) {
+  claim every entry: Entry {
+    if is_among(old out, count, entry) or entry.matches(part, footprint) {
+      is_among(out, count + 1, entry)
+    }
+  }
+
+  if count % lane_count == 0 { out.push(blocks.empty) }
+  prove every entry: Entry {
+    if is_among(old out, count, entry) { is_among(out, count, entry) }
+  }
+
+  put(edit out, count, part, footprint)
 }
 
 // A part, and a reach that it's filed by.

@@ -1,5 +1,4 @@
 import random
-import ./model { Model, Pair }
 import ./plain
 import ./reading
 
@@ -22,9 +21,12 @@ test "each pair whose reaches meet is proposed once, however the blocks are spli
   grid = Grid.new(model.shapes, 100 * rng.below(2))
   step = 1 + rng.below(grid.block_count)
   for first in 0..grid.block_count by step {
-    grid.each_pair(model.joins, first, min(first + step, grid.block_count), (a, b) => {
-      expect proposed.add(Pair.of_parts(a, b))
-    })
+    var sweep = grid.sweep_from(model.shapes, first), pairs = List<Pair>()
+    for at in first..min(first + step, grid.block_count) {
+      grid.add_pairs(model, edit sweep, at, edit pairs)
+    }
+
+    for pair in pairs { expect proposed.add(pair) }
   }
 
   reaches = reaches_of(model)

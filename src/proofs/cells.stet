@@ -143,15 +143,7 @@ pub proof fn meeting_cell_works(a: Reach, b: Reach, cell: Cell, level: Level) {
     }
   }
 
-  claim every coarse: Footprint {
-    every outline: Footprint {
-      if cell == meeting_cell(a, b, cell.level, level)
-          and coarse.shows(b, cell.ancestor(level), level)
-          and outline.outlines(cell, level) {
-        meet_here(coarse, outline)
-      }
-    }
-  }
+  claim if cell == meeting_cell(a, b, cell.level, level) { is_seen_from(b, cell, level) }
 
   meeting_along(a.x, b.x, cell.x, cell.level, level)
   meeting_along(a.y, b.y, cell.y, cell.level, level)
@@ -301,6 +293,17 @@ spec fn Stretch.shows(self, span: Span, index: Int, fine: Level, coarse: Level) 
 spec fn Stretch.is_cut_from(self, first: Int, end: Int, index: Int) -> Bool {
   @low == max(first - slice_count * index + 1, 0)
     and @high == min(end - slice_count * index, slice_count)
+}
+
+// Whether a reach that's filed at that coarser level passes the test of the cell's outline.
+pub spec fn is_seen_from(reach: Reach, cell: Cell, level: Level) -> Bool {
+  level >= cell.level and touches(reach, cell.ancestor(level)) and every coarse: Footprint {
+    every outline: Footprint {
+      if coarse.shows(reach, cell.ancestor(level), level) and outline.outlines(cell, level) {
+        meet_here(coarse, outline)
+      }
+    }
+  }
 }
 
 // Whether it's where the cell lies within its ancestor at that level.
