@@ -1,12 +1,15 @@
 // What has happened to the parts of one zone: where they were before each move in a batch of
 // rounds, and how much of their margins is left. The model only has where they are now, so this is
 // what lets a batch's rounds be rechecked all at once.
+part proofs/history
+
 import ./cells { Level, Reach, keeps_within }
 import ./geometry { Bounds, Extent, Shape }
 import ./grid { Filed, Placed }
 import ./model { PartId }
-import ./shapes { place_in_zone, zone_size }
+import ./shapes { place_in_zone, zone_of, zone_size }
 
+pub const max_rounds = 256
 pub const max_moves = Int(Link.max_value())
 
 // A batch can have this many measurements before its last round, which may move every part.
@@ -41,18 +44,28 @@ pub type History {
   // How many of the arrivals are of a part that had already moved.
   pub readonly repeat_count: Int = 0,
 }
+  claim are_chained(@moves), are_marked(@moves, @marks, @earlier_move_count)
+
+// Where a part was as that round began, given where it is now.
+pub spec fn History.before(self, round: Int, part: PartId, now: Bounds) -> Bounds {
+  moved_from(@moves, round, part, now)
+}
+
+pub spec fn History.has_move(self, round: Int, part: PartId) -> Bool {
+  any move in @moves { move.round == round and move.part == part }
+}
 
 pub fn History.new() -> History { History {} }
 
 pub fn History.start_batch(edit self, round_count: Size) {
-  claim @has_leeways_of(old self)
+  claim @moves == old @moves, @has_leeways_of(old self)
 
   @marks.grow_to(zone_size, Mark { latest: 0, leeway: 0 })
   @moved_counts.grow_to(round_count, 0)
 }
 
 pub fn History.end_batch(edit self) {
-  claim @has_leeways_of(old self)
+  claim @moves.is_empty(), @has_leeways_of(old self)
 
   @earlier_move_count = @earlier_move_count +% Link(@moves.size)
   (@moves, @moved_counts, @arrivals, @vacated, @repeat_count) = ([], [], [], [], 0)
@@ -61,6 +74,8 @@ pub fn History.end_batch(edit self) {
 pub inline fn History.prefetch(self, part: PartId) { @marks.prefetch(place_in_zone(part)) }
 
 inline fn History.last_move(self, part: PartId) -> Link {
+  claim is_last_before(@moves, @moves.size, part, result)
+
   if @moves.is_empty() { return 0 }
   link = @marks[place_in_zone(part)].latest -% @earlier_move_count
   if @moves.get(Int(link) - 1)?.part == part { link } else { 0 }
@@ -78,8 +93,32 @@ pub spec fn History.has_leeways_of(self, earlier: History) -> Bool {
   }
 }
 
-// A part may only be recorded once in a round.
+inline fn History.can_record(self, round: u16, part: PartId) -> Bool {
+  last = @moves.last() else return true
+  earlier = @last_move(part)
+  zone_of(last.part) == zone_of(part)
+    and last.round <= round
+    and (earlier == 0 or @moves[earlier - 1].round < round)
+}
+
+// It takes the parts of one zone, a round at a time, and each at most once in a round.
 pub inline fn History.record(edit self, round: u16, part: PartId, was: Shape, now: Bounds) {
+  require @can_record(round, part)
+
+  // The part is somewhere new from the end of this round, and the past stays as it was.
+  claim every start in 0..=max_rounds {
+    @before(start, part, now)
+      == if start > round { now } else { (old self).before(start, part, was.bounds) }
+  }
+
+  claim every other: PartId {
+    every start in 0..=max_rounds {
+      every bounds: Bounds {
+        other == part or @before(start, other, bounds) == (old self).before(start, other, bounds)
+      }
+    }
+  }
+
   // A part has no more leeway than is left of the margin that it was last filed with.
   claim if @arrivals.size == old @arrivals.size {
     every home: Shape {
@@ -103,6 +142,7 @@ pub inline fn History.record(edit self, round: u16, part: PartId, was: Shape, no
   if now == was.bounds { return }
   earlier = @last_move(part)
   @moves.push(Move { part, round, earlier, before: was.bounds })
+  proof move_is_added(old @moves, @moves)
   @moved_counts[round] += 1
 
   edit mark = @marks[place_in_zone(part)]
@@ -136,11 +176,21 @@ inline fn growth(from: Extent, to: Extent) -> Int { max(from.low - to.low, to.hi
 pub data During { before: Bounds?, after: Bounds }
 
 pub inline fn History.during(self, round: u16, part: PartId, now: Bounds) -> During {
+  claim result.after == @before(round + 1, part, now)
+  claim (result.before else result.after) == @before(round, part, now)
+  claim (result.before is not none) == @has_move(round, part)
+
   var after = now, link = @last_move(part)
+  spec var end = @moves.size
   while link != 0 {
+    invariant is_last_before(@moves, end, part, link)
+    invariant every k in end..@moves.size { @moves[k].part != part or @moves[k].round > round }
+    invariant is_first_from(@moves, end, part, now, after)
+
     move = @moves[link - 1]
     if move.round < round { break }
     if move.round == round { return During { before: move.before, after } }
+    spec end = link - 1
     (after, link) = (move.before, move.earlier)
   }
 

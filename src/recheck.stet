@@ -13,7 +13,7 @@ const prefetch_distance = 32
 
 // A batch's changes are all in memory together, and a part that strays again and again in one is in
 // the grid many times over. So batches grow from one round, and shrink if they have much of either.
-const max_batch_rounds = 256
+const max_batch_rounds = history.max_rounds
 const max_batch_changes = 1 << 16
 const harmless_repeats = 64
 
