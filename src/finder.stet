@@ -10,7 +10,8 @@ import ./grid { Filed, Grid }
 import ./history { History, Move }
 import ./lists
 import ./model { Model, Pair, PartId }
-import ./shapes { Packed, Unpacked, zone_of }
+import ./moves
+import ./shapes { zone_of }
 import ./survey { Round }
 import ./watch { Limits, Sightings, Watch }
 
@@ -25,7 +26,7 @@ pub type Finder {
   // A part's first entries stay for good. If it strays, it also has entries where it's gone.
   grid: Grid,
   watch: Watch,
-  zones: List<Zone>,
+  zones: List<History>,
   // Room to tick off a round's parts.
   is_due: List<Bool>,
   batch_rounds: Int where 1 <= it <= max_batch_rounds,
@@ -80,8 +81,7 @@ pub fn check(
     () => Watch.new(model.shapes.count, limits, seen),
     () => clashes.put_in_order(edit found),
   )
-  zones =
-    List.filled_by(model.shapes.zone_count(), _ => Zone { history: History.new(), pending: [] })
+  zones = List.filled_by(model.shapes.zone_count(), _ => History.new())
   is_due = List.filled(model.shapes.count, false)
   (Finder { model, grid, watch: watching, zones, is_due, batch_rounds: 1 }, found)
 }

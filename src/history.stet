@@ -57,18 +57,14 @@ pub spec fn History.has_move(self, round: Int, part: PartId) -> Bool {
 
 pub fn History.new() -> History { History {} }
 
+// Forgets the last batch's moves. The count is 0 if this one has none in the zone.
 pub fn History.start_batch(edit self, round_count: Size) {
-  claim @moves == old @moves, @has_leeways_of(old self)
-
-  @marks.grow_to(zone_size, Mark { latest: 0, leeway: 0 })
-  @moved_counts.grow_to(round_count, 0)
-}
-
-pub fn History.end_batch(edit self) {
   claim @moves.is_empty(), @has_leeways_of(old self)
 
+  if round_count > 0 { @marks.grow_to(zone_size, Mark { latest: 0, leeway: 0 }) }
   @earlier_move_count = @earlier_move_count +% Link(@moves.size)
-  (@moves, @moved_counts, @arrivals, @vacated, @repeat_count) = ([], [], [], [], 0)
+  (@moves, @arrivals, @vacated, @repeat_count) = ([], [], [], 0)
+  @moved_counts = List.filled(round_count, 0)
 }
 
 pub inline fn History.prefetch(self, part: PartId) { @marks.prefetch(place_in_zone(part)) }

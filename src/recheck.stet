@@ -17,11 +17,6 @@ const max_batch_rounds = history.max_rounds
 const max_batch_changes = 1 << 16
 const harmless_repeats = 64
 
-// Where a measurement is in a batch.
-data Pending { round: u16, index: Int }
-
-type Zone { history: History, pending: List<Pending> }
-
 // Whether a zone can number all of these rounds' moves, even if the last moves each of its parts.
 pub spec fn is_a_batch(rounds: [Round]) -> Bool {
   earlier = rounds[..max(rounds.size - 1, 0)].sum(round => round.parts.size)
@@ -58,8 +53,8 @@ pub inline fn Finder.recheck<E>(
   require rounds.size <= max_batch_rounds
   proved require is_a_batch(rounds)
 
-  @move_parts(rounds)
-  arrivals = @zones.flat_map(zone => zone.history.arrivals)
+  moves.make_all(edit @model.shapes, edit @zones, edit @is_due, rounds)
+  arrivals = @zones.flat_map(zone => zone.arrivals)
   edit filed = @grid
   (_, levels) = parallel.both_complete(meanwhile, () => filed.add_all(arrivals))
   @settle_strays(levels)
@@ -68,72 +63,31 @@ pub inline fn Finder.recheck<E>(
 
 fn Finder.settle_strays(edit self, levels: [Level]) {
   if levels.is_empty() { return }
-  starts = lists.boundaries(@zones, 0, zone => zone.history.arrivals.size)
-  @zones.parallel_each((k, edit zone) => {
-    zone.history.settle_strays(levels[starts[k]..starts[k + 1]])
-  })
+  starts = lists.boundaries(@zones, 0, zone => zone.arrivals.size)
+  @zones.parallel_each((k, edit zone) => { zone.settle_strays(levels[starts[k]..starts[k + 1]]) })
 }
 
 fn Finder.finish_recheck(edit self, rounds: [Round], arrivals: [Filed]) -> List<Recheck> {
   seen = parallel.map(arrivals.chunks(searches_per_job).list(), group => @look_around(group))
   @watch.add(seen)
 
-  jobs = @zones.flat_map(zone => zone.history.moves.chunks(moves_per_job).list())
-  found = parallel.map(jobs, moves => @find_changes(moves))
+  jobs = @zones.flat_map(zone => zone.moves.chunks(moves_per_job).list())
+  found = parallel.map(jobs, job => @find_changes(job))
   rechecks = @by_round(rounds.size, found)
 
   is_heavy = rechecks.sum(one => one.changes.size) > max_batch_changes
-    or @zones.sum(zone => zone.history.repeat_count) > harmless_repeats + arrivals.size / 2
+    or @zones.sum(zone => zone.repeat_count) > harmless_repeats + arrivals.size / 2
   next_size = if is_heavy { rounds.size / 2 } else { max(@batch_rounds, 2 * rounds.size) }
   @batch_rounds = next_size.clamp(1, max_batch_rounds)
 
-  @grid.remove_all(@zones.flat_map(zone => zone.history.vacated))
-  for edit zone in @zones { zone.history.end_batch() }
+  @grid.remove_all(@zones.flat_map(zone => zone.vacated))
   rechecks
-}
-
-fn Finder.move_parts(edit self, rounds: [Round]) {
-  for number, round in rounds {
-    // If a part is measured twice, only the later one is made.
-    for part in round.parts { @is_due[part] = true }
-    for index, part in reverse round.parts {
-      if replace(edit @is_due[part], false) {
-        @zones[zone_of(part)].pending.push(Pending { round: u16(number), index })
-      }
-    }
-  }
-
-  @model.shapes.each_zone(edit @zones, (edit zone, edit packed, edit unpacked) => {
-    if not zone.pending.is_empty() { zone.move_parts(rounds, edit packed, edit unpacked) }
-  })
-}
-
-simd fn Zone.move_parts(
-  edit self,
-  rounds: [Round],
-  edit packed: [Packed],
-  edit unpacked: Unpacked,
-) {
-  @history.start_batch(rounds.size)
-  for group in @pending.take().chunks(prefetch_distance) {
-    for Pending { round, index } in group {
-      part = rounds[round].parts[index]
-      packed.prefetch(shapes.place_in_zone(part))
-      @history.prefetch(part)
-      rounds[round].bounds.prefetch(index)
-    }
-
-    for Pending { round, index } in group {
-      (part, bounds) = (rounds[round].parts[index], rounds[round].bounds[index])
-      @history.record(round, part, shapes.move(edit packed, edit unpacked, part, bounds), bounds)
-    }
-  }
 }
 
 fn Finder.by_round(self, round_count: Size, found: [List<RoundChanges>]) -> List<Recheck> {
   var moved_counts = List.filled(round_count, 0)
   for zone in @zones {
-    for round, count in zone.history.moved_counts { moved_counts[round] += count }
+    for round, count in zone.moved_counts { moved_counts[round] += count }
   }
 
   var changes = List.filled_by(round_count, _ => List<[Change]>())
@@ -179,14 +133,14 @@ simd fn Finder.note_new(self, edit sightings: Sightings, candidates: [(PartId, P
 data RoundChanges { round: u16, changes: List<Change> }
 
 // It may find a change more than once. Each step asks for all the memory that the next one needs.
-simd fn Finder.find_changes(self, moves: [Move]) -> List<RoundChanges> {
-  for move in moves { @watch.prefetch_start(move.part) }
-  for move in moves {
+simd fn Finder.find_changes(self, job: [Move]) -> List<RoundChanges> {
+  for move in job { @watch.prefetch_start(move.part) }
+  for move in job {
     if @watch.prefetch_list(move.part) { @prefetch(move.part) }
   }
 
   var neighbors = List<PartId>(), ends = List<Int>()
-  for move in moves {
+  for move in job {
     match @watch.list_of(move.part) {
       some(list) => if not list.is_empty() { neighbors.extend(list) }
       none => neighbors.append(@search_around(move))
@@ -197,7 +151,7 @@ simd fn Finder.find_changes(self, moves: [Move]) -> List<RoundChanges> {
 
   var found = List<RoundChanges>(), start = 0
   for other in neighbors.first_items(prefetch_distance) { @prefetch(other) }
-  for k, move in moves {
+  for k, move in job {
     if start == ends[k] { continue }
     (was, now) = @shapes_of(move)
     for at in start..ends[k] {
@@ -219,13 +173,13 @@ simd fn Finder.find_changes(self, moves: [Move]) -> List<RoundChanges> {
 
 inline fn Finder.prefetch(self, part: PartId) {
   @model.shapes.prefetch(part)
-  @zones[zone_of(part)].history.prefetch(part)
+  @zones[zone_of(part)].prefetch(part)
 }
 
 // Returns the part's shape before the move's round, and after it.
 inline fn Finder.shapes_of(self, move: Move) -> (Shape, Shape) {
   shape = @model.shapes.get(move.part)
-  after = @zones[zone_of(move.part)].history.during(move.round, move.part, shape.bounds).after
+  after = @zones[zone_of(move.part)].during(move.round, move.part, shape.bounds).after
   (Shape { ..shape, bounds: move.before }, Shape { ..shape, bounds: after })
 }
 
@@ -253,7 +207,7 @@ inline fn Finder.change_between(
   other: PartId,
 ) -> Change? {
   shape = @model.shapes.get(other)
-  during = @zones[zone_of(other)].history.during(move.round, other, shape.bounds)
+  during = @zones[zone_of(other)].during(move.round, other, shape.bounds)
 
   // If both moved, the pair is left to the later one.
   if during.before is not none and other > move.part { return none }

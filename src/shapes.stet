@@ -93,6 +93,7 @@ pub inline fn place_in_zone(part: PartId) -> Int { Int(part) & (zone_size - 1) }
 pub type Unpacked { shapes: Map<PartId, Shape> }
 
 pub type Shapes { packed: List<Packed>, unpacked: List<Unpacked>, pub readonly count: Size }
+  claim @count <= @packed.size, @unpacked.size == @count.ceil_div(zone_size)
 
 // It starts with room for that many, and grows if need be.
 pub fn Shapes.new(room: Size) -> Shapes {
@@ -140,27 +141,32 @@ pub spec fn Shapes.at(self, part: PartId) -> Shape {
   }
 }
 
-pub spec fn Unpacked.shape_of(self, packed: Packed, part: PartId) -> Shape {
+spec fn Unpacked.shape_of(self, packed: Packed, part: PartId) -> Shape {
   if packed.lengths == oversize.lengths and @shapes.get(part) is some(shape) { return shape }
   packed.unpack()
+}
+
+// The same, for a part among its own zone's shapes.
+pub spec fn Unpacked.shape_in(self, zone: [Packed], part: PartId) -> Shape {
+  @shape_of(zone.get(place_in_zone(part)) else unused, part)
 }
 
 fn Unpacked.get(self, part: PartId) -> Shape {
   @shapes.get(part) else panic("a shape that isn't packed is in the map")
 }
 
-// Visits each zone's shapes on all cores, along with the caller's own record for that zone.
+// Visits each zone's shapes on all cores, along with its number and the caller's own record for it.
 pub inline fn Shapes.each_zone<T>(
   edit self,
   edit records: [T],
-  visit: pure fn(edit T, edit [Packed], edit Unpacked),
+  visit: pure fn(Int, edit T, edit [Packed], edit Unpacked),
 ) {
   require records.size == @unpacked.size
 
   edit packed = @packed[..@count]
   edit unpacked = @unpacked[..]
   parallel.each_index(records.size, zone => {
-    visit(edit records[zone], edit packed.chunk_up_to(zone, zone_size), edit unpacked[zone])
+    visit(zone, edit records[zone], edit packed.chunk_up_to(zone, zone_size), edit unpacked[zone])
   })
 }
 
@@ -171,15 +177,13 @@ pub inline fn move(
   part: PartId,
   bounds: Bounds,
 ) -> Shape {
-  claim zone.size == old zone.size, place_in_zone(part) < zone.size
-  claim result == (old unpacked).shape_of((old zone)[place_in_zone(part)], part)
-  claim unpacked.shape_of(zone[place_in_zone(part)], part) == Shape { ..result, bounds }
+  claim zone.size == old zone.size, result == (old unpacked).shape_in(old zone, part)
+  claim unpacked.shape_in(zone, part) == Shape { ..result, bounds }
 
   // No other part is disturbed.
   claim every other: PartId {
-    if other != part and zone_of(other) == zone_of(part) and place_in_zone(other) < zone.size {
-      unpacked.shape_of(zone[place_in_zone(other)], other)
-        == (old unpacked).shape_of((old zone)[place_in_zone(other)], other)
+    if other != part and zone_of(other) == zone_of(part) {
+      unpacked.shape_in(zone, other) == (old unpacked).shape_in(old zone, other)
     }
   }
 

@@ -13,7 +13,7 @@ test "any shape comes back as it was last set" (first: Shape, second: Shape, bou
   var shapes = shapes_of([first, second])
   expect shapes.get(0) == first and shapes.get(1) == second
   var earlier: List<Shape?> = [none]
-  shapes.each_zone(edit earlier, (edit was, edit zone, edit unpacked) => {
+  shapes.each_zone(edit earlier, (_, edit was, edit zone, edit unpacked) => {
     was = move(edit zone, edit unpacked, 0, bounds)
   })
 

@@ -13,6 +13,15 @@ const usual_line_size = 64
 // Measurements that take effect together. If a part is measured twice, the later one stands.
 pub data Round { parts: List<PartId>, bounds: List<Bounds> } where parts.size == bounds.size
 
+// Where a part is after the first `count` rounds, if it began at `start`.
+pub spec fn bounds_after(rounds: [Round], count: Int, part: PartId, start: Bounds) -> Bounds {
+  decreases max(count, 0)
+
+  round = rounds.get(count - 1) else return start
+  if round.parts.find_last_where(one => one == part) is some(index) { return round.bounds[index] }
+  bounds_after(rounds, count - 1, part, start)
+}
+
 pub fn Round.new() -> Round { Round { parts: [], bounds: [] } }
 
 // What a piece holds, up to its first bad line.

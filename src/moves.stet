@@ -1,0 +1,159 @@
+// Puts parts where a batch of rounds found them, each zone's on its own core.
+part proofs/moves
+
+import ./geometry { Bounds, Shape }
+import ./history { History, max_rounds }
+import ./model { PartId }
+import ./shapes { Packed, Shapes, Unpacked, place_in_zone, zone_of }
+import ./survey { Round, bounds_after }
+
+// How many parts' records are asked for ahead of their use.
+const prefetch_distance = 32
+
+// Where a measurement is in a batch.
+data Pending { round: u16, part: PartId, index: Size }
+
+// Whether `now` has each part as the last round left it, and the histories have it as each began.
+pub spec fn are_made(now: Shapes, histories: [History], start: Shapes, rounds: [Round]) -> Bool {
+  now.count == start.count and every part: PartId {
+    part >= now.count
+      or (histories.get(zone_of(part)) is some(zone)
+        and is_replayed(zone, part, now.at(part), start.at(part), rounds))
+  }
+}
+
+pub spec fn is_replayed(
+  zone: History,
+  part: PartId,
+  now: Shape,
+  start: Shape,
+  rounds: [Round],
+) -> Bool {
+  now == Shape { ..start, bounds: bounds_after(rounds, rounds.size, part, start.bounds) }
+    and every round in 0..=rounds.size {
+      zone.before(round, part, now.bounds) == bounds_after(rounds, round, part, start.bounds)
+    }
+}
+
+// There's a history for each zone. `is_due` is room to tick off each of the model's parts.
+pub fn make_all(edit all: Shapes, edit histories: [History], edit is_due: [Bool], rounds: [Round]) {
+  require rounds.size <= max_rounds
+  claim are_made(all, histories, old all, rounds)
+
+  pending = deal(rounds, histories.size, edit is_due)
+  all.each_zone(edit histories, (number, edit zone, edit packed, edit unpacked) => {
+    invariant all.count == old all.count, histories.size == old histories.size
+    invariant every part: PartId {
+      if part < all.count and zone_of(part) < number {
+        is_replayed(histories[zone_of(part)], part, all.at(part), (old all).at(part), rounds)
+      }
+    }
+
+    invariant every part: PartId {
+      if part < all.count and zone_of(part) >= number { all.at(part) == (old all).at(part) }
+    }
+
+    make_in_zone(number, pending[number], rounds, edit zone, edit packed, edit unpacked)
+  })
+}
+
+// Returns each zone's measurements, in the order of their rounds. If a round has two of a part, it
+// only gives the later one.
+fn deal(rounds: [Round], zone_count: Size, edit is_due: [Bool]) -> List<List<Pending>> {
+  claim result.size == zone_count
+  claim every zone, pending in result { is_dealt(pending, zone, rounds, rounds.size, 0) }
+
+  var dealt = List.filled_by(zone_count, _ => List<Pending>())
+  for number, round in rounds {
+    invariant dealt.size == zone_count
+    invariant every zone, pending in dealt { is_dealt(pending, zone, rounds, number, 0) }
+
+    for index, part in round.parts {
+      invariant every k in 0..index { round.parts[k] < is_due.size and is_due[round.parts[k]] }
+
+      is_due[part] = true
+    }
+
+    for index, part in reverse round.parts {
+      invariant dealt.size == zone_count
+      invariant every zone, pending in dealt { is_dealt(pending, zone, rounds, number + 1, index) }
+      invariant every k in 0..round.parts.size {
+        round.parts[k] < is_due.size
+          and is_due[round.parts[k]]
+            == every later in index..round.parts.size { round.parts[later] != round.parts[k] }
+      }
+
+      if replace(edit is_due[part], false) {
+        dealt[zone_of(part)].push(Pending { round: u16(number), part, index })
+      }
+    }
+  }
+
+  dealt
+}
+
+simd fn make_in_zone(
+  number: Int,
+  pending: [Pending],
+  rounds: [Round],
+  edit zone: History,
+  edit packed: [Packed],
+  edit unpacked: Unpacked,
+) {
+  proved require rounds.size <= max_rounds, is_dealt(pending, number, rounds, rounds.size, 0)
+  claim packed.size == old packed.size
+  claim every part: PartId {
+    if zone_of(part) == number and place_in_zone(part) < packed.size {
+      is_replayed(
+        zone,
+        part,
+        unpacked.shape_in(packed, part),
+        (old unpacked).shape_in(old packed, part),
+        rounds,
+      )
+    }
+  }
+
+  zone.start_batch(if pending.is_empty() { 0 } else { rounds.size })
+  for one in pending.first_items(prefetch_distance) { prefetch(one, rounds, zone, packed) }
+  for at, Pending { round, part, index } in pending {
+    invariant packed.size == old packed.size
+    invariant every other: PartId {
+      if zone_of(other) == number and place_in_zone(other) < packed.size {
+        follows(
+          zone,
+          other,
+          unpacked.shape_in(packed, other),
+          (old unpacked).shape_in(old packed, other),
+          pending[..at],
+          rounds,
+        )
+      }
+    }
+
+    if pending.get(at + prefetch_distance) is some(later) { prefetch(later, rounds, zone, packed) }
+    bounds = rounds[round].bounds[index]
+    prove pending[..at + 1][..at] == pending[..at]
+    zone.record(round, part, shapes.move(edit packed, edit unpacked, part, bounds), bounds)
+  }
+
+  prove every part: PartId {
+    if zone_of(part) == number and place_in_zone(part) < packed.size {
+      is_replayed(
+        zone,
+        part,
+        unpacked.shape_in(packed, part),
+        (old unpacked).shape_in(old packed, part),
+        rounds,
+      )
+    }
+  } by {
+    proof all_are_made(pending, rounds, part, (old unpacked).shape_in(old packed, part).bounds)
+  }
+}
+
+inline fn prefetch(one: Pending, rounds: [Round], zone: History, packed: [Packed]) {
+  packed.prefetch(place_in_zone(one.part))
+  zone.prefetch(one.part)
+  rounds[one.round].bounds.prefetch(one.index)
+}
