@@ -11,6 +11,14 @@ pub type Change = appeared(Clash) | altered(Clash, was: Severity) | cleared(Clas
 
 // Returns none if there's no difference.
 pub inline fn Change.between(pair: Pair, before: Severity?, after: Severity?) -> Change? {
+  claim match result {
+    none => before == after
+    some(:appeared(clash)) => clash.pair == pair and before is none and after == clash.severity
+    some(:altered(clash, was)) =>
+      clash.pair == pair and before == was and after == clash.severity and before != after
+    some(:cleared(clash)) => clash.pair == pair and before == clash.severity and after is none
+  }
+
   match (before, after) {
     (none, none) => none
     (none, some(severity)) => :appeared(Clash { pair, severity })

@@ -1,11 +1,11 @@
 // Finds a model's clashes, and how they change when parts move.
-part recheck, proofs/finder
+part recheck, proofs/finder, proofs/recheck
 
 import parallel
 import ./cells { Level, Reach }
 import ./clashes { Change, Clash, Recheck, is_in_order, is_worst_first }
 import ./filing
-import ./geometry { Shape }
+import ./geometry { Severity, Shape }
 import ./grid { Filed, Grid }
 import ./history { History, Move }
 import ./lists

@@ -40,6 +40,35 @@ pub fn Finder.batch_size(self, rounds: [Round]) -> Int {
   count
 }
 
+// How checking the whole model before and after one of these rounds would differ, for one pair.
+pub spec fn change_in(start: Model, rounds: [Round], number: Int, pair: Pair) -> Change? {
+  if start.joins.holds(pair) or pair.second >= start.shapes.count { return none }
+  Change.between(
+    pair,
+    clash_after(start, rounds, number, pair),
+    clash_after(start, rounds, number + 1, pair),
+  )
+}
+
+pub spec fn clash_after(start: Model, rounds: [Round], count: Int, pair: Pair) -> Severity? {
+  geometry.clash(
+    shape_after(start, rounds, count, pair.first),
+    shape_after(start, rounds, count, pair.second),
+  )
+}
+
+pub spec fn shape_after(start: Model, rounds: [Round], count: Int, part: PartId) -> Shape {
+  Shape {
+    ..start.shapes.at(part),
+    bounds: survey.bounds_after(rounds, count, part, start.shapes.at(part).bounds),
+  }
+}
+
+// Whether each of the two is on the other's watch list.
+pub spec fn Finder.watches(self, pair: Pair) -> Bool {
+  @watch.lists(pair.first, pair.second) and @watch.lists(pair.second, pair.first)
+}
+
 // Puts parts where they were measured, and returns what each round changed. Only the parts that
 // moved are checked, so the work doesn't grow with the model or with its list of clashes.
 //
@@ -52,54 +81,176 @@ pub inline fn Finder.recheck<E>(
 ) -> List<Recheck> {
   require rounds.size <= max_batch_rounds
   proved require is_a_batch(rounds)
+  claim @model.shapes.count == old @model.shapes.count, identical(@model.joins, old @model.joins)
+  claim every part: PartId {
+    part >= @model.shapes.count
+      or @model.shapes.at(part) == shape_after(old @model, rounds, rounds.size, part)
+  }
+
+  // No change is made up, and none is missed between parts that watch each other.
+  claim if succeeds {
+    result.size == rounds.size and every number, one in result {
+      (every change in one.changes {
+        change_in(old @model, rounds, number, change.clash().pair) == change
+      })
+        and every pair: Pair {
+          if @watches(pair) and change_in(old @model, rounds, number, pair) is some(change) {
+            one.changes.has(change)
+          }
+        }
+    }
+  }
 
   moves.make_all(edit @model.shapes, edit @zones, edit @is_due, rounds)
+  proof histories_tell_the_changes(@model, @zones, old @model, rounds)
   arrivals = @zones.flat_map(zone => zone.arrivals)
   edit filed = @grid
   (_, levels) = parallel.both_complete(meanwhile, () => filed.add_all(arrivals))
-  @settle_strays(levels)
-  @finish_recheck(rounds, arrivals)
+  @finish_recheck(rounds.size, arrivals, levels)
 }
 
-fn Finder.settle_strays(edit self, levels: [Level]) {
-  if levels.is_empty() { return }
-  starts = lists.boundaries(@zones, 0, zone => zone.arrivals.size)
-  @zones.parallel_each((k, edit zone) => { zone.settle_strays(levels[starts[k]..starts[k + 1]]) })
-}
+fn Finder.finish_recheck(
+  edit self,
+  round_count: Size,
+  arrivals: [Filed],
+  levels: [Level],
+) -> List<Recheck> {
+  claim identical(@model, old @model), result.size == round_count
+  claim every round, one in result {
+    tells_changes(old @model, old @zones, @watch, round, one.changes)
+  }
 
-fn Finder.finish_recheck(edit self, rounds: [Round], arrivals: [Filed]) -> List<Recheck> {
   seen = parallel.map(arrivals.chunks(searches_per_job).list(), group => @look_around(group))
   @watch.add(seen)
-
-  jobs = @zones.flat_map(zone => zone.moves.chunks(moves_per_job).list())
-  found = parallel.map(jobs, job => @find_changes(job))
-  rechecks = @by_round(rounds.size, found)
+  rechecks = @compare_moves(round_count)
 
   is_heavy = rechecks.sum(one => one.changes.size) > max_batch_changes
     or @zones.sum(zone => zone.repeat_count) > harmless_repeats + arrivals.size / 2
-  next_size = if is_heavy { rounds.size / 2 } else { max(@batch_rounds, 2 * rounds.size) }
+  next_size = if is_heavy { round_count / 2 } else { max(@batch_rounds, 2 * round_count) }
   @batch_rounds = next_size.clamp(1, max_batch_rounds)
 
-  @grid.remove_all(@zones.flat_map(zone => zone.vacated))
+  if not arrivals.is_empty() {
+    settle_strays(edit @zones, levels)
+    @grid.remove_all(@zones.flat_map(zone => zone.vacated))
+  }
+
   rechecks
 }
 
-fn Finder.by_round(self, round_count: Size, found: [List<RoundChanges>]) -> List<Recheck> {
+fn settle_strays(edit zones: [History], levels: [Level]) {
+  starts = lists.boundaries(zones, 0, zone => zone.arrivals.size)
+  zones.parallel_each((k, edit zone) => zone.settle_strays(levels[starts[k]..starts[k + 1]]))
+}
+
+fn Finder.compare_moves(self, round_count: Size) -> List<Recheck> {
+  claim result.size == round_count
+  claim every round, one in result { tells_changes(@model, @zones, @watch, round, one.changes) }
+
+  jobs = jobs_for(@zones)
+  found = parallel.map(jobs, job => @find_changes(job))
   var moved_counts = List.filled(round_count, 0)
   for zone in @zones {
     for round, count in zone.moved_counts { moved_counts[round] += count }
   }
 
-  var changes = List.filled_by(round_count, _ => List<[Change]>())
-  for job in found {
-    for run in job { changes[run.round].push(run.changes) }
+  runs = by_round(round_count, found)
+  rechecks = parallel.filled_by(round_count, round => recheck_of(moved_counts[round], runs[round]))
+  prove every k in 0..jobs.size {
+    @are_real_changes(found[k]) and every move in jobs[k] { @has_changes_of(found[k], move) }
   }
 
-  parallel.filled_by(round_count, round => {
-    var all = List<Change>()
-    for run in changes[round] { all.extend(run) }
-    Recheck.new(moved_counts[round], all)
-  })
+  prove every round in 0..round_count { sums_up(rechecks[round].changes, runs[round]) }
+  prove every round in 0..round_count {
+    tells_changes(@model, @zones, @watch, round, rechecks[round].changes)
+  } by {
+    proof round_is_told(self, jobs, found, round, runs[round], rechecks[round].changes)
+  }
+
+  rechecks
+}
+
+fn jobs_for(zones: [History]) -> List<[Move]> {
+  claim every zone in zones {
+    every move in zone.moves {
+      any job in result { job.has(move) }
+    }
+  }
+
+  var jobs = List<[Move]>()
+  for k, zone in zones {
+    invariant every done in zones[..k] {
+      every move in done.moves {
+        any job in jobs { job.has(move) }
+      }
+    }
+
+    var left = zone.moves[..]
+    while not left.is_empty() {
+      invariant every done in zones[..k] {
+        every move in done.moves {
+          any job in jobs { job.has(move) }
+        }
+      }
+
+      invariant every move in zone.moves {
+        left.has(move) or any job in jobs { job.has(move) }
+      }
+
+      size = min(left.size, moves_per_job)
+      jobs.push(left[..size])
+      left = left[size..]
+    }
+  }
+
+  jobs
+}
+
+fn by_round(round_count: Size, found: [List<RoundChanges>]) -> List<List<[Change]>> {
+  claim result.size == round_count
+  claim every round in 0..round_count {
+    every change: Change {
+      is_in_runs(result[round], change) == any job in found { has_change(job, round, change) }
+    }
+  }
+
+  var runs = List.filled_by(round_count, _ => List<[Change]>())
+  for k, job in found {
+    invariant runs.size == round_count
+    invariant every round in 0..round_count {
+      every change: Change {
+        is_in_runs(runs[round], change)
+          == any done in found[..k] { has_change(done, round, change) }
+      }
+    }
+
+    spec before = runs
+    for at, run in job {
+      invariant runs.size == round_count
+      invariant every round in 0..round_count {
+        every change: Change {
+          is_in_runs(runs[round], change)
+            == (is_in_runs(before[round], change) or has_change(job[..at], round, change))
+        }
+      }
+
+      runs[run.round].push(run.changes)
+    }
+  }
+
+  runs
+}
+
+fn recheck_of(moved_count: Int, runs: [[Change]]) -> Recheck {
+  claim sums_up(result.changes, runs)
+
+  var all = List<Change>()
+  for k, run in runs {
+    invariant every change: Change { all.has(change) == is_in_runs(runs[..k], change) }
+
+    all.extend(run)
+  }
+
+  Recheck.new(moved_count, all)
 }
 
 // Returns the pairs that have to be watched, now that these parts have strayed.
@@ -132,43 +283,79 @@ simd fn Finder.note_new(self, edit sightings: Sightings, candidates: [(PartId, P
 
 data RoundChanges { round: u16, changes: List<Change> }
 
-// It may find a change more than once. Each step asks for all the memory that the next one needs.
+// It may find a change more than once.
 simd fn Finder.find_changes(self, job: [Move]) -> List<RoundChanges> {
+  claim @are_real_changes(result), every move in job { @has_changes_of(result, move) }
+
+  (neighbors, starts) = @neighbors_of(job)
+  var found = List<RoundChanges>()
+  for other in neighbors.first_items(prefetch_distance) { @prefetch(other) }
+  for k, move in job {
+    invariant @are_real_changes(found), every done in job[..k] { @has_changes_of(found, done) }
+
+    if starts[k] == starts[k + 1] { continue }
+    (was, now) = @shapes_of(move)
+    spec before = found
+    for at in starts[k]..starts[k + 1] {
+      invariant @are_real_changes(found)
+      invariant every round: Int {
+        every change: Change {
+          if has_change(before, round, change) { has_change(found, round, change) }
+        }
+      }
+
+      invariant every done in starts[k]..at {
+        0 <= done < neighbors.size and @has_change_with(found, move, neighbors[done])
+      }
+
+      if neighbors.get(at + prefetch_distance) is some(later) { @prefetch(later) }
+      if @change_between(move, was, now, neighbors[at]) is some(change) {
+        add_change(edit found, move.round, change)
+      }
+    }
+  }
+
+  found
+}
+
+// Returns the parts that each move has to be compared with, end to end, and where each move's
+// start. Each step asks for all the memory that the next one needs.
+inline fn Finder.neighbors_of(self, job: [Move]) -> (List<PartId>, List<Int>) {
+  claim result.1.size == job.size + 1, @are_neighbors(job, result.0, result.1)
+
   for move in job { @watch.prefetch_start(move.part) }
   for move in job {
     if @watch.prefetch_list(move.part) { @prefetch(move.part) }
   }
 
-  var neighbors = List<PartId>(), ends = List<Int>()
-  for move in job {
+  var neighbors = List<PartId>(), starts: List<Int> = [0]
+  for k, move in job {
+    invariant starts.size == k + 1,
+      starts[k] == neighbors.size,
+      @are_neighbors(job, neighbors, starts)
+
     match @watch.list_of(move.part) {
       some(list) => if not list.is_empty() { neighbors.extend(list) }
       none => neighbors.append(@search_around(move))
     }
 
-    ends.push(neighbors.size)
+    starts.push(neighbors.size)
   }
 
-  var found = List<RoundChanges>(), start = 0
-  for other in neighbors.first_items(prefetch_distance) { @prefetch(other) }
-  for k, move in job {
-    if start == ends[k] { continue }
-    (was, now) = @shapes_of(move)
-    for at in start..ends[k] {
-      if neighbors.get(at + prefetch_distance) is some(later) { @prefetch(later) }
-      if @change_between(move, was, now, neighbors[at]) is some(change) {
-        if found.last()?.round != move.round {
-          found.push(RoundChanges { round: move.round, changes: [] })
-        }
+  (neighbors, starts)
+}
 
-        found[found.size - 1].changes.push(change)
-      }
+inline fn add_change(edit found: List<RoundChanges>, round: u16, change: Change) {
+  claim every other_round: Int {
+    every other: Change {
+      has_change(found, other_round, other)
+        == (has_change(old found, other_round, other) or (other_round == round and other == change))
     }
-
-    start = ends[k]
   }
 
-  found
+  if found.last()?.round != round { found.push(RoundChanges { round, changes: [] }) }
+  found[found.size - 1].changes.push(change)
+  prove found[found.size - 1].changes.has(change)
 }
 
 inline fn Finder.prefetch(self, part: PartId) {
@@ -178,9 +365,15 @@ inline fn Finder.prefetch(self, part: PartId) {
 
 // Returns the part's shape before the move's round, and after it.
 inline fn Finder.shapes_of(self, move: Move) -> (Shape, Shape) {
+  claim result.0 == shape_before(@model, @zones, move.round, move.part)
+  claim result.1 == shape_before(@model, @zones, move.round + 1, move.part)
+
   shape = @model.shapes.get(move.part)
-  after = @zones[zone_of(move.part)].during(move.round, move.part, shape.bounds).after
-  (Shape { ..shape, bounds: move.before }, Shape { ..shape, bounds: after })
+  during = @zones[zone_of(move.part)].during(move.round, move.part, shape.bounds)
+  (
+    Shape { ..shape, bounds: during.before else during.after },
+    Shape { ..shape, bounds: during.after },
+  )
 }
 
 // Stands in for the watch list of a part that has lost its own.
@@ -206,14 +399,33 @@ inline fn Finder.change_between(
   now: Shape,
   other: PartId,
 ) -> Change? {
+  require max(move.part, other) < @model.shapes.count
+  proved require was == shape_before(@model, @zones, move.round, move.part)
+  proved require now == shape_before(@model, @zones, move.round + 1, move.part)
+  claim if is_left_to(@zones, move, other) {
+    result is none
+  } else {
+    other != move.part
+      and result == change_by(@model, @zones, move.round, Pair.of_parts(move.part, other))
+  }
+
   shape = @model.shapes.get(other)
   during = @zones[zone_of(other)].during(move.round, other, shape.bounds)
 
   // If both moved, the pair is left to the later one.
   if during.before is not none and other > move.part { return none }
-  Change.between(
-    Pair.of_parts(move.part, other),
-    geometry.clash(was, Shape { ..shape, bounds: during.before else during.after }),
-    geometry.clash(now, Shape { ..shape, bounds: during.after }),
+  (other_was, other_now) = (
+    Shape { ..shape, bounds: during.before else during.after },
+    Shape { ..shape, bounds: during.after },
   )
+  proof geometry.order_is_ignored(was, other_was)
+  proof geometry.order_is_ignored(now, other_now)
+  change = try Change.between(
+    Pair.of_parts(move.part, other),
+    geometry.clash(was, other_was),
+    geometry.clash(now, other_now),
+  )
+
+  // Joined parts are kept off the watch lists too, but only to save time.
+  if @model.joins.has(move.part, other) { none } else { change }
 }

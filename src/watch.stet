@@ -207,8 +207,23 @@ pub inline fn Watch.prefetch_list(self, part: PartId) -> ignorable Bool {
   start != empty
 }
 
+// Whether the part has a list, with the other on it.
+pub spec fn Watch.lists(self, part: PartId, other: PartId) -> Bool {
+  opaque
+
+  region = @regions.get(Int(part) >> @region_bits) else return false
+  start = region.starts.get(part - region.first) else return false
+  start != unlisted and any at in 0..region.entries.size {
+    start < at <= start + (region.entries.get(start) else 0) and region.entries[at] == other
+  }
+}
+
 // Returns none if the part has lost its list.
 pub inline fn Watch.list_of(self, part: PartId) -> [PartId]? {
+  claim every other: PartId {
+    @lists(part, other) == (result is some(list) and list.has(other))
+  }
+
   region = @region_of(part)
   start = region.starts[part - region.first]
   if start == unlisted { return none }
