@@ -1,0 +1,52 @@
+import random
+
+fn any_pair(edit rng: random.Rng, part_count: Int) -> Pair {
+  first = rng.below(part_count - 1)
+  Pair.of_parts(PartId(first), PartId(first + 1 + rng.below(part_count - 1 - first)))
+}
+
+// Returns a few jobs' sightings, and adds each pair to its two parts' plain lists.
+fn any_sightings(
+  edit rng: random.Rng,
+  limits: Limits,
+  edit plain: [List<PartId>],
+) -> List<Sightings> {
+  var found = List<Sightings>()
+  for _ in 0..rng.below(4) {
+    var sightings = Sightings.new(limits)
+    for _ in 0..rng.below(plain.size) {
+      pair = any_pair(edit rng, plain.size)
+      sightings.add(pair)
+      plain[pair.first].push(pair.second)
+      plain[pair.second].push(pair.first)
+    }
+
+    found.push(sightings)
+  }
+
+  found
+}
+
+test "a part's list is whole or lost, and it's only lost over a limit" (seed: u64) {
+  var rng = random.new(seed)
+  is_roomy = rng.below(2) == 0
+  limits = if is_roomy {
+    Limits { per_part: 1000, average: 1000, per_job: 1000 }
+  } else {
+    Limits { per_part: u16(rng.below(12)), average: rng.below(30), per_job: rng.below(40) }
+  }
+
+  var plain = List.filled(2 + rng.below(40), List<PartId>())
+  var watch = Watch.new(plain.size, limits, any_sightings(edit rng, limits, edit plain))
+  for _ in 0..5 {
+    for part, expected in plain {
+      match watch.list_of(PartId(part)) {
+        some(list) => expect list == expected and list.size <= limits.per_part
+        none => expect not is_roomy
+      }
+    }
+
+    expect watch.regions.all(one => one.entries.size <= max(limits.average * one.starts.size, 1))
+    watch.add(any_sightings(edit rng, limits, edit plain))
+  }
+}
