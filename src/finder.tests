@@ -205,3 +205,45 @@ test "cubes that use up their margins to the micrometer are caught" {
   expect follow_steps(building, axis, steps, is_batched).map(changes => changes.size)
     == List.filled(steps.size - 1, 0) + [1]
 }
+
+fn box_at(x: Int, z: Int, length: Int) -> Bounds {
+  bounds_of(PlainPart { low: [x, 0, z], high: [x + length, 10_000, z + 10_000], clearance: 0 })
+}
+
+// They're more than one group of candidates, and the larger count is more than a list may hold.
+test "a beam that strays next to many bolts finds them all when it settles on them" {
+  bolt_count = each(600, 1200)
+  var model = "part beam t 0 0 900 {bolt_count * 40} 10 910 0\n"
+  for n in 0..bolt_count {
+    model.add("part bolt{n} t {n * 40} 0 0 {n * 40 + 10} 10 10 0\n")
+  }
+
+  var finder =
+    check(reading.read_model(model), limits: Limits { ..watch.usual_limits, average: 1000 }).0
+  for (z, growth) in [(11_000, 0), (9000, bolt_count), (900_000, -bolt_count)] {
+    round = reading.round_of([(0, box_at(0, z, bolt_count * 40_000))])
+    expect finder.recheck([round], () => {})[0].growth() == growth
+  }
+
+  expect (finder.watch.list_of(0) is none) == (bolt_count > 1000)
+}
+
+test "a part that strays again and again leaves no trail, and shrinks the next batch" {
+  var finder = check(reading.read_model("part a t 0 0 0 10 10 10 0")).0
+  rounds = List.filled_by(1000, n => reading.round_of([(0, box_at(100_000 * (n + 1), 0, 10_000))]))
+  var left = rounds[..], sizes = List<Int>()
+  while not left.is_empty() {
+    count = finder.batch_size(left)
+    _ = finder.recheck(left[..count], () => {})
+    left = left[count..]
+    sizes.push(count)
+  }
+
+  var entry_count = 0
+  everywhere = Reach.of_shape(Shape { bounds: box_at(0, 0, 200_000_000), clearance: 0 })
+  finder.grid.each_neighbor([Filed { part: 0, reach: everywhere }], (_, _) => { entry_count += 1 })
+
+  // It's where it was planned, and where it is now.
+  expect entry_count == 2
+  expect sizes == [1, 2, 4, 8, 16, 32, 64, 128, 256, 128, 256, 105]
+}

@@ -76,6 +76,33 @@ test "a bad model prints no list, and exits with 2" with scenarios {
   })
 }
 
+test "each kind of bad line is named, and says what's wrong" with scenarios {
+  (line, message) = each(
+    (
+      "part b t 0 0 0 1 1 1",
+      "expected `part NAME TRADE X0 Y0 Z0 X1 Y1 Z1 CLEARANCE` or `join NAME NAME`",
+    ),
+    ("part a u 0 0 0 1 1 1 0", "there's already a part called a"),
+    ("join a a", "a can't be joined to itself"),
+    ("# note\rjoin a b", "lines have to end in LF or CR LF, and not in CR alone"),
+    (
+      "part b t 0 0 0 1 1 0.0001 0",
+      "0.0001 isn't a coordinate: millimeters, with at most 3 decimals, within 10,000 km of 0",
+    ),
+    (
+      "part b t 0 0 0 1 1 1 -1",
+      "-1 isn't a clearance: millimeters, with at most 3 decimals, from 0 to 1 km",
+    ),
+    ("part b\u{1b} t 0 0 0 1 1 1 0", "b\\x1b has a control character in it"),
+  )
+  with_tool(() => {
+    write_file("bad", "part a t 0 0 0 1 1 1 0\n{line}\n")
+    expect run_command("bad") == refused("bad:2: {message}")
+    write_file("bad", concat(["\n\npart ", [0xff], " t 0 0 0 1 1 1 0\n"]))
+    expect run_command("bad") == refused("bad:3: the line isn't UTF-8 text")
+  })
+}
+
 test "a reader that goes away ends the tool with 141" with scenarios {
   with_tool(() => {
     process = start_command("model")
@@ -146,6 +173,19 @@ test "a bad measurement stops the run before its round is reported" with scenari
   with_tool(() => {
     expect run_command("model -", input: "{shifted_tray}{line}\n")
       == CommandResult { ..refused("standard input:2: {message}"), stdout: plant_room_list }
+  })
+}
+
+test "the rounds before a bad measurement are reported, and none after it" with scenarios {
+  input = "{shifted_tray}\n{lowered_duct}\n{lowered_duct}move duct\n\n{shifted_tray}"
+  with_tool(() => {
+    write_file("good", "{shifted_tray}\n{lowered_duct}")
+    write_file("bad", input)
+    (file, name) = each(("bad", "bad"), ("-", "standard input"))
+    expect run_command("model {file} good", input: input) == CommandResult {
+      ..refused("{name}:6: expected `move NAME X0 Y0 Z0 X1 Y1 Z1`"),
+      stdout: run_command("model good").stdout,
+    }
   })
 }
 

@@ -35,3 +35,13 @@ test "shapes at the edges of what can be packed" {
   expect shapes.get(0) == Shape { bounds, clearance }
   expect shapes.unpacked[0].shapes.is_empty() == (max(length, clearance) <= length_mask)
 }
+
+test "a shape that isn't packed is kept in its own zone" {
+  short = extent(0, 1)
+  list = List.filled_by(zone_size + 2, k => {
+    Shape { bounds: Bounds { x: extent(k, length_mask + k % 3), y: short, z: short }, clearance: 0 }
+  })
+
+  shapes = shapes_of(list)
+  expect every part, shape in list { shapes.get(PartId(part)) == shape }
+}

@@ -35,3 +35,24 @@ expect_count 20000 '^changed '
 expect_count 1 '^Round 10000: 1 part moved, 980,000 clashes now$'
 expect_count 980000 '^cleared '
 expect_count 1 '^Round 20000: 1 part moved, 0 clashes now$'
+
+# A bad line is named by its number, however many waves of the file come before it.
+expect_refusal() {
+  message=$1
+  shift
+  code=0
+  "$PROGRAM" "$@" > out 2> err || code=$?
+  [ "$code" = 2 ] && [ "$(cat err)" = "clash-finder: $message" ] || { echo "$code: $(cat err)"; exit 1; }
+}
+
+awk '{ print } NR == 1000000 { print "join beam0 nut" }' model > bad
+expect_refusal 'bad:1000001: the model has no part called nut' bad
+awk '{ print } NR == 1000000 { print "part beam7 steel 0 0 0 1 1 1 0" }' model > bad
+expect_refusal "bad:1000001: there's already a part called beam7" bad
+
+# The rounds before it are all reported.
+awk 'BEGIN { for (n = 1; n <= 400000; n++) print "move beam0 -200000 0 0 -160000 300 600" (n % 1000 ? "" : "\n") }' > bad
+printf 'move beam0\n\n' | cat - raise >> bad
+expect_refusal 'bad:400401: expected `move NAME X0 Y0 Z0 X1 Y1 Z1`' model bad
+expect_count 400 '^Round .*: 0 parts moved, 20,000 clashes now$'
+expect_count 400 '^Round '
