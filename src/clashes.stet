@@ -100,13 +100,31 @@ pub fn Recheck.growth(self) -> Int {
 pub fn Recheck.apply_to(self, edit clashes: List<Clash>) {
   claim is_worst_first(clashes)
 
+  // A pair that changed is listed as it is now, unless it was cleared, and the others stay.
+  claim every clash: Clash {
+    clashes.has(clash)
+      == (@sets(clash, @changes.size)
+        or ((old clashes).has(clash)
+          and every change in @changes { change.clash().pair != clash.pair }))
+  }
+
   changed = Set.of(@changes.map(change => change.clash().pair))
   clashes.retain(clash => not changed.has(clash.pair))
-  for change in @changes {
+  spec kept = clashes
+  for k, change in @changes {
+    invariant every clash: Clash { clashes.has(clash) == (kept.has(clash) or @sets(clash, k)) }
+
     if change is not :cleared(_) { clashes.push(change.clash()) }
   }
 
   sort_worst_first(edit clashes)
+}
+
+// Whether one of the first `count` changes makes it a clash, or alters one to it.
+pub spec fn Recheck.sets(self, clash: Clash, count: Int) -> Bool {
+  any k, change in @changes {
+    k < count and change is not :cleared(_) and change.clash() == clash
+  }
 }
 
 // Puts the clashes that a search found in order, with one for each pair.

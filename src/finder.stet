@@ -72,11 +72,21 @@ pub fn check(
       every clash in all[done].clashes { found.has(clash) }
     }
 
+    invariant seen.size == job, every done in 0..job { identical(seen[done], all[done].sightings) }
+
     found.extend(one.clashes)
     seen.push(take one.sightings)
   }
 
   prove are_all(model, found)
+
+  // The watch lists are given every pair that could clash without either part leaving its margin.
+  prove every pair: Pair {
+    pair.second >= model.shapes.count
+      or needs_no_watch(model, pair)
+      or any one in seen { one.covers(pair) }
+  }
+
   (watching, _) = parallel.both_complete(
     () => Watch.new(model.shapes.count, limits, seen),
     () => clashes.put_in_order(edit found),

@@ -272,9 +272,29 @@ simd fn Finder.look_around(self, arrivals: [Filed]) -> Sightings {
   sightings
 }
 
+// A part that a stray has come near is only passed over if they're joined, or it's already watched.
+spec fn Finder.has_noted(self, sightings: Sightings, part: PartId, other: PartId) -> Bool {
+  part == other
+    or @model.joins.holds(Pair.of_parts(part, other))
+    or @watch.lists(part, other)
+    or sightings.covers(Pair.of_parts(part, other))
+}
+
 simd fn Finder.note_new(self, edit sightings: Sightings, candidates: [(PartId, PartId)]) {
+  claim every pair: Pair {
+    if (old sightings).covers(pair) { sightings.covers(pair) }
+  }
+
+  claim every one in candidates { @has_noted(sightings, one.0, one.1) }
+
   for (part, _) in candidates { @watch.prefetch_list(part) }
-  for (part, other) in candidates {
+  for at, (part, other) in candidates {
+    invariant every pair: Pair {
+      if (old sightings).covers(pair) { sightings.covers(pair) }
+    }
+
+    invariant every one in candidates[..at] { @has_noted(sightings, one.0, one.1) }
+
     if not @model.joins.has(part, other) and not (@watch.list_of(part) else []).has(other) {
       sightings.add(Pair.of_parts(part, other))
     }
@@ -379,17 +399,22 @@ inline fn Finder.shapes_of(self, move: Move) -> (Shape, Shape) {
 // Stands in for the watch list of a part that has lost its own.
 simd fn Finder.search_around(self, move: Move) -> List<PartId> {
   (was, now) = @shapes_of(move)
-  var places: List<Filed> = [Filed { part: move.part, reach: Reach.of_shape(was) }]
-  if history.drift(was.bounds, now.bounds) > cells.margin(was) {
-    places.push(Filed { part: move.part, reach: Reach.of_shape(now) })
-  }
-
+  places = homes_for(was, now).map(home => Filed { part: move.part, reach: Reach.of_shape(home) })
   var neighbors = List<PartId>()
   @grid.each_neighbor(places, (part, other) => {
     if other != part and not @model.joins.has(part, other) { neighbors.push(other) }
   })
 
   neighbors
+}
+
+// Returns shapes whose margins hold both of these.
+inline fn homes_for(was: Shape, now: Shape) -> List<Shape> {
+  claim every shape in [was, now] {
+    any home in result { cells.keeps_within(home, shape.bounds, 0) }
+  }
+
+  if history.drift(was.bounds, now.bounds) > cells.margin(was) { [was, now] } else { [was] }
 }
 
 inline fn Finder.change_between(
