@@ -82,12 +82,7 @@ pub inline fn Block.sift(self, other: Block) -> [u16; lane_count] {
 
   var met = [u16(0); lane_count]
   count = other.used_lanes().bit_width()
-  proof none_is_past_the_width(other.used_lanes())
   for other_lane in reverse 0..count {
-    invariant every lane in 0..lane_count {
-      is_sifted_from(met[lane], self, lane, other, other_lane)
-    }
-
     footprint = other.footprint(other_lane)
     for lane in 0..lane_count {
       invariant every one in 0..lane_count {
@@ -124,12 +119,6 @@ inline fn shifted_in(lanes: u16, first: Bool) -> u16 {
   claim every lane in 1..lane_count { has_lane(result, lane) == has_lane(lanes, lane - 1) }
 
   lanes +% lanes +% u16(first)
-}
-
-proof fn none_is_past_the_width(lanes: u16) {
-  claim every lane in 0..lane_count {
-    if has_lane(lanes, lane) { lane < lanes.bit_width() }
-  }
 }
 
 // It takes ids plus 1, as joins are kept.

@@ -59,9 +59,7 @@ pub inline fn CellTable.set_entries(edit self, cell: Cell, entries: Run) {
   }
 
   at = @slot_for(cell)
-  spec before = @slots
   @slots[at].entries = entries
-  proof cells_are_kept(before, @slots, at)
 }
 
 // Returns whether the cell already had a child.
@@ -69,10 +67,8 @@ pub inline fn CellTable.add_child(edit self, cell: Cell, child_bit: u64) -> Bool
   claim every other: Cell { @entries_of(other) == (old self).entries_of(other) }
 
   at = @slot_for(cell)
-  spec before = @slots
   had = @slots[at].children
   @slots[at].children = had | child_bit
-  proof cells_are_kept(before, @slots, at)
   had != 0
 }
 
@@ -85,9 +81,7 @@ inline fn CellTable.slot_for(edit self, cell: Cell) -> Size {
   if 4 * (@size + 1) >= 3 * @slots.size { @slots = doubled(@slots) }
   at = find_slot(@slots, cell)
   if @slots[at].cell == vacant {
-    spec before = @slots
     @slots[at] = Slot { cell }
-    proof cell_is_added(before, @slots, at)
     @size += 1
   }
 
@@ -101,7 +95,6 @@ fn doubled(slots: [Slot]) -> List<Slot> {
 
   var larger = List.filled(2 * slots.size, Slot { cell: vacant })
   for k, slot in slots {
-    invariant larger.size == 2 * slots.size, is_searchable(larger)
     invariant every cell: Cell { entries_in(larger, cell) == entries_in(slots[..k], cell) }
     invariant every one in larger { one.cell == vacant or slots[..k].has(one) }
 
@@ -127,6 +120,7 @@ inline fn find_slot(slots: [Slot], cell: Cell) -> Size {
 
   var at = home(slots, cell)
   while slots[at].cell != cell and slots[at].cell != vacant {
+    // Each slot that it has passed holds some other cell.
     invariant 0 <= at < slots.size and leads_to(slots, cell, at)
 
     at = if at + 1 == slots.size { 0 } else { at + 1 }

@@ -62,15 +62,11 @@ pub fn Recheck.new(moved_count: Int, changes: [Change]) -> Recheck {
   spec sorted = places
   places.dedup_by(place => place.pair)
   proof places_are_thinned(sorted)
-  prove every place in sorted {
-    0 <= place.index < changes.size and place == Place.of(changes[place.index], place.index)
-  }
 
   prove every place in places {
     0 <= place.index < changes.size and place == Place.of(changes[place.index], place.index)
   }
 
-  prove every index in 0..changes.size { sorted.has(unsorted[index]) }
   prove every index in 0..changes.size {
     any place in places { place.pair == unsorted[index].pair }
   }

@@ -84,8 +84,6 @@ inline fn Listing.add_part(
 
   (first, last) = reach.corner_cells(level)
   for z in Int(first.z)..Int(last.z) + 1 {
-    invariant @extends(old self), @lists_up_to(part, first, last, first.x, first.y, z)
-
     for y in Int(first.y)..Int(last.y) + 1 {
       invariant @extends(old self), @lists_up_to(part, first, last, first.x, y, z)
 
@@ -111,7 +109,6 @@ inline fn Listing.add(edit self, edit number: u32, cell: Cell, part: PartId) {
 
   @counts[number] += 1
   @entries.push((number, part))
-  prove @entries[@entries.size - 1] == (number, part)
 }
 
 // A counting sort. Each count becomes its cell's end, and is moved back to its start.
@@ -136,15 +133,11 @@ inline fn Batch.sorted(take listing: Listing, lowest_level: Level) -> Batch {
   for at, (k, part) in reverse entries {
     invariant parts.size == total, are_sorted_from(at, entries, ends, starts, parts)
 
-    spec (old_starts, old_parts) = (starts, parts)
     starts[k] -= 1
     parts[starts[k]] = part
-    proof one_more_is_sorted(at, entries, counts, ends, old_starts, old_parts, starts, parts)
   }
 
-  prove every k in 0..starts.size { starts[k] == end_before(ends, k) }
   starts.push(total)
-  prove every k in 0..ends.size { starts[k + 1] == ends[k] }
   Batch { cells: found, starts, parts, lowest_level }
 }
 
@@ -282,7 +275,6 @@ inline fn Census.add_group(edit self, batches: [Batch], number: u32, index: u32)
 
   edit one = @occupied[place.start]
   group = Group { batch: number, index, earlier: one.last_group }
-  proof chains_are_kept(batches, @groups, group)
   @groups.push(group)
   one.count += batch.starts[index + 1] - batch.starts[index]
   one.last_group = u32(@groups.size)

@@ -78,8 +78,6 @@ pub fn check(
     seen.push(take one.sightings)
   }
 
-  prove are_all(model, found)
-
   // The watch lists are given every pair that could clash without either part leaving its margin.
   prove every pair: Pair {
     pair.second >= model.shapes.count
@@ -128,7 +126,6 @@ simd fn search(
   var found = Findings { clashes: [], sightings: Sightings.new(limits) }
   var candidates = List<Pair>(), sweep = grid.sweep_from(model.shapes, first_block)
   for at in first_block..end_block {
-    invariant are_real(model, found.clashes), sweep.is_for(grid, model.shapes)
     invariant every done in first_block..at {
       every pair: Pair {
         if grid.is_due(model.shapes, done, pair) {
@@ -175,7 +172,6 @@ simd fn Findings.compare(edit self, model: Model, candidates: [Pair]) {
   }
 
   for at, pair in candidates {
-    invariant if are_real(model, old @clashes) { are_real(model, @clashes) }
     invariant every done: Pair {
       if candidates[..at].has(done) or (old self).account_for(model, done) {
         @account_for(model, done)

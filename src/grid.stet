@@ -44,7 +44,6 @@ pub fn Grid.new(shapes: Shapes, crowd_limit: Int) -> Grid {
   occupied = filing.occupied
   starts = lists.boundaries(occupied, 0, one => Int(one.count).ceil_div(lane_count))
   block_count = starts[occupied.size]
-  prove is_rising(starts)
 
   // The other half is for cells that outgrow their blocks.
   var all_blocks = List.filled(2 * block_count, blocks.empty)
@@ -133,9 +132,6 @@ inline fn put(edit out: [Block], count: Size, part: PartId, footprint: Footprint
   }
 
   out[count / lane_count].set(count % lane_count, part, footprint)
-  prove every entry: Entry {
-    if entry.matches(part, footprint) { entry.is_at(out[count / lane_count], count % lane_count) }
-  }
 }
 
 // Tells the table where each cell's blocks are, and returns a bit for each level that has a cell.
@@ -151,10 +147,6 @@ fn enter_all(edit table: CellTable, occupied: [Occupied], starts: [Int]) -> u32 
 
   var levels: u32 = 0
   for k, one in occupied {
-    invariant every j in 0..k {
-      is_entered(table, levels, occupied[j].cell, starts[j], starts[j + 1])
-    }
-
     table.set_entries(one.cell, Run {
       start: u32(starts[k]),
       count: u32(starts[k + 1] - starts[k]),
@@ -182,8 +174,6 @@ fn link_ancestors(edit table: CellTable, cell: Cell) {
 
   var child = cell
   while child.parent() is some(parent) {
-    invariant every other: Cell { table.entries_of(other) == (old table).entries_of(other) }
-
     is_linked = table.add_child(parent, child.child_bit())
     if is_linked { return }
     child = parent
@@ -243,8 +233,6 @@ pub inline fn Grid.add_pairs(
   }
 
   while @first_starts[sweep.cell_number + 1] <= at {
-    invariant sweep.is_for(self, model.shapes), @first_starts[sweep.cell_number] <= at
-
     sweep.cell_number += 1
     @find_seniors(proof_only(model.shapes), @first_cells[sweep.cell_number], edit sweep.seniors)
   }
@@ -263,10 +251,6 @@ pub inline fn Grid.add_pairs(
 
     invariant every own in start..min(turn, at + 1) {
       are_listed(pairs, model.joins, @blocks[at], @blocks[own], own == at)
-    }
-
-    invariant every k in 0..turn - at - 1 {
-      are_listed(pairs, model.joins, @blocks[at], sweep.seniors[k], false)
     }
 
     other = if turn <= at { @blocks[turn] } else { sweep.seniors[turn - at - 1] }
@@ -297,10 +281,6 @@ inline fn add_meetings(
 
   met = unjoined_meetings(joins, block, other, is_same)
   for lane in each_lane(nonzero(met)) {
-    invariant every pair: Pair {
-      if (old pairs).has(pair) { pairs.has(pair) }
-    }
-
     invariant every done in 0..lane_count {
       has_lane(_rest.left, done) or has_pairs(pairs, block.parts[done], other, met[done], 0)
     }
@@ -332,19 +312,11 @@ inline fn unjoined_meetings(
   var met = block.sift(other)
   if is_same {
     for lane in 0..lane_count {
-      invariant every one in 0..lane_count {
-        has_meetings(met[one], joins, block, one, other, one < lane)
-      }
-
       met[lane] = blocks.without(met[lane], blocks.lanes_from(lane))
     }
   }
 
   for lane in each_lane(nonzero(met)) {
-    invariant every one in 0..lane_count {
-      has_meetings(met[one], joins, block, one, other, is_same)
-    }
-
     met[lane] = blocks.without(met[lane], other.lanes_with(joins.some_partners(block.parts[lane])))
   }
 
@@ -430,9 +402,6 @@ inline fn push(edit out: List<Block>, count: Size, part: PartId, footprint: Foot
   }
 
   if count % lane_count == 0 { out.push(blocks.empty) }
-  prove every entry: Entry {
-    if is_among(old out, count, entry) { is_among(out, count, entry) }
-  }
 
   put(edit out, count, part, footprint)
 }

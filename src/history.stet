@@ -138,7 +138,6 @@ pub inline fn History.record(edit self, round: u16, part: PartId, was: Shape, no
   if now == was.bounds { return }
   earlier = @last_move(part)
   @moves.push(Move { part, round, earlier, before: was.bounds })
-  proof move_is_added(old @moves, @moves)
   @moved_counts[round] += 1
 
   edit mark = @marks[place_in_zone(part)]

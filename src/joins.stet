@@ -110,8 +110,6 @@ inline fn renumber(edit out: [Places], from: [Places], first: PartId) {
   claim every index in 0..out.size { is_renumbered(out[index], from[index], first) }
 
   for index, [a, b] in from {
-    invariant every done in 0..index { is_renumbered(out[done], from[done], first) }
-
     out[index] = [if a == 0 { 0 } else { a + first }, if b == 0 { 0 } else { b + first }]
   }
 }
@@ -125,12 +123,6 @@ fn copy_spilled(edit spilled: Set<Pair>, pieces: [Joins], starts: [Int]) {
   }
 
   for k, piece in pieces {
-    invariant every pair: Pair {
-      spilled.has(pair)
-        == ((old spilled).has(pair)
-          or any j in 0..k { has_from(pieces[j].spilled, starts[j], pair) })
-    }
-
     first = PartId(starts[k])
     spec before = spilled
     for pair in piece.spilled {
@@ -170,15 +162,9 @@ pub fn Joins.add_all(edit self, batches: [List<Pair>]) {
     @holds(pair) == ((old self).holds(pair) or any pairs in batches { pairs.has(pair) })
   }
 
-  for k, pairs in batches {
-    invariant @part_count == old @part_count
-    invariant every pair: Pair {
-      @holds(pair) == ((old self).holds(pair) or any done in batches[..k] { done.has(pair) })
-    }
-
+  for pairs in batches {
     spec before = self
     for at, pair in pairs {
-      invariant @part_count == old @part_count
       invariant every other: Pair {
         @holds(other) == (before.holds(other) or pairs[..at].has(other))
       }

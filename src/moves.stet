@@ -42,16 +42,17 @@ pub fn make_all(edit all: Shapes, edit histories: [History], edit is_due: [Bool]
 
   pending = deal(rounds, histories.size, edit is_due)
   all.each_zone(edit histories, (number, edit zone, edit packed, edit unpacked) => {
-    invariant all.count == old all.count, histories.size == old histories.size
-    invariant every part: PartId {
-      if part < all.count and zone_of(part) < number {
-        is_replayed(histories[zone_of(part)], part, all.at(part), (old all).at(part), rounds)
+    // The zones before this one are done, and the others haven't been touched.
+    invariant all.count == old all.count,
+      histories.size == old histories.size,
+      every part: PartId {
+        part >= all.count
+          or if zone_of(part) < number {
+            is_replayed(histories[zone_of(part)], part, all.at(part), (old all).at(part), rounds)
+          } else {
+            all.at(part) == (old all).at(part)
+          }
       }
-    }
-
-    invariant every part: PartId {
-      if part < all.count and zone_of(part) >= number { all.at(part) == (old all).at(part) }
-    }
 
     make_in_zone(number, pending[number], rounds, edit zone, edit packed, edit unpacked)
   })
@@ -65,17 +66,9 @@ fn deal(rounds: [Round], zone_count: Size, edit is_due: [Bool]) -> List<List<Pen
 
   var dealt = List.filled_by(zone_count, _ => List<Pending>())
   for number, round in rounds {
-    invariant dealt.size == zone_count
-    invariant every zone, pending in dealt { is_dealt(pending, zone, rounds, number, 0) }
-
-    for index, part in round.parts {
-      invariant every k in 0..index { round.parts[k] < is_due.size and is_due[round.parts[k]] }
-
-      is_due[part] = true
-    }
+    for part in round.parts { is_due[part] = true }
 
     for index, part in reverse round.parts {
-      invariant dealt.size == zone_count
       invariant every zone, pending in dealt { is_dealt(pending, zone, rounds, number + 1, index) }
       invariant every k in 0..round.parts.size {
         round.parts[k] < is_due.size
@@ -117,7 +110,6 @@ simd fn make_in_zone(
   zone.start_batch(if pending.is_empty() { 0 } else { rounds.size })
   for one in pending.first_items(prefetch_distance) { prefetch(one, rounds, zone, packed) }
   for at, Pending { round, part, index } in pending {
-    invariant packed.size == old packed.size
     invariant every other: PartId {
       if zone_of(other) == number and place_in_zone(other) < packed.size {
         follows(

@@ -29,10 +29,6 @@ pub fn Finder.batch_size(self, rounds: [Round]) -> Int {
 
   var count = 0, measured = 0
   while count < min(rounds.size, @batch_rounds) and measured <= history.max_earlier_moves {
-    invariant 0 <= count <= rounds.size
-    invariant measured == rounds[..count].sum(round => round.parts.size),
-      is_a_batch(rounds[..count])
-
     measured += rounds[count].parts.size
     count += 1
   }
@@ -155,11 +151,7 @@ fn Finder.compare_moves(self, round_count: Size) -> List<Recheck> {
 
   runs = by_round(round_count, found)
   rechecks = parallel.filled_by(round_count, round => recheck_of(moved_counts[round], runs[round]))
-  prove every k in 0..jobs.size {
-    @are_real_changes(found[k]) and every move in jobs[k] { @has_changes_of(found[k], move) }
-  }
 
-  prove every round in 0..round_count { sums_up(rechecks[round].changes, runs[round]) }
   prove every round in 0..round_count {
     tells_changes(@model, @zones, @watch, round, rechecks[round].changes)
   } by {
@@ -177,25 +169,9 @@ fn jobs_for(zones: [History]) -> List<[Move]> {
   }
 
   var jobs = List<[Move]>()
-  for k, zone in zones {
-    invariant every done in zones[..k] {
-      every move in done.moves {
-        any job in jobs { job.has(move) }
-      }
-    }
-
+  for zone in zones {
     var left = zone.moves[..]
     while not left.is_empty() {
-      invariant every done in zones[..k] {
-        every move in done.moves {
-          any job in jobs { job.has(move) }
-        }
-      }
-
-      invariant every move in zone.moves {
-        left.has(move) or any job in jobs { job.has(move) }
-      }
-
       size = min(left.size, moves_per_job)
       jobs.push(left[..size])
       left = left[size..]
@@ -215,7 +191,6 @@ fn by_round(round_count: Size, found: [List<RoundChanges>]) -> List<List<[Change
 
   var runs = List.filled_by(round_count, _ => List<[Change]>())
   for k, job in found {
-    invariant runs.size == round_count
     invariant every round in 0..round_count {
       every change: Change {
         is_in_runs(runs[round], change)
@@ -225,7 +200,6 @@ fn by_round(round_count: Size, found: [List<RoundChanges>]) -> List<List<[Change
 
     spec before = runs
     for at, run in job {
-      invariant runs.size == round_count
       invariant every round in 0..round_count {
         every change: Change {
           is_in_runs(runs[round], change)
@@ -244,11 +218,7 @@ fn recheck_of(moved_count: Int, runs: [[Change]]) -> Recheck {
   claim sums_up(result.changes, runs)
 
   var all = List<Change>()
-  for k, run in runs {
-    invariant every change: Change { all.has(change) == is_in_runs(runs[..k], change) }
-
-    all.extend(run)
-  }
+  for run in runs { all.extend(run) }
 
   Recheck.new(moved_count, all)
 }
@@ -289,10 +259,6 @@ simd fn Finder.note_new(self, edit sightings: Sightings, candidates: [(PartId, P
 
   for (part, _) in candidates { @watch.prefetch_list(part) }
   for at, (part, other) in candidates {
-    invariant every pair: Pair {
-      if (old sightings).covers(pair) { sightings.covers(pair) }
-    }
-
     invariant every one in candidates[..at] { @has_noted(sightings, one.0, one.1) }
 
     if not @model.joins.has(part, other) and not (@watch.list_of(part) else []).has(other) {
@@ -317,7 +283,6 @@ simd fn Finder.find_changes(self, job: [Move]) -> List<RoundChanges> {
     (was, now) = @shapes_of(move)
     spec before = found
     for at in starts[k]..starts[k + 1] {
-      invariant @are_real_changes(found)
       invariant every round: Int {
         every change: Change {
           if has_change(before, round, change) { has_change(found, round, change) }
@@ -375,7 +340,6 @@ inline fn add_change(edit found: List<RoundChanges>, round: u16, change: Change)
 
   if found.last()?.round != round { found.push(RoundChanges { round, changes: [] }) }
   found[found.size - 1].changes.push(change)
-  prove found[found.size - 1].changes.has(change)
 }
 
 inline fn Finder.prefetch(self, part: PartId) {

@@ -34,19 +34,6 @@ spec fn is_on_the_way(start: Int, at: Int, end: Int) -> Bool {
   if start <= end { start <= at < end } else { at >= start or at < end }
 }
 
-// A slot's entries or children have changed.
-proof fn cells_are_kept(before: [Slot], after: [Slot], at: Size) {
-  require is_searchable(before), at < before.size, after.size == before.size
-  require every k in 0..before.size { k == at or after[k] == before[k] }
-  require after[at].cell == before[at].cell, after[at].cell != vacant
-
-  claim is_searchable(after)
-  claim every cell: Cell {
-    entries_in(after, cell)
-      == if cell == after[at].cell { after[at].entries } else { entries_in(before, cell) }
-  }
-}
-
 // A cell has been put where a search for it ended.
 proof fn cell_is_added(before: [Slot], after: [Slot], at: Size) {
   require is_searchable(before), at < before.size, after.size == before.size

@@ -80,43 +80,6 @@ spec fn are_sorted_from(
     }
 }
 
-proof fn one_more_is_sorted(
-  at: Size,
-  entries: [(u32, PartId)],
-  counts: [u32],
-  ends: [u32],
-  starts: [u32],
-  parts: [PartId],
-  new_starts: [u32],
-  new_parts: [PartId],
-) {
-  require are_counted(entries, counts), are_ends(ends, counts)
-  require are_sorted_from(at + 1, entries, ends, starts, parts)
-  require new_starts.size == starts.size, new_parts.size == parts.size
-  require every k in 0..starts.size { new_starts[k] == starts[k] - Int(k == entries[at].0) }
-  require new_starts[entries[at].0] < parts.size
-  require every i in 0..parts.size {
-    new_parts[i] == if i == new_starts[entries[at].0] { entries[at].1 } else { parts[i] }
-  }
-
-  claim are_sorted_from(at, entries, ends, new_starts, new_parts)
-
-  prove every k in 0..ends.size {
-    count_in(entries[..at + 1], k) == count_in(entries[..at], k) + Int(k == entries[at].0)
-  }
-
-  prove end_before(ends, entries[at].0) <= new_starts[entries[at].0] < ends[entries[at].0]
-  prove every k in 0..ends.size { not (starts[k] <= new_starts[entries[at].0] < ends[k]) }
-  prove new_parts[new_starts[entries[at].0]] == entries[at].1
-  prove every done in at + 1..entries.size {
-    has_between(new_parts, new_starts[entries[done].0], ends[entries[done].0], entries[done].1)
-  } by {
-    prove every i in 0..parts.size {
-      if starts[entries[done].0] <= i < ends[entries[done].0] { new_parts[i] == parts[i] }
-    }
-  }
-}
-
 spec fn chain_has(batches: [Batch], groups: [Group], link: Int, part: PartId) -> Bool {
   decreases max(link, 0)
   claim if result { 0 < link <= groups.size }
@@ -124,14 +87,6 @@ spec fn chain_has(batches: [Batch], groups: [Group], link: Int, part: PartId) ->
   group = groups.get(link - 1) else return false
   (group.batch < batches.size and batches[group.batch].group_has(group.index, part))
     or (group.earlier < link and chain_has(batches, groups, group.earlier, part))
-}
-
-proof fn chains_are_kept(batches: [Batch], groups: [Group], added: Group) {
-  claim every link in 0..=groups.size {
-    every part: PartId {
-      chain_has(batches, groups + [added], link, part) == chain_has(batches, groups, link, part)
-    }
-  }
 }
 
 spec fn Census.lists(self, batches: [Batch], cell: Cell, part: PartId) -> Bool {

@@ -27,6 +27,7 @@ proof fn some_job_has_it(model: Model, built: Grid, findings: [Findings], pair: 
       }
     }
   } else {
+    // The grid needn't propose it.
     cells.distant_parts_stay_clear(a, b)
   }
 }

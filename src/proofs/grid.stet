@@ -279,7 +279,6 @@ proof fn finer_finds_coarser(grid: Grid, shapes: Shapes, a: PartId, b: PartId) {
   (own, senior) = (entry_for(shapes, grid.finest, a, cell), entry_for(shapes, grid.finest, b, cell))
   entries_meet(own, senior)
   prove belongs_in(shapes.at(a), grid.finest, cell)
-  prove senior.is_senior(cell, coarse)
   prove every at in 0..grid.blocks.size {
     every lane in 0..lane_count {
       if own.is_at(grid.blocks[at], lane) { meets_senior(grid.blocks[at], a, senior) }
@@ -317,6 +316,24 @@ proof fn later_finds_earlier(grid: Grid, shapes: Shapes, a: PartId, b: PartId) {
   (start, end) = (grid.first_starts[k], grid.first_starts[k + 1])
   prove end <= grid.block_count
   prove is_between(grid.blocks, start, end, one) and is_between(grid.blocks, start, end, other)
+
+  // Whichever of the two entries is later meets the other.
+  prove every at in start..end {
+    every own in start..end {
+      every lane in 0..lane_count {
+        every own_lane in 0..lane_count {
+          if one.is_at(grid.blocks[at], lane) and other.is_at(grid.blocks[own], own_lane) {
+            if own < at or (own == at and own_lane < lane) {
+              are_met(grid.blocks[at], grid.blocks[own], own == at, a, b)
+            } else {
+              are_met(grid.blocks[own], grid.blocks[at], own == at, b, a)
+            }
+          }
+        }
+      }
+    }
+  }
+
   prove any at in start..end {
     any own in start..at + 1 {
       are_met(grid.blocks[at], grid.blocks[own], own == at, a, b)

@@ -43,21 +43,3 @@ spec fn are_marked(moves: [Move], marks: [Mark], earlier_count: u16) -> Bool {
       and moves[Int(mark.latest -% earlier_count) - 1].part == move.part
   }
 }
-
-proof fn move_is_added(before: [Move], after: [Move]) {
-  require after.size == before.size + 1, after[..before.size] == before
-
-  claim every round in 0..=max_rounds {
-    every part: PartId {
-      every now: Bounds {
-        added = after[before.size]
-        moved_from(after, round, part, now) == moved_from(
-          before,
-          round,
-          part,
-          if added.part == part and added.round >= round { added.before } else { now },
-        )
-      }
-    }
-  }
-}

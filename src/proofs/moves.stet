@@ -76,16 +76,11 @@ proof fn all_are_made(pending: [Pending], rounds: [Round], part: PartId, start: 
     left_by(pending, rounds, count, part, start) == bounds_after(rounds, count, part, start)
   }
 
-  none_is_before_the_first(pending, rounds, part, start)
   prove every count in 0..=rounds.size {
     left_by(pending, rounds, count, part, start) == bounds_after(rounds, count, part, start)
   } by {
     if count > 0 { one_round_is_made(pending, rounds, count - 1, part, start) }
   }
-}
-
-proof fn none_is_before_the_first(done: [Pending], rounds: [Round], part: PartId, start: Bounds) {
-  claim left_by(done, rounds, 0, part, start) == start
 }
 
 proof fn one_round_is_made(

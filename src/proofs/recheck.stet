@@ -151,10 +151,6 @@ proof fn round_is_told(
 
   claim tells_changes(finder.model, finder.zones, finder.watch, round, changes)
 
-  prove every kept in changes {
-    change_by(finder.model, finder.zones, round, kept.clash().pair) == kept
-  }
-
   prove every pair: Pair {
     if finder.watches(pair) and change_by(finder.model, finder.zones, round, pair) is some(change) {
       any job in found { has_change(job, round, change) }
@@ -169,12 +165,4 @@ proof fn a_change_needs_a_move(model: Model, zones: [History], round: Size, pair
   claim change_by(model, zones, round, pair) is none
     or has_moved(zones, round, pair.first)
     or has_moved(zones, round, pair.second)
-
-  stays_without_a_move(model, zones, round, pair.first)
-  stays_without_a_move(model, zones, round, pair.second)
-}
-
-proof fn stays_without_a_move(model: Model, zones: [History], round: Size, part: PartId) {
-  claim has_moved(zones, round, part)
-    or shape_before(model, zones, round, part) == shape_before(model, zones, round + 1, part)
 }
