@@ -344,6 +344,7 @@ inline fn add_change(edit found: List<RoundChanges>, round: u16, change: Change)
 
 inline fn Finder.prefetch(self, part: PartId) {
   @model.shapes.prefetch(part)
+  @model.joins.prefetch(part)
   @zones[zone_of(part)].prefetch(part)
 }
 
