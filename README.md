@@ -47,8 +47,9 @@ which finer cells lie in it, so a beam that moves can find the bolts that didn't
 
 A part is filed with a margin of up to 16 mm, and has a watch list of the parts whose margins come
 near its own. One that's measured a little off is only compared with those. One that strays farther
-is filed again and searched for. Rounds that have already arrived are rechecked together, up to 256
-at a time, and each is reported just as it would be alone.
+is filed again and searched for, in a finer grid if it has strayed into a crowd. Rounds that have
+already arrived are rechecked together, up to 256 at a time, and each is reported just as it would
+be alone.
 
 | In src/ | What it has |
 |-|-|
@@ -57,11 +58,15 @@ at a time, and each is reported just as it would be alone.
 | cell_table, blocks | The one flat hash table, and its cells' entries |
 | filing, grid | Filing parts, and finding their neighbors |
 | finder, recheck | The full check and the recheck, on all cores |
-| watch, history | The watch lists, and where parts were during a batch of rounds |
+| moves, history | Making a batch's moves, and where parts were in each of its rounds |
+| watch | The watch lists |
 | model, shapes, joins, labels, trades, lists | The model in memory |
 | input, pieces | Reading a file or a pipe in pieces, on all cores |
 | scan, lines | The quick reader for a usual line, and the full rules for any line |
 | model_file, recent_names, survey, report, main | The two kinds of file, the report and the command |
+| proofs/ | Lemmas, and the terms that they use |
+
+`stet doc src/grid.stet --code` prints a file without its proofs.
 
 ## Speed
 `python3 bench/site.py FOLDER` writes a site of 2 million parts and 3.5 million joins, with 2,000
@@ -76,24 +81,59 @@ src/main.counts tunes the build to that site and some unusual models. After a la
 again with `stet build --profile`.
 
 ## What's proved
-- Two parts are judged to clash exactly when they overlap or one is inside the other's clearance.
-  The clearance that's reported is the larger one, and the distance is right to the micrometer below.
+The proofs start from the parts, joins and rounds that are in memory, and stop at the lists that are
+handed to the printer. They're about runs that finish: none says that the program can't crash or
+hang.
+
+**Two parts**
+- They're judged to clash exactly when they overlap or one is inside the other's clearance. The
+  clearance that's reported is the larger one, and the distance is right to the micrometer below.
+- An overlap's depth is the shortest move along an axis that would part the two.
 - The verdict doesn't depend on which part comes first, and more clearance never hides a clash.
-- In the full check, a pair that the table of joins holds is never judged to clash, and the verdict
-  on any other pair comes from their two shapes alone.
-- The list of all clashes is sorted worst first, and sorting loses and repeats none.
-- At any grid level, two parts that clash share exactly one cell where their footprints say to
-  compare them. A part that touches a cell touches its parent too.
-- Two parts with room to spare can't clash until they've moved or grown by more than that in all.
+
+**The full check** (`finder.check`)
+- It lists just what comparing every pair would: no clash is missed or made up, and no pair is
+  listed twice. That covers the filing, the hash table, the sifting, and parts at different levels.
+- A pair is exempt exactly when the table of joins holds it, and that table holds just the pairs
+  that were added to it.
+- The list is worst first, with ties in the model's order.
+
+**The recheck** (`Finder.recheck`)
+- Each part ends up where its last measurement says, and the others stay where they were.
+- Each change that's reported is just how that pair's verdict differs before and after the round,
+  even in a batch of rounds. A joined pair is never reported.
+- No change is missed between two parts that are on each other's watch lists. That every pair which
+  changes is on them, or else is searched for, is only tested.
+- A round's new and changed clashes come worst first, and then the cleared ones, with none twice.
+- With `--full`, the list takes in just those changes, and stays worst first.
+- No batch has more measurements before its last round than a zone has room to count.
+
+**The margins,** as separate steps that no proof puts together
+- The full check asks for a watch on every pair that isn't joined and could clash without either
+  part leaving its margin.
+- When a part moves, either it's put down to be filed again, or it's still within its margin and
+  the leeway that's noted for it is no more than what's left.
+- Parts can't clash within their margins unless their reaches meet. A reach is the box that a part
+  is filed by, with its clearance and margin.
 
 ## What's only tested
-That the whole search finds just what comparing every pair would, each clash once, is tested and not
-proved. That includes seeing a coarse part's footprint from a finer cell, and passing over joined
-pairs early. The recheck is only tested too, with its watch lists and its handling of joins. Both are
-compared with a separate all-pairs finder (src/plain.tests), on random buildings with parts of every
-size. Reading is compared with plain readers that go a line at a time, on untidy and damaged files.
+- **That the recheck misses nothing.** Storing the watch lists, filing and removing strays, and
+  searching around a part are compared with plain lists. The whole recheck is compared with a
+  separate all-pairs finder (src/plain.tests), on random buildings with parts of every size, and on
+  parts that use up their margins to the micrometer.
+- **Reading,** which includes refusing bad lines, finding the parts that a join or a measurement
+  names, and storing the shapes that were read. It's compared with plain readers that go a line at a
+  time, on untidy and damaged files.
+- **Printing,** the counts in the headings, and the exit codes.
+- **Time, and large inputs.** These scripts run the built program:
 
-The tables of cells, joins and names, the packing of shapes, the depth of an overlap, the order of a
-round's changes and printing are also only tested. test/large.sh runs a million parts and 20,000
-rounds through the built program, and test/moves.sh checks that 600 rounds of changes add up to a
-fresh check. Indexes and sums are checked at run time.
+| In test/ | What it tries |
+|-|-|
+| large.sh | A million parts and 20,000 rounds, and bad lines deep in large files |
+| moves.sh | That 600 rounds of changes add up to a fresh check |
+| batches.sh | Batches with as many moves as a zone can count |
+| awkward.sh | One part measured a million times in a round, and a million parts that gather |
+| run.sh | Exit codes, and a live pipe |
+
+Indexes, sums and each `require` are checked at run time, where the compiler can't show that they
+hold. A run that fails one stops with a panic.

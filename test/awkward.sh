@@ -10,7 +10,9 @@ expect_report() {
 
 # One round measures a part again and again, at two places. Only the last counts.
 printf 'part a t 0 0 0 10 10 10 0\npart b t 105 0 0 120 15 15 0\njoin a b\n' > model
-awk 'BEGIN { for (n = 1; n < 1000000; n++) print "move a", n % 2 * 100, 0, 0, n % 2 * 100 + 10, 10, 10 }' > survey
+awk 'BEGIN {
+  for (n = 1; n < 1000000; n++) print "move a", n % 2 * 100, 0, 0, n % 2 * 100 + 10, 10, 10
+}' > survey
 expect_report 'one part, measured many times' <<END
 Model: 2 parts, 0 clashes
 

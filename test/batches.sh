@@ -18,7 +18,8 @@ try() {
       moved = size[round % kinds + 1]; up = round % 2
       for (p = 0; p < moved; p++) print "move p" p, corners(p, raised[p] = !raised[p]) > "survey"
       print "" > "survey"
-      print "\nRound " round ": " moved " parts moved " (up ? "1 clash" : "0 clashes") " now" > "expected"
+      left = up ? "1 clash" : "0 clashes"
+      print "\nRound " round ": " moved " parts moved " left " now" > "expected"
       print (up ? "new      " : "cleared  ") "overlap    p0 (t) and lid (t): 1 mm deep" > "expected"
     }
   }'

@@ -42,7 +42,7 @@ expect_refusal() {
   shift
   code=0
   "$PROGRAM" "$@" > out 2> err || code=$?
-  [ "$code" = 2 ] && [ "$(cat err)" = "clash-finder: $message" ] || { echo "$code: $(cat err)"; exit 1; }
+  [ "$code $(cat err)" = "2 clash-finder: $message" ] || { echo "$code $(cat err)"; exit 1; }
 }
 
 awk '{ print } NR == 1000000 { print "join beam0 nut" }' model > bad
@@ -51,7 +51,10 @@ awk '{ print } NR == 1000000 { print "part beam7 steel 0 0 0 1 1 1 0" }' model >
 expect_refusal "bad:1000001: there's already a part called beam7" bad
 
 # The rounds before it are all reported.
-awk 'BEGIN { for (n = 1; n <= 400000; n++) print "move beam0 -200000 0 0 -160000 300 600" (n % 1000 ? "" : "\n") }' > bad
+awk 'BEGIN {
+  line = "move beam0 -200000 0 0 -160000 300 600"
+  for (n = 1; n <= 400000; n++) print line (n % 1000 ? "" : "\n")
+}' > bad
 printf 'move beam0\n\n' | cat - raise >> bad
 expect_refusal 'bad:400401: expected `move NAME X0 Y0 Z0 X1 Y1 Z1`' model bad
 expect_count 400 '^Round .*: 0 parts moved, 20,000 clashes now$'
