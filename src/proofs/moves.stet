@@ -76,23 +76,43 @@ proof fn all_are_made(pending: [Pending], rounds: [Round], part: PartId, start: 
     left_by(pending, rounds, count, part, start) == bounds_after(rounds, count, part, start)
   }
 
-  prove every count in 0..=rounds.size {
+  made_up_to(pending, rounds, rounds.size, part, start)
+}
+
+proof fn made_up_to(pending: [Pending], rounds: [Round], end: Int, part: PartId, start: Bounds) {
+  require is_dealt(pending, zone_of(part), rounds, rounds.size, 0), 0 <= end <= rounds.size
+  decreases end
+
+  claim every count in 0..=end {
     left_by(pending, rounds, count, part, start) == bounds_after(rounds, count, part, start)
-  } by {
-    if count > 0 { one_round_is_made(pending, rounds, count - 1, part, start) }
   }
+
+  none_is_before_the_first(pending, rounds, part, start)
+  if end == 0 { return }
+  made_up_to(pending, rounds, end - 1, part, start)
+  one_round_is_made(pending, rounds, end - 1, part, start)
+
+  // The last round has a measurement of the part just when one was dealt.
+  prove rounds[end - 1].parts.has(part)
+    == pending.any(one => one.round == end - 1 and one.part == part)
+  prove left_by(pending, rounds, end, part, start) == bounds_after(rounds, end, part, start)
+}
+
+proof fn none_is_before_the_first(done: [Pending], rounds: [Round], part: PartId, start: Bounds) {
+  claim left_by(done, rounds, 0, part, start) == start
 }
 
 proof fn one_round_is_made(
   done: [Pending],
   rounds: [Round],
-  number: Size,
+  number: Int,
   part: PartId,
   start: Bounds,
 ) {
-  require every k, one in done {
-    one.stands(rounds) and every j in 0..k { done[j].round <= one.round }
-  }
+  require number >= 0,
+    every k, one in done {
+      one.stands(rounds) and every j in 0..k { done[j].round <= one.round }
+    }
 
   claim if not done.any(one => one.round == number and one.part == part) {
     left_by(done, rounds, number + 1, part, start) == left_by(done, rounds, number, part, start)
