@@ -247,3 +247,34 @@ test "a part that strays again and again leaves no trail, and shrinks the next b
   expect entry_count == 2
   expect sizes == [1, 2, 4, 8, 16, 32, 64, 128, 256, 128, 256, 105]
 }
+
+// Follows a survey as main does, and returns the rounds' changes as they were handed over.
+fn follow_survey(edit finder: Finder, rounds: [Round]) -> List<List<Recheck>> {
+  var left = rounds, handed = List<List<Recheck>>()
+  while not left.is_empty() {
+    count = finder.batch_size(left)
+    handed.push(finder.recheck(left[..count], () => {}))
+    left = left[count..]
+  }
+
+  handed
+}
+
+fn change_count(rechecks: [Recheck]) -> Int { rechecks.sum(one => one.changes.size) }
+
+test "busy rounds that follow quiet ones aren't all held at once" {
+  var model = "part beam t 0 0 9 80000 10 19 0\n"
+  for n in 0..2000 {
+    model.add("part stud{n} t {n * 40} 0 0 {n * 40 + 10} 10 10 0\n")
+  }
+
+  rounds = List.filled_by(511, n => {
+    z = if n < 255 { 9000 } else { 9000 - n % 2 * 1000 }
+    reading.round_of([(0, box_at(0, z, 80_000_000))])
+  })
+
+  var finder = check(reading.read_model(model)).0
+  counts = follow_survey(edit finder, rounds).map(rechecks => change_count(rechecks))
+  expect counts.sum() == 256 * 2000
+  expect (counts.max() else 0) < 150_000
+}
