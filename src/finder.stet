@@ -30,6 +30,8 @@ pub type Finder {
   // Room to tick off a round's parts.
   is_due: List<Bool>,
   batch_rounds: Int where 1 <= it <= max_batch_rounds,
+  // How many changes may be held at once, besides one round's.
+  change_limit: Size,
 }
 
 // Checks the whole model. It also returns every clash, worst first. The limits only affect how much
@@ -38,6 +40,7 @@ pub fn check(
   take model: Model,
   crowd_limit: Int = filing.usual_crowd_limit,
   limits: Limits = watch.usual_limits,
+  change_limit: Size = usual_change_limit,
 ) -> (Finder, List<Clash>) {
   claim identical(result.0.model, old model)
   claim is_worst_first(result.1), is_in_order(result.1)
@@ -91,7 +94,7 @@ pub fn check(
   )
   zones = List.filled_by(model.shapes.zone_count(), _ => History.new())
   is_due = List.filled(model.shapes.count, false)
-  (Finder { model, grid, watch: watching, zones, is_due, batch_rounds: 1 }, found)
+  (Finder { model, grid, watch: watching, zones, is_due, batch_rounds: 1, change_limit }, found)
 }
 
 // Whether they include each clash that comparing every pair would find.

@@ -5,7 +5,11 @@ import ./plain { Building, PlainClash, PlainPart }
 
 // With a crowd limit of 0, two small parts in one cell are enough to bring in a finer grid. With
 // low limits on the watch lists, some parts lose theirs.
-fn check_building(edit rng: random.Rng, building: Building) -> (Finder, List<Clash>) {
+fn check_building(
+  edit rng: random.Rng,
+  building: Building,
+  change_limit: Size = usual_change_limit,
+) -> (Finder, List<Clash>) {
   crowd_limit = 100 * rng.below(2)
   limits = if rng.below(2) == 0 {
     Limits { ..watch.usual_limits, average: 1000 }
@@ -13,7 +17,7 @@ fn check_building(edit rng: random.Rng, building: Building) -> (Finder, List<Cla
     Limits { per_part: u16(rng.below(8)), average: rng.below(8), per_job: rng.below(100) }
   }
 
-  check(reading.read_model(building.model_file()), crowd_limit, limits)
+  check(reading.read_model(building.model_file()), crowd_limit, limits, change_limit)
 }
 
 fn as_plain(clash: Clash) -> PlainClash {
@@ -97,6 +101,23 @@ fn plain_changes(before: [PlainClash], after: [PlainClash]) -> List<PlainChange>
   changes
 }
 
+// Returns a round of that many measurements, with how many parts it moves and what it changes.
+fn any_round(
+  edit rng: random.Rng,
+  edit building: Building,
+  count: Size,
+) -> (Round, (Int, List<PlainChange>)) {
+  earlier = building
+  round = reading.round_of(List.filled_by(count, _ => {
+    index = building.measure_any(edit rng)
+    (PartId(index), bounds_of(building.parts[index]))
+  }))
+
+  var moved_count = 0
+  for index, part in building.parts { moved_count += Int(part != earlier.parts[index]) }
+  (round, (moved_count, plain_changes(earlier.clashes(), building.clashes())))
+}
+
 test "a recheck reports just what checking everything again would" (seed: u64, size: u8) {
   var rng = random.new(seed)
   var building = plain.any_building(edit rng, 1 + size % 32)
@@ -105,15 +126,10 @@ test "a recheck reports just what checking everything again would" (seed: u64, s
     // Some rounds are rechecked alone, and some together.
     var rounds = List<Round>(), expected = List<(Int, List<PlainChange>)>()
     for _ in 0..=rng.below(3) {
-      earlier = building
-      rounds.push(reading.round_of(List.filled_by(rng.below(12), _ => {
-        index = building.measure_any(edit rng)
-        (PartId(index), bounds_of(building.parts[index]))
-      })))
-
-      var moved_count = 0
-      for index, part in building.parts { moved_count += Int(part != earlier.parts[index]) }
-      expected.push((moved_count, plain_changes(earlier.clashes(), building.clashes())))
+      count = rng.below(12)
+      (round, outcome) = any_round(edit rng, edit building, count)
+      rounds.push(round)
+      expected.push(outcome)
     }
 
     expect finder
@@ -277,4 +293,27 @@ test "busy rounds that follow quiet ones aren't all held at once" {
   counts = follow_survey(edit finder, rounds).map(rechecks => change_count(rechecks))
   expect counts.sum() == 256 * 2000
   expect (counts.max() else 0) < 150_000
+}
+
+test "no survey holds more changes than the limit and one round's, or loses any" (seed: u64) {
+  var rng = random.new(seed)
+  var building = plain.any_building(edit rng, 1 + rng.below(24))
+  limit = rng.below(1 << rng.below(7))
+  var finder = check_building(edit rng, building, limit).0
+  var rounds = List<Round>(), expected = List<(Int, List<PlainChange>)>()
+  for _ in 0..6 {
+    // Each spell of rounds is quiet, or has a few measurements, or many.
+    most = [0, 2, 12][rng.below(3)]
+    for _ in 0..rng.below(16) {
+      count = rng.below(most + 1)
+      (round, outcome) = any_round(edit rng, edit building, count)
+      rounds.push(round)
+      expected.push(outcome)
+    }
+  }
+
+  handed = follow_survey(edit finder, rounds)
+  expect handed.flatten().map(one => (one.moved_count, one.changes.map(as_plain_change)))
+    == expected
+  for rechecks in handed { expect change_count(rechecks[..rechecks.size - 1]) <= limit }
 }

@@ -14,7 +14,7 @@ const prefetch_distance = 32
 // A batch's changes are all in memory together, and a part that strays again and again in one is in
 // the grid many times over. So batches grow from one round, and shrink if they have much of either.
 const max_batch_rounds = history.max_rounds
-const max_batch_changes = 1 << 16
+const usual_change_limit = 1 << 16
 const harmless_repeats = 64
 
 // Whether a zone can number all of these rounds' moves, even if the last moves each of its parts.
@@ -120,7 +120,7 @@ fn Finder.finish_recheck(
   @watch.add(seen)
   rechecks = @compare_moves(round_count)
 
-  is_heavy = rechecks.sum(one => one.changes.size) > max_batch_changes
+  is_heavy = rechecks.sum(one => one.changes.size) > @change_limit
     or @zones.sum(zone => zone.repeat_count) > harmless_repeats + arrivals.size / 2
   next_size = if is_heavy { round_count / 2 } else { max(@batch_rounds, 2 * round_count) }
   @batch_rounds = next_size.clamp(1, max_batch_rounds)
