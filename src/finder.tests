@@ -101,6 +101,11 @@ fn plain_changes(before: [PlainClash], after: [PlainClash]) -> List<PlainChange>
   changes
 }
 
+fn Finder.recheck_all(edit self, rounds: [Round]) -> List<Recheck> {
+  stages = @start_batch(rounds, () => {})
+  stages.flat_map(stage => @recheck(stage))
+}
+
 // Returns a round of that many measurements, with how many parts it moves and what it changes.
 fn any_round(
   edit rng: random.Rng,
@@ -132,8 +137,7 @@ test "a recheck reports just what checking everything again would" (seed: u64, s
       expected.push(outcome)
     }
 
-    expect finder
-        .recheck(rounds, () => {})
+    expect finder.recheck_all(rounds)
         .map(one => (one.moved_count, one.changes.map(as_plain_change)))
       == expected
     expect check(finder.model).1.map(as_plain) == building.clashes()
@@ -166,12 +170,10 @@ test "a beam that moves finds a bolt that didn't" {
   planned = finder.model.shapes.get(0).bounds
   raised = Bounds { ..planned, z: Extent { low: 12_000, high: 612_000 } }
   clash = Clash { pair: Pair.of_parts(0, 1), severity: :overlap(2000) }
-  expect finder
-      .recheck([reading.round_of([(0, raised)])], () => {})
+  expect finder.recheck_all([reading.round_of([(0, raised)])])
       .map(one => (one.moved_count, one.changes))
     == [(1, [:appeared(clash)])]
-  expect finder
-      .recheck([reading.round_of([(0, planned)])], () => {})
+  expect finder.recheck_all([reading.round_of([(0, planned)])])
       .map(one => (one.moved_count, one.changes))
     == [(1, [:cleared(clash)])]
 }
@@ -195,7 +197,7 @@ fn follow_steps(
   }
 
   found = rounds.chunks(if is_batched { rounds.size } else { 1 })
-    .map(batch => finder.recheck(batch, () => {}))
+    .map(batch => finder.recheck_all(batch))
     .flatten()
   expect found.map(one => one.changes.map(as_plain_change)) == expected
   expected
@@ -238,7 +240,7 @@ test "a beam that strays next to many bolts finds them all when it settles on th
     check(reading.read_model(model), limits: Limits { ..watch.usual_limits, average: 1000 }).0
   for (z, growth) in [(11_000, 0), (9000, bolt_count), (900_000, -bolt_count)] {
     round = reading.round_of([(0, box_at(0, z, bolt_count * 40_000))])
-    expect finder.recheck([round], () => {})[0].growth() == growth
+    expect finder.recheck_all([round])[0].growth() == growth
   }
 
   expect (finder.watch.list_of(0) is none) == (bolt_count > 1000)
@@ -250,11 +252,13 @@ test "a part that strays again and again leaves no trail, and shrinks the next b
   var left = rounds[..], sizes = List<Int>()
   while not left.is_empty() {
     count = finder.batch_size(left)
-    _ = finder.recheck(left[..count], () => {})
+    _ = finder.recheck_all(left[..count])
     left = left[count..]
     sizes.push(count)
   }
 
+  // The places that it left in one batch are cleared as the next starts.
+  _ = finder.recheck_all([])
   var entry_count = 0
   everywhere = Reach.of_shape(Shape { bounds: box_at(0, 0, 200_000_000), clearance: 0 })
   finder.grid.each_neighbor([Filed { part: 0, reach: everywhere }], (_, _) => { entry_count += 1 })
@@ -269,7 +273,8 @@ fn follow_survey(edit finder: Finder, rounds: [Round]) -> List<List<Recheck>> {
   var left = rounds, handed = List<List<Recheck>>()
   while not left.is_empty() {
     count = finder.batch_size(left)
-    handed.push(finder.recheck(left[..count], () => {}))
+    stages = finder.start_batch(left[..count], () => {})
+    for stage in stages { handed.push(finder.recheck(stage)) }
     left = left[count..]
   }
 

@@ -37,7 +37,7 @@ pub type History {
   // The rest are for this batch.
   pub readonly moves: List<Move> = [],
   // How many parts ended each round somewhere else than they began it.
-  pub readonly moved_counts: List<Int> = [],
+  moved_counts: List<Int> = [],
   // The places that parts have strayed to, and those that strays have left.
   pub readonly arrivals: List<Filed> = [],
   pub readonly vacated: List<Placed> = [],
@@ -65,6 +65,20 @@ pub fn History.start_batch(edit self, round_count: Size) {
   @earlier_move_count = @earlier_move_count +% Link(@moves.size)
   (@moves, @arrivals, @vacated, @repeat_count) = ([], [], [], 0)
   @moved_counts = List.filled(round_count, 0)
+}
+
+// Returns the moves of the rounds from `first` up to `end`.
+pub fn History.moves_in(self, first: Int, end: Int) -> [Move] {
+  claim every move in @moves {
+    if first <= move.round < end { result.has(move) }
+  }
+
+  start = @moves.partition_point(move => move.round < first)
+  @moves[start..@moves.partition_point(move => move.round < end)]
+}
+
+pub inline fn History.moved_count(self, round: Int) -> Int {
+  if @moves.is_empty() { 0 } else { @moved_counts[round] }
 }
 
 pub inline fn History.prefetch(self, part: PartId) { @marks.prefetch(place_in_zone(part)) }

@@ -77,7 +77,7 @@ type Tally {
   full_list: List<Clash>?,
 }
 
-// `unprinted` is the last batch of rounds, until the next is under way.
+// `unprinted` is the last stage of rounds that was rechecked.
 type Inspection { finder: Finder, tally: Tally, unprinted: List<Recheck> }
 
 // Checks the whole model, and prints its clashes.
@@ -123,13 +123,18 @@ fn Inspection.follow(edit self, labels: Labels, path: Path?) {
   @catch_up(labels)
 }
 
-// Each batch is printed while the next is rechecked.
+// Each batch's last stage is printed while the next batch is started.
 fn Inspection.answer(edit self, labels: Labels, rounds: [Round]) {
   edit tally = @tally
   var left = rounds
   while not left.is_empty() {
     (count, earlier) = (@finder.batch_size(left), @unprinted.take())
-    @unprinted = @finder.recheck(left[..count], () => tally.print(labels, earlier))
+    stages = @finder.start_batch(left[..count], () => tally.print(labels, earlier))
+    for stage in stages {
+      tally.print(labels, @unprinted.take())
+      @unprinted = @finder.recheck(stage)
+    }
+
     left = left[count..]
   }
 }

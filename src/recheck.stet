@@ -2,7 +2,8 @@
 //
 // All of the batch's moves are made first. The parts that strayed beyond their margins are filed
 // again, and their watch lists are added to. Each move is then compared with the parts on its list,
-// as they stood before and after its round.
+// as they stood before and after its round. If that could find many changes, it's done in stages,
+// so that they aren't all in memory together.
 part of finder
 
 const moves_per_job = 256
@@ -11,11 +12,22 @@ const searches_per_job = 64
 // How many parts' records are asked for ahead of their use.
 const prefetch_distance = 32
 
-// A batch's changes are all in memory together, and a part that strays again and again in one is in
-// the grid many times over. So batches grow from one round, and shrink if they have much of either.
+// A part that moves again and again in a batch has a long history, and if it strays, it's in the
+// grid many times over. So batches grow from one round, and shrink if they have many repeats, or
+// more than one stage.
 const max_batch_rounds = history.max_rounds
-const usual_change_limit = 1 << 16
 const harmless_repeats = 64
+
+const usual_change_limit = 1 << 17
+
+// Some of a batch's rounds, whose changes are found together.
+pub data Stage { first: Size, end: Size } where first < end
+
+// Whether the stages have each of that many rounds once, in order.
+pub spec fn are_stages_of(stages: [Stage], round_count: Int) -> Bool {
+  (stages.last()?.end else 0) == round_count
+    and every k, stage in stages { stage.first == (stages.get(k - 1)?.end else 0) }
+}
 
 // Whether a zone can number all of these rounds' moves, even if the last moves each of its parts.
 pub spec fn is_a_batch(rounds: [Round]) -> Bool {
@@ -65,16 +77,21 @@ pub spec fn Finder.watches(self, pair: Pair) -> Bool {
   @watch.lists(pair.first, pair.second) and @watch.lists(pair.second, pair.first)
 }
 
-// Puts parts where they were measured, and returns what each round changed. Only the parts that
-// moved are checked, so the work doesn't grow with the model or with its list of clashes.
+// Whether its last batch was these rounds, and began with that model.
+pub spec fn Finder.has_made(self, start: Model, rounds: [Round]) -> Bool {
+  moves.are_made(@model.shapes, @zones, start.shapes, rounds)
+    and identical(@model.joins, start.joins)
+}
+
+// Puts parts where they were measured, and returns the stages to pass to `recheck`.
 //
 // `batch_size` says how many rounds to pass.
 // Only one core can file the parts that have strayed, so `meanwhile` is called on the others.
-pub inline fn Finder.recheck<E>(
+pub inline fn Finder.start_batch<E>(
   edit self,
   rounds: [Round],
   meanwhile: nonblocking fn() fails E,
-) -> List<Recheck> {
+) -> List<Stage> {
   require rounds.size <= max_batch_rounds
   proved require is_a_batch(rounds)
   claim @model.shapes.count == old @model.shapes.count, identical(@model.joins, old @model.joins)
@@ -83,54 +100,63 @@ pub inline fn Finder.recheck<E>(
       or @model.shapes.at(part) == shape_after(old @model, rounds, rounds.size, part)
   }
 
-  // No change is made up, and none is missed between parts that watch each other.
   claim if succeeds {
-    result.size == rounds.size and every number, one in result {
-      (every change in one.changes {
-        change_in(old @model, rounds, number, change.clash().pair) == change
-      })
-        and every pair: Pair {
-          if @watches(pair) and change_in(old @model, rounds, number, pair) is some(change) {
-            one.changes.has(change)
-          }
-        }
-    }
+    @has_made(old @model, rounds) and are_stages_of(result, rounds.size)
   }
 
+  // The last batch's stages needed these.
+  vacated = @zones.flat_map(zone => zone.vacated)
   moves.make_all(edit @model.shapes, edit @zones, edit @is_due, rounds)
-  proof histories_tell_the_changes(@model, @zones, old @model, rounds)
   arrivals = @zones.flat_map(zone => zone.arrivals)
   edit filed = @grid
-  (_, levels) = parallel.both_complete(meanwhile, () => filed.add_all(arrivals))
-  @finish_recheck(rounds.size, arrivals, levels)
+  (_, levels) = parallel.both_complete(meanwhile, () => {
+    filed.remove_all(vacated)
+    filed.add_all(arrivals)
+  })
+
+  if not arrivals.is_empty() { settle_strays(edit @zones, levels) }
+  @watch_strays(arrivals)
+  stages = @stages(rounds.size)
+
+  is_heavy =
+    stages.size > 1 or @zones.sum(zone => zone.repeat_count) > harmless_repeats + arrivals.size / 2
+  next_size = if is_heavy { rounds.size / 2 } else { max(@batch_rounds, 2 * rounds.size) }
+  @batch_rounds = next_size.clamp(1, max_batch_rounds)
+  stages
 }
 
-fn Finder.finish_recheck(
-  edit self,
-  round_count: Size,
-  arrivals: [Filed],
-  levels: [Level],
-) -> List<Recheck> {
-  claim identical(@model, old @model), result.size == round_count
-  claim every round, one in result {
-    tells_changes(old @model, old @zones, @watch, round, one.changes)
+// Returns what each of a stage's rounds changed. Only the parts that moved are checked.
+pub fn Finder.recheck(self, stage: Stage) -> List<Recheck> {
+  claim result.size == stage.end - stage.first
+  claim every start: Model {
+    every rounds: List<Round> {
+      if @has_made(start, rounds) and stage.end <= rounds.size {
+        every k, one in result { @is_report_of(start, rounds, stage.first + k, one.changes) }
+      }
+    }
+  } by {
+    histories_tell_the_changes(@model, @zones, start, rounds)
   }
 
-  seen = parallel.map(arrivals.chunks(searches_per_job).list(), group => @look_around(group))
-  @watch.add(seen)
-  rechecks = @compare_moves(round_count)
+  @compare_moves(stage)
+}
 
-  is_heavy = rechecks.sum(one => one.changes.size) > @change_limit
-    or @zones.sum(zone => zone.repeat_count) > harmless_repeats + arrivals.size / 2
-  next_size = if is_heavy { round_count / 2 } else { max(@batch_rounds, 2 * round_count) }
-  @batch_rounds = next_size.clamp(1, max_batch_rounds)
-
-  if not arrivals.is_empty() {
-    settle_strays(edit @zones, levels)
-    @grid.remove_all(@zones.flat_map(zone => zone.vacated))
-  }
-
-  rechecks
+// No change is made up, and none is missed between parts that watch each other.
+pub spec fn Finder.is_report_of(
+  self,
+  start: Model,
+  rounds: [Round],
+  number: Int,
+  changes: [Change],
+) -> Bool {
+  (every change in changes {
+    change_in(start, rounds, number, change.clash().pair) == change
+  })
+    and every pair: Pair {
+      if @watches(pair) and change_in(start, rounds, number, pair) is some(change) {
+        changes.has(change)
+      }
+    }
 }
 
 fn settle_strays(edit zones: [History], levels: [Level]) {
@@ -138,39 +164,84 @@ fn settle_strays(edit zones: [History], levels: [Level]) {
   zones.parallel_each((k, edit zone) => zone.settle_strays(levels[starts[k]..starts[k + 1]]))
 }
 
-fn Finder.compare_moves(self, round_count: Size) -> List<Recheck> {
-  claim result.size == round_count
-  claim every round, one in result { tells_changes(@model, @zones, @watch, round, one.changes) }
+fn Finder.watch_strays(edit self, arrivals: [Filed]) {
+  claim identical(@model, old @model), identical(@zones, old @zones)
 
-  jobs = jobs_for(@zones)
-  found = parallel.map(jobs, job => @find_changes(job))
-  var moved_counts = List.filled(round_count, 0)
-  for zone in @zones {
-    for round, count in zone.moved_counts { moved_counts[round] += count }
+  seen = parallel.map(arrivals.chunks(searches_per_job).list(), group => @look_around(group))
+  @watch.add(seen)
+}
+
+// A comparison finds at most one change. So a stage ends with the round that takes its comparisons
+// over the limit, and the batch's last round needn't be counted.
+fn Finder.stages(self, round_count: Size) -> List<Stage> {
+  claim are_stages_of(result, round_count)
+
+  if round_count == 0 { return [] }
+  counts =
+    parallel.map(jobs_for(@zones, 0, round_count - 1), job => @count_comparisons(job, round_count))
+  var stages = List<Stage>(), first: Size = 0, total = 0
+  for round in 0..round_count {
+    invariant are_stages_of(stages, first), first <= round, round < round_count or first == round
+
+    total += counts.sum(of_job => of_job[round])
+    if total > @change_limit or round == round_count - 1 {
+      stages.push(Stage { first, end: round + 1 })
+      (first, total) = (round + 1, 0)
+    }
   }
 
-  runs = by_round(round_count, found)
-  rechecks = parallel.filled_by(round_count, round => recheck_of(moved_counts[round], runs[round]))
+  stages
+}
 
-  prove every round in 0..round_count {
-    tells_changes(@model, @zones, @watch, round, rechecks[round].changes)
+// Returns a count for each round.
+simd fn Finder.count_comparisons(self, job: [Move], round_count: Size) -> List<Int> {
+  for move in job { @watch.prefetch_start(move.part) }
+  for move in job { @watch.prefetch_list(move.part) }
+
+  var counts = List.filled(round_count, 0)
+  for move in job {
+    counts[move.round] += (@watch.list_of(move.part)?.size else @search_around(move).size)
+  }
+
+  counts
+}
+
+fn Finder.compare_moves(self, stage: Stage) -> List<Recheck> {
+  claim result.size == stage.end - stage.first
+  claim every k, one in result {
+    tells_changes(@model, @zones, @watch, stage.first + k, one.changes)
+  }
+
+  Stage { first, end } = stage
+  jobs = jobs_for(@zones, first, end)
+  found = parallel.map(jobs, job => @find_changes(job))
+  runs = by_round(end, found)
+  rechecks = parallel.filled_by(end - first, k => {
+    recheck_of(@zones.sum(zone => zone.moved_count(first + k)), runs[first + k])
+  })
+
+  prove every k in 0..end - first {
+    tells_changes(@model, @zones, @watch, first + k, rechecks[k].changes)
   } by {
-    proof round_is_told(self, jobs, found, round, runs[round], rechecks[round].changes)
+    proof round_is_told(self, jobs, found, first + k, runs[first + k], rechecks[k].changes)
   }
 
   rechecks
 }
 
-fn jobs_for(zones: [History]) -> List<[Move]> {
+// Shares out the moves of the rounds from `first` up to `end`.
+fn jobs_for(zones: [History], first: Int, end: Int) -> List<[Move]> {
   claim every zone in zones {
     every move in zone.moves {
-      any job in result { job.has(move) }
+      if first <= move.round < end {
+        any job in result { job.has(move) }
+      }
     }
   }
 
   var jobs = List<[Move]>()
   for zone in zones {
-    var left = zone.moves[..]
+    var left = zone.moves_in(first, end)
     while not left.is_empty() {
       size = min(left.size, moves_per_job)
       jobs.push(left[..size])

@@ -42,3 +42,24 @@ new      overlap    p999998 (t) and p999999 (t): 10 mm deep
 Round 3: 999,999 parts moved, 0 clashes now
 cleared  overlap    p999998 (t) and p999999 (t): 10 mm deep
 END
+
+# After 255 quiet rounds, a slab rises and falls 1 mm in each of 256, just above 10,000 studs. That
+# batch takes many stages, and only one stud is tall enough to clash.
+awk 'BEGIN {
+  print "part slab t 0 0 101 20000 20000 351 0" > "model"
+  for (p = 0; p < 10000; p++) {
+    x = p % 100 * 200; y = int(p / 100) * 200
+    print "part p" p, "t", x, y, 0, x + 20, y + 20, p ? 100 : 101, 0 > "model"
+  }
+  print "Model: 10,001 parts, 0 clashes" > "expected"
+  clash = "overlap    slab (t) and p0 (t): 1 mm deep"
+  for (round = 1; round <= 511; round++) {
+    is_down = round > 255 && round % 2 == 0
+    print "move slab 0 0", 101 - is_down, "20000 20000", 351 - is_down "\n"
+    if (round <= 255) outcome = "0 parts moved, 0 clashes now"
+    else if (is_down) outcome = "1 part moved, 1 clash now\nnew      " clash
+    else outcome = "1 part moved, 0 clashes now\ncleared  " clash
+    print "\nRound " round ": " outcome > "expected"
+  }
+}' > survey
+expect_report 'a batch of many stages' < expected

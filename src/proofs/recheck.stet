@@ -134,7 +134,7 @@ proof fn round_is_told(
   require found.size == jobs.size
   require every zone in finder.zones {
     every move in zone.moves {
-      any job in jobs { job.has(move) }
+      move.round != round or any job in jobs { job.has(move) }
     }
   }
 
