@@ -322,3 +322,19 @@ test "no survey holds more changes than the limit and one round's, or loses any"
     == expected
   for rechecks in handed { expect change_count(rechecks[..rechecks.size - 1]) <= limit }
 }
+
+// They take several waves to watch, and the beam's search takes many steps.
+test "thousands of strays are each watched, and a beam finds them all in their own cells" {
+  count = 5000
+  var model = ""
+  for n in 0..2 * count {
+    (x, z) = (n % count * 5000, n / count * 1000)
+    model.add("part p{n} t {x} 0 {z} {x + 10} 10 {z + 10} 0\n")
+  }
+
+  var finder = check(reading.read_model(model + "part beam t 0 0 9000 10 10 9010 0")).0
+  raised = List.filled_by(count, n => (PartId(n), box_at(n * 5_000_000, 995_000, 10_000)))
+  beam = (PartId(2 * count), box_at(0, 1_000_000, count * 5_000_000))
+  rounds = [reading.round_of(raised), reading.round_of([beam])]
+  expect finder.recheck_all(rounds).map(one => one.growth()) == [count, 2 * count]
+}

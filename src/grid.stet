@@ -20,6 +20,9 @@ import ./shapes { Shapes }
 
 const prefetched_together = 32
 
+// A large part may cover most of the grid, so a search only lists this many cells at a time.
+const cells_per_step = 512
+
 pub type Grid {
   table: CellTable,
   // The first `block_count` have been given to cells.
@@ -511,22 +514,25 @@ data Visit { index: Int, cell: Cell, goes_down: Bool }
 // Visits each of these parts with each of its neighbors at every level, which may include itself.
 // The searches go in step, so that their waits for memory overlap.
 pub inline fn Grid.each_neighbor(self, group: [Filed], visit: fn(PartId, PartId)) {
-  runs = @find_runs(group)
-  for at, (one, run) in runs {
-    if runs.get(at + 6) is some((_, later)) {
-      for block in 0..min(later.count, 4) { @blocks.prefetch(later.start + block) }
-    }
+  var queue = @first_visits(group)
+  while not queue.is_empty() {
+    runs = @find_runs(group, edit queue)
+    for at, (one, run) in runs {
+      if runs.get(at + 6) is some((_, later)) {
+        for block in 0..min(later.count, 4) { @blocks.prefetch(later.start + block) }
+      }
 
-    Filed { part, reach } = group[one.index]
-    footprint = reach.footprint(one.cell)
-    for block in @blocks_of(run) {
-      for lane in each_lane(block.lanes_that_meet(footprint)) { visit(part, block.parts[lane]) }
+      Filed { part, reach } = group[one.index]
+      footprint = reach.footprint(one.cell)
+      for block in @blocks_of(run) {
+        for lane in each_lane(block.lanes_that_meet(footprint)) { visit(part, block.parts[lane]) }
+      }
     }
   }
 }
 
-// Returns the occupied cells that the reaches touch, with their blocks.
-simd fn Grid.find_runs(self, group: [Filed]) -> List<(Visit, Run)> {
+// Returns the cells that the reaches touch, at their own levels and the coarser ones.
+simd fn Grid.first_visits(self, group: [Filed]) -> List<Visit> {
   var queue = lists.with_room<Visit>(8 * group.size)
   for index, Filed { reach, .. } in group {
     own_level = @level_of(reach)
@@ -536,10 +542,17 @@ simd fn Grid.find_runs(self, group: [Filed]) -> List<(Visit, Run)> {
     }))
   }
 
-  var found = lists.with_room<(Visit, Run)>(queue.size), at = 0
-  while at < queue.size {
-    one = queue[at]
-    at += 1
+  queue
+}
+
+// Replaces the queue's last cells with their children, and returns those that have blocks. Taking
+// the last ones first keeps the queue short.
+simd fn Grid.find_runs(self, group: [Filed], edit queue: List<Visit>) -> List<(Visit, Run)> {
+  claim result.size <= cells_per_step
+
+  step = queue.split_off(max(queue.size - cells_per_step, 0))
+  var found = lists.with_room<(Visit, Run)>(step.size)
+  for one in step {
     slot = @table.get(one.cell) else continue
     if slot.entries.count > 0 { found.push((one, slot.entries)) }
     if one.goes_down and slot.children != 0 {

@@ -9,6 +9,9 @@ part of finder
 const moves_per_job = 256
 const searches_per_job = 64
 
+// Each job may find much of the model, so only this many searches' findings are held at once.
+const searches_per_wave = 32 * searches_per_job
+
 // How many parts' records are asked for ahead of their use.
 const prefetch_distance = 32
 
@@ -167,8 +170,10 @@ fn settle_strays(edit zones: [History], levels: [Level]) {
 fn Finder.watch_strays(edit self, arrivals: [Filed]) {
   claim identical(@model, old @model), identical(@zones, old @zones)
 
-  seen = parallel.map(arrivals.chunks(searches_per_job).list(), group => @look_around(group))
-  @watch.add(seen)
+  for wave in arrivals.chunks(searches_per_wave) {
+    seen = parallel.map(wave.chunks(searches_per_job).list(), group => @look_around(group))
+    @watch.add(seen)
+  }
 }
 
 // A comparison finds at most one change. So a stage ends with the round that takes its comparisons
