@@ -9,6 +9,10 @@
   missed clearances by how much room is missing.
 - **Do trades change anything?** We only show them. Two parts of one trade clash like any others.
 - **Does a join survive a move?** We keep it, however far apart or deep in each other the two end up.
+- **Must a file's last line have an ending?** We accept one without, as some editors write it. So a
+  file that's cut short in its last number is read with a wrong number, and no warning.
+- **May a part have no size at all?** We take it as a point. Many at one place, as an export might
+  write for parts with no geometry, make the check very slow.
 
 ## Rules that must always hold
 1. No clash is missed and none is made up: the list is what comparing every pair would give.

@@ -49,7 +49,7 @@ A part is filed with a margin of up to 16 mm, and has a watch list of the parts 
 near its own. One that's measured a little off is only compared with those. One that strays farther
 is filed again and searched for, in a finer grid if it has strayed into a crowd. Rounds that have
 already arrived are rechecked together, up to 256 at a time, and each is reported just as it would
-be alone.
+be alone. A batch that could have many changes is compared and printed a few rounds at a time.
 
 | In src/ | What it has |
 |-|-|
@@ -74,8 +74,10 @@ rounds of 400 measurements. On four cores it takes about 0.35 s and 285 MB, or 0
 model's lines are shuffled. A million 40 m beams take 0.3 s and 330 MB, and a million specks scattered
 over the whole range 1.8 s and 1.2 GB.
 
-Parts that crowd into one cell, such as a bundle of thousands of conduits, are still sifted pair by
-pair. All the changes from one batch of rounds are in memory together.
+Two kinds of input are slow. REVIEWS.md has their times.
+- Parts that crowd into one cell are sifted pair by pair. That can take minutes for a bundle of
+  250,000 conduits, or for 200,000 parts with no size at one point.
+- A large part that moves about where very many others used to be is still compared with them.
 
 src/main.counts tunes the build to that site and some unusual models. After a large change, write it
 again with `stet build --profile`.
@@ -98,23 +100,23 @@ hang.
   that were added to it.
 - The list is worst first, with ties in the model's order.
 
-**The recheck** (`Finder.recheck`)
+**The recheck** (`Finder.start_batch` and `Finder.recheck`)
 - Each part ends up where its last measurement says, and the others stay where they were.
 - Each change that's reported is just how that pair's verdict differs before and after the round,
   even in a batch of rounds. A joined pair is never reported.
 - No change is missed between two parts that are on each other's watch lists. That every pair which
   changes is on them, or else is searched for, is only tested.
 - A round's new and changed clashes come worst first, and then the cleared ones, with none twice.
-- With `--full`, the list takes in just those changes, and stays worst first.
-- No batch has more measurements before its last round than a zone has room to count.
+- With `--full`, the list takes in just those changes, and stays worst first. That it has no
+  repeats, and the order of its ties, are only tested.
+- When a batch is split into stages to save memory, they have each of its rounds once, in order.
+  That the command then prints every stage is only tested.
 
 **The margins,** as separate steps that no proof puts together
 - The full check asks for a watch on every pair that isn't joined and could clash without either
   part leaving its margin.
-- When a part moves, either it's put down to be filed again, or it's still within its margin and
-  the leeway that's noted for it is no more than what's left.
-- Parts can't clash within their margins unless their reaches meet. A reach is the box that a part
-  is filed by, with its clearance and margin.
+- A part that leaves its margin, in one move or in many small ones, is put down to be filed again.
+- Parts that stay within their margins can only clash if the boxes that they're filed by meet.
 
 ## What's only tested
 - **That the recheck misses nothing.** Storing the watch lists, filing and removing strays, and
@@ -125,6 +127,7 @@ hang.
   names, and storing the shapes that were read. It's compared with plain readers that go a line at a
   time, on untidy and damaged files.
 - **Printing,** the counts in the headings, and the exit codes.
+- **That a survey's changes aren't all held at once.** Memory itself is only measured by hand.
 - **Time, and large inputs.** These scripts run the built program:
 
 | In test/ | What it tries |
@@ -132,7 +135,7 @@ hang.
 | large.sh | A million parts and 20,000 rounds, and bad lines deep in large files |
 | moves.sh | That 600 rounds of changes add up to a fresh check |
 | batches.sh | Batches with as many moves as a zone can count |
-| awkward.sh | One part measured a million times in a round, and a million parts that gather |
+| awkward.sh | One part measured a million times in a round, a million parts that gather, and a batch of many stages |
 | run.sh | Exit codes, and a live pipe |
 
 Indexes, sums and each `require` are checked at run time, where the compiler can't show that they
