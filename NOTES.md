@@ -1,18 +1,7 @@
 # Notes
 
 ## Open questions about the spec
-- **Does "upright" allow a box that's turned about the vertical?** We take it that it doesn't: each
-  side is parallel to an axis. A skewed part has to be given as the box around it.
-- **How is a clearance measured?** We take the shortest straight line between the two boxes, so
-  parts that are diagonally apart get credit for the diagonal.
-- **What is severity?** We put every overlap above every missed clearance. Overlaps go by depth, and
-  missed clearances by how much room is missing.
-- **Do trades change anything?** We only show them. Two parts of one trade clash like any others.
-- **Does a join survive a move?** We keep it, however far apart or deep in each other the two end up.
-- **Must a file's last line have an ending?** We accept one without, as some editors write it. So a
-  file that's cut short in its last number is read with a wrong number, and no warning.
-- **May a part have no size at all?** We take it as a point. Many at one place, as an export might
-  write for parts with no geometry, make the check very slow.
+None.
 
 ## Rules that must always hold
 1. No clash is missed and none is made up: the list is what comparing every pair would give.
@@ -25,14 +14,20 @@
 7. A line that can't be understood is never skipped: I'm told which it is, and the run stops.
 
 ## Other rules
+- Each side of a box is parallel to an axis. A skewed part has to be given as the box around it.
+- A clearance is measured along the shortest straight line between two boxes, which may be diagonal.
+- A join lasts through every move, even one that puts a part wholly inside its partner.
+- Two parts of one trade clash like any others.
 - Parts that only touch don't overlap, and parts that are exactly the clearance apart don't clash.
-- A box may have no thickness. It overlaps a part that it cuts through.
+- A box may have no thickness, and then overlaps a part that it cuts through. One with no size at
+  all is a point.
 - An overlap's depth is the shortest move along an axis that would part the two.
 - A distance is rounded down to the micrometer, but only after the verdict.
 - Equally severe clashes are in the model's order, and each names its earlier part first.
 - A length with a fourth decimal that isn't 0 is refused, and not rounded. `1.5e3` is accepted.
 - Names are case-sensitive and unique. Neither a name nor a trade may have a control character.
 - Files are UTF-8, with LF or CR LF. A `#` only starts a comment at the start of a line.
+- A file's last line needs no ending.
 - A join may come before its parts, and may be repeated. A part can't be joined to itself.
 - A measurement may change a part's size, but not its trade, clearance or joins. It can't add a part.
 - A round's measurements take effect together. If a part is measured twice, the later one stands.

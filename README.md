@@ -35,6 +35,9 @@ was lost.
 Names and trades are single words. Lengths are millimeters, with up to three decimals. Coordinates
 are within 10,000 km of zero, and a clearance is at most 1 km.
 
+**A file that's cut short may be read without complaint.** Nothing marks a file's end, so lost lines
+aren't noticed, and a last number of `150` that's cut to `15` is read as 15. Either can hide a clash.
+
 Two parts clash if they overlap, or if they're nearer than the larger of their clearances. Overlaps
 come first, deepest first, and then the others by how much room is missing.
 
@@ -74,10 +77,12 @@ rounds of 400 measurements. On four cores it takes about 0.35 s and 285 MB, or 0
 model's lines are shuffled. A million 40 m beams take 0.3 s and 330 MB, and a million specks scattered
 over the whole range 1.8 s and 1.2 GB.
 
-Two kinds of input are slow. REVIEWS.md has their times.
+Three kinds of input are slow, and the owner has accepted these limits. REVIEWS.md has their times.
 - Parts that crowd into one cell are sifted pair by pair. That can take minutes for a bundle of
   250,000 conduits, or for 200,000 parts with no size at one point.
 - A large part that moves about where very many others used to be is still compared with them.
+- Parts that pass through one spot in a batch of rounds are compared with each other, so 200,000 of
+  them take some seconds.
 
 src/main.counts tunes the build to that site and some unusual models. After a large change, write it
 again with `stet build --profile`.

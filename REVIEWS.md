@@ -20,11 +20,12 @@ ones. That 18 KB survey took 4.8 GB, where the same rounds in separate files too
 The large site is as fast as before. But a part that has lost its watch list is now searched for
 twice, which cost a dense model 30%, and a slab that strays in every round takes up to twice as long.
 
-**For the owner to decide**
+**Settled as built**
 
-These times are from a machine on which the large site takes 0.68 s.
+The owner has since decided to keep each of these. They're now rules in NOTES.md, or limits in
+README.md. The times are from a machine on which the large site takes 0.68 s.
 
-| Case | What happens | The alternative |
+| Case | What happens | The alternative, not taken |
 |-|-|-|
 | A model is cut short in its last number, so a clearance of `150` becomes `15` | A real clash isn't listed, and it exits with 0 | Refuse a last line with no ending. Only an `end` line would also catch a cut between lines |
 | Many parts with no size are at one point | 20,000 take 3 s, and 200,000 were stopped after 100 s. None clashes | Refuse such a part, or treat them apart in the check and the recheck |
