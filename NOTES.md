@@ -4,7 +4,8 @@
 None.
 
 ## Rules that must always hold
-1. No clash is missed and none is made up: the list is what comparing every pair would give.
+1. No clash is missed and none is made up: those found are what comparing every pair would give.
+   Each is listed, unless I've accepted it.
 2. No clash is listed twice.
 3. Parts that are joined are exempt from each other, and from nothing else.
 4. When two parts need different clearances, the larger one applies.
@@ -12,6 +13,12 @@ None.
 6. After site measurements, I'm told just what checking the whole model again would tell me, though
    only the moved parts are rechecked.
 7. A line that can't be understood is never skipped: I'm told which it is, and the run stops.
+8. A clash is never hidden when it's worse than its limit and tolerance allow, even if it got there
+   by many small moves.
+9. A sign-off affects only its own pair, and accepting never changes which clashes are found or
+   counted.
+10. After each round, the open clashes are just those that a fresh check would give, with the same
+    places, tolerances and sign-offs.
 
 ## Other rules
 - Each side of a box is parallel to an axis. A skewed part has to be given as the box around it.
@@ -31,8 +38,22 @@ None.
 - A join may come before its parts, and may be repeated. A part can't be joined to itself.
 - A measurement may change a part's size, but not its trade, clearance or joins. It can't add a part.
 - A round's measurements take effect together. If a part is measured twice, the later one stands.
-- A part that's measured just where it was hasn't moved. A round with no measurements isn't reported.
-- A round lists its new and changed clashes worst first, and then the cleared ones as they last were.
-  A clash that stays the same isn't listed again.
+- A part that's measured just where it was hasn't moved. A round with no measurements isn't
+  reported, unless it has an `accept` or a `revoke`, even one that changes nothing.
+- A round lists its open clashes that are new, changed or reopened, then those that became accepted,
+  and then the cleared ones as they last were. Each group is worst first. A clash that stays the same
+  isn't listed again, and nor is a pair that's open neither before nor after.
 - A bad survey line ends the run before its round is reported. Earlier rounds have been printed.
 - No file is changed, and nothing is kept between runs. To carry on later, name the surveys again.
+
+With `--accept`:
+- A clash's gap is its printed distance, or minus its depth. Its limit is the larger clearance, or the
+  signed-off gap if that's lower. It's accepted if its gap is at least its limit minus its tolerance.
+- A tolerance between two trades replaces the site's, even if it's smaller or comes earlier.
+- A later line about the same pair or trades replaces an earlier one, even with a stricter one.
+- A survey's sign-offs take effect with their round's measurements, and last through later surveys.
+  A sign-off outlasts every move. One for a joined pair is allowed, and does nothing.
+- A trade is known if some part has it, and is case-sensitive. A tolerance or a signed-off gap is at
+  most 1 km, as a clearance is.
+- The model is read first, so if both it and the accept file are bad, its line is the one named.
+- `--all` only affects the model's list and those of `--full`, and does nothing without `--accept`.
