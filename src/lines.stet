@@ -1,5 +1,5 @@
-// What the lines of a model and of a survey have in common: words, lengths in millimeters, and the
-// ways in which they can be wrong.
+// What the lines of each kind of file have in common: words, lengths in millimeters, and the ways
+// in which they can be wrong.
 import ./geometry { Bounds, Clearance, Coordinate, Extent }
 
 import ./labels { Word }
@@ -14,10 +14,13 @@ pub type Problem =
   | bad_name(Text)
   | bad_coordinate(Text)
   | bad_clearance(Text)
+  | bad_allowance(Text)
   | inside_out(low: Text, high: Text)
   | repeated_part(Text)
   | unknown_part(Text)
+  | unknown_trade(Text)
   | joined_to_itself(Text)
+  | paired_with_itself(Text)
 
 pub data BadLine { number: Int, problem: Problem }
 
@@ -31,10 +34,14 @@ pub fn Problem.message(self) -> Text {
       "{word} isn't a coordinate: millimeters, with at most 3 decimals, within 10,000 km of 0"
     :bad_clearance(word) =>
       "{word} isn't a clearance: millimeters, with at most 3 decimals, from 0 to 1 km"
+    :bad_allowance(word) =>
+      "{word} isn't a tolerance or a gap: millimeters, with at most 3 decimals, from 0 to 1 km"
     :inside_out(low, high) => "the box ends at {high}, before it starts at {low}"
     :repeated_part(name) => "there's already a part called {name}"
     :unknown_part(name) => "the model has no part called {name}"
+    :unknown_trade(trade) => "the model has no trade called {trade}"
     :joined_to_itself(name) => "{name} can't be joined to itself"
+    :paired_with_itself(name) => "{name} can't be paired with itself"
   }
 }
 
@@ -90,4 +97,9 @@ fn coordinate(word: Str) -> Coordinate {
 pub fn clearance(word: Str) -> Clearance {
   length = Millimeters.read(word) else fail Problem.bad_clearance(word)
   Clearance.of(length.units) else fail Problem.bad_clearance(word)
+}
+
+// Reads a tolerance or a signed-off gap, which is written as a clearance is.
+pub fn allowance(word: Str) -> Clearance {
+  clearance(word) catch _ { fail Problem.bad_allowance(word) }
 }

@@ -1,4 +1,6 @@
 // Reads text that's in memory, as main reads a file.
+import ./accept_file
+import ./acceptance { Acceptance }
 import ./geometry { Bounds }
 import ./labels { Labels }
 import ./model { Model, PartId }
@@ -20,6 +22,15 @@ pub fn read_labeled(
 }
 
 pub fn read_model(file: [u8]) -> Model { read_labeled(file).0 }
+
+pub fn read_acceptance(known: Labels, file: [u8], piece_size: Int = 100) -> Acceptance {
+  var parsed = accept_file.Parsed.new()
+  for wave in pieces.cut(file, piece_size).chunks(3) {
+    if not parsed.add(wave.map(piece => accept_file.parse(known, piece))) { break }
+  }
+
+  parsed.finish(known)
+}
 
 pub fn round_of(measurements: [(PartId, Bounds)]) -> Round {
   Round { parts: measurements.map(one => one.0), bounds: measurements.map(one => one.1) }
