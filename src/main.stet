@@ -104,7 +104,7 @@ fn Inspection.follow(edit self, labels: Labels, path: Path?) {
   var progress = Survey.new(), rounds = List<Round>()
   {
     var input = Input.open(path)
-    while input.next(:survey, piece => survey.parse(labels, piece)) is some(wave) {
+    while input.next(:survey, piece => survey.parse(labels, piece, false)) is some(wave) {
       bad = progress.add(wave, edit rounds)
       @answer(labels, rounds.take())
       if bad is some(line) { fail bad_line(name, line) }

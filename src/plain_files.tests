@@ -58,7 +58,7 @@ pub fn name_for(number: Int) -> Text {
 }
 
 // Returns a length of up to that many whole digits, which may be written in any way.
-fn any_length(edit rng: random.Rng, max_digits: Int) -> Text {
+pub fn any_length(edit rng: random.Rng, max_digits: Int) -> Text {
   var text = "{rng.below(10.pow(1 + rng.below(max_digits)))}"
   places = rng.below(4)
   if places > 0 { text.add(".{rng.below(10.pow(places)).zero_pad(places)}") }

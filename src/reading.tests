@@ -1,6 +1,6 @@
 // Reads text that's in memory, as main reads a file.
 import ./accept_file
-import ./acceptance { Acceptance }
+import ./acceptance { Acceptance, Decision }
 import ./geometry { Bounds }
 import ./labels { Labels }
 import ./model { Model, PartId }
@@ -32,6 +32,6 @@ pub fn read_acceptance(known: Labels, file: [u8], piece_size: Int = 100) -> Acce
   parsed.finish(known)
 }
 
-pub fn round_of(measurements: [(PartId, Bounds)]) -> Round {
-  Round { parts: measurements.map(one => one.0), bounds: measurements.map(one => one.1) }
+pub fn round_of(measurements: [(PartId, Bounds)], decisions: [Decision] = []) -> Round {
+  Round { parts: measurements.map(one => one.0), bounds: measurements.map(one => one.1), decisions }
 }

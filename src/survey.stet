@@ -1,4 +1,6 @@
 // Reads site measurements a piece at a time, as they arrive, and gathers them into rounds.
+import ./accept_file
+import ./acceptance { Decision }
 import ./geometry { Bounds }
 import ./labels { Labels, Word }
 import ./lines { BadLine, Problem }
@@ -8,10 +10,13 @@ import ./pieces { Piece }
 import ./scan
 
 pub const line_form = "`move NAME X0 Y0 Z0 X1 Y1 Z1`"
+pub const accepting_line_forms = "{line_form}, {accept_file.decision_forms}"
 const usual_line_size = 64
 
-// Measurements that take effect together. If a part is measured twice, the later one stands.
-pub data Round { parts: List<PartId>, bounds: List<Bounds> } where parts.size == bounds.size
+// Measurements and decisions that take effect together. If a part is measured twice, the later one
+// stands.
+pub data Round { parts: List<PartId>, bounds: List<Bounds>, decisions: List<Decision> }
+  where parts.size == bounds.size
 
 // Where a part is after the first `count` rounds, if it began at `start`.
 pub spec fn bounds_after(rounds: [Round], count: Int, part: PartId, start: Bounds) -> Bounds {
@@ -22,9 +27,11 @@ pub spec fn bounds_after(rounds: [Round], count: Int, part: PartId, start: Bound
   bounds_after(rounds, count - 1, part, start)
 }
 
-pub fn Round.new() -> Round { Round { parts: [], bounds: [] } }
+pub fn Round.new() -> Round { Round { parts: [], bounds: [], decisions: [] } }
 
-// What a piece holds, up to its first bad line.
+fn Round.is_empty(self) -> Bool { @parts.is_empty() and @decisions.is_empty() }
+
+// What a piece holds, up to its first bad line. The stretch that has that line is never used.
 pub type Parsed {
   // There's a blank line between each of these and the next.
   stretches: List<Round>,
@@ -36,13 +43,18 @@ pub type Parsed {
 type Found {
   names: List<Word>,
   bounds: List<Bounds>,
-  // How many measurements come before each blank line.
-  round_ends: List<Int>,
+  decisions: List<Decision> = [],
+  // There's one for each blank line.
+  round_ends: List<Position> = [],
 }
 
-pub simd fn parse(known: Labels, piece: Piece) -> Parsed {
+// How many of each come before some line.
+data Position { measurements: Int, decisions: Int }
+
+// Unless the run is accepting clashes, a decision is a bad line.
+pub simd fn parse(known: Labels, piece: Piece, is_accepting: Bool) -> Parsed {
   room = (piece.end - piece.start) / usual_line_size
-  var found = Found { names: lists.with_room(room), bounds: lists.with_room(room), round_ends: [] }
+  var found = Found { names: lists.with_room(room), bounds: lists.with_room(room) }
   var at = piece.start, line_count = 0, problem: Problem? = none
   text = piece.bytes[..]
   while at < piece.end and problem is none {
@@ -58,7 +70,7 @@ pub simd fn parse(known: Labels, piece: Piece) -> Parsed {
     }
 
     end = pieces.line_end(text, at)
-    found.add_any_line(known, text, at, end) catch wrong { problem = wrong }
+    found.add_any_line(known, text, at, end, is_accepting) catch wrong { problem = wrong }
     at = end
   }
 
@@ -67,23 +79,36 @@ pub simd fn parse(known: Labels, piece: Piece) -> Parsed {
   if parts.find(labels.unknown) is some(index) {
     name = found.names[index]
     parts.truncate(index)
-    found.round_ends.retain(end => end <= index)
+    found.round_ends.retain(end => end.measurements <= index)
     line_count = piece.count_lines(piece.start, name.start) + 1
     problem = :unknown_part(text[name.start..name.end].utf8_lossy())
   }
 
-  var stretches = List<Round>(), start = 0
-  for end in found.round_ends + [parts.size] {
-    stretches.push(Round { parts: copy parts[start..end], bounds: copy found.bounds[start..end] })
+  var stretches = List<Round>(), start = Position { measurements: 0, decisions: 0 }
+  last = Position { measurements: parts.size, decisions: found.decisions.size }
+  for end in found.round_ends + [last] {
+    stretches.push(Round {
+      parts: copy parts[start.measurements..end.measurements],
+      bounds: copy found.bounds[start.measurements..end.measurements],
+      decisions: copy found.decisions[start.decisions..end.decisions],
+    })
+
     start = end
   }
 
   Parsed { stretches, line_count, problem }
 }
 
-fn Found.add_any_line(edit self, known: Labels, text: [u8], start: Int, end: Int) {
+fn Found.add_any_line(
+  edit self,
+  known: Labels,
+  text: [u8],
+  start: Int,
+  end: Int,
+  is_accepting: Bool,
+) {
   if text[start..end].trim().is_empty() {
-    @round_ends.push(@names.size)
+    @round_ends.push(Position { measurements: @names.size, decisions: @decisions.size })
     return
   }
 
@@ -96,7 +121,12 @@ fn Found.add_any_line(edit self, known: Labels, text: [u8], start: Int, end: Int
       @bounds.push(lines.bounds(words[2..]))
       @names.push(lines.next_word(text, text.skip(start, lines.spaces) + "move".size, name.size))
     }
-    else => fail Problem.wrong_form(line_form)
+    else => {
+      if not is_accepting { fail Problem.wrong_form(line_form) }
+      decision =
+        accept_file.decision(known, words) else fail Problem.wrong_form(accepting_line_forms)
+      @decisions.push(decision)
+    }
   }
 }
 
@@ -110,7 +140,7 @@ pub fn Survey.add(edit self, take wave: List<Parsed>, edit ended: List<Round>) -
   for parsed in take wave {
     for index, stretch in take parsed.stretches {
       if index > 0 { @end_round(edit ended) }
-      @pending = if @pending.parts.is_empty() {
+      @pending = if @pending.is_empty() {
         stretch
       } else {
         joined(replace(edit @pending, Round.new()), stretch)
@@ -125,11 +155,15 @@ pub fn Survey.add(edit self, take wave: List<Parsed>, edit ended: List<Round>) -
 }
 
 fn joined(take first: Round, second: Round) -> Round {
-  Round { parts, bounds } = take first
-  Round { parts: parts + second.parts, bounds: bounds + second.bounds }
+  Round { parts, bounds, decisions } = take first
+  Round {
+    parts: parts + second.parts,
+    bounds: bounds + second.bounds,
+    decisions: decisions + second.decisions,
+  }
 }
 
-// Adds the measurements since the last round to `ended`, if there are any.
+// Adds what has come since the last round to `ended`, if anything has.
 pub fn Survey.end_round(edit self, edit ended: List<Round>) {
-  if not @pending.parts.is_empty() { ended.push(replace(edit @pending, Round.new())) }
+  if not @pending.is_empty() { ended.push(replace(edit @pending, Round.new())) }
 }
