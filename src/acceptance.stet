@@ -1,6 +1,6 @@
 // Which clashes are accepted, since they're within tolerance or signed off, and which are open.
 import parallel
-import ./clashes { Clash }
+import ./clashes { Change, Clash, Verdicts }
 import ./geometry { Clearance, Severity, max_clearance }
 import ./model { Pair }
 import ./shapes { Shapes }
@@ -69,4 +69,40 @@ inline fn gap_of(severity: Severity) -> Int {
 // They stay in the same order.
 pub fn Acceptance.open_among(self, shapes: Shapes, clashes: [Clash]) -> List<Clash> {
   parallel.filter(clashes, clash => @is_open(shapes, clash))
+}
+
+pub type Standing = clear | accepted(Severity) | open(Severity)
+
+inline fn Acceptance.standing(self, shapes: Shapes, pair: Pair, verdict: Severity?) -> Standing {
+  severity = verdict else return :clear
+  if @is_open(shapes, Clash { pair, severity }) { :open(severity) } else { :accepted(severity) }
+}
+
+// Makes a round's decisions, and returns how the open clashes change among these pairs.
+pub fn Acceptance.follow(
+  edit self,
+  shapes: Shapes,
+  touched: [Verdicts],
+  decisions: [Decision],
+) -> List<Change> {
+  earlier = touched.map(one => @standing(shapes, one.pair, one.before))
+  @decide(decisions)
+  var changes = List<Change>()
+  for k, one in touched {
+    now = @standing(shapes, one.pair, one.after)
+    if change_between(one.pair, earlier[k], now) is some(change) { changes.push(change) }
+  }
+
+  changes
+}
+
+inline fn change_between(pair: Pair, before: Standing, after: Standing) -> Change? {
+  match (before, after) {
+    (:clear, :open(severity)) => :appeared(Clash { pair, severity })
+    (:open(was), :open(severity)) => Change.between(pair, was, severity)
+    (:accepted(was), :open(severity)) => :reopened(Clash { pair, severity }, was)
+    (:open(was), :accepted(severity)) => :accepted(Clash { pair, severity }, was)
+    (:open(severity), :clear) => :cleared(Clash { pair, severity })
+    (:clear | :accepted(_), :clear | :accepted(_)) => none
+  }
 }

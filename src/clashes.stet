@@ -7,7 +7,16 @@ import ./model { Pair }
 
 pub data Clash { pair: Pair, severity: Severity }
 
-pub type Change = appeared(Clash) | altered(Clash, was: Severity) | cleared(Clash)
+// How a list of clashes changes. Only a list of the open ones has any reopened or accepted.
+pub type Change =
+  | appeared(Clash)
+  | altered(Clash, was: Severity)
+  | reopened(Clash, was: Severity)
+  | accepted(Clash, was: Severity)
+  | cleared(Clash)
+
+// How a pair clashed before a round, and after it.
+pub data Verdicts { pair: Pair, before: Severity?, after: Severity? }
 
 // Returns none if there's no difference.
 pub inline fn Change.between(pair: Pair, before: Severity?, after: Severity?) -> Change? {
@@ -17,6 +26,7 @@ pub inline fn Change.between(pair: Pair, before: Severity?, after: Severity?) ->
     some(:altered(clash, was)) =>
       clash.pair == pair and before == was and after == clash.severity and before != after
     some(:cleared(clash)) => clash.pair == pair and before == clash.severity and after is none
+    some(:reopened(_, _) | :accepted(_, _)) => false
   }
 
   match (before, after) {
@@ -33,13 +43,37 @@ pub inline fn Change.between(pair: Pair, before: Severity?, after: Severity?) ->
 
 pub inline fn Change.clash(self) -> Clash {
   match self {
-    :appeared(clash) | :altered(clash, _) | :cleared(clash) => clash
+    :appeared(clash) | :cleared(clash) => clash
+    :altered(clash, _) | :reopened(clash, _) | :accepted(clash, _) => clash
+  }
+}
+
+pub inline fn Change.verdicts(self) -> Verdicts {
+  Clash { pair, severity } = @clash()
+  match self {
+    :appeared(_) => Verdicts { pair, before: none, after: severity }
+    :altered(_, was) | :reopened(_, was) | :accepted(_, was) => Verdicts {
+      pair,
+      before: was,
+      after: severity,
+    }
+    :cleared(_) => Verdicts { pair, before: severity, after: none }
+  }
+}
+
+// Returns how much longer it makes the list.
+inline fn Change.growth(self) -> Int {
+  match self {
+    :appeared(_) | :reopened(_, _) => 1
+    :altered(_, _) => 0
+    :accepted(_, _) | :cleared(_) => -1
   }
 }
 
 pub type Recheck {
   pub readonly moved_count: Int,
-  // The clashes that are new or different, worst first, and then those that are gone.
+  // The clashes that are new, different or reopened, then those that are accepted, and then those
+  // that are gone. Each group is worst first.
   pub readonly changes: List<Change>,
 }
   claim every later in 0..@changes.size {
@@ -79,8 +113,13 @@ data Place { rank: Int, pair: Int, index: Int }
 
 inline fn Place.of(change: Change, index: Int) -> Place {
   Clash { pair, severity } = change.clash()
-  standing = if change is :cleared(_) { 0 } else { Int.min_value() / 2 }
-  Place { rank: standing - severity.rank(), pair: pair.order(), index }
+  group = match change {
+    :appeared(_) | :altered(_, _) | :reopened(_, _) => Int.min_value() / 2
+    :accepted(_, _) => Int.min_value() / 4
+    :cleared(_) => 0
+  }
+
+  Place { rank: group - severity.rank(), pair: pair.order(), index }
 }
 
 inline fn Place.is_before(self, other: Place) -> Bool {
@@ -88,15 +127,14 @@ inline fn Place.is_before(self, other: Place) -> Bool {
 }
 
 // Returns how many more clashes there are than before, which may be negative.
-pub fn Recheck.growth(self) -> Int {
-  @changes.count(change => change is :appeared(_)) - @changes.count(change => change is :cleared(_))
-}
+pub fn Recheck.growth(self) -> Int { @changes.sum(change => change.growth()) }
 
-// Brings the list of all clashes from before the recheck up to date.
+// Brings the list of clashes from before the recheck up to date.
 pub fn Recheck.apply_to(self, edit clashes: List<Clash>) {
   claim is_worst_first(clashes)
 
-  // A pair that changed is listed as it is now, unless it was cleared, and the others stay.
+  // A pair that changed is listed as it is now, unless it was accepted or cleared, and the others
+  // stay.
   claim every clash: Clash {
     clashes.has(clash)
       == (@sets(clash, @changes.size)
@@ -110,16 +148,16 @@ pub fn Recheck.apply_to(self, edit clashes: List<Clash>) {
   for k, change in @changes {
     invariant every clash: Clash { clashes.has(clash) == (kept.has(clash) or @sets(clash, k)) }
 
-    if change is not :cleared(_) { clashes.push(change.clash()) }
+    if change.growth() >= 0 { clashes.push(change.clash()) }
   }
 
   sort_worst_first(edit clashes)
 }
 
-// Whether one of the first `count` changes makes it a clash, or alters one to it.
+// Whether one of the first `count` changes puts it on the list, or alters a clash to it.
 pub spec fn Recheck.sets(self, clash: Clash, count: Int) -> Bool {
   any k, change in @changes {
-    k < count and change is not :cleared(_) and change.clash() == clash
+    k < count and group_of(change) == 0 and change.clash() == clash
   }
 }
 
@@ -171,6 +209,10 @@ pub spec fn goes_before(a: Clash, b: Clash) -> Bool {
 }
 
 pub spec fn is_listed_before(a: Change, b: Change) -> Bool {
-  if (a is :cleared(_)) != (b is :cleared(_)) { return b is :cleared(_) }
+  if group_of(a) != group_of(b) { return group_of(a) < group_of(b) }
   goes_before(a.clash(), b.clash())
+}
+
+pub spec fn group_of(change: Change) -> Int {
+  if change is :cleared(_) { 2 } else if change is :accepted(_, _) { 1 } else { 0 }
 }

@@ -3,7 +3,7 @@ part recheck, proofs/finder, proofs/recheck
 
 import parallel
 import ./cells { Level, Reach }
-import ./clashes { Change, Clash, Recheck, is_in_order, is_worst_first }
+import ./clashes { Change, Clash, Recheck, Verdicts, is_in_order, is_worst_first }
 import ./filing
 import ./geometry { Severity, Shape }
 import ./grid { Filed, Grid }

@@ -83,6 +83,7 @@ fn as_plain_change(change: Change) -> PlainChange {
     :appeared(clash) => (none, as_plain(clash))
     :altered(clash, was) => (as_plain(Clash { ..clash, severity: was }), as_plain(clash))
     :cleared(clash) => (as_plain(clash), none)
+    :reopened(_, _) | :accepted(_, _) => panic("the finder knows nothing of accepting")
   }
 }
 
@@ -337,4 +338,30 @@ test "thousands of strays are each watched, and a beam finds them all in their o
   beam = (PartId(2 * count), box_at(0, 1_000_000, count * 5_000_000))
   rounds = [reading.round_of(raised), reading.round_of([beam])]
   expect finder.recheck_all(rounds).map(one => one.growth()) == [count, 2 * count]
+}
+
+test "any pair can be compared in any round of a batch" (seed: u64) {
+  var rng = random.new(seed)
+  var building = plain.any_building(edit rng, 6)
+  var finder = check_building(edit rng, building).0
+  var rounds = List<Round>(), lists: List<List<PlainClash>> = [building.clashes()]
+  for _ in 0..5 {
+    count = rng.below(4)
+    rounds.push(any_round(edit rng, edit building, count).0)
+    lists.push(building.clashes())
+  }
+
+  _ = finder.start_batch(rounds, () => {})
+  for round in 0..5 {
+    for first in 0..6 {
+      for second in first + 1..6 {
+        Verdicts { pair, before, after } =
+          finder.verdicts(u16(round), Pair.of_parts(PartId(first), PartId(second)))
+        for k, verdict in [before, after] {
+          expect verdict.map(severity => as_plain(Clash { pair, severity }))
+            == lists[round + k].first_where(clash => (clash.first, clash.second) == (first, second))
+        }
+      }
+    }
+  }
 }

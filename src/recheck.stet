@@ -144,6 +144,23 @@ pub fn Finder.recheck(self, stage: Stage) -> List<Recheck> {
   @compare_moves(stage)
 }
 
+// Compares two parts as they stood in one of the last batch's rounds, whether or not they moved.
+pub fn Finder.verdicts(self, round: u16, pair: Pair) -> Verdicts {
+  require pair.second < @model.shapes.count
+
+  if @model.joins.has(pair.first, pair.second) {
+    return Verdicts { pair, before: none, after: none }
+  }
+
+  (first_was, first_now) = @shapes_of(round, pair.first)
+  (second_was, second_now) = @shapes_of(round, pair.second)
+  Verdicts {
+    pair,
+    before: geometry.clash(first_was, second_was),
+    after: geometry.clash(first_now, second_now),
+  }
+}
+
 // No change is made up, and none is missed between parts that watch each other.
 pub spec fn Finder.is_report_of(
   self,
@@ -356,7 +373,7 @@ simd fn Finder.find_changes(self, job: [Move]) -> List<RoundChanges> {
     invariant @are_real_changes(found), every done in job[..k] { @has_changes_of(found, done) }
 
     if starts[k] == starts[k + 1] { continue }
-    (was, now) = @shapes_of(move)
+    (was, now) = @shapes_of(move.round, move.part)
     spec before = found
     for at in starts[k]..starts[k + 1] {
       invariant every round: Int {
@@ -424,13 +441,13 @@ inline fn Finder.prefetch(self, part: PartId) {
   @zones[zone_of(part)].prefetch(part)
 }
 
-// Returns the part's shape before the move's round, and after it.
-inline fn Finder.shapes_of(self, move: Move) -> (Shape, Shape) {
-  claim result.0 == shape_before(@model, @zones, move.round, move.part)
-  claim result.1 == shape_before(@model, @zones, move.round + 1, move.part)
+// Returns the part's shape before the round, and after it.
+inline fn Finder.shapes_of(self, round: u16, part: PartId) -> (Shape, Shape) {
+  claim result.0 == shape_before(@model, @zones, round, part)
+  claim result.1 == shape_before(@model, @zones, round + 1, part)
 
-  shape = @model.shapes.get(move.part)
-  during = @zones[zone_of(move.part)].during(move.round, move.part, shape.bounds)
+  shape = @model.shapes.get(part)
+  during = @zones[zone_of(part)].during(round, part, shape.bounds)
   (
     Shape { ..shape, bounds: during.before else during.after },
     Shape { ..shape, bounds: during.after },
@@ -439,7 +456,7 @@ inline fn Finder.shapes_of(self, move: Move) -> (Shape, Shape) {
 
 // Stands in for the watch list of a part that has lost its own.
 simd fn Finder.search_around(self, move: Move) -> List<PartId> {
-  (was, now) = @shapes_of(move)
+  (was, now) = @shapes_of(move.round, move.part)
   places = homes_for(was, now).map(home => Filed { part: move.part, reach: Reach.of_shape(home) })
   var neighbors = List<PartId>()
   @grid.each_neighbor(places, (part, other) => {

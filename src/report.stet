@@ -28,11 +28,13 @@ pub fn changes(labels: Labels, all: [Change]) -> List<List<u8>> {
       match change {
         :appeared(_) => out.extend("new      ")
         :altered(_, _) => out.extend("changed  ")
+        :reopened(_, _) => out.extend("reopened ")
+        :accepted(_, _) => out.extend("accepted ")
         :cleared(_) => out.extend("cleared  ")
       }
 
       add_clash(edit out, labels, change.clash())
-      if change is :altered(_, was) {
+      if change.verdicts().before is some(was) and was != change.clash().severity {
         out.extend(", was ")
         add_measure(edit out, was)
       }
