@@ -12,7 +12,7 @@ const usual_piece_size = 1 << 18
 const pieces_per_long_wave = 128
 const pieces_per_short_wave = 32
 
-// A survey's rounds are answered as they arrive.
+// A survey's rounds are answered as they arrive. An accept file is read as a model is.
 pub type Kind = model | survey
 
 // How far a piece is first read past its share of the file, to find the end of its last line.

@@ -1,4 +1,4 @@
-// clash-finder MODEL [SURVEY...]
+// clash-finder [--accept FILE] MODEL [SURVEY...]
 //
 // Only this module and `input` read or write anything.
 import cli
@@ -6,22 +6,25 @@ import cores
 import io
 import parallel
 import system
+import ./accept_file
+import ./acceptance { Acceptance }
 import ./clashes { Clash, Recheck }
-import ./finder { Finder }
+import ./finder { Finder, Stage }
 import ./input { Input }
 import ./labels { Labels }
 import ./lines { BadLine }
 import ./model { Model }
 import ./model_file { ModelReader }
-import ./report
+import ./report { Counts }
+import ./review
 import ./survey { Round, Survey }
 
 // A long list is worded and written this much at a time.
 const lines_per_write = 1 << 14
 
 // Lists the parts of a building that collide or stand too close, worst first, and then what
-// each round of site measurements changes. Exits with 0 if no clash is left, 1 if any is, 2 for bad
-// input and 3 if output was lost.
+// each round of site measurements changes. Exits with 0 if no clash is left open, 1 if any is, 2
+// for bad input and 3 if output was lost.
 data Options {
   // lines of `part NAME TRADE X0 Y0 Z0 X1 Y1 Z1 CLEARANCE`, in mm, and `join NAME NAME`
   model: cli.File,
@@ -29,9 +32,14 @@ data Options {
   surveys: List<cli.FileOrDash>,
   // after each round, list every clash and not just the changes
   full: Bool,
+  // list only the clashes that are left open by lines of `tolerance [TRADE TRADE] MM`,
+  // `accept NAME NAME MM apart|deep` and `revoke NAME NAME`. A survey may then have the last two
+  accept: cli.File?,
 }
 
-Options is cli.Cli { model as "MODEL", surveys as "SURVEY" }
+Options is cli.Cli {
+  model as "MODEL", surveys as "SURVEY", accept as "--accept FILE"
+}
 
 // Each case holds the message for the user.
 type Failure = bad_input(Text) | lost_output(Text)
@@ -57,6 +65,22 @@ fn read_model(path: Path) -> (Model, Labels) {
   }
 }
 
+fn read_acceptance(path: Path, labels: Labels) -> Acceptance {
+  {
+    var input = Input.open(path), parsed = accept_file.Parsed.new()
+    while input.next(:model, piece => accept_file.parse(labels, piece)) is some(wave) {
+      if not parsed.add(wave) { break }
+    }
+
+    parsed.finish(labels)
+  } catch failure {
+    match failure {
+      io.Error(e) => fail Failure.bad_input(e.unquoted())
+      BadLine(bad) => fail bad_line("{path}", bad)
+    }
+  }
+}
+
 fn print(fill: fn(fn([u8]) fails io.Error) fails io.Error) {
   io.with_stdout(fill) catch e {
     fail Failure.lost_output("the output is incomplete: {e.text()}")
@@ -71,40 +95,58 @@ fn write_list(labels: Labels, clashes: [Clash], add: fn([u8]) fails io.Error) {
 
 // What has been reported so far.
 type Tally {
-  clash_count: Int,
+  counts: Counts,
   round_count: Int,
-  // It's only kept for --full, since updating it takes a pass over every clash.
+  // The open clashes. It's only kept for --full, since updating it takes a pass over them all.
   full_list: List<Clash>?,
 }
 
-// `unprinted` is the last stage of rounds that was rechecked.
-type Inspection { finder: Finder, tally: Tally, unprinted: List<Recheck> }
+// How a round changed the open clashes, and all of them. Without --accept every clash is open, and
+// `all` is none.
+data Outcome { open: Recheck, all: Recheck? }
+
+type Inspection {
+  finder: Finder,
+  accepting: Acceptance?,
+  tally: Tally,
+  // The last stage of rounds that was rechecked.
+  unprinted: List<Outcome>,
+}
 
 // Checks the whole model, and prints its clashes.
-fn Inspection.start(take model: Model, labels: Labels, is_full: Bool) -> Inspection {
+fn Inspection.start(
+  take model: Model,
+  labels: Labels,
+  take accepting: Acceptance?,
+  is_full: Bool,
+) -> Inspection {
   (checked, found) = finder.check(model)
-  print(add => {
-    add(report.model_heading(checked.model.shapes.count, found.size))
-    write_list(labels, found, add)
-  })
-
-  tally = Tally {
-    clash_count: found.size,
-    round_count: 0,
-    full_list: if is_full { found } else { none },
+  clash_count = found.size
+  open = if accepting is some(rules) {
+    rules.open_among(checked.model.shapes, found)
+  } else {
+    found
   }
 
-  Inspection { finder: checked, tally, unprinted: [] }
+  counts = Counts { all: clash_count, open: accepting.map(_ => open.size) }
+  print(add => {
+    add(report.model_heading(checked.model.shapes.count, counts))
+    write_list(labels, open, add)
+  })
+
+  tally = Tally { counts, round_count: 0, full_list: if is_full { open } else { none } }
+  Inspection { finder: checked, accepting, tally, unprinted: [] }
 }
 
 // It prints every round that has ended before it waits for a pipe, or fails. The path is none for
 // standard input.
 fn Inspection.follow(edit self, labels: Labels, path: Path?) {
   name = if path is some(file) { "{file}" } else { "standard input" }
+  is_accepting = @accepting is not none
   var progress = Survey.new(), rounds = List<Round>()
   {
     var input = Input.open(path)
-    while input.next(:survey, piece => survey.parse(labels, piece, false)) is some(wave) {
+    while input.next(:survey, piece => survey.parse(labels, piece, is_accepting)) is some(wave) {
       bad = progress.add(wave, edit rounds)
       @answer(labels, rounds.take())
       if bad is some(line) { fail bad_line(name, line) }
@@ -132,35 +174,56 @@ fn Inspection.answer(edit self, labels: Labels, rounds: [Round]) {
     stages = @finder.start_batch(left[..count], () => tally.print(labels, earlier))
     for stage in stages {
       tally.print(labels, @unprinted.take())
-      @unprinted = @finder.recheck(stage)
+      @unprinted = outcomes_of(@finder, edit @accepting, left[..count], stage)
     }
 
     left = left[count..]
   }
 }
 
+fn outcomes_of(
+  checked: Finder,
+  edit accepting: Acceptance?,
+  batch: [Round],
+  stage: Stage,
+) -> List<Outcome> {
+  var outcomes = List<Outcome>()
+  for k, found in take checked.recheck(stage) {
+    round = stage.first + k
+    if edit accepting is some(rules) {
+      open = review.open_changes(edit rules, checked, u16(round), found, batch[round].decisions)
+      outcomes.push(Outcome { open, all: found })
+    } else {
+      outcomes.push(Outcome { open: found, all: none })
+    }
+  }
+
+  outcomes
+}
+
 fn Inspection.catch_up(edit self, labels: Labels) { @tally.print(labels, @unprinted.take()) }
 
-fn Tally.print(edit self, labels: Labels, rechecks: [Recheck]) {
-  if rechecks.is_empty() { return }
+fn Tally.print(edit self, labels: Labels, outcomes: [Outcome]) {
+  if outcomes.is_empty() { return }
   var headings = List<Text>()
-  for recheck in rechecks {
-    @clash_count += recheck.growth()
+  for Outcome { open, all } in outcomes {
+    @counts.all += (all?.growth() else open.growth())
+    if edit @counts.open is some(count) { count += open.growth() }
     @round_count += 1
-    headings.push(report.round_heading(@round_count, recheck.moved_count, @clash_count))
+    headings.push(report.round_heading(@round_count, open.moved_count, @counts))
   }
 
   if edit @full_list is some(list) {
     return print(
-      add => for k, recheck in rechecks {
-        recheck.apply_to(edit list)
+      add => for k, outcome in outcomes {
+        outcome.open.apply_to(edit list)
         add(headings[k])
         write_list(labels, list, add)
       }
     )
   }
 
-  texts = parallel.map(rechecks, recheck => report.changes(labels, recheck.changes))
+  texts = parallel.map(outcomes, outcome => report.changes(labels, outcome.open.changes))
   print(
     add => for k, heading in headings {
       add(heading)
@@ -169,12 +232,13 @@ fn Tally.print(edit self, labels: Labels, rechecks: [Recheck]) {
   )
 }
 
-// Returns how many clashes are left.
+// Returns how many clashes are left open.
 fn run(options: Options) -> Int {
   (model, labels) = read_model(options.model.path())
-  var inspection = Inspection.start(model, labels, options.full)
+  accepting = options.accept.map(file => read_acceptance(file.path(), labels))
+  var inspection = Inspection.start(model, labels, accepting, options.full)
   for file in options.surveys { inspection.follow(labels, file.path()) }
-  inspection.tally.clash_count
+  inspection.tally.counts.open else inspection.tally.counts.all
 }
 
 fn complain(exit_code: u8, message: Str) -> u8 {
@@ -184,12 +248,12 @@ fn complain(exit_code: u8, message: Str) -> u8 {
 fn main() -> u8 {
   cores.use_huge_pages()
   options = cli.read<Options>("clash-finder") catch e { return cli.report(e) }
-  clash_count = run(options) catch failure {
+  open_count = run(options) catch failure {
     return match failure {
       :bad_input(message) => complain(2, message)
       :lost_output(message) => complain(3, message)
     }
   }
 
-  if clash_count == 0 { 0 } else { 1 }
+  if open_count == 0 { 0 } else { 1 }
 }

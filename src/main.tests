@@ -245,3 +245,246 @@ test "--full prints what comparing every pair would, after each round" (seed: u6
     expect result.exit_code == if building.clashes().is_empty() { 0 } else { 1 }
   })
 }
+
+test "a tolerance excuses a clash to the micrometer, and no farther" with scenarios {
+  model = """
+    part beam steel 0 0 0 1000 500 500 0
+    part duct air 995 0 0 2000 500 500 0
+    part post steel 0 2000 0 1000 2500 500 0
+    part vent air 994.999 2000 0 2000 2500 500 0
+    part main water 0 4000 0 1000 4500 500 50
+    part tray power 1145 4000 0 2000 4500 500 150
+    part feed water 0 6000 0 1000 6500 500 50
+    part bus power 1144.999 6000 0 2000 6500 500 150
+    part drain water 0 8000 0 1000 8500 500 0
+    part cable power 998 8000 0 2000 8500 500 150
+    """
+  accepts = """
+    # laser scan
+
+    tolerance 5
+    """
+  expected = """
+    Model: 10 parts, 5 clashes, 3 open
+    overlap    post (steel) and vent (air): 5.001 mm deep
+    overlap    drain (water) and cable (power): 2 mm deep
+    too close  feed (water) and bus (power): 144.999 mm apart, needs 150 mm
+
+    """
+  with_tool(() => {
+    write_file("model", model)
+    write_file("accepts", accepts)
+    expect run_command("--accept accepts model") == CommandResult { exit_code: 1, stdout: expected }
+  })
+}
+
+test "small moves add up past a sign-off, which outlasts the clash" with scenarios {
+  model = "part beam steel 0 0 0 1000 500 500 0\npart duct air 880 0 0 2000 500 500 25\n"
+  accepts = "tolerance 5\naccept duct beam 120 deep\n"
+  survey = """
+    move duct 877 0 0 2000 500 500
+
+    move duct 875 0 0 2000 500 500
+
+    move duct 874 0 0 2000 500 500
+
+    move duct 870 0 0 2000 500 500
+
+    move duct 876 0 0 2000 500 500
+
+    move duct 1100 0 0 2000 500 500
+
+    move duct 1010 0 0 2000 500 500
+    """
+  expected = """
+    Model: 2 parts, 1 clash, 0 open
+
+    Round 1: 1 part moved, 1 clash now, 0 open
+
+    Round 2: 1 part moved, 1 clash now, 0 open
+
+    Round 3: 1 part moved, 1 clash now, 1 open
+    reopened overlap    beam (steel) and duct (air): 126 mm deep, was 125 mm deep
+
+    Round 4: 1 part moved, 1 clash now, 1 open
+    changed  overlap    beam (steel) and duct (air): 130 mm deep, was 126 mm deep
+
+    Round 5: 1 part moved, 1 clash now, 0 open
+    accepted overlap    beam (steel) and duct (air): 124 mm deep, was 130 mm deep
+
+    Round 6: 1 part moved, 0 clashes now, 0 open
+
+    Round 7: 1 part moved, 1 clash now, 0 open
+
+    """
+  with_tool(() => {
+    write_file("model", model)
+    write_file("accepts", accepts)
+    write_file("survey", survey)
+    expect run_command("--accept accepts model survey") == CommandResult { stdout: expected }
+  })
+}
+
+test "a survey signs off and revokes, and its decisions last into the next" with scenarios {
+  model = """
+    part main water 0 0 0 1000 500 500 50
+    part tray power 1120 0 0 2000 500 500 150
+    part bus power 1130 0 600 2000 500 700 0
+    part hook fixings 100 100 400 120 120 600 0
+    join hook main
+    """
+  accepts = ""
+  survey = """
+    accept tray main 120 apart
+    accept hook main 1 deep
+
+    revoke main tray
+    accept main tray 110 apart
+    """
+  expected = """
+    Model: 4 parts, 2 clashes, 2 open
+    too close  tray (power) and bus (power): 100 mm apart, needs 150 mm
+    too close  main (water) and tray (power): 120 mm apart, needs 150 mm
+
+    Round 1: 0 parts moved, 2 clashes now, 1 open
+    accepted too close  main (water) and tray (power): 120 mm apart, needs 150 mm
+
+    Round 2: 0 parts moved, 2 clashes now, 1 open
+
+    Round 3: 1 part moved, 2 clashes now, 1 open
+
+    Round 4: 0 parts moved, 2 clashes now, 2 open
+    reopened too close  main (water) and tray (power): 110 mm apart, needs 150 mm
+
+    """
+  input = "move tray 1110 0 0 2000 500 500\n\nrevoke main tray\nrevoke main bus\nrevoke main hook\n"
+  with_tool(() => {
+    write_file("model", model)
+    write_file("accepts", accepts)
+    write_file("survey", survey)
+    expect run_command("--accept accepts model survey -", input: input)
+      == CommandResult { exit_code: 1, stdout: expected }
+  })
+}
+
+test "a round lists the open clashes, then the accepted ones, and then the cleared ones"
+    with scenarios {
+  model = """
+    part a1 steel 0 2000 0 1000 2500 500 0
+    part b1 air 910 2000 0 2000 2500 500 50
+    part a2 steel 0 4000 0 1000 4500 500 0
+    part b2 air 920 4000 0 2000 4500 500 50
+    part a3 steel 0 6000 0 1000 6500 500 0
+    part b3 air 1030 6000 0 2000 6500 500 50
+    part a4 steel 0 8000 0 1000 8500 500 0
+    part b4 air 1020 8000 0 2000 8500 500 50
+    part a5 steel 0 10000 0 1000 10500 500 0
+    part b5 air 1100 10000 0 2000 10500 500 50
+    part a6 steel 0 12000 0 1000 12500 500 0
+    part b6 air 1100 12000 0 2000 12500 500 50
+    part a7 steel 0 14000 0 1000 14500 500 0
+    part b7 air 1010 14000 0 2000 14500 500 50
+    """
+  accepts = "accept a4 b4 20 apart\naccept a7 b7 10 apart\n"
+  survey = """
+    move b1 1060 2000 0 2000 2500 500
+    accept a2 b2 85 deep
+    move b2 915 4000 0 2000 4500 500
+    move b3 1025 6000 0 2000 6500 500
+    move b4 990 8000 0 2000 8500 500
+    move b5 1005 10000 0 2000 10500 500
+    move b6 1000 12000 0 2000 12500 500
+    accept a6 b6 0 apart
+    revoke a7 b7
+    """
+  expected = """
+    Model: 14 parts, 5 clashes, 3 open
+    overlap    a1 (steel) and b1 (air): 90 mm deep
+    overlap    a2 (steel) and b2 (air): 80 mm deep
+    too close  a3 (steel) and b3 (air): 30 mm apart, needs 50 mm
+
+    Round 1: 6 parts moved, 6 clashes now, 4 open
+    reopened overlap    a4 (steel) and b4 (air): 10 mm deep, was 20 mm apart
+    new      too close  a5 (steel) and b5 (air): 5 mm apart, needs 50 mm
+    reopened too close  a7 (steel) and b7 (air): 10 mm apart, needs 50 mm
+    changed  too close  a3 (steel) and b3 (air): 25 mm apart, needs 50 mm, was 30 mm apart
+    accepted overlap    a2 (steel) and b2 (air): 85 mm deep, was 80 mm deep
+    cleared  overlap    a1 (steel) and b1 (air): 90 mm deep
+
+    """
+  with_tool(() => {
+    write_file("model", model)
+    write_file("accepts", accepts)
+    write_file("survey", survey)
+    expect run_command("--accept accepts model survey")
+      == CommandResult { exit_code: 1, stdout: expected }
+  })
+}
+
+test "--full lists only the open clashes" with scenarios {
+  model = """
+    part beam steel 0 0 0 1000 500 500 0
+    part duct air 960 0 0 2000 500 500 0
+    part main water 0 2000 0 1000 2500 500 50
+    part tray power 1146 2000 0 2000 2500 500 150
+    """
+  accepts = "tolerance 5\naccept main tray 200 apart\n"
+  survey = """
+    accept beam duct 35 deep
+    move tray 1144 2000 0 2000 2500 500
+
+    move tray 1145 2000 0 2000 2500 500
+    """
+  expected = """
+    Model: 4 parts, 2 clashes, 1 open
+    overlap    beam (steel) and duct (air): 40 mm deep
+
+    Round 1: 1 part moved, 2 clashes now, 1 open
+    too close  main (water) and tray (power): 144 mm apart, needs 150 mm
+
+    Round 2: 1 part moved, 2 clashes now, 0 open
+
+    """
+  with_tool(() => {
+    write_file("model", model)
+    write_file("accepts", accepts)
+    write_file("survey", survey)
+    expect run_command("--full --accept accepts model survey") == CommandResult { stdout: expected }
+  })
+}
+
+test "a bad line in the accept file stops the run before anything is printed" with scenarios {
+  model = "part beam steel 0 0 0 1000 500 500 0\npart duct air 960 0 0 2000 500 500 0\n"
+  accepts = "tolerance 5\ntolerance steel Air 50\n"
+  with_tool(() => {
+    write_file("model", model)
+    write_file("accepts", accepts)
+    expect run_command("--accept accepts model")
+      == refused("accepts:2: the model has no trade called Air")
+  })
+}
+
+test "without --accept, a survey can't sign off" with scenarios {
+  model = "part beam steel 0 0 0 1000 500 500 0\npart duct air 960 0 0 2000 500 500 0\n"
+  survey = """
+    move duct 970 0 0 2000 500 500
+
+    accept beam duct 30 deep
+    """
+  expected = """
+    Model: 2 parts, 1 clash
+    overlap    beam (steel) and duct (air): 40 mm deep
+
+    Round 1: 1 part moved, 1 clash now
+    changed  overlap    beam (steel) and duct (air): 30 mm deep, was 40 mm deep
+
+    """
+  with_tool(() => {
+    write_file("model", model)
+    write_file("survey", survey)
+    expect run_command("model survey") == CommandResult {
+      ..refused("survey:3: expected `move NAME X0 Y0 Z0 X1 Y1 Z1`"),
+      stdout: expected,
+    }
+  })
+}

@@ -65,12 +65,20 @@ inline fn lines_for<T: Plain>(
   })
 }
 
-pub fn model_heading(part_count: Int, clash_count: Int) -> Text {
-  "Model: {counted_parts(part_count)}, {counted_clashes(clash_count)}\n"
+// How many clashes there are. The open ones are only counted with --accept.
+pub data Counts { all: Int, open: Int? }
+
+pub fn model_heading(part_count: Int, counts: Counts) -> Text {
+  "Model: {counted_parts(part_count)}, {counted_clashes(counts.all)}{open_ending(counts)}\n"
 }
 
-pub fn round_heading(number: Int, moved_count: Int, clash_count: Int) -> Text {
-  "\nRound {number}: {counted_parts(moved_count)} moved, {counted_clashes(clash_count)} now\n"
+pub fn round_heading(number: Int, moved_count: Int, counts: Counts) -> Text {
+  (moved, left) = (counted_parts(moved_count), counted_clashes(counts.all))
+  "\nRound {number}: {moved} moved, {left} now{open_ending(counts)}\n"
+}
+
+fn open_ending(counts: Counts) -> Text {
+  if counts.open is some(count) { ", {count.with_commas()} open" } else { "" }
 }
 
 fn counted_parts(count: Int) -> Text { count.with_noun("part", "parts") }
