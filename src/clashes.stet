@@ -3,6 +3,7 @@ part proofs/clashes
 
 import parallel
 import ./geometry { Severity }
+import ./lists
 import ./model { Pair }
 
 pub data Clash { pair: Pair, severity: Severity }
@@ -159,6 +160,21 @@ pub spec fn Recheck.sets(self, clash: Clash, count: Int) -> Bool {
   any k, change in @changes {
     k < count and group_of(change) == 0 and change.clash() == clash
   }
+}
+
+pub data Marked { clash: Clash, is_accepted: Bool }
+
+// The open clashes are some of the others, in the same order.
+pub fn mark_accepted(all: [Clash], open: [Clash]) -> List<Marked> {
+  var marked = lists.with_room<Marked>(all.size), open_count = 0
+  for clash in all {
+    is_open = open.get(open_count) == clash
+    if is_open { open_count += 1 }
+    marked.push(Marked { clash, is_accepted: not is_open })
+  }
+
+  if open_count < open.size { panic("every open clash is on the list of all") }
+  marked
 }
 
 // Puts the clashes that a search found in order, with one for each pair.

@@ -35,6 +35,8 @@ data Options {
   // list only the clashes that are left open by lines of `tolerance [TRADE TRADE] MM`,
   // `accept NAME NAME MM apart|deep` and `revoke NAME NAME`. A survey may then have the last two
   accept: cli.File?,
+  // keep the accepted clashes in the model's list and those of --full, and mark them
+  all: Bool,
 }
 
 Options is cli.Cli {
@@ -87,18 +89,32 @@ fn print(fill: fn(fn([u8]) fails io.Error) fails io.Error) {
   }
 }
 
-fn write_list(labels: Labels, clashes: [Clash], add: fn([u8]) fails io.Error) {
-  for some_clashes in clashes.chunks(lines_per_write) {
-    for text in report.list(labels, some_clashes) { add(text) }
+// A whole list. It only has the accepted clashes, among `all`, if they're to be shown.
+type Listing { open: List<Clash>, all: List<Clash>? }
+
+fn Listing.write(self, labels: Labels, add: fn([u8]) fails io.Error) {
+  if @all is some(all) {
+    for some_clashes in clashes.mark_accepted(all, @open).chunks(lines_per_write) {
+      for text in report.marked_list(labels, some_clashes) { add(text) }
+    }
+  } else {
+    for some_clashes in @open.chunks(lines_per_write) {
+      for text in report.list(labels, some_clashes) { add(text) }
+    }
   }
+}
+
+fn Listing.update(edit self, outcome: Outcome) {
+  outcome.open.apply_to(edit @open)
+  if edit @all is some(all) and outcome.all is some(found) { found.apply_to(edit all) }
 }
 
 // What has been reported so far.
 type Tally {
   counts: Counts,
   round_count: Int,
-  // The open clashes. It's only kept for --full, since updating it takes a pass over them all.
-  full_list: List<Clash>?,
+  // It's only kept for --full, since updating it takes a pass over every clash.
+  full_list: Listing?,
 }
 
 // How a round changed the open clashes, and all of them. Without --accept every clash is open, and
@@ -118,23 +134,24 @@ fn Inspection.start(
   take model: Model,
   labels: Labels,
   take accepting: Acceptance?,
-  is_full: Bool,
+  options: Options,
 ) -> Inspection {
   (checked, found) = finder.check(model)
   clash_count = found.size
-  open = if accepting is some(rules) {
-    rules.open_among(checked.model.shapes, found)
+  listing = if accepting is some(rules) {
+    open = rules.open_among(checked.model.shapes, found)
+    Listing { open, all: if options.all { found } else { none } }
   } else {
-    found
+    Listing { open: found, all: none }
   }
 
-  counts = Counts { all: clash_count, open: accepting.map(_ => open.size) }
+  counts = Counts { all: clash_count, open: accepting.map(_ => listing.open.size) }
   print(add => {
     add(report.model_heading(checked.model.shapes.count, counts))
-    write_list(labels, open, add)
+    listing.write(labels, add)
   })
 
-  tally = Tally { counts, round_count: 0, full_list: if is_full { open } else { none } }
+  tally = Tally { counts, round_count: 0, full_list: if options.full { listing } else { none } }
   Inspection { finder: checked, accepting, tally, unprinted: [] }
 }
 
@@ -216,9 +233,9 @@ fn Tally.print(edit self, labels: Labels, outcomes: [Outcome]) {
   if edit @full_list is some(list) {
     return print(
       add => for k, outcome in outcomes {
-        outcome.open.apply_to(edit list)
+        list.update(outcome)
         add(headings[k])
-        write_list(labels, list, add)
+        list.write(labels, add)
       }
     )
   }
@@ -236,7 +253,7 @@ fn Tally.print(edit self, labels: Labels, outcomes: [Outcome]) {
 fn run(options: Options) -> Int {
   (model, labels) = read_model(options.model.path())
   accepting = options.accept.map(file => read_acceptance(file.path(), labels))
-  var inspection = Inspection.start(model, labels, accepting, options.full)
+  var inspection = Inspection.start(model, labels, accepting, options)
   for file in options.surveys { inspection.follow(labels, file.path()) }
   inspection.tally.counts.open else inspection.tally.counts.all
 }

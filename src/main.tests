@@ -488,3 +488,50 @@ test "without --accept, a survey can't sign off" with scenarios {
     }
   })
 }
+
+test "--all marks the accepted clashes, and two trades' tolerance replaces the site's"
+    with scenarios {
+  model = """
+    part beam steel 0 0 0 1000 500 500 0
+    part duct air 980 0 0 2000 500 500 0
+    part post steel 0 2000 0 1000 2500 500 0
+    part brace steel 997 2000 0 2000 2500 500 0
+    part main water 0 4000 0 1000 4500 500 50
+    part tray power 1149 4000 0 2000 4500 500 150
+    part feed water 0 6000 0 1000 6500 500 50
+    part joist steel 1042 6000 0 2000 6500 500 0
+    """
+  accepts = """
+    tolerance steel air 1
+    tolerance air steel 20
+    tolerance power water 0
+    tolerance steel steel 2
+    tolerance 3
+    tolerance 8
+    """
+  expected = """
+    Model: 8 parts, 4 clashes, 2 open
+    overlap    beam (steel) and duct (air): 20 mm deep, accepted
+    overlap    post (steel) and brace (steel): 3 mm deep
+    too close  feed (water) and joist (steel): 42 mm apart, needs 50 mm, accepted
+    too close  main (water) and tray (power): 149 mm apart, needs 150 mm
+
+    """
+  with_tool(() => {
+    write_file("model", model)
+    write_file("accepts", accepts)
+    expect run_command("--accept accepts --all model")
+      == CommandResult { exit_code: 1, stdout: expected }
+  })
+}
+
+test "--all changes neither a round's changes nor a run without --accept" with scenarios {
+  with_tool(() => {
+    write_file("accepts", "accept main tray 90 apart\n")
+    expect run_command("--all --full model survey") == run_command("--full model survey")
+    marked = "too close  main (water) and tray (power): 120 mm apart, needs 150 mm, accepted\n"
+    expect run_command("--all --accept accepts model survey").stdout
+      == run_command("--accept accepts model survey").stdout
+        .replace("\nRound 1", "{marked}\nRound 1")
+  })
+}

@@ -1,6 +1,6 @@
 // The wording of what's printed.
 import parallel
-import ./clashes { Change, Clash }
+import ./clashes { Change, Clash, Marked }
 import ./geometry { Severity }
 import ./labels { Labels }
 import ./model { PartId }
@@ -16,6 +16,18 @@ pub fn list(labels: Labels, clashes: [Clash]) -> List<List<u8>> {
     clashes,
     clash => clash,
     (edit out, clash) => add_clash(edit out, labels, clash),
+  )
+}
+
+pub fn marked_list(labels: Labels, all: [Marked]) -> List<List<u8>> {
+  lines_for(
+    labels,
+    all,
+    marked => marked.clash,
+    (edit out, marked) => {
+      add_clash(edit out, labels, marked.clash)
+      if marked.is_accepted { out.extend(", accepted") }
+    },
   )
 }
 
