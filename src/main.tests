@@ -1,7 +1,8 @@
 // These tests run the real main on a simulated machine.
 import random
 import server/scenarios { CommandResult, becomes_true, run_command, start_command, write_file }
-import ./plain { Building }
+import ./plain { Building, PlainClash }
+import ./plain_accepting { PlainRules }
 
 const plant_room: Str = embed "../example/plant-room.model"
 
@@ -202,19 +203,19 @@ fn plain_millimeters(micrometers: Int) -> Text {
   "{text.trim_suffix(".")} mm"
 }
 
-fn plain_list(building: Building) -> Text {
-  var list = ""
-  for clash in building.clashes() {
-    names = "p{clash.first} (t) and p{clash.second} (t)"
-    amount = plain_millimeters(clash.amount)
-    if clash.is_overlap {
-      list.add("overlap    {names}: {amount} deep\n")
-    } else {
-      list.add("too close  {names}: {amount} apart, needs {plain_millimeters(clash.required)}\n")
-    }
-  }
+fn plain_measure(clash: PlainClash) -> Text {
+  "{plain_millimeters(clash.amount)} {if clash.is_overlap { "deep" } else { "apart" }}"
+}
 
-  list
+fn plain_line(building: Building, clash: PlainClash) -> Text {
+  (a, b) = (clash.first, clash.second)
+  found = "p{a} ({building.trade(a)}) and p{b} ({building.trade(b)}): {plain_measure(clash)}"
+  if clash.is_overlap { return "overlap    {found}" }
+  "too close  {found}, needs {plain_millimeters(clash.required)}"
+}
+
+fn plain_list(building: Building) -> Text {
+  building.clashes().map(clash => "{plain_line(building, clash)}\n").join("")
 }
 
 fn plain_count(building: Building) -> Text { building.clashes().size.with_noun("clash", "clashes") }
@@ -533,5 +534,129 @@ test "--all changes neither a round's changes nor a run without --accept" with s
     expect run_command("--all --accept accepts model survey").stdout
       == run_command("--accept accepts model survey").stdout
         .replace("\nRound 1", "{marked}\nRound 1")
+  })
+}
+
+// What a fresh check gives: every clash, and whether it's open.
+type Judged = List<(PlainClash, Bool)>
+
+fn judge_afresh(building: Building, rules: PlainRules) -> Judged {
+  building.clashes().map(clash => (clash, rules.is_open(building, clash)))
+}
+
+fn plain_open_list(building: Building, judged: Judged, shows_all: Bool) -> Text {
+  var list = ""
+  for (clash, is_open) in judged {
+    if is_open { list.add("{plain_line(building, clash)}\n") }
+    if shows_all and not is_open { list.add("{plain_line(building, clash)}, accepted\n") }
+  }
+
+  list
+}
+
+fn plain_open_changes(building: Building, before: Judged, after: Judged) -> Text {
+  var open = "", accepted = "", cleared = ""
+  for (clash, is_open) in after {
+    line = plain_line(building, clash)
+    (was, was_open) = before.first_where(one => one.0.is_same_pair(clash)) else {
+      if is_open { open.add("new      {line}\n") }
+      continue
+    }
+
+    ending = if was == clash { "\n" } else { ", was {plain_measure(was)}\n" }
+    if was_open and is_open and was != clash { open.add("changed  {line}{ending}") }
+    if is_open and not was_open { open.add("reopened {line}{ending}") }
+    if was_open and not is_open { accepted.add("accepted {line}{ending}") }
+  }
+
+  for (was, was_open) in before {
+    if was_open and not after.any(one => one.0.is_same_pair(was)) {
+      cleared.add("cleared  {plain_line(building, was)}\n")
+    }
+  }
+
+  open + accepted + cleared
+}
+
+test "--accept prints what judging every pair afresh would, after each round" (seed: u64)
+    with scenarios {
+  var rng = random.new(seed), rules = PlainRules.new(), accepts = "", surveys: List<Text> = ["", ""]
+  (is_full, shows_all) = (each(false, true), each(false, true))
+  var building = Building { ..plain.any_building(edit rng, 8), trade_count: 3 }
+  model_file = building.model_file()
+  for _ in 0..rng.below(8) { accepts.add(rules.add_any(edit rng, building, false)) }
+  var judged = judge_afresh(building, rules)
+  var expected = "Model: 8 parts, {plain_count(building)}, {judged.count(one => one.1)} open\n"
+  expected.add(plain_open_list(building, judged, shows_all))
+  for round in 1..=12 {
+    (earlier, judged_earlier) = (building, judged)
+    edit survey_file = surveys[Int(round > 9)]
+    for _ in 0..=rng.below(4) {
+      if rng.below(2) == 0 {
+        survey_file.add(rules.add_any(edit rng, building, true))
+      } else {
+        index = building.measure_any(edit rng)
+        survey_file.add("move p{index} {building.parts[index].corners()}\n")
+      }
+    }
+
+    survey_file.add("\n")
+    judged = judge_afresh(building, rules)
+    var moved = 0
+    for index, part in building.parts { moved += Int(part != earlier.parts[index]) }
+    expected.add("\nRound {round}: {moved.with_noun("part", "parts")} moved, ")
+    expected.add("{plain_count(building)} now, {judged.count(one => one.1)} open\n")
+    expected.add(
+      if is_full {
+        plain_open_list(building, judged, shows_all)
+      } else {
+        plain_open_changes(building, judged_earlier, judged)
+      }
+    )
+  }
+
+  flags = "{if is_full { "--full " } else { "" }}{if shows_all { "--all " } else { "" }}"
+  with_tool(() => {
+    write_file("model", model_file)
+    write_file("accepts", accepts)
+    write_file("survey", surveys[0])
+    expect run_command("{flags}--accept accepts model survey -", input: surveys[1])
+      == CommandResult { exit_code: if judged.any(one => one.1) { 1 } else { 0 }, stdout: expected }
+  })
+}
+
+test "a round of one sign-off is answered as it arrives" with scenarios {
+  with_tool(() => {
+    write_file("accepts", "accept duct beam-1 120 deep\n")
+    process = start_command("--accept accepts model -")
+    process.type_text("accept main tray 120 apart\n\n")
+    expect becomes_true(1s, () => process.stdout().contains("accepted too close  main"))
+    process.close_input()
+    expect process.wait_for_exit(1m) == 0
+  })
+}
+
+test "a bad line in a survey stops the run before its round's sign-offs count" with scenarios {
+  forms = "`move NAME X0 Y0 Z0 X1 Y1 Z1`, `accept NAME NAME MM apart|deep` or `revoke NAME NAME`"
+  (line, message): (Text, Text) = each(
+    ("tolerance 5", "expected {forms}"),
+    ("revoke duct dcut", "the model has no part called dcut"),
+    ("accept duct duct 5 deep", "duct can't be paired with itself"),
+    (
+      "accept duct main -5 apart",
+      "-5 isn't a tolerance or a gap: millimeters, with at most 3 decimals, from 0 to 1 km",
+    ),
+  )
+  with_tool(() => {
+    write_file("accepts", "")
+    stdout = plant_room_list.replace("clashes", "clashes, 2 open")
+    expect run_command("--accept accepts model -", input: "accept main tray 0 apart\n{line}\n\n")
+      == CommandResult { ..refused("standard input:2: {message}"), stdout }
+  })
+}
+
+test "a missing accept file is an error" with scenarios {
+  with_tool(() => {
+    expect run_command("--accept missing model") == refused("missing: no such file or folder")
   })
 }

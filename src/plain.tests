@@ -4,7 +4,13 @@ import random
 
 // In micrometers.
 pub data PlainPart { low: [Int; 3], high: [Int; 3], clearance: Int }
-pub data Building { parts: List<PlainPart>, joins: List<(Int, Int)>, size_bits: Int }
+
+pub data Building {
+  parts: List<PlainPart>,
+  joins: List<(Int, Int)>,
+  size_bits: Int,
+  trade_count: Int = 1,
+}
 
 // The amount is an overlap's depth, or else the distance between the two.
 pub data PlainClash { first: Int, second: Int, is_overlap: Bool, amount: Int, required: Int }
@@ -43,10 +49,12 @@ fn Building.compare(self, first: Int, second: Int) -> PlainClash? {
   PlainClash { first, second, is_overlap: false, amount: Int(squared).isqrt(), required }
 }
 
+pub fn Building.trade(self, index: Int) -> Text { "t".repeat(1 + index % @trade_count) }
+
 pub fn Building.model_file(self) -> Text {
   var file = ""
   for index, part in @parts {
-    file.add("part p{index} t {part.corners()} {part.clearance}e-3\n")
+    file.add("part p{index} {@trade(index)} {part.corners()} {part.clearance}e-3\n")
   }
 
   for (a, b) in @joins { file.add("join p{a} p{b}\n") }
