@@ -1,5 +1,5 @@
 // Reads site measurements a piece at a time, as they arrive, and gathers them into rounds.
-import ./accept_file
+import ./accept_file { NamedDecisions }
 import ./acceptance { Decision }
 import ./geometry { Bounds }
 import ./labels { Labels, Word }
@@ -43,7 +43,7 @@ pub type Parsed {
 type Found {
   names: List<Word>,
   bounds: List<Bounds>,
-  decisions: List<Decision> = [],
+  decisions: NamedDecisions = NamedDecisions.new(),
   // There's one for each blank line.
   round_ends: List<Position> = [],
 }
@@ -70,7 +70,10 @@ pub simd fn parse(known: Labels, piece: Piece, is_accepting: Bool) -> Parsed {
     }
 
     end = pieces.line_end(text, at)
-    found.add_any_line(known, text, at, end, is_accepting) catch wrong { problem = wrong }
+    found.add_any_line(known, text, at, end, line_count, is_accepting) catch wrong {
+      problem = wrong
+    }
+
     at = end
   }
 
@@ -84,13 +87,19 @@ pub simd fn parse(known: Labels, piece: Piece, is_accepting: Bool) -> Parsed {
     problem = :unknown_part(text[name.start..name.end].utf8_lossy())
   }
 
+  (decisions, bad_decision) = found.decisions.resolve(known)
+  if bad_decision is some(bad) and bad.number <= line_count {
+    found.round_ends.retain(end => end.decisions <= decisions.size)
+    (line_count, problem) = (bad.number, bad.problem)
+  }
+
   var stretches = List<Round>(), start = Position { measurements: 0, decisions: 0 }
-  last = Position { measurements: parts.size, decisions: found.decisions.size }
+  last = Position { measurements: parts.size, decisions: decisions.size }
   for end in found.round_ends + [last] {
     stretches.push(Round {
       parts: copy parts[start.measurements..end.measurements],
       bounds: copy found.bounds[start.measurements..end.measurements],
-      decisions: copy found.decisions[start.decisions..end.decisions],
+      decisions: copy decisions[start.decisions..end.decisions],
     })
 
     start = end
@@ -105,10 +114,11 @@ fn Found.add_any_line(
   text: [u8],
   start: Int,
   end: Int,
+  line_number: Int,
   is_accepting: Bool,
 ) {
   if text[start..end].trim().is_empty() {
-    @round_ends.push(Position { measurements: @names.size, decisions: @decisions.size })
+    @round_ends.push(Position { measurements: @names.size, decisions: @decisions.gaps.size })
     return
   }
 
@@ -123,9 +133,7 @@ fn Found.add_any_line(
     }
     else => {
       if not is_accepting { fail Problem.wrong_form(line_form) }
-      decision =
-        accept_file.decision(known, words) else fail Problem.wrong_form(accepting_line_forms)
-      @decisions.push(decision)
+      if not @decisions.add(words, line_number) { fail Problem.wrong_form(accepting_line_forms) }
     }
   }
 }
