@@ -1,9 +1,13 @@
 // Which clashes are accepted, since they're within tolerance or signed off, and which are open.
 import parallel
+import ./agenda { Agenda }
 import ./clashes { Change, Clash, Verdicts }
 import ./geometry { Clearance, Severity, max_clearance }
 import ./model { Pair }
 import ./shapes { Shapes }
+
+// How many pairs' records are asked for ahead of their use.
+const prefetch_distance = 16
 
 // How far apart a pair was signed off at, or minus how deep.
 pub type Gap = Int where -max_clearance <= it <= max_clearance
@@ -51,12 +55,24 @@ pub fn Acceptance.decide(edit self, decisions: [Decision]) {
   }
 }
 
+// All that a pair's clash is judged by. `required` is the larger of its clearances.
+pub data Terms { required: Clearance, signed: Gap?, tolerance: Clearance }
+
 // Only the shapes' clearances are used, so it doesn't matter where the parts are now.
-pub inline fn Acceptance.is_open(self, shapes: Shapes, clash: Clash) -> Bool {
-  Clash { pair, severity } = clash
-  required = max(shapes.get(pair.first).clearance, shapes.get(pair.second).clearance)
-  limit = if @sign_offs.get(pair) is some(signed) { min(required, signed) } else { required }
-  gap_of(severity) < limit - @tolerances.for_pair(pair)
+inline fn Acceptance.terms(self, shapes: Shapes, pair: Pair) -> Terms {
+  Terms {
+    required: max(shapes.get(pair.first).clearance, shapes.get(pair.second).clearance),
+    signed: @sign_offs.get(pair),
+    tolerance: @tolerances.for_pair(pair),
+  }
+}
+
+pub type Standing = clear | accepted(Severity) | open(Severity)
+
+inline fn Terms.standing(self, verdict: Severity?) -> Standing {
+  severity = verdict else return :clear
+  limit = if @signed is some(gap) { min(@required, gap) } else { @required }
+  if gap_of(severity) >= limit - @tolerance { :accepted(severity) } else { :open(severity) }
 }
 
 inline fn gap_of(severity: Severity) -> Int {
@@ -66,34 +82,44 @@ inline fn gap_of(severity: Severity) -> Int {
   }
 }
 
+pub inline fn Acceptance.is_open(self, shapes: Shapes, clash: Clash) -> Bool {
+  @terms(shapes, clash.pair).standing(clash.severity) is :open(_)
+}
+
 // They stay in the same order.
 pub fn Acceptance.open_among(self, shapes: Shapes, clashes: [Clash]) -> List<Clash> {
   parallel.filter(clashes, clash => @is_open(shapes, clash))
 }
 
-pub type Standing = clear | accepted(Severity) | open(Severity)
-
-inline fn Acceptance.standing(self, shapes: Shapes, pair: Pair, verdict: Severity?) -> Standing {
-  severity = verdict else return :clear
-  if @is_open(shapes, Clash { pair, severity }) { :open(severity) } else { :accepted(severity) }
-}
-
-// Makes a round's decisions, and returns how the open clashes change among these pairs.
-pub fn Acceptance.follow(
-  edit self,
+// Returns how the open clashes change among these pairs, in one of the agenda's rounds. None of its
+// decisions has been made yet.
+pub fn Acceptance.changes_among(
+  self,
   shapes: Shapes,
+  agenda: Agenda,
+  round: Int,
   touched: [Verdicts],
-  decisions: [Decision],
 ) -> List<Change> {
-  earlier = touched.map(one => @standing(shapes, one.pair, one.before))
-  @decide(decisions)
   var changes = List<Change>()
-  for k, one in touched {
-    now = @standing(shapes, one.pair, one.after)
-    if change_between(one.pair, earlier[k], now) is some(change) { changes.push(change) }
+  for one in touched.first_items(prefetch_distance) { @prefetch(shapes, one.pair) }
+  for k, Verdicts { pair, before, after } in touched {
+    if touched.get(k + prefetch_distance) is some(later) { @prefetch(shapes, later.pair) }
+    terms = @terms(shapes, pair)
+    was = Terms { ..terms, signed: agenda.signed_after(round, pair, terms.signed) }.standing(before)
+    now = Terms { ..terms, signed: agenda.signed_after(round + 1, pair, terms.signed) }.standing(
+      after
+    )
+    if change_between(pair, was, now) is some(change) { changes.push(change) }
   }
 
   changes
+}
+
+inline fn Acceptance.prefetch(self, shapes: Shapes, pair: Pair) {
+  for part in [pair.first, pair.second] {
+    shapes.prefetch(part)
+    @tolerances.trades.prefetch(part)
+  }
 }
 
 inline fn change_between(pair: Pair, before: Standing, after: Standing) -> Change? {

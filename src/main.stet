@@ -104,9 +104,9 @@ fn Listing.write(self, labels: Labels, add: fn([u8]) fails io.Error) {
   }
 }
 
-fn Listing.update(edit self, outcome: Outcome) {
-  outcome.open.apply_to(edit @open)
-  if edit @all is some(all) and outcome.all is some(found) { found.apply_to(edit all) }
+fn Listing.update(edit self, outcomes: Outcomes, round: Int) {
+  outcomes.open[round].apply_to(edit @open)
+  if edit @all is some(all) { outcomes.of_all(round).apply_to(edit all) }
 }
 
 // What has been reported so far.
@@ -117,16 +117,20 @@ type Tally {
   full_list: Listing?,
 }
 
-// How a round changed the open clashes, and all of them. Without --accept every clash is open, and
-// `all` is none.
-data Outcome { open: Recheck, all: Recheck? }
+// How some rounds changed the open clashes, and all of them. Without --accept every clash is open,
+// and `all` is left out.
+data Outcomes { open: List<Recheck>, all: List<Recheck>? = none }
+
+fn Outcomes.of_all(self, round: Int) -> read Recheck {
+  if @all is some(all) { all[round] } else { @open[round] }
+}
 
 type Inspection {
   finder: Finder,
   accepting: Acceptance?,
   tally: Tally,
   // The last stage of rounds that was rechecked.
-  unprinted: List<Outcome>,
+  unprinted: Outcomes?,
 }
 
 // Checks the whole model, and prints its clashes.
@@ -152,7 +156,7 @@ fn Inspection.start(
   })
 
   tally = Tally { counts, round_count: 0, full_list: if options.full { listing } else { none } }
-  Inspection { finder: checked, accepting, tally, unprinted: [] }
+  Inspection { finder: checked, accepting, tally, unprinted: none }
 }
 
 // It prints every round that has ended before it waits for a pipe, or fails. The path is none for
@@ -184,47 +188,33 @@ fn Inspection.follow(edit self, labels: Labels, path: Path?) {
 
 // Each batch's last stage is printed while the next batch is started.
 fn Inspection.answer(edit self, labels: Labels, rounds: [Round]) {
-  edit tally = @tally
   var left = rounds
   while not left.is_empty() {
     (count, earlier) = (@finder.batch_size(left), @unprinted.take())
+    edit tally = @tally
     stages = @finder.start_batch(left[..count], () => tally.print(labels, earlier))
     for stage in stages {
-      tally.print(labels, @unprinted.take())
-      @unprinted = outcomes_of(@finder, edit @accepting, left[..count], stage)
+      @catch_up(labels)
+      @unprinted = @recheck(left[..count], stage)
     }
 
     left = left[count..]
   }
 }
 
-fn outcomes_of(
-  checked: Finder,
-  edit accepting: Acceptance?,
-  batch: [Round],
-  stage: Stage,
-) -> List<Outcome> {
-  var outcomes = List<Outcome>()
-  for k, found in take checked.recheck(stage) {
-    round = stage.first + k
-    if edit accepting is some(rules) {
-      open = review.open_changes(edit rules, checked, u16(round), found, batch[round].decisions)
-      outcomes.push(Outcome { open, all: found })
-    } else {
-      outcomes.push(Outcome { open: found, all: none })
-    }
-  }
-
-  outcomes
+fn Inspection.recheck(edit self, batch: [Round], stage: Stage) -> Outcomes {
+  found = @finder.recheck(stage)
+  edit rules = @accepting else return Outcomes { open: found }
+  Outcomes { open: review.open_changes(edit rules, @finder, batch, stage, found), all: found }
 }
 
 fn Inspection.catch_up(edit self, labels: Labels) { @tally.print(labels, @unprinted.take()) }
 
-fn Tally.print(edit self, labels: Labels, outcomes: [Outcome]) {
-  if outcomes.is_empty() { return }
+fn Tally.print(edit self, labels: Labels, stage: Outcomes?) {
+  outcomes = stage else return
   var headings = List<Text>()
-  for Outcome { open, all } in outcomes {
-    @counts.all += (all?.growth() else open.growth())
+  for k, open in outcomes.open {
+    @counts.all += outcomes.of_all(k).growth()
     if edit @counts.open is some(count) { count += open.growth() }
     @round_count += 1
     headings.push(report.round_heading(@round_count, open.moved_count, @counts))
@@ -232,15 +222,15 @@ fn Tally.print(edit self, labels: Labels, outcomes: [Outcome]) {
 
   if edit @full_list is some(list) {
     return print(
-      add => for k, outcome in outcomes {
-        list.update(outcome)
-        add(headings[k])
+      add => for k, heading in headings {
+        list.update(outcomes, k)
+        add(heading)
         list.write(labels, add)
       }
     )
   }
 
-  texts = parallel.map(outcomes, outcome => report.changes(labels, outcome.open.changes))
+  texts = parallel.map(outcomes.open, recheck => report.changes(labels, recheck.changes))
   print(
     add => for k, heading in headings {
       add(heading)

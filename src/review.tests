@@ -1,4 +1,4 @@
-import ./acceptance { Tolerances }
+import ./acceptance { Decision, Tolerances }
 import ./clashes { Change, Clash }
 import ./geometry { Bounds, Extent }
 import ./model { Pair }
@@ -14,7 +14,7 @@ fn overlap(depth: Int) -> Clash {
   Clash { pair: Pair.of_parts(0, 1), severity: :overlap(depth) }
 }
 
-test "a pair goes through every standing, within one batch" {
+test "a pair goes through every standing, in a batch of one stage or several" {
   pair = Pair.of_parts(0, 1)
   (signed, revoked) = (Decision { pair, gap: -20 }, Decision { pair, gap: none })
   steps: List<(Int, List<Decision>, List<Change>)> = [
@@ -28,14 +28,15 @@ test "a pair goes through every standing, within one batch" {
     (0, [signed], [:cleared(overlap(25))]),
     (26, [], [:appeared(overlap(26))]),
   ]
-  var checked = finder.check(reading.read_model("part a t 0 0 0 1 1 1 0\npart b t 1 0 0 2 1 1 0")).0
-  var accepting = Acceptance.new(Tolerances.new(5, [])), open_count = 0
-  stages = checked.start_batch(steps.map(step => reading.round_of([(1, sunk(step.0))])), () => {})
-  for round, found in stages.flat_map(stage => checked.recheck(stage)) {
-    open = open_changes(edit accepting, checked, u16(round), found, steps[round].1)
-    expect open.changes == steps[round].2
-    open_count += open.growth()
+  model = reading.read_model("part a t 0 0 0 1 1 1 0\npart b t 1 0 0 2 1 1 0")
+  var checked = finder.check(model, change_limit: each(0, 2, 100)).0
+  var accepting = Acceptance.new(Tolerances.new(5, []))
+  batch = steps.map(step => reading.round_of([(1, sunk(step.0))], step.1))
+  var open = List<Recheck>()
+  for stage in checked.start_batch(batch, () => {}) {
+    open.append(open_changes(edit accepting, checked, batch, stage, checked.recheck(stage)))
   }
 
-  expect open_count == 1
+  expect open.map(one => one.changes) == steps.map(step => step.2)
+  expect open.sum(one => one.growth()) == 1
 }
