@@ -42,18 +42,40 @@ run moved > fresh
 cat survey | run model - | cmp - report
 cat model | run /dev/stdin survey | cmp - report
 
-awk 'function pair() { match($0, /building.*\): /); return substr($0, RSTART, RLENGTH) }
-/^(overlap|too close)/ { listed[pair()] = $0; next }
-/^(new|changed|cleared)/ {
-  key = pair(); clash = substr($0, 10); sub(/, was .*/, "", clash)
-  if (($1 == "new") == (key in listed) || $1 == "cleared" && listed[key] != clash) {
-    print "this does not follow:", $0
+expect_sum() {
+  awk 'function pair() { match($0, /building.*\): /); return substr($0, RSTART, RLENGTH) }
+  /^(overlap|too close)/ { listed[pair()] = $0; next }
+  /^(new|changed|reopened|accepted|cleared)/ {
+    key = pair(); clash = substr($0, 10); sub(/, was .*/, "", clash)
+    if (($1 ~ /new|reopened/) == (key in listed) || $1 == "cleared" && listed[key] != clash) {
+      print "this does not follow:", $0
+    }
+    if ($1 ~ /accepted|cleared/) delete listed[key]; else listed[key] = clash
   }
-  if ($1 == "cleared") delete listed[key]; else listed[key] = clash
-}
-END { for (key in listed) print listed[key] }' report | sort > summed
-tail -n +2 fresh | sort | cmp - summed
+  END { for (key in listed) print listed[key] }' report | sort > summed
+  tail -n +2 fresh | sort | cmp - summed
 
-[ "$(grep -c '^cleared' report)" -gt 1000 ]
-last=$(grep '^Round 600:' report | sed 's/.* moved, //; s/ now//')
-[ "$(head -n 1 fresh)" = "Model: 40,000 parts, $last" ]
+  [ "$(grep -c '^cleared' report)" -gt 1000 ]
+  last=$(grep '^Round 600:' report | sed 's/.* moved, //; s/ now//')
+  [ "$(head -n 1 fresh)" = "Model: 40,000 parts, $last" ]
+}
+expect_sum
+
+# The same goes for the open clashes. Those that a round reports are signed off as they then are,
+# 20 rounds early, and some are revoked 20 rounds late. So decisions meet moves in every order.
+awk '/^Round/ { round = $2 + 0 }
+/^(new|changed)/ && NR % 2 {
+  match($0, /building.*/); split(substr($0, RSTART), word, /[ ,]+/)
+  early = round - 20 * (NR % 3 > 0); early = early < 1 ? 1 : early
+  due[early] = due[early] "accept " word[1] " " word[4] " " word[6] " " word[8] "\n"
+  if (NR % 5 == 0) due[round + 20] = due[round + 20] "revoke " word[4] " " word[1] "\n"
+}
+END { while ((getline line < "survey") > 0) print (line == "" ? due[++ended] : line) }' report > deciding
+printf 'tolerance 5\ntolerance trade-0 trade-0 0\ntolerance trade-19 trade-19 30\n' > accepts
+grep -v '^move' deciding | cat accepts - > decided
+
+run --accept accepts model deciding > report
+run --accept decided moved > fresh
+expect_sum
+[ "$(grep -c '^reopened' report)" -gt 1000 ]
+[ "$(grep -c '^accepted' report)" -gt 1000 ]
