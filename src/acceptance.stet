@@ -2,7 +2,7 @@
 import parallel
 import ./agenda { Agenda }
 import ./clashes { Change, Clash, Verdicts }
-import ./geometry { Clearance, Severity, max_clearance }
+import ./geometry { Clearance, Severity, Shape, max_clearance }
 import ./model { Pair }
 import ./shapes { Shapes }
 
@@ -15,6 +15,15 @@ pub type Gap = Int where -max_clearance <= it <= max_clearance
 // It signs off a pair, or revokes its sign-off if there's no gap.
 pub data Decision { pair: Pair, gap: Gap? }
 
+// A pair's sign-off after these decisions, if it began as `start`.
+pub spec fn signed_after(decisions: [Decision], pair: Pair, start: Gap?) -> Gap? {
+  if decisions.find_last_where(one => one.pair == pair) is some(at) {
+    decisions[at].gap
+  } else {
+    start
+  }
+}
+
 pub type TradeId = u32
 
 pub type Tolerances {
@@ -25,21 +34,55 @@ pub type Tolerances {
   trades: List<TradeId>,
 }
 
+// The tolerance between two trades, in either order.
+pub spec fn Tolerances.of_trades(self, a: TradeId, b: TradeId) -> Clearance {
+  @between.get(if a < b { (a, b) } else { (b, a) }) else @site
+}
+
+pub spec fn Tolerances.of_parts(self, pair: Pair) -> Clearance {
+  (some(a), some(b)) = (@trades.get(pair.first), @trades.get(pair.second)) else return @site
+  @of_trades(a, b)
+}
+
 pub fn Tolerances.new(site: Clearance, take trades: List<TradeId>) -> Tolerances {
+  claim every a: TradeId {
+    every b: TradeId { result.of_trades(a, b) == site }
+  }
+
   Tolerances { site, between: Map(), trades }
 }
 
 pub fn Tolerances.set(edit self, a: TradeId, b: TradeId, tolerance: Clearance) {
+  claim every x: TradeId {
+    every y: TradeId {
+      @of_trades(x, y)
+        == if (x, y) == (a, b) or (y, x) == (a, b) { tolerance } else { (old self).of_trades(x, y) }
+    }
+  }
+
   @between.put((min(a, b), max(a, b)), tolerance)
 }
 
 inline fn Tolerances.for_pair(self, pair: Pair) -> Clearance {
+  claim result == @of_parts(pair)
+
   if @between.is_empty() { return @site }
   (a, b) = (@trades[pair.first], @trades[pair.second])
   @between.get((min(a, b), max(a, b))) else @site
 }
 
-pub type Acceptance { tolerances: Tolerances, sign_offs: Map<Pair, Gap> }
+pub type Acceptance { pub readonly tolerances: Tolerances, sign_offs: Map<Pair, Gap> }
+
+pub spec fn Acceptance.signed(self, pair: Pair) -> Gap? { @sign_offs.get(pair) }
+
+pub spec fn Acceptance.terms_of(self, shapes: Shapes, pair: Pair) -> Terms {
+  (a, b) = (shapes.at(pair.first), shapes.at(pair.second))
+  Terms {
+    required: if a.clearance > b.clearance { a.clearance } else { b.clearance },
+    signed: @signed(pair),
+    tolerance: @tolerances.of_parts(pair),
+  }
+}
 
 pub fn Acceptance.new(take tolerances: Tolerances) -> Acceptance {
   Acceptance { tolerances, sign_offs: Map() }
@@ -47,7 +90,17 @@ pub fn Acceptance.new(take tolerances: Tolerances) -> Acceptance {
 
 // A later decision about a pair replaces an earlier one.
 pub fn Acceptance.decide(edit self, decisions: [Decision]) {
-  for Decision { pair, gap } in decisions {
+  claim every pair: Pair {
+    @signed(pair) == signed_after(decisions, pair, (old self).signed(pair))
+  }
+
+  claim identical(@tolerances, old @tolerances)
+
+  for at, Decision { pair, gap } in decisions {
+    invariant every one: Pair {
+      @signed(one) == signed_after(decisions[..at], one, (old self).signed(one))
+    }
+
     match gap {
       some(signed) => @sign_offs.put(pair, signed)
       none => @sign_offs.swap_remove(pair)
@@ -60,6 +113,8 @@ pub data Terms { required: Clearance, signed: Gap?, tolerance: Clearance }
 
 // Only the shapes' clearances are used, so it doesn't matter where the parts are now.
 inline fn Acceptance.terms(self, shapes: Shapes, pair: Pair) -> Terms {
+  claim result == @terms_of(shapes, pair)
+
   Terms {
     required: max(shapes.get(pair.first).clearance, shapes.get(pair.second).clearance),
     signed: @sign_offs.get(pair),
@@ -69,7 +124,27 @@ inline fn Acceptance.terms(self, shapes: Shapes, pair: Pair) -> Terms {
 
 pub type Standing = clear | accepted(Severity) | open(Severity)
 
+// A clash is accepted if it's within tolerance of the clearance, or of the sign-off.
+pub spec fn Terms.judge(self, verdict: Severity?) -> Standing {
+  severity = verdict else return :clear
+  if is_within(severity, @required, @tolerance)
+      or (@signed is some(gap) and is_within(severity, gap, @tolerance)) {
+    :accepted(severity)
+  } else {
+    :open(severity)
+  }
+}
+
+pub spec fn is_within(severity: Severity, limit: Int, tolerance: Int) -> Bool {
+  match severity {
+    :overlap(depth) => limit + depth <= tolerance
+    :too_close(distance, _) => limit - distance <= tolerance
+  }
+}
+
 inline fn Terms.standing(self, verdict: Severity?) -> Standing {
+  claim result == @judge(verdict)
+
   severity = verdict else return :clear
   limit = if @signed is some(gap) { min(@required, gap) } else { @required }
   if gap_of(severity) >= limit - @tolerance { :accepted(severity) } else { :open(severity) }
@@ -88,6 +163,9 @@ pub inline fn Acceptance.is_open(self, shapes: Shapes, clash: Clash) -> Bool {
 
 // They stay in the same order.
 pub fn Acceptance.open_among(self, shapes: Shapes, clashes: [Clash]) -> List<Clash> {
+  claim result
+    == clashes.filter(clash => @terms_of(shapes, clash.pair).judge(clash.severity) is :open(_))
+
   parallel.filter(clashes, clash => @is_open(shapes, clash))
 }
 
@@ -122,7 +200,20 @@ inline fn Acceptance.prefetch(self, shapes: Shapes, pair: Pair) {
   }
 }
 
-inline fn change_between(pair: Pair, before: Standing, after: Standing) -> Change? {
+// Returns none if the pair is open neither before nor after, or is open with the same measure.
+pub inline fn change_between(pair: Pair, before: Standing, after: Standing) -> Change? {
+  claim match result {
+    none => before == after or (before is not :open(_) and after is not :open(_))
+    some(:appeared(clash)) => before is :clear and after == :open(clash.severity)
+    some(:altered(clash, was)) =>
+      before == :open(was) and after == :open(clash.severity) and before != after
+    some(:reopened(clash, was)) => before == :accepted(was) and after == :open(clash.severity)
+    some(:accepted(clash, was)) => before == :open(was) and after == :accepted(clash.severity)
+    some(:cleared(clash)) => before == :open(clash.severity) and after is :clear
+  }
+
+  claim if result is some(change) { change.clash().pair == pair }
+
   match (before, after) {
     (:clear, :open(severity)) => :appeared(Clash { pair, severity })
     (:open(was), :open(severity)) => Change.between(pair, was, severity)
@@ -131,4 +222,27 @@ inline fn change_between(pair: Pair, before: Standing, after: Standing) -> Chang
     (:open(severity), :clear) => :cleared(Clash { pair, severity })
     (:clear | :accepted(_), :clear | :accepted(_)) => none
   }
+}
+
+// Two parts whose clash is accepted are never nearer, or deeper in each other, than was allowed.
+// It's about where they are, so it makes no difference how they got there.
+pub proof fn nothing_worse_is_hidden(a: Shape, b: Shape, terms: Terms) {
+  require terms.required == max(a.clearance, b.clearance)
+  require terms.judge(geometry.clash(a, b)) is :accepted(_)
+
+  claim keep_to(a, b, terms.required - terms.tolerance)
+    or (terms.signed is some(gap) and keep_to(a, b, gap - terms.tolerance))
+}
+
+// Whether two parts are at least that far apart, or if it's negative, can be parted by that much.
+pub spec fn keep_to(a: Shape, b: Shape, gap: Int) -> Bool {
+  if geometry.overlaps(a.bounds, b.bounds) { return geometry.can_part(a.bounds, b.bounds, -gap) }
+  gap <= 0 or geometry.squared_distance(a.bounds, b.bounds) >= gap * gap
+}
+
+// With no tolerance and no sign-off, every clash is open.
+pub proof fn nothing_is_accepted_unasked(a: Shape, b: Shape) {
+  claim Terms { required: max(a.clearance, b.clearance), signed: none, tolerance: 0 }.judge(
+    geometry.clash(a, b)
+  ) is not :accepted(_)
 }

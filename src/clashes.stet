@@ -166,6 +166,10 @@ pub data Marked { clash: Clash, is_accepted: Bool }
 
 // The open clashes are some of the others, in the same order.
 pub fn mark_accepted(all: [Clash], open: [Clash]) -> List<Marked> {
+  claim result.map(one => one.clash) == all
+  claim every one in result { one.is_accepted or open.has(one.clash) }
+  claim every clash in open { result.has(Marked { clash, is_accepted: false }) }
+
   var marked = lists.with_room<Marked>(all.size), open_count = 0
   for clash in all {
     is_open = open.get(open_count) == clash
