@@ -178,9 +178,13 @@ pub fn Acceptance.changes_among(
   round: Int,
   touched: [Verdicts],
 ) -> List<Change> {
+  claim @are_changes_among(shapes, agenda, round, touched, result)
+
   var changes = List<Change>()
   for one in touched.first_items(prefetch_distance) { @prefetch(shapes, one.pair) }
   for k, Verdicts { pair, before, after } in touched {
+    invariant @are_changes_among(shapes, agenda, round, touched[..k], changes)
+
     if touched.get(k + prefetch_distance) is some(later) { @prefetch(shapes, later.pair) }
     terms = @terms(shapes, pair)
     was = Terms { ..terms, signed: agenda.signed_after(round, pair, terms.signed) }.standing(before)
@@ -191,6 +195,38 @@ pub fn Acceptance.changes_among(
   }
 
   changes
+}
+
+// Whether none is made up, and none is missed.
+pub spec fn Acceptance.are_changes_among(
+  self,
+  shapes: Shapes,
+  agenda: Agenda,
+  round: Int,
+  touched: [Verdicts],
+  changes: [Change],
+) -> Bool {
+  (every change in changes {
+    any one in touched { @change_of(shapes, agenda, round, one) == change }
+  })
+    and every one in touched {
+      if @change_of(shapes, agenda, round, one) is some(change) { changes.has(change) }
+    }
+}
+
+pub spec fn Acceptance.change_of(
+  self,
+  shapes: Shapes,
+  agenda: Agenda,
+  round: Int,
+  one: Verdicts,
+) -> Change? {
+  terms = @terms_of(shapes, one.pair)
+  change_between(
+    one.pair,
+    Terms { ..terms, signed: agenda.tells(round, one.pair, terms.signed) }.judge(one.before),
+    Terms { ..terms, signed: agenda.tells(round + 1, one.pair, terms.signed) }.judge(one.after),
+  )
 }
 
 inline fn Acceptance.prefetch(self, shapes: Shapes, pair: Pair) {

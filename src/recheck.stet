@@ -61,6 +61,19 @@ pub spec fn change_in(start: Model, rounds: [Round], number: Int, pair: Pair) ->
   )
 }
 
+// What checking the whole model before and after one of these rounds would say of one pair.
+pub spec fn verdicts_in(start: Model, rounds: [Round], number: Int, pair: Pair) -> Verdicts {
+  if start.joins.holds(pair) or pair.second >= start.shapes.count {
+    return Verdicts { pair, before: none, after: none }
+  }
+
+  Verdicts {
+    pair,
+    before: clash_after(start, rounds, number, pair),
+    after: clash_after(start, rounds, number + 1, pair),
+  }
+}
+
 pub spec fn clash_after(start: Model, rounds: [Round], count: Int, pair: Pair) -> Severity? {
   geometry.clash(
     shape_after(start, rounds, count, pair.first),
@@ -147,6 +160,13 @@ pub fn Finder.recheck(self, stage: Stage) -> List<Recheck> {
 // Compares two parts as they stood in one of the last batch's rounds, whether or not they moved.
 pub fn Finder.verdicts(self, round: u16, pair: Pair) -> Verdicts {
   require pair.second < @model.shapes.count
+  claim every start: Model {
+    every rounds: List<Round> {
+      if @has_made(start, rounds) and round < rounds.size {
+        result == verdicts_in(start, rounds, round, pair)
+      }
+    }
+  }
 
   if @model.joins.has(pair.first, pair.second) {
     return Verdicts { pair, before: none, after: none }

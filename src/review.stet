@@ -1,29 +1,167 @@
 // Works out how rounds change the open clashes. A pair's standing can only change if its clash did,
 // or if the round has a decision about it, so no other pair is looked at.
+part proofs/review
+
 import parallel
-import ./acceptance { Acceptance }
-import ./agenda { Agenda }
-import ./clashes { Recheck }
-import ./finder { Finder, Stage }
+import ./acceptance { Acceptance, Standing, Terms }
+import ./agenda { Agenda, signed_after_rounds }
+import ./clashes { Change, Recheck, Verdicts }
+import ./finder { Finder, Stage, change_in, verdicts_in }
+import ./geometry { Severity }
+import ./model { Model, Pair }
 import ./survey { Round }
 
 // Makes a stage's decisions, and returns how each of its rounds changed the open clashes. The stage
 // is one of the finder's last batch, and `found` is its recheck.
 pub fn open_changes(
   edit accepting: Acceptance,
-  finder: Finder,
+  checked: Finder,
   batch: [Round],
   stage: Stage,
   found: [Recheck],
 ) -> List<Recheck> {
+  require stage.end <= batch.size, found.size == stage.end - stage.first
+  claim result.size == found.size, identical(accepting.tolerances, old accepting.tolerances)
+  claim every pair: Pair {
+    accepting.signed(pair) == signed_after_rounds(
+      batch[stage.first..stage.end],
+      found.size,
+      pair,
+      (old accepting).signed(pair),
+    )
+  }
+
+  claim every start: Model {
+    if checked.has_made(start, batch) {
+      every k, open in result {
+        is_review_of(start, batch, old accepting, stage, k, found[k].changes, open.changes)
+      }
+    }
+  }
+
   rounds = batch[stage.first..stage.end]
   due = Agenda.new(rounds)
-  open = parallel.filled_by(rounds.size, k => {
-    touched = found[k].changes.map(change => change.verdicts())
-      + rounds[k].decisions.map(decision => finder.verdicts(u16(stage.first + k), decision.pair))
-    Recheck.new(found[k].moved_count, accepting.changes_among(finder.model.shapes, due, k, touched))
-  })
+  open = parallel.filled_by(
+    rounds.size,
+    k => review_round(accepting, checked, batch, stage, due, k, found[k]),
+  )
+  for k, round in rounds {
+    invariant identical(accepting.tolerances, old accepting.tolerances)
+    invariant every pair: Pair {
+      accepting.signed(pair) == signed_after_rounds(rounds, k, pair, (old accepting).signed(pair))
+    }
 
-  for round in rounds { accepting.decide(round.decisions) }
+    accepting.decide(round.decisions)
+  }
+
   open
+}
+
+// It takes the stage's round `k`, counted from 0.
+fn review_round(
+  accepting: Acceptance,
+  checked: Finder,
+  batch: [Round],
+  stage: Stage,
+  due: Agenda,
+  k: Size,
+  found: Recheck,
+) -> Recheck {
+  proved require stage.first + k < stage.end <= batch.size
+  proved require due.is_for(batch[stage.first..stage.end], stage.end - stage.first)
+  claim every start: Model {
+    if checked.has_made(start, batch) {
+      is_review_of(start, batch, accepting, stage, k, found.changes, result.changes)
+    }
+  }
+
+  touched = touched_in(checked, batch, u16(stage.first + k), found.changes)
+  changes = accepting.changes_among(checked.model.shapes, due, k, touched)
+  open = Recheck.new(found.moved_count, changes)
+  prove every start: Model {
+    if checked.has_made(start, batch) {
+      is_review_of(start, batch, accepting, stage, k, found.changes, open.changes)
+    }
+  } by {
+    proof round_is_reviewed(
+      start, batch, accepting, stage, k, checked, due, found.changes, touched, changes,
+      open.changes,
+    )
+  }
+
+  open
+}
+
+// Returns the pairs whose clash the round changed, and those that it decides about.
+fn touched_in(checked: Finder, batch: [Round], round: u16, found: [Change]) -> List<Verdicts> {
+  require round < batch.size
+  claim every start: Model {
+    if checked.has_made(start, batch) and are_real(start, batch, round, found) {
+      are_touched(start, batch, round, found, result)
+    }
+  }
+
+  found.map(change => change.verdicts())
+    + batch[round].decisions.map(decision => checked.verdicts(round, decision.pair))
+}
+
+// If the recheck made nothing up, then each change is how fresh checks before and after the round
+// would differ. And none is missed, unless the recheck missed that pair's.
+pub spec fn is_review_of(
+  start: Model,
+  batch: [Round],
+  accepting: Acceptance,
+  stage: Stage,
+  k: Int,
+  found: [Change],
+  open: [Change],
+) -> Bool {
+  if not are_real(start, batch, stage.first + k, found) { return true }
+  (every change in open {
+    fresh_change(start, batch, accepting, stage, k, change.clash().pair) == change
+  })
+    and every pair: Pair {
+      if is_found(start, batch, stage.first + k, found, pair)
+          and fresh_change(start, batch, accepting, stage, k, pair) is some(change) {
+        open.has(change)
+      }
+    }
+}
+
+pub spec fn are_real(start: Model, batch: [Round], number: Int, found: [Change]) -> Bool {
+  every change in found {
+    change_in(start, batch, number, change.clash().pair) == change
+  }
+}
+
+pub spec fn is_found(
+  start: Model,
+  batch: [Round],
+  number: Int,
+  found: [Change],
+  pair: Pair,
+) -> Bool {
+  if change_in(start, batch, number, pair) is some(change) { found.has(change) } else { true }
+}
+
+// `start` is the model as the batch began, and `accepting` has the sign-offs as the stage did.
+pub spec fn fresh_change(
+  start: Model,
+  batch: [Round],
+  accepting: Acceptance,
+  stage: Stage,
+  k: Int,
+  pair: Pair,
+) -> Change? {
+  opaque
+
+  claim if result is some(change) { change.clash().pair == pair }
+
+  if stage.end > batch.size { return none }
+  rounds = batch[stage.first..stage.end]
+  terms = accepting.terms_of(start.shapes, pair)
+  earlier = Terms { ..terms, signed: signed_after_rounds(rounds, k, pair, terms.signed) }
+  later = Terms { ..terms, signed: signed_after_rounds(rounds, k + 1, pair, terms.signed) }
+  Verdicts { before, after, .. } = verdicts_in(start, batch, stage.first + k, pair)
+  acceptance.change_between(pair, earlier.judge(before), later.judge(after))
 }
