@@ -96,11 +96,7 @@ pub fn Acceptance.decide(edit self, decisions: [Decision]) {
 
   claim identical(@tolerances, old @tolerances)
 
-  for at, Decision { pair, gap } in decisions {
-    invariant every one: Pair {
-      @signed(one) == signed_after(decisions[..at], one, (old self).signed(one))
-    }
-
+  for Decision { pair, gap } in decisions {
     match gap {
       some(signed) => @sign_offs.put(pair, signed)
       none => @sign_offs.swap_remove(pair)

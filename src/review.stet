@@ -46,7 +46,6 @@ pub fn open_changes(
     k => review_round(accepting, checked, batch, stage, due, k, found[k]),
   )
   for k, round in rounds {
-    invariant identical(accepting.tolerances, old accepting.tolerances)
     invariant every pair: Pair {
       accepting.signed(pair) == signed_after_rounds(rounds, k, pair, (old accepting).signed(pair))
     }

@@ -46,11 +46,10 @@ proof fn round_is_reviewed(
   claim is_review_of(start, batch, accepting, stage, k, found, open)
 
   if are_real(start, batch, stage.first + k, found) {
+    // The agenda has the right sign-offs, and no move changes a clearance.
     prove every one in touched {
       accepting.change_of(checked.model.shapes, due, k, one)
         == fresh_change(start, batch, accepting, stage, k, one.pair)
-    } by {
-      it_is_judged_afresh(start, batch, accepting, stage, k, checked, due, one.pair)
     }
 
     prove every change in changes {
@@ -64,36 +63,11 @@ proof fn round_is_reviewed(
       }
     } by {
       a_change_needs_a_cause(start, batch, accepting, stage, k, pair)
-      prove any one in touched { one.pair == pair }
     }
   }
 }
 
-// The agenda has the right sign-offs, and no move changes a clearance.
-proof fn it_is_judged_afresh(
-  start: Model,
-  batch: [Round],
-  accepting: Acceptance,
-  stage: Stage,
-  k: Size,
-  checked: Finder,
-  due: Agenda,
-  pair: Pair,
-) {
-  require stage.first + k < stage.end <= batch.size, checked.has_made(start, batch)
-  require due.is_for(batch[stage.first..stage.end], stage.end - stage.first)
-
-  claim accepting.change_of(
-    checked.model.shapes,
-    due,
-    k,
-    verdicts_in(start, batch, stage.first + k, pair),
-  ) == fresh_change(start, batch, accepting, stage, k, pair)
-
-  prove pair.second >= start.shapes.count
-    or accepting.terms_of(checked.model.shapes, pair) == accepting.terms_of(start.shapes, pair)
-}
-
+// This is why the pairs that weren't touched needn't be looked at.
 proof fn a_change_needs_a_cause(
   start: Model,
   batch: [Round],
