@@ -105,8 +105,12 @@ fn Listing.write(self, labels: Labels, add: fn([u8]) fails io.Error) {
 }
 
 fn Listing.update(edit self, outcomes: Outcomes, round: Int) {
-  outcomes.open[round].apply_to(edit @open)
-  if edit @all is some(all) { outcomes.of_all(round).apply_to(edit all) }
+  edit open = @open
+  edit all = @all else return outcomes.open[round].apply_to(edit open)
+  _ = parallel.both_complete(
+    () => outcomes.open[round].apply_to(edit open),
+    () => outcomes.of_all(round).apply_to(edit all),
+  )
 }
 
 // What has been reported so far.
