@@ -14,7 +14,8 @@ fn model_file() -> Text {
 
 // Returns how deep the two may be and still be accepted, in millimeters.
 fn allowed_depth(file: Str, a: PartId, b: PartId) -> Int {
-  (model, known) = reading.read_labeled(model_file())
+  // In small pieces, a trade that was seen in an earlier one may be stored as its code.
+  (model, known) = reading.read_labeled(model_file(), 1, 1)
   accepting = reading.read_acceptance(known, file, each(1, 40, 1000))
   var depth = 0
   pair = Pair.of_parts(a, b)

@@ -183,11 +183,11 @@ pub fn Acceptance.changes_among(
 
     if touched.get(k + prefetch_distance) is some(later) { @prefetch(shapes, later.pair) }
     terms = @terms(shapes, pair)
-    was = Terms { ..terms, signed: agenda.signed_after(round, pair, terms.signed) }.standing(before)
-    now = Terms { ..terms, signed: agenda.signed_after(round + 1, pair, terms.signed) }.standing(
-      after
-    )
-    if change_between(pair, was, now) is some(change) { changes.push(change) }
+    was = Terms { ..terms, signed: agenda.signed_after(round, pair, terms.signed) }
+    now = Terms { ..terms, signed: agenda.signed_after(round + 1, pair, terms.signed) }
+    if change_between(pair, was.standing(before), now.standing(after)) is some(change) {
+      changes.push(change)
+    }
   }
 
   changes
