@@ -57,3 +57,4 @@ With `--accept`:
   most 1 km, as a clearance is.
 - The model is read first, so if both it and the accept file are bad, its line is the one named.
 - `--all` only affects the model's list and those of `--full`, and does nothing without `--accept`.
+- There's one accept file. If `--accept` is given twice, only the last is read.

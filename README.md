@@ -20,8 +20,29 @@ them worst first. When site measurements arrive, it rechecks only the parts that
 
 Give it a model and any number of surveys. A survey may be a pipe, or `-` for standard input, and
 each round is answered as soon as it ends. With `--full`, each round prints the whole list in place
-of the changes. It exits with 0 if no clash is left, 1 if any is, 2 for bad input, and 3 if output
-was lost.
+of the changes. It exits with 0 if no clash is left open, 1 if any is, 2 for bad input, and 3 if
+output was lost.
+
+## Accepting clashes
+`--accept FILE` gives tolerances and sign-offs, and then only the clashes that they leave open are
+listed. The headings still count them all.
+
+    $ cd example
+    $ ../tmp/clash-finder --accept plant-room.accept plant-room.model
+    Model: 7 parts, 2 clashes, 1 open
+    too close  main (water) and tray (power): 120 mm apart, needs 150 mm
+
+A clash's gap is its distance apart, or minus its depth. Its limit is the larger of the two
+clearances, or the signed-off gap if that's lower. It's accepted while its gap is at least its limit
+minus its tolerance. So a 5 mm tolerance doesn't excuse a 2 mm overlap where 150 mm is needed, and a
+signed-off clash comes back if it gets worse than that allows.
+
+A round lists these groups, each worst first:
+1. Open clashes that are `new`, have `changed`, or were accepted and are `reopened`.
+2. Those that were open, and are now `accepted`.
+3. Those that were open, and have `cleared`.
+
+`--all` puts the accepted clashes back in the model's list and those of `--full`, marked `, accepted`.
 
 ## The files
 | File | Line | Meaning |
@@ -30,13 +51,21 @@ was lost.
 | model | `join NAME NAME` | These two never clash with each other |
 | survey | `move NAME X0 Y0 Z0 X1 Y1 Z1` | Where the part really is |
 | survey | a blank line | Ends a round, as the end of the file does |
-| both | `# …` | A comment |
+| accept | `tolerance MM` | The site's tolerance, which is otherwise 0 |
+| accept | `tolerance TRADE TRADE MM` | Replaces it between those trades, even if it's smaller |
+| accept, survey | `accept NAME NAME MM apart` or `… MM deep` | Signs off that pair, whether or not it clashes yet |
+| accept, survey | `revoke NAME NAME` | Withdraws its sign-off, if it has one |
+| all | `# …` | A comment |
+
+A later line about the same pair or trades replaces an earlier one. A survey may only have `accept`
+and `revoke` with `--accept`, and they take effect with their round's measurements.
 
 Names and trades are single words. Lengths are millimeters, with up to three decimals. Coordinates
-are within 10,000 km of zero, and a clearance is at most 1 km.
+are within 10,000 km of zero, and a clearance, a tolerance or a signed-off gap is at most 1 km.
 
 **A file that's cut short may be read without complaint.** Nothing marks a file's end, so lost lines
-aren't noticed, and a last number of `150` that's cut to `15` is read as 15. Either can hide a clash.
+aren't noticed, even a `revoke`, and a last number of `150` that's cut to `15` is read as 15. Either
+can hide a clash.
 
 Two parts clash if they overlap, or if they're nearer than the larger of their clearances. Overlaps
 come first, deepest first, and then the others by how much room is missing.
@@ -54,6 +83,9 @@ is filed again and searched for, in a finer grid if it has strayed into a crowd.
 already arrived are rechecked together, up to 256 at a time, and each is reported just as it would
 be alone. A batch that could have many changes is compared and printed a few rounds at a time.
 
+Accepting comes afterward, and only reads what was found. In each round it judges just the pairs whose
+clash changed, and those that are signed off or revoked in it.
+
 | In src/ | What it has |
 |-|-|
 | geometry, clashes | When two boxes clash and how badly, and the order of the lists |
@@ -63,10 +95,12 @@ be alone. A batch that could have many changes is compared and printed a few rou
 | finder, recheck | The full check and the recheck, on all cores |
 | moves, history | Making a batch's moves, and where parts were in each of its rounds |
 | watch | The watch lists |
+| acceptance | Tolerances, sign-offs, and when a clash is open |
+| agenda, review | The sign-offs in each of some rounds, and how those rounds change the open clashes |
 | model, shapes, joins, labels, trades, lists | The model in memory |
 | input, pieces | Reading a file or a pipe in pieces, on all cores |
 | scan, lines | The quick reader for a usual line, and the full rules for any line |
-| model_file, recent_names, survey, report, main | The two kinds of file, the report and the command |
+| model_file, recent_names, survey, accept_file, report, main | The three kinds of file, the report and the command |
 | proofs/ | Lemmas, and the terms that they use |
 
 `stet doc src/grid.stet --code` prints a file without its proofs.
@@ -76,6 +110,10 @@ be alone. A batch that could have many changes is compared and printed a few rou
 rounds of 400 measurements. On four cores it takes about 0.35 s and 285 MB, or 0.9 s and 560 MB if the
 model's lines are shuffled. A million 40 m beams take 0.3 s and 330 MB, and a million specks scattered
 over the whole range 1.8 s and 1.2 GB.
+
+`bench/accepts.py` adds tolerances, 100,000 sign-offs, and five more decisions in each round. With
+those, `--accept` takes about an eighth longer, and 12 MB more. `--full --all` keeps two lists, and
+takes about a third longer than `--full` does without `--accept`.
 
 Three kinds of input are slow, and the owner has accepted these limits. REVIEWS.md has their times.
 - Parts that crowd into one cell are sifted pair by pair. That can take minutes for a bundle of
@@ -88,9 +126,9 @@ src/main.counts tunes the build to that site and some unusual models. After a la
 again with `stet build --profile`.
 
 ## What's proved
-The proofs start from the parts, joins and rounds that are in memory, and stop at the lists that are
-handed to the printer. They're about runs that finish: none says that the program can't crash or
-hang.
+The proofs start from the parts, joins, rounds, tolerances and sign-offs that are in memory, and stop
+at the lists that are handed to the printer. They're about runs that finish: none says that the
+program can't crash or hang.
 
 **Two parts**
 - They're judged to clash exactly when they overlap or one is inside the other's clearance. The
@@ -117,6 +155,18 @@ hang.
 - When a batch is split into stages to save memory, they have each of its rounds once, in order.
   That the command then prints every stage is only tested.
 
+**Accepting** (`Acceptance.open_among` and `review.open_changes`)
+- A clash is accepted exactly when it's within tolerance of the larger clearance, or of its pair's
+  sign-off. The model's list has just the others, in the same order.
+- Parts whose clash is accepted are never nearer, or deeper in each other, than that allows, however
+  they got there. With no tolerance and no sign-off, every clash is open.
+- A pair's sign-off is what the last `accept` or `revoke` about it says, and no other pair's changes it.
+- Each change that a round reports is just how fresh checks before and after it would differ, with the
+  places and sign-offs of each time. None is missed, unless the recheck missed that pair's change.
+- Open clashes come first, then accepted ones and then cleared ones, each worst first.
+- With `--all`, the list has every clash in its place, and only an open one is left unmarked. That
+  no open clash is lost from it is checked on every call.
+
 **The margins,** as separate steps that no proof puts together
 - The full check asks for a watch on every pair that isn't joined and could clash without either
   part leaving its margin.
@@ -128,9 +178,12 @@ hang.
   searching around a part are compared with plain lists. The whole recheck is compared with a
   separate all-pairs finder (src/plain.tests), on random buildings with parts of every size, and on
   parts that use up their margins to the micrometer.
-- **Reading,** which includes refusing bad lines, finding the parts that a join or a measurement
-  names, and storing the shapes that were read. It's compared with plain readers that go a line at a
-  time, on untidy and damaged files.
+- **Reading,** which includes refusing bad lines, finding the parts and trades that a line
+  names, and storing the shapes that were read. Models and surveys are compared with plain readers
+  that go a line at a time, on untidy and damaged files.
+- **That the command puts accepting together rightly,** from reading its file to carrying sign-offs
+  from one survey to the next, and counting every clash as before. Its whole output is compared with
+  a separate model (src/plain_accepting.tests) that judges every pair afresh in each round.
 - **Printing,** the counts in the headings, and the exit codes.
 - **That a survey's changes aren't all held at once.** Memory itself is only measured by hand.
 - **Time, and large inputs.** These scripts run the built program:
@@ -138,7 +191,8 @@ hang.
 | In test/ | What it tries |
 |-|-|
 | large.sh | A million parts and 20,000 rounds, and bad lines deep in large files |
-| moves.sh | That 600 rounds of changes add up to a fresh check |
+| accepts.sh | Two million parts with 100,000 sign-offs, and more in each of 10,000 rounds |
+| moves.sh | That 600 rounds of changes add up to a fresh check, with `--accept` and without |
 | batches.sh | Batches with as many moves as a zone can count |
 | awkward.sh | One part measured a million times in a round, a million parts that gather, and a batch of many stages |
 | run.sh | Exit codes, and a live pipe |
