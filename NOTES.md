@@ -11,14 +11,16 @@ None.
 4. When two parts need different clearances, the larger one applies.
 5. A worse clash is never listed below a lesser one.
 6. After site measurements, I'm told just what checking the whole model again would tell me, though
-   only the moved parts are rechecked.
+   only the parts that moved or got a new clearance are rechecked.
 7. A line that can't be understood is never skipped: I'm told which it is, and the run stops.
 8. A clash is never hidden when it's worse than its limit and tolerance allow, even if it got there
    by many small moves.
 9. A sign-off affects only its own pair, and accepting never changes which clashes are found or
    counted.
 10. After each round, the open clashes are just those that a fresh check would give, with the same
-    places, tolerances and sign-offs.
+    places, clearances, tolerances and sign-offs.
+11. A `clearance` line alters no other part's clearance, and no part's place, trade or joins.
+12. Surveys without `clearance` lines get the same answers as before there were any, as quickly.
 
 ## Other rules
 - Each side of a box is parallel to an axis. A skewed part has to be given as the box around it.
@@ -38,21 +40,32 @@ None.
 - A join may come before its parts, and may be repeated. A part can't be joined to itself.
 - A measurement may change a part's size, but not its trade, clearance or joins. It can't add a part.
 - A round's measurements take effect together. If a part is measured twice, the later one stands.
-- A part that's measured just where it was hasn't moved. A round with no measurements isn't
-  reported, unless it has an `accept` or a `revoke`, even one that changes nothing.
+- A survey's `clearance` line replaces a part's clearance, up or down, with the rest of its round,
+  and lasts through later moves and surveys. If a round has two for a part, the later one stands.
+- A part that's measured just where it was hasn't moved, and nor has one that only got a new
+  clearance. A round with no measurements isn't reported, unless it has a `clearance`, an `accept`
+  or a `revoke`, even one that changes nothing.
+- A `too close` clash has changed if its distance or its `needs` figure has. An overlap has only
+  changed if its depth has.
+- A change's line ends with `, was …` if the distance or depth differs, and then with `, needed …` if
+  the pair is too close both before and after, and the `needs` figure differs.
 - A round lists its open clashes that are new, changed or reopened, then those that became accepted,
   and then the cleared ones as they last were. Each group is worst first. A clash that stays the same
   isn't listed again, and nor is a pair that's open neither before nor after.
 - A bad survey line ends the run before its round is reported. Earlier rounds have been printed.
+- A survey line of an unknown kind gets a message that doesn't mention `clearance`, because of
+  rule 12. Only a bad line that starts with that word is told its form.
 - No file is changed, and nothing is kept between runs. To carry on later, name the surveys again.
 
 With `--accept`:
 - A clash's gap is its printed distance, or minus its depth. Its limit is the larger clearance, or the
   signed-off gap if that's lower. It's accepted if its gap is at least its limit minus its tolerance.
+- The limit follows the clearances of the time. So a `clearance` line can reopen an overlap, or get
+  it accepted, at the same depth. Its line then has no `, was …` or `, needed …`.
 - A tolerance between two trades replaces the site's, even if it's smaller or comes earlier.
 - A later line about the same pair or trades replaces an earlier one, even with a stricter one.
 - A survey's sign-offs take effect with their round's measurements, and last through later surveys.
-  A sign-off outlasts every move. One for a joined pair is allowed, and does nothing.
+  A sign-off outlasts every move and new clearance. One for a joined pair is allowed, and does nothing.
 - A trade is known if some part has it, and is case-sensitive. A tolerance or a signed-off gap is at
   most 1 km, as a clearance is.
 - The model is read first, so if both it and the accept file are bad, its line is the one named.
