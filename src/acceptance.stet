@@ -4,7 +4,6 @@ import ./agenda { Agenda }
 import ./clashes { Change, Clash, Verdicts }
 import ./geometry { Clearance, Severity, Shape, max_clearance }
 import ./model { Pair }
-import ./shapes { Shapes }
 
 // How many pairs' records are asked for ahead of their use.
 const prefetch_distance = 16
@@ -75,13 +74,8 @@ pub type Acceptance { pub readonly tolerances: Tolerances, sign_offs: Map<Pair, 
 
 pub spec fn Acceptance.signed(self, pair: Pair) -> Gap? { @sign_offs.get(pair) }
 
-pub spec fn Acceptance.terms_of(self, shapes: Shapes, pair: Pair) -> Terms {
-  (a, b) = (shapes.at(pair.first), shapes.at(pair.second))
-  Terms {
-    required: if a.clearance > b.clearance { a.clearance } else { b.clearance },
-    signed: @signed(pair),
-    tolerance: @tolerances.of_parts(pair),
-  }
+pub spec fn Acceptance.terms_of(self, pair: Pair) -> Terms {
+  Terms { signed: @signed(pair), tolerance: @tolerances.of_parts(pair) }
 }
 
 pub fn Acceptance.new(take tolerances: Tolerances) -> Acceptance {
@@ -104,18 +98,13 @@ pub fn Acceptance.decide(edit self, decisions: [Decision]) {
   }
 }
 
-// All that a pair's clash is judged by. `required` is the larger of its clearances.
-pub data Terms { required: Clearance, signed: Gap?, tolerance: Clearance }
+// All that a pair's clash is judged by, besides its severity.
+pub data Terms { signed: Gap?, tolerance: Clearance }
 
-// Only the shapes' clearances are used, so it doesn't matter where the parts are now.
-inline fn Acceptance.terms(self, shapes: Shapes, pair: Pair) -> Terms {
-  claim result == @terms_of(shapes, pair)
+inline fn Acceptance.terms(self, pair: Pair) -> Terms {
+  claim result == @terms_of(pair)
 
-  Terms {
-    required: max(shapes.get(pair.first).clearance, shapes.get(pair.second).clearance),
-    signed: @sign_offs.get(pair),
-    tolerance: @tolerances.for_pair(pair),
-  }
+  Terms { signed: @sign_offs.get(pair), tolerance: @tolerances.for_pair(pair) }
 }
 
 pub type Standing = clear | accepted(Severity) | open(Severity)
@@ -123,7 +112,11 @@ pub type Standing = clear | accepted(Severity) | open(Severity)
 // A clash is accepted if it's within tolerance of the clearance, or of the sign-off.
 pub spec fn Terms.judge(self, verdict: Severity?) -> Standing {
   severity = verdict else return :clear
-  if is_within(severity, @required, @tolerance)
+  required = match severity {
+    :overlap(_, length) | :too_close(_, length) => length
+  }
+
+  if is_within(severity, required, @tolerance)
       or (@signed is some(gap) and is_within(severity, gap, @tolerance)) {
     :accepted(severity)
   } else {
@@ -133,7 +126,7 @@ pub spec fn Terms.judge(self, verdict: Severity?) -> Standing {
 
 pub spec fn is_within(severity: Severity, limit: Int, tolerance: Int) -> Bool {
   match severity {
-    :overlap(depth) => limit + depth <= tolerance
+    :overlap(depth, _) => limit + depth <= tolerance
     :too_close(distance, _) => limit - distance <= tolerance
   }
 }
@@ -142,47 +135,46 @@ inline fn Terms.standing(self, verdict: Severity?) -> Standing {
   claim result == @judge(verdict)
 
   severity = verdict else return :clear
-  limit = if @signed is some(gap) { min(@required, gap) } else { @required }
-  if gap_of(severity) >= limit - @tolerance { :accepted(severity) } else { :open(severity) }
+  (gap, required) = gap_and_need(severity)
+  limit = if @signed is some(signed) { min(required, signed) } else { required }
+  if gap >= limit - @tolerance { :accepted(severity) } else { :open(severity) }
 }
 
-inline fn gap_of(severity: Severity) -> Int {
+inline fn gap_and_need(severity: Severity) -> (Int, Int) {
   match severity {
-    :overlap(depth) => -depth
-    :too_close(distance, _) => distance
+    :overlap(depth, required) => (-depth, required)
+    :too_close(distance, required) => (distance, required)
   }
 }
 
-pub inline fn Acceptance.is_open(self, shapes: Shapes, clash: Clash) -> Bool {
-  @terms(shapes, clash.pair).standing(clash.severity) is :open(_)
+pub inline fn Acceptance.is_open(self, clash: Clash) -> Bool {
+  @terms(clash.pair).standing(clash.severity) is :open(_)
 }
 
 // They stay in the same order.
-pub fn Acceptance.open_among(self, shapes: Shapes, clashes: [Clash]) -> List<Clash> {
-  claim result
-    == clashes.filter(clash => @terms_of(shapes, clash.pair).judge(clash.severity) is :open(_))
+pub fn Acceptance.open_among(self, clashes: [Clash]) -> List<Clash> {
+  claim result == clashes.filter(clash => @terms_of(clash.pair).judge(clash.severity) is :open(_))
 
-  parallel.filter(clashes, clash => @is_open(shapes, clash))
+  parallel.filter(clashes, clash => @is_open(clash))
 }
 
 // Returns how the open clashes change among these pairs, in one of the agenda's rounds. None of its
 // decisions has been made yet.
 pub fn Acceptance.changes_among(
   self,
-  shapes: Shapes,
   agenda: Agenda,
   round: Int,
   touched: [Verdicts],
 ) -> List<Change> {
-  claim @are_changes_among(shapes, agenda, round, touched, result)
+  claim @are_changes_among(agenda, round, touched, result)
 
   var changes = List<Change>()
-  for one in touched.first_items(prefetch_distance) { @prefetch(shapes, one.pair) }
+  for one in touched.first_items(prefetch_distance) { @prefetch(one.pair) }
   for k, Verdicts { pair, before, after } in touched {
-    invariant @are_changes_among(shapes, agenda, round, touched[..k], changes)
+    invariant @are_changes_among(agenda, round, touched[..k], changes)
 
-    if touched.get(k + prefetch_distance) is some(later) { @prefetch(shapes, later.pair) }
-    terms = @terms(shapes, pair)
+    if touched.get(k + prefetch_distance) is some(later) { @prefetch(later.pair) }
+    terms = @terms(pair)
     was = Terms { ..terms, signed: agenda.signed_after(round, pair, terms.signed) }
     now = Terms { ..terms, signed: agenda.signed_after(round + 1, pair, terms.signed) }
     if change_between(pair, was.standing(before), now.standing(after)) is some(change) {
@@ -196,28 +188,21 @@ pub fn Acceptance.changes_among(
 // Whether none is made up, and none is missed.
 pub spec fn Acceptance.are_changes_among(
   self,
-  shapes: Shapes,
   agenda: Agenda,
   round: Int,
   touched: [Verdicts],
   changes: [Change],
 ) -> Bool {
   (every change in changes {
-    any one in touched { @change_of(shapes, agenda, round, one) == change }
+    any one in touched { @change_of(agenda, round, one) == change }
   })
     and every one in touched {
-      if @change_of(shapes, agenda, round, one) is some(change) { changes.has(change) }
+      if @change_of(agenda, round, one) is some(change) { changes.has(change) }
     }
 }
 
-pub spec fn Acceptance.change_of(
-  self,
-  shapes: Shapes,
-  agenda: Agenda,
-  round: Int,
-  one: Verdicts,
-) -> Change? {
-  terms = @terms_of(shapes, one.pair)
+pub spec fn Acceptance.change_of(self, agenda: Agenda, round: Int, one: Verdicts) -> Change? {
+  terms = @terms_of(one.pair)
   change_between(
     one.pair,
     Terms { ..terms, signed: agenda.tells(round, one.pair, terms.signed) }.judge(one.before),
@@ -225,14 +210,11 @@ pub spec fn Acceptance.change_of(
   )
 }
 
-inline fn Acceptance.prefetch(self, shapes: Shapes, pair: Pair) {
-  for part in [pair.first, pair.second] {
-    shapes.prefetch(part)
-    @tolerances.trades.prefetch(part)
-  }
+inline fn Acceptance.prefetch(self, pair: Pair) {
+  for part in [pair.first, pair.second] { @tolerances.trades.prefetch(part) }
 }
 
-// Returns none if the pair is open neither before nor after, or is open with the same measure.
+// Returns none if the pair is open neither before nor after, or is open with the same severity.
 pub inline fn change_between(pair: Pair, before: Standing, after: Standing) -> Change? {
   claim match result {
     none => before == after or (before is not :open(_) and after is not :open(_))
@@ -259,10 +241,9 @@ pub inline fn change_between(pair: Pair, before: Standing, after: Standing) -> C
 // Two parts whose clash is accepted are never nearer, or deeper in each other, than was allowed.
 // It's about where they are, so it makes no difference how they got there.
 pub proof fn nothing_worse_is_hidden(a: Shape, b: Shape, terms: Terms) {
-  require terms.required == max(a.clearance, b.clearance)
   require terms.judge(geometry.clash(a, b)) is :accepted(_)
 
-  claim keep_to(a, b, terms.required - terms.tolerance)
+  claim keep_to(a, b, max(a.clearance, b.clearance) - terms.tolerance)
     or (terms.signed is some(gap) and keep_to(a, b, gap - terms.tolerance))
 }
 
@@ -274,7 +255,5 @@ pub spec fn keep_to(a: Shape, b: Shape, gap: Int) -> Bool {
 
 // With no tolerance and no sign-off, every clash is open.
 pub proof fn nothing_is_accepted_unasked(a: Shape, b: Shape) {
-  claim Terms { required: max(a.clearance, b.clearance), signed: none, tolerance: 0 }.judge(
-    geometry.clash(a, b)
-  ) is not :accepted(_)
+  claim Terms { signed: none, tolerance: 0 }.judge(geometry.clash(a, b)) is not :accepted(_)
 }

@@ -23,7 +23,7 @@ fn check_building(
 fn as_plain(clash: Clash) -> PlainClash {
   (first, second) = (Int(clash.pair.first), Int(clash.pair.second))
   match clash.severity {
-    :overlap(depth) => PlainClash { first, second, is_overlap: true, amount: depth, required: 0 }
+    :overlap(amount, required) => PlainClash { first, second, is_overlap: true, amount, required }
     :too_close(amount, required) => PlainClash {
       first,
       second,
@@ -48,7 +48,7 @@ test "larger buildings, which have both kinds of clash at many levels" {
     expect found.map(as_plain) == building.clashes()
     for clash in found {
       levels.add(Reach.of_shape(finder.model.shapes.get(clash.pair.first)).level())
-      kinds.add(clash.severity is :overlap(_))
+      kinds.add(clash.severity is :overlap(_, _))
     }
   }
 
@@ -62,7 +62,7 @@ test "beams that share many cells clash once, and a bolt is found at their far e
     part bolt steel 19990 -10 305 19998 -2 335 6
     """
   expect check(reading.read_model(model)).1 == [
-    Clash { pair: Pair.of_parts(0, 1), severity: :overlap(10_000) },
+    Clash { pair: Pair.of_parts(0, 1), severity: :overlap(10_000, 0) },
     Clash { pair: Pair.of_parts(0, 2), severity: :too_close(5000, 6000) },
   ]
 }
@@ -170,7 +170,7 @@ test "a beam that moves finds a bolt that didn't" {
   var finder = check(reading.read_model(model)).0
   planned = finder.model.shapes.get(0).bounds
   raised = Bounds { ..planned, z: Extent { low: 12_000, high: 612_000 } }
-  clash = Clash { pair: Pair.of_parts(0, 1), severity: :overlap(2000) }
+  clash = Clash { pair: Pair.of_parts(0, 1), severity: :overlap(2000, 0) }
   expect finder.recheck_all([reading.round_of([(0, raised)])])
       .map(one => (one.moved_count, one.changes))
     == [(1, [:appeared(clash)])]

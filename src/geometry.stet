@@ -19,9 +19,10 @@ pub data Bounds { x: Extent, y: Extent, z: Extent }
 // A part's box, and the room that it needs around it.
 pub data Shape { bounds: Bounds, clearance: Clearance }
 
+// `required` is the larger of the two parts' clearances, which a clash is accepted or not by.
 pub type Severity =
   // The depth is the shortest move along an axis that would part the two.
-  | overlap(depth: Depth)
+  | overlap(depth: Depth, required: Clearance)
   // The distance is rounded down, so it's always less than what's required.
   | too_close(distance: Clearance, required: Clearance)
 
@@ -29,9 +30,10 @@ pub type Severity =
 pub fn clash(a: Shape, b: Shape) -> Severity? {
   claim (result is not none)
     == (overlaps(a.bounds, b.bounds) or crowds(a.bounds, b) or crowds(b.bounds, a))
-  claim (result is some(:overlap(_))) == overlaps(a.bounds, b.bounds)
-  claim if result is some(:overlap(depth)) {
-    can_part(a.bounds, b.bounds, depth)
+  claim (result is some(:overlap(_, _))) == overlaps(a.bounds, b.bounds)
+  claim if result is some(:overlap(depth, required)) {
+    required == max(a.clearance, b.clearance)
+      and can_part(a.bounds, b.bounds, depth)
       and every shorter in 0..depth { not can_part(a.bounds, b.bounds, shorter) }
   }
 
@@ -46,9 +48,9 @@ pub fn clash(a: Shape, b: Shape) -> Severity? {
   y = gap(a.bounds.y, b.bounds.y)
   z = gap(a.bounds.z, b.bounds.z)
   widest = max(x, max(y, z))
-  if widest < 0 { return :overlap(-widest) }
-
   required = max(a.clearance, b.clearance)
+  if widest < 0 { return :overlap(-widest, required) }
+
   if widest >= required { return none }
   squared = square(max(x, 0)) + square(max(y, 0)) + square(max(z, 0))
   if squared >= square(required) { return none }
@@ -71,7 +73,7 @@ fn square(length: Clearance) -> Int { length * length }
 // Returns a number that's larger for a worse clash. Every overlap outranks every missed clearance.
 pub fn Severity.rank(self) -> Int {
   match self {
-    :overlap(depth) => max_clearance + depth
+    :overlap(depth, _) => max_clearance + depth
     :too_close(distance, required) => required - distance
   }
 }
@@ -114,9 +116,9 @@ pub spec fn apart(a: Extent, b: Extent) -> Int {
 
 pub spec fn is_worse(a: Severity, b: Severity) -> Bool {
   match (a, b) {
-    (:overlap(a_depth), :overlap(b_depth)) => a_depth > b_depth
-    (:overlap(_), :too_close(_, _)) => true
-    (:too_close(_, _), :overlap(_)) => false
+    (:overlap(a_depth, _), :overlap(b_depth, _)) => a_depth > b_depth
+    (:overlap(_, _), :too_close(_, _)) => true
+    (:too_close(_, _), :overlap(_, _)) => false
     (:too_close(a_has, a_needs), :too_close(b_has, b_needs)) => a_needs - a_has > b_needs - b_has
   }
 }

@@ -147,7 +147,7 @@ fn Inspection.start(
   (checked, found) = finder.check(model)
   clash_count = found.size
   listing = if accepting is some(rules) {
-    open = rules.open_among(checked.model.shapes, found)
+    open = rules.open_among(found)
     Listing { open, all: if options.all { found } else { none } }
   } else {
     Listing { open: found, all: none }

@@ -34,7 +34,7 @@ test "a join exempts two parts only from each other" {
   )
   expect model.judge(Pair.of_parts(0, 1)) is none
   expect model.judge(Pair.of_parts(1, 2)) is none
-  expect model.judge(Pair.of_parts(0, 2)) == :overlap(10_000)
+  expect model.judge(Pair.of_parts(0, 2)) == :overlap(10_000, 0)
 }
 
 test "a line of the wrong form is refused, with its number" {

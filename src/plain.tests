@@ -40,11 +40,11 @@ fn Building.compare(self, first: Int, second: Int) -> PlainClash? {
     }
   }
 
+  required = if a.clearance > b.clearance { a.clearance } else { b.clearance }
   if way_out > 0 {
-    return PlainClash { first, second, is_overlap: true, amount: way_out, required: 0 }
+    return PlainClash { first, second, is_overlap: true, amount: way_out, required }
   }
 
-  required = if a.clearance > b.clearance { a.clearance } else { b.clearance }
   if squared >= i128(required) * i128(required) { return none }
   PlainClash { first, second, is_overlap: false, amount: Int(squared).isqrt(), required }
 }

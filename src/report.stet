@@ -98,7 +98,7 @@ fn counted_clashes(count: Int) -> Text { count.with_noun("clash", "clashes") }
 
 fn add_clash(edit out: List<u8>, labels: Labels, clash: Clash) {
   Clash { pair, severity } = clash
-  if severity is :overlap(_) { out.extend("overlap    ") } else { out.extend("too close  ") }
+  if severity is :overlap(_, _) { out.extend("overlap    ") } else { out.extend("too close  ") }
   add_label(edit out, labels, pair.first)
   out.extend(") and ")
   add_label(edit out, labels, pair.second)
@@ -120,7 +120,7 @@ inline fn add_label(edit out: List<u8>, labels: Labels, part: PartId) {
 
 fn add_measure(edit out: List<u8>, severity: Severity) {
   match severity {
-    :overlap(depth) => {
+    :overlap(depth, _) => {
       add_millimeters(edit out, depth)
       out.extend(" mm deep")
     }

@@ -75,7 +75,7 @@ fn review_round(
   }
 
   touched = touched_in(checked, batch, u16(stage.first + k), found.changes)
-  changes = accepting.changes_among(checked.model.shapes, due, k, touched)
+  changes = accepting.changes_among(due, k, touched)
   open = Recheck.new(found.moved_count, changes)
   prove every start: Model {
     if checked.has_made(start, batch) {
@@ -83,8 +83,7 @@ fn review_round(
     }
   } by {
     proof round_is_reviewed(
-      start, batch, accepting, stage, k, checked, due, found.changes, touched, changes,
-      open.changes,
+      start, batch, accepting, stage, k, due, found.changes, touched, changes, open.changes,
     )
   }
 
@@ -158,7 +157,7 @@ pub spec fn fresh_change(
 
   if stage.end > batch.size { return none }
   rounds = batch[stage.first..stage.end]
-  terms = accepting.terms_of(start.shapes, pair)
+  terms = accepting.terms_of(pair)
   earlier = Terms { ..terms, signed: signed_after_rounds(rounds, k, pair, terms.signed) }
   later = Terms { ..terms, signed: signed_after_rounds(rounds, k + 1, pair, terms.signed) }
   Verdicts { before, after, .. } = verdicts_in(start, batch, stage.first + k, pair)

@@ -11,7 +11,7 @@ fn sunk(depth: Int) -> Bounds {
 }
 
 fn overlap(depth: Int) -> Clash {
-  Clash { pair: Pair.of_parts(0, 1), severity: :overlap(depth) }
+  Clash { pair: Pair.of_parts(0, 1), severity: :overlap(depth, 0) }
 }
 
 test "a pair goes through every standing, in a batch of one stage or several" {
@@ -19,12 +19,12 @@ test "a pair goes through every standing, in a batch of one stage or several" {
   (signed, revoked) = (Decision { pair, gap: -20 }, Decision { pair, gap: none })
   steps: List<(Int, List<Decision>, List<Change>)> = [
     (5, [], []),
-    (6, [], [:reopened(overlap(6), :overlap(5))]),
-    (7, [], [:altered(overlap(7), :overlap(6))]),
-    (7, [revoked, signed, signed], [:accepted(overlap(7), :overlap(7))]),
+    (6, [], [:reopened(overlap(6), :overlap(5, 0))]),
+    (7, [], [:altered(overlap(7), :overlap(6, 0))]),
+    (7, [revoked, signed, signed], [:accepted(overlap(7), :overlap(7, 0))]),
     (0, [], []),
     (25, [], []),
-    (25, [signed, revoked], [:reopened(overlap(25), :overlap(25))]),
+    (25, [signed, revoked], [:reopened(overlap(25), :overlap(25, 0))]),
     (0, [signed], [:cleared(overlap(25))]),
     (26, [], [:appeared(overlap(26))]),
   ]

@@ -24,20 +24,19 @@ proof fn round_is_reviewed(
   accepting: Acceptance,
   stage: Stage,
   k: Size,
-  checked: Finder,
   due: Agenda,
   found: [Change],
   touched: [Verdicts],
   changes: [Change],
   open: [Change],
 ) {
-  require stage.first + k < stage.end <= batch.size, checked.has_made(start, batch)
+  require stage.first + k < stage.end <= batch.size
   require due.is_for(batch[stage.first..stage.end], stage.end - stage.first)
   require if are_real(start, batch, stage.first + k, found) {
     are_touched(start, batch, stage.first + k, found, touched)
   }
 
-  require accepting.are_changes_among(checked.model.shapes, due, k, touched, changes)
+  require accepting.are_changes_among(due, k, touched, changes)
   require every kept in open { changes.has(kept) }
   require every change in changes {
     any kept in open { kept.clash().pair == change.clash().pair }
@@ -46,10 +45,9 @@ proof fn round_is_reviewed(
   claim is_review_of(start, batch, accepting, stage, k, found, open)
 
   if are_real(start, batch, stage.first + k, found) {
-    // The agenda has the right sign-offs, and no move changes a clearance.
+    // The agenda has the right sign-offs.
     prove every one in touched {
-      accepting.change_of(checked.model.shapes, due, k, one)
-        == fresh_change(start, batch, accepting, stage, k, one.pair)
+      accepting.change_of(due, k, one) == fresh_change(start, batch, accepting, stage, k, one.pair)
     }
 
     prove every change in changes {
