@@ -43,12 +43,13 @@ pub inline fn margin(shape: Shape) -> Margin {
 }
 
 // Whether a part that was filed as `home` would be inside its margin if it grew by `left` more.
-pub spec fn keeps_within(home: Shape, now: Bounds, left: Int) -> Bool {
-  room = margin(home) - left
+// Any clearance that it has gained comes out of the margin too.
+pub spec fn keeps_within(home: Shape, now: Shape, left: Int) -> Bool {
+  room = margin(home) - left - max(now.clearance - home.clearance, 0)
   left >= 0
-    and is_inside(now.x, home.bounds.x, room)
-    and is_inside(now.y, home.bounds.y, room)
-    and is_inside(now.z, home.bounds.z, room)
+    and is_inside(now.bounds.x, home.bounds.x, room)
+    and is_inside(now.bounds.y, home.bounds.y, room)
+    and is_inside(now.bounds.z, home.bounds.z, room)
 }
 
 pub spec fn is_inside(now: Extent, home: Extent, room: Int) -> Bool {
@@ -59,10 +60,10 @@ pub spec fn is_inside(now: Extent, home: Extent, room: Int) -> Bool {
 pub spec fn stay_clear(a: Shape, b: Shape) -> Bool {
   opaque
 
-  every a_now: Bounds {
-    every b_now: Bounds {
+  every a_now: Shape {
+    every b_now: Shape {
       if keeps_within(a, a_now, 0) and keeps_within(b, b_now, 0) {
-        geometry.clash(Shape { ..a, bounds: a_now }, Shape { ..b, bounds: b_now }) is none
+        geometry.clash(a_now, b_now) is none
       }
     }
   }

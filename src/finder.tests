@@ -1,5 +1,5 @@
 import random
-import ./geometry { Bounds, Extent }
+import ./geometry { Bounds, Clearance, Extent }
 import ./reading
 import ./plain { Building, PlainClash, PlainPart }
 
@@ -107,21 +107,27 @@ fn Finder.recheck_all(edit self, rounds: [Round]) -> List<Recheck> {
   stages.flat_map(stage => @recheck(stage))
 }
 
-// Returns a round of that many measurements, with how many parts it moves and what it changes.
+// Returns a round of that many measurements, with how many parts it moves and what it changes. Half
+// of the rounds may also give some clearances.
 fn any_round(
   edit rng: random.Rng,
   edit building: Building,
   count: Size,
 ) -> (Round, (Int, List<PlainChange>)) {
   earlier = building
-  round = reading.round_of(List.filled_by(count, _ => {
+  measurements = List.filled_by(count, _ => {
     index = building.measure_any(edit rng)
     (PartId(index), bounds_of(building.parts[index]))
-  }))
+  })
 
-  var moved_count = 0
-  for index, part in building.parts { moved_count += Int(part != earlier.parts[index]) }
-  (round, (moved_count, plain_changes(earlier.clashes(), building.clashes())))
+  var clearances = List<(PartId, Clearance)>()
+  for _ in 0..rng.below(2) * rng.below(count + 2) {
+    index = building.correct_any(edit rng)
+    clearances.push((PartId(index), building.parts[index].clearance))
+  }
+
+  round = reading.round_of(measurements, clearances: clearances)
+  (round, (building.moved_since(earlier), plain_changes(earlier.clashes(), building.clashes())))
 }
 
 test "a recheck reports just what checking everything again would" (seed: u64, size: u8) {
@@ -223,6 +229,46 @@ test "cubes that use up their margins to the micrometer are caught" {
   building = Building { parts: [near, far], joins: [], size_bits: 20 }
   expect follow_steps(building, axis, steps, is_batched).map(changes => changes.size)
     == List.filled(steps.size - 1, 0) + [1]
+}
+
+// A step gives a part's shift and its clearance, and only the last makes a clash.
+test "a clearance that grows uses up a margin to the micrometer, along with any move" {
+  is_batched = each(false, true)
+  (room, steps): (Int, List<(PartId, Int, Clearance)>) = each(
+    (31_999, [(0, 0, 16_000), (1, -16_000, 0)]),
+    (32_000, [(0, 0, 16_001), (1, -16_000, 0)]),
+    (32_000, [(1, -16_000, 0), (0, 0, 8000), (0, 0, 16_000), (0, 0, 16_001)]),
+    (32_000, [(1, -16_000, 0), (0, 8000, 8001)]),
+    (32_000, [(1, -16_000, 0), (0, 0, 8000), (0, 8001, 8000)]),
+    (132_000, [(0, 0, 100_000), (1, -16_000, 0), (0, 0, 116_001)]),
+    // Less of its own clearance makes no room if the other's is larger.
+    (62_000, [(1, 0, 30_000), (0, 0, 30_000), (1, -16_000, 30_000), (0, 16_001, 0)]),
+  )
+  var building = Building {
+    parts: [0, 100_000 + room].map(x => PlainPart {
+      low: [x, 0, 0],
+      high: [x + 100_000, 100_000, 100_000],
+      clearance: 0,
+    }),
+    joins: [],
+    size_bits: 20,
+  }
+
+  var finder = check(reading.read_model(building.model_file())).0
+  rounds = steps.map(((index, shift, clearance)) => {
+    edit part = building.parts[index]
+    part.low[0] += shift
+    part.high[0] += shift
+    part.clearance = clearance
+    reading.round_of([(index, bounds_of(part))], clearances: [(index, clearance)])
+  })
+
+  found = rounds.chunks(if is_batched { rounds.size } else { 1 })
+    .map(batch => finder.recheck_all(batch))
+    .flatten()
+  expect building.clashes().size == 1
+  expect found.map(one => one.changes.map(as_plain_change))
+    == List.filled(steps.size - 1, List<PlainChange>()) + [plain_changes([], building.clashes())]
 }
 
 fn box_at(x: Int, z: Int, length: Int) -> Bounds {

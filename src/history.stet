@@ -1,5 +1,5 @@
-// What has happened to the parts of one zone: where they were before each move in a batch of
-// rounds, and how much of their margins is left. The model only has where they are now, so this is
+// What has happened to the parts of one zone: how they were before each move in a batch of
+// rounds, and how much of their margins is left. The model only has how they are now, so this is
 // what lets a batch's rounds be rechecked all at once.
 part proofs/history
 
@@ -12,11 +12,13 @@ import ./shapes { place_in_zone, zone_of, zone_size }
 pub const max_rounds = 256
 pub const max_moves = Int(Link.max_value())
 
-// A batch can have this many measurements before its last round, which may move every part.
+// A batch can have this many measurements and clearances before its last round, which may move
+// every part.
 pub const max_earlier_moves = max_moves - zone_size
 
-// Rounds are counted from the batch's first. A part has at most one move in each.
-pub data Move { part: PartId, round: u16, earlier: Link, before: Bounds }
+// Rounds are counted from the batch's first. A part has at most one move in each, which may change
+// its bounds, its clearance or both.
+pub data Move { part: PartId, round: u16, earlier: Link, before: Shape }
 
 // A place in the list of moves plus 1, or 0 for none.
 type Link = u16
@@ -46,8 +48,8 @@ pub type History {
 }
   claim are_chained(@moves), are_marked(@moves, @marks, @earlier_move_count)
 
-// Where a part was as that round began, given where it is now.
-pub spec fn History.before(self, round: Int, part: PartId, now: Bounds) -> Bounds {
+// A part's shape as that round began, given the one that it has now.
+pub spec fn History.before(self, round: Int, part: PartId, now: Shape) -> Shape {
   moved_from(@moves, round, part, now)
 }
 
@@ -112,19 +114,19 @@ inline fn History.can_record(self, round: u16, part: PartId) -> Bool {
 }
 
 // It takes the parts of one zone, a round at a time, and each at most once in a round.
-pub inline fn History.record(edit self, round: u16, part: PartId, was: Shape, now: Bounds) {
+pub inline fn History.record(edit self, round: u16, part: PartId, was: Shape, now: Shape) {
   require @can_record(round, part)
 
-  // The part is somewhere new from the end of this round, and the past stays as it was.
+  // The part has its new shape from the end of this round, and the past stays as it was.
   claim every start in 0..=max_rounds {
     @before(start, part, now)
-      == if start > round { now } else { (old self).before(start, part, was.bounds) }
+      == if start > round { now } else { (old self).before(start, part, was) }
   }
 
   claim every other: PartId {
     every start in 0..=max_rounds {
-      every bounds: Bounds {
-        other == part or @before(start, other, bounds) == (old self).before(start, other, bounds)
+      every shape: Shape {
+        other == part or @before(start, other, shape) == (old self).before(start, other, shape)
       }
     }
   }
@@ -132,14 +134,13 @@ pub inline fn History.record(edit self, round: u16, part: PartId, was: Shape, no
   // A part has no more leeway than is left of the margin that it was last filed with.
   claim if @arrivals.size == old @arrivals.size {
     every home: Shape {
-      if keeps_within(home, was.bounds, (old self).leeway(part, was)) {
-        keeps_within(home, now, @leeway(part, Shape { ..was, bounds: now }))
+      if keeps_within(home, was, (old self).leeway(part, was)) {
+        keeps_within(home, now, @leeway(part, now))
       }
     }
   } else {
-    moved = Shape { ..was, bounds: now }
-    @arrivals == old @arrivals + [Filed { part, reach: Reach.of_shape(moved) }]
-      and keeps_within(moved, now, @leeway(part, moved))
+    @arrivals == old @arrivals + [Filed { part, reach: Reach.of_shape(now) }]
+      and keeps_within(now, now, @leeway(part, now))
   }
 
   claim every other: PartId {
@@ -149,19 +150,19 @@ pub inline fn History.record(edit self, round: u16, part: PartId, was: Shape, no
     }
   }
 
-  if now == was.bounds { return }
+  if now == was { return }
   earlier = @last_move(part)
-  @moves.push(Move { part, round, earlier, before: was.bounds })
-  @moved_counts[round] += 1
+  @moves.push(Move { part, round, earlier, before: was })
+  @moved_counts[round] += Int(now.bounds != was.bounds)
 
   edit mark = @marks[place_in_zone(part)]
   mark.latest = @earlier_move_count +% Link(@moves.size)
   had = if mark.leeway == 0 { cells.margin(was) } else { Int(mark.leeway) - 1 }
-  left = had - drift(was.bounds, now)
+  left = had - drift(was, now)
   mark.leeway = u16(max(left + 1, 0))
   if left < 0 {
     @repeat_count += Int(earlier != 0)
-    @arrivals.push(Filed { part, reach: Reach.of_shape(Shape { ..was, bounds: now }) })
+    @arrivals.push(Filed { part, reach: Reach.of_shape(now) })
   }
 }
 
@@ -174,17 +175,22 @@ pub fn History.settle_strays(edit self, levels: [Level]) {
   }
 }
 
+// Returns how much of a margin it uses up to go from one shape to the other.
+pub inline fn drift(from: Shape, to: Shape) -> Size {
+  outward(from.bounds, to.bounds) + max(to.clearance - from.clearance, 0)
+}
+
 // Returns how far any side has moved outward.
-pub inline fn drift(from: Bounds, to: Bounds) -> Size {
+inline fn outward(from: Bounds, to: Bounds) -> Size {
   max(max(growth(from.x, to.x), growth(from.y, to.y)), max(growth(from.z, to.z), 0))
 }
 
 inline fn growth(from: Extent, to: Extent) -> Int { max(from.low - to.low, to.high - from.high) }
 
-// Where a part was at a round's end, and at its start if it has a move in that round.
-pub data During { before: Bounds?, after: Bounds }
+// A part's shape at a round's end, and at its start if it has a move in that round.
+pub data During { before: Shape?, after: Shape }
 
-pub inline fn History.during(self, round: u16, part: PartId, now: Bounds) -> During {
+pub inline fn History.during(self, round: u16, part: PartId, now: Shape) -> During {
   claim result.after == @before(round + 1, part, now)
   claim (result.before else result.after) == @before(round, part, now)
   claim (result.before is not none) == @has_move(round, part)
@@ -206,12 +212,12 @@ pub inline fn History.during(self, round: u16, part: PartId, now: Bounds) -> Dur
   During { before: none, after }
 }
 
-// Two parts with room to spare can't clash until their sides have moved out by more than that, in
-// all.
-pub proof fn spare_room_is_safe(a: Shape, b: Shape, a_now: Bounds, b_now: Bounds) {
-  require drift(a.bounds, a_now) + drift(b.bounds, b_now) <= geometry.spare_room(a, b)
+// Two parts with room to spare can't clash until their sides have moved out and their clearances
+// have grown by more than that, in all.
+pub proof fn spare_room_is_safe(a: Shape, b: Shape, a_now: Shape, b_now: Shape) {
+  require drift(a, a_now) + drift(b, b_now) <= geometry.spare_room(a, b)
 
-  claim geometry.clash(Shape { ..a, bounds: a_now }, Shape { ..b, bounds: b_now }) is none
+  claim geometry.clash(a_now, b_now) is none
 }
 
 // So two with as much room as their margins add up to needn't be watched.

@@ -1,17 +1,18 @@
-// Puts parts where a batch of rounds found them, each zone's on its own core.
+// Gives parts the places and clearances that a batch of rounds found, each zone's on its own core.
 part proofs/moves
 
-import ./geometry { Bounds, Shape }
+import ./geometry { Shape }
 import ./history { History, max_rounds }
 import ./model { PartId }
 import ./shapes { Packed, Shapes, Unpacked, place_in_zone, zone_of }
-import ./survey { Round, bounds_after }
+import ./survey { Round, shape_after }
 
 // How many parts' records are asked for ahead of their use.
 const prefetch_distance = 32
 
-// Where a measurement is in a batch.
-data Pending { round: u16, part: PartId, index: Size }
+// A part that a round changes, and where its measurement is there. It has none if the round only
+// gives it a clearance.
+data Pending { round: u16, part: PartId, index: Size? }
 
 // Whether `now` has each part as the last round left it, and the histories have it as each began.
 pub spec fn are_made(now: Shapes, histories: [History], start: Shapes, rounds: [Round]) -> Bool {
@@ -29,10 +30,9 @@ pub spec fn is_replayed(
   start: Shape,
   rounds: [Round],
 ) -> Bool {
-  now == Shape { ..start, bounds: bounds_after(rounds, rounds.size, part, start.bounds) }
-    and every round in 0..=rounds.size {
-      zone.before(round, part, now.bounds) == bounds_after(rounds, round, part, start.bounds)
-    }
+  now == shape_after(rounds, rounds.size, part, start) and every round in 0..=rounds.size {
+    zone.before(round, part, now) == shape_after(rounds, round, part, start)
+  }
 }
 
 // There's a history for each zone. `is_due` is room to tick off each of the model's parts.
@@ -58,15 +58,22 @@ pub fn make_all(edit all: Shapes, edit histories: [History], edit is_due: [Bool]
   })
 }
 
-// Returns each zone's measurements, in the order of their rounds. If a round has two of a part, it
-// only gives the later one.
+// Returns the parts that change in each zone, in the order of their rounds. If a round has two
+// measurements of a part, it only gives the later one.
 fn deal(rounds: [Round], zone_count: Size, edit is_due: [Bool]) -> List<List<Pending>> {
   claim result.size == zone_count
   claim every zone, pending in result { is_dealt(pending, zone, rounds, rounds.size, 0) }
 
   var dealt = List.filled_by(zone_count, _ => List<Pending>())
   for number, round in rounds {
+    // A part that's also measured is dealt once, with its measurement.
+    for part, _ in round.clearances { is_due[part] = false }
     for part in round.parts { is_due[part] = true }
+    for part, _ in round.clearances {
+      if not is_due[part] {
+        dealt[zone_of(part)].push(Pending { round: u16(number), part, index: none })
+      }
+    }
 
     for index, part in reverse round.parts {
       invariant every zone, pending in dealt { is_dealt(pending, zone, rounds, number + 1, index) }
@@ -124,9 +131,15 @@ simd fn make_in_zone(
     }
 
     if pending.get(at + prefetch_distance) is some(later) { prefetch(later, rounds, zone, packed) }
-    bounds = rounds[round].bounds[index]
+    was = shapes.get_in_zone(packed, unpacked, part)
+    now = Shape {
+      bounds: if index is some(k) { rounds[round].bounds[k] } else { was.bounds },
+      clearance: rounds[round].clearances.get(part) else was.clearance,
+    }
+
     prove pending[..at + 1][..at] == pending[..at]
-    zone.record(round, part, shapes.move(edit packed, edit unpacked, part, bounds), bounds)
+    shapes.set_in_zone(edit packed, edit unpacked, part, now)
+    zone.record(round, part, was, now)
   }
 
   prove every part: PartId {
@@ -140,12 +153,12 @@ simd fn make_in_zone(
       )
     }
   } by {
-    proof all_are_made(pending, rounds, part, (old unpacked).shape_in(old packed, part).bounds)
+    proof all_are_made(pending, rounds, part, (old unpacked).shape_in(old packed, part))
   }
 }
 
 inline fn prefetch(one: Pending, rounds: [Round], zone: History, packed: [Packed]) {
   packed.prefetch(place_in_zone(one.part))
   zone.prefetch(one.part)
-  rounds[one.round].bounds.prefetch(one.index)
+  if one.index is some(index) { rounds[one.round].bounds.prefetch(index) }
 }

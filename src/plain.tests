@@ -124,6 +124,43 @@ pub fn Building.measure_any(edit self, edit rng: random.Rng) -> Int {
   index
 }
 
+// Gives a part a clearance at random, and returns its number. It may be the same, a little off,
+// unrelated, or within a micrometer of reaching another part.
+pub fn Building.correct_any(edit self, edit rng: random.Rng) -> Int {
+  (index, other) = (rng.below(@parts.size), @parts[rng.below(@parts.size)])
+  part = @parts[index]
+  clearance = match rng.below(7) {
+    0 => part.clearance
+    1 => 0
+    2 | 3 => {
+      most = [2, 1000, 15_000][rng.below(3)]
+      part.clearance + rng.below(2 * most + 1) - most
+    }
+    4 => any_length(edit rng, min(@size_bits, 30))
+    else => {
+      var gap = 0
+      for axis in 0..3 {
+        gap = max(gap, max(part.low[axis] - other.high[axis], other.low[axis] - part.high[axis]))
+      }
+
+      gap + rng.below(3) - 1
+    }
+  }
+
+  @parts[index].clearance = clearance.clamp(0, 1_000_000_000)
+  index
+}
+
+// Returns how many parts are somewhere else than they were.
+pub fn Building.moved_since(self, earlier: Building) -> Int {
+  var count = 0
+  for index, was in earlier.parts {
+    count += Int(@parts[index].low != was.low or @parts[index].high != was.high)
+  }
+
+  count
+}
+
 pub fn PlainClash.is_same_pair(self, other: PlainClash) -> Bool {
   @first == other.first and @second == other.second
 }

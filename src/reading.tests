@@ -1,7 +1,7 @@
 // Reads text that's in memory, as main reads a file.
 import ./accept_file
 import ./acceptance { Acceptance, Decision }
-import ./geometry { Bounds }
+import ./geometry { Bounds, Clearance }
 import ./labels { Labels }
 import ./model { Model, PartId }
 import ./model_file { ModelReader }
@@ -32,6 +32,15 @@ pub fn read_acceptance(known: Labels, file: [u8], piece_size: Int = 100) -> Acce
   parsed.finish(known)
 }
 
-pub fn round_of(measurements: [(PartId, Bounds)], decisions: [Decision] = []) -> Round {
-  Round { parts: measurements.map(one => one.0), bounds: measurements.map(one => one.1), decisions }
+pub fn round_of(
+  measurements: [(PartId, Bounds)],
+  decisions: [Decision] = [],
+  clearances: [(PartId, Clearance)] = [],
+) -> Round {
+  Round {
+    parts: measurements.map(one => one.0),
+    bounds: measurements.map(one => one.1),
+    clearances: Map.of(clearances, one => one),
+    decisions,
+  }
 }

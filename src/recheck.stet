@@ -1,4 +1,5 @@
-// Finds how the clashes change when parts move, for a batch of rounds at once.
+// Finds how the clashes change when parts move, for a batch of rounds at once. Here a new clearance
+// is a move like any other.
 //
 // All of the batch's moves are made first. The parts that strayed beyond their margins are filed
 // again, and their watch lists are added to. Each move is then compared with the parts on its list,
@@ -34,7 +35,7 @@ pub spec fn are_stages_of(stages: [Stage], round_count: Int) -> Bool {
 
 // Whether a zone can number all of these rounds' moves, even if the last moves each of its parts.
 pub spec fn is_a_batch(rounds: [Round]) -> Bool {
-  earlier = rounds[..max(rounds.size - 1, 0)].sum(round => round.parts.size)
+  earlier = rounds[..max(rounds.size - 1, 0)].sum(round => round.most_changed())
   rounds.size <= max_batch_rounds and earlier + shapes.zone_size <= history.max_moves
 }
 
@@ -44,7 +45,7 @@ pub fn Finder.batch_size(self, rounds: [Round]) -> Int {
 
   var count = 0, measured = 0
   while count < min(rounds.size, @batch_rounds) and measured <= history.max_earlier_moves {
-    measured += rounds[count].parts.size
+    measured += rounds[count].most_changed()
     count += 1
   }
 
@@ -82,10 +83,7 @@ pub spec fn clash_after(start: Model, rounds: [Round], count: Int, pair: Pair) -
 }
 
 pub spec fn shape_after(start: Model, rounds: [Round], count: Int, part: PartId) -> Shape {
-  Shape {
-    ..start.shapes.at(part),
-    bounds: survey.bounds_after(rounds, count, part, start.shapes.at(part).bounds),
-  }
+  survey.shape_after(rounds, count, part, start.shapes.at(part))
 }
 
 // Whether each of the two is on the other's watch list.
@@ -99,7 +97,7 @@ pub spec fn Finder.has_made(self, start: Model, rounds: [Round]) -> Bool {
     and identical(@model.joins, start.joins)
 }
 
-// Puts parts where they were measured, and returns the stages to pass to `recheck`.
+// Gives parts their new places and clearances, and returns the stages to pass to `recheck`.
 //
 // `batch_size` says how many rounds to pass.
 // Only one core can file the parts that have strayed, so `meanwhile` is called on the others.
@@ -466,12 +464,8 @@ inline fn Finder.shapes_of(self, round: u16, part: PartId) -> (Shape, Shape) {
   claim result.0 == shape_before(@model, @zones, round, part)
   claim result.1 == shape_before(@model, @zones, round + 1, part)
 
-  shape = @model.shapes.get(part)
-  during = @zones[zone_of(part)].during(round, part, shape.bounds)
-  (
-    Shape { ..shape, bounds: during.before else during.after },
-    Shape { ..shape, bounds: during.after },
-  )
+  during = @zones[zone_of(part)].during(round, part, @model.shapes.get(part))
+  (during.before else during.after, during.after)
 }
 
 // Stands in for the watch list of a part that has lost its own.
@@ -489,10 +483,10 @@ simd fn Finder.search_around(self, move: Move) -> List<PartId> {
 // Returns shapes whose margins hold both of these.
 inline fn homes_for(was: Shape, now: Shape) -> List<Shape> {
   claim every shape in [was, now] {
-    any home in result { cells.keeps_within(home, shape.bounds, 0) }
+    any home in result { cells.keeps_within(home, shape, 0) }
   }
 
-  if history.drift(was.bounds, now.bounds) > cells.margin(was) { [was, now] } else { [was] }
+  if history.drift(was, now) > cells.margin(was) { [was, now] } else { [was] }
 }
 
 inline fn Finder.change_between(
@@ -512,15 +506,11 @@ inline fn Finder.change_between(
       and result == change_by(@model, @zones, move.round, Pair.of_parts(move.part, other))
   }
 
-  shape = @model.shapes.get(other)
-  during = @zones[zone_of(other)].during(move.round, other, shape.bounds)
+  during = @zones[zone_of(other)].during(move.round, other, @model.shapes.get(other))
 
   // If both moved, the pair is left to the later one.
   if during.before is not none and other > move.part { return none }
-  (other_was, other_now) = (
-    Shape { ..shape, bounds: during.before else during.after },
-    Shape { ..shape, bounds: during.after },
-  )
+  (other_was, other_now) = (during.before else during.after, during.after)
   proof geometry.order_is_ignored(was, other_was)
   proof geometry.order_is_ignored(now, other_now)
   change = try Change.between(

@@ -170,15 +170,21 @@ pub inline fn Shapes.each_zone<T>(
   })
 }
 
-// Moves one of a zone's parts, and returns the shape that it had.
-pub inline fn move(
+// Returns the shape of one of a zone's parts.
+pub inline fn get_in_zone(zone: [Packed], unpacked: Unpacked, part: PartId) -> Shape {
+  claim result == unpacked.shape_in(zone, part)
+
+  packed = zone[place_in_zone(part)]
+  if packed.lengths == oversize.lengths { unpacked.get(part) } else { packed.unpack() }
+}
+
+pub inline fn set_in_zone(
   edit zone: [Packed],
   edit unpacked: Unpacked,
   part: PartId,
-  bounds: Bounds,
-) -> Shape {
-  claim zone.size == old zone.size, result == (old unpacked).shape_in(old zone, part)
-  claim unpacked.shape_in(zone, part) == Shape { ..result, bounds }
+  shape: Shape,
+) {
+  claim zone.size == old zone.size, unpacked.shape_in(zone, part) == shape
 
   // No other part is disturbed.
   claim every other: PartId {
@@ -187,12 +193,8 @@ pub inline fn move(
     }
   }
 
-  edit packed = zone[place_in_zone(part)]
-  was = if packed.lengths == oversize.lengths { unpacked.get(part) } else { packed.unpack() }
-  packed = pack(Shape { ..was, bounds }) else {
-    unpacked.shapes.put(part, Shape { ..was, bounds })
+  zone[place_in_zone(part)] = pack(shape) else {
+    unpacked.shapes.put(part, shape)
     oversize
   }
-
-  was
 }

@@ -9,16 +9,17 @@ fn shapes_of(list: [Shape]) -> Shapes {
   shapes
 }
 
-test "any shape comes back as it was last set" (first: Shape, second: Shape, bounds: Bounds) {
+test "any shape comes back as it was last set" (first: Shape, second: Shape, later: Shape) {
   var shapes = shapes_of([first, second])
   expect shapes.get(0) == first and shapes.get(1) == second
   var earlier: List<Shape?> = [none]
   shapes.each_zone(edit earlier, (_, edit was, edit zone, edit unpacked) => {
-    was = move(edit zone, edit unpacked, 0, bounds)
+    was = get_in_zone(zone, unpacked, 0)
+    set_in_zone(edit zone, edit unpacked, 0, later)
   })
 
   expect earlier == [first]
-  expect shapes.get(0) == Shape { ..first, bounds } and shapes.get(1) == second
+  expect shapes.get(0) == later and shapes.get(1) == second
 }
 
 test "shapes at the edges of what can be packed" {

@@ -1,7 +1,7 @@
 // Reads site measurements a piece at a time, as they arrive, and gathers them into rounds.
 import ./accept_file { NamedDecisions }
 import ./acceptance { Decision }
-import ./geometry { Bounds }
+import ./geometry { Bounds, Clearance, Shape }
 import ./labels { Labels, Word }
 import ./lines { BadLine, Problem }
 import ./lists
@@ -13,23 +13,43 @@ pub const line_form = "`move NAME X0 Y0 Z0 X1 Y1 Z1`"
 pub const accepting_line_forms = "{line_form}, {accept_file.decision_forms}"
 const usual_line_size = 64
 
-// Measurements and decisions that take effect together. If a part is measured twice, the later one
-// stands.
-pub data Round { parts: List<PartId>, bounds: List<Bounds>, decisions: List<Decision> }
-  where parts.size == bounds.size
+// Measurements, new clearances and decisions that take effect together. If a part is measured
+// twice, the later one stands.
+pub data Round {
+  parts: List<PartId>,
+  bounds: List<Bounds>,
+  clearances: Map<PartId, Clearance>,
+  decisions: List<Decision>,
+} where parts.size == bounds.size
 
-// Where a part is after the first `count` rounds, if it began at `start`.
-pub spec fn bounds_after(rounds: [Round], count: Int, part: PartId, start: Bounds) -> Bounds {
+// A part's shape after the round, if it had that one before.
+pub spec fn Round.applied(self, part: PartId, was: Shape) -> Shape {
+  Shape {
+    bounds: if @parts.find_last_where(one => one == part) is some(index) {
+      @bounds[index]
+    } else {
+      was.bounds
+    },
+    clearance: @clearances.get(part) else was.clearance,
+  }
+}
+
+// A part's shape after the first `count` rounds, if it began as `start`.
+pub spec fn shape_after(rounds: [Round], count: Int, part: PartId, start: Shape) -> Shape {
   decreases max(count, 0)
 
   round = rounds.get(count - 1) else return start
-  if round.parts.find_last_where(one => one == part) is some(index) { return round.bounds[index] }
-  bounds_after(rounds, count - 1, part, start)
+  round.applied(part, shape_after(rounds, count - 1, part, start))
 }
 
-pub fn Round.new() -> Round { Round { parts: [], bounds: [], decisions: [] } }
+pub fn Round.new() -> Round {
+  Round { parts: [], bounds: [], clearances: Map(), decisions: [] }
+}
 
-fn Round.is_empty(self) -> Bool { @parts.is_empty() and @decisions.is_empty() }
+// It changes no more parts than this.
+pub inline fn Round.most_changed(self) -> Int { @parts.size + @clearances.size }
+
+fn Round.is_empty(self) -> Bool { @most_changed() == 0 and @decisions.is_empty() }
 
 // What a piece holds, up to its first bad line. The stretch that has that line is never used.
 pub type Parsed {
@@ -99,6 +119,7 @@ pub simd fn parse(known: Labels, piece: Piece, is_accepting: Bool) -> Parsed {
     stretches.push(Round {
       parts: copy parts[start.measurements..end.measurements],
       bounds: copy found.bounds[start.measurements..end.measurements],
+      clearances: Map(),
       decisions: copy decisions[start.decisions..end.decisions],
     })
 
@@ -163,10 +184,13 @@ pub fn Survey.add(edit self, take wave: List<Parsed>, edit ended: List<Round>) -
 }
 
 fn joined(take first: Round, second: Round) -> Round {
-  Round { parts, bounds, decisions } = take first
+  Round { parts, bounds, clearances, decisions } = take first
+  var corrected = clearances
+  for part, clearance in second.clearances { corrected[part] = clearance }
   Round {
     parts: parts + second.parts,
     bounds: bounds + second.bounds,
+    clearances: corrected,
     decisions: decisions + second.decisions,
   }
 }

@@ -1,6 +1,6 @@
 part of history
 
-spec fn moved_from(moves: [Move], round: Int, part: PartId, now: Bounds) -> Bounds {
+spec fn moved_from(moves: [Move], round: Int, part: PartId, now: Shape) -> Shape {
   if moves.find_where(move => move.part == part and move.round >= round) is some(k) {
     moves[k].before
   } else {
@@ -15,8 +15,8 @@ spec fn is_last_before(moves: [Move], end: Int, part: PartId, link: Link) -> Boo
     and every k in Int(link)..end { moves[k].part != part }
 }
 
-// Whether `found` is where the part was before its first move from `start` on.
-spec fn is_first_from(moves: [Move], start: Int, part: PartId, now: Bounds, found: Bounds) -> Bool {
+// Whether `found` is how the part was before its first move from `start` on.
+spec fn is_first_from(moves: [Move], start: Int, part: PartId, now: Shape, found: Shape) -> Bool {
   0 <= start
     and if moves.get(start) is some(move) {
       move.part == part and found == move.before

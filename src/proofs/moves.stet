@@ -1,18 +1,12 @@
 part of moves
 
-// Whether it's its round's last measurement of its part.
+// Whether it has its round's last measurement of its part, or none if there's none.
 spec fn Pending.stands(self, rounds: [Round]) -> Bool {
-  rounds.get(@round) is some(round)
-    and is_last(round.parts, @index)
-    and round.parts[@index] == @part
+  rounds.get(@round) is some(round) and @index == round.parts.find_last_where(one => one == @part)
 }
 
-spec fn is_last(parts: [PartId], index: Int) -> Bool {
-  0 <= index < parts.size and every later in index + 1..parts.size { parts[later] != parts[index] }
-}
-
-// Whether it has just the zone's measurements that stand in the first `count` rounds, in order. Of
-// the last round's, it only needs those from `first_index` on.
+// Whether it has the zone's parts that change in the first `count` rounds, in order. Of the last
+// round's measurements, it only needs those from `first_index` on.
 spec fn is_dealt(
   pending: [Pending],
   zone: Int,
@@ -34,27 +28,36 @@ spec fn is_dealt(
         }
       }
     }
+    and every number, round in rounds {
+      every part: PartId {
+        if zone_of(part) == zone
+            and number < count
+            and round.clearances.has(part)
+            and not round.parts.has(part) {
+          any one in pending { one.round == number and one.part == part }
+        }
+      }
+    }
 }
 
-// Where these measurements leave a part, counting only those before that round.
+// How these changes leave a part, counting only those before that round.
 spec fn left_by(
   done: [Pending],
   rounds: [Round],
   end_round: Int,
   part: PartId,
-  start: Bounds,
-) -> Bounds {
+  start: Shape,
+) -> Shape {
   last = done.last() else return start
-  if last.part == part
-      and last.round < end_round
-      and rounds.get(last.round)?.bounds.get(last.index) is some(bounds) {
-    return bounds
+  earlier = left_by(done[..done.size - 1], rounds, end_round, part, start)
+  if last.part == part and last.round < end_round and rounds.get(last.round) is some(round) {
+    round.applied(part, earlier)
+  } else {
+    earlier
   }
-
-  left_by(done[..done.size - 1], rounds, end_round, part, start)
 }
 
-// Whether a part and its history are as these measurements leave them.
+// Whether a part and its history are as these changes leave them.
 spec fn follows(
   zone: History,
   part: PartId,
@@ -63,28 +66,27 @@ spec fn follows(
   done: [Pending],
   rounds: [Round],
 ) -> Bool {
-  now == Shape { ..start, bounds: left_by(done, rounds, rounds.size, part, start.bounds) }
-    and every round in 0..=rounds.size {
-      zone.before(round, part, now.bounds) == left_by(done, rounds, round, part, start.bounds)
-    }
+  now == left_by(done, rounds, rounds.size, part, start) and every round in 0..=rounds.size {
+    zone.before(round, part, now) == left_by(done, rounds, round, part, start)
+  }
 }
 
-proof fn all_are_made(pending: [Pending], rounds: [Round], part: PartId, start: Bounds) {
+proof fn all_are_made(pending: [Pending], rounds: [Round], part: PartId, start: Shape) {
   require is_dealt(pending, zone_of(part), rounds, rounds.size, 0)
 
   claim every count in 0..=rounds.size {
-    left_by(pending, rounds, count, part, start) == bounds_after(rounds, count, part, start)
+    left_by(pending, rounds, count, part, start) == shape_after(rounds, count, part, start)
   }
 
   made_up_to(pending, rounds, rounds.size, part, start)
 }
 
-proof fn made_up_to(pending: [Pending], rounds: [Round], end: Int, part: PartId, start: Bounds) {
+proof fn made_up_to(pending: [Pending], rounds: [Round], end: Int, part: PartId, start: Shape) {
   require is_dealt(pending, zone_of(part), rounds, rounds.size, 0), 0 <= end <= rounds.size
   decreases end
 
   claim every count in 0..=end {
-    left_by(pending, rounds, count, part, start) == bounds_after(rounds, count, part, start)
+    left_by(pending, rounds, count, part, start) == shape_after(rounds, count, part, start)
   }
 
   none_is_before_the_first(pending, rounds, part, start)
@@ -92,13 +94,15 @@ proof fn made_up_to(pending: [Pending], rounds: [Round], end: Int, part: PartId,
   made_up_to(pending, rounds, end - 1, part, start)
   one_round_is_made(pending, rounds, end - 1, part, start)
 
-  // The last round has a measurement of the part just when one was dealt.
-  prove rounds[end - 1].parts.has(part)
-    == pending.any(one => one.round == end - 1 and one.part == part)
-  prove left_by(pending, rounds, end, part, start) == bounds_after(rounds, end, part, start)
+  // The part was dealt if the last round says anything about it.
+  prove if rounds[end - 1].parts.has(part) or rounds[end - 1].clearances.has(part) {
+    pending.any(one => one.round == end - 1 and one.part == part)
+  }
+
+  prove left_by(pending, rounds, end, part, start) == shape_after(rounds, end, part, start)
 }
 
-proof fn none_is_before_the_first(done: [Pending], rounds: [Round], part: PartId, start: Bounds) {
+proof fn none_is_before_the_first(done: [Pending], rounds: [Round], part: PartId, start: Shape) {
   claim left_by(done, rounds, 0, part, start) == start
 }
 
@@ -107,7 +111,7 @@ proof fn one_round_is_made(
   rounds: [Round],
   number: Int,
   part: PartId,
-  start: Bounds,
+  start: Shape,
 ) {
   require number >= 0,
     every k, one in done {
@@ -120,7 +124,8 @@ proof fn one_round_is_made(
 
   claim every one in done {
     if one.round == number and one.part == part {
-      left_by(done, rounds, number + 1, part, start) == rounds[number].bounds[one.index]
+      left_by(done, rounds, number + 1, part, start)
+        == rounds[number].applied(part, left_by(done, rounds, number, part, start))
     }
   }
 

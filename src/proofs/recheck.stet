@@ -4,7 +4,7 @@ part of finder
 spec fn shape_before(model: Model, zones: [History], round: Int, part: PartId) -> Shape {
   now = model.shapes.at(part)
   zone = zones.get(zone_of(part)) else return now
-  Shape { ..now, bounds: zone.before(round, part, now.bounds) }
+  zone.before(round, part, now)
 }
 
 // It's `change_in`, by the histories.
