@@ -135,16 +135,8 @@ inline fn Terms.standing(self, verdict: Severity?) -> Standing {
   claim result == @judge(verdict)
 
   severity = verdict else return :clear
-  (gap, required) = gap_and_need(severity)
-  limit = if @signed is some(signed) { min(required, signed) } else { required }
-  if gap >= limit - @tolerance { :accepted(severity) } else { :open(severity) }
-}
-
-inline fn gap_and_need(severity: Severity) -> (Int, Int) {
-  match severity {
-    :overlap(depth, required) => (-depth, required)
-    :too_close(distance, required) => (distance, required)
-  }
+  limit = if @signed is some(gap) { min(severity.required(), gap) } else { severity.required() }
+  if severity.gap() >= limit - @tolerance { :accepted(severity) } else { :open(severity) }
 }
 
 pub inline fn Acceptance.is_open(self, clash: Clash) -> Bool {

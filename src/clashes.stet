@@ -62,6 +62,19 @@ pub inline fn Change.verdicts(self) -> Verdicts {
   }
 }
 
+// An overlap that only needs a different clearance reads just as it did, so nobody is told of it.
+// The lists still take it in.
+pub inline fn Change.is_silent(self) -> Bool {
+  claim if result {
+    @growth() == 0
+      and @clash().severity is :overlap(depth, _)
+      and @verdicts().before is some(:overlap(was, _))
+      and depth == was
+  }
+
+  self is :altered(Clash { severity: :overlap(depth, _), .. }, :overlap(was, _)) and depth == was
+}
+
 // Returns how much longer it makes the list.
 inline fn Change.growth(self) -> Int {
   match self {

@@ -78,6 +78,20 @@ pub fn Severity.rank(self) -> Int {
   }
 }
 
+// Returns the distance, or minus the depth.
+pub inline fn Severity.gap(self) -> Int {
+  match self {
+    :overlap(depth, _) => -depth
+    :too_close(distance, _) => distance
+  }
+}
+
+pub inline fn Severity.required(self) -> Clearance {
+  match self {
+    :overlap(_, required) | :too_close(_, required) => required
+  }
+}
+
 // The terms of the claims above. They share no helper with the code.
 pub spec fn overlaps(a: Bounds, b: Bounds) -> Bool {
   a.x.low < b.x.high

@@ -15,7 +15,10 @@ pub fn list(labels: Labels, clashes: [Clash]) -> List<List<u8>> {
     labels,
     clashes,
     clash => clash,
-    (edit out, clash) => add_clash(edit out, labels, clash),
+    (edit out, clash) => {
+      add_clash(edit out, labels, clash)
+      out.push('\n')
+    },
   )
 }
 
@@ -27,6 +30,7 @@ pub fn marked_list(labels: Labels, all: [Marked]) -> List<List<u8>> {
     (edit out, marked) => {
       add_clash(edit out, labels, marked.clash)
       if marked.is_accepted { out.extend(", accepted") }
+      out.push('\n')
     },
   )
 }
@@ -37,6 +41,7 @@ pub fn changes(labels: Labels, all: [Change]) -> List<List<u8>> {
     all,
     change => change.clash(),
     (edit out, change) => {
+      if change.is_silent() { return }
       match change {
         :appeared(_) => out.extend("new      ")
         :altered(_, _) => out.extend("changed  ")
@@ -46,12 +51,26 @@ pub fn changes(labels: Labels, all: [Change]) -> List<List<u8>> {
       }
 
       add_clash(edit out, labels, change.clash())
-      if change.verdicts().before is some(was) and was != change.clash().severity {
-        out.extend(", was ")
-        add_measure(edit out, was)
+      if change.verdicts().before is some(was) {
+        add_differences(edit out, was, change.clash().severity)
       }
+
+      out.push('\n')
     },
   )
+}
+
+inline fn add_differences(edit out: List<u8>, was: Severity, now: Severity) {
+  if was.gap() != now.gap() {
+    out.extend(", was ")
+    add_measure(edit out, was)
+  }
+
+  if was is :too_close(_, needed) and now is :too_close(_, needs) and needed != needs {
+    out.extend(", needed ")
+    add_millimeters(edit out, needed)
+    out.extend(" mm")
+  }
 }
 
 inline fn lines_for<T: Plain>(
@@ -68,10 +87,7 @@ inline fn lines_for<T: Plain>(
 
     var out = List<u8>()
     out.reserve(job.size * usual_line_size)
-    for item in job {
-      add_line(edit out, item)
-      out.push('\n')
-    }
+    for item in job { add_line(edit out, item) }
 
     out
   })
