@@ -28,7 +28,8 @@ const lines_per_write = 1 << 14
 data Options {
   // lines of `part NAME TRADE X0 Y0 Z0 X1 Y1 Z1 CLEARANCE`, in mm, and `join NAME NAME`
   model: cli.File,
-  // lines of `move NAME X0 Y0 Z0 X1 Y1 Z1`, where a blank line ends a round. - is standard input
+  // lines of `move NAME X0 Y0 Z0 X1 Y1 Z1` and `clearance NAME MM`, where a blank line ends a
+  // round. - is standard input
   surveys: List<cli.FileOrDash>,
   // after each round, list every clash and not just the changes
   full: Bool,

@@ -84,6 +84,7 @@ test "each kind of bad line is named, and says what's wrong" with scenarios {
       "expected `part NAME TRADE X0 Y0 Z0 X1 Y1 Z1 CLEARANCE` or `join NAME NAME`",
     ),
     ("part a u 0 0 0 1 1 1 0", "there's already a part called a"),
+    ("clearance a 5", "expected `part NAME TRADE X0 Y0 Z0 X1 Y1 Z1 CLEARANCE` or `join NAME NAME`"),
     ("join a a", "a can't be joined to itself"),
     ("# note\rjoin a b", "lines have to end in LF or CR LF, and not in CR alone"),
     (
@@ -169,6 +170,11 @@ test "a bad measurement stops the run before its round is reported" with scenari
     ("move dcut 0 0 0 1 1 1", "the model has no part called dcut"),
     ("move duct 0 0 0 1 1", "expected `move NAME X0 Y0 Z0 X1 Y1 Z1`"),
     ("join duct main", "expected `move NAME X0 Y0 Z0 X1 Y1 Z1`"),
+    ("clearance duct", "expected `clearance NAME MM`"),
+    (
+      "clearance duct 1000000.001",
+      "1000000.001 isn't a clearance: millimeters, with at most 3 decimals, from 0 to 1 km",
+    ),
     ("move duct 2 0 0 1 1 1", "the box ends at 1, before it starts at 2"),
   )
   with_tool(() => {
@@ -658,5 +664,178 @@ test "a bad line in a survey stops the run before its round's sign-offs count" w
 test "a missing accept file is an error" with scenarios {
   with_tool(() => {
     expect run_command("--accept missing model") == refused("missing: no such file or folder")
+  })
+}
+
+const main_and_tray = """
+  part main water 0 700 2400 12000 800 2500 50
+  part tray power 0 920 2400 12000 1220 2460 150
+
+  """
+
+test "a smaller clearance clears a clash, and moves nothing" with scenarios {
+  expected = """
+    Model: 2 parts, 1 clash
+    too close  main (water) and tray (power): 120 mm apart, needs 150 mm
+
+    Round 1: 0 parts moved, 0 clashes now
+    cleared  too close  main (water) and tray (power): 120 mm apart, needs 150 mm
+
+    """
+  with_tool(() => {
+    write_file("model", main_and_tray)
+    write_file("survey", "# The tray only carries data.\nclearance tray 120\n")
+    expect run_command("model survey") == CommandResult { stdout: expected }
+  })
+}
+
+test "a clearance takes effect with its round, and lasts through later moves" with scenarios {
+  survey = """
+    clearance tray 200
+
+    move tray 0 890 2400 12000 1190 2460
+    clearance tray 175.5
+
+    move tray 0 900 2400 12000 1200 2460
+
+    clearance tray 150
+    move tray 0 790 2400 12000 1090 2460
+
+    """
+  expected = """
+    Model: 2 parts, 1 clash
+    too close  main (water) and tray (power): 120 mm apart, needs 150 mm
+
+    Round 1: 0 parts moved, 1 clash now
+    changed  too close  main (water) and tray (power): 120 mm apart, needs 200 mm, needed 150 mm
+
+    Round 2: 1 part moved, 1 clash now
+    changed  too close  main (water) and tray (power): 90 mm apart, needs 175.5 mm, was 120 mm apart, needed 200 mm
+
+    Round 3: 1 part moved, 1 clash now
+    changed  too close  main (water) and tray (power): 100 mm apart, needs 175.5 mm, was 90 mm apart
+
+    Round 4: 1 part moved, 1 clash now
+    changed  overlap    main (water) and tray (power): 10 mm deep, was 100 mm apart
+
+    """
+  with_tool(() => {
+    write_file("model", main_and_tray)
+    write_file("survey", survey)
+    expect run_command("model survey") == CommandResult { exit_code: 1, stdout: expected }
+  })
+}
+
+test "a round's later clearance stands, and the larger of a pair's still applies" with scenarios {
+  survey = "clearance main 130\n\nclearance tray 0\nclearance tray 150\n\nclearance tray 0\n"
+  expected = """
+    Model: 2 parts, 1 clash
+    too close  main (water) and tray (power): 120 mm apart, needs 150 mm
+
+    Round 1: 0 parts moved, 1 clash now
+
+    Round 2: 0 parts moved, 1 clash now
+
+    Round 3: 0 parts moved, 1 clash now
+    changed  too close  main (water) and tray (power): 120 mm apart, needs 130 mm, needed 150 mm
+
+    """
+  with_tool(() => {
+    write_file("model", main_and_tray)
+    write_file("survey", survey)
+    expect run_command("model survey") == CommandResult { exit_code: 1, stdout: expected }
+  })
+}
+
+test "--full puts a corrected clash in its new place, and the clearance lasts into the next survey"
+    with scenarios {
+  model = """
+    part main water 0 700 2400 12000 800 2500 50
+    part tray power 0 920 2400 12000 1220 2460 150
+    part flue air 0 5000 0 200 5200 3000 100
+    part stud timber 260 5000 0 310 5100 3000 0
+
+    """
+  expected = """
+    Model: 4 parts, 2 clashes
+    too close  flue (air) and stud (timber): 60 mm apart, needs 100 mm
+    too close  main (water) and tray (power): 120 mm apart, needs 150 mm
+
+    Round 1: 0 parts moved, 2 clashes now
+    too close  main (water) and tray (power): 120 mm apart, needs 150 mm
+    too close  flue (air) and stud (timber): 60 mm apart, needs 70 mm
+
+    Round 2: 1 part moved, 2 clashes now
+    too close  main (water) and tray (power): 120 mm apart, needs 150 mm
+    too close  flue (air) and stud (timber): 55 mm apart, needs 70 mm
+
+    """
+  with_tool(() => {
+    write_file("model", model)
+    write_file("survey", "clearance flue 70\n")
+    expect run_command("--full model survey -", input: "move stud 255 5000 0 305 5100 3000\n")
+      == CommandResult { exit_code: 1, stdout: expected }
+  })
+}
+
+test "a new clearance gets a clash accepted, and reopens it" with scenarios {
+  expected = """
+    Model: 2 parts, 1 clash, 1 open
+    too close  main (water) and tray (power): 120 mm apart, needs 150 mm
+
+    Round 1: 0 parts moved, 1 clash now, 0 open
+    accepted too close  main (water) and tray (power): 120 mm apart, needs 125 mm, needed 150 mm
+
+    Round 2: 0 parts moved, 1 clash now, 1 open
+    reopened too close  main (water) and tray (power): 120 mm apart, needs 125.001 mm, needed 125 mm
+
+    """
+  with_tool(() => {
+    write_file("model", main_and_tray)
+    write_file("accepts", "tolerance 5\n")
+    write_file("survey", "clearance tray 125\n\nclearance tray 125.001\n")
+    expect run_command("--accept accepts model survey")
+      == CommandResult { exit_code: 1, stdout: expected }
+  })
+}
+
+test "a clearance for an unknown part stops the run before its round is reported" with scenarios {
+  survey = "clearance tray 140\n\nclearance main 0\nclearance Tray 100\n"
+  expected = """
+    Model: 2 parts, 1 clash
+    too close  main (water) and tray (power): 120 mm apart, needs 150 mm
+
+    Round 1: 0 parts moved, 1 clash now
+    changed  too close  main (water) and tray (power): 120 mm apart, needs 140 mm, needed 150 mm
+
+    """
+  message = "survey:4: the model has no part called Tray"
+  with_tool(() => {
+    write_file("model", main_and_tray)
+    write_file("survey", survey)
+    expect run_command("model survey") == CommandResult { ..refused(message), stdout: expected }
+  })
+}
+
+test "a negative clearance stops the run before its round is reported" with scenarios {
+  expected = """
+    Model: 2 parts, 1 clash
+    too close  main (water) and tray (power): 120 mm apart, needs 150 mm
+
+    """
+  message = "survey:2: -1 isn't a clearance: millimeters, with at most 3 decimals, from 0 to 1 km"
+  with_tool(() => {
+    write_file("model", main_and_tray)
+    write_file("survey", "clearance tray 100\nclearance main -1\n")
+    expect run_command("model survey") == CommandResult { ..refused(message), stdout: expected }
+  })
+}
+
+test "an accept file can't correct a clearance" with scenarios {
+  message = "accepts:2: expected `tolerance [TRADE TRADE] MM`, `accept NAME NAME MM apart|deep` or `revoke NAME NAME`"
+  with_tool(() => {
+    write_file("model", main_and_tray)
+    write_file("accepts", "tolerance 5\nclearance tray 100\n")
+    expect run_command("--accept accepts model") == refused(message)
   })
 }

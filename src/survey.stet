@@ -11,6 +11,7 @@ import ./scan
 
 pub const line_form = "`move NAME X0 Y0 Z0 X1 Y1 Z1`"
 pub const accepting_line_forms = "{line_form}, {accept_file.decision_forms}"
+pub const clearance_form = "`clearance NAME MM`"
 const usual_line_size = 64
 
 // Measurements, new clearances and decisions that take effect together. If a part is measured
@@ -63,13 +64,14 @@ pub type Parsed {
 type Found {
   names: List<Word>,
   bounds: List<Bounds>,
+  clearances: List<(PartId, Clearance)> = [],
   decisions: NamedDecisions = NamedDecisions.new(),
   // There's one for each blank line.
   round_ends: List<Position> = [],
 }
 
 // How many of each come before some line.
-data Position { measurements: Int, decisions: Int }
+data Position { measurements: Int, clearances: Int, decisions: Int }
 
 // Unless the run is accepting clashes, a decision is a bad line.
 pub simd fn parse(known: Labels, piece: Piece, is_accepting: Bool) -> Parsed {
@@ -113,13 +115,18 @@ pub simd fn parse(known: Labels, piece: Piece, is_accepting: Bool) -> Parsed {
     (line_count, problem) = (bad.number, bad.problem)
   }
 
-  var stretches = List<Round>(), start = Position { measurements: 0, decisions: 0 }
-  last = Position { measurements: parts.size, decisions: decisions.size }
+  var stretches = List<Round>(), start = Position { measurements: 0, clearances: 0, decisions: 0 }
+  last = Position {
+    measurements: parts.size,
+    clearances: found.clearances.size,
+    decisions: decisions.size,
+  }
+
   for end in found.round_ends + [last] {
     stretches.push(Round {
       parts: copy parts[start.measurements..end.measurements],
       bounds: copy found.bounds[start.measurements..end.measurements],
-      clearances: Map(),
+      clearances: Map.of(found.clearances[start.clearances..end.clearances], one => one),
       decisions: copy decisions[start.decisions..end.decisions],
     })
 
@@ -139,7 +146,12 @@ fn Found.add_any_line(
   is_accepting: Bool,
 ) {
   if text[start..end].trim().is_empty() {
-    @round_ends.push(Position { measurements: @names.size, decisions: @decisions.gaps.size })
+    @round_ends.push(Position {
+      measurements: @names.size,
+      clearances: @clearances.size,
+      decisions: @decisions.gaps.size,
+    })
+
     return
   }
 
@@ -152,6 +164,11 @@ fn Found.add_any_line(
       @bounds.push(lines.bounds(words[2..]))
       @names.push(lines.next_word(text, text.skip(start, lines.spaces) + "move".size, name.size))
     }
+    ["clearance", name, length] => {
+      part = known.find(name) else fail Problem.unknown_part(name)
+      @clearances.push((part, lines.clearance(length)))
+    }
+    ["clearance", ..] => fail Problem.wrong_form(clearance_form)
     else => {
       if not is_accepting { fail Problem.wrong_form(line_form) }
       if not @decisions.add(words, line_number) { fail Problem.wrong_form(accepting_line_forms) }

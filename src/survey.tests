@@ -16,11 +16,11 @@ fn plain_decision(names: [Text], a: Str, b: Str, gap: Gap?) -> Decision {
 // The slow and obvious way, a line at a time.
 fn plain_read(names: [Text], file: [u8], is_accepting: Bool) -> Outcome {
   var rounds = List<Round>(), round = List<(PartId, Bounds)>(), words = List<Str>()
-  var decisions = List<Decision>()
+  var decisions = List<Decision>(), clearances = List<(PartId, Clearance)>()
   for index, line in file.split('\n').list() {
     // What follows the last LF isn't a blank line, but the end of the file ends a round too.
-    if line.trim().is_empty() and round.size + decisions.size > 0 {
-      rounds.push(reading.round_of(round.take(), decisions.take()))
+    if line.trim().is_empty() and round.size + decisions.size + clearances.size > 0 {
+      rounds.push(reading.round_of(round.take(), decisions.take(), clearances.take()))
     }
 
     {
@@ -31,6 +31,13 @@ fn plain_read(names: [Text], file: [u8], is_accepting: Bool) -> Outcome {
           part = names.find_where(known => known == name) else fail Problem.unknown_part(name)
           round.push((PartId(part), lines.bounds(words[2..])))
         }
+        ["clearance", name, length] => {
+          part =
+            PartId(names.find_where(known => known == name) else fail Problem.unknown_part(name))
+          clearances.retain(earlier => earlier.0 != part)
+          clearances.push((part, lines.clearance(length)))
+        }
+        ["clearance", ..] => fail Problem.wrong_form(clearance_form)
         ["accept", a, b, length, side] if is_accepting and (side == "apart" or side == "deep") => {
           gap = lines.allowance(length) * if side == "deep" { -1 } else { 1 }
           decisions.push(plain_decision(names, a, b, gap))
@@ -43,7 +50,10 @@ fn plain_read(names: [Text], file: [u8], is_accepting: Bool) -> Outcome {
     }
   }
 
-  if round.size + decisions.size > 0 { rounds.push(reading.round_of(round, decisions)) }
+  if round.size + decisions.size + clearances.size > 0 {
+    rounds.push(reading.round_of(round, decisions, clearances))
+  }
+
   (rounds, none)
 }
 
@@ -75,7 +85,9 @@ test "a survey is read or refused just as it is a line at a time" (seed: u64) {
   (_, known) = reading.read_labeled(names.map(name => "part {name} t 0 0 0 1 1 1 0\n").join(""))
   for _ in 0..rng.below(20) {
     start: List<Text> = ["move", names[rng.below(names.size)]]
-    words = if is_accepting and rng.below(2) == 0 {
+    words: List<Text> = if rng.below(3) == 0 {
+      ["clearance", start[1], plain_files.any_length(edit rng, 6)]
+    } else if is_accepting and rng.below(2) == 0 {
       any_decision_words(edit rng, names)
     } else {
       start + plain_files.any_corners(edit rng)
