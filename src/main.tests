@@ -226,28 +226,43 @@ fn plain_list(building: Building) -> Text {
 
 fn plain_count(building: Building) -> Text { building.clashes().size.with_noun("clash", "clashes") }
 
-test "--full prints what comparing every pair would, after each round" (seed: u64) with scenarios {
+// Changes a part at random, and returns the survey's line for that.
+fn any_survey_line(edit rng: random.Rng, edit building: Building, has_clearances: Bool) -> Text {
+  if has_clearances and rng.below(2) == 0 {
+    index = building.correct_any(edit rng)
+    "clearance p{index} {building.parts[index].clearance}e-3\n"
+  } else {
+    index = building.measure_any(edit rng)
+    "move p{index} {building.parts[index].corners()}\n"
+  }
+}
+
+test "it prints what comparing every pair would, after each round" (seed: u64) with scenarios {
   var rng = random.new(seed), input = ""
+  (is_full, has_clearances) = (each(false, true), rng.below(3) > 0)
   var building = plain.any_building(edit rng, 12)
   model_file = building.model_file()
   var expected = "Model: 12 parts, {plain_count(building)}\n{plain_list(building)}"
   for round in 1..=3 {
     earlier = building
     for _ in 0..=rng.below(4) {
-      index = building.measure_any(edit rng)
-      input.add("move p{index} {building.parts[index].corners()}\n")
+      input.add(any_survey_line(edit rng, edit building, has_clearances))
     }
 
     input.add("\n")
-    var moved = 0
-    for index, part in building.parts { moved += Int(part != earlier.parts[index]) }
+    moved = building.moved_since(earlier)
     expected.add("\nRound {round}: {moved.with_noun("part", "parts")} moved, ")
-    expected.add("{plain_count(building)} now\n{plain_list(building)}")
+    expected.add("{plain_count(building)} now\n")
+    (before, after) =
+      (earlier.clashes().map(one => (one, true)), building.clashes().map(one => (one, true)))
+    expected.add(
+      if is_full { plain_list(building) } else { plain_open_changes(building, before, after) }
+    )
   }
 
   with_tool(() => {
     write_file("model", model_file)
-    result = run_command("--full model -", input: input)
+    result = run_command("{if is_full { "--full " } else { "" }}model -", input: input)
     expect result.stdout == expected and result.stderr == ""
     expect result.exit_code == if building.clashes().is_empty() { 0 } else { 1 }
   })
@@ -569,8 +584,17 @@ fn plain_open_changes(building: Building, before: Judged, after: Judged) -> Text
       continue
     }
 
-    ending = if was == clash { "\n" } else { ", was {plain_measure(was)}\n" }
-    if was_open and is_open and was != clash { open.add("changed  {line}{ending}") }
+    var ending = ""
+    if plain_measure(was) != plain_measure(clash) { ending.add(", was {plain_measure(was)}") }
+    if not was.is_overlap and not clash.is_overlap and was.required != clash.required {
+      ending.add(", needed {plain_millimeters(was.required)}")
+    }
+
+    ending.add("\n")
+    if was_open and is_open and plain_line(building, was) != line {
+      open.add("changed  {line}{ending}")
+    }
+
     if is_open and not was_open { open.add("reopened {line}{ending}") }
     if was_open and not is_open { accepted.add("accepted {line}{ending}") }
   }
@@ -587,7 +611,7 @@ fn plain_open_changes(building: Building, before: Judged, after: Judged) -> Text
 test "--accept prints what judging every pair afresh would, after each round" (seed: u64)
     with scenarios {
   var rng = random.new(seed), rules = PlainRules.new(), accepts = "", surveys: List<Text> = ["", ""]
-  (is_full, shows_all) = (each(false, true), each(false, true))
+  (is_full, shows_all, has_clearances) = (each(false, true), each(false, true), rng.below(3) > 0)
   var building = Building { ..plain.any_building(edit rng, 8), trade_count: 3 }
   model_file = building.model_file()
   for _ in 0..rng.below(8) { accepts.add(rules.add_any(edit rng, building, false)) }
@@ -601,15 +625,13 @@ test "--accept prints what judging every pair afresh would, after each round" (s
       if rng.below(2) == 0 {
         survey_file.add(rules.add_any(edit rng, building, true))
       } else {
-        index = building.measure_any(edit rng)
-        survey_file.add("move p{index} {building.parts[index].corners()}\n")
+        survey_file.add(any_survey_line(edit rng, edit building, has_clearances))
       }
     }
 
     survey_file.add("\n")
     judged = judge_afresh(building, rules)
-    var moved = 0
-    for index, part in building.parts { moved += Int(part != earlier.parts[index]) }
+    moved = building.moved_since(earlier)
     expected.add("\nRound {round}: {moved.with_noun("part", "parts")} moved, ")
     expected.add("{plain_count(building)} now, {judged.count(one => one.1)} open\n")
     expected.add(
@@ -837,5 +859,61 @@ test "an accept file can't correct a clearance" with scenarios {
     write_file("model", main_and_tray)
     write_file("accepts", "tolerance 5\nclearance tray 100\n")
     expect run_command("--accept accepts model") == refused(message)
+  })
+}
+
+test "an overlap is judged by the clearance of its own round, at the same depth" with scenarios {
+  model = "part beam steel 0 0 0 1000 500 500 0\npart duct air 998 0 0 2000 500 500 0\n"
+  survey =
+    [3_000, 3_001, 150_000, 0, 4_000].map(length => "clearance duct {length}e-3\n\n").join("")
+  overlap = "overlap    beam (steel) and duct (air): 2 mm deep"
+  expected = """
+    Model: 2 parts, 1 clash, 0 open
+
+    Round 1: 0 parts moved, 1 clash now, 0 open
+
+    Round 2: 0 parts moved, 1 clash now, 1 open
+    reopened {overlap}
+
+    Round 3: 0 parts moved, 1 clash now, 1 open
+
+    Round 4: 0 parts moved, 1 clash now, 0 open
+    accepted {overlap}
+
+    Round 5: 0 parts moved, 1 clash now, 1 open
+    reopened {overlap}
+
+    """
+  with_tool(() => {
+    write_file("model", model)
+    write_file("accepts", "tolerance 5\n")
+    write_file("survey", survey)
+    expect run_command("--accept accepts model survey")
+      == CommandResult { exit_code: 1, stdout: expected }
+  })
+}
+
+test "the largest clearance reaches a far part, but not a joined one" with scenarios {
+  model = """
+    part tank gas 0 0 0 10 10 10 0
+    part valve gas 20 0 0 30 10 10 0
+    part school civil 1000009.999 0 0 1000020 10 10 0
+    join tank valve
+    """
+  clash = "too close  tank (gas) and school (civil): 999999.999 mm apart, needs 1000000 mm"
+  expected = """
+    Model: 3 parts, 0 clashes
+
+    Round 1: 0 parts moved, 1 clash now
+    new      {clash}
+
+    Round 2: 0 parts moved, 0 clashes now
+    cleared  {clash}
+
+    """
+  with_tool(() => {
+    write_file("model", model)
+    expect run_command("model -", input: "clearance tank 1e6\n\nclearance tank 999999.999")
+      == CommandResult { stdout: expected }
   })
 }
