@@ -64,7 +64,9 @@ pub type Parsed {
 type Found {
   names: List<Word>,
   bounds: List<Bounds>,
-  clearances: List<(PartId, Clearance)> = [],
+  // The parts that get new clearances, and those.
+  corrected: List<Word> = [],
+  clearances: List<Clearance> = [],
   decisions: NamedDecisions = NamedDecisions.new(),
   // There's one for each blank line.
   round_ends: List<Position> = [],
@@ -101,12 +103,18 @@ pub simd fn parse(known: Labels, piece: Piece, is_accepting: Bool) -> Parsed {
 
   // The names are quicker to look up together.
   var parts = known.find_all(text, found.names)
-  if parts.find(labels.unknown) is some(index) {
-    name = found.names[index]
+  if first_unknown(piece, found.names, parts) is some((index, bad)) {
     parts.truncate(index)
     found.round_ends.retain(end => end.measurements <= index)
-    line_count = piece.count_lines(piece.start, name.start) + 1
-    problem = :unknown_part(text[name.start..name.end].utf8_lossy())
+    (line_count, problem) = (bad.number, bad.problem)
+  }
+
+  var corrected = known.find_all(text, found.corrected)
+  if first_unknown(piece, found.corrected, corrected) is some((index, bad))
+      and bad.number <= line_count {
+    corrected.truncate(index)
+    found.round_ends.retain(end => end.clearances <= index)
+    (line_count, problem) = (bad.number, bad.problem)
   }
 
   (decisions, bad_decision) = found.decisions.resolve(known)
@@ -118,15 +126,18 @@ pub simd fn parse(known: Labels, piece: Piece, is_accepting: Bool) -> Parsed {
   var stretches = List<Round>(), start = Position { measurements: 0, clearances: 0, decisions: 0 }
   last = Position {
     measurements: parts.size,
-    clearances: found.clearances.size,
+    clearances: corrected.size,
     decisions: decisions.size,
   }
 
   for end in found.round_ends + [last] {
+    var clearances = Map<PartId, Clearance>()
+    clearances.reserve(end.clearances - start.clearances)
+    for k in start.clearances..end.clearances { clearances[corrected[k]] = found.clearances[k] }
     stretches.push(Round {
       parts: copy parts[start.measurements..end.measurements],
       bounds: copy found.bounds[start.measurements..end.measurements],
-      clearances: Map.of(found.clearances[start.clearances..end.clearances], one => one),
+      clearances,
       decisions: copy decisions[start.decisions..end.decisions],
     })
 
@@ -134,6 +145,14 @@ pub simd fn parse(known: Labels, piece: Piece, is_accepting: Bool) -> Parsed {
   }
 
   Parsed { stretches, line_count, problem }
+}
+
+// Returns the place of the first of these names that wasn't found, and its line in the piece.
+fn first_unknown(piece: Piece, names: [Word], parts: [PartId]) -> (Int, BadLine)? {
+  index = try parts.find(labels.unknown)
+  Word { start, end } = names[index]
+  number = piece.count_lines(piece.start, start) + 1
+  (index, BadLine { number, problem: :unknown_part(piece.bytes[start..end].utf8_lossy()) })
 }
 
 fn Found.add_any_line(
@@ -165,8 +184,14 @@ fn Found.add_any_line(
       @names.push(lines.next_word(text, text.skip(start, lines.spaces) + "move".size, name.size))
     }
     ["clearance", name, length] => {
-      part = known.find(name) else fail Problem.unknown_part(name)
-      @clearances.push((part, lines.clearance(length)))
+      @clearances.push(lines.clearance(length) catch problem {
+        if known.find(name) is none { fail Problem.unknown_part(name) }
+        fail problem
+      })
+
+      @corrected.push(
+        lines.next_word(text, text.skip(start, lines.spaces) + "clearance".size, name.size)
+      )
     }
     ["clearance", ..] => fail Problem.wrong_form(clearance_form)
     else => {
