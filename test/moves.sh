@@ -1,7 +1,8 @@
 #!/bin/sh
 # Moves parts about for 600 rounds, and checks that the changes add up to what a fresh check of the
 # last positions finds. The model is in no order and spans several zones, so neighbors are moved on
-# different cores. It's also read from a pipe, which has to give the same report as a file.
+# different cores. The last 300 rounds also correct clearances.
+# The model is also read from a pipe, which has to give the same report as a file.
 set -eu
 
 awk 'function corners(p) {
@@ -10,7 +11,7 @@ awk 'function corners(p) {
 function below(n) { return int(rand() * n) }
 function write_model(file,   p) {
   for (p = 0; p < count; p++) {
-    print "part building-1-part-" p, "trade-" p % 20, corners(p), p % 4 * 20 > file
+    print "part building-1-part-" p, "trade-" p % 20, corners(p), clearance[p] > file
     if (p % 3 == 0) print "join building-1-part-" p, "building-1-part-" (p + 20000) % count > file
   }
 }
@@ -21,7 +22,7 @@ BEGIN {
     else { x[p] = x[p - 20000] + below(120); y[p] = y[p - 20000]; z[p] = z[p - 20000] + below(120) }
     width[p] = p % 500 ? 10 + below(p % 5 ? 20 : 6000) : 40000
     depth[p] = p % 10000 ? 10 + below(50) : 40000
-    height[p] = 10 + below(100)
+    height[p] = 10 + below(100); clearance[p] = p % 4 * 20
   }
   write_model("model")
   for (round = 0; round < 600; round++) {
@@ -29,6 +30,10 @@ BEGIN {
       p = below(count); most = below(10) ? 6 : 200
       x[p] += below(2 * most + 1) - most; z[p] += below(2 * most + 1) - most
       print "move building-1-part-" p, corners(p) > "survey"
+      if (round < 300) continue
+      if (below(4)) p = below(count)
+      clearance[p] = below(5) ? (below(4) > 0) * clearance[p] + below(10) : below(200)
+      print "clearance building-1-part-" p, clearance[p] > "survey"
     }
     print "" > "survey"
   }
@@ -46,7 +51,7 @@ expect_sum() {
   awk 'function pair() { match($0, /building.*\): /); return substr($0, RSTART, RLENGTH) }
   /^(overlap|too close)/ { listed[pair()] = $0; next }
   /^(new|changed|reopened|accepted|cleared)/ {
-    key = pair(); clash = substr($0, 10); sub(/, was .*/, "", clash)
+    key = pair(); clash = substr($0, 10); sub(/, (was|needed) .*/, "", clash)
     if (($1 ~ /new|reopened/) == (key in listed) || $1 == "cleared" && listed[key] != clash) {
       print "this does not follow:", $0
     }
@@ -56,6 +61,7 @@ expect_sum() {
   tail -n +2 fresh | sort | cmp - summed
 
   [ "$(grep -c '^cleared' report)" -gt 1000 ]
+  [ "$(grep -c ', needed ' report)" -gt 1000 ]
   last=$(grep '^Round 600:' report | sed 's/.* moved, //; s/ now//')
   [ "$(head -n 1 fresh)" = "Model: 40,000 parts, $last" ]
 }
@@ -72,7 +78,7 @@ awk '/^Round/ { round = $2 + 0 }
 }
 END { while ((getline line < "survey") > 0) print (line == "" ? due[++ended] : line) }' report > deciding
 printf 'tolerance 5\ntolerance trade-0 trade-0 0\ntolerance trade-19 trade-19 30\n' > accepts
-grep -v '^move' deciding | cat accepts - > decided
+grep -Ev '^(move|clearance)' deciding | cat accepts - > decided
 
 run --accept accepts model deciding > report
 run --accept decided moved > fresh
