@@ -62,34 +62,76 @@ pub fn make_all(edit all: Shapes, edit histories: [History], edit is_due: [Bool]
 // measurements of a part, it only gives the later one.
 fn deal(rounds: [Round], zone_count: Size, edit is_due: [Bool]) -> List<List<Pending>> {
   claim result.size == zone_count
-  claim every zone, pending in result { is_dealt(pending, zone, rounds, rounds.size, 0) }
+  claim every zone, pending in result { is_dealt(pending, zone, rounds, rounds.size) }
 
   var dealt = List.filled_by(zone_count, _ => List<Pending>())
   for number, round in rounds {
+    invariant dealt.size == zone_count,
+      every zone, pending in dealt { is_dealt(pending, zone, rounds, number) }
+
     // A part that's also measured is dealt once, with its measurement.
     for part, _ in round.clearances { is_due[part] = false }
     for part in round.parts { is_due[part] = true }
-    for part, _ in round.clearances {
-      if not is_due[part] {
-        dealt[zone_of(part)].push(Pending { round: u16(number), part, index: none })
-      }
-    }
-
-    for index, part in reverse round.parts {
-      invariant every zone, pending in dealt { is_dealt(pending, zone, rounds, number + 1, index) }
-      invariant every k in 0..round.parts.size {
-        round.parts[k] < is_due.size
-          and is_due[round.parts[k]]
-            == every later in index..round.parts.size { round.parts[later] != round.parts[k] }
-      }
-
-      if replace(edit is_due[part], false) {
-        dealt[zone_of(part)].push(Pending { round: u16(number), part, index })
-      }
-    }
+    deal_unmeasured(rounds, u16(number), is_due, edit dealt)
+    deal_measured(rounds, u16(number), edit is_due, edit dealt)
   }
 
   dealt
+}
+
+inline fn deal_unmeasured(
+  rounds: [Round],
+  number: u16,
+  is_measured: [Bool],
+  edit dealt: [List<Pending>],
+) {
+  proved require number < rounds.size, extends(dealt, dealt, rounds, number)
+  proved require every part, _ in rounds[number].clearances {
+    is_measured.get(part) == rounds[number].parts.has(part)
+  }
+
+  claim extends(dealt, old dealt, rounds, number)
+  claim every part, _ in rounds[number].clearances {
+    rounds[number].parts.has(part) or was_dealt(dealt, number, part)
+  }
+
+  round = rounds[number]
+  for part, _ in round.clearances {
+    invariant extends(dealt, old dealt, rounds, number)
+    invariant every done, _ in round.clearances {
+      _rest.has(done) or round.parts.has(done) or was_dealt(dealt, number, done)
+    }
+
+    if not is_measured[part] {
+      dealt[zone_of(part)].push(Pending { round: number, part, index: none })
+    }
+  }
+}
+
+inline fn deal_measured(
+  rounds: [Round],
+  number: u16,
+  edit is_due: [Bool],
+  edit dealt: [List<Pending>],
+) {
+  proved require number < rounds.size, extends(dealt, dealt, rounds, number)
+  proved require every part in rounds[number].parts { is_due.get(part) == true }
+  claim extends(dealt, old dealt, rounds, number)
+  claim every part in rounds[number].parts { was_dealt(dealt, number, part) }
+
+  parts = rounds[number].parts
+  for index, part in reverse parts {
+    invariant extends(dealt, old dealt, rounds, number)
+    invariant every k in index..parts.size { was_dealt(dealt, number, parts[k]) }
+    invariant every k in 0..parts.size {
+      parts[k] < is_due.size
+        and is_due[parts[k]] == every later in index..parts.size { parts[later] != parts[k] }
+    }
+
+    if replace(edit is_due[part], false) {
+      dealt[zone_of(part)].push(Pending { round: number, part, index })
+    }
+  }
 }
 
 simd fn make_in_zone(
@@ -100,7 +142,7 @@ simd fn make_in_zone(
   edit packed: [Packed],
   edit unpacked: Unpacked,
 ) {
-  proved require rounds.size <= max_rounds, is_dealt(pending, number, rounds, rounds.size, 0)
+  proved require rounds.size <= max_rounds, is_dealt(pending, number, rounds, rounds.size)
   claim packed.size == old packed.size
   claim every part: PartId {
     if zone_of(part) == number and place_in_zone(part) < packed.size {

@@ -43,6 +43,21 @@ pub spec fn shape_after(rounds: [Round], count: Int, part: PartId, start: Shape)
   round.applied(part, shape_after(rounds, count - 1, part, start))
 }
 
+// A part's clearance is only altered by a line for that part, and its place only by a measurement.
+pub proof fn only_named_parts_change(rounds: [Round], count: Int, part: PartId, start: Shape) {
+  decreases max(count, 0)
+
+  claim if rounds.all(round => not round.clearances.has(part)) {
+    shape_after(rounds, count, part, start).clearance == start.clearance
+  }
+
+  claim if rounds.all(round => not round.parts.has(part)) {
+    shape_after(rounds, count, part, start).bounds == start.bounds
+  }
+
+  if count > 0 { only_named_parts_change(rounds, count - 1, part, start) }
+}
+
 pub fn Round.new() -> Round {
   Round { parts: [], bounds: [], clearances: Map(), decisions: [] }
 }

@@ -5,37 +5,49 @@ spec fn Pending.stands(self, rounds: [Round]) -> Bool {
   rounds.get(@round) is some(round) and @index == round.parts.find_last_where(one => one == @part)
 }
 
-// Whether it has the zone's parts that change in the first `count` rounds, in order. Of the last
-// round's measurements, it only needs those from `first_index` on.
-spec fn is_dealt(
-  pending: [Pending],
-  zone: Int,
-  rounds: [Round],
-  count: Int,
-  first_index: Int,
-) -> Bool {
-  (every k, one in pending {
+// Whether it has the zone's parts that change in the first `count` rounds, in order.
+spec fn is_dealt(pending: [Pending], zone: Int, rounds: [Round], count: Int) -> Bool {
+  is_in_order(pending, zone, rounds, count) and every number, round in rounds {
+    every part: PartId {
+      if zone_of(part) == zone
+          and number < count
+          and (round.parts.has(part) or round.clearances.has(part)) {
+        has_pending(pending, number, part)
+      }
+    }
+  }
+}
+
+// Whether each is for this zone, and stands in one of the first `count` rounds.
+spec fn is_in_order(pending: [Pending], zone: Int, rounds: [Round], count: Int) -> Bool {
+  every k, one in pending {
     one.round < count
       and one.stands(rounds)
       and zone_of(one.part) == zone
       and every j in 0..k { pending[j].round <= one.round }
-  })
-    and every number, round in rounds {
-      every index, part in round.parts {
-        if zone_of(part) == zone
-            and (number < count - 1 or (number == count - 1 and index >= first_index)) {
-          any one in pending { one.round == number and one.part == part }
-        }
-      }
-    }
-    and every number, round in rounds {
+  }
+}
+
+spec fn has_pending(pending: [Pending], round: Int, part: PartId) -> Bool {
+  any one in pending { one.round == round and one.part == part }
+}
+
+spec fn was_dealt(dealt: [List<Pending>], round: Int, part: PartId) -> Bool {
+  dealt.get(zone_of(part)) is some(pending) and has_pending(pending, round, part)
+}
+
+// Whether it's only been added to since, and is in order up to the end of that round.
+spec fn extends(
+  dealt: [List<Pending>],
+  earlier: [List<Pending>],
+  rounds: [Round],
+  number: Int,
+) -> Bool {
+  dealt.size == earlier.size
+    and (every zone, pending in dealt { is_in_order(pending, zone, rounds, number + 1) })
+    and every round: Int {
       every part: PartId {
-        if zone_of(part) == zone
-            and number < count
-            and round.clearances.has(part)
-            and not round.parts.has(part) {
-          any one in pending { one.round == number and one.part == part }
-        }
+        if was_dealt(earlier, round, part) { was_dealt(dealt, round, part) }
       }
     }
 }
@@ -72,7 +84,7 @@ spec fn follows(
 }
 
 proof fn all_are_made(pending: [Pending], rounds: [Round], part: PartId, start: Shape) {
-  require is_dealt(pending, zone_of(part), rounds, rounds.size, 0)
+  require is_dealt(pending, zone_of(part), rounds, rounds.size)
 
   claim every count in 0..=rounds.size {
     left_by(pending, rounds, count, part, start) == shape_after(rounds, count, part, start)
@@ -82,7 +94,7 @@ proof fn all_are_made(pending: [Pending], rounds: [Round], part: PartId, start: 
 }
 
 proof fn made_up_to(pending: [Pending], rounds: [Round], end: Int, part: PartId, start: Shape) {
-  require is_dealt(pending, zone_of(part), rounds, rounds.size, 0), 0 <= end <= rounds.size
+  require is_dealt(pending, zone_of(part), rounds, rounds.size), 0 <= end <= rounds.size
   decreases end
 
   claim every count in 0..=end {
