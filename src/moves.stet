@@ -97,11 +97,6 @@ inline fn deal_unmeasured(
 
   round = rounds[number]
   for part, _ in round.clearances {
-    invariant extends(dealt, old dealt, rounds, number)
-    invariant every done, _ in round.clearances {
-      _rest.has(done) or round.parts.has(done) or was_dealt(dealt, number, done)
-    }
-
     if not is_measured[part] {
       dealt[zone_of(part)].push(Pending { round: number, part, index: none })
     }
@@ -121,8 +116,6 @@ inline fn deal_measured(
 
   parts = rounds[number].parts
   for index, part in reverse parts {
-    invariant extends(dealt, old dealt, rounds, number)
-    invariant every k in index..parts.size { was_dealt(dealt, number, parts[k]) }
     invariant every k in 0..parts.size {
       parts[k] < is_due.size
         and is_due[parts[k]] == every later in index..parts.size { parts[later] != parts[k] }

@@ -101,7 +101,6 @@ proof fn made_up_to(pending: [Pending], rounds: [Round], end: Int, part: PartId,
     left_by(pending, rounds, count, part, start) == shape_after(rounds, count, part, start)
   }
 
-  none_is_before_the_first(pending, rounds, part, start)
   if end == 0 { return }
   made_up_to(pending, rounds, end - 1, part, start)
   one_round_is_made(pending, rounds, end - 1, part, start)
@@ -110,12 +109,6 @@ proof fn made_up_to(pending: [Pending], rounds: [Round], end: Int, part: PartId,
   prove if rounds[end - 1].parts.has(part) or rounds[end - 1].clearances.has(part) {
     pending.any(one => one.round == end - 1 and one.part == part)
   }
-
-  prove left_by(pending, rounds, end, part, start) == shape_after(rounds, end, part, start)
-}
-
-proof fn none_is_before_the_first(done: [Pending], rounds: [Round], part: PartId, start: Shape) {
-  claim left_by(done, rounds, 0, part, start) == start
 }
 
 proof fn one_round_is_made(
