@@ -35,7 +35,7 @@ pub spec fn are_stages_of(stages: [Stage], round_count: Int) -> Bool {
 
 // Whether a zone can number all of these rounds' moves, even if the last moves each of its parts.
 pub spec fn is_a_batch(rounds: [Round]) -> Bool {
-  earlier = rounds[..max(rounds.size - 1, 0)].sum(round => round.most_changed())
+  earlier = rounds[..max(rounds.size - 1, 0)].sum(round => round.parts.size + round.clearances.size)
   rounds.size <= max_batch_rounds and earlier + shapes.zone_size <= history.max_moves
 }
 
