@@ -65,7 +65,8 @@ With `--accept`:
 - A tolerance between two trades replaces the site's, even if it's smaller or comes earlier.
 - A later line about the same pair or trades replaces an earlier one, even with a stricter one.
 - A survey's sign-offs take effect with their round's measurements, and last through later surveys.
-  A sign-off outlasts every move and new clearance. One for a joined pair is allowed, and does nothing.
+  A sign-off outlasts every move and new clearance. One for a joined pair is allowed, and does
+  nothing.
 - A trade is known if some part has it, and is case-sensitive. A tolerance or a signed-off gap is at
   most 1 km, as a clearance is.
 - The model is read first, so if both it and the accept file are bad, its line is the one named.

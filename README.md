@@ -23,6 +23,15 @@ each round is answered as soon as it ends. With `--full`, each round prints the 
 of the changes. It exits with 0 if no clash is left open, 1 if any is, 2 for bad input, and 3 if
 output was lost.
 
+## Correcting a clearance
+A survey's `clearance NAME MM` replaces that part's clearance, from its round on. It isn't counted as
+a move. If a pair is too close before and after, and the room that it needs differs, its line says so:
+
+    $ echo 'clearance tray 200' | tmp/clash-finder example/plant-room.model -
+    …
+    Round 1: 0 parts moved, 2 clashes now
+    changed  too close  main (water) and tray (power): 120 mm apart, needs 200 mm, needed 150 mm
+
 ## Accepting clashes
 `--accept FILE` gives tolerances and sign-offs, and then only the clashes that they leave open are
 listed. The headings still count them all.
@@ -35,7 +44,8 @@ listed. The headings still count them all.
 A clash's gap is its distance apart, or minus its depth. Its limit is the larger of the two
 clearances, or the signed-off gap if that's lower. It's accepted while its gap is at least its limit
 minus its tolerance. So a 5 mm tolerance doesn't excuse a 2 mm overlap where 150 mm is needed, and a
-signed-off clash comes back if it gets worse than that allows.
+signed-off clash comes back if it gets worse than that allows. A corrected clearance changes the limit,
+so it can reopen an overlap that's no deeper than it was.
 
 A round lists these groups, each worst first:
 1. Open clashes that are `new`, have `changed`, or were accepted and are `reopened`.
@@ -50,6 +60,7 @@ A round lists these groups, each worst first:
 | model | `part NAME TRADE X0 Y0 Z0 X1 Y1 Z1 CLEARANCE` | A box's lowest and highest corners, and the room that it needs |
 | model | `join NAME NAME` | These two never clash with each other |
 | survey | `move NAME X0 Y0 Z0 X1 Y1 Z1` | Where the part really is |
+| survey | `clearance NAME MM` | The room that it really needs, which may be more or less |
 | survey | a blank line | Ends a round, as the end of the file does |
 | accept | `tolerance MM` | The site's tolerance, which is otherwise 0 |
 | accept | `tolerance TRADE TRADE MM` | Replaces it between those trades, even if it's smaller |
@@ -57,8 +68,9 @@ A round lists these groups, each worst first:
 | accept, survey | `revoke NAME NAME` | Withdraws its sign-off, if it has one |
 | all | `# …` | A comment |
 
-A later line about the same pair or trades replaces an earlier one. A survey may only have `accept`
-and `revoke` with `--accept`, and they take effect with their round's measurements.
+A later line about the same pair or trades replaces an earlier one, as a later `clearance` does. A
+survey may only have `accept` and `revoke` with `--accept`, and they take effect with their round's
+measurements.
 
 Names and trades are single words. Lengths are millimeters, with up to three decimals. Coordinates
 are within 10,000 km of zero, and a clearance, a tolerance or a signed-off gap is at most 1 km.
@@ -83,8 +95,11 @@ is filed again and searched for, in a finer grid if it has strayed into a crowd.
 already arrived are rechecked together, up to 256 at a time, and each is reported just as it would
 be alone. A batch that could have many changes is compared and printed a few rounds at a time.
 
+A new clearance is rechecked as a move is, and any room that a part gains comes out of its margin.
+
 Accepting comes afterward, and only reads what was found. In each round it judges just the pairs whose
-clash changed, and those that are signed off or revoked in it.
+clash changed, and those that are signed off or revoked in it. So an overlap carries the room that its
+parts need, and the recheck passes on a change in that, though it isn't printed as `changed`.
 
 | In src/ | What it has |
 |-|-|
@@ -93,7 +108,7 @@ clash changed, and those that are signed off or revoked in it.
 | cell_table, blocks | The one flat hash table, and its cells' entries |
 | filing, grid | Filing parts, and finding their neighbors |
 | finder, recheck | The full check and the recheck, on all cores |
-| moves, history | Making a batch's moves, and where parts were in each of its rounds |
+| moves, history | Making a batch's moves, and the parts' shapes in each of its rounds |
 | watch | The watch lists |
 | acceptance | Tolerances, sign-offs, and when a clash is open |
 | agenda, review | The sign-offs in each of some rounds, and how those rounds change the open clashes |
@@ -114,6 +129,10 @@ over the whole range 1.8 s and 1.2 GB.
 `bench/accepts.py` adds tolerances, 100,000 sign-offs, and five more decisions in each round. With
 those, `--accept` takes about an eighth longer, and 12 MB more. `--full --all` keeps two lists, and
 takes about a third longer than `--full` does without `--accept`.
+
+`bench/clearances.py` puts a `clearance` line in place of each measurement, and that survey takes about
+as long. One round that corrects all two million parts takes nearly half as long again as one that
+moves them all, and a clearance of 1 km, which clashes with every part, adds about a second.
 
 Three kinds of input are slow, and the owner has accepted these limits. REVIEWS.md has their times.
 - Parts that crowd into one cell are sifted pair by pair. That can take minutes for a bundle of
@@ -144,7 +163,8 @@ program can't crash or hang.
 - The list is worst first, with ties in the model's order.
 
 **The recheck** (`Finder.start_batch` and `Finder.recheck`)
-- Each part ends up where its last measurement says, and the others stay where they were.
+- Each part ends up where its last measurement says, with the clearance from the last round that
+  gave it one. No other line alters its place or its clearance, and none alters a join.
 - Each change that's reported is just how that pair's verdict differs before and after the round,
   even in a batch of rounds. A joined pair is never reported.
 - No change is missed between two parts that are on each other's watch lists. That every pair which
@@ -152,6 +172,8 @@ program can't crash or hang.
 - A round's new and changed clashes come worst first, and then the cleared ones, with none twice.
 - With `--full`, the list takes in just those changes, and stays worst first. That it has no
   repeats, and the order of its ties, are only tested.
+- The only change that the printer is told to leave out is an overlap that's as deep as it was, and
+  is neither reopened nor accepted.
 - When a batch is split into stages to save memory, they have each of its rounds once, in order.
   That the command then prints every stage is only tested.
 
@@ -162,7 +184,8 @@ program can't crash or hang.
   they got there. With no tolerance and no sign-off, every clash is open.
 - A pair's sign-off is what the last `accept` or `revoke` about it says, and no other pair's changes it.
 - Each change that a round reports is just how fresh checks before and after it would differ, with the
-  places and sign-offs of each time. None is missed, unless the recheck missed that pair's change.
+  places, clearances and sign-offs of each time. None is missed, unless the recheck missed that pair's
+  change.
 - Open clashes come first, then accepted ones and then cleared ones, each worst first.
 - With `--all`, the list has every clash in its place, and only an open one is left unmarked. That
   no open clash is lost from it is checked on every call.
@@ -170,7 +193,8 @@ program can't crash or hang.
 **The margins,** as separate steps that no proof puts together
 - The full check asks for a watch on every pair that isn't joined and could clash without either
   part leaving its margin.
-- A part that leaves its margin, in one move or in many small ones, is put down to be filed again.
+- A part that leaves its margin, by moving or by gaining clearance, at once or in many small steps, is
+  put down to be filed again.
 - Parts that stay within their margins can only clash if the boxes that they're filed by meet.
 
 ## What's only tested
@@ -179,8 +203,9 @@ program can't crash or hang.
   separate all-pairs finder (src/plain.tests), on random buildings with parts of every size, and on
   parts that use up their margins to the micrometer.
 - **Reading,** which includes refusing bad lines, finding the parts and trades that a line
-  names, and storing the shapes that were read. Models and surveys are compared with plain readers
-  that go a line at a time, on untidy and damaged files.
+  names, keeping the later of a round's two clearances for a part, and storing the shapes that were
+  read. Models and surveys are compared with plain readers that go a line at a time, on untidy and
+  damaged files.
 - **That the command puts accepting together rightly,** from reading its file to carrying sign-offs
   from one survey to the next, and counting every clash as before. Its whole output is compared with
   a separate model (src/plain_accepting.tests) that judges every pair afresh in each round.
@@ -192,7 +217,8 @@ program can't crash or hang.
 |-|-|
 | large.sh | A million parts and 20,000 rounds, and bad lines deep in large files |
 | accepts.sh | Two million parts with 100,000 sign-offs, and more in each of 10,000 rounds |
-| moves.sh | That 600 rounds of changes add up to a fresh check, with `--accept` and without |
+| clearances.sh | A million parts, with clearances for a few in each of 10,000 rounds, and for all in one |
+| moves.sh | That 600 rounds of moves and clearances add up to a fresh check, with `--accept` and without |
 | batches.sh | Batches with as many moves as a zone can count |
 | awkward.sh | One part measured a million times in a round, a million parts that gather, and a batch of many stages |
 | run.sh | Exit codes, and a live pipe |
