@@ -33,3 +33,31 @@ README.md. The times are from a machine on which the large site takes 0.68 s.
 | A million parts move away, and a 30 m part moves about where they were | Each round takes 30 to 60 ms | Clear a part's first place and empty cells, at a cost to each stray |
 | 200,000 parts pass through one spot, one in each round | It takes 6 s, and took 5 s before the fix | Smaller batches, at a cost to usual surveys |
 | A joined part is measured wholly inside its partner | Nothing is reported | Let a join allow only so much overlap |
+
+## 2027-01-08: review after `--accept` and `clearance`
+No bug was found.
+
+**Tried**
+- The built program against a new all-pairs finder, byte for byte, on 6,981 random sites of up to
+  35,000 parts. They mixed moves, clearances, sign-offs and tolerances, with and without `--full` and
+  `--all`, in files and pipes. They had ties, untidy text, names like `clearance`, and the edges of
+  the range. Four more were dropped, as the all-pairs finder was too slow for them.
+- 30,000 parts that gather into a crowd while their clearances change.
+- 600 surveys with bad lines of several kinds. Each named the first, and printed the rounds before it.
+- Odd numbers and spaces, a live pipe, a link, a folder, a full disk, the output piped back in, and a
+  survey that's replaced or shortened while it's read.
+- The two-million-part site. Its rounds add up to a fresh check, even after a 1 km clearance is given
+  and taken back. Without `clearance` lines, it prints what it did before there were any, as quickly.
+  Raising every clearance by 30 mm takes under 2 s and 1.3 GB in one round, or 3.5 s in a round each.
+
+**For the owner to decide**
+
+Each of these follows NOTES.md or README.md, but could hurt a user. The first three use
+example/plant-room.model, where main and tray are 120 mm apart and need 150 mm.
+
+| Case | What happens | The alternative |
+|-|-|-|
+| To plant-room.accept add `accept main tray 120 apart`. The pipe then runs hot, and a survey says `clearance main 190` | The sign-off was for 30 mm of missing room, and now covers 70 mm. The round lists nothing, and it exits with 0. No clearance, however large, reopens that pair | Reopen a signed-off pair when it needs more room, or at least list it |
+| `--accept` is given twice, with `tolerance water power 0` in the first file and `tolerance 200` in the second | The first file is ignored without a word, even if it doesn't exist, so main and tray are accepted. With both lines in one file, they're open | Refuse a second `--accept`, or read both |
+| A survey or its pipe is cut short, so `clearance tray 150` ends as `clearance tray 15` | The real clash is reported as `cleared`. This was settled for models, before a survey could lower a clearance | Refuse a last line with no ending |
+| A 2 mm overlap is accepted by `tolerance 2`, and then one of its parts has its clearance raised from 0 to 1 | It's `reopened` at the same depth, and the line doesn't say why | End that line with what it needs and needed |
