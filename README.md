@@ -44,8 +44,9 @@ listed. The headings still count them all.
 A clash's gap is its distance apart, or minus its depth. Its limit is the larger of the two
 clearances, or the signed-off gap if that's lower. It's accepted while its gap is at least its limit
 minus its tolerance. So a 5 mm tolerance doesn't excuse a 2 mm overlap where 150 mm is needed, and a
-signed-off clash comes back if it gets worse than that allows. A corrected clearance changes the limit,
-so it can reopen an overlap that's no deeper than it was.
+signed-off clash comes back if it gets worse than that allows. A corrected clearance can change the
+limit, and so reopen an overlap that's no deeper than it was. But it never raises the limit above a
+signed-off gap: **a sign-off still holds when a part turns out to need more room.**
 
 A round lists these groups, each worst first:
 1. Open clashes that are `new`, have `changed`, or were accepted and are `reopened`.
@@ -149,6 +150,9 @@ The proofs start from the parts, joins, rounds, tolerances and sign-offs that ar
 at the lists that are handed to the printer. They're about runs that finish: none says that the
 program can't crash or hang.
 
+**It's proved that the model's check misses no clash, but only tested that a survey's rounds miss no
+change.** That gap also applies to the open clashes after a round, and to the lists of `--full`.
+
 **Two parts**
 - They're judged to clash exactly when they overlap or one is inside the other's clearance. The
   clearance that's reported is the larger one, and the distance is right to the micrometer below.
@@ -158,24 +162,21 @@ program can't crash or hang.
 **The full check** (`finder.check`)
 - It lists just what comparing every pair would: no clash is missed or made up, and no pair is
   listed twice. That covers the filing, the hash table, the sifting, and parts at different levels.
-- A pair is exempt exactly when the table of joins holds it, and that table holds just the pairs
-  that were added to it.
+- A join exempts its two parts from each other, and exempts no other pair.
 - The list is worst first, with ties in the model's order.
 
 **The recheck** (`Finder.start_batch` and `Finder.recheck`)
 - Each part ends up where its last measurement says, with the clearance from the last round that
-  gave it one. No other line alters its place or its clearance, and none alters a join.
-- Each change that's reported is just how that pair's verdict differs before and after the round,
-  even in a batch of rounds. A joined pair is never reported.
-- No change is missed between two parts that are on each other's watch lists. That every pair which
-  changes is on them, or else is searched for, is only tested.
+  gave it one. Nothing else in a round alters its place or its clearance, and nothing alters a join.
+- No change is made up. Each is just what comparing the two parts before and after the round would
+  show, even when rounds are rechecked together. A joined pair is never reported.
+- No change is missed between two parts that the program is watching as near neighbors.
 - A round's new and changed clashes come worst first, and then the cleared ones, with none twice.
-- With `--full`, the list takes in just those changes, and stays worst first. That it has no
+- With `--full`, the list is updated by just those changes, and stays worst first. That it has no
   repeats, and the order of its ties, are only tested.
-- The only change that the printer is told to leave out is an overlap that's as deep as it was, and
+- Only one kind of change is marked as not worth printing: an overlap that's as deep as it was, and
   is neither reopened nor accepted.
-- When a batch is split into stages to save memory, they have each of its rounds once, in order.
-  That the command then prints every stage is only tested.
+- When a batch of rounds is split up to save memory, each round is kept once, in order.
 
 **Accepting** (`Acceptance.open_among` and `review.open_changes`)
 - A clash is accepted exactly when it's within tolerance of the larger clearance, or of its pair's
@@ -184,17 +185,17 @@ program can't crash or hang.
   they got there. With no tolerance and no sign-off, every clash is open.
 - A pair's sign-off is what the last `accept` or `revoke` about it says, and no other pair's changes it.
 - Each change that a round reports is just how fresh checks before and after it would differ, with the
-  places, clearances and sign-offs of each time. None is missed, unless the recheck missed that pair's
-  change.
+  places, clearances and sign-offs of each time. A change can only be missed here if the recheck
+  missed it.
 - Open clashes come first, then accepted ones and then cleared ones, each worst first.
-- With `--all`, the list has every clash in its place, and only an open one is left unmarked. That
-  no open clash is lost from it is checked on every call.
+- With `--all`, marking the list drops no clash and keeps the order, and only an open clash is left
+  unmarked. That every open clash is there, and isn't marked `accepted`, is checked on every call.
 
-**The margins,** as separate steps that no proof puts together
-- The full check asks for a watch on every pair that isn't joined and could clash without either
+**The margins,** within which a part can move without a new search. No proof puts these steps together.
+- The full check picks out, to be watched, every pair that isn't joined and could clash without either
   part leaving its margin.
 - A part that leaves its margin, by moving or by gaining clearance, at once or in many small steps, is
-  put down to be filed again.
+  marked to be filed again.
 - Parts that stay within their margins can only clash if the boxes that they're filed by meet.
 
 ## What's only tested
@@ -203,12 +204,14 @@ program can't crash or hang.
   separate all-pairs finder (src/plain.tests), on random buildings with parts of every size, and on
   parts that use up their margins to the micrometer.
 - **Reading,** which includes refusing bad lines, finding the parts and trades that a line
-  names, keeping the later of a round's two clearances for a part, and storing the shapes that were
-  read. Models and surveys are compared with plain readers that go a line at a time, on untidy and
-  damaged files.
-- **That the command puts accepting together rightly,** from reading its file to carrying sign-offs
-  from one survey to the next, and counting every clash as before. Its whole output is compared with
-  a separate model (src/plain_accepting.tests) that judges every pair afresh in each round.
+  names, splitting a survey into rounds, keeping the later of a round's two clearances for a part, and
+  storing the shapes that were read. Models and surveys are compared with plain readers that go a line
+  at a time, on untidy and damaged files.
+- **That the command puts accepting together rightly,** which includes reading its file, knowing each
+  part's trade, carrying sign-offs from one survey to the next, and still counting every clash. Its
+  whole output is compared with a separate model (src/plain_accepting.tests) that judges every pair
+  afresh in each round.
+- **That the command rechecks and prints every round,** once and in order.
 - **Printing,** the counts in the headings, and the exit codes.
 - **That a survey's changes aren't all held at once.** Memory itself is only measured by hand.
 - **Time, and large inputs.** These scripts run the built program:
