@@ -61,3 +61,46 @@ example/plant-room.model, where main and tray are 120 mm apart and need 150 mm.
 | `--accept` is given twice, with `tolerance water power 0` in the first file and `tolerance 200` in the second | The first file is ignored without a word, even if it doesn't exist, so main and tray are accepted. With both lines in one file, they're open | Refuse a second `--accept`, or read both |
 | A survey or its pipe is cut short, so `clearance tray 150` ends as `clearance tray 15` | The real clash is reported as `cleared`. This was settled for models, before a survey could lower a clearance | Refuse a last line with no ending |
 | A 2 mm overlap is accepted by `tolerance 2`, and then one of its parts has its clearance raised from 0 to 1 | It's `reopened` at the same depth, and the line doesn't say why | End that line with what it needs and needed |
+
+## 2027-01-08: review of long surveys
+One bug was found, and isn't fixed: a small survey can take minutes. No wrong answer or panic was found.
+
+**The bug: 80 parts take over 6 minutes, where half a second would do**
+
+A mat of 80 reinforcing bars is measured a bar at a time for 255 rounds. Then it's slid into place,
+and all of it is measured every 20 mm, for 256 rounds. Nothing ever clashes. This writes the files:
+
+    bars = [(0, 150 * k, 0, 6000, 150 * k + 12, 12) for k in range(40)]
+    bars += [(150 * k, 0, 12, 150 * k + 12, 6000, 24) for k in range(40)]
+    def box(i, dx): return " ".join(str(v + dx * (k % 3 == 0)) for k, v in enumerate(bars[i]))
+    def moves(parts, dx): return "".join(f"move bar{i} {box(i, dx)}\n" for i in parts) + "\n"
+    open("m", "w").writelines(f"part bar{i} steel {box(i, 0)} 0\n" for i in range(80))
+    open("early", "w").writelines(moves([r % 80], 1 + r // 80) for r in range(255))
+    open("slide", "w").writelines(moves(range(80), 20 * r) for r in range(1, 257))
+
+`clash-finder m early slide` should take under a second. There are only 3,160 pairs, and the same
+rounds take 0.3 s when each of slide's is in a file of its own. **It took 386 s,** and printed the same
+right answer. The more rounds there are on either side, the worse it gets:
+
+| Input | Time | To compare |
+|-|-|-|
+| `m early slide` | 386 s | `m slide` takes 0.4 s |
+| Only the first 127 rounds of early, or the first 63 | 59 s, or 9 s | |
+| Only the first 100 rounds of slide | 25 s | |
+| The mat stays put, but each measurement is up to 20 mm off along x and y | 360 s | 0.9 s without early |
+| A mat of 180 bars | Stopped after 500 s | 2.3 s without early |
+| The mat is added to bench/site.py's model, and slide follows site.survey | Stopped after 250 s | 1 s if slide comes first |
+
+The slow inputs that README.md accepts don't cover this. The nearest, parts that pass through one
+spot, is said to take some seconds for 200,000 parts.
+
+**Tried, with nothing else found**
+- The built program against a new all-pairs finder, byte for byte, on 159 long-running sites, with
+  1.45 million rounds and 23 million changes to parts in all. They had up to 33,000 parts and 300
+  trades, long names, and spells of creeping, jumping, gathering and going back. They ran on one to
+  four cores, from files and from pipes, with and without `--accept`, `--full` and `--all`.
+- Named pipes whose writers come late, a terminal, a socket, a pipe that doesn't block, and standard
+  input that's closed or partly read. A hang-up, a reset or a signal never reported half a round.
+- Output that nobody reads for 200 s, files given in the wrong order, and odd arguments.
+- A 1.3 GB model of 7.9 million parts, from a file and a pipe, and a survey of 20 million blank lines.
+- The whole two-million-part site shifted by 50 mm, by 100 m and back, which rightly changed no clash.
