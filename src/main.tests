@@ -917,3 +917,135 @@ test "the largest clearance reaches a far part, but not a joined one" with scena
       == CommandResult { stdout: expected }
   })
 }
+
+test "a sign-off lapses while its pair needs more room than it did in the model" with scenarios {
+  survey = """
+    clearance main 150
+
+    clearance main 190
+
+    clearance main 50
+
+    clearance tray 130
+
+    clearance tray 150
+
+    clearance tray 150.001
+    """
+  expected = """
+    Model: 2 parts, 1 clash, 0 open
+
+    Round 1: 0 parts moved, 1 clash now, 0 open
+
+    Round 2: 0 parts moved, 1 clash now, 1 open
+    reopened too close  main (water) and tray (power): 120 mm apart, needs 190 mm, needed 150 mm
+
+    Round 3: 0 parts moved, 1 clash now, 0 open
+    accepted too close  main (water) and tray (power): 120 mm apart, needs 150 mm, needed 190 mm
+
+    Round 4: 0 parts moved, 1 clash now, 0 open
+
+    Round 5: 0 parts moved, 1 clash now, 0 open
+
+    Round 6: 0 parts moved, 1 clash now, 1 open
+    reopened too close  main (water) and tray (power): 120 mm apart, needs 150.001 mm, needed 150 mm
+
+    """
+  with_tool(() => {
+    write_file("model", main_and_tray)
+    write_file("accepts", "accept main tray 120 apart\n")
+    write_file("survey", survey)
+    expect run_command("--accept accepts model survey")
+      == CommandResult { exit_code: 1, stdout: expected }
+  })
+}
+
+test "a survey's sign-off is for the room that's needed after its round" with scenarios {
+  survey = """
+    accept main tray 120 apart
+    clearance main 190
+
+    clearance main 200
+
+    accept tray main 120 apart
+
+    clearance main 0
+    clearance tray 122
+    accept main tray 100 apart
+    """
+  expected = """
+    Model: 2 parts, 1 clash, 1 open
+    too close  main (water) and tray (power): 120 mm apart, needs 150 mm
+
+    Round 1: 0 parts moved, 1 clash now, 0 open
+    accepted too close  main (water) and tray (power): 120 mm apart, needs 190 mm, needed 150 mm
+
+    Round 2: 0 parts moved, 1 clash now, 1 open
+    reopened too close  main (water) and tray (power): 120 mm apart, needs 200 mm, needed 190 mm
+
+    Round 3: 0 parts moved, 1 clash now, 0 open
+    accepted too close  main (water) and tray (power): 120 mm apart, needs 200 mm
+
+    Round 4: 0 parts moved, 1 clash now, 0 open
+
+    Round 5: 0 parts moved, 1 clash now, 0 open
+
+    Round 6: 0 parts moved, 1 clash now, 1 open
+    reopened too close  main (water) and tray (power): 120 mm apart, needs 126 mm, needed 125 mm
+
+    """
+  with_tool(() => {
+    write_file("model", main_and_tray)
+    write_file("accepts", "tolerance 5\n")
+    write_file("survey", survey)
+    expect run_command(
+      "--accept accepts model survey -",
+      input: "clearance tray 125\n\nclearance tray 126\n",
+    ) == CommandResult { exit_code: 1, stdout: expected }
+  })
+}
+
+test "more room reopens a signed-off overlap, and a pair that didn't clash yet" with scenarios {
+  model = """
+    part beam steel 0 0 0 1000 500 500 0
+    part duct air 880 0 0 2000 500 500 25
+    part flue air 0 5000 0 200 5200 3000 100
+    part stud timber 400 5000 0 450 5100 3000 0
+    """
+  accepts = """
+    accept duct beam 120 deep
+    accept flue stud 60 apart
+    """
+  survey = """
+    clearance flue 110
+    clearance beam 25
+
+    move stud 260 5000 0 310 5100 3000
+    clearance beam 26
+
+    clearance flue 100
+    """
+  expected = """
+    Model: 4 parts, 1 clash, 0 open
+    overlap    beam (steel) and duct (air): 120 mm deep, accepted
+
+    Round 1: 0 parts moved, 1 clash now, 0 open
+    overlap    beam (steel) and duct (air): 120 mm deep, accepted
+
+    Round 2: 1 part moved, 2 clashes now, 2 open
+    overlap    beam (steel) and duct (air): 120 mm deep
+    too close  flue (air) and stud (timber): 60 mm apart, needs 110 mm
+
+    Round 3: 0 parts moved, 2 clashes now, 1 open
+    overlap    beam (steel) and duct (air): 120 mm deep
+    too close  flue (air) and stud (timber): 60 mm apart, needs 100 mm, accepted
+
+    """
+  with_tool(() => {
+    write_file("model", model)
+    write_file("accepts", accepts)
+    write_file("survey", survey)
+    expect run_command("--full --all --accept accepts model survey")
+      == CommandResult { exit_code: 1, stdout: expected }
+  })
+}
