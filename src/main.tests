@@ -615,6 +615,7 @@ test "--accept prints what judging every pair afresh would, after each round" (s
   var building = Building { ..plain.any_building(edit rng, 8), trade_count: 3 }
   model_file = building.model_file()
   for _ in 0..rng.below(8) { accepts.add(rules.add_any(edit rng, building, false)) }
+  rules.take_effect(building)
   var judged = judge_afresh(building, rules)
   var expected = "Model: 8 parts, {plain_count(building)}, {judged.count(one => one.1)} open\n"
   expected.add(plain_open_list(building, judged, shows_all))
@@ -630,6 +631,7 @@ test "--accept prints what judging every pair afresh would, after each round" (s
     }
 
     survey_file.add("\n")
+    rules.take_effect(building)
     judged = judge_afresh(building, rules)
     moved = building.moved_since(earlier)
     expected.add("\nRound {round}: {moved.with_noun("part", "parts")} moved, ")

@@ -6,9 +6,22 @@ import ./plain { Building, PlainClash }
 // Lengths are in micrometers.
 type Line = site(Int) | trades(Text, Text, Int) | accept(Int, Int, gap: Int) | revoke(Int, Int)
 
-pub type PlainRules { lines: List<Line> }
+pub type PlainRules {
+  lines: List<Line>,
+  // The building as it stood when each line took effect.
+  buildings: List<Building>,
+}
 
-pub fn PlainRules.new() -> PlainRules { PlainRules { lines: [] } }
+pub fn PlainRules.new() -> PlainRules { PlainRules { lines: [], buildings: [] } }
+
+// It's called after the accept file, and after each round.
+pub fn PlainRules.take_effect(edit self, building: Building) {
+  @buildings.grow_to(@lines.size, building)
+}
+
+fn room_needed(building: Building, a: Int, b: Int) -> Int {
+  max(building.parts[a].clearance, building.parts[b].clearance)
+}
 
 fn gap_of(clash: PlainClash) -> Int {
   if clash.is_overlap { -clash.amount } else { clash.amount }
@@ -18,7 +31,8 @@ pub fn PlainRules.is_open(self, building: Building, clash: PlainClash) -> Bool {
   (first, second) = (clash.first, clash.second)
   (first_trade, second_trade) = (building.trade(first), building.trade(second))
   var site = 0, of_trades: Int? = none, signed: Int? = none
-  for line in @lines {
+  var limit = room_needed(building, first, second)
+  for at, line in @lines {
     match line {
       :site(length) => site = length
       :trades(a, b, length) => if (a == first_trade and b == second_trade)
@@ -26,13 +40,12 @@ pub fn PlainRules.is_open(self, building: Building, clash: PlainClash) -> Bool {
         of_trades = length
       }
       :accept(a, b, gap) => if (a, b) == (first, second) or (b, a) == (first, second) {
-        signed = gap
+        signed = if limit > room_needed(@buildings[at], a, b) { none } else { gap }
       }
       :revoke(a, b) => if (a, b) == (first, second) or (b, a) == (first, second) { signed = none }
     }
   }
 
-  var limit = max(building.parts[first].clearance, building.parts[second].clearance)
   if signed is some(gap) and gap < limit { limit = gap }
   not gap_of(clash) >= limit - (of_trades else site)
 }
@@ -54,7 +67,7 @@ pub fn PlainRules.add_any(
   }
 
   if rng.below(2) == 0 { swap(edit a, edit b) }
-  missing = max(building.parts[a].clearance, building.parts[b].clearance) - gap
+  missing = room_needed(building, a, b) - gap
   length = if rng.below(2) == 0 { rng.below(3) } else { missing.clamp(0, one_km) }
   line: Line = match rng.below(if is_survey { 3 } else { 6 }) {
     0 => :revoke(a, b)
