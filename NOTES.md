@@ -18,9 +18,10 @@ None.
 9. A sign-off affects only its own pair, and accepting never changes which clashes are found or
    counted.
 10. After each round, the open clashes are just those that a fresh check would give, with the same
-    places, clearances, tolerances and sign-offs.
+    places, clearances and tolerances, and the sign-offs that hold then.
 11. A `clearance` line alters no other part's clearance, and no part's place, trade or joins.
 12. Surveys without `clearance` lines get the same answers as before there were any, as quickly.
+13. A sign-off never hides a clash that needs more room than it was given for.
 
 ## Other rules
 - Each side of a box is parallel to an axis. A skewed part has to be given as the box around it.
@@ -59,14 +60,16 @@ None.
 
 With `--accept`:
 - A clash's gap is its printed distance, or minus its depth. Its limit is the larger clearance, or the
-  signed-off gap if that's lower. It's accepted if its gap is at least its limit minus its tolerance.
+  gap of a sign-off that holds, if that's lower. It's accepted if its gap is at least its limit minus
+  its tolerance.
 - The limit follows the clearances of the time. So a `clearance` line can reopen an overlap, or get
   it accepted, at the same depth. Its line then has no `, was …` or `, needed …`.
 - A tolerance between two trades replaces the site's, even if it's smaller or comes earlier.
 - A later line about the same pair or trades replaces an earlier one, even with a stricter one.
 - A survey's sign-offs take effect with their round's measurements, and last through later surveys.
-  A sign-off outlasts every move and new clearance. One for a joined pair is allowed, and does
-  nothing.
+  A sign-off outlasts every move. One for a joined pair is allowed, and does nothing.
+- A sign-off lapses while its pair needs more room, even if they've also moved apart so that less
+  is missing. That goes for a `deep` one too, and for a pair that didn't clash yet.
 - A trade is known if some part has it, and is case-sensitive. A tolerance or a signed-off gap is at
   most 1 km, as a clearance is.
 - The model is read first, so if both it and the accept file are bad, its line is the one named.

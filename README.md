@@ -45,8 +45,16 @@ A clash's gap is its distance apart, or minus its depth. Its limit is the larger
 clearances, or the signed-off gap if that's lower. It's accepted while its gap is at least its limit
 minus its tolerance. So a 5 mm tolerance doesn't excuse a 2 mm overlap where 150 mm is needed, and a
 signed-off clash comes back if it gets worse than that allows. A corrected clearance can change the
-limit, and so reopen an overlap that's no deeper than it was. But it never raises the limit above a
-signed-off gap: **a sign-off still holds when a part turns out to need more room.**
+limit, and so reopen an overlap that's no deeper than it was.
+
+A sign-off is for the room that its pair needs when it's given. That's the larger clearance, in the
+model for an accept file, or after its round for a survey. While the pair needs more, it's judged as
+having no sign-off, with its usual tolerance. The sign-off holds again if the need comes back down, and
+a new `accept` replaces it.
+
+**A clearance that's edited in the model itself can't be noticed.** An accept file doesn't record the
+room that was needed, so its sign-offs are taken to be for the edited clearance, and may hide a clash
+that nobody approved. Correct a clearance in a survey, or review that part's sign-offs.
 
 A round lists these groups, each worst first:
 1. Open clashes that are `new`, have `changed`, or were accepted and are `reopened`.
@@ -179,8 +187,10 @@ change.** That gap also applies to the open clashes after a round, and to the li
 - When a batch of rounds is split up to save memory, each round is kept once, in order.
 
 **Accepting** (`Acceptance.open_among` and `review.open_changes`)
-- A clash is accepted exactly when it's within tolerance of the larger clearance, or of its pair's
-  sign-off. The model's list has just the others, in the same order.
+- A clash is accepted exactly when it's within tolerance of the larger clearance, or of a sign-off
+  that was given for at least that much room. The model's list has just the others, in the same order.
+- A pair that needs more room than it was signed off for is judged just as if it had no sign-off.
+  A survey's sign-off is for the larger clearance after its round.
 - Parts whose clash is accepted are never nearer, or deeper in each other, than that allows, however
   they got there. With no tolerance and no sign-off, every clash is open.
 - A pair's sign-off is what the last `accept` or `revoke` about it says, and no other pair's changes it.
@@ -208,9 +218,9 @@ change.** That gap also applies to the open clashes after a round, and to the li
   storing the shapes that were read. Models and surveys are compared with plain readers that go a line
   at a time, on untidy and damaged files.
 - **That the command puts accepting together rightly,** which includes reading its file, knowing each
-  part's trade, carrying sign-offs from one survey to the next, and still counting every clash. Its
-  whole output is compared with a separate model (src/plain_accepting.tests) that judges every pair
-  afresh in each round.
+  part's trade, giving an accept file's sign-offs the model's clearances, carrying sign-offs from one
+  survey to the next, and still counting every clash. Its whole output is compared with a separate
+  model (src/plain_accepting.tests) that judges every pair afresh in each round.
 - **That the command rechecks and prints every round,** once and in order.
 - **Printing,** the counts in the headings, and the exit codes.
 - **That a survey's changes aren't all held at once.** Memory itself is only measured by hand.

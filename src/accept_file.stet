@@ -8,6 +8,7 @@ import ./lines { BadLine, Problem }
 import ./lists
 import ./model { Pair, PartId }
 import ./pieces { Piece }
+import ./shapes { Shapes }
 
 pub const decision_forms = "`accept NAME NAME MM apart|deep` or `revoke NAME NAME`"
 const line_forms = "`tolerance [TRADE TRADE] MM`, {decision_forms}"
@@ -136,11 +137,14 @@ pub fn Parsed.add(edit self, take wave: List<Parsed>) -> Bool {
   @problem is none
 }
 
-// Fails with the file's first bad line.
-pub fn Parsed.finish(self, known: Labels) -> Acceptance {
+// Fails with the file's first bad line. Its sign-offs are for the room that's needed in the model.
+pub fn Parsed.finish(self, known: Labels, planned: Shapes) -> Acceptance {
   var accepting = Acceptance.new(tolerances(known, @site_tolerance else 0, @trade_lines))
   if @problem is some(problem) { fail BadLine { number: @line_count, problem } }
-  accepting.decide(@decisions)
+  accepting.decide(parallel.map(@decisions, decision => {
+    decision.given_for(planned.get(decision.pair.first), planned.get(decision.pair.second))
+  }))
+
   accepting
 }
 

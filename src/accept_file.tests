@@ -15,8 +15,8 @@ fn model_file() -> Text {
 // Returns how deep the two may be and still be accepted, in millimeters.
 fn allowed_depth(file: Str, a: PartId, b: PartId) -> Int {
   // In small pieces, a trade that was seen in an earlier one may be stored as its code.
-  (_, known) = reading.read_labeled(model_file(), 1, 1)
-  accepting = reading.read_acceptance(known, file, each(1, 40, 1000))
+  (model, known) = reading.read_labeled(model_file(), 1, 1)
+  accepting = reading.read_acceptance(model, known, file, each(1, 40, 1000))
   var depth = 0
   pair = Pair.of_parts(a, b)
   while not accepting.is_open(Clash { pair, severity: :overlap(1000 * (depth + 1), 0) }) {
@@ -27,9 +27,8 @@ fn allowed_depth(file: Str, a: PartId, b: PartId) -> Int {
 }
 
 fn refusal(file: [u8], piece_size: Int) -> BadLine? {
-  _ = reading.read_acceptance(reading.read_labeled(model_file()).1, file, piece_size) catch bad {
-    return bad
-  }
+  (model, known) = reading.read_labeled(model_file())
+  _ = reading.read_acceptance(model, known, file, piece_size) catch bad { return bad }
 
   none
 }

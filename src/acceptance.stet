@@ -14,10 +14,25 @@ pub type Gap = Int where -max_clearance <= it <= max_clearance
 // It signs off a pair, or revokes its sign-off if there's no gap.
 pub data Decision { pair: Pair, gap: Gap? }
 
-// A pair's sign-off after these decisions, if it began as `start`.
-pub spec fn signed_after(decisions: [Decision], pair: Pair, start: Gap?) -> Gap? {
-  if decisions.find_last_where(one => one.pair == pair) is some(at) {
-    decisions[at].gap
+// It only holds while its pair needs no more than `room`.
+pub data SignOff { gap: Gap, room: Clearance }
+
+// A decision that has taken effect.
+pub data Ruling { pair: Pair, sign_off: SignOff? }
+
+// It takes the pair's two parts, as they are when the decision takes effect.
+pub inline fn Decision.given_for(self, a: Shape, b: Shape) -> Ruling {
+  claim result.pair == @pair and result.sign_off?.gap == @gap
+  claim if result.sign_off is some(signed) { signed.room == max(a.clearance, b.clearance) }
+
+  room = max(a.clearance, b.clearance)
+  Ruling { pair: @pair, sign_off: @gap.map(gap => SignOff { gap, room }) }
+}
+
+// A pair's sign-off after these rulings, if it began as `start`.
+pub spec fn signed_after(rulings: [Ruling], pair: Pair, start: SignOff?) -> SignOff? {
+  if rulings.find_last_where(one => one.pair == pair) is some(at) {
+    rulings[at].sign_off
   } else {
     start
   }
@@ -70,9 +85,9 @@ inline fn Tolerances.for_pair(self, pair: Pair) -> Clearance {
   @between.get((min(a, b), max(a, b))) else @site
 }
 
-pub type Acceptance { pub readonly tolerances: Tolerances, sign_offs: Map<Pair, Gap> }
+pub type Acceptance { pub readonly tolerances: Tolerances, sign_offs: Map<Pair, SignOff> }
 
-pub spec fn Acceptance.signed(self, pair: Pair) -> Gap? { @sign_offs.get(pair) }
+pub spec fn Acceptance.signed(self, pair: Pair) -> SignOff? { @sign_offs.get(pair) }
 
 pub spec fn Acceptance.terms_of(self, pair: Pair) -> Terms {
   Terms { signed: @signed(pair), tolerance: @tolerances.of_parts(pair) }
@@ -82,16 +97,16 @@ pub fn Acceptance.new(take tolerances: Tolerances) -> Acceptance {
   Acceptance { tolerances, sign_offs: Map() }
 }
 
-// A later decision about a pair replaces an earlier one.
-pub fn Acceptance.decide(edit self, decisions: [Decision]) {
+// A later ruling on a pair replaces an earlier one.
+pub fn Acceptance.decide(edit self, rulings: [Ruling]) {
   claim every pair: Pair {
-    @signed(pair) == signed_after(decisions, pair, (old self).signed(pair))
+    @signed(pair) == signed_after(rulings, pair, (old self).signed(pair))
   }
 
   claim identical(@tolerances, old @tolerances)
 
-  for Decision { pair, gap } in decisions {
-    match gap {
+  for Ruling { pair, sign_off } in rulings {
+    match sign_off {
       some(signed) => @sign_offs.put(pair, signed)
       none => @sign_offs.swap_remove(pair)
     }
@@ -99,7 +114,7 @@ pub fn Acceptance.decide(edit self, decisions: [Decision]) {
 }
 
 // All that a pair's clash is judged by, besides its severity.
-pub data Terms { signed: Gap?, tolerance: Clearance }
+pub data Terms { signed: SignOff?, tolerance: Clearance }
 
 inline fn Acceptance.terms(self, pair: Pair) -> Terms {
   claim result == @terms_of(pair)
@@ -109,7 +124,8 @@ inline fn Acceptance.terms(self, pair: Pair) -> Terms {
 
 pub type Standing = clear | accepted(Severity) | open(Severity)
 
-// A clash is accepted if it's within tolerance of the clearance, or of the sign-off.
+// A clash is accepted if it's within tolerance of the clearance, or of a sign-off that was given
+// for at least that much room.
 pub spec fn Terms.judge(self, verdict: Severity?) -> Standing {
   severity = verdict else return :clear
   required = match severity {
@@ -117,7 +133,9 @@ pub spec fn Terms.judge(self, verdict: Severity?) -> Standing {
   }
 
   if is_within(severity, required, @tolerance)
-      or (@signed is some(gap) and is_within(severity, gap, @tolerance)) {
+      or (@signed is some(signed)
+        and required <= signed.room
+        and is_within(severity, signed.gap, @tolerance)) {
     :accepted(severity)
   } else {
     :open(severity)
@@ -135,7 +153,11 @@ inline fn Terms.standing(self, verdict: Severity?) -> Standing {
   claim result == @judge(verdict)
 
   severity = verdict else return :clear
-  limit = if @signed is some(gap) { min(severity.required(), gap) } else { severity.required() }
+  var limit: Int = severity.required()
+  if @signed is some(SignOff { gap, room }) and severity.required() <= room {
+    limit = min(limit, gap)
+  }
+
   if severity.gap() >= limit - @tolerance { :accepted(severity) } else { :open(severity) }
 }
 
@@ -151,7 +173,7 @@ pub fn Acceptance.open_among(self, clashes: [Clash]) -> List<Clash> {
 }
 
 // Returns how the open clashes change among these pairs, in one of the agenda's rounds. None of its
-// decisions has been made yet.
+// rulings has been made yet.
 pub fn Acceptance.changes_among(
   self,
   agenda: Agenda,
@@ -236,13 +258,24 @@ pub proof fn nothing_worse_is_hidden(a: Shape, b: Shape, terms: Terms) {
   require terms.judge(geometry.clash(a, b)) is :accepted(_)
 
   claim keep_to(a, b, max(a.clearance, b.clearance) - terms.tolerance)
-    or (terms.signed is some(gap) and keep_to(a, b, gap - terms.tolerance))
+    or (terms.signed is some(signed)
+      and a.clearance <= signed.room
+      and b.clearance <= signed.room
+      and keep_to(a, b, signed.gap - terms.tolerance))
 }
 
 // Whether two parts are at least that far apart, or if it's negative, can be parted by that much.
 pub spec fn keep_to(a: Shape, b: Shape, gap: Int) -> Bool {
   if geometry.overlaps(a.bounds, b.bounds) { return geometry.can_part(a.bounds, b.bounds, -gap) }
   gap <= 0 or geometry.squared_distance(a.bounds, b.bounds) >= gap * gap
+}
+
+// A pair that needs more room than it was signed off for is judged as if it hadn't been.
+pub proof fn a_sign_off_hides_no_greater_need(a: Shape, b: Shape, terms: Terms) {
+  require terms.signed is some(signed) and (a.clearance > signed.room or b.clearance > signed.room)
+
+  claim terms.judge(geometry.clash(a, b))
+    == Terms { ..terms, signed: none }.judge(geometry.clash(a, b))
 }
 
 // With no tolerance and no sign-off, every clash is open.

@@ -5,7 +5,12 @@ fn Acceptance.leaves(self, a: u32, b: u32, severity: Severity) -> Bool {
 
 fn within(site: Clearance) -> Acceptance { Acceptance.new(Tolerances.new(site, [])) }
 
-fn decision(a: u32, b: u32, gap: Gap?) -> Decision { Decision { pair: Pair.of_parts(a, b), gap } }
+fn decision(a: u32, b: u32, gap: Gap?) -> Ruling {
+  Ruling {
+    pair: Pair.of_parts(a, b),
+    sign_off: gap.map(signed => SignOff { gap: signed, room: 150 }),
+  }
+}
 
 test "a tolerance is taken from the room that's needed, and not from the depth alone" {
   expect not within(5).leaves(2, 3, :overlap(5, 0)) and within(5).leaves(2, 3, :overlap(6, 0))
@@ -35,6 +40,14 @@ test "a sign-off only lowers its own pair's limit, until it's replaced or revoke
 
   acceptance.decide([decision(0, 1, none), decision(0, 3, none)])
   expect acceptance.leaves(0, 1, :too_close(144, 150))
+}
+
+test "a pair that needs more room than it was signed off for keeps its usual tolerance" {
+  var acceptance = within(5)
+  acceptance.decide([decision(0, 1, 120)])
+  expect not acceptance.leaves(0, 1, :too_close(115, 150))
+  expect acceptance.leaves(0, 1, :too_close(145, 151))
+  expect not acceptance.leaves(0, 1, :too_close(146, 151))
 }
 
 test "the largest allowances don't excuse the deepest overlap" {

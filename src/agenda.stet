@@ -1,40 +1,40 @@
-// The decisions in some rounds, by pair. It says what a pair's sign-off will be after any of those
+// The rulings in some rounds, by pair. It says what a pair's sign-off will be after any of those
 // rounds, which is what lets them be reviewed all at once.
-import ./acceptance { Decision, Gap }
+import ./acceptance { Ruling, SignOff }
 import ./model { Pair }
-import ./survey { Round }
 
-data Dated { round: Int, gap: Gap? }
+data Dated { round: Int, sign_off: SignOff? }
 
 // A pair has at most one entry for each round, and they're in order.
 pub type Agenda { by_pair: Map<Pair, List<Dated>> }
 
 // A pair's sign-off after the first `count` rounds, if it began as `start`.
-pub spec fn signed_after_rounds(rounds: [Round], count: Int, pair: Pair, start: Gap?) -> Gap? {
+pub spec fn signed_after_rounds(
+  rounds: [List<Ruling>],
+  count: Int,
+  pair: Pair,
+  start: SignOff?,
+) -> SignOff? {
   decreases max(count, 0)
 
-  round = rounds.get(count - 1) else return start
-  acceptance.signed_after(
-    round.decisions,
-    pair,
-    signed_after_rounds(rounds, count - 1, pair, start),
-  )
+  rulings = rounds.get(count - 1) else return start
+  acceptance.signed_after(rulings, pair, signed_after_rounds(rounds, count - 1, pair, start))
 }
 
-pub spec fn Agenda.tells(self, count: Int, pair: Pair, start: Gap?) -> Gap? {
+pub spec fn Agenda.tells(self, count: Int, pair: Pair, start: SignOff?) -> SignOff? {
   entries = @by_pair.get(pair) else return start
   if entries.find_last_where(entry => entry.round < count) is some(at) {
-    entries[at].gap
+    entries[at].sign_off
   } else {
     start
   }
 }
 
 // Whether it's right about each of the first `count` rounds, and the time before them.
-pub spec fn Agenda.is_for(self, rounds: [Round], count: Int) -> Bool {
+pub spec fn Agenda.is_for(self, rounds: [List<Ruling>], count: Int) -> Bool {
   every done in 0..=count {
     every pair: Pair {
-      every start: Gap? {
+      every start: SignOff? {
         @tells(done, pair, start) == signed_after_rounds(rounds, done, pair, start)
       }
     }
@@ -49,35 +49,35 @@ spec fn Agenda.ends_before(self, count: Int) -> Bool {
   }
 }
 
-pub fn Agenda.new(rounds: [Round]) -> Agenda {
+pub fn Agenda.new(rounds: [List<Ruling>]) -> Agenda {
   claim result.is_for(rounds, rounds.size)
 
   var agenda = Agenda { by_pair: Map() }
-  for number, round in rounds {
+  for number, rulings in rounds {
     invariant agenda.is_for(rounds, number), agenda.ends_before(number)
 
-    agenda.add_round(number, round.decisions)
+    agenda.add_round(number, rulings)
   }
 
   agenda
 }
 
-fn Agenda.add_round(edit self, round: Size, decisions: [Decision]) {
+fn Agenda.add_round(edit self, round: Size, rulings: [Ruling]) {
   proved require @ends_before(round)
-  claim @ends_before(round + 1), @has_added(old self, round, decisions)
+  claim @ends_before(round + 1), @has_added(old self, round, rulings)
 
-  for at, decision in decisions {
-    invariant @ends_before(round + 1), @has_added(old self, round, decisions[..at])
+  for at, ruling in rulings {
+    invariant @ends_before(round + 1), @has_added(old self, round, rulings[..at])
 
-    @add(round, decision.pair, decision.gap)
+    @add(round, ruling.pair, ruling.sign_off)
   }
 }
 
-spec fn Agenda.has_added(self, earlier: Agenda, round: Int, decisions: [Decision]) -> Bool {
+spec fn Agenda.has_added(self, earlier: Agenda, round: Int, rulings: [Ruling]) -> Bool {
   every pair: Pair {
-    every start: Gap? {
+    every start: SignOff? {
       @tells(round + 1, pair, start)
-          == acceptance.signed_after(decisions, pair, earlier.tells(round, pair, start))
+          == acceptance.signed_after(rulings, pair, earlier.tells(round, pair, start))
         and every done in 0..=round {
           @tells(done, pair, start) == earlier.tells(done, pair, start)
         }
@@ -85,15 +85,15 @@ spec fn Agenda.has_added(self, earlier: Agenda, round: Int, decisions: [Decision
   }
 }
 
-inline fn Agenda.add(edit self, round: Size, pair: Pair, gap: Gap?) {
+inline fn Agenda.add(edit self, round: Size, pair: Pair, sign_off: SignOff?) {
   proved require @ends_before(round + 1)
   claim @ends_before(round + 1)
   claim every count: Int {
     every other: Pair {
-      every start: Gap? {
+      every start: SignOff? {
         @tells(count, other, start)
           == if other == pair and count > round {
-            gap
+            sign_off
           } else {
             (old self).tells(count, other, start)
           }
@@ -103,14 +103,14 @@ inline fn Agenda.add(edit self, round: Size, pair: Pair, gap: Gap?) {
 
   edit entries = @by_pair.get_or_insert(pair, [])
   if entries.last()?.round == round { _ = entries.pop() }
-  entries.push(Dated { round, gap })
+  entries.push(Dated { round, sign_off })
 }
 
 // Returns the pair's sign-off after the first `count` rounds, if it began as `start`.
-pub inline fn Agenda.signed_after(self, count: Int, pair: Pair, start: Gap?) -> Gap? {
+pub inline fn Agenda.signed_after(self, count: Int, pair: Pair, start: SignOff?) -> SignOff? {
   claim result == @tells(count, pair, start)
 
   entries = @by_pair.get(pair) else return start
   latest = entries.last_where(entry => entry.round < count) else return start
-  latest.gap
+  latest.sign_off
 }

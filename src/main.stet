@@ -68,14 +68,14 @@ fn read_model(path: Path) -> (Model, Labels) {
   }
 }
 
-fn read_acceptance(path: Path, labels: Labels) -> Acceptance {
+fn read_acceptance(path: Path, model: Model, labels: Labels) -> Acceptance {
   {
     var input = Input.open(path), parsed = accept_file.Parsed.new()
     while input.next(:model, piece => accept_file.parse(labels, piece)) is some(wave) {
       if not parsed.add(wave) { break }
     }
 
-    parsed.finish(labels)
+    parsed.finish(labels, model.shapes)
   } catch failure {
     match failure {
       io.Error(e) => fail Failure.bad_input(e.unquoted())
@@ -247,7 +247,7 @@ fn Tally.print(edit self, labels: Labels, stage: Outcomes?) {
 // Returns how many clashes are left open.
 fn run(options: Options) -> Int {
   (model, labels) = read_model(options.model.path())
-  accepting = options.accept.map(file => read_acceptance(file.path(), labels))
+  accepting = options.accept.map(file => read_acceptance(file.path(), model, labels))
   var inspection = Inspection.start(model, labels, accepting, options)
   for file in options.surveys { inspection.follow(labels, file.path()) }
   inspection.tally.counts.open else inspection.tally.counts.all

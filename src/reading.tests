@@ -23,13 +23,18 @@ pub fn read_labeled(
 
 pub fn read_model(file: [u8]) -> Model { read_labeled(file).0 }
 
-pub fn read_acceptance(known: Labels, file: [u8], piece_size: Int = 100) -> Acceptance {
+pub fn read_acceptance(
+  model: Model,
+  known: Labels,
+  file: [u8],
+  piece_size: Int = 100,
+) -> Acceptance {
   var parsed = accept_file.Parsed.new()
   for wave in pieces.cut(file, piece_size).chunks(3) {
     if not parsed.add(wave.map(piece => accept_file.parse(known, piece))) { break }
   }
 
-  parsed.finish(known)
+  parsed.finish(known, model.shapes)
 }
 
 pub fn round_of(

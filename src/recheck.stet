@@ -179,6 +179,20 @@ pub fn Finder.verdicts(self, round: u16, pair: Pair) -> Verdicts {
   }
 }
 
+// Returns a part's shape at the end of one of the last batch's rounds.
+pub fn Finder.shape_at_end(self, round: u16, part: PartId) -> Shape {
+  require part < @model.shapes.count
+  claim every start: Model {
+    every rounds: List<Round> {
+      if @has_made(start, rounds) and round < rounds.size {
+        result == shape_after(start, rounds, round + 1, part)
+      }
+    }
+  }
+
+  @shapes_of(round, part).1
+}
+
 // No change is made up, and none is missed between parts that watch each other.
 pub spec fn Finder.is_report_of(
   self,

@@ -3,10 +3,10 @@
 part proofs/review
 
 import parallel
-import ./acceptance { Acceptance, Standing, Terms }
+import ./acceptance { Acceptance, Ruling, Standing, Terms }
 import ./agenda { Agenda, signed_after_rounds }
 import ./clashes { Change, Recheck, Verdicts }
-import ./finder { Finder, Stage, change_in, verdicts_in }
+import ./finder { Finder, Stage, change_in, shape_after, verdicts_in }
 import ./geometry { Severity }
 import ./model { Model, Pair }
 import ./survey { Round }
@@ -22,13 +22,17 @@ pub fn open_changes(
 ) -> List<Recheck> {
   require stage.end <= batch.size, found.size == stage.end - stage.first
   claim result.size == found.size, identical(accepting.tolerances, old accepting.tolerances)
-  claim every pair: Pair {
-    accepting.signed(pair) == signed_after_rounds(
-      batch[stage.first..stage.end],
-      found.size,
-      pair,
-      (old accepting).signed(pair),
-    )
+  claim every start: Model {
+    if checked.has_made(start, batch) {
+      every pair: Pair {
+        accepting.signed(pair) == signed_after_rounds(
+          stage_rulings(start, batch, stage),
+          found.size,
+          pair,
+          (old accepting).signed(pair),
+        )
+      }
+    }
   }
 
   claim every start: Model {
@@ -39,21 +43,48 @@ pub fn open_changes(
     }
   }
 
-  rounds = batch[stage.first..stage.end]
+  rounds = parallel.filled_by(found.size, k => rulings_in(checked, batch, u16(stage.first + k)))
   due = Agenda.new(rounds)
   open = parallel.filled_by(
     rounds.size,
     k => review_round(accepting, checked, batch, stage, due, k, found[k]),
   )
-  for k, round in rounds {
+  for k, rulings in rounds {
     invariant every pair: Pair {
       accepting.signed(pair) == signed_after_rounds(rounds, k, pair, (old accepting).signed(pair))
     }
 
-    accepting.decide(round.decisions)
+    accepting.decide(rulings)
   }
 
   open
+}
+
+fn rulings_in(checked: Finder, batch: [Round], round: u16) -> List<Ruling> {
+  require round < batch.size
+  claim every start: Model {
+    if checked.has_made(start, batch) { result == round_rulings(start, batch, round) }
+  }
+
+  batch[round].decisions.map(decision => {
+    Pair { first, second } = decision.pair
+    decision.given_for(checked.shape_at_end(round, first), checked.shape_at_end(round, second))
+  })
+}
+
+// A survey's sign-off is for the room that its pair needs after its round.
+pub spec fn round_rulings(start: Model, batch: [Round], number: Int) -> List<Ruling> {
+  round = batch.get(number) else return []
+  round.decisions.map(
+    decision => decision.given_for(
+      shape_after(start, batch, number + 1, decision.pair.first),
+      shape_after(start, batch, number + 1, decision.pair.second),
+    )
+  )
+}
+
+pub spec fn stage_rulings(start: Model, batch: [Round], stage: Stage) -> List<List<Ruling>> {
+  List.filled_by(stage.end - stage.first, k => round_rulings(start, batch, stage.first + k))
 }
 
 // It takes the stage's round `k`, counted from 0.
@@ -67,7 +98,12 @@ fn review_round(
   found: Recheck,
 ) -> Recheck {
   proved require stage.first + k < stage.end <= batch.size
-  proved require due.is_for(batch[stage.first..stage.end], stage.end - stage.first)
+  proved require every start: Model {
+    if checked.has_made(start, batch) {
+      due.is_for(stage_rulings(start, batch, stage), stage.end - stage.first)
+    }
+  }
+
   claim every start: Model {
     if checked.has_made(start, batch) {
       is_review_of(start, batch, accepting, stage, k, found.changes, result.changes)
@@ -156,7 +192,7 @@ pub spec fn fresh_change(
   claim if result is some(change) { change.clash().pair == pair }
 
   if stage.end > batch.size { return none }
-  rounds = batch[stage.first..stage.end]
+  rounds = stage_rulings(start, batch, stage)
   terms = accepting.terms_of(pair)
   earlier = Terms { ..terms, signed: signed_after_rounds(rounds, k, pair, terms.signed) }
   later = Terms { ..terms, signed: signed_after_rounds(rounds, k + 1, pair, terms.signed) }

@@ -78,7 +78,20 @@ awk '/^Round/ { round = $2 + 0 }
 }
 END { while ((getline line < "survey") > 0) print (line == "" ? due[++ended] : line) }' report > deciding
 printf 'tolerance 5\ntolerance trade-0 trade-0 0\ntolerance trade-19 trade-19 30\n' > accepts
-grep -Ev '^(move|clearance)' deciding | cat accepts - > decided
+
+# The fresh check is given the sign-offs that still hold. Each is for the room that its pair needed
+# after its round.
+awk 'function room(pair,   part) {
+  split(pair, part)
+  return clearance[part[1]] > clearance[part[2]] ? clearance[part[1]] : clearance[part[2]]
+}
+$1 == "part" { clearance[$2] = $10 }
+$1 == "clearance" { clearance[$2] = $3 }
+$1 == "accept" { signed[$2 " " $3] = $0; given[$2 " " $3] }
+$1 == "revoke" { delete signed[$3 " " $2] }
+$0 == "" { for (pair in given) given_for[pair] = room(pair); split("", given) }
+END { for (pair in signed) if (room(pair) <= given_for[pair]) print signed[pair] }' model deciding |
+  cat accepts - > decided
 
 run --accept accepts model deciding > report
 run --accept decided moved > fresh

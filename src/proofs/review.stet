@@ -31,7 +31,7 @@ proof fn round_is_reviewed(
   open: [Change],
 ) {
   require stage.first + k < stage.end <= batch.size
-  require due.is_for(batch[stage.first..stage.end], stage.end - stage.first)
+  require due.is_for(stage_rulings(start, batch, stage), stage.end - stage.first)
   require if are_real(start, batch, stage.first + k, found) {
     are_touched(start, batch, stage.first + k, found, touched)
   }
