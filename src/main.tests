@@ -1051,3 +1051,45 @@ test "more room reopens a signed-off overlap, and a pair that didn't clash yet" 
       == CommandResult { exit_code: 1, stdout: expected }
   })
 }
+
+test "two accept files are read as one" with scenarios {
+  model = """
+    part main water 0 700 2400 12000 800 2500 50
+    part tray power 0 920 2400 12000 1220 2460 150
+    part beam steel 0 5000 0 1000 5500 500 0
+    part duct air 700 5000 0 2000 5500 500 0
+    part post steel 0 8000 0 1000 8500 500 0
+    part vent air 750 8000 0 2000 8500 500 0
+    """
+  tolerances = """
+    accept beam duct 300 deep
+    accept post vent 250 deep
+    tolerance water power 0
+    """
+  expected = """
+    Model: 6 parts, 3 clashes, 2 open
+    overlap    post (steel) and vent (air): 250 mm deep
+    too close  main (water) and tray (power): 120 mm apart, needs 150 mm
+
+    """
+  with_tool(() => {
+    write_file("model", model)
+    write_file("tolerances", tolerances)
+    write_file("signed", "tolerance 200\nrevoke vent post\n")
+    expect run_command("--accept tolerances --accept signed model")
+      == CommandResult { exit_code: 1, stdout: expected }
+  })
+}
+
+test "a bad or missing accept file is named, though a good one follows it" with scenarios {
+  with_tool(() => {
+    write_file("model", main_and_tray)
+    write_file("first", "# Agreed on site\ntolerance 5\n\n")
+    write_file("second", "tolerance 6\naccept main Tray 120 apart\n")
+    write_file("third", "tolerance 200\n")
+    expect run_command("--accept first --accept second --accept third model")
+      == refused("second:2: the model has no part called Tray")
+    expect run_command("--accept missing --accept third model")
+      == refused("missing: no such file or folder")
+  })
+}
