@@ -655,6 +655,84 @@ test "--accept prints what judging every pair afresh would, after each round" (s
   })
 }
 
+// Deals the lines out among some files, in order. A file may get none.
+fn any_split(edit rng: random.Rng, all: [Text]) -> List<List<Text>> {
+  var files: List<List<Text>> = [[]]
+  for line in all {
+    while rng.below(3) == 0 { files.push([]) }
+    files[files.size - 1].push(line)
+  }
+
+  files
+}
+
+fn any_accept_lines(edit rng: random.Rng, building: Building) -> List<Text> {
+  var rules = PlainRules.new()
+  List.filled_by(rng.below(12), _ => {
+    if rng.below(5) == 0 { "\n" } else { rules.add_any(edit rng, building, false) }
+  })
+}
+
+fn accept_options(count: Int) -> Text { List.filled_by(count, k => "--accept a{k}").join(" ") }
+
+test "splitting accept lines among files never changes the answer" (seed: u64) with scenarios {
+  var rng = random.new(seed)
+  var building = Building { ..plain.any_building(edit rng, 6), trade_count: 3 }
+  (model_file, all) = (building.model_file(), any_accept_lines(edit rng, building))
+  input = List.filled_by(4, _ => any_survey_line(edit rng, edit building, true)).join("\n")
+  files = any_split(edit rng, all).map(some_lines => {
+    text = some_lines.join("")
+    if rng.below(2) == 0 { text } else { "{text.trim_suffix("\n")}" }
+  })
+
+  with_tool(() => {
+    write_file("model", model_file)
+    write_file("whole", all.join(""))
+    for k, text in files { write_file("a{k}", text) }
+    expected = run_command("--accept whole model -", input: input)
+    expect expected.stderr == ""
+    expect run_command("{accept_options(files.size)} model -", input: input) == expected
+  })
+}
+
+test "the first fault in any of the accept files is the one that's named" (seed: u64)
+    with scenarios {
+  var rng = random.new(seed)
+  building = Building { ..plain.any_building(edit rng, 6), trade_count: 3 }
+  all = any_accept_lines(edit rng, building)
+  var files = any_split(edit rng, all), missing = Set<Int>(), first = ""
+
+  // Each kind is noticed at a different step. The faults are put in from last to first.
+  faults: List<(Text, Text)> = [
+    ("tolerance t nope 1\n", "the model has no trade called nope"),
+    ("revoke p0 nope\n", "the model has no part called nope"),
+    ("nope\n", "expected `tolerance [TRADE TRADE] MM`, {accept_file.decision_forms}"),
+  ]
+  for k in reverse 0..files.size {
+    for at in reverse 0..files[k].size + 1 {
+      if rng.below(6) > 0 { continue }
+      (line, message) = faults[rng.below(faults.size)]
+      files[k].insert(at, line)
+      first = "a{k}:{at + 1}: {message}"
+    }
+
+    if rng.below(4) == 0 {
+      missing.add(k)
+      first = "a{k}: no such file or folder"
+    }
+  }
+
+  if first == "" { return }
+  with_tool(() => {
+    write_file("model", building.model_file())
+    for k, some_lines in files {
+      if not missing.has(k) { write_file("a{k}", some_lines.join("")) }
+    }
+
+    expect run_command("{accept_options(files.size)} model") == refused(first)
+  })
+}
+
 test "a round of one sign-off is answered as it arrives" with scenarios {
   with_tool(() => {
     write_file("accepts", "accept duct beam-1 120 deep\n")
