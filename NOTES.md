@@ -22,6 +22,7 @@ None.
 11. A `clearance` line alters no other part's clearance, and no part's place, trade or joins.
 12. Surveys without `clearance` lines get the same answers as before there were any, as quickly.
 13. A sign-off never hides a clash that needs more room than it was given for.
+14. Splitting accept lines among files, in order, never changes the answer.
 
 ## Other rules
 - Each side of a box is parallel to an axis. A skewed part has to be given as the box around it.
@@ -72,6 +73,7 @@ With `--accept`:
   is missing. That goes for a `deep` one too, and for a pair that didn't clash yet.
 - A trade is known if some part has it, and is case-sensitive. A tolerance or a signed-off gap is at
   most 1 km, as a clearance is.
-- The model is read first, so if both it and the accept file are bad, its line is the one named.
+- The model is read first, so if both it and an accept file are bad, its line is the one named.
 - `--all` only affects the model's list and those of `--full`, and does nothing without `--accept`.
-- There's one accept file. If `--accept` is given twice, only the last is read.
+- The first missing accept file or bad line in one stops the run before anything is printed. A line
+  is named by its own file, and its number there.

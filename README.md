@@ -34,7 +34,8 @@ a move. If a pair is too close before and after, and the room that it needs diff
 
 ## Accepting clashes
 `--accept FILE` gives tolerances and sign-offs, and then only the clashes that they leave open are
-listed. The headings still count them all.
+listed. The headings still count them all. If it's given more than once, the files are read in that
+order, as though their lines were in one.
 
     $ cd example
     $ ../tmp/clash-finder --accept plant-room.accept plant-room.model
@@ -217,7 +218,7 @@ change.** That gap also applies to the open clashes after a round, and to the li
   names, splitting a survey into rounds, keeping the later of a round's two clearances for a part, and
   storing the shapes that were read. Models and surveys are compared with plain readers that go a line
   at a time, on untidy and damaged files.
-- **That the command puts accepting together rightly,** which includes reading its file, knowing each
+- **That the command puts accepting together rightly,** which includes reading its files, knowing each
   part's trade, giving an accept file's sign-offs the model's clearances, carrying sign-offs from one
   survey to the next, and still counting every clash. Its whole output is compared with a separate
   model (src/plain_accepting.tests) that judges every pair afresh in each round.

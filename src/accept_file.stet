@@ -1,5 +1,5 @@
-// Reads the tolerances and sign-offs that --accept names. Its pieces are parsed apart, and then put
-// together in order.
+// Reads the tolerances and sign-offs that --accept names. The files' pieces are parsed apart, and
+// then put together in order.
 import parallel
 import ./acceptance { Acceptance, Decision, Gap, Tolerances, TradeId }
 import ./geometry { Clearance }
@@ -75,7 +75,7 @@ pub type Parsed {
   site_tolerance: Clearance? = none,
   trade_lines: List<TradeLine> = [],
   decisions: List<Decision> = [],
-  line_count: Int = 0,
+  pub readonly line_count: Int = 0,
   // What's wrong with the last line that was counted.
   problem: Problem? = none,
 }
@@ -120,7 +120,7 @@ fn Parsed.add_other_line(edit self, words: [Str]) {
   }
 }
 
-// Adds the next pieces of the file, and returns false once it has met a bad line.
+// Adds the next pieces, and returns false once it has met a bad line.
 pub fn Parsed.add(edit self, take wave: List<Parsed>) -> Bool {
   for later in take wave {
     if @problem is not none { break }
@@ -137,7 +137,7 @@ pub fn Parsed.add(edit self, take wave: List<Parsed>) -> Bool {
   @problem is none
 }
 
-// Fails with the file's first bad line. Its sign-offs are for the room that's needed in the model.
+// Fails with the first bad line. The sign-offs are for the room that's needed in the model.
 pub fn Parsed.finish(self, known: Labels, planned: Shapes) -> Acceptance {
   var accepting = Acceptance.new(tolerances(known, @site_tolerance else 0, @trade_lines))
   if @problem is some(problem) { fail BadLine { number: @line_count, problem } }

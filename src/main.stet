@@ -1,4 +1,4 @@
-// clash-finder [--accept FILE] MODEL [SURVEY...]
+// clash-finder [--accept FILE]... MODEL [SURVEY...]
 //
 // Only this module and `input` read or write anything.
 import cli
@@ -34,8 +34,9 @@ data Options {
   // after each round, list every clash and not just the changes
   full: Bool,
   // list only the clashes that are left open by lines of `tolerance [TRADE TRADE] MM`,
-  // `accept NAME NAME MM apart|deep` and `revoke NAME NAME`. A survey may then have the last two
-  accept: cli.File?,
+  // `accept NAME NAME MM apart|deep` and `revoke NAME NAME`. A survey may then have the last two.
+  // Several files are read in order, as one
+  accept: List<cli.File>,
   // keep the accepted clashes in the model's list and those of --full, and mark them
   all: Bool,
 }
@@ -68,20 +69,37 @@ fn read_model(path: Path) -> (Model, Labels) {
   }
 }
 
-fn read_acceptance(path: Path, model: Model, labels: Labels) -> Acceptance {
-  {
-    var input = Input.open(path), parsed = accept_file.Parsed.new()
-    while input.next(:model, piece => accept_file.parse(labels, piece)) is some(wave) {
-      if not parsed.add(wave) { break }
+// Reads the files as though their lines were in one, and fails with the first fault among them.
+fn read_acceptance(files: [cli.File], model: Model, labels: Labels) -> Acceptance {
+  var parsed = accept_file.Parsed.new(), lines_before = List<Int>(), unreadable: Text? = none
+  for file in files {
+    lines_before.push(parsed.line_count)
+    is_sound = add_accept_file(edit parsed, file.path(), labels) catch e {
+      unreadable = e.unquoted()
+      false
     }
 
-    parsed.finish(labels, model.shapes)
-  } catch failure {
-    match failure {
-      io.Error(e) => fail Failure.bad_input(e.unquoted())
-      BadLine(bad) => fail bad_line("{path}", bad)
-    }
+    if not is_sound { break }
   }
+
+  // An unknown trade is only noticed here, and its line comes before a file that couldn't be read.
+  accepting = parsed.finish(labels, model.shapes) catch bad {
+    k = lines_before.partition_point(count => count < bad.number) - 1
+    fail bad_line("{files[k].path()}", BadLine { ..bad, number: bad.number - lines_before[k] })
+  }
+
+  if unreadable is some(message) { fail Failure.bad_input(message) }
+  accepting
+}
+
+// Returns false if it stopped at a bad line.
+fn add_accept_file(edit parsed: accept_file.Parsed, path: Path, labels: Labels) -> Bool {
+  var input = Input.open(path)
+  while input.next(:model, piece => accept_file.parse(labels, piece)) is some(wave) {
+    if not parsed.add(wave) { return false }
+  }
+
+  true
 }
 
 fn print(fill: fn(fn([u8]) fails io.Error) fails io.Error) {
@@ -247,7 +265,12 @@ fn Tally.print(edit self, labels: Labels, stage: Outcomes?) {
 // Returns how many clashes are left open.
 fn run(options: Options) -> Int {
   (model, labels) = read_model(options.model.path())
-  accepting = options.accept.map(file => read_acceptance(file.path(), model, labels))
+  accepting: Acceptance? = if options.accept.is_empty() {
+    none
+  } else {
+    read_acceptance(options.accept, model, labels)
+  }
+
   var inspection = Inspection.start(model, labels, accepting, options)
   for file in options.surveys { inspection.follow(labels, file.path()) }
   inspection.tally.counts.open else inspection.tally.counts.all
