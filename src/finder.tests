@@ -411,3 +411,13 @@ test "any pair can be compared in any round of a batch" (seed: u64) {
     }
   }
 }
+
+test "a part isn't compared for ever with all those that it once passed" {
+  model = List.filled_by(600, n => "part p{n} t {n * 1000} 0 0 {n * 1000 + 10} 10 10 0\n").join("")
+  var finder =
+    check(reading.read_model(model), limits: Limits { ..watch.usual_limits, average: 1000 }).0
+  rounds = List.filled_by(600, n => reading.round_of([(0, box_at(n * 1_000_000, 11_000, 10_000))]))
+  _ = follow_survey(edit finder, rounds)
+  _ = finder.recheck_all([reading.round_of([(0, box_at(599_000_001, 11_000, 10_000))])])
+  expect finder.neighbors_of(finder.zones[0].moves).0.size < 100
+}

@@ -63,3 +63,38 @@ awk 'BEGIN {
   }
 }' > survey
 expect_report 'a batch of many stages' < expected
+
+# A mat of bars in two touching layers is measured a bar at a time for 255 rounds, and then all of
+# it in each of 256. Takes the number of bars each way, and how far it slides and is off by in each.
+try_mat() {
+  awk -v count="$1" -v slide="$2" -v error="$3" 'function corners(p, x, y,   at) {
+    at = p % count * 150
+    if (p < count) return x " " y + at " 0 " x + count * 150 " " y + at + 12 " 12"
+    return x + at " " y " 12 " x + at + 12 " " y + count * 150 " 24"
+  }
+  function off() { return int(rand() * (2 * error + 1)) - error }
+  function measure(p, place) {
+    print "move bar" p, place
+    moved += place != last[p]; last[p] = place
+  }
+  function end_round() {
+    print ""
+    print "\nRound " ++round ":", moved, (moved == 1 ? "part" : "parts"), "moved, 0 clashes now" > "expected"
+    moved = 0
+  }
+  BEGIN {
+    srand(1); bars = 2 * count
+    for (p = 0; p < bars; p++) print "part bar" p, "steel", last[p] = corners(p, 0, 0), 0 > "model"
+    print "Model: " bars " parts, 0 clashes" > "expected"
+    for (n = 0; n < 255; n++) { measure(n % bars, corners(n % bars, 1 + int(n / bars), 0)); end_round() }
+    for (n = 1; n <= 256; n++) {
+      for (p = 0; p < bars; p++) measure(p, corners(p, n * slide + off(), off()))
+      end_round()
+    }
+  }' > survey
+  expect_report "a mat of $*" < expected
+}
+
+try_mat 40 20 0
+try_mat 40 0 20
+try_mat 90 20 0
