@@ -421,3 +421,66 @@ test "a part isn't compared for ever with all those that it once passed" {
   _ = finder.recheck_all([reading.round_of([(0, box_at(599_000_001, 11_000, 10_000))])])
   expect finder.neighbors_of(finder.zones[0].moves).0.size < 100
 }
+
+// Starts a batch, and returns how many steps it takes at most: one for each entry that a stray's
+// search finds, one for each comparison, and one for each move that a comparison may look back
+// over.
+fn Finder.steps_for(edit self, rounds: [Round]) -> Int {
+  _ = @start_batch(rounds, () => {})
+  zone = @zones[0]
+  var steps = 0, move_counts = List.filled(@model.shapes.count, 0)
+  for move in zone.moves { move_counts[move.part] += 1 }
+  @grid.each_neighbor(zone.arrivals, (_, _) => { steps += 1 })
+  for move in zone.moves {
+    steps += @neighbors_of([move]).0.sum(other => 1 + move_counts[other])
+  }
+
+  steps
+}
+
+// Each spell of rounds measures some of a mat's bars or corrects their clearances, by a little or a
+// lot. The mat stays put or slides.
+test "no batch takes many more steps than its rounds would alone" {
+  var rng = random.new(each(0..24)), rounds = List<Round>()
+  count = 2 + rng.below(15)
+  var building = Building { parts: [], joins: [], size_bits: 20 }
+  for n in 0..count {
+    var bar = PlainPart { low: [0; 3], high: [3_000_000, 3_000_000, 12_000], clearance: 0 }
+    (bar.low[n % 2], bar.high[n % 2]) = (n * 75_000, n * 75_000 + 12_000)
+    (bar.low[2], bar.high[2]) = (n % 2 * 12_000, n % 2 * 12_000 + 12_000)
+    building.parts.push(bar)
+  }
+
+  var finder = check_building(edit rng, building).0
+  for _ in 0..4 {
+    (per_round, is_correcting) = ([1, 2, count][rng.below(3)], rng.below(4) == 0)
+    (most, slide) = ([2, 5000, 40_000][rng.below(3)], rng.below(2) * 20_000)
+    for number in 0..rng.below(256) {
+      parts = List.filled_by(per_round, k => PartId((number + k) % count))
+      rounds.push(
+        if is_correcting {
+          reading.round_of([], clearances: parts.map(part => (part, Clearance(rng.below(most)))))
+        } else {
+          reading.round_of(parts.map(part => {
+            var bar = copy building.parts[part]
+            shift = number * slide + rng.below(most)
+            (bar.low[0], bar.high[0]) = (bar.low[0] + shift, bar.high[0] + shift)
+            (part, bounds_of(bar))
+          }))
+        }
+      )
+    }
+  }
+
+  var apart = copy finder, left = rounds[..]
+  while not left.is_empty() {
+    batch = left[..finder.batch_size(left)]
+    var steps_alone = 0
+    for round in batch { steps_alone += apart.steps_for([round]) }
+
+    // A thousand steps take about as long as it would to start a round alone.
+    expect finder.steps_for(batch)
+      <= 4 * steps_alone + 1000 * batch.sum(round => round.most_changed())
+    left = left[batch.size..]
+  }
+}
