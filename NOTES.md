@@ -57,6 +57,8 @@ None.
 - A bad survey line ends the run before its round is reported. Earlier rounds have been printed.
 - A survey line of an unknown kind gets a message that doesn't mention `clearance`, because of
   rule 12. Only a bad line that starts with that word is told its form.
+- A survey isn't much slower for the rounds before it, or for being in one file, apart from the three
+  slow inputs that README.md lists.
 - No file is changed, and nothing is kept between runs. To carry on later, name the surveys again.
 
 With `--accept`:

@@ -103,7 +103,8 @@ A part is filed with a margin of up to 16 mm, and has a watch list of the parts 
 near its own. One that's measured a little off is only compared with those. One that strays farther
 is filed again and searched for, in a finer grid if it has strayed into a crowd. Rounds that have
 already arrived are rechecked together, up to 256 at a time, and each is reported just as it would
-be alone. A batch that could have many changes is compared and printed a few rounds at a time.
+be alone. A batch ends early if it keeps naming the same parts, since each of a part's places would
+meet each of its neighbor's. A batch that could have many changes is compared and printed a few rounds at a time.
 
 A new clearance is rechecked as a move is, and any room that a part gains comes out of its margin.
 
@@ -118,7 +119,7 @@ parts need, and the recheck passes on a change in that, though it isn't printed 
 | cell_table, blocks | The one flat hash table, and its cells' entries |
 | filing, grid | Filing parts, and finding their neighbors |
 | finder, recheck | The full check and the recheck, on all cores |
-| moves, history | Making a batch's moves, and the parts' shapes in each of its rounds |
+| roll, moves, history | Counting a batch's repeats, making its moves, and the parts' shapes in each round |
 | watch | The watch lists |
 | acceptance | Tolerances, sign-offs, and when a clash is open |
 | agenda, review | The sign-offs in each of some rounds, and how those rounds change the open clashes |
@@ -225,6 +226,7 @@ change.** That gap also applies to the open clashes after a round, and to the li
 - **That the command rechecks and prints every round,** once and in order.
 - **Printing,** the counts in the headings, and the exit codes.
 - **That a survey's changes aren't all held at once.** Memory itself is only measured by hand.
+- **That rounds take little longer together than alone.** Their steps are counted, on random surveys.
 - **Time, and large inputs.** These scripts run the built program:
 
 | In test/ | What it tries |
@@ -233,8 +235,8 @@ change.** That gap also applies to the open clashes after a round, and to the li
 | accepts.sh | Two million parts with 100,000 sign-offs, and more in each of 10,000 rounds |
 | clearances.sh | A million parts, with clearances for a few in each of 10,000 rounds, and for all in one |
 | moves.sh | That 600 rounds of moves and clearances add up to a fresh check, with `--accept` and without |
-| batches.sh | Batches with as many moves as a zone can count |
-| awkward.sh | One part measured a million times in a round, a million parts that gather, and a batch of many stages |
+| batches.sh | Batches with as many moves as one zone can have, whose counts wrap around |
+| awkward.sh | One part measured a million times in a round, a million parts that gather, a batch of many stages, and mats of bars that are all measured in every round |
 | run.sh | Exit codes, and a live pipe |
 
 Indexes, sums and each `require` are checked at run time, where the compiler can't show that they

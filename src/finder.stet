@@ -11,6 +11,7 @@ import ./history { History, Move }
 import ./lists
 import ./model { Model, Pair, PartId }
 import ./moves
+import ./roll { Roll }
 import ./shapes { zone_of }
 import ./survey { Round }
 import ./watch { Limits, Sightings, Watch }
@@ -29,6 +30,7 @@ pub type Finder {
   zones: List<History>,
   // Room to tick off a round's parts.
   is_due: List<Bool>,
+  roll: Roll,
   batch_rounds: Int where 1 <= it <= max_batch_rounds,
   // How many changes may be held at once, besides one round's.
   change_limit: Size,
@@ -94,7 +96,11 @@ pub fn check(
   )
   zones = List.filled_by(model.shapes.zone_count(), _ => History.new())
   is_due = List.filled(model.shapes.count, false)
-  (Finder { model, grid, watch: watching, zones, is_due, batch_rounds: 1, change_limit }, found)
+  roll = Roll.new(model.shapes.count)
+  (
+    Finder { model, grid, watch: watching, zones, is_due, roll, batch_rounds: 1, change_limit },
+    found,
+  )
 }
 
 // Whether they include each clash that comparing every pair would find.

@@ -293,7 +293,7 @@ test "a beam that strays next to many bolts finds them all when it settles on th
   expect (finder.watch.list_of(0) is none) == (bolt_count > 1000)
 }
 
-test "a part that strays again and again leaves no trail, and shrinks the next batch" {
+test "a part that strays again and again leaves no trail" {
   var finder = check(reading.read_model("part a t 0 0 0 10 10 10 0")).0
   rounds = List.filled_by(1000, n => reading.round_of([(0, box_at(100_000 * (n + 1), 0, 10_000))]))
   var left = rounds[..], sizes = List<Int>()
@@ -312,7 +312,17 @@ test "a part that strays again and again leaves no trail, and shrinks the next b
 
   // It's where it was planned, and where it is now.
   expect entry_count == 2
-  expect sizes == [1, 2, 4, 8, 16, 32, 64, 128, 256, 128, 256, 105]
+  expect sizes == [1, 2, 4, 8, 16, 32, 64, 128, 256, 256, 233]
+}
+
+test "a batch ends once it has too many repeats, however large the last one was" {
+  model = List.filled_by(600, n => "part p{n} t {n * 1000} 0 0 {n * 1000 + 10} 10 10 0\n").join("")
+  var finder = check(reading.read_model(model)).0
+  _ = follow_survey(edit finder, List.filled(255, reading.round_of([(0, box_at(0, 0, 10_000))])))
+  (part_count, size) = each((2, 256), (3, 172), (80, 8), (600, 2))
+  round =
+    reading.round_of(List.filled_by(part_count, n => (PartId(n), box_at(n * 1_000_000, 1, 10_000))))
+  expect finder.batch_size(List.filled(256, round)) == size
 }
 
 // Follows a survey as main does, and returns the rounds' changes as they were handed over.

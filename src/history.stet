@@ -43,8 +43,6 @@ pub type History {
   // The places that parts have strayed to, and those that strays have left.
   pub readonly arrivals: List<Filed> = [],
   pub readonly vacated: List<Placed> = [],
-  // How many of the arrivals are of a part that had already moved.
-  pub readonly repeat_count: Int = 0,
 }
   claim are_chained(@moves), are_marked(@moves, @marks, @earlier_move_count)
 
@@ -65,7 +63,7 @@ pub fn History.start_batch(edit self, round_count: Size) {
 
   if round_count > 0 { @marks.grow_to(zone_size, Mark { latest: 0, leeway: 0 }) }
   @earlier_move_count = @earlier_move_count +% Link(@moves.size)
-  (@moves, @arrivals, @vacated, @repeat_count) = ([], [], [], 0)
+  (@moves, @arrivals, @vacated) = ([], [], [])
   @moved_counts = List.filled(round_count, 0)
 }
 
@@ -160,10 +158,7 @@ pub inline fn History.record(edit self, round: u16, part: PartId, was: Shape, no
   had = if mark.leeway == 0 { cells.margin(was) } else { Int(mark.leeway) - 1 }
   left = had - drift(was, now)
   mark.leeway = u16(max(left + 1, 0))
-  if left < 0 {
-    @repeat_count += Int(earlier != 0)
-    @arrivals.push(Filed { part, reach: Reach.of_shape(now) })
-  }
+  if left < 0 { @arrivals.push(Filed { part, reach: Reach.of_shape(now) }) }
 }
 
 // Notes where the batch's strays have gone, given the levels that its arrivals were added at.

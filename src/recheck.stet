@@ -13,14 +13,20 @@ const searches_per_job = 64
 // Each job may find much of the model, so only this many searches' findings are held at once.
 const searches_per_wave = 32 * searches_per_job
 
+// A search finds a part once for each place that it's filed at, so it remembers some that it has
+// seen.
+const recent_neighbors = 256
+
 // How many parts' records are asked for ahead of their use.
 const prefetch_distance = 32
 
-// A part that moves again and again in a batch has a long history, and if it strays, it's in the
-// grid many times over. So batches grow from one round, and shrink if they have many repeats, or
-// more than one stage.
+// Batches grow from one round, and shrink if they have more than one stage.
 const max_batch_rounds = history.max_rounds
-const harmless_repeats = 64
+
+// A part that moves again and again in a batch has a long history, and if it strays, it's in the
+// grid many times over. Two such parts cost the product of their moves, where their rounds alone
+// would cost the sum. So a batch ends with the round that takes its repeats over this.
+const max_repeats = 512
 
 const usual_change_limit = 1 << 17
 
@@ -40,12 +46,15 @@ pub spec fn is_a_batch(rounds: [Round]) -> Bool {
 }
 
 // Returns how many of these rounds are best rechecked together, which is at least one.
-pub fn Finder.batch_size(self, rounds: [Round]) -> Int {
+pub fn Finder.batch_size(edit self, rounds: [Round]) -> Int {
   claim min(rounds.size, 1) <= result <= rounds.size and is_a_batch(rounds[..result])
 
-  var count = 0, measured = 0
-  while count < min(rounds.size, @batch_rounds) and measured <= history.max_earlier_moves {
+  var count = 0, measured = 0, repeats = 0
+  while count < min(rounds.size, @batch_rounds)
+      and measured <= history.max_earlier_moves
+      and repeats <= max_repeats {
     measured += rounds[count].most_changed()
+    repeats += @roll.add(rounds[count], count)
     count += 1
   }
 
@@ -132,9 +141,7 @@ pub inline fn Finder.start_batch<E>(
   @watch_strays(arrivals)
   stages = @stages(rounds.size)
 
-  is_heavy =
-    stages.size > 1 or @zones.sum(zone => zone.repeat_count) > harmless_repeats + arrivals.size / 2
-  next_size = if is_heavy { rounds.size / 2 } else { max(@batch_rounds, 2 * rounds.size) }
+  next_size = if stages.size > 1 { rounds.size / 2 } else { max(@batch_rounds, 2 * rounds.size) }
   @batch_rounds = next_size.clamp(1, max_batch_rounds)
   stages
 }
@@ -486,8 +493,9 @@ inline fn Finder.shapes_of(self, round: u16, part: PartId) -> (Shape, Shape) {
 simd fn Finder.search_around(self, move: Move) -> List<PartId> {
   (was, now) = @shapes_of(move.round, move.part)
   places = homes_for(was, now).map(home => Filed { part: move.part, reach: Reach.of_shape(home) })
-  var neighbors = List<PartId>()
+  var neighbors = List<PartId>(), recent = [move.part; recent_neighbors]
   @grid.each_neighbor(places, (part, other) => {
+    if replace(edit recent[other % recent_neighbors], other) == other { return }
     if other != part and not @model.joins.has(part, other) { neighbors.push(other) }
   })
 

@@ -151,6 +151,9 @@ fn Region.add(edit self, limits: Limits, found: [Sightings]) {
   each_side(found, @first, edit @starts, (edit start, other) => {
     if start == unlisted { return }
     length = @entries[start]
+
+    // A pair is seen again each time that either part strays.
+    if @entries[Int(start) + 1..Int(start) + 1 + length].has(other) { return }
     is_full = start < @packed_size or length.is_power_of_two()
     room = if is_full { 1 + (1 << length.bit_width()) } else { 0 }
     if length >= limits.per_part or @entries.size + room > @max_size {

@@ -5,11 +5,13 @@ fn any_pair(edit rng: random.Rng, part_count: Int) -> Pair {
   Pair.of_parts(PartId(first), PartId(first + 1 + rng.below(part_count - 1 - first)))
 }
 
-// Returns a few jobs' sightings, and adds each pair to its two parts' plain lists.
+// Returns a few jobs' sightings, and adds each pair to its two parts' plain lists. The full check's
+// are listed as they come, and a later one only if it's new.
 fn any_sightings(
   edit rng: random.Rng,
   limits: Limits,
   edit plain: [List<PartId>],
+  is_later: Bool = false,
 ) -> List<Sightings> {
   var found = List<Sightings>()
   for _ in 0..rng.below(4) {
@@ -17,6 +19,7 @@ fn any_sightings(
     for _ in 0..rng.below(plain.size) {
       pair = any_pair(edit rng, plain.size)
       sightings.add(pair)
+      if is_later and plain[pair.first].has(pair.second) { continue }
       plain[pair.first].push(pair.second)
       plain[pair.second].push(pair.first)
     }
@@ -47,6 +50,6 @@ test "a part's list is whole or lost, and it's only lost over a limit" (seed: u6
     }
 
     expect watch.regions.all(one => one.entries.size <= max(limits.average * one.starts.size, 1))
-    watch.add(any_sightings(edit rng, limits, edit plain))
+    watch.add(any_sightings(edit rng, limits, edit plain, is_later: true))
   }
 }

@@ -29,7 +29,10 @@ try() {
 
 try 10000 10000
 
-# A zone has 16,384 parts. A batch of these rounds has 65,535 of its moves, which is the most that
-# it can count, and one of the next would have 65,536 if it weren't cut short.
+# A zone has 16,384 parts, and can count 65,535 moves. Four of these rounds have that many, and four
+# of the next have one more, so the counts wrap around at different places.
 try 16384 '16384 16384 16383'
 try 16384 16384
+
+# A batch of these has every part twice and 512 more repeats, which is the most that it may.
+try 16384 '16384 512'
