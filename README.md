@@ -101,10 +101,13 @@ which finer cells lie in it, so a beam that moves can find the bolts that didn't
 
 A part is filed with a margin of up to 16 mm, and has a watch list of the parts whose margins come
 near its own. One that's measured a little off is only compared with those. One that strays farther
-is filed again and searched for, in a finer grid if it has strayed into a crowd. Rounds that have
-already arrived are rechecked together, up to 256 at a time, and each is reported just as it would
-be alone. A batch ends early if it keeps naming the same parts, since each of a part's places would
-meet each of its neighbor's. A batch that could have many changes is compared and printed a few rounds at a time.
+is filed again and searched for, in a finer grid if it has strayed into a crowd. A list keeps the parts
+that have left, so one that keeps growing is dropped, and its part is searched for at each move.
+
+Rounds that have already arrived are rechecked together, up to 256 at a time, and each is reported
+just as it would be alone. A batch ends early if it keeps naming the same parts, since each of a
+part's places would meet each of its neighbor's. A batch that could have many changes is compared and
+printed a few rounds at a time.
 
 A new clearance is rechecked as a move is, and any room that a part gains comes out of its margin.
 

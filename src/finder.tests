@@ -14,7 +14,12 @@ fn check_building(
   limits = if rng.below(2) == 0 {
     Limits { ..watch.usual_limits, average: 1000 }
   } else {
-    Limits { per_part: u16(rng.below(8)), average: rng.below(8), per_job: rng.below(100) }
+    Limits {
+      per_part: u16(rng.below(8)),
+      average: rng.below(8),
+      per_job: rng.below(100),
+      regrown: u16(rng.below(8)),
+    }
   }
 
   check(reading.read_model(building.model_file()), crowd_limit, limits, change_limit)
@@ -283,8 +288,8 @@ test "a beam that strays next to many bolts finds them all when it settles on th
     model.add("part bolt{n} t {n * 40} 0 0 {n * 40 + 10} 10 10 0\n")
   }
 
-  var finder =
-    check(reading.read_model(model), limits: Limits { ..watch.usual_limits, average: 1000 }).0
+  limits = Limits { ..watch.usual_limits, average: 1000, regrown: 1000 }
+  var finder = check(reading.read_model(model), limits: limits).0
   for (z, growth) in [(11_000, 0), (9000, bolt_count), (900_000, -bolt_count)] {
     round = reading.round_of([(0, box_at(0, z, bolt_count * 40_000))])
     expect finder.recheck_all([round])[0].growth() == growth

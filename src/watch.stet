@@ -8,9 +8,16 @@ import ./model { Pair, PartId }
 
 // These keep the lists' memory in step with the model's size, however crowded it is. A part that
 // goes over a limit loses its list, and is searched for whenever it moves.
-pub data Limits { per_part: u16, average: Size, per_job: Size }
+pub data Limits {
+  per_part: u16,
+  average: Size,
+  per_job: Size,
+  // A list keeps the parts that have since left. So if strays have filled it to this length, and it
+  // needs more room again, a search is likely to be quicker.
+  regrown: u16,
+}
 
-pub const usual_limits = Limits { per_part: 1000, average: 8, per_job: 16_384 }
+pub const usual_limits = Limits { per_part: 1000, average: 8, per_job: 16_384, regrown: 64 }
 
 const recent_count = 4093
 
@@ -156,7 +163,8 @@ fn Region.add(edit self, limits: Limits, found: [Sightings]) {
     if @entries[Int(start) + 1..Int(start) + 1 + length].has(other) { return }
     is_full = start < @packed_size or length.is_power_of_two()
     room = if is_full { 1 + (1 << length.bit_width()) } else { 0 }
-    if length >= limits.per_part or @entries.size + room > @max_size {
+    is_stale = is_full and start >= @packed_size and length >= limits.regrown
+    if is_stale or length >= limits.per_part or @entries.size + room > @max_size {
       start = unlisted
       return
     }

@@ -34,9 +34,14 @@ test "a part's list is whole or lost, and it's only lost over a limit" (seed: u6
   var rng = random.new(seed)
   is_roomy = rng.below(2) == 0
   limits = if is_roomy {
-    Limits { per_part: 1000, average: 1000, per_job: 1000 }
+    Limits { per_part: 1000, average: 1000, per_job: 1000, regrown: 1000 }
   } else {
-    Limits { per_part: u16(rng.below(12)), average: rng.below(30), per_job: rng.below(40) }
+    Limits {
+      per_part: u16(rng.below(12)),
+      average: rng.below(30),
+      per_job: rng.below(40),
+      regrown: u16(rng.below(12)),
+    }
   }
 
   var plain = List.filled(2 + rng.below(40), List<PartId>())
@@ -52,4 +57,20 @@ test "a part's list is whole or lost, and it's only lost over a limit" (seed: u6
     expect watch.regions.all(one => one.entries.size <= max(limits.average * one.starts.size, 1))
     watch.add(any_sightings(edit rng, limits, edit plain, is_later: true))
   }
+}
+
+test "a list from the full check may grow to a power of two, and any list to the limit" {
+  (first_size, most): (PartId, PartId) = each((0, 8), (3, 8), (8, 16), (20, 32))
+  limits = Limits { per_part: 1000, average: 1000, per_job: 1000, regrown: 8 }
+  var first = Sightings.new(limits)
+  for other in 1..=first_size { first.add(Pair.of_parts(0, other)) }
+  var watch = Watch.new(40, limits, [first])
+  for other in first_size + 1..=most + 1 {
+    expect watch.list_of(0)?.size == other - 1
+    var later = Sightings.new(limits)
+    later.add(Pair.of_parts(0, other))
+    watch.add([later])
+  }
+
+  expect watch.list_of(0) is none
 }
