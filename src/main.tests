@@ -1171,3 +1171,54 @@ test "a bad or missing accept file is named, though a good one follows it" with 
       == refused("missing: no such file or folder")
   })
 }
+
+test "an overlap that a clearance reopens or gets accepted says why" with scenarios {
+  model = """
+    part beam steel 0 0 0 1000 500 500 0
+    part duct air 998 0 0 2000 500 500 0
+    """
+  survey = """
+    clearance duct 1
+
+    clearance duct 0
+
+    clearance duct 1
+    move duct 997 0 0 2000 500 500
+
+    clearance duct 5
+    move duct 996 0 0 2000 500 500
+
+    accept beam duct 4 deep
+
+    clearance beam 30
+    """
+  expected = """
+    Model: 2 parts, 1 clash, 0 open
+
+    Round 1: 0 parts moved, 1 clash now, 1 open
+    reopened overlap    beam (steel) and duct (air): 2 mm deep, needs 1 mm, needed 0 mm
+
+    Round 2: 0 parts moved, 1 clash now, 0 open
+    accepted overlap    beam (steel) and duct (air): 2 mm deep, needs 0 mm, needed 1 mm
+
+    Round 3: 1 part moved, 1 clash now, 1 open
+    reopened overlap    beam (steel) and duct (air): 3 mm deep, needs 1 mm, was 2 mm deep, needed 0 mm
+
+    Round 4: 1 part moved, 1 clash now, 1 open
+    changed  overlap    beam (steel) and duct (air): 4 mm deep, was 3 mm deep
+
+    Round 5: 0 parts moved, 1 clash now, 0 open
+    accepted overlap    beam (steel) and duct (air): 4 mm deep
+
+    Round 6: 0 parts moved, 1 clash now, 1 open
+    reopened overlap    beam (steel) and duct (air): 4 mm deep, needs 30 mm, needed 5 mm
+
+    """
+  with_tool(() => {
+    write_file("model", model)
+    write_file("accepts", "tolerance 2\n")
+    write_file("survey", survey)
+    expect run_command("--accept accepts model survey")
+      == CommandResult { exit_code: 1, stdout: expected }
+  })
+}
