@@ -585,8 +585,11 @@ fn plain_open_changes(building: Building, before: Judged, after: Judged) -> Text
     }
 
     var ending = ""
+    needs_differ = was.required != clash.required
+    tells_why = was.is_overlap and clash.is_overlap and needs_differ and was_open != is_open
+    if tells_why { ending.add(", needs {plain_millimeters(clash.required)}") }
     if plain_measure(was) != plain_measure(clash) { ending.add(", was {plain_measure(was)}") }
-    if not was.is_overlap and not clash.is_overlap and was.required != clash.required {
+    if tells_why or (not was.is_overlap and not clash.is_overlap and needs_differ) {
       ending.add(", needed {plain_millimeters(was.required)}")
     }
 

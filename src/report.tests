@@ -35,3 +35,19 @@ test "an overlap hasn't changed unless its depth has" {
   expect worded(:altered(now, :overlap(2001, 0))) == "changed  {line}, was 2.001 mm deep\n"
   expect worded(:altered(now, :too_close(2000, 6000))) == "changed  {line}, was 2 mm apart\n"
 }
+
+// Otherwise a line would give no reason, and read as if a sign-off had been given or revoked.
+test "a clash that's reopened or accepted only reads as unchanged if it is" {
+  severities: List<Severity> = [
+    :overlap(1, 0),
+    :overlap(1, 5),
+    :overlap(2, 5),
+    :too_close(1, 5),
+    :too_close(1, 6),
+    :too_close(2, 6),
+  ]
+  (was, now) = (severities[each(0..6)], severities[each(0..6)])
+  clash = clash_of(now)
+  expect (worded(:reopened(clash, was)) == worded(:reopened(clash, now))) == (was == now)
+  expect (worded(:accepted(clash, was)) == worded(:accepted(clash, now))) == (was == now)
+}
