@@ -66,7 +66,10 @@ With `--accept`:
   gap of a sign-off that holds, if that's lower. It's accepted if its gap is at least its limit minus
   its tolerance.
 - The limit follows the clearances of the time. So a `clearance` line can reopen an overlap, or get
-  it accepted, at the same depth. Its line then has no `, was …` or `, needed …`.
+  it accepted, at the same depth.
+- If a pair overlaps before and after a round, and the room that it needs differs, a `reopened` or
+  `accepted` line ends with `, needs …`, then `, was …` if the depth differs, and then `, needed …`.
+  No other overlap's line gives the room.
 - A tolerance between two trades replaces the site's, even if it's smaller or comes earlier.
 - A later line about the same pair or trades replaces an earlier one, even with a stricter one.
 - A survey's sign-offs take effect with their round's measurements, and last through later surveys.

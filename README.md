@@ -46,7 +46,9 @@ A clash's gap is its distance apart, or minus its depth. Its limit is the larger
 clearances, or the signed-off gap if that's lower. It's accepted while its gap is at least its limit
 minus its tolerance. So a 5 mm tolerance doesn't excuse a 2 mm overlap where 150 mm is needed, and a
 signed-off clash comes back if it gets worse than that allows. A corrected clearance can change the
-limit, and so reopen an overlap that's no deeper than it was.
+limit, and so reopen an overlap that's no deeper than it was. Its line then says why:
+
+    reopened overlap    beam (steel) and duct (air): 2 mm deep, needs 1 mm, needed 0 mm
 
 A sign-off is for the room that its pair needs when it's given. That's the larger clearance, in the
 model for an accept file, or after its round for a survey. While the pair needs more, it's judged as

@@ -956,15 +956,15 @@ test "an overlap is judged by the clearance of its own round, at the same depth"
     Round 1: 0 parts moved, 1 clash now, 0 open
 
     Round 2: 0 parts moved, 1 clash now, 1 open
-    reopened {overlap}
+    reopened {overlap}, needs 3.001 mm, needed 3 mm
 
     Round 3: 0 parts moved, 1 clash now, 1 open
 
     Round 4: 0 parts moved, 1 clash now, 0 open
-    accepted {overlap}
+    accepted {overlap}, needs 0 mm, needed 150 mm
 
     Round 5: 0 parts moved, 1 clash now, 1 open
-    reopened {overlap}
+    reopened {overlap}, needs 4 mm, needed 0 mm
 
     """
   with_tool(() => {

@@ -52,7 +52,7 @@ pub fn changes(labels: Labels, all: [Change]) -> List<List<u8>> {
 
       add_clash(edit out, labels, change.clash())
       if change.verdicts().before is some(was) {
-        add_differences(edit out, was, change.clash().severity)
+        add_differences(edit out, was, change.clash().severity, change is not :altered(_, _))
       }
 
       out.push('\n')
@@ -60,17 +60,27 @@ pub fn changes(labels: Labels, all: [Change]) -> List<List<u8>> {
   )
 }
 
-inline fn add_differences(edit out: List<u8>, was: Severity, now: Severity) {
+// An overlap only tells of the room that it needs if it has just been reopened or accepted.
+inline fn add_differences(edit out: List<u8>, was: Severity, now: Severity, is_rejudged: Bool) {
+  tells_room = was.required() != now.required() and match (was, now) {
+    (:too_close(_, _), :too_close(_, _)) => true
+    (:overlap(_, _), :overlap(_, _)) => is_rejudged
+    else => false
+  }
+
+  if tells_room and now is :overlap(_, needs) { add_room(edit out, ", needs ", needs) }
   if was.gap() != now.gap() {
     out.extend(", was ")
     add_measure(edit out, was)
   }
 
-  if was is :too_close(_, needed) and now is :too_close(_, needs) and needed != needs {
-    out.extend(", needed ")
-    add_millimeters(edit out, needed)
-    out.extend(" mm")
-  }
+  if tells_room { add_room(edit out, ", needed ", was.required()) }
+}
+
+inline fn add_room(edit out: List<u8>, words: Str, room: Size) {
+  out.extend(words)
+  add_millimeters(edit out, room)
+  out.extend(" mm")
 }
 
 inline fn lines_for<T: Plain>(
@@ -120,11 +130,7 @@ fn add_clash(edit out: List<u8>, labels: Labels, clash: Clash) {
   add_label(edit out, labels, pair.second)
   out.extend("): ")
   add_measure(edit out, severity)
-  if severity is :too_close(_, required) {
-    out.extend(", needs ")
-    add_millimeters(edit out, required)
-    out.extend(" mm")
-  }
+  if severity is :too_close(_, required) { add_room(edit out, ", needs ", required) }
 }
 
 inline fn add_label(edit out: List<u8>, labels: Labels, part: PartId) {

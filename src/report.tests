@@ -31,7 +31,8 @@ test "a change ends with just the figures that differ" {
 test "an overlap hasn't changed unless its depth has" {
   (now, line) = (clash_of(:overlap(2000, 5000)), "overlap    a (t) and b (t): 2 mm deep")
   expect worded(:altered(now, :overlap(2000, 0))) == ""
-  expect worded(:reopened(now, :overlap(2000, 0))) == "reopened {line}\n"
+  expect worded(:reopened(now, :overlap(2000, 0))) == "reopened {line}, needs 5 mm, needed 0 mm\n"
+  expect worded(:reopened(now, :too_close(2000, 6000))) == "reopened {line}, was 2 mm apart\n"
   expect worded(:altered(now, :overlap(2001, 0))) == "changed  {line}, was 2.001 mm deep\n"
   expect worded(:altered(now, :too_close(2000, 6000))) == "changed  {line}, was 2 mm apart\n"
 }

@@ -52,6 +52,7 @@ expect_sum() {
   /^(overlap|too close)/ { listed[pair()] = $0; next }
   /^(new|changed|reopened|accepted|cleared)/ {
     key = pair(); clash = substr($0, 10); sub(/, (was|needed) .*/, "", clash)
+    sub(/deep, needs .*/, "deep", clash)
     if (($1 ~ /new|reopened/) == (key in listed) || $1 == "cleared" && listed[key] != clash) {
       print "this does not follow:", $0
     }
