@@ -1225,3 +1225,17 @@ test "an overlap that a clearance reopens or gets accepted says why" with scenar
       == CommandResult { exit_code: 1, stdout: expected }
   })
 }
+
+test "a misspelt survey line is told each form that it may have" with scenarios {
+  stdout = """
+    Model: 2 parts, 1 clash
+    too close  main (water) and tray (power): 120 mm apart, needs 150 mm
+
+    """
+  message = "survey:1: expected `move NAME X0 Y0 Z0 X1 Y1 Z1` or `clearance NAME MM`"
+  with_tool(() => {
+    write_file("model", main_and_tray)
+    write_file("survey", "clearence tray 200\n")
+    expect run_command("model survey") == CommandResult { ..refused(message), stdout }
+  })
+}
