@@ -1239,3 +1239,27 @@ test "a misspelt survey line is told each form that it may have" with scenarios 
     expect run_command("model survey") == CommandResult { ..refused(message), stdout }
   })
 }
+
+test "in any file, a line of an unknown kind is told of just the kinds that the file takes"
+    with scenarios {
+  command = each("tried", "model tried", "--accept tried model", "--accept empty model tried")
+  (keyword, rest) = each(
+    ("part", "bolt steel 0 0 0 1 1 1 0"),
+    ("join", "main tray"),
+    ("move", "tray 0 0 0 1 1 1"),
+    ("clearance", "tray 200"),
+    ("tolerance", "5"),
+    ("accept", "main tray 120 apart"),
+    ("revoke", "main tray"),
+  )
+  start = if command == "tried" { main_and_tray } else { "" }
+  with_tool(() => {
+    write_file("model", main_and_tray)
+    write_file("empty", "")
+    write_file("tried", "{start}{keyword} {rest}\n")
+    is_taken = run_command(command).stderr == ""
+    write_file("tried", "{start}{keyword}s {rest}\n")
+    result = run_command(command)
+    expect result.exit_code == 2 and result.stderr.contains("`{keyword} ") == is_taken
+  })
+}
