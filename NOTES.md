@@ -21,6 +21,7 @@ None.
     places, clearances and tolerances, and the sign-offs that hold then.
 11. A `clearance` line alters no other part's clearance, and no part's place, trade or joins.
 12. Surveys without `clearance` lines get the same answers as before there were any, as quickly.
+    Only the list of forms that a bad line is told is longer.
 13. A sign-off never hides a clash that needs more room than it was given for.
 14. Splitting accept lines among files, in order, never changes the answer.
 
@@ -55,8 +56,8 @@ None.
   and then the cleared ones as they last were. Each group is worst first. A clash that stays the same
   isn't listed again, and nor is a pair that's open neither before nor after.
 - A bad survey line ends the run before its round is reported. Earlier rounds have been printed.
-- A survey line of an unknown kind gets a message that doesn't mention `clearance`, because of
-  rule 12. Only a bad line that starts with that word is told its form.
+- A survey line that's in no known form is told every form that the survey may have. One that starts
+  with `clearance` is told just that form.
 - A survey isn't much slower for the rounds before it, or for being in one file, apart from the three
   slow inputs that README.md lists.
 - No file is changed, and nothing is kept between runs. To carry on later, name the surveys again.

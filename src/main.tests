@@ -15,6 +15,8 @@ const plant_room_list = """
 
   """
 
+const survey_forms = "`move NAME X0 Y0 Z0 X1 Y1 Z1` or `clearance NAME MM`"
+
 fn with_tool(scene: fn()) {
   scenarios.run(
     main,
@@ -168,8 +170,8 @@ test "each round is answered as it arrives" with scenarios {
 test "a bad measurement stops the run before its round is reported" with scenarios {
   (line, message) = each(
     ("move dcut 0 0 0 1 1 1", "the model has no part called dcut"),
-    ("move duct 0 0 0 1 1", "expected `move NAME X0 Y0 Z0 X1 Y1 Z1`"),
-    ("join duct main", "expected `move NAME X0 Y0 Z0 X1 Y1 Z1`"),
+    ("move duct 0 0 0 1 1", "expected {survey_forms}"),
+    ("join duct main", "expected {survey_forms}"),
     ("clearance duct", "expected `clearance NAME MM`"),
     (
       "clearance duct 1000000.001",
@@ -190,7 +192,7 @@ test "the rounds before a bad measurement are reported, and none after it" with 
     write_file("bad", input)
     (file, name) = each(("bad", "bad"), ("-", "standard input"))
     expect run_command("model {file} good", input: input) == CommandResult {
-      ..refused("{name}:6: expected `move NAME X0 Y0 Z0 X1 Y1 Z1`"),
+      ..refused("{name}:6: expected {survey_forms}"),
       stdout: run_command("model good").stdout,
     }
   })
@@ -504,10 +506,8 @@ test "without --accept, a survey can't sign off" with scenarios {
   with_tool(() => {
     write_file("model", model)
     write_file("survey", survey)
-    expect run_command("model survey") == CommandResult {
-      ..refused("survey:3: expected `move NAME X0 Y0 Z0 X1 Y1 Z1`"),
-      stdout: expected,
-    }
+    expect run_command("model survey")
+      == CommandResult { ..refused("survey:3: expected {survey_forms}"), stdout: expected }
   })
 }
 
@@ -748,7 +748,7 @@ test "a round of one sign-off is answered as it arrives" with scenarios {
 }
 
 test "a bad line in a survey stops the run before its round's sign-offs count" with scenarios {
-  forms = "`move NAME X0 Y0 Z0 X1 Y1 Z1`, `accept NAME NAME MM apart|deep` or `revoke NAME NAME`"
+  forms = "`move NAME X0 Y0 Z0 X1 Y1 Z1`, `clearance NAME MM`, `accept NAME NAME MM apart|deep` or `revoke NAME NAME`"
   (line, message): (Text, Text) = each(
     ("tolerance 5", "expected {forms}"),
     ("revoke duct dcut", "the model has no part called dcut"),
@@ -1232,7 +1232,7 @@ test "a misspelt survey line is told each form that it may have" with scenarios 
     too close  main (water) and tray (power): 120 mm apart, needs 150 mm
 
     """
-  message = "survey:1: expected `move NAME X0 Y0 Z0 X1 Y1 Z1` or `clearance NAME MM`"
+  message = "survey:1: expected {survey_forms}"
   with_tool(() => {
     write_file("model", main_and_tray)
     write_file("survey", "clearence tray 200\n")

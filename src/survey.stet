@@ -9,9 +9,10 @@ import ./model { PartId }
 import ./pieces { Piece }
 import ./scan
 
-pub const line_form = "`move NAME X0 Y0 Z0 X1 Y1 Z1`"
-pub const accepting_line_forms = "{line_form}, {accept_file.decision_forms}"
+const move_form = "`move NAME X0 Y0 Z0 X1 Y1 Z1`"
 pub const clearance_form = "`clearance NAME MM`"
+pub const line_forms = "{move_form} or {clearance_form}"
+pub const accepting_line_forms = "{move_form}, {clearance_form}, {accept_file.decision_forms}"
 const usual_line_size = 64
 
 // Measurements, new clearances and decisions that take effect together. If a part is measured
@@ -210,7 +211,7 @@ fn Found.add_any_line(
     }
     ["clearance", ..] => fail Problem.wrong_form(clearance_form)
     else => {
-      if not is_accepting { fail Problem.wrong_form(line_form) }
+      if not is_accepting { fail Problem.wrong_form(line_forms) }
       if not @decisions.add(words, line_number) { fail Problem.wrong_form(accepting_line_forms) }
     }
   }

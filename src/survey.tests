@@ -43,7 +43,8 @@ fn plain_read(names: [Text], file: [u8], is_accepting: Bool) -> Outcome {
           decisions.push(plain_decision(names, a, b, gap))
         }
         ["revoke", a, b] if is_accepting => decisions.push(plain_decision(names, a, b, none))
-        else => fail Problem.wrong_form(if is_accepting { accepting_line_forms } else { line_form })
+        else =>
+          fail Problem.wrong_form(if is_accepting { accepting_line_forms } else { line_forms })
       }
     } catch problem {
       return (rounds, BadLine { number: index + 1, problem })

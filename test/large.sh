@@ -56,6 +56,6 @@ awk 'BEGIN {
   for (n = 1; n <= 400000; n++) print line (n % 1000 ? "" : "\n")
 }' > bad
 printf 'move beam0\n\n' | cat - raise >> bad
-expect_refusal 'bad:400401: expected `move NAME X0 Y0 Z0 X1 Y1 Z1`' model bad
+expect_refusal 'bad:400401: expected `move NAME X0 Y0 Z0 X1 Y1 Z1` or `clearance NAME MM`' model bad
 expect_count 400 '^Round .*: 0 parts moved, 20,000 clashes now$'
 expect_count 400 '^Round '
