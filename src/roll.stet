@@ -13,6 +13,8 @@ pub fn Roll.new(part_count: Size) -> Roll {
 // Takes in the next round, and returns how many of its parts are in the `recent` rounds before it.
 pub fn Roll.add(edit self, round: Round, recent: Int) -> Int {
   @number = @number +% 1
+  for part in round.parts { @last_named.prefetch(part) }
+
   var repeats = 0
   for part in round.parts { repeats += Int(1 <= @name(part) <= recent) }
   for part, _ in round.clearances { repeats += Int(1 <= @name(part) <= recent) }
