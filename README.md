@@ -138,17 +138,20 @@ parts need, and the recheck passes on a change in that, though it isn't printed 
 
 ## Speed
 `python3 bench/site.py FOLDER` writes a site of 2 million parts and 3.5 million joins, with 2,000
-rounds of 400 measurements. On four cores it takes about 0.35 s and 285 MB, or 0.9 s and 560 MB if the
+rounds of 400 measurements. On four cores it takes about 0.35 s and 290 MB, or 0.9 s and 560 MB if the
 model's lines are shuffled. A million 40 m beams take 0.3 s and 330 MB, and a million specks scattered
 over the whole range 1.8 s and 1.2 GB.
 
 `bench/accepts.py` adds tolerances, 100,000 sign-offs, and five more decisions in each round. With
-those, `--accept` takes about an eighth longer, and 12 MB more. `--full --all` keeps two lists, and
+those, `--accept` takes about an eighth longer, and 17 MB more. `--full --all` keeps two lists, and
 takes about a third longer than `--full` does without `--accept`.
 
 `bench/clearances.py` puts a `clearance` line in place of each measurement, and that survey takes about
 as long. One round that corrects all two million parts takes nearly half as long again as one that
 moves them all, and a clearance of 1 km, which clashes with every part, adds about a second.
+
+Rounds aren't much slower for being in one file, or for those before them. A mat of 80 touching bars
+that are all measured in each of 256 rounds takes about 0.1 s.
 
 Three kinds of input are slow, and the owner has accepted these limits. REVIEWS.md has their times.
 - Parts that crowd into one cell are sifted pair by pair. That can take minutes for a bundle of

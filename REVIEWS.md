@@ -53,7 +53,8 @@ No bug was found.
 **For the owner to decide**
 
 Each of these follows NOTES.md or README.md, but could hurt a user. The first three use
-example/plant-room.model, where main and tray are 120 mm apart and need 150 mm.
+example/plant-room.model, where main and tray are 120 mm apart and need 150 mm. All but the third
+have since been changed.
 
 | Case | What happens | The alternative |
 |-|-|-|
@@ -63,7 +64,7 @@ example/plant-room.model, where main and tray are 120 mm apart and need 150 mm.
 | A 2 mm overlap is accepted by `tolerance 2`, and then one of its parts has its clearance raised from 0 to 1 | It's `reopened` at the same depth, and the line doesn't say why | End that line with what it needs and needed |
 
 ## 2027-01-08: review of long surveys
-One bug was found, and isn't fixed: a small survey can take minutes. No wrong answer or panic was found.
+One bug was found, and has since been fixed: a small survey can take minutes. No wrong answer or panic was found.
 
 **The bug: 80 parts take over 6 minutes, where half a second would do**
 
