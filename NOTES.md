@@ -4,26 +4,20 @@
 None.
 
 ## Rules that must always hold
-1. No clash is missed and none is made up: those found are what comparing every pair would give.
+1. No clash is missed, made up or listed twice: those found are what comparing every pair would give.
    Each is listed, unless I've accepted it.
-2. No clash is listed twice.
-3. Parts that are joined are exempt from each other, and from nothing else.
-4. When two parts need different clearances, the larger one applies.
-5. A worse clash is never listed below a lesser one.
-6. After site measurements, I'm told just what checking the whole model again would tell me, though
-   only the parts that moved or got a new clearance are rechecked.
-7. A line that can't be understood is never skipped: I'm told which it is, and the run stops.
-8. A clash is never hidden when it's worse than its limit and tolerance allow, even if it got there
-   by many small moves.
-9. A sign-off affects only its own pair, and accepting never changes which clashes are found or
+2. Parts that are joined are exempt from each other, and from nothing else.
+3. When two parts need different clearances, the larger one applies.
+4. A worse clash is never listed below a lesser one.
+5. After each round, I'm told just what a fresh check would tell me, with the places, clearances,
+   tolerances and sign-offs that hold then, though only the parts that the round changed are rechecked.
+6. A line that can't be understood is never skipped: I'm told which it is, and the run stops.
+7. A clash is never hidden when it's worse than its limit and tolerance allow, even if it got there
+   by many small moves. Nor does a sign-off hide one that needs more room than it was given for.
+8. A sign-off affects only its own pair, and accepting never changes which clashes are found or
    counted.
-10. After each round, the open clashes are just those that a fresh check would give, with the same
-    places, clearances and tolerances, and the sign-offs that hold then.
-11. A `clearance` line alters no other part's clearance, and no part's place, trade or joins.
-12. Surveys without `clearance` lines get the same answers as before there were any, as quickly.
-    Only the list of forms that a bad line is told is longer.
-13. A sign-off never hides a clash that needs more room than it was given for.
-14. Splitting accept lines among files, in order, never changes the answer.
+9. A `clearance` line alters no other part's clearance, and no part's place, trade or joins.
+10. Splitting accept lines among files, in order, never changes the answer.
 
 ## Other rules
 - Each side of a box is parallel to an axis. A skewed part has to be given as the box around it.
