@@ -1,8 +1,9 @@
 // These tests run the real main on a simulated machine.
 import random
 import server/scenarios { CommandResult, becomes_true, run_command, start_command, write_file }
-import ./plain { Building, PlainClash }
+import ./plain { Building }
 import ./plain_accepting { PlainRules }
+import ./plain_report { Flags, PlainReport }
 
 const plant_room: Str = embed "../example/plant-room.model"
 
@@ -202,71 +203,6 @@ test "a missing survey is an error" with scenarios {
   with_tool(() => {
     expect run_command("model missing")
       == CommandResult { ..refused("missing: no such file or folder"), stdout: plant_room_list }
-  })
-}
-
-fn plain_millimeters(micrometers: Int) -> Text {
-  var text = "{micrometers / 1000}.{(micrometers % 1000).zero_pad(3)}"
-  while text.ends_with("0") { _ = text.pop() }
-  "{text.trim_suffix(".")} mm"
-}
-
-fn plain_measure(clash: PlainClash) -> Text {
-  "{plain_millimeters(clash.amount)} {if clash.is_overlap { "deep" } else { "apart" }}"
-}
-
-fn plain_line(building: Building, clash: PlainClash) -> Text {
-  (a, b) = (clash.first, clash.second)
-  found = "p{a} ({building.trade(a)}) and p{b} ({building.trade(b)}): {plain_measure(clash)}"
-  if clash.is_overlap { return "overlap    {found}" }
-  "too close  {found}, needs {plain_millimeters(clash.required)}"
-}
-
-fn plain_list(building: Building) -> Text {
-  building.clashes().map(clash => "{plain_line(building, clash)}\n").join("")
-}
-
-fn plain_count(building: Building) -> Text { building.clashes().size.with_noun("clash", "clashes") }
-
-// Changes a part at random, and returns the survey's line for that.
-fn any_survey_line(edit rng: random.Rng, edit building: Building, has_clearances: Bool) -> Text {
-  if has_clearances and rng.below(2) == 0 {
-    index = building.correct_any(edit rng)
-    "clearance p{index} {building.parts[index].clearance}e-3\n"
-  } else {
-    index = building.measure_any(edit rng)
-    "move p{index} {building.parts[index].corners()}\n"
-  }
-}
-
-test "it prints what comparing every pair would, after each round" (seed: u64) with scenarios {
-  var rng = random.new(seed), input = ""
-  (is_full, has_clearances) = (each(false, true), rng.below(3) > 0)
-  var building = plain.any_building(edit rng, 12)
-  model_file = building.model_file()
-  var expected = "Model: 12 parts, {plain_count(building)}\n{plain_list(building)}"
-  for round in 1..=3 {
-    earlier = building
-    for _ in 0..=rng.below(4) {
-      input.add(any_survey_line(edit rng, edit building, has_clearances))
-    }
-
-    input.add("\n")
-    moved = building.moved_since(earlier)
-    expected.add("\nRound {round}: {moved.with_noun("part", "parts")} moved, ")
-    expected.add("{plain_count(building)} now\n")
-    (before, after) =
-      (earlier.clashes().map(one => (one, true)), building.clashes().map(one => (one, true)))
-    expected.add(
-      if is_full { plain_list(building) } else { plain_open_changes(building, before, after) }
-    )
-  }
-
-  with_tool(() => {
-    write_file("model", model_file)
-    result = run_command("{if is_full { "--full " } else { "" }}model -", input: input)
-    expect result.stdout == expected and result.stderr == ""
-    expect result.exit_code == if building.clashes().is_empty() { 0 } else { 1 }
   })
 }
 
@@ -558,103 +494,64 @@ test "--all changes neither a round's changes nor a run without --accept" with s
   })
 }
 
-// What a fresh check gives: every clash, and whether it's open.
-type Judged = List<(PlainClash, Bool)>
+// Makes up some rounds, and returns each one's lines with the whole result that's due. If there are
+// rules, the rounds also sign off and revoke.
+fn any_rounds(
+  edit rng: random.Rng,
+  take building: Building,
+  take rules: PlainRules?,
+  flags: Flags,
+  round_count: Size,
+) -> (List<Text>, CommandResult) {
+  var report = PlainReport.new(flags, building, rules), rounds = List<Text>()
+  has_clearances = rng.below(3) > 0
+  for _ in 0..round_count {
+    var round = ""
+    for _ in 0..=rng.below(4) {
+      if edit rules is some(given) and rng.below(2) == 0 {
+        round.add(given.add_any(edit rng, building, true))
+      } else {
+        round.add(building.any_survey_line(edit rng, has_clearances))
+      }
+    }
 
-fn judge_afresh(building: Building, rules: PlainRules) -> Judged {
-  building.clashes().map(clash => (clash, rules.is_open(building, clash)))
+    rounds.push("{round}\n")
+    if edit rules is some(given) { given.take_effect(building) }
+    report.add_round(building, rules)
+  }
+
+  (rounds, CommandResult { exit_code: report.exit_code(), stdout: report.text })
 }
 
-fn plain_open_list(building: Building, judged: Judged, shows_all: Bool) -> Text {
-  var list = ""
-  for (clash, is_open) in judged {
-    if is_open { list.add("{plain_line(building, clash)}\n") }
-    if shows_all and not is_open { list.add("{plain_line(building, clash)}, accepted\n") }
-  }
-
-  list
+fn options_for(flags: Flags) -> Text {
+  "{if flags.is_full { "--full " } else { "" }}{if flags.shows_all { "--all " } else { "" }}"
 }
 
-fn plain_open_changes(building: Building, before: Judged, after: Judged) -> Text {
-  var open = "", accepted = "", cleared = ""
-  for (clash, is_open) in after {
-    line = plain_line(building, clash)
-    (was, was_open) = before.first_where(one => one.0.is_same_pair(clash)) else {
-      if is_open { open.add("new      {line}\n") }
-      continue
-    }
-
-    var ending = ""
-    needs_differ = was.required != clash.required
-    tells_why = was.is_overlap and clash.is_overlap and needs_differ and was_open != is_open
-    if tells_why { ending.add(", needs {plain_millimeters(clash.required)}") }
-    if plain_measure(was) != plain_measure(clash) { ending.add(", was {plain_measure(was)}") }
-    if tells_why or (not was.is_overlap and not clash.is_overlap and needs_differ) {
-      ending.add(", needed {plain_millimeters(was.required)}")
-    }
-
-    ending.add("\n")
-    if was_open and is_open and plain_line(building, was) != line {
-      open.add("changed  {line}{ending}")
-    }
-
-    if is_open and not was_open { open.add("reopened {line}{ending}") }
-    if was_open and not is_open { accepted.add("accepted {line}{ending}") }
-  }
-
-  for (was, was_open) in before {
-    if was_open and not after.any(one => one.0.is_same_pair(was)) {
-      cleared.add("cleared  {plain_line(building, was)}\n")
-    }
-  }
-
-  open + accepted + cleared
+test "it prints what comparing every pair would, after each round" (seed: u64) with scenarios {
+  var rng = random.new(seed)
+  flags = Flags { is_full: each(false, true) }
+  building = plain.any_building(edit rng, 12)
+  (rounds, expected) = any_rounds(edit rng, building, none, flags, 3)
+  with_tool(() => {
+    write_file("model", building.model_file())
+    expect run_command("{options_for(flags)}model -", input: rounds.join("")) == expected
+  })
 }
 
 test "--accept prints what judging every pair afresh would, after each round" (seed: u64)
     with scenarios {
-  var rng = random.new(seed), rules = PlainRules.new(), accepts = "", surveys: List<Text> = ["", ""]
-  (is_full, shows_all, has_clearances) = (each(false, true), each(false, true), rng.below(3) > 0)
-  var building = Building { ..plain.any_building(edit rng, 8), trade_count: 3 }
-  model_file = building.model_file()
+  var rng = random.new(seed), rules = PlainRules.new(), accepts = ""
+  flags = Flags { is_full: each(false, true), shows_all: each(false, true) }
+  building = Building { ..plain.any_building(edit rng, 8), trade_count: 3 }
   for _ in 0..rng.below(8) { accepts.add(rules.add_any(edit rng, building, false)) }
   rules.take_effect(building)
-  var judged = judge_afresh(building, rules)
-  var expected = "Model: 8 parts, {plain_count(building)}, {judged.count(one => one.1)} open\n"
-  expected.add(plain_open_list(building, judged, shows_all))
-  for round in 1..=12 {
-    (earlier, judged_earlier) = (building, judged)
-    edit survey_file = surveys[Int(round > 9)]
-    for _ in 0..=rng.below(4) {
-      if rng.below(2) == 0 {
-        survey_file.add(rules.add_any(edit rng, building, true))
-      } else {
-        survey_file.add(any_survey_line(edit rng, edit building, has_clearances))
-      }
-    }
-
-    survey_file.add("\n")
-    rules.take_effect(building)
-    judged = judge_afresh(building, rules)
-    moved = building.moved_since(earlier)
-    expected.add("\nRound {round}: {moved.with_noun("part", "parts")} moved, ")
-    expected.add("{plain_count(building)} now, {judged.count(one => one.1)} open\n")
-    expected.add(
-      if is_full {
-        plain_open_list(building, judged, shows_all)
-      } else {
-        plain_open_changes(building, judged_earlier, judged)
-      }
-    )
-  }
-
-  flags = "{if is_full { "--full " } else { "" }}{if shows_all { "--all " } else { "" }}"
+  (rounds, expected) = any_rounds(edit rng, building, rules, flags, 12)
+  command = "{options_for(flags)}--accept accepts model survey -"
   with_tool(() => {
-    write_file("model", model_file)
+    write_file("model", building.model_file())
     write_file("accepts", accepts)
-    write_file("survey", surveys[0])
-    expect run_command("{flags}--accept accepts model survey -", input: surveys[1])
-      == CommandResult { exit_code: if judged.any(one => one.1) { 1 } else { 0 }, stdout: expected }
+    write_file("survey", rounds[..9].join(""))
+    expect run_command(command, input: rounds[9..].join("")) == expected
   })
 }
 
@@ -682,7 +579,7 @@ test "splitting accept lines among files never changes the answer" (seed: u64) w
   var rng = random.new(seed)
   var building = Building { ..plain.any_building(edit rng, 6), trade_count: 3 }
   (model_file, all) = (building.model_file(), any_accept_lines(edit rng, building))
-  input = List.filled_by(4, _ => any_survey_line(edit rng, edit building, true)).join("\n")
+  input = List.filled_by(4, _ => building.any_survey_line(edit rng, true)).join("\n")
   files = any_split(edit rng, all).map(some_lines => {
     text = some_lines.join("")
     if rng.below(2) == 0 { text } else { "{text.trim_suffix("\n")}" }

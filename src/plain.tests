@@ -151,6 +151,17 @@ pub fn Building.correct_any(edit self, edit rng: random.Rng) -> Int {
   index
 }
 
+// Changes a part at random, and returns the survey's line for that.
+pub fn Building.any_survey_line(edit self, edit rng: random.Rng, has_clearances: Bool) -> Text {
+  if has_clearances and rng.below(2) == 0 {
+    index = @correct_any(edit rng)
+    "clearance p{index} {@parts[index].clearance}e-3\n"
+  } else {
+    index = @measure_any(edit rng)
+    "move p{index} {@parts[index].corners()}\n"
+  }
+}
+
 // Returns how many parts are somewhere else than they were.
 pub fn Building.moved_since(self, earlier: Building) -> Int {
   var count = 0
