@@ -1,22 +1,13 @@
 // These tests run the real main on a simulated machine.
 import random
 import server/scenarios { CommandResult, becomes_true, run_command, start_command, write_file }
+import ./command/sites {
+  lowered_duct, main_and_tray, plant_room, plant_room_list, plant_room_survey, refused,
+  shifted_tray, survey_forms,
+}
 import ./plain { Building }
 import ./plain_accepting { PlainRules }
 import ./plain_report { Flags, PlainReport }
-
-const plant_room: Str = embed "../example/plant-room.model"
-
-const plant_room_survey: Str = embed "../example/plant-room.survey"
-
-const plant_room_list = """
-  Model: 7 parts, 2 clashes
-  overlap    beam-1 (steel) and duct (air): 120 mm deep
-  too close  main (water) and tray (power): 120 mm apart, needs 150 mm
-
-  """
-
-const survey_forms = "`move NAME X0 Y0 Z0 X1 Y1 Z1` or `clearance NAME MM`"
 
 fn with_tool(scene: fn()) {
   scenarios.run(
@@ -25,50 +16,6 @@ fn with_tool(scene: fn()) {
     files: [("model", plant_room), ("survey", plant_room_survey)],
     scene,
   )
-}
-
-fn refused(message: Str) -> CommandResult {
-  CommandResult { exit_code: 2, stderr: "clash-finder: {message}\n" }
-}
-
-test "the example's clashes" with scenarios {
-  with_tool(() => {
-    expect run_command("model") == CommandResult { exit_code: 1, stdout: plant_room_list }
-  })
-}
-
-test "overlaps come first, then the most missing room, and ties in the model's order"
-    with scenarios {
-  model = """
-    part wall  t   0 0 0  100 1000 100  0
-    part near  t 101 0 0  110   10  10  2
-    part far   t 150 500 0 160 510  10  60.5
-    part z     t  99.999 100 0 110 110 10 0
-    part a     t  99.999 200 0 110 210 10 0
-    part deep  t  95 300 0 110 310 10 0
-    """
-  expected = """
-    Model: 6 parts, 5 clashes
-    overlap    wall (t) and deep (t): 5 mm deep
-    overlap    wall (t) and z (t): 0.001 mm deep
-    overlap    wall (t) and a (t): 0.001 mm deep
-    too close  wall (t) and far (t): 50 mm apart, needs 60.5 mm
-    too close  wall (t) and near (t): 1 mm apart, needs 2 mm
-
-    """
-  with_tool(() => {
-    write_file("model", model)
-    expect run_command("model") == CommandResult { exit_code: 1, stdout: expected }
-  })
-}
-
-test "a model with no clash exits with 0" with scenarios {
-  with_tool(() => {
-    write_file("empty", "")
-    write_file("one", "part a t 0 0 0 1 1 1 5")
-    expect run_command("empty") == CommandResult { stdout: "Model: 0 parts, 0 clashes\n" }
-    expect run_command("one") == CommandResult { stdout: "Model: 1 part, 0 clashes\n" }
-  })
 }
 
 test "a bad model prints no list, and exits with 2" with scenarios {
@@ -105,66 +52,6 @@ test "each kind of bad line is named, and says what's wrong" with scenarios {
     expect run_command("bad") == refused("bad:2: {message}")
     write_file("bad", concat(["\n\npart ", [0xff], " t 0 0 0 1 1 1 0\n"]))
     expect run_command("bad") == refused("bad:3: the line isn't UTF-8 text")
-  })
-}
-
-test "a reader that goes away ends the tool with 141" with scenarios {
-  with_tool(() => {
-    process = start_command("model")
-    process.close_output()
-    expect process.wait_for_exit(1m) == 141
-  })
-}
-
-const lowered_duct = "move duct 8000 -900 2550 8600 5000 2970\n"
-const shifted_tray = "move tray 0 950 2300 12000 1250 2360\n"
-
-test "the example's survey" with scenarios {
-  rounds = """
-
-    Round 1: 2 parts moved, 3 clashes now
-    new      too close  duct (air) and tray (power): 80 mm apart, needs 150 mm
-    changed  too close  main (water) and tray (power): 90 mm apart, needs 150 mm, was 120 mm apart
-    new      too close  duct (air) and main (water): 40 mm apart, needs 50 mm
-    cleared  overlap    beam-1 (steel) and duct (air): 120 mm deep
-
-    Round 2: 1 part moved, 4 clashes now
-    new      overlap    beam-1 (steel) and drain (water): 20 mm deep
-
-    """
-  expected = CommandResult { exit_code: 1, stdout: plant_room_list + rounds }
-  with_tool(() => {
-    expect run_command("model survey") == expected
-    expect run_command("model -", input: plant_room_survey.replace("\n", "\r\n")) == expected
-  })
-}
-
-test "surveys build on each other, and the exit code is for the last state" with scenarios {
-  with_tool(() => {
-    write_file("first", shifted_tray)
-    write_file("second", lowered_duct)
-    result = run_command("model first second")
-    expect result.exit_code == 0 and result.stdout.contains("Round 2: 1 part moved, 0 clashes now")
-  })
-}
-
-test "a part's last measurement stands, and an empty round isn't reported" with scenarios {
-  input = "\n\n{lowered_duct}# again\nmove duct 8000 -900 2700 8600 5000 3120\n \n\n# done\n"
-  with_tool(() => {
-    expect run_command("model -", input: input).stdout
-      == "{plant_room_list}\nRound 1: 0 parts moved, 2 clashes now\n"
-  })
-}
-
-test "each round is answered as it arrives" with scenarios {
-  with_tool(() => {
-    process = start_command("model -")
-    expect becomes_true(1s, () => process.stdout() == plant_room_list)
-    process.type_text("{shifted_tray}\n")
-    expect becomes_true(1s, () => process.stdout().contains("cleared  too close  main"))
-    process.type_text(lowered_duct)
-    process.close_input()
-    expect process.wait_for_exit(1m) == 0
   })
 }
 
@@ -668,12 +555,6 @@ test "a missing accept file is an error" with scenarios {
     expect run_command("--accept missing model") == refused("missing: no such file or folder")
   })
 }
-
-const main_and_tray = """
-  part main water 0 700 2400 12000 800 2500 50
-  part tray power 0 920 2400 12000 1220 2460 150
-
-  """
 
 test "a smaller clearance clears a clash, and moves nothing" with scenarios {
   expected = """
