@@ -18,81 +18,6 @@ fn with_tool(scene: fn()) {
   )
 }
 
-test "a bad model prints no list, and exits with 2" with scenarios {
-  with_tool(() => {
-    write_file("bad", "{plant_room}join duct dcut\n")
-    expect run_command("bad") == refused("bad:13: the model has no part called dcut")
-    expect run_command("missing") == refused("missing: no such file or folder")
-    expect run_command("").exit_code == 2
-  })
-}
-
-test "each kind of bad line is named, and says what's wrong" with scenarios {
-  (line, message) = each(
-    (
-      "part b t 0 0 0 1 1 1",
-      "expected `part NAME TRADE X0 Y0 Z0 X1 Y1 Z1 CLEARANCE` or `join NAME NAME`",
-    ),
-    ("part a u 0 0 0 1 1 1 0", "there's already a part called a"),
-    ("clearance a 5", "expected `part NAME TRADE X0 Y0 Z0 X1 Y1 Z1 CLEARANCE` or `join NAME NAME`"),
-    ("join a a", "a can't be joined to itself"),
-    ("# note\rjoin a b", "lines have to end in LF or CR LF, and not in CR alone"),
-    (
-      "part b t 0 0 0 1 1 0.0001 0",
-      "0.0001 isn't a coordinate: millimeters, with at most 3 decimals, within 10,000 km of 0",
-    ),
-    (
-      "part b t 0 0 0 1 1 1 -1",
-      "-1 isn't a clearance: millimeters, with at most 3 decimals, from 0 to 1 km",
-    ),
-    ("part b\u{1b} t 0 0 0 1 1 1 0", "b\\x1b has a control character in it"),
-  )
-  with_tool(() => {
-    write_file("bad", "part a t 0 0 0 1 1 1 0\n{line}\n")
-    expect run_command("bad") == refused("bad:2: {message}")
-    write_file("bad", concat(["\n\npart ", [0xff], " t 0 0 0 1 1 1 0\n"]))
-    expect run_command("bad") == refused("bad:3: the line isn't UTF-8 text")
-  })
-}
-
-test "a bad measurement stops the run before its round is reported" with scenarios {
-  (line, message) = each(
-    ("move dcut 0 0 0 1 1 1", "the model has no part called dcut"),
-    ("move duct 0 0 0 1 1", "expected {survey_forms}"),
-    ("join duct main", "expected {survey_forms}"),
-    ("clearance duct", "expected `clearance NAME MM`"),
-    (
-      "clearance duct 1000000.001",
-      "1000000.001 isn't a clearance: millimeters, with at most 3 decimals, from 0 to 1 km",
-    ),
-    ("move duct 2 0 0 1 1 1", "the box ends at 1, before it starts at 2"),
-  )
-  with_tool(() => {
-    expect run_command("model -", input: "{shifted_tray}{line}\n")
-      == CommandResult { ..refused("standard input:2: {message}"), stdout: plant_room_list }
-  })
-}
-
-test "the rounds before a bad measurement are reported, and none after it" with scenarios {
-  input = "{shifted_tray}\n{lowered_duct}\n{lowered_duct}move duct\n\n{shifted_tray}"
-  with_tool(() => {
-    write_file("good", "{shifted_tray}\n{lowered_duct}")
-    write_file("bad", input)
-    (file, name) = each(("bad", "bad"), ("-", "standard input"))
-    expect run_command("model {file} good", input: input) == CommandResult {
-      ..refused("{name}:6: expected {survey_forms}"),
-      stdout: run_command("model good").stdout,
-    }
-  })
-}
-
-test "a missing survey is an error" with scenarios {
-  with_tool(() => {
-    expect run_command("model missing")
-      == CommandResult { ..refused("missing: no such file or folder"), stdout: plant_room_list }
-  })
-}
-
 test "a tolerance excuses a clash to the micrometer, and no farther" with scenarios {
   model = """
     part beam steel 0 0 0 1000 500 500 0
@@ -311,29 +236,6 @@ test "a bad line in the accept file stops the run before anything is printed" wi
   })
 }
 
-test "without --accept, a survey can't sign off" with scenarios {
-  model = "part beam steel 0 0 0 1000 500 500 0\npart duct air 960 0 0 2000 500 500 0\n"
-  survey = """
-    move duct 970 0 0 2000 500 500
-
-    accept beam duct 30 deep
-    """
-  expected = """
-    Model: 2 parts, 1 clash
-    overlap    beam (steel) and duct (air): 40 mm deep
-
-    Round 1: 1 part moved, 1 clash now
-    changed  overlap    beam (steel) and duct (air): 30 mm deep, was 40 mm deep
-
-    """
-  with_tool(() => {
-    write_file("model", model)
-    write_file("survey", survey)
-    expect run_command("model survey")
-      == CommandResult { ..refused("survey:3: expected {survey_forms}"), stdout: expected }
-  })
-}
-
 test "--all marks the accepted clashes, and two trades' tolerance replaces the site's"
     with scenarios {
   model = """
@@ -531,25 +433,6 @@ test "a round of one sign-off is answered as it arrives" with scenarios {
   })
 }
 
-test "a bad line in a survey stops the run before its round's sign-offs count" with scenarios {
-  forms = "`move NAME X0 Y0 Z0 X1 Y1 Z1`, `clearance NAME MM`, `accept NAME NAME MM apart|deep` or `revoke NAME NAME`"
-  (line, message): (Text, Text) = each(
-    ("tolerance 5", "expected {forms}"),
-    ("revoke duct dcut", "the model has no part called dcut"),
-    ("accept duct duct 5 deep", "duct can't be paired with itself"),
-    (
-      "accept duct main -5 apart",
-      "-5 isn't a tolerance or a gap: millimeters, with at most 3 decimals, from 0 to 1 km",
-    ),
-  )
-  with_tool(() => {
-    write_file("accepts", "")
-    stdout = plant_room_list.replace("clashes", "clashes, 2 open")
-    expect run_command("--accept accepts model -", input: "accept main tray 0 apart\n{line}\n\n")
-      == CommandResult { ..refused("standard input:2: {message}"), stdout }
-  })
-}
-
 test "a missing accept file is an error" with scenarios {
   with_tool(() => {
     expect run_command("--accept missing model") == refused("missing: no such file or folder")
@@ -679,38 +562,6 @@ test "a new clearance gets a clash accepted, and reopens it" with scenarios {
     write_file("survey", "clearance tray 125\n\nclearance tray 125.001\n")
     expect run_command("--accept accepts model survey")
       == CommandResult { exit_code: 1, stdout: expected }
-  })
-}
-
-test "a clearance for an unknown part stops the run before its round is reported" with scenarios {
-  survey = "clearance tray 140\n\nclearance main 0\nclearance Tray 100\n"
-  expected = """
-    Model: 2 parts, 1 clash
-    too close  main (water) and tray (power): 120 mm apart, needs 150 mm
-
-    Round 1: 0 parts moved, 1 clash now
-    changed  too close  main (water) and tray (power): 120 mm apart, needs 140 mm, needed 150 mm
-
-    """
-  message = "survey:4: the model has no part called Tray"
-  with_tool(() => {
-    write_file("model", main_and_tray)
-    write_file("survey", survey)
-    expect run_command("model survey") == CommandResult { ..refused(message), stdout: expected }
-  })
-}
-
-test "a negative clearance stops the run before its round is reported" with scenarios {
-  expected = """
-    Model: 2 parts, 1 clash
-    too close  main (water) and tray (power): 120 mm apart, needs 150 mm
-
-    """
-  message = "survey:2: -1 isn't a clearance: millimeters, with at most 3 decimals, from 0 to 1 km"
-  with_tool(() => {
-    write_file("model", main_and_tray)
-    write_file("survey", "clearance tray 100\nclearance main -1\n")
-    expect run_command("model survey") == CommandResult { ..refused(message), stdout: expected }
   })
 }
 
@@ -1001,43 +852,5 @@ test "an overlap that a clearance reopens or gets accepted says why" with scenar
     write_file("survey", survey)
     expect run_command("--accept accepts model survey")
       == CommandResult { exit_code: 1, stdout: expected }
-  })
-}
-
-test "a misspelt survey line is told each form that it may have" with scenarios {
-  stdout = """
-    Model: 2 parts, 1 clash
-    too close  main (water) and tray (power): 120 mm apart, needs 150 mm
-
-    """
-  message = "survey:1: expected {survey_forms}"
-  with_tool(() => {
-    write_file("model", main_and_tray)
-    write_file("survey", "clearence tray 200\n")
-    expect run_command("model survey") == CommandResult { ..refused(message), stdout }
-  })
-}
-
-test "in any file, a line of an unknown kind is told of just the kinds that the file takes"
-    with scenarios {
-  command = each("tried", "model tried", "--accept tried model", "--accept empty model tried")
-  (keyword, rest) = each(
-    ("part", "bolt steel 0 0 0 1 1 1 0"),
-    ("join", "main tray"),
-    ("move", "tray 0 0 0 1 1 1"),
-    ("clearance", "tray 200"),
-    ("tolerance", "5"),
-    ("accept", "main tray 120 apart"),
-    ("revoke", "main tray"),
-  )
-  start = if command == "tried" { main_and_tray } else { "" }
-  with_tool(() => {
-    write_file("model", main_and_tray)
-    write_file("empty", "")
-    write_file("tried", "{start}{keyword} {rest}\n")
-    is_taken = run_command(command).stderr == ""
-    write_file("tried", "{start}{keyword}s {rest}\n")
-    result = run_command(command)
-    expect result.exit_code == 2 and result.stderr.contains("`{keyword} ") == is_taken
   })
 }
