@@ -53,6 +53,27 @@ test "an accept file can't correct a clearance" with scenarios {
   expect site.run("--accept accepts model") == refused(message)
 }
 
+test "an unknown trade is named before a later file that's missing" with scenarios {
+  site = Site {
+    model: main_and_tray,
+    others: [
+      ("site", "# Laser scan\ntolerance 5"),
+      ("empty", ""),
+      ("trades", "tolerance water gas 10\ntolerance water power 0\n"),
+    ],
+  }
+
+  expect site.run("--accept site --accept empty --accept trades --accept missing model")
+    == refused("trades:1: the model has no trade called gas")
+}
+
+test "a bad model is named before a bad accept file" with scenarios {
+  model = "{main_and_tray}# The return\npart main water 0 500 2400 12000 600 2500 50\n"
+  site = Site { model, accepts: "tolerance five\n" }
+  expect site.run("--accept accepts model")
+    == refused("model:4: there's already a part called main")
+}
+
 test "a bad or missing accept file is named, though a good one follows it" with scenarios {
   site = Site {
     model: main_and_tray,

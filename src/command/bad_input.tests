@@ -117,6 +117,33 @@ test "a bad line in a survey stops the run before its round's sign-offs count" w
     == CommandResult { ..refused("standard input:2: {message}"), stdout }
 }
 
+test "of a survey's bad lines of several kinds, the first is named" with scenarios {
+  survey = """
+    accept main tray 120 apart
+
+    move tray 0 900 2400 12000 1200 2460
+    revoke main trey
+
+    clearance mian 60
+
+    move dcut 0 0 0 1 1 1
+
+    nonsense
+
+    """
+  stdout = """
+    Model: 2 parts, 1 clash, 1 open
+    too close  main (water) and tray (power): 120 mm apart, needs 150 mm
+
+    Round 1: 0 parts moved, 1 clash now, 0 open
+    accepted too close  main (water) and tray (power): 120 mm apart, needs 150 mm
+
+    """
+  site = Site { model: main_and_tray, survey, accepts: "" }
+  expect site.run("--accept accepts model survey")
+    == CommandResult { ..refused("survey:4: the model has no part called trey"), stdout }
+}
+
 test "without --accept, a survey can't sign off" with scenarios {
   model = "part beam steel 0 0 0 1000 500 500 0\npart duct air 960 0 0 2000 500 500 0\n"
   survey = """

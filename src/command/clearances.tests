@@ -71,6 +71,35 @@ test "a round's later clearance stands, and the larger of a pair's still applies
   expect site.run("model survey") == CommandResult { exit_code: 1, stdout: expected }
 }
 
+test "an overlap's line doesn't tell of a new clearance" with scenarios {
+  model = "part beam steel 0 0 0 1000 500 500 0\npart duct air 960 0 0 2000 500 500 25\n"
+  input = """
+    clearance duct 60
+
+    clearance duct 10
+    move duct 970 0 0 2000 500 500
+
+    clearance duct 40
+    move duct 1040 0 0 2000 500 500
+
+    """
+  expected = """
+    Model: 2 parts, 1 clash
+    overlap    beam (steel) and duct (air): 40 mm deep
+
+    Round 1: 0 parts moved, 1 clash now
+
+    Round 2: 1 part moved, 1 clash now
+    changed  overlap    beam (steel) and duct (air): 30 mm deep, was 40 mm deep
+
+    Round 3: 1 part moved, 0 clashes now
+    cleared  overlap    beam (steel) and duct (air): 30 mm deep
+
+    """
+  site = Site { model }
+  expect site.run("model -", input: input) == CommandResult { stdout: expected }
+}
+
 test "--full puts a corrected clash in its new place, and the clearance lasts into the next survey"
     with scenarios {
   model = """

@@ -29,6 +29,31 @@ test "overlaps come first, then the most missing room, and ties in the model's o
   expect site.run("model") == CommandResult { exit_code: 1, stdout: expected }
 }
 
+test "parts may touch, have no thickness, or be too close along a diagonal" with scenarios {
+  model = """
+    part wall concrete 0 0 0 200 6000 3000 0
+    part skirting timber 200 0 0 220 1000 100 0
+    part sleeve water -50 2000 1000 250 2100 1100 0
+    part membrane sealing 100 3000 0 100 4000 3000 0
+    part valve water 230 6040 3120 300 6100 3200 150
+    part gauge water 210 -50 3010 260 -10 3050 20
+    part riser water 250 5000 0 350 5100 2000 50
+    part flue air 260 4500 0 400 4700 2000 80
+
+    """
+  expected = """
+    Model: 8 parts, 5 clashes
+    overlap    wall (concrete) and sleeve (water): 250 mm deep
+    overlap    wall (concrete) and membrane (sealing): 100 mm deep
+    too close  wall (concrete) and valve (water): 130 mm apart, needs 150 mm
+    too close  wall (concrete) and flue (air): 60 mm apart, needs 80 mm
+    too close  wall (concrete) and gauge (water): 17.32 mm apart, needs 20 mm
+
+    """
+  site = Site { model }
+  expect site.run("model") == CommandResult { exit_code: 1, stdout: expected }
+}
+
 test "a model with no clash exits with 0" with scenarios {
   site = Site { others: [("empty", ""), ("one", "part a t 0 0 0 1 1 1 5")] }
   expect site.run("empty") == CommandResult { stdout: "Model: 0 parts, 0 clashes\n" }

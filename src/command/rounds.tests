@@ -32,6 +32,49 @@ test "a part's last measurement stands, and an empty round isn't reported" with 
     == "{plant_room_list}\nRound 1: 0 parts moved, 2 clashes now\n"
 }
 
+test "a join may come first or twice, and lasts through a move into its partner" with scenarios {
+  model = """
+    join bolt beam
+    join hanger bolt
+    part beam steel 0 0 3000 40000 300 3600 0
+    part bolt steel 39000 140 2960 39020 160 3040 0
+    part hanger fixings 38990 100 2500 39030 200 3002 0
+    join beam bolt
+
+    """
+  survey = "move bolt 39000 140 3200 39020 160 3280\nmove hanger 38990 100 2500 39030 200 3000\n"
+  expected = """
+    Model: 3 parts, 1 clash
+    overlap    beam (steel) and hanger (fixings): 2 mm deep
+
+    Round 1: 2 parts moved, 0 clashes now
+    cleared  overlap    beam (steel) and hanger (fixings): 2 mm deep
+
+    """
+  site = Site { model, survey }
+  expect site.run("model survey") == CommandResult { stdout: expected }
+}
+
+test "untidy files are read as tidy ones are" with scenarios {
+  model = "\u{feff}# Exported\r\npart\tmain#1  water 0 7e2 2400 1.2e4 800.0000 2500 50\r\n\r\n"
+    + "  part bøyle power 0 920.5 2400 12000 1220 2460 150"
+  survey = "\r\n\r\nmove bøyle 0 0 0 1 1 1\r\n# Measured again\r\n"
+    + "move\tbøyle 0 920.5 2400 12000 1220 2460\r\n \r\n# Nothing on Tuesday\r\n\r\n"
+    + "move main#1 0 700 2400 12000 825 2500"
+  expected = """
+    Model: 2 parts, 1 clash
+    too close  main#1 (water) and bøyle (power): 120.5 mm apart, needs 150 mm
+
+    Round 1: 0 parts moved, 1 clash now
+
+    Round 2: 1 part moved, 1 clash now
+    changed  too close  main#1 (water) and bøyle (power): 95.5 mm apart, needs 150 mm, was 120.5 mm apart
+
+    """
+  site = Site { model, survey }
+  expect site.run("--all model survey") == CommandResult { exit_code: 1, stdout: expected }
+}
+
 test "each round is answered as it arrives" with scenarios {
   example.with_tool(() => {
     process = start_command("model -")
