@@ -112,6 +112,27 @@ fn Finder.recheck_all(edit self, rounds: [Round]) -> List<Recheck> {
   stages.flat_map(stage => @recheck(stage))
 }
 
+// Cuts a survey into batches as the command does. `handle` has to start each one.
+fn Finder.each_batch(edit self, rounds: [Round], handle: fn(edit Finder, [Round])) {
+  var left = rounds
+  while not left.is_empty() {
+    count = @batch_size(left)
+    handle(edit self, left[..count])
+    left = left[count..]
+  }
+}
+
+// Returns the rounds' changes as they were handed over, a stage at a time.
+fn follow_survey(edit finder: Finder, rounds: [Round]) -> List<List<Recheck>> {
+  var handed = List<List<Recheck>>()
+  finder.each_batch(rounds, (edit ready, batch) => {
+    stages = ready.start_batch(batch, () => {})
+    for stage in stages { handed.push(ready.recheck(stage)) }
+  })
+
+  handed
+}
+
 // Returns a round of that many measurements, with how many parts it moves and what it changes. Half
 // of the rounds may also give some clearances.
 fn any_round(
@@ -170,7 +191,7 @@ test "two bolts that creep together are caught, and so is one that comes back" {
 
   steps = List.filled_by(240_000 / step, round => {
     index = round % 2
-    (index, if (index == 0) == (round < 120_000 / step) { step } else { -step })
+    Step { index, shift: if (index == 0) == (round < 120_000 / step) { step } else { -step } }
   })
 
   expect follow_steps(building, 0, steps, is_batched).any(changes => not changes.is_empty())
@@ -190,22 +211,32 @@ test "a beam that moves finds a bolt that didn't" {
     == [(1, [:cleared(clash)])]
 }
 
+// A round that shifts one part, and may also give it a clearance.
+data Step { index: Int, shift: Int, clearance: Clearance? = none }
+
 // Moves parts along an axis, one in each round, and expects what comparing every pair would give.
 // Returns each round's changes.
 fn follow_steps(
   take building: Building,
   axis: Int,
-  steps: [(Int, Int)],
+  steps: [Step],
   is_batched: Bool,
 ) -> List<List<PlainChange>> {
   var finder = check(reading.read_model(building.model_file())).0
   var expected = List<List<PlainChange>>(), rounds = List<Round>()
-  for (index, shift) in steps {
-    before = building.clashes()
-    building.parts[index].low[axis] += shift
-    building.parts[index].high[axis] += shift
+  for Step { index, shift, clearance } in steps {
+    (before, id) = (building.clashes(), PartId(index))
+    edit part = building.parts[index]
+    part.low[axis] += shift
+    part.high[axis] += shift
+    var clearances = List<(PartId, Clearance)>()
+    if clearance is some(given) {
+      part.clearance = given
+      clearances.push((id, given))
+    }
+
+    rounds.push(reading.round_of([(id, bounds_of(part))], clearances: clearances))
     expected.push(plain_changes(before, building.clashes()))
-    rounds.push(reading.round_of([(PartId(index), bounds_of(building.parts[index]))]))
   }
 
   found = rounds.chunks(if is_batched { rounds.size } else { 1 })
@@ -215,9 +246,21 @@ fn follow_steps(
   expected
 }
 
-// A cube of 100 mm has a margin of 16 mm.
+// Two cubes of 100 mm, which each have a margin of 16 mm, start with that much room to spare. The
+// first needs the clearance.
+fn expect_clash_at_last_step(axis: Int, clearance: Int, room: Int, steps: [Step]) {
+  near = PlainPart { low: [0; 3], high: [100_000; 3], clearance }
+  var far = PlainPart { ..near, clearance: 0 }
+  far.low[axis] += 100_000 + clearance + room
+  far.high[axis] += 100_000 + clearance + room
+  building = Building { parts: [near, far], joins: [], size_bits: 20 }
+  changes = follow_steps(building, axis, steps, each(false, true))
+  expect changes.map(of_step => of_step.size) == List.filled(steps.size - 1, 0) + [1]
+  expect changes[steps.size - 1][0] is (none, some(_))
+}
+
 test "cubes that use up their margins to the micrometer are caught" {
-  (axis, clearance, is_batched) = (each(0..3), each(0, 5000), each(false, true))
+  (axis, clearance) = (each(0..3), each(0, 5000))
   (room, steps): (Int, List<(Int, Int)>) = each(
     (31_999, [(0, 16_000), (1, -16_000)]),
     (32_000, [(0, 16_000), (1, -16_001)]),
@@ -227,19 +270,13 @@ test "cubes that use up their margins to the micrometer are caught" {
     (131_999, [(0, 100_000), (0, 16_000), (1, -16_000)]),
     (132_000, [(0, 100_000), (1, -16_000), (0, 8000), (0, 8001)]),
   )
-  near = PlainPart { low: [0; 3], high: [100_000; 3], clearance }
-  var far = PlainPart { ..near, clearance: 0 }
-  far.low[axis] += 100_000 + clearance + room
-  far.high[axis] += 100_000 + clearance + room
-  building = Building { parts: [near, far], joins: [], size_bits: 20 }
-  expect follow_steps(building, axis, steps, is_batched).map(changes => changes.size)
-    == List.filled(steps.size - 1, 0) + [1]
+  moves = steps.map(((index, shift)) => Step { index, shift })
+  expect_clash_at_last_step(axis, clearance, room, moves)
 }
 
-// A step gives a part's shift and its clearance, and only the last makes a clash.
+// A step gives a part's shift and its clearance.
 test "a clearance that grows uses up a margin to the micrometer, along with any move" {
-  is_batched = each(false, true)
-  (room, steps): (Int, List<(PartId, Int, Clearance)>) = each(
+  (room, steps): (Int, List<(Int, Int, Clearance)>) = each(
     (31_999, [(0, 0, 16_000), (1, -16_000, 0)]),
     (32_000, [(0, 0, 16_001), (1, -16_000, 0)]),
     (32_000, [(1, -16_000, 0), (0, 0, 8000), (0, 0, 16_000), (0, 0, 16_001)]),
@@ -249,31 +286,8 @@ test "a clearance that grows uses up a margin to the micrometer, along with any 
     // Less of its own clearance makes no room if the other's is larger.
     (62_000, [(1, 0, 30_000), (0, 0, 30_000), (1, -16_000, 30_000), (0, 16_001, 0)]),
   )
-  var building = Building {
-    parts: [0, 100_000 + room].map(x => PlainPart {
-      low: [x, 0, 0],
-      high: [x + 100_000, 100_000, 100_000],
-      clearance: 0,
-    }),
-    joins: [],
-    size_bits: 20,
-  }
-
-  var finder = check(reading.read_model(building.model_file())).0
-  rounds = steps.map(((index, shift, clearance)) => {
-    edit part = building.parts[index]
-    part.low[0] += shift
-    part.high[0] += shift
-    part.clearance = clearance
-    reading.round_of([(index, bounds_of(part))], clearances: [(index, clearance)])
-  })
-
-  found = rounds.chunks(if is_batched { rounds.size } else { 1 })
-    .map(batch => finder.recheck_all(batch))
-    .flatten()
-  expect building.clashes().size == 1
-  expect found.map(one => one.changes.map(as_plain_change))
-    == List.filled(steps.size - 1, List<PlainChange>()) + [plain_changes([], building.clashes())]
+  corrections = steps.map(((index, shift, clearance)) => Step { index, shift, clearance })
+  expect_clash_at_last_step(0, 0, room, corrections)
 }
 
 fn box_at(x: Int, z: Int, length: Int) -> Bounds {
@@ -301,13 +315,11 @@ test "a beam that strays next to many bolts finds them all when it settles on th
 test "a part that strays again and again leaves no trail" {
   var finder = check(reading.read_model("part a t 0 0 0 10 10 10 0")).0
   rounds = List.filled_by(1000, n => reading.round_of([(0, box_at(100_000 * (n + 1), 0, 10_000))]))
-  var left = rounds[..], sizes = List<Int>()
-  while not left.is_empty() {
-    count = finder.batch_size(left)
-    _ = finder.recheck_all(left[..count])
-    left = left[count..]
-    sizes.push(count)
-  }
+  var sizes = List<Int>()
+  finder.each_batch(rounds, (edit ready, batch) => {
+    _ = ready.recheck_all(batch)
+    sizes.push(batch.size)
+  })
 
   // The places that it left in one batch are cleared as the next starts.
   _ = finder.recheck_all([])
@@ -328,19 +340,6 @@ test "a batch ends once it has too many repeats, however large the last one was"
   round =
     reading.round_of(List.filled_by(part_count, n => (PartId(n), box_at(n * 1_000_000, 1, 10_000))))
   expect finder.batch_size(List.filled(256, round)) == size
-}
-
-// Follows a survey as main does, and returns the rounds' changes as they were handed over.
-fn follow_survey(edit finder: Finder, rounds: [Round]) -> List<List<Recheck>> {
-  var left = rounds, handed = List<List<Recheck>>()
-  while not left.is_empty() {
-    count = finder.batch_size(left)
-    stages = finder.start_batch(left[..count], () => {})
-    for stage in stages { handed.push(finder.recheck(stage)) }
-    left = left[count..]
-  }
-
-  handed
 }
 
 fn change_count(rechecks: [Recheck]) -> Int { rechecks.sum(one => one.changes.size) }
@@ -487,15 +486,13 @@ test "no batch takes many more steps than its rounds would alone" {
     }
   }
 
-  var apart = copy finder, left = rounds[..]
-  while not left.is_empty() {
-    batch = left[..finder.batch_size(left)]
+  var apart = copy finder
+  finder.each_batch(rounds, (edit together, batch) => {
     var steps_alone = 0
     for round in batch { steps_alone += apart.steps_for([round]) }
 
     // A thousand steps take about as long as it would to start a round alone.
-    expect finder.steps_for(batch)
+    expect together.steps_for(batch)
       <= 4 * steps_alone + 1000 * batch.sum(round => round.most_changed())
-    left = left[batch.size..]
-  }
+  })
 }
