@@ -2,6 +2,7 @@
 # Accepts clashes on a site of two million parts, with 100,000 sign-offs and a few more in each of
 # 10,000 rounds. Judging every clash again in each round would take minutes.
 set -eu
+. "$(dirname "$0")/helpers.sh"
 
 # A million pairs of cubes, in 40 trades. The first 200,000 pairs are 20 mm deep, and the next 50,000
 # are 5 mm deep, which is within tolerance unless the trades are t0 and t1. The others don't touch.
@@ -34,21 +35,13 @@ BEGIN {
   }
 }' > survey
 
-expect_exit() {
-  expected_code=$1
-  shift
-  code=0
-  timeout 60 "$PROGRAM" "$@" > report 2> err || code=$?
-  [ "$code" = "$expected_code" ] || { echo "$*: exit code $code: $(cat err)"; exit 1; }
-}
-
-expect_exit 1 --accept accepts model survey
+expect_exit 1 --accept accepts model survey > report
 tr -d , < report | cmp - expected
 
 # A bad line is named by its number, however many pieces of the file come before it.
 for line in 'tolerance t0 t40 1' 'revoke a0 c0'; do
   echo "$line" | cat accepts - accepts > bad
-  expect_exit 2 --accept bad model
+  expect_exit 2 --accept bad model > report
   grep -q '^clash-finder: bad:100003: the model has no' err
   [ ! -s report ]
 done
@@ -57,7 +50,7 @@ done
 head -n 2 model > pair
 echo 'tolerance 0' > accepts
 awk 'BEGIN { for (n = 0; n < 500000; n++) print "revoke a0 b0\naccept a0 b0 20 deep" }' > survey
-expect_exit 0 --accept accepts pair survey
+expect_exit 0 --accept accepts pair survey > report
 cmp report - <<END
 Model: 2 parts, 1 clash, 1 open
 overlap    a0 (t0) and b0 (t1): 20 mm deep

@@ -2,12 +2,7 @@
 # Corrects clearances on a site of a million parts. Checking it all again in each round would take
 # many minutes.
 set -eu
-
-expect_exit() {
-  code=0
-  timeout 60 "$PROGRAM" model survey > report 2> err || code=$?
-  [ "$code" = "$1" ] || { echo "expected exit code $1, but got $code: $(cat err)"; exit 1; }
-}
+. "$(dirname "$0")/helpers.sh"
 
 # Half a million pairs of cubes, each 50 mm apart.
 awk 'function corners(p, from,   x, y) {
@@ -48,12 +43,12 @@ BEGIN {
     print (n > 1 ? "changed  " clash(0, 50 + n) " needed " 49 + n " mm" : "new      " clash(0, 51)) > "expected"
   }
 }' > survey
-expect_exit 1
+expect_exit 1 model survey > report
 tr -d , < report | cmp - expected
 
 # A bad line is named by its number, however many pieces of the file come before it.
 number=$(($(wc -l < survey) + 1))
 printf 'clearance c0 5\n\nclearance a0 0\n' >> survey
-expect_exit 2
+expect_exit 2 model survey > report
 grep -q "^clash-finder: survey:$number: the model has no part called c0" err
 tr -d , < report | cmp - expected

@@ -2,6 +2,7 @@
 # Checks a model of a million parts whose clashes are known, and then 20,000 rounds of measurements.
 # Comparing every pair, or checking everything again in each round, would take hours.
 set -eu
+. "$(dirname "$0")/helpers.sh"
 
 # 10,000 beams of 40 m, each with 99 bolts on top that need 5 mm. The first bolt is sunk in its beam
 # and joined to it, the second is sunk but not joined, the third is 4 mm above, and the rest 5 mm.
@@ -40,9 +41,8 @@ expect_count 1 '^Round 20000: 1 part moved, 0 clashes now$'
 expect_refusal() {
   message=$1
   shift
-  code=0
-  "$PROGRAM" "$@" > out 2> err || code=$?
-  [ "$code $(cat err)" = "2 clash-finder: $message" ] || { echo "$code $(cat err)"; exit 1; }
+  expect_exit 2 "$@" > out
+  [ "$(cat err)" = "clash-finder: $message" ] || { cat err; exit 1; }
 }
 
 awk '{ print } NR == 1000000 { print "join beam0 nut" }' model > bad

@@ -1,17 +1,7 @@
 #!/bin/sh
 # Tests the output and exit codes of the built program, $PROGRAM. It runs in an empty folder.
 set -eu
-
-expect_exit() {
-  expected_code=$1
-  shift
-  code=0
-  "$@" 2> err || code=$?
-  if [ "$code" != "$expected_code" ]; then
-    echo "$*: expected exit code $expected_code, but got $code: $(cat err)" >&2
-    exit 1
-  fi
-}
+. "$(dirname "$0")/helpers.sh"
 
 cat > model <<END
 part beam steel 0 0 0 40000 300 600 0
@@ -21,14 +11,14 @@ cat > expected <<END
 Model: 2 parts, 1 clash
 overlap    beam (steel) and bolt (steel): 5 mm deep
 END
-expect_exit 1 "$PROGRAM" model > out
+expect_exit 1 model > out
 diff expected out
 
-expect_exit 2 "$PROGRAM" missing
+expect_exit 2 missing
 grep -q 'no such file or folder' err
 
 if [ -w /dev/full ]; then
-  expect_exit 3 "$PROGRAM" model > /dev/full
+  expect_exit 3 model > /dev/full
 fi
 
 # A round is answered while the pipe that it came through is still open.
