@@ -13,7 +13,7 @@ import ./model { Model, Pair, PartId }
 import ./moves
 import ./roll { Roll }
 import ./shapes { zone_of }
-import ./survey { Round }
+import ./survey_round { Round }
 import ./watch { Limits, Sightings, Watch }
 
 const blocks_per_job = 256

@@ -17,7 +17,8 @@ import ./model { Model }
 import ./model_file { ModelReader }
 import ./report { Counts }
 import ./review
-import ./survey { Round, Survey }
+import ./survey { Survey }
+import ./survey_round { Round }
 
 // A long list is worded and written this much at a time.
 const lines_per_write = 1 << 14

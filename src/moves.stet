@@ -5,7 +5,7 @@ import ./geometry { Shape }
 import ./history { History, max_rounds }
 import ./model { PartId }
 import ./shapes { Packed, Shapes, Unpacked, place_in_zone, zone_of }
-import ./survey { Round, shape_after }
+import ./survey_round { Round, shape_after }
 
 // How many parts' records are asked for ahead of their use.
 const prefetch_distance = 32

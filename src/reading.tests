@@ -6,7 +6,7 @@ import ./labels { Labels }
 import ./model { Model, PartId }
 import ./model_file { ModelReader }
 import ./pieces
-import ./survey { Round }
+import ./survey_round { Round }
 
 pub fn read_labeled(
   file: [u8],

@@ -92,7 +92,7 @@ pub spec fn clash_after(start: Model, rounds: [Round], count: Int, pair: Pair) -
 }
 
 pub spec fn shape_after(start: Model, rounds: [Round], count: Int, part: PartId) -> Shape {
-  survey.shape_after(rounds, count, part, start.shapes.at(part))
+  survey_round.shape_after(rounds, count, part, start.shapes.at(part))
 }
 
 // Whether each of the two is on the other's watch list.

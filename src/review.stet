@@ -9,7 +9,7 @@ import ./clashes { Change, Recheck, Verdicts }
 import ./finder { Finder, Stage, change_in, shape_after, verdicts_in }
 import ./geometry { Severity }
 import ./model { Model, Pair }
-import ./survey { Round }
+import ./survey_round { Round }
 
 // Makes a stage's decisions, and returns how each of its rounds changed the open clashes. The stage
 // is one of the finder's last batch, and `found` is its recheck.

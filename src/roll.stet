@@ -1,6 +1,6 @@
 // Which round last named each part, so that a batch's repeats can be counted before it's made.
 import ./model { PartId }
-import ./survey { Round }
+import ./survey_round { Round }
 
 // The rounds' numbers wrap, so a part that was named long ago may be taken for a repeat. That only
 // makes a batch shorter.

@@ -1,5 +1,5 @@
 import random
-import ./acceptance { Gap }
+import ./acceptance { Decision, Gap }
 import ./model { Pair }
 import ./plain_files
 import ./reading
