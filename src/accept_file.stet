@@ -1,71 +1,16 @@
 // Reads the tolerances and sign-offs that --accept names. The files' pieces are parsed apart, and
 // then put together in order.
 import parallel
-import ./acceptance { Acceptance, Decision, Gap, Tolerances, TradeId }
+import ./acceptance { Acceptance, Decision, Tolerances, TradeId }
+import ./decision_lines { PendingDecisions }
 import ./geometry { Clearance }
-import ./labels { Labels, Word }
+import ./labels { Labels }
 import ./lines { BadLine, Problem }
-import ./lists
-import ./model { Pair, PartId }
+import ./model { PartId }
 import ./pieces { Piece }
 import ./shapes { Shapes }
 
-pub const decision_forms = "`accept NAME NAME MM apart|deep` or `revoke NAME NAME`"
-const line_forms = "`tolerance [TRADE TRADE] MM`, {decision_forms}"
-
-// Decisions whose parts haven't been looked up, since that's quicker to do for many together.
-pub type NamedDecisions {
-  // Two for each decision, end to end.
-  text: List<u8> = [],
-  names: List<Word> = [],
-  pub readonly gaps: List<Gap?> = [],
-  line_numbers: List<Int> = [],
-}
-
-pub fn NamedDecisions.new() -> NamedDecisions { NamedDecisions {} }
-
-// Returns false if the words aren't in either of a decision's forms.
-pub fn NamedDecisions.add(edit self, words: [Str], line_number: Int) -> Bool {
-  gap: Gap? = match words {
-    ["accept", _, _, length, "apart"] => lines.allowance(length)
-    ["accept", _, _, length, "deep"] => -lines.allowance(length)
-    ["revoke", _, _] => none
-    else => return false
-  }
-
-  for name in words[1..3] {
-    @names.push(Word { start: @text.size, end: @text.size + name.size })
-    @text.extend(name)
-  }
-
-  @gaps.push(gap)
-  @line_numbers.push(line_number)
-  true
-}
-
-// Returns the decisions up to the first that doesn't name two parts, and what's wrong with that.
-pub fn NamedDecisions.resolve(self, known: Labels) -> (List<Decision>, BadLine?) {
-  parts = known.find_all(@text, @names)
-  var decisions = lists.with_room<Decision>(@gaps.size)
-  for k, gap in @gaps {
-    (a, b) = (parts[2 * k], parts[2 * k + 1])
-    if a == b or max(a, b) == labels.unknown {
-      word = @names[if a == labels.unknown { 2 * k } else { 2 * k + 1 }]
-      name = @text[word.start..word.end].utf8_lossy()
-      problem: Problem = if max(a, b) == labels.unknown {
-        :unknown_part(name)
-      } else {
-        :paired_with_itself(name)
-      }
-
-      return (decisions, BadLine { number: @line_numbers[k], problem })
-    }
-
-    decisions.push(Decision { pair: Pair.of_parts(a, b), gap })
-  }
-
-  (decisions, none)
-}
+const line_forms = "`tolerance [TRADE TRADE] MM`, {decision_lines.forms}"
 
 // Its trades are looked for later, since that takes a pass over the model.
 data TradeLine { number: Int, trades: [Text; 2], tolerance: Clearance }
@@ -83,13 +28,13 @@ pub type Parsed {
 pub fn Parsed.new() -> Parsed { Parsed {} }
 
 pub fn parse(known: Labels, piece: Piece) -> Parsed {
-  var parsed = Parsed.new(), named = NamedDecisions.new(), words = List<Str>(), at = piece.start
+  var parsed = Parsed.new(), pending = PendingDecisions.new(), words = List<Str>(), at = piece.start
   while at < piece.end and parsed.problem is none {
     parsed.line_count += 1
     end = pieces.line_end(piece.bytes, at)
     {
       lines.split(piece.bytes[at..end], edit words)
-      if not named.add(words, parsed.line_count) { parsed.add_other_line(words) }
+      if not pending.add(words, parsed.line_count) { parsed.add_other_line(words) }
     } catch problem {
       parsed.problem = problem
     }
@@ -97,7 +42,7 @@ pub fn parse(known: Labels, piece: Piece) -> Parsed {
     at = end
   }
 
-  (decisions, bad) = named.resolve(known)
+  (decisions, bad) = pending.look_up(known)
   parsed.decisions = decisions
   if bad is some(line) {
     parsed.trade_lines.retain(earlier => earlier.number < line.number)

@@ -1,5 +1,6 @@
 import random
 import ./clashes { Clash }
+import ./model { Pair }
 import ./plain_files
 import ./reading
 

@@ -2,8 +2,6 @@
 // in which they can be wrong.
 import ./geometry { Bounds, Clearance, Coordinate, Extent }
 
-import ./labels { Word }
-
 // Its units are micrometers.
 pub type Millimeters = Decimal(3)
 
@@ -56,15 +54,6 @@ pub fn split(line: [u8], edit words: List<Str>) {
   if line.trim_start().starts_with("#") { return }
   text = line.utf8() else fail Problem.not_text
   for word in text.words() { words.push(word) }
-}
-
-// What separates words.
-pub const spaces = ascii_set(" \t\n\r\u{c}")
-
-// Returns the place of the next word after `at`, which has that size.
-pub fn next_word(text: [u8], at: Int, size: Int) -> Word {
-  start = text.skip(at, spaces)
-  Word { start, end: start + size }
 }
 
 // Names and trades are printed as they are, so they mustn't be able to steer a terminal.

@@ -1,10 +1,11 @@
 // Reads site measurements a piece at a time, as they arrive, and gathers them into rounds.
-import ./accept_file { NamedDecisions }
+import ./decision_lines { PendingDecisions }
 import ./geometry { Bounds, Clearance }
-import ./labels { Labels, Word }
+import ./labels { Labels }
 import ./lines { BadLine, Problem }
 import ./lists
 import ./model { PartId }
+import ./pending_names { PendingNames }
 import ./pieces { Piece }
 import ./scan
 import ./survey_round { Round }
@@ -12,7 +13,7 @@ import ./survey_round { Round }
 const move_form = "`move NAME X0 Y0 Z0 X1 Y1 Z1`"
 pub const clearance_form = "`clearance NAME MM`"
 pub const line_forms = "{move_form} or {clearance_form}"
-pub const accepting_line_forms = "{move_form}, {clearance_form}, {accept_file.decision_forms}"
+pub const accepting_line_forms = "{move_form}, {clearance_form}, {decision_lines.forms}"
 const usual_line_size = 64
 
 // What a piece holds, up to its first bad line. The stretch that has that line is never used.
@@ -25,12 +26,12 @@ pub type Parsed {
 }
 
 type Found {
-  names: List<Word>,
+  moved: PendingNames,
   bounds: List<Bounds>,
   // The parts that get new clearances, and those.
-  corrected: List<Word> = [],
+  corrected: PendingNames = PendingNames.new(),
   clearances: List<Clearance> = [],
-  decisions: NamedDecisions = NamedDecisions.new(),
+  decisions: PendingDecisions = PendingDecisions.new(),
   // There's one for each blank line.
   round_ends: List<Position> = [],
 }
@@ -41,7 +42,7 @@ data Position { measurements: Int, clearances: Int, decisions: Int }
 // Unless the run is accepting clashes, a decision is a bad line.
 pub simd fn parse(known: Labels, piece: Piece, is_accepting: Bool) -> Parsed {
   room = (piece.end - piece.start) / usual_line_size
-  var found = Found { names: lists.with_room(room), bounds: lists.with_room(room) }
+  var found = Found { moved: PendingNames.new(room), bounds: lists.with_room(room) }
   var at = piece.start, line_count = 0, problem: Problem? = none
   text = piece.bytes[..]
   while at < piece.end and problem is none {
@@ -51,36 +52,30 @@ pub simd fn parse(known: Labels, piece: Piece, is_accepting: Bool) -> Parsed {
         and scan.has_keyword(line, "move")
         and scan.move_line(line) is some(move) {
       found.bounds.push(move.bounds)
-      found.names.push(Word { start: at + scan.name_start, end: at + move.name_end })
+      found.moved.add(line[scan.name_start..move.name_end], line_count)
       at += move.size
       continue
     }
 
     end = pieces.line_end(text, at)
-    found.add_any_line(known, text, at, end, line_count, is_accepting) catch wrong {
-      problem = wrong
-    }
+    found.add_any_line(text[at..end], line_count, is_accepting) catch wrong { problem = wrong }
 
     at = end
   }
 
-  // The names are quicker to look up together.
-  var parts = known.find_all(text, found.names)
-  if first_unknown(piece, found.names, parts) is some((index, bad)) {
-    parts.truncate(index)
-    found.round_ends.retain(end => end.measurements <= index)
+  (parts, bad_move) = found.moved.look_up(known)
+  if bad_move is some(bad) {
+    found.round_ends.retain(end => end.measurements <= parts.size)
     (line_count, problem) = (bad.number, bad.problem)
   }
 
-  var corrected = known.find_all(text, found.corrected)
-  if first_unknown(piece, found.corrected, corrected) is some((index, bad))
-      and bad.number <= line_count {
-    corrected.truncate(index)
-    found.round_ends.retain(end => end.clearances <= index)
+  (corrected, bad_clearance) = found.corrected.look_up(known)
+  if bad_clearance is some(bad) and bad.number <= line_count {
+    found.round_ends.retain(end => end.clearances <= corrected.size)
     (line_count, problem) = (bad.number, bad.problem)
   }
 
-  (decisions, bad_decision) = found.decisions.resolve(known)
+  (decisions, bad_decision) = found.decisions.look_up(known)
   if bad_decision is some(bad) and bad.number <= line_count {
     found.round_ends.retain(end => end.decisions <= decisions.size)
     (line_count, problem) = (bad.number, bad.problem)
@@ -88,8 +83,8 @@ pub simd fn parse(known: Labels, piece: Piece, is_accepting: Bool) -> Parsed {
 
   var stretches = List<Round>(), start = Position { measurements: 0, clearances: 0, decisions: 0 }
   last = Position {
-    measurements: parts.size,
-    clearances: corrected.size,
+    measurements: min(parts.size, found.bounds.size),
+    clearances: min(corrected.size, found.clearances.size),
     decisions: decisions.size,
   }
 
@@ -110,51 +105,30 @@ pub simd fn parse(known: Labels, piece: Piece, is_accepting: Bool) -> Parsed {
   Parsed { stretches, line_count, problem }
 }
 
-// Returns the place of the first of these names that wasn't found, and its line in the piece.
-fn first_unknown(piece: Piece, names: [Word], parts: [PartId]) -> (Int, BadLine)? {
-  index = try parts.find(labels.unknown)
-  Word { start, end } = names[index]
-  number = piece.count_lines(piece.start, start) + 1
-  (index, BadLine { number, problem: :unknown_part(piece.bytes[start..end].utf8_lossy()) })
-}
-
-fn Found.add_any_line(
-  edit self,
-  known: Labels,
-  text: [u8],
-  start: Int,
-  end: Int,
-  line_number: Int,
-  is_accepting: Bool,
-) {
-  if text[start..end].trim().is_empty() {
+// A name is noted before the lengths are read, since an unknown part is the fault that's told if a
+// line has both.
+fn Found.add_any_line(edit self, line: [u8], line_number: Int, is_accepting: Bool) {
+  if line.trim().is_empty() {
     @round_ends.push(Position {
-      measurements: @names.size,
+      measurements: @bounds.size,
       clearances: @clearances.size,
-      decisions: @decisions.gaps.size,
+      decisions: @decisions.count(),
     })
 
     return
   }
 
   var words = List<Str>()
-  lines.split(text[start..end], edit words)
+  lines.split(line, edit words)
   match words {
     [] => {}
     ["move", name, _, _, _, _, _, _] => {
-      if known.find(name) is none { fail Problem.unknown_part(name) }
+      @moved.add(name, line_number)
       @bounds.push(lines.bounds(words[2..]))
-      @names.push(lines.next_word(text, text.skip(start, lines.spaces) + "move".size, name.size))
     }
     ["clearance", name, length] => {
-      @clearances.push(lines.clearance(length) catch problem {
-        if known.find(name) is none { fail Problem.unknown_part(name) }
-        fail problem
-      })
-
-      @corrected.push(
-        lines.next_word(text, text.skip(start, lines.spaces) + "clearance".size, name.size)
-      )
+      @corrected.add(name, line_number)
+      @clearances.push(lines.clearance(length))
     }
     ["clearance", ..] => fail Problem.wrong_form(clearance_form)
     else => {

@@ -1,7 +1,7 @@
 // Reading one accept file or several, and naming the first fault in them.
 import random
 import server/scenarios { CommandResult }
-import ../accept_file
+import ../decision_lines
 import ../plain { Building }
 import ../plain_accepting { PlainRules }
 import ./sites { Site, example, main_and_tray, refused }
@@ -138,7 +138,7 @@ test "the first fault in any of the accept files is the one that's named" (seed:
   faults: List<(Text, Text)> = [
     ("tolerance t nope 1\n", "the model has no trade called nope"),
     ("revoke p0 nope\n", "the model has no part called nope"),
-    ("nope\n", "expected `tolerance [TRADE TRADE] MM`, {accept_file.decision_forms}"),
+    ("nope\n", "expected `tolerance [TRADE TRADE] MM`, {decision_lines.forms}"),
   ]
   for k in reverse 0..files.size {
     for at in reverse 0..files[k].size + 1 {

@@ -51,6 +51,8 @@ test "a missing survey is an error" with scenarios {
 test "a bad measurement stops the run before its round is reported" with scenarios {
   (line, message) = each(
     ("move dcut 0 0 0 1 1 1", "the model has no part called dcut"),
+    ("move dcut 2 0 0 1 1 1", "the model has no part called dcut"),
+    ("clearance dcut -1", "the model has no part called dcut"),
     ("move duct 0 0 0 1 1", "expected {survey_forms}"),
     ("join duct main", "expected {survey_forms}"),
     ("clearance duct", "expected `clearance NAME MM`"),
