@@ -1,4 +1,5 @@
 // Reads site measurements a piece at a time, as they arrive, and gathers them into rounds.
+import ./acceptance { Decision }
 import ./decision_lines { PendingDecisions }
 import ./geometry { Bounds, Clearance }
 import ./labels { Labels }
@@ -16,125 +17,133 @@ pub const line_forms = "{move_form} or {clearance_form}"
 pub const accepting_line_forms = "{move_form}, {clearance_form}, {decision_lines.forms}"
 const usual_line_size = 64
 
-// What a piece holds, up to its first bad line. The stretch that has that line is never used.
+// What a piece holds, up to its first bad line.
 pub type Parsed {
-  // There's a blank line between each of these and the next.
-  stretches: List<Round>,
-  line_count: Int,
-  // What's wrong with the last line that was counted.
-  problem: Problem?,
+  // A blank line ends each of these. The first may have begun in an earlier piece.
+  ended: List<Round>,
+  rest: Rest,
 }
 
-type Found {
+// What follows those. In here, lines are counted from the start of their piece.
+type Rest = unended(Round, line_count: Int) | bad(BadLine)
+
+// Unless the run is accepting clashes, a decision is a bad line.
+pub fn parse(known: Labels, piece: Piece, is_accepting: Bool) -> Parsed {
+  scanned = scan_lines(piece, is_accepting)
+  (named, bad) = scanned.look_up(known)
+  var ended = List<Round>()
+  var start = Position { line: 0, measurements: 0, clearances: 0, decisions: 0 }
+  for end in scanned.blank_lines {
+    if bad is some(line) and line.number < end.line { break }
+    ended.push(scanned.round_between(start, end, named))
+    start = end
+  }
+
+  if bad is some(line) { return Parsed { ended, rest: :bad(line) } }
+  unended = scanned.round_between(start, scanned.position(), named)
+  Parsed { ended, rest: :unended(unended, scanned.line_count) }
+}
+
+// A piece's lines, up to the first that's bad whatever parts the model has.
+type Scanned {
   moved: PendingNames,
   bounds: List<Bounds>,
-  // The parts that get new clearances, and those.
   corrected: PendingNames = PendingNames.new(),
   clearances: List<Clearance> = [],
   decisions: PendingDecisions = PendingDecisions.new(),
-  // There's one for each blank line.
-  round_ends: List<Position> = [],
+  blank_lines: List<Position> = [],
+  line_count: Int = 0,
+  bad: BadLine? = none,
 }
 
-// How many of each come before some line.
-data Position { measurements: Int, clearances: Int, decisions: Int }
+// A line's number, and how many of each kind there have been by its end.
+data Position { line: Int, measurements: Int, clearances: Int, decisions: Int }
 
-// Unless the run is accepting clashes, a decision is a bad line.
-pub simd fn parse(known: Labels, piece: Piece, is_accepting: Bool) -> Parsed {
+fn Scanned.position(self) -> Position {
+  Position {
+    line: @line_count,
+    measurements: @bounds.size,
+    clearances: @clearances.size,
+    decisions: @decisions.count(),
+  }
+}
+
+simd fn scan_lines(piece: Piece, is_accepting: Bool) -> Scanned {
   room = (piece.end - piece.start) / usual_line_size
-  var found = Found { moved: PendingNames.new(room), bounds: lists.with_room(room) }
-  var at = piece.start, line_count = 0, problem: Problem? = none
+  var scanned = Scanned { moved: PendingNames.new(room), bounds: lists.with_room(room) }
+  var at = piece.start
   text = piece.bytes[..]
-  while at < piece.end and problem is none {
-    line_count += 1
+  while at < piece.end {
+    scanned.line_count += 1
     text.prefetch(at + 512)
     if text.slice(at, at + scan.lookahead) is some(line)
         and scan.has_keyword(line, "move")
         and scan.move_line(line) is some(move) {
-      found.bounds.push(move.bounds)
-      found.moved.add(line[scan.name_start..move.name_end], line_count)
+      scanned.moved.add(line[scan.name_start..move.name_end], scanned.line_count)
+      scanned.bounds.push(move.bounds)
       at += move.size
       continue
     }
 
     end = pieces.line_end(text, at)
-    found.add_any_line(text[at..end], line_count, is_accepting) catch wrong { problem = wrong }
+    scanned.add_any_line(text[at..end], is_accepting) catch problem {
+      scanned.bad = BadLine { number: scanned.line_count, problem }
+      break
+    }
 
     at = end
   }
 
-  (parts, bad_move) = found.moved.look_up(known)
-  if bad_move is some(bad) {
-    found.round_ends.retain(end => end.measurements <= parts.size)
-    (line_count, problem) = (bad.number, bad.problem)
-  }
-
-  (corrected, bad_clearance) = found.corrected.look_up(known)
-  if bad_clearance is some(bad) and bad.number <= line_count {
-    found.round_ends.retain(end => end.clearances <= corrected.size)
-    (line_count, problem) = (bad.number, bad.problem)
-  }
-
-  (decisions, bad_decision) = found.decisions.look_up(known)
-  if bad_decision is some(bad) and bad.number <= line_count {
-    found.round_ends.retain(end => end.decisions <= decisions.size)
-    (line_count, problem) = (bad.number, bad.problem)
-  }
-
-  var stretches = List<Round>(), start = Position { measurements: 0, clearances: 0, decisions: 0 }
-  last = Position {
-    measurements: min(parts.size, found.bounds.size),
-    clearances: min(corrected.size, found.clearances.size),
-    decisions: decisions.size,
-  }
-
-  for end in found.round_ends + [last] {
-    var clearances = Map<PartId, Clearance>()
-    clearances.reserve(end.clearances - start.clearances)
-    for k in start.clearances..end.clearances { clearances[corrected[k]] = found.clearances[k] }
-    stretches.push(Round {
-      parts: copy parts[start.measurements..end.measurements],
-      bounds: copy found.bounds[start.measurements..end.measurements],
-      clearances,
-      decisions: copy decisions[start.decisions..end.decisions],
-    })
-
-    start = end
-  }
-
-  Parsed { stretches, line_count, problem }
+  scanned
 }
 
-// A name is noted before the lengths are read, since an unknown part is the fault that's told if a
-// line has both.
-fn Found.add_any_line(edit self, line: [u8], line_number: Int, is_accepting: Bool) {
-  if line.trim().is_empty() {
-    @round_ends.push(Position {
-      measurements: @bounds.size,
-      clearances: @clearances.size,
-      decisions: @decisions.count(),
-    })
-
-    return
-  }
+// A name is noted before the lengths are read, so that it's looked up even if they're bad.
+fn Scanned.add_any_line(edit self, line: [u8], is_accepting: Bool) {
+  if line.trim().is_empty() { return @blank_lines.push(@position()) }
 
   var words = List<Str>()
   lines.split(line, edit words)
   match words {
     [] => {}
     ["move", name, _, _, _, _, _, _] => {
-      @moved.add(name, line_number)
+      @moved.add(name, @line_count)
       @bounds.push(lines.bounds(words[2..]))
     }
     ["clearance", name, length] => {
-      @corrected.add(name, line_number)
+      @corrected.add(name, @line_count)
       @clearances.push(lines.clearance(length))
     }
     ["clearance", ..] => fail Problem.wrong_form(clearance_form)
     else => {
       if not is_accepting { fail Problem.wrong_form(line_forms) }
-      if not @decisions.add(words, line_number) { fail Problem.wrong_form(accepting_line_forms) }
+      if not @decisions.add(words, @line_count) { fail Problem.wrong_form(accepting_line_forms) }
     }
+  }
+}
+
+// What the scanned lines name. It has all that come before the first bad line.
+data Named { moved: List<PartId>, corrected: List<PartId>, decisions: List<Decision> }
+
+// It also returns the piece's first bad line.
+fn Scanned.look_up(self, known: Labels) -> (Named, BadLine?) {
+  (moved, bad_move) = @moved.look_up(known)
+  (corrected, bad_clearance) = @corrected.look_up(known)
+  (decisions, bad_decision) = @decisions.look_up(known)
+
+  // A tie goes to the earlier of these, so a line's unknown part is told and not its bad length.
+  faults = [bad_move, bad_clearance, bad_decision, @bad].filter_map(fault => fault)
+  (Named { moved, corrected, decisions }, faults.min_by(line => line.number))
+}
+
+fn Scanned.round_between(self, start: Position, end: Position, named: Named) -> Round {
+  var clearances = Map<PartId, Clearance>()
+  clearances.reserve(end.clearances - start.clearances)
+  for k in start.clearances..end.clearances { clearances[named.corrected[k]] = @clearances[k] }
+  Round {
+    parts: copy named.moved[start.measurements..end.measurements],
+    bounds: copy @bounds[start.measurements..end.measurements],
+    clearances,
+    decisions: copy named.decisions[start.decisions..end.decisions],
   }
 }
 
@@ -146,20 +155,29 @@ pub fn Survey.new() -> Survey { Survey { line_count: 0, pending: Round.new() } }
 // Adds the rounds that end in these pieces to `ended`, up to the first bad line, which it returns.
 pub fn Survey.add(edit self, take wave: List<Parsed>, edit ended: List<Round>) -> BadLine? {
   for parsed in take wave {
-    for index, stretch in take parsed.stretches {
-      if index > 0 { @end_round(edit ended) }
-      @pending = if @pending.is_empty() {
-        stretch
-      } else {
-        joined(replace(edit @pending, Round.new()), stretch)
-      }
+    for stretch in take parsed.ended {
+      @extend_round(stretch)
+      @end_round(edit ended)
     }
 
-    @line_count += parsed.line_count
-    if parsed.problem is some(problem) { return BadLine { number: @line_count, problem } }
+    match take parsed.rest {
+      :unended(stretch, line_count) => {
+        @extend_round(stretch)
+        @line_count += line_count
+      }
+      :bad(line) => return BadLine { ..line, number: @line_count + line.number }
+    }
   }
 
   none
+}
+
+fn Survey.extend_round(edit self, take stretch: Round) {
+  @pending = if @pending.is_empty() {
+    stretch
+  } else {
+    joined(replace(edit @pending, Round.new()), stretch)
+  }
 }
 
 fn joined(take first: Round, second: Round) -> Round {

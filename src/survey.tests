@@ -1,5 +1,5 @@
 import random
-import ./acceptance { Decision, Gap }
+import ./acceptance { Gap }
 import ./model { Pair }
 import ./plain_files
 import ./reading
