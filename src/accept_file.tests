@@ -29,7 +29,7 @@ fn allowed_depth(file: Str, a: PartId, b: PartId) -> Int {
 
 fn refusal(file: [u8], piece_size: Int) -> BadLine? {
   (model, known) = reading.read_labeled(model_file())
-  _ = reading.read_acceptance(model, known, file, piece_size) catch bad { return bad }
+  _ = reading.read_acceptance(model, known, file, piece_size) catch fault { return fault.line }
 
   none
 }

@@ -12,8 +12,9 @@ const usual_piece_size = 1 << 18
 const pieces_per_long_wave = 128
 const pieces_per_short_wave = 32
 
-// A survey's rounds are answered as they arrive. An accept file is read as a model is.
-pub type Kind = model | survey
+// A survey is read promptly, so that its rounds can be answered as they arrive. Nothing can be said
+// of any other file until it ends, so those are read in bulk.
+pub type Pace = in_bulk | promptly
 
 // How far a piece is first read past its share of the file, to find the end of its last line.
 const overhang = 1024
@@ -50,15 +51,15 @@ fn Input.of_stream(take reader: io.Reader, piece_size: Size) -> Input {
   Input { source: :stream(reader), piece_size, size, position: 0 }
 }
 
-// Parses the next wave's pieces, or returns none at the end. For a survey, it only waits for a pipe
-// until one line has arrived.
+// Parses the next wave's pieces, or returns none at the end. To read promptly, it only waits for a
+// pipe until one line has arrived.
 pub fn Input.next<R: Copy + Owned>(
   edit self,
-  kind: Kind,
+  pace: Pace,
   parse: pure fn(take Piece) -> R,
 ) -> List<R>? {
   (start, piece_size) = (@position, @piece_size)
-  is_long = kind is :model and @source is :file(_)
+  is_long = pace is :in_bulk and @source is :file(_)
   wave_size = piece_size * if is_long { pieces_per_long_wave } else { pieces_per_short_wave }
   match edit @source {
     :file(file) => {
@@ -69,8 +70,10 @@ pub fn Input.next<R: Copy + Owned>(
       cores.map(shares, from => parse(read_piece(file, size, from, min(from + piece_size, size))))
     }
     :stream(reader) => {
-      size =
-        fill_with_lines(edit reader, if kind is :survey and @size is none { 1 } else { wave_size })
+      size = fill_with_lines(
+        edit reader,
+        if pace is :promptly and @size is none { 1 } else { wave_size },
+      )
       if size == 0 { return none }
       text = reader.buffered()[..size]
       wave = pieces.cut(text[if start == 0 { pieces.mark_size(text) } else { 0 }..], piece_size)

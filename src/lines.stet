@@ -22,7 +22,12 @@ pub type Problem =
 
 pub data BadLine { number: Int, problem: Problem }
 
-pub fn Problem.message(self) -> Text {
+// A bad line, and the name of the file that has it.
+pub data Fault { file: Text, line: BadLine }
+
+pub fn Fault.message(self) -> Text { "{@file}:{@line.number}: {@line.problem.message()}" }
+
+fn Problem.message(self) -> Text {
   match self {
     :not_text => "the line isn't UTF-8 text"
     :lone_carriage_return => "lines have to end in LF or CR LF, and not in CR alone"

@@ -1,20 +1,19 @@
 // clash-finder [--accept FILE]... MODEL [SURVEY...]
 //
-// Only this module and `input` read or write anything.
+// Only `input` reads anything, and only this module writes.
 import cli
 import cores
 import io
 import parallel
 import system
-import ./accept_file
 import ./acceptance { Acceptance }
 import ./clashes { Clash, Recheck }
 import ./finder { Finder, Stage }
 import ./input { Input }
 import ./labels { Labels }
-import ./lines { BadLine }
+import ./lines { Fault }
+import ./loading
 import ./model { Model }
-import ./model_file { ModelReader }
 import ./report { Counts }
 import ./review
 import ./survey { Survey }
@@ -46,67 +45,10 @@ Options is cli.Cli {
   model as "MODEL", surveys as "SURVEY", accept as "--accept FILE"
 }
 
-// Each case holds the message for the user.
-type Failure = bad_input(Text) | lost_output(Text)
-
-fn bad_line(file_name: Str, bad: BadLine) -> Failure {
-  :bad_input("{file_name}:{bad.number}: {bad.problem.message()}")
-}
-
-fn read_model(path: Path) -> (Model, Labels) {
-  {
-    var input = Input.open(path)
-    var reader = ModelReader.new(input.size else 0)
-    while input.next(:model, piece => model_file.parse(reader.trades(), piece)) is some(wave) {
-      reader.add(wave)
-    }
-
-    reader.finish()
-  } catch failure {
-    match failure {
-      io.Error(e) => fail Failure.bad_input(e.unquoted())
-      BadLine(bad) => fail bad_line("{path}", bad)
-    }
-  }
-}
-
-// Reads the files as though their lines were in one, and fails with the first fault among them.
-fn read_acceptance(files: [cli.File], model: Model, labels: Labels) -> Acceptance {
-  var parsed = accept_file.Parsed.new(), lines_before = List<Int>(), unreadable: Text? = none
-  for file in files {
-    lines_before.push(parsed.line_count)
-    is_sound = add_accept_file(edit parsed, file.path(), labels) catch e {
-      unreadable = e.unquoted()
-      false
-    }
-
-    if not is_sound { break }
-  }
-
-  // An unknown trade is only noticed here, and its line comes before a file that couldn't be read.
-  accepting = parsed.finish(labels, model.shapes) catch bad {
-    k = lines_before.partition_point(count => count < bad.number) - 1
-    fail bad_line("{files[k].path()}", BadLine { ..bad, number: bad.number - lines_before[k] })
-  }
-
-  if unreadable is some(message) { fail Failure.bad_input(message) }
-  accepting
-}
-
-// Returns false if it stopped at a bad line.
-fn add_accept_file(edit parsed: accept_file.Parsed, path: Path, labels: Labels) -> Bool {
-  var input = Input.open(path)
-  while input.next(:model, piece => accept_file.parse(labels, piece)) is some(wave) {
-    if not parsed.add(wave) { return false }
-  }
-
-  true
-}
+type LostOutput { reason: Text }
 
 fn print(fill: fn(fn([u8]) fails io.Error) fails io.Error) {
-  io.with_stdout(fill) catch e {
-    fail Failure.lost_output("the output is incomplete: {e.text()}")
-  }
+  io.with_stdout(fill) catch e { fail LostOutput { reason: "{e.text()}" } }
 }
 
 // A whole list. It only has the accepted clashes, among `all`, if they're to be shown.
@@ -191,18 +133,15 @@ fn Inspection.follow(edit self, labels: Labels, path: Path?) {
   var progress = Survey.new(), rounds = List<Round>()
   {
     var input = Input.open(path)
-    while input.next(:survey, piece => survey.parse(labels, piece, is_accepting)) is some(wave) {
+    while input.next(:promptly, piece => survey.parse(labels, piece, is_accepting)) is some(wave) {
       bad = progress.add(wave, edit rounds)
       @answer(labels, rounds.take())
-      if bad is some(line) { fail bad_line(name, line) }
+      if bad is some(line) { fail Fault { file: name, line } }
       if input.size is none { @catch_up(labels) }
     }
   } catch failure {
     @catch_up(labels)
-    match failure {
-      io.Error(e) => fail Failure.bad_input(e.unquoted())
-      Failure(other) => fail other
-    }
+    fail failure
   }
 
   progress.end_round(edit rounds)
@@ -265,11 +204,11 @@ fn Tally.print(edit self, labels: Labels, stage: Outcomes?) {
 
 // Returns how many clashes are left open.
 fn run(options: Options) -> Int {
-  (model, labels) = read_model(options.model.path())
+  (model, labels) = loading.read_model(options.model.path())
   accepting: Acceptance? = if options.accept.is_empty() {
     none
   } else {
-    read_acceptance(options.accept, model, labels)
+    loading.read_acceptance(options.accept.map(file => file.path()), model, labels)
   }
 
   var inspection = Inspection.start(model, labels, accepting, options)
@@ -286,8 +225,9 @@ fn main() -> u8 {
   options = cli.read<Options>("clash-finder") catch e { return cli.report(e) }
   open_count = run(options) catch failure {
     return match failure {
-      :bad_input(message) => complain(2, message)
-      :lost_output(message) => complain(3, message)
+      io.Error(e) => complain(2, e.unquoted())
+      Fault(fault) => complain(2, fault.message())
+      LostOutput(lost) => complain(3, "the output is incomplete: {lost.reason}")
     }
   }
 

@@ -1,5 +1,5 @@
-// Reads text that's in memory, as main reads a file.
-import ./accept_file
+// Reads text that's in memory, as `loading` reads a file.
+import ./accept_file { AcceptReader }
 import ./acceptance { Acceptance, Decision }
 import ./geometry { Bounds, Clearance }
 import ./labels { Labels }
@@ -29,12 +29,16 @@ pub fn read_acceptance(
   file: [u8],
   piece_size: Int = 100,
 ) -> Acceptance {
-  var parsed = accept_file.Parsed.new()
+  var reader = AcceptReader.new()
+  reader.start_file("accepts")
   for wave in pieces.cut(file, piece_size).chunks(3) {
-    if not parsed.add(wave.map(piece => accept_file.parse(known, piece))) { break }
+    reader.add(wave.map(piece => accept_file.parse(known, piece))) catch fault {
+      reader.check_trades(known)
+      fail fault
+    }
   }
 
-  parsed.finish(known, model.shapes)
+  reader.finish(known, model.shapes)
 }
 
 pub fn round_of(
