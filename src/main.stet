@@ -1,26 +1,21 @@
 // clash-finder [--accept FILE]... MODEL [SURVEY...]
 //
-// Only `input` reads anything, and only this module writes.
+// Only `input` reads anything, and only `printer` writes to standard output.
 import cli
 import cores
 import io
-import parallel
 import system
 import ./acceptance { Acceptance }
-import ./clashes { Clash, Recheck }
 import ./finder { Finder, Stage }
 import ./input { Input }
 import ./labels { Labels }
 import ./lines { Fault }
 import ./loading
 import ./model { Model }
-import ./report { Counts }
+import ./printer { LostOutput, Outcomes, Printer, Style }
 import ./review
 import ./survey { Survey }
 import ./survey_round { Round }
-
-// A long list is worded and written this much at a time.
-const lines_per_write = 1 << 14
 
 // Lists the parts of a building that collide or stand too close, worst first, and then what
 // each round of site measurements changes. Exits with 0 if no clash is left open, 1 if any is, 2
@@ -45,56 +40,10 @@ Options is cli.Cli {
   model as "MODEL", surveys as "SURVEY", accept as "--accept FILE"
 }
 
-type LostOutput { reason: Text }
-
-fn print(fill: fn(fn([u8]) fails io.Error) fails io.Error) {
-  io.with_stdout(fill) catch e { fail LostOutput { reason: "{e.text()}" } }
-}
-
-// A whole list. It only has the accepted clashes, among `all`, if they're to be shown.
-type Listing { open: List<Clash>, all: List<Clash>? }
-
-fn Listing.write(self, labels: Labels, add: fn([u8]) fails io.Error) {
-  if @all is some(all) {
-    for some_clashes in clashes.mark_accepted(all, @open).chunks(lines_per_write) {
-      for text in report.marked_list(labels, some_clashes) { add(text) }
-    }
-  } else {
-    for some_clashes in @open.chunks(lines_per_write) {
-      for text in report.list(labels, some_clashes) { add(text) }
-    }
-  }
-}
-
-fn Listing.update(edit self, outcomes: Outcomes, round: Int) {
-  edit open = @open
-  edit all = @all else return outcomes.open[round].apply_to(edit open)
-  _ = parallel.both_complete(
-    () => outcomes.open[round].apply_to(edit open),
-    () => outcomes.of_all(round).apply_to(edit all),
-  )
-}
-
-// What has been reported so far.
-type Tally {
-  counts: Counts,
-  round_count: Int,
-  // It's only kept for --full, since updating it takes a pass over every clash.
-  full_list: Listing?,
-}
-
-// How some rounds changed the open clashes, and all of them. Without --accept every clash is open,
-// and `all` is left out.
-data Outcomes { open: List<Recheck>, all: List<Recheck>? = none }
-
-fn Outcomes.of_all(self, round: Int) -> read Recheck {
-  if @all is some(all) { all[round] } else { @open[round] }
-}
-
 type Inspection {
   finder: Finder,
   accepting: Acceptance?,
-  tally: Tally,
+  printer: Printer,
   // The last stage of rounds that was rechecked.
   unprinted: Outcomes?,
 }
@@ -104,25 +53,12 @@ fn Inspection.start(
   take model: Model,
   labels: Labels,
   take accepting: Acceptance?,
-  options: Options,
+  style: Style,
 ) -> Inspection {
   (checked, found) = finder.check(model)
-  clash_count = found.size
-  listing = if accepting is some(rules) {
-    open = rules.open_among(found)
-    Listing { open, all: if options.all { found } else { none } }
-  } else {
-    Listing { open: found, all: none }
-  }
-
-  counts = Counts { all: clash_count, open: accepting.map(_ => listing.open.size) }
-  print(add => {
-    add(report.model_heading(checked.model.shapes.count, counts))
-    listing.write(labels, add)
-  })
-
-  tally = Tally { counts, round_count: 0, full_list: if options.full { listing } else { none } }
-  Inspection { finder: checked, accepting, tally, unprinted: none }
+  open = accepting.map(rules => rules.open_among(found))
+  printer = Printer.start(labels, style, found, open)
+  Inspection { finder: checked, accepting, printer, unprinted: none }
 }
 
 // It prints every round that has ended before it waits for a pipe, or fails. The path is none for
@@ -154,8 +90,11 @@ fn Inspection.answer(edit self, labels: Labels, rounds: [Round]) {
   var left = rounds
   while not left.is_empty() {
     (count, earlier) = (@finder.batch_size(left), @unprinted.take())
-    edit tally = @tally
-    stages = @finder.start_batch(left[..count], () => tally.print(labels, earlier))
+    edit printer = @printer
+    stages = @finder.start_batch(left[..count], () => {
+      if earlier is some(outcomes) { printer.print_rounds(labels, outcomes) }
+    })
+
     for stage in stages {
       @catch_up(labels)
       @unprinted = @recheck(left[..count], stage)
@@ -167,39 +106,13 @@ fn Inspection.answer(edit self, labels: Labels, rounds: [Round]) {
 
 fn Inspection.recheck(edit self, batch: [Round], stage: Stage) -> Outcomes {
   found = @finder.recheck(stage)
-  edit rules = @accepting else return Outcomes { open: found }
-  Outcomes { open: review.open_changes(edit rules, @finder, batch, stage, found), all: found }
+  edit rules = @accepting else return :all_open(found)
+  open = review.open_changes(edit rules, @finder, batch, stage, found)
+  :reviewed(open, found)
 }
 
-fn Inspection.catch_up(edit self, labels: Labels) { @tally.print(labels, @unprinted.take()) }
-
-fn Tally.print(edit self, labels: Labels, stage: Outcomes?) {
-  outcomes = stage else return
-  var headings = List<Text>()
-  for k, open in outcomes.open {
-    @counts.all += outcomes.of_all(k).growth()
-    if edit @counts.open is some(count) { count += open.growth() }
-    @round_count += 1
-    headings.push(report.round_heading(@round_count, open.moved_count, @counts))
-  }
-
-  if edit @full_list is some(list) {
-    return print(
-      add => for k, heading in headings {
-        list.update(outcomes, k)
-        add(heading)
-        list.write(labels, add)
-      }
-    )
-  }
-
-  texts = parallel.map(outcomes.open, recheck => report.changes(labels, recheck.changes))
-  print(
-    add => for k, heading in headings {
-      add(heading)
-      for text in texts[k] { add(text) }
-    }
-  )
+fn Inspection.catch_up(edit self, labels: Labels) {
+  if @unprinted.take() is some(outcomes) { @printer.print_rounds(labels, outcomes) }
 }
 
 // Returns how many clashes are left open.
@@ -211,9 +124,10 @@ fn run(options: Options) -> Int {
     loading.read_acceptance(options.accept.map(file => file.path()), model, labels)
   }
 
-  var inspection = Inspection.start(model, labels, accepting, options)
+  style = Style { is_full: options.full, shows_accepted: options.all }
+  var inspection = Inspection.start(model, labels, accepting, style)
   for file in options.surveys { inspection.follow(labels, file.path()) }
-  inspection.tally.counts.open else inspection.tally.counts.all
+  inspection.printer.open_count()
 }
 
 fn complain(exit_code: u8, message: Str) -> u8 {
