@@ -2,6 +2,7 @@
 part recheck, proofs/finder, proofs/recheck
 
 import parallel
+import ./batches { Batcher, is_a_batch }
 import ./cells { Level, Reach }
 import ./clashes { Change, Clash, Recheck, Verdicts, is_in_order, is_worst_first }
 import ./filing
@@ -11,7 +12,6 @@ import ./history { History, Move }
 import ./lists
 import ./model { Model, Pair, PartId }
 import ./moves
-import ./roll { Roll }
 import ./shapes { zone_of }
 import ./survey_round { Round }
 import ./watch { Limits, Sightings, Watch }
@@ -30,8 +30,7 @@ pub type Finder {
   zones: List<History>,
   // Room to tick off a round's parts.
   is_due: List<Bool>,
-  roll: Roll,
-  batch_rounds: Int where 1 <= it <= max_batch_rounds,
+  batcher: Batcher,
   // How many changes may be held at once, besides one round's.
   change_limit: Size,
 }
@@ -96,11 +95,8 @@ pub fn check(
   )
   zones = List.filled_by(model.shapes.zone_count(), _ => History.new())
   is_due = List.filled(model.shapes.count, false)
-  roll = Roll.new(model.shapes.count)
-  (
-    Finder { model, grid, watch: watching, zones, is_due, roll, batch_rounds: 1, change_limit },
-    found,
-  )
+  batcher = Batcher.new(model.shapes.count)
+  (Finder { model, grid, watch: watching, zones, is_due, batcher, change_limit }, found)
 }
 
 // Whether they include each clash that comparing every pair would find.

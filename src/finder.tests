@@ -116,7 +116,7 @@ fn Finder.recheck_all(edit self, rounds: [Round]) -> List<Recheck> {
 fn Finder.each_batch(edit self, rounds: [Round], handle: fn(edit Finder, [Round])) {
   var left = rounds
   while not left.is_empty() {
-    count = @batch_size(left)
+    count = @plan_batch(left)
     handle(edit self, left[..count])
     left = left[count..]
   }
@@ -339,7 +339,7 @@ test "a batch ends once it has too many repeats, however large the last one was"
   (part_count, size) = each((2, 256), (3, 172), (80, 8), (600, 2))
   round =
     reading.round_of(List.filled_by(part_count, n => (PartId(n), box_at(n * 1_000_000, 1, 10_000))))
-  expect finder.batch_size(List.filled(256, round)) == size
+  expect finder.plan_batch(List.filled(256, round)) == size
 }
 
 fn change_count(rechecks: [Recheck]) -> Int { rechecks.sum(one => one.changes.size) }

@@ -3,25 +3,19 @@
 // what lets a batch's rounds be rechecked all at once.
 part proofs/history
 
+import ./batches { MoveNumber, max_rounds }
 import ./cells { Level, Reach, keeps_within }
 import ./geometry { Bounds, Extent, Shape }
 import ./grid { Filed, Placed }
 import ./model { PartId }
 import ./shapes { place_in_zone, zone_of, zone_size }
 
-pub const max_rounds = 256
-pub const max_moves = Int(Link.max_value())
-
-// A batch can have this many measurements and clearances before its last round, which may move
-// every part.
-pub const max_earlier_moves = max_moves - zone_size
-
 // Rounds are counted from the batch's first. A part has at most one move in each, which may change
 // its bounds, its clearance or both.
 pub data Move { part: PartId, round: u16, earlier: Link, before: Shape }
 
 // A place in the list of moves plus 1, or 0 for none.
-type Link = u16
+type Link = MoveNumber
 
 data Mark {
   // The part's last move, counted from the first batch so that it needn't be cleared. It may wrap.

@@ -62,7 +62,7 @@ pub fn Inspection.open_count(self) -> Int { @printer.open_count() }
 fn Inspection.answer(edit self, labels: Labels, rounds: [Round]) {
   var left = rounds
   while not left.is_empty() {
-    (count, earlier) = (@finder.batch_size(left), @unprinted.take())
+    (count, earlier) = (@finder.plan_batch(left), @unprinted.take())
     edit printer = @printer
     stages = @finder.start_batch(left[..count], () => {
       if earlier is some(outcomes) { printer.print_rounds(labels, outcomes) }

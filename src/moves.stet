@@ -1,8 +1,9 @@
 // Gives parts the places and clearances that a batch of rounds found, each zone's on its own core.
 part proofs/moves
 
+import ./batches { max_rounds }
 import ./geometry { Shape }
-import ./history { History, max_rounds }
+import ./history { History }
 import ./model { PartId }
 import ./shapes { Packed, Shapes, Unpacked, place_in_zone, zone_of }
 import ./survey_round { Round, shape_after }

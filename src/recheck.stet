@@ -20,14 +20,6 @@ const recent_neighbors = 256
 // How many parts' records are asked for ahead of their use.
 const prefetch_distance = 32
 
-// Batches grow from one round, and shrink if they have more than one stage.
-const max_batch_rounds = history.max_rounds
-
-// A part that moves again and again in a batch has a long history, and if it strays, it's in the
-// grid many times over. Two such parts cost the product of their moves, where their rounds alone
-// would cost the sum. So a batch ends with the round that takes its repeats over this.
-const max_repeats = 512
-
 const usual_change_limit = 1 << 17
 
 // Some of a batch's rounds, whose changes are found together.
@@ -39,26 +31,12 @@ pub spec fn are_stages_of(stages: [Stage], round_count: Int) -> Bool {
     and every k, stage in stages { stage.first == (stages.get(k - 1)?.end else 0) }
 }
 
-// Whether a zone can number all of these rounds' moves, even if the last moves each of its parts.
-pub spec fn is_a_batch(rounds: [Round]) -> Bool {
-  earlier = rounds[..max(rounds.size - 1, 0)].sum(round => round.parts.size + round.clearances.size)
-  rounds.size <= max_batch_rounds and earlier + shapes.zone_size <= history.max_moves
-}
-
-// Returns how many of these rounds are best rechecked together, which is at least one.
-pub fn Finder.batch_size(edit self, rounds: [Round]) -> Int {
+// Takes the next batch from the front of these rounds, and returns how many it has. Call it once
+// for each batch, as `Batcher.plan` says.
+pub fn Finder.plan_batch(edit self, rounds: [Round]) -> Int {
   claim min(rounds.size, 1) <= result <= rounds.size and is_a_batch(rounds[..result])
 
-  var count = 0, measured = 0, repeats = 0
-  while count < min(rounds.size, @batch_rounds)
-      and measured <= history.max_earlier_moves
-      and repeats <= max_repeats {
-    measured += rounds[count].most_changed()
-    repeats += @roll.add(rounds[count], count)
-    count += 1
-  }
-
-  count
+  @batcher.plan(rounds)
 }
 
 // How checking the whole model before and after one of these rounds would differ, for one pair.
@@ -108,14 +86,14 @@ pub spec fn Finder.has_made(self, start: Model, rounds: [Round]) -> Bool {
 
 // Gives parts their new places and clearances, and returns the stages to pass to `recheck`.
 //
-// `batch_size` says how many rounds to pass.
+// `plan_batch` says how many rounds to pass.
 // Only one core can file the parts that have strayed, so `meanwhile` is called on the others.
 pub inline fn Finder.start_batch<E>(
   edit self,
   rounds: [Round],
   meanwhile: nonblocking fn() fails E,
 ) -> List<Stage> {
-  require rounds.size <= max_batch_rounds
+  require rounds.size <= batches.max_rounds
   proved require is_a_batch(rounds)
   claim @model.shapes.count == old @model.shapes.count, identical(@model.joins, old @model.joins)
   claim every part: PartId {
@@ -140,9 +118,7 @@ pub inline fn Finder.start_batch<E>(
   if not arrivals.is_empty() { settle_strays(edit @zones, levels) }
   @watch_strays(arrivals)
   stages = @stages(rounds.size)
-
-  next_size = if stages.size > 1 { rounds.size / 2 } else { max(@batch_rounds, 2 * rounds.size) }
-  @batch_rounds = next_size.clamp(1, max_batch_rounds)
+  @batcher.adapt(rounds.size, stages.size)
   stages
 }
 
