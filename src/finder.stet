@@ -1,5 +1,5 @@
 // Finds a model's clashes, and how they change when parts move.
-part recheck, proofs/finder, proofs/recheck
+part recheck, strays, stages, comparing, proofs/finder, proofs/recheck
 
 import parallel
 import ./batches { Batcher, is_a_batch }
