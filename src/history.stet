@@ -202,14 +202,16 @@ pub inline fn History.during(self, round: u16, part: PartId, now: Shape) -> Duri
 }
 
 // Two parts with room to spare can't clash until their sides have moved out and their clearances
-// have grown by more than that, in all.
+// have grown by more than that, in all. No other proof uses this. It's a second check that `drift`
+// never counts too little, which doesn't depend on how `keeps_within` defines a margin.
 pub proof fn spare_room_is_safe(a: Shape, b: Shape, a_now: Shape, b_now: Shape) {
   require drift(a, a_now) + drift(b, b_now) <= geometry.spare_room(a, b)
 
   claim geometry.clash(a_now, b_now) is none
 }
 
-// So two with as much room as their margins add up to needn't be watched.
+// The full check relies on this to pass over a pair. Two parts with room to spare don't clash, and
+// two with as much as their margins add up to needn't be watched.
 pub proof fn spare_room_is_enough(a: Shape, b: Shape) {
   claim if geometry.spare_room(a, b) >= 0 { geometry.clash(a, b) is none }
   claim if geometry.spare_room(a, b) >= cells.margin(a) + cells.margin(b) { cells.stay_clear(a, b) }
