@@ -102,7 +102,7 @@ pub fn AcceptReader.check_trades(self, known: Labels) { _ = @tolerances(known) }
 // It fails as `check_trades` does. The sign-offs are for the room that's needed in the model.
 pub fn AcceptReader.finish(self, known: Labels, planned: Shapes) -> Acceptance {
   var accepting = Acceptance.new(@tolerances(known))
-  accepting.decide(parallel.map(@decisions, decision => {
+  accepting.apply_rulings(parallel.map(@decisions, decision => {
     decision.given_for(planned.get(decision.pair.first), planned.get(decision.pair.second))
   }))
 

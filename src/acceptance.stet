@@ -30,7 +30,7 @@ pub inline fn Decision.given_for(self, a: Shape, b: Shape) -> Ruling {
 }
 
 // A pair's sign-off after these rulings, if it began as `start`.
-pub spec fn signed_after(rulings: [Ruling], pair: Pair, start: SignOff?) -> SignOff? {
+pub spec fn signed_after_rulings(rulings: [Ruling], pair: Pair, start: SignOff?) -> SignOff? {
   if rulings.find_last_where(one => one.pair == pair) is some(at) {
     rulings[at].sign_off
   } else {
@@ -98,9 +98,9 @@ pub fn Acceptance.new(take tolerances: Tolerances) -> Acceptance {
 }
 
 // A later ruling on a pair replaces an earlier one.
-pub fn Acceptance.decide(edit self, rulings: [Ruling]) {
+pub fn Acceptance.apply_rulings(edit self, rulings: [Ruling]) {
   claim every pair: Pair {
-    @signed(pair) == signed_after(rulings, pair, (old self).signed(pair))
+    @signed(pair) == signed_after_rulings(rulings, pair, (old self).signed(pair))
   }
 
   claim identical(@tolerances, old @tolerances)
@@ -126,7 +126,7 @@ pub type Standing = clear | accepted(Severity) | open(Severity)
 
 // A clash is accepted if it's within tolerance of the clearance, or of a sign-off that was given
 // for at least that much room.
-pub spec fn Terms.judge(self, verdict: Severity?) -> Standing {
+pub spec fn Terms.standing_of(self, verdict: Severity?) -> Standing {
   severity = verdict else return :clear
   required = match severity {
     :overlap(_, length) | :too_close(_, length) => length
@@ -150,7 +150,7 @@ pub spec fn is_within(severity: Severity, limit: Int, tolerance: Int) -> Bool {
 }
 
 inline fn Terms.standing(self, verdict: Severity?) -> Standing {
-  claim result == @judge(verdict)
+  claim result == @standing_of(verdict)
 
   severity = verdict else return :clear
   var limit: Int = severity.required()
@@ -167,7 +167,8 @@ pub inline fn Acceptance.is_open(self, clash: Clash) -> Bool {
 
 // They stay in the same order.
 pub fn Acceptance.open_among(self, clashes: [Clash]) -> List<Clash> {
-  claim result == clashes.filter(clash => @terms_of(clash.pair).judge(clash.severity) is :open(_))
+  claim result
+    == clashes.filter(clash => @terms_of(clash.pair).standing_of(clash.severity) is :open(_))
 
   parallel.filter(clashes, clash => @is_open(clash))
 }
@@ -189,8 +190,8 @@ pub fn Acceptance.changes_among(
 
     if touched.get(k + prefetch_distance) is some(later) { @prefetch(later.pair) }
     terms = @terms(pair)
-    was = Terms { ..terms, signed: agenda.signed_after(round, pair, terms.signed) }
-    now = Terms { ..terms, signed: agenda.signed_after(round + 1, pair, terms.signed) }
+    was = Terms { ..terms, signed: agenda.look_up(round, pair, terms.signed) }
+    now = Terms { ..terms, signed: agenda.look_up(round + 1, pair, terms.signed) }
     if change_between(pair, was.standing(before), now.standing(after)) is some(change) {
       changes.push(change)
     }
@@ -219,8 +220,12 @@ pub spec fn Acceptance.change_of(self, agenda: Agenda, round: Int, one: Verdicts
   terms = @terms_of(one.pair)
   change_between(
     one.pair,
-    Terms { ..terms, signed: agenda.tells(round, one.pair, terms.signed) }.judge(one.before),
-    Terms { ..terms, signed: agenda.tells(round + 1, one.pair, terms.signed) }.judge(one.after),
+    Terms { ..terms, signed: agenda.signed_after(round, one.pair, terms.signed) }.standing_of(
+      one.before
+    ),
+    Terms { ..terms, signed: agenda.signed_after(round + 1, one.pair, terms.signed) }.standing_of(
+      one.after
+    ),
   )
 }
 
@@ -255,7 +260,7 @@ pub inline fn change_between(pair: Pair, before: Standing, after: Standing) -> C
 // Two parts whose clash is accepted are never nearer, or deeper in each other, than was allowed.
 // It's about where they are, so it makes no difference how they got there.
 pub proof fn nothing_worse_is_hidden(a: Shape, b: Shape, terms: Terms) {
-  require terms.judge(geometry.clash(a, b)) is :accepted(_)
+  require terms.standing_of(geometry.clash(a, b)) is :accepted(_)
 
   claim keep_to(a, b, max(a.clearance, b.clearance) - terms.tolerance)
     or (terms.signed is some(signed)
@@ -274,11 +279,11 @@ pub spec fn keep_to(a: Shape, b: Shape, gap: Int) -> Bool {
 pub proof fn a_sign_off_hides_no_greater_need(a: Shape, b: Shape, terms: Terms) {
   require terms.signed is some(signed) and (a.clearance > signed.room or b.clearance > signed.room)
 
-  claim terms.judge(geometry.clash(a, b))
-    == Terms { ..terms, signed: none }.judge(geometry.clash(a, b))
+  claim terms.standing_of(geometry.clash(a, b))
+    == Terms { ..terms, signed: none }.standing_of(geometry.clash(a, b))
 }
 
 // With no tolerance and no sign-off, every clash is open.
 pub proof fn nothing_is_accepted_unasked(a: Shape, b: Shape) {
-  claim Terms { signed: none, tolerance: 0 }.judge(geometry.clash(a, b)) is not :accepted(_)
+  claim Terms { signed: none, tolerance: 0 }.standing_of(geometry.clash(a, b)) is not :accepted(_)
 }

@@ -5,7 +5,7 @@ fn Acceptance.leaves(self, a: u32, b: u32, severity: Severity) -> Bool {
 
 fn within(site: Clearance) -> Acceptance { Acceptance.new(Tolerances.new(site, [])) }
 
-fn decision(a: u32, b: u32, gap: Gap?) -> Ruling {
+fn ruling(a: u32, b: u32, gap: Gap?) -> Ruling {
   Ruling {
     pair: Pair.of_parts(a, b),
     sign_off: gap.map(signed => SignOff { gap: signed, room: 150 }),
@@ -32,19 +32,19 @@ test "two trades' tolerance replaces the site's, even if it's smaller" {
 
 test "a sign-off only lowers its own pair's limit, until it's replaced or revoked" {
   var acceptance = within(5)
-  acceptance.decide([decision(0, 1, -100), decision(1, 0, -20), decision(2, 3, 40)])
+  acceptance.apply_rulings([ruling(0, 1, -100), ruling(1, 0, -20), ruling(2, 3, 40)])
   expect not acceptance.leaves(0, 1, :overlap(25, 150))
     and acceptance.leaves(0, 1, :overlap(26, 150))
   expect acceptance.leaves(0, 2, :overlap(25, 50))
   expect not acceptance.leaves(2, 3, :overlap(5, 0))
 
-  acceptance.decide([decision(0, 1, none), decision(0, 3, none)])
+  acceptance.apply_rulings([ruling(0, 1, none), ruling(0, 3, none)])
   expect acceptance.leaves(0, 1, :too_close(144, 150))
 }
 
 test "a pair that needs more room than it was signed off for keeps its usual tolerance" {
   var acceptance = within(5)
-  acceptance.decide([decision(0, 1, 120)])
+  acceptance.apply_rulings([ruling(0, 1, 120)])
   expect not acceptance.leaves(0, 1, :too_close(115, 150))
   expect acceptance.leaves(0, 1, :too_close(145, 151))
   expect not acceptance.leaves(0, 1, :too_close(146, 151))
@@ -52,7 +52,7 @@ test "a pair that needs more room than it was signed off for keeps its usual tol
 
 test "the largest allowances don't excuse the deepest overlap" {
   var acceptance = within(max_clearance)
-  acceptance.decide([decision(2, 3, -max_clearance)])
+  acceptance.apply_rulings([ruling(2, 3, -max_clearance)])
   expect not acceptance.leaves(2, 3, :overlap(2 * max_clearance, 0))
   expect acceptance.leaves(2, 3, :overlap(2 * geometry.max_coordinate, 0))
 }

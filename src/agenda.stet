@@ -18,10 +18,14 @@ pub spec fn signed_after_rounds(
   decreases max(count, 0)
 
   rulings = rounds.get(count - 1) else return start
-  acceptance.signed_after(rulings, pair, signed_after_rounds(rounds, count - 1, pair, start))
+  acceptance.signed_after_rulings(
+    rulings,
+    pair,
+    signed_after_rounds(rounds, count - 1, pair, start),
+  )
 }
 
-pub spec fn Agenda.tells(self, count: Int, pair: Pair, start: SignOff?) -> SignOff? {
+pub spec fn Agenda.signed_after(self, count: Int, pair: Pair, start: SignOff?) -> SignOff? {
   entries = @by_pair.get(pair) else return start
   if entries.find_last_where(entry => entry.round < count) is some(at) {
     entries[at].sign_off
@@ -35,7 +39,7 @@ pub spec fn Agenda.is_for(self, rounds: [List<Ruling>], count: Int) -> Bool {
   every done in 0..=count {
     every pair: Pair {
       every start: SignOff? {
-        @tells(done, pair, start) == signed_after_rounds(rounds, done, pair, start)
+        @signed_after(done, pair, start) == signed_after_rounds(rounds, done, pair, start)
       }
     }
   }
@@ -76,10 +80,13 @@ fn Agenda.add_round(edit self, round: Size, rulings: [Ruling]) {
 spec fn Agenda.has_added(self, earlier: Agenda, round: Int, rulings: [Ruling]) -> Bool {
   every pair: Pair {
     every start: SignOff? {
-      @tells(round + 1, pair, start)
-          == acceptance.signed_after(rulings, pair, earlier.tells(round, pair, start))
+      @signed_after(round + 1, pair, start) == acceptance.signed_after_rulings(
+        rulings,
+        pair,
+        earlier.signed_after(round, pair, start),
+      )
         and every done in 0..=round {
-          @tells(done, pair, start) == earlier.tells(done, pair, start)
+          @signed_after(done, pair, start) == earlier.signed_after(done, pair, start)
         }
     }
   }
@@ -91,11 +98,11 @@ inline fn Agenda.add(edit self, round: Size, pair: Pair, sign_off: SignOff?) {
   claim every count: Int {
     every other: Pair {
       every start: SignOff? {
-        @tells(count, other, start)
+        @signed_after(count, other, start)
           == if other == pair and count > round {
             sign_off
           } else {
-            (old self).tells(count, other, start)
+            (old self).signed_after(count, other, start)
           }
       }
     }
@@ -107,8 +114,8 @@ inline fn Agenda.add(edit self, round: Size, pair: Pair, sign_off: SignOff?) {
 }
 
 // Returns the pair's sign-off after the first `count` rounds, if it began as `start`.
-pub inline fn Agenda.signed_after(self, count: Int, pair: Pair, start: SignOff?) -> SignOff? {
-  claim result == @tells(count, pair, start)
+pub inline fn Agenda.look_up(self, count: Int, pair: Pair, start: SignOff?) -> SignOff? {
+  claim result == @signed_after(count, pair, start)
 
   entries = @by_pair.get(pair) else return start
   latest = entries.last_where(entry => entry.round < count) else return start

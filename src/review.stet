@@ -54,7 +54,7 @@ pub fn open_changes(
       accepting.signed(pair) == signed_after_rounds(rounds, k, pair, (old accepting).signed(pair))
     }
 
-    accepting.decide(rulings)
+    accepting.apply_rulings(rulings)
   }
 
   open
@@ -197,5 +197,5 @@ pub spec fn fresh_change(
   earlier = Terms { ..terms, signed: signed_after_rounds(rounds, k, pair, terms.signed) }
   later = Terms { ..terms, signed: signed_after_rounds(rounds, k + 1, pair, terms.signed) }
   Verdicts { before, after, .. } = verdicts_in(start, batch, stage.first + k, pair)
-  acceptance.change_between(pair, earlier.judge(before), later.judge(after))
+  acceptance.change_between(pair, earlier.standing_of(before), later.standing_of(after))
 }
