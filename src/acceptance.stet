@@ -192,7 +192,7 @@ pub fn Acceptance.changes_among(
     terms = @terms(pair)
     was = Terms { ..terms, signed: agenda.look_up(round, pair, terms.signed) }
     now = Terms { ..terms, signed: agenda.look_up(round + 1, pair, terms.signed) }
-    if change_between(pair, was.standing(before), now.standing(after)) is some(change) {
+    if change_in_standing(pair, was.standing(before), now.standing(after)) is some(change) {
       changes.push(change)
     }
   }
@@ -218,7 +218,7 @@ pub spec fn Acceptance.are_changes_among(
 
 pub spec fn Acceptance.change_of(self, agenda: Agenda, round: Int, one: Verdicts) -> Change? {
   terms = @terms_of(one.pair)
-  change_between(
+  change_in_standing(
     one.pair,
     Terms { ..terms, signed: agenda.signed_after(round, one.pair, terms.signed) }.standing_of(
       one.before
@@ -234,7 +234,7 @@ inline fn Acceptance.prefetch(self, pair: Pair) {
 }
 
 // Returns none if the pair is open neither before nor after, or is open with the same severity.
-pub inline fn change_between(pair: Pair, before: Standing, after: Standing) -> Change? {
+pub inline fn change_in_standing(pair: Pair, before: Standing, after: Standing) -> Change? {
   claim match result {
     none => before == after or (before is not :open(_) and after is not :open(_))
     some(:appeared(clash)) => before is :clear and after == :open(clash.severity)

@@ -126,7 +126,7 @@ simd fn Finder.find_changes(self, job: [Move]) -> List<RoundChanges> {
       }
 
       if neighbors.get(at + prefetch_distance) is some(later) { @prefetch(later) }
-      if @change_between(move, was, now, neighbors[at]) is some(change) {
+      if @compare_with(move, was, now, neighbors[at]) is some(change) {
         add_change(edit found, move.round, change)
       }
     }
@@ -202,13 +202,7 @@ inline fn homes_for(was: Shape, now: Shape) -> List<Shape> {
   if history.drift(was, now) > cells.margin(was) { [was, now] } else { [was] }
 }
 
-inline fn Finder.change_between(
-  self,
-  move: Move,
-  was: Shape,
-  now: Shape,
-  other: PartId,
-) -> Change? {
+inline fn Finder.compare_with(self, move: Move, was: Shape, now: Shape, other: PartId) -> Change? {
   require max(move.part, other) < @model.shapes.count
   proved require was == shape_before(@model, @zones, move.round, move.part)
   proved require now == shape_before(@model, @zones, move.round + 1, move.part)

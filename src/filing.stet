@@ -10,7 +10,7 @@ import ./lists
 import ./model { PartId }
 import ./shapes { Shapes }
 
-const batch_size = 1 << 15
+const chunk_size = 1 << 15
 
 // 4 m. Sifting a few dozen parts takes less time than looking up a cell, so the finer grids are
 // only used if this one is crowded.
@@ -21,7 +21,7 @@ pub const usual_crowd_limit = 500
 
 // Some parts that are next to each other in the model, grouped by cell. The parts of `cells[k]` are
 // from `starts[k]` to `starts[k + 1]`.
-type Batch { cells: List<Cell>, starts: List<u32>, parts: List<PartId>, lowest_level: Level }
+type Chunk { cells: List<Cell>, starts: List<u32>, parts: List<PartId>, lowest_level: Level }
 
 // Whether a part of this shape has to be filed in the cell.
 pub spec fn belongs_in(shape: Shape, finest: Level, cell: Cell) -> Bool {
@@ -32,7 +32,7 @@ pub spec fn level_for(shape: Shape, finest: Level) -> Level {
   max(Reach.of_shape(shape).level(), finest)
 }
 
-// A batch only remembers its recent cells, and lists one again if it has forgotten it. Cells that
+// A chunk only remembers its recent cells, and lists one again if it has forgotten it. Cells that
 // are near each other get different places.
 const recent_cells = 1 << 13
 
@@ -41,11 +41,11 @@ inline fn place_among_recent(cell: Cell) -> Int {
     & (recent_cells - 1)
 }
 
-// A batch's cells so far, how many parts each has, and each of those parts with its cell's number.
+// A chunk's cells so far, how many parts each has, and each of those parts with its cell's number.
 type Listing { cells: List<Cell>, counts: List<u32>, entries: List<(u32, PartId)> }
   claim @counts.size == @cells.size, are_counted(@entries, @counts)
 
-simd fn Batch.of(shapes: Shapes, first: PartId, end: PartId, finest: Level) -> Batch {
+simd fn Chunk.of(shapes: Shapes, first: PartId, end: PartId, finest: Level) -> Chunk {
   claim every part in first..end {
     every cell: Cell {
       if belongs_in(shapes.at(part), finest, cell) { result.lists(cell, part) }
@@ -67,7 +67,7 @@ simd fn Batch.of(shapes: Shapes, first: PartId, end: PartId, finest: Level) -> B
     listing.add_part(edit recent, part, reach, max(suited, finest))
   }
 
-  Batch.sorted(listing, lowest_level)
+  Chunk.sorted(listing, lowest_level)
 }
 
 inline fn Listing.add_part(
@@ -112,7 +112,7 @@ inline fn Listing.add(edit self, edit number: u32, cell: Cell, part: PartId) {
 }
 
 // A counting sort. Each count becomes its cell's end, and is moved back to its start.
-inline fn Batch.sorted(take listing: Listing, lowest_level: Level) -> Batch {
+inline fn Chunk.sorted(take listing: Listing, lowest_level: Level) -> Chunk {
   claim every cell: Cell {
     every part: PartId {
       if (old listing).lists(cell, part) { result.lists(cell, part) }
@@ -138,11 +138,11 @@ inline fn Batch.sorted(take listing: Listing, lowest_level: Level) -> Batch {
   }
 
   starts.push(total)
-  Batch { cells: found, starts, parts, lowest_level }
+  Chunk { cells: found, starts, parts, lowest_level }
 }
 
-// One batch's parts in a cell. `earlier` is the place of that cell's previous group plus 1, or 0.
-data Group { batch: u32, index: u32, earlier: u32 }
+// One chunk's parts in a cell. `earlier` is the place of that cell's previous group plus 1, or 0.
+data Group { chunk: u32, index: u32, earlier: u32 }
 
 pub data Occupied { cell: Cell, count: u32, last_group: u32 }
 
@@ -152,7 +152,7 @@ pub type Filing {
   pub readonly occupied: List<Occupied>,
   // It has those cells, and each one's `entries.start` is its place among them.
   pub table: CellTable,
-  batches: List<Batch>,
+  chunks: List<Chunk>,
   groups: List<Group>,
 }
 
@@ -174,7 +174,7 @@ pub spec fn Filing.is_complete(self, shapes: Shapes) -> Bool {
 pub spec fn Filing.leads_to(self, link: u32, part: PartId) -> Bool {
   claim if result { link != 0 }
 
-  chain_has(@batches, @groups, link, part)
+  chain_has(@chunks, @groups, link, part)
 }
 
 pub fn Filing.of(shapes: Shapes, crowd_limit: Int) -> Filing {
@@ -183,7 +183,7 @@ pub fn Filing.of(shapes: Shapes, crowd_limit: Int) -> Filing {
   var finest: Level = usual_finest_level
   loop {
     filing = Filing.from_level(shapes, finest)
-    has_smaller_parts = filing.batches.any(batch => batch.lowest_level < finest)
+    has_smaller_parts = filing.chunks.any(chunk => chunk.lowest_level < finest)
     if not has_smaller_parts or filing.crowding() <= F64(crowd_limit) * F64(shapes.count) {
       return filing
     }
@@ -204,47 +204,47 @@ fn Filing.crowding(self) -> F64 {
 fn Filing.from_level(shapes: Shapes, finest: Level) -> Filing {
   claim result.is_complete(shapes)
 
-  batches = parallel.filled_by(shapes.count.ceil_div(batch_size), k => {
-    Batch.of(
+  chunks = parallel.filled_by(shapes.count.ceil_div(chunk_size), k => {
+    Chunk.of(
       shapes,
-      PartId(k * batch_size),
-      PartId(min((k + 1) * batch_size, shapes.count)),
+      PartId(k * chunk_size),
+      PartId(min((k + 1) * chunk_size, shapes.count)),
       finest,
     )
   })
 
-  // If the model is in no order, its batches all list the same cells.
-  group_count = batches.sum(batch => batch.cells.size)
+  // If the model is in no order, its chunks all list the same cells.
+  group_count = chunks.sum(chunk => chunk.cells.size)
   var census = Census {
     table: CellTable.new(min(group_count, shapes.count / 12)),
     occupied: lists.with_room(group_count),
     groups: lists.with_room(group_count),
   }
 
-  for number, batch in batches {
-    invariant census.has_groups_up_to(batches, number, 0)
+  for number, chunk in chunks {
+    invariant census.has_groups_up_to(chunks, number, 0)
 
-    for index in 0..batch.cells.size {
-      invariant census.has_groups_up_to(batches, number, index)
+    for index in 0..chunk.cells.size {
+      invariant census.has_groups_up_to(chunks, number, index)
 
-      if batch.cells.get(index + 8) is some(later) { census.table.prefetch(later) }
-      census.add_group(batches, u32(number), u32(index))
+      if chunk.cells.get(index + 8) is some(later) { census.table.prefetch(later) }
+      census.add_group(chunks, u32(number), u32(index))
     }
   }
 
   prove every part: PartId {
     every cell: Cell {
       if part < shapes.count and belongs_in(shapes.at(part), finest, cell) {
-        batches[part / batch_size].lists(cell, part) and census.lists(batches, cell, part)
+        chunks[part / chunk_size].lists(cell, part) and census.lists(chunks, cell, part)
       }
     }
   }
 
   Census { table, occupied, groups } = take census
-  Filing { finest, occupied, table, batches, groups }
+  Filing { finest, occupied, table, chunks, groups }
 }
 
-// The cells that the batches so far have listed.
+// The cells that the chunks so far have listed.
 type Census { table: CellTable, occupied: List<Occupied>, groups: List<Group> }
   claim every k, one in @occupied {
     @table.entries_of(one.cell).start == k and @table.entries_of(one.cell).count != 0
@@ -253,19 +253,19 @@ type Census { table: CellTable, occupied: List<Occupied>, groups: List<Group> }
     @table.entries_of(cell).count == 0 or @occupied.get(@table.entries_of(cell).start)?.cell == cell
   }
 
-inline fn Census.add_group(edit self, batches: [Batch], number: u32, index: u32) {
-  claim number < batches.size and index < batches[number].cells.size
+inline fn Census.add_group(edit self, chunks: [Chunk], number: u32, index: u32) {
+  claim number < chunks.size and index < chunks[number].cells.size
   claim every cell: Cell {
     every part: PartId {
-      if (old self).lists(batches, cell, part)
-          or (cell == batches[number].cells[index] and batches[number].group_has(index, part)) {
-        @lists(batches, cell, part)
+      if (old self).lists(chunks, cell, part)
+          or (cell == chunks[number].cells[index] and chunks[number].group_has(index, part)) {
+        @lists(chunks, cell, part)
       }
     }
   }
 
-  batch = batches[number]
-  cell = batch.cells[index]
+  chunk = chunks[number]
+  cell = chunk.cells[index]
   var place = @table.entries(cell)
   if place.count == 0 {
     place = Run { start: u32(@occupied.size), count: 1 }
@@ -274,9 +274,9 @@ inline fn Census.add_group(edit self, batches: [Batch], number: u32, index: u32)
   }
 
   edit one = @occupied[place.start]
-  group = Group { batch: number, index, earlier: one.last_group }
+  group = Group { chunk: number, index, earlier: one.last_group }
   @groups.push(group)
-  one.count += batch.starts[index + 1] - batch.starts[index]
+  one.count += chunk.starts[index + 1] - chunk.starts[index]
   one.last_group = u32(@groups.size)
 }
 
@@ -287,6 +287,6 @@ pub inline fn Filing.group(self, link: u32) -> ([PartId], u32) {
   }
 
   group = @groups[link - 1]
-  batch = @batches[group.batch]
-  (batch.parts[batch.starts[group.index]..batch.starts[group.index + 1]], group.earlier)
+  chunk = @chunks[group.chunk]
+  (chunk.parts[chunk.starts[group.index]..chunk.starts[group.index + 1]], group.earlier)
 }

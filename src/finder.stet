@@ -48,7 +48,7 @@ pub fn check(
 
   // No clash is missed, none is made up, and no pair is listed twice.
   claim are_all(old model, result.1)
-  claim are_real(old model, result.1)
+  claim are_real_clashes(old model, result.1)
   claim every later in 0..result.1.size {
     every earlier in 0..later { result.1[earlier].pair != result.1[later].pair }
   }
@@ -71,7 +71,7 @@ pub fn check(
   var found = lists.with_room<Clash>(findings.sum(one => one.clashes.size))
   var seen = List<Sightings>()
   for job, one in take findings {
-    invariant are_real(model, found)
+    invariant are_real_clashes(model, found)
     invariant every done in 0..job {
       every clash in all[done].clashes { found.has(clash) }
     }
@@ -109,7 +109,7 @@ pub spec fn are_all(model: Model, clashes: [Clash]) -> Bool {
 }
 
 // Whether each is between two of the model's parts, and is just what comparing them gives.
-pub spec fn are_real(model: Model, clashes: [Clash]) -> Bool {
+pub spec fn are_real_clashes(model: Model, clashes: [Clash]) -> Bool {
   every clash in clashes {
     clash.pair.second < model.shapes.count and model.verdict(clash.pair) == clash.severity
   }
@@ -125,7 +125,7 @@ simd fn search(
   limits: Limits,
 ) -> Findings {
   proved require grid.is_fresh(model.shapes)
-  claim are_real(model, result.clashes)
+  claim are_real_clashes(model, result.clashes)
   claim result.account_for_blocks(model, grid, first_block, end_block)
 
   var found = Findings { clashes: [], sightings: Sightings.new(limits) }
@@ -171,7 +171,7 @@ pub spec fn needs_no_watch(model: Model, pair: Pair) -> Bool {
 }
 
 simd fn Findings.compare(edit self, model: Model, candidates: [Pair]) {
-  claim if are_real(model, old @clashes) { are_real(model, @clashes) }
+  claim if are_real_clashes(model, old @clashes) { are_real_clashes(model, @clashes) }
   claim every pair: Pair {
     if candidates.has(pair) or (old self).account_for(model, pair) { @account_for(model, pair) }
   }

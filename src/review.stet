@@ -130,7 +130,7 @@ fn review_round(
 fn touched_in(checked: Finder, batch: [Round], round: u16, found: [Change]) -> List<Verdicts> {
   require round < batch.size
   claim every start: Model {
-    if checked.has_made(start, batch) and are_real(start, batch, round, found) {
+    if checked.has_made(start, batch) and are_changes_in(start, batch, round, found) {
       are_touched(start, batch, round, found, result)
     }
   }
@@ -150,7 +150,7 @@ pub spec fn is_review_of(
   found: [Change],
   open: [Change],
 ) -> Bool {
-  if not are_real(start, batch, stage.first + k, found) { return true }
+  if not are_changes_in(start, batch, stage.first + k, found) { return true }
   (every change in open {
     fresh_change(start, batch, accepting, stage, k, change.clash().pair) == change
   })
@@ -162,7 +162,7 @@ pub spec fn is_review_of(
     }
 }
 
-pub spec fn are_real(start: Model, batch: [Round], number: Int, found: [Change]) -> Bool {
+pub spec fn are_changes_in(start: Model, batch: [Round], number: Int, found: [Change]) -> Bool {
   every change in found {
     change_in(start, batch, number, change.clash().pair) == change
   }
@@ -197,5 +197,5 @@ pub spec fn fresh_change(
   earlier = Terms { ..terms, signed: signed_after_rounds(rounds, k, pair, terms.signed) }
   later = Terms { ..terms, signed: signed_after_rounds(rounds, k + 1, pair, terms.signed) }
   Verdicts { before, after, .. } = verdicts_in(start, batch, stage.first + k, pair)
-  acceptance.change_between(pair, earlier.standing_of(before), later.standing_of(after))
+  acceptance.change_in_standing(pair, earlier.standing_of(before), later.standing_of(after))
 }

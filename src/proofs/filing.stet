@@ -30,11 +30,11 @@ spec fn Listing.lists_up_to(
   }
 }
 
-spec fn Batch.lists(self, cell: Cell, part: PartId) -> Bool {
+spec fn Chunk.lists(self, cell: Cell, part: PartId) -> Bool {
   any k in 0..@cells.size { @cells[k] == cell and @group_has(k, part) }
 }
 
-spec fn Batch.group_has(self, k: Int, part: PartId) -> Bool {
+spec fn Chunk.group_has(self, k: Int, part: PartId) -> Bool {
   0 <= k < @starts.size - 1 and has_between(@parts, @starts[k], @starts[k + 1], part)
 }
 
@@ -80,28 +80,28 @@ spec fn are_sorted_from(
     }
 }
 
-spec fn chain_has(batches: [Batch], groups: [Group], link: Int, part: PartId) -> Bool {
+spec fn chain_has(chunks: [Chunk], groups: [Group], link: Int, part: PartId) -> Bool {
   decreases max(link, 0)
   claim if result { 0 < link <= groups.size }
 
   group = groups.get(link - 1) else return false
-  (group.batch < batches.size and batches[group.batch].group_has(group.index, part))
-    or (group.earlier < link and chain_has(batches, groups, group.earlier, part))
+  (group.chunk < chunks.size and chunks[group.chunk].group_has(group.index, part))
+    or (group.earlier < link and chain_has(chunks, groups, group.earlier, part))
 }
 
-spec fn Census.lists(self, batches: [Batch], cell: Cell, part: PartId) -> Bool {
+spec fn Census.lists(self, chunks: [Chunk], cell: Cell, part: PartId) -> Bool {
   @occupied.get(@table.entries_of(cell).start) is some(one)
     and one.cell == cell
-    and chain_has(batches, @groups, one.last_group, part)
+    and chain_has(chunks, @groups, one.last_group, part)
 }
 
-spec fn Census.has_groups_up_to(self, batches: [Batch], end_batch: Int, end_index: Int) -> Bool {
-  every number, batch in batches {
-    every index, cell in batch.cells {
+spec fn Census.has_groups_up_to(self, chunks: [Chunk], end_chunk: Int, end_index: Int) -> Bool {
+  every number, chunk in chunks {
+    every index, cell in chunk.cells {
       every part: PartId {
-        if (number < end_batch or (number == end_batch and index < end_index))
-            and batch.group_has(index, part) {
-          @lists(batches, cell, part)
+        if (number < end_chunk or (number == end_chunk and index < end_index))
+            and chunk.group_has(index, part) {
+          @lists(chunks, cell, part)
         }
       }
     }

@@ -32,7 +32,7 @@ proof fn round_is_reviewed(
 ) {
   require stage.first + k < stage.end <= batch.size
   require due.is_for(stage_rulings(start, batch, stage), stage.end - stage.first)
-  require if are_real(start, batch, stage.first + k, found) {
+  require if are_changes_in(start, batch, stage.first + k, found) {
     are_touched(start, batch, stage.first + k, found, touched)
   }
 
@@ -44,7 +44,7 @@ proof fn round_is_reviewed(
 
   claim is_review_of(start, batch, accepting, stage, k, found, open)
 
-  if are_real(start, batch, stage.first + k, found) {
+  if are_changes_in(start, batch, stage.first + k, found) {
     // The agenda has the right sign-offs.
     prove every one in touched {
       accepting.change_of(due, k, one) == fresh_change(start, batch, accepting, stage, k, one.pair)
