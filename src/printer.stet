@@ -1,7 +1,7 @@
 // Prints the report, and keeps the counts and the list that carry over from round to round.
 import io
 import parallel
-import ./clashes { Clash, Recheck }
+import ./clashes { Clash, Marked, Recheck }
 import ./labels { Labels }
 import ./report { Counts }
 
@@ -36,13 +36,20 @@ type ClashList = open_only(List<Clash>) | with_accepted(open: List<Clash>, all: 
 
 fn ClashList.write(self, labels: Labels, add: fn([u8]) fails io.Error) {
   match self {
-    :open_only(open) => for some_clashes in open.chunks(lines_per_write) {
-      for text in report.list(labels, some_clashes) { add(text) }
-    }
-    :with_accepted(open, all) => for some_clashes in clashes.mark_accepted(all, open)
-        .chunks(lines_per_write) {
-      for text in report.marked_list(labels, some_clashes) { add(text) }
-    }
+    :open_only(open) => write_list(labels, open, clash => Marked { clash, is_accepted: false }, add)
+    :with_accepted(open, all) =>
+      write_list(labels, clashes.mark_accepted(all, open), marked => marked, add)
+  }
+}
+
+fn write_list<T: Plain>(
+  labels: Labels,
+  items: [T],
+  mark: pure fn(T) -> Marked,
+  add: fn([u8]) fails io.Error,
+) {
+  for some_items in items.chunks(lines_per_write) {
+    for text in report.list(labels, some_items, mark) { add(text) }
   }
 }
 

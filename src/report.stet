@@ -10,28 +10,12 @@ const lines_per_job = 512
 const usual_line_size = 128
 
 // These return the text in pieces.
-pub fn list(labels: Labels, clashes: [Clash]) -> List<List<u8>> {
+pub fn list<T: Plain>(labels: Labels, items: [T], mark: pure fn(T) -> Marked) -> List<List<u8>> {
   lines_for(
     labels,
-    clashes,
-    clash => clash,
-    (edit out, clash) => {
-      add_clash(edit out, labels, clash)
-      out.push('\n')
-    },
-  )
-}
-
-pub fn marked_list(labels: Labels, all: [Marked]) -> List<List<u8>> {
-  lines_for(
-    labels,
-    all,
-    marked => marked.clash,
-    (edit out, marked) => {
-      add_clash(edit out, labels, marked.clash)
-      if marked.is_accepted { out.extend(", accepted") }
-      out.push('\n')
-    },
+    items,
+    item => mark(item).clash,
+    (edit out, item) => add_listed(edit out, labels, mark(item)),
   )
 }
 
@@ -40,35 +24,52 @@ pub fn changes(labels: Labels, all: [Change]) -> List<List<u8>> {
     labels,
     all,
     change => change.clash(),
-    (edit out, change) => {
-      if change.is_silent() { return }
-      match change {
-        :appeared(_) => out.extend("new      ")
-        :altered(_, _) => out.extend("changed  ")
-        :reopened(_, _) => out.extend("reopened ")
-        :accepted(_, _) => out.extend("accepted ")
-        :cleared(_) => out.extend("cleared  ")
-      }
-
-      add_clash(edit out, labels, change.clash())
-      if change.verdicts().before is some(was) {
-        add_differences(edit out, was, change.clash().severity, change is not :altered(_, _))
-      }
-
-      out.push('\n')
-    },
+    (edit out, change) => if not change.is_silent() { add_change(edit out, labels, change) },
   )
 }
 
-// An overlap only tells of the room that it needs if it has just been reopened or accepted.
-inline fn add_differences(edit out: List<u8>, was: Severity, now: Severity, is_rejudged: Bool) {
+inline fn add_listed(edit out: List<u8>, labels: Labels, marked: Marked) {
+  add_clash(edit out, labels, marked.clash)
+  if marked.is_accepted { out.extend(", accepted") }
+  out.push('\n')
+}
+
+inline fn add_change(edit out: List<u8>, labels: Labels, change: Change) {
+  match change {
+    :appeared(_) => out.extend("new      ")
+    :altered(_, _) => out.extend("changed  ")
+    :reopened(_, _) => out.extend("reopened ")
+    :accepted(_, _) => out.extend("accepted ")
+    :cleared(_) => out.extend("cleared  ")
+  }
+
+  match change {
+    :appeared(clash) | :cleared(clash) => add_clash(edit out, labels, clash)
+    :altered(clash, was) => add_comparison(edit out, labels, clash, was, is_rejudged: false)
+    :reopened(clash, was) | :accepted(clash, was) =>
+      add_comparison(edit out, labels, clash, was, is_rejudged: true)
+  }
+
+  out.push('\n')
+}
+
+// Adds the clash, and then the figures that were different. An overlap only tells of the room that
+// it needs if it has just been reopened or accepted.
+inline fn add_comparison(
+  edit out: List<u8>,
+  labels: Labels,
+  clash: Clash,
+  was: Severity,
+  is_rejudged: Bool,
+) {
+  now = clash.severity
   tells_room = was.required() != now.required() and match (was, now) {
     (:too_close(_, _), :too_close(_, _)) => true
     (:overlap(_, _), :overlap(_, _)) => is_rejudged
     else => false
   }
 
-  if tells_room and now is :overlap(_, needs) { add_room(edit out, ", needs ", needs) }
+  add_clash(edit out, labels, clash, tells_room)
   if was.gap() != now.gap() {
     out.extend(", was ")
     add_measure(edit out, was)
@@ -122,15 +123,18 @@ fn open_ending(counts: Counts) -> Text {
 fn counted_parts(count: Int) -> Text { count.with_noun("part", "parts") }
 fn counted_clashes(count: Int) -> Text { count.with_noun("clash", "clashes") }
 
-fn add_clash(edit out: List<u8>, labels: Labels, clash: Clash) {
+// A pair that's too close always tells of the room that it needs.
+fn add_clash(edit out: List<u8>, labels: Labels, clash: Clash, tells_room: Bool = false) {
   Clash { pair, severity } = clash
   if severity is :overlap(_, _) { out.extend("overlap    ") } else { out.extend("too close  ") }
   add_label(edit out, labels, pair.first)
-  out.extend(") and ")
+  out.extend(" and ")
   add_label(edit out, labels, pair.second)
-  out.extend("): ")
+  out.extend(": ")
   add_measure(edit out, severity)
-  if severity is :too_close(_, required) { add_room(edit out, ", needs ", required) }
+  if tells_room or severity is :too_close(_, _) {
+    add_room(edit out, ", needs ", severity.required())
+  }
 }
 
 inline fn add_label(edit out: List<u8>, labels: Labels, part: PartId) {
@@ -138,6 +142,7 @@ inline fn add_label(edit out: List<u8>, labels: Labels, part: PartId) {
   out.extend(name)
   out.extend(" (")
   out.extend(trade)
+  out.push(')')
 }
 
 fn add_measure(edit out: List<u8>, severity: Severity) {
