@@ -5,7 +5,7 @@ import ./acceptance { Acceptance, Decision, Tolerances, TradeId }
 import ./decision_lines { PendingDecisions }
 import ./geometry { Clearance }
 import ./labels { Labels }
-import ./lines { BadLine, Fault, Problem }
+import ./lines { BadLine, Fault, Line, Problem }
 import ./model { PartId }
 import ./pieces { Piece }
 import ./shapes { Shapes }
@@ -26,13 +26,13 @@ pub type Parsed {
 }
 
 pub fn parse(known: Labels, piece: Piece) -> Parsed {
-  var parsed = Parsed {}, pending = PendingDecisions.new(), words = List<Str>(), at = piece.start
+  var parsed = Parsed {}, pending = PendingDecisions.new(), line = Line.new(), at = piece.start
   while at < piece.end and parsed.problem is none {
     parsed.line_count += 1
     end = pieces.line_end(piece.bytes, at)
     {
-      lines.split(piece.bytes[at..end], edit words)
-      if not pending.add(words, parsed.line_count) { parsed.add_other_line(words) }
+      line.split(piece.bytes, at, end)
+      if not pending.add(line) { parsed.add_other_line(line.words) }
     } catch problem {
       parsed.problem = problem
     }
@@ -40,11 +40,11 @@ pub fn parse(known: Labels, piece: Piece) -> Parsed {
     at = end
   }
 
-  (decisions, bad) = pending.look_up(known)
+  (decisions, bad) = pending.look_up(known, piece)
   parsed.decisions = decisions
-  if bad is some(line) {
-    parsed.trade_lines.retain(earlier => earlier.number < line.number)
-    (parsed.line_count, parsed.problem) = (line.number, line.problem)
+  if bad is some(BadLine { number, problem }) {
+    parsed.trade_lines.retain(earlier => earlier.number < number)
+    (parsed.line_count, parsed.problem) = (number, problem)
   }
 
   parsed

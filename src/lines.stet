@@ -1,6 +1,7 @@
 // What the lines of each kind of file have in common: words, lengths in millimeters, and the ways
 // in which they can be wrong.
 import ./geometry { Bounds, Clearance, Coordinate, Extent }
+import ./labels { Word }
 
 // Its units are micrometers.
 pub type Millimeters = Decimal(3)
@@ -59,6 +60,28 @@ pub fn split(line: [u8], edit words: List<Str>) {
   if line.trim_start().starts_with("#") { return }
   text = line.utf8() else fail Problem.not_text
   for word in text.words() { words.push(word) }
+}
+
+// What separates words.
+const spaces = ascii_set(" \t\n\r\u{c}")
+
+// A line's words, and the place of each in the text that it's part of.
+pub type Line { pub readonly words: List<Str>, pub readonly places: List<Word> }
+
+pub fn Line.new() -> Line { Line { words: [], places: [] } }
+
+// It becomes the line between two places in the text.
+pub fn Line.split(edit self, text: [u8], start: Int, end: Int) {
+  from text
+
+  split(text[start..end], edit @words)
+  @places.clear()
+  var at = start
+  for word in @words {
+    at = text.skip(at, spaces)
+    @places.push(Word { start: at, end: at + word.size })
+    at += word.size
+  }
 }
 
 // Names and trades are printed as they are, so they mustn't be able to steer a terminal.

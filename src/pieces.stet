@@ -26,3 +26,8 @@ pub fn cut(text: [u8], piece_size: Int) -> List<Piece> {
 
   found
 }
+
+// Returns how many lines end between two places.
+pub fn Piece.count_lines(self, from: Int, to: Int) -> Int {
+  @bytes[from..to].count(byte => byte == '\n')
+}

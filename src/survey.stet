@@ -2,8 +2,8 @@
 import ./acceptance { Decision }
 import ./decision_lines { PendingDecisions }
 import ./geometry { Bounds, Clearance }
-import ./labels { Labels }
-import ./lines { BadLine, Problem }
+import ./labels { Labels, Word }
+import ./lines { BadLine, Line, Problem }
 import ./lists
 import ./model { PartId }
 import ./pending_names { PendingNames }
@@ -30,7 +30,7 @@ type Rest = unended(Round, line_count: Int) | bad(BadLine)
 // Unless the run is accepting clashes, a decision is a bad line.
 pub fn parse(known: Labels, piece: Piece, is_accepting: Bool) -> Parsed {
   scanned = scan_lines(piece, is_accepting)
-  (named, bad) = scanned.look_up(known)
+  (named, bad) = scanned.look_up(known, piece)
   var ended = List<Round>()
   var start = Position { line: 0, measurements: 0, clearances: 0, decisions: 0 }
   for end in scanned.blank_lines {
@@ -71,22 +71,29 @@ fn Scanned.position(self) -> Position {
 simd fn scan_lines(piece: Piece, is_accepting: Bool) -> Scanned {
   room = (piece.end - piece.start) / usual_line_size
   var scanned = Scanned { moved: PendingNames.new(room), bounds: lists.with_room(room) }
-  var at = piece.start
+  var at = piece.start, line = Line.new()
   text = piece.bytes[..]
   while at < piece.end {
     scanned.line_count += 1
     text.prefetch(at + 512)
-    if text.slice(at, at + scan.lookahead) is some(line)
-        and scan.has_keyword(line, "move")
-        and scan.move_line(line) is some(move) {
-      scanned.moved.add(line[scan.name_start..move.name_end], scanned.line_count)
+    if text.slice(at, at + scan.lookahead) is some(ahead)
+        and scan.has_keyword(ahead, "move")
+        and scan.move_line(ahead) is some(move) {
+      scanned.moved.add(Word { start: at + scan.name_start, end: at + move.name_end })
       scanned.bounds.push(move.bounds)
       at += move.size
       continue
     }
 
     end = pieces.line_end(text, at)
-    scanned.add_any_line(text[at..end], is_accepting) catch problem {
+    {
+      if text[at..end].trim().is_empty() {
+        scanned.blank_lines.push(scanned.position())
+      } else {
+        line.split(text, at, end)
+        scanned.add_any_line(line, is_accepting)
+      }
+    } catch problem {
       scanned.bad = BadLine { number: scanned.line_count, problem }
       break
     }
@@ -98,25 +105,21 @@ simd fn scan_lines(piece: Piece, is_accepting: Bool) -> Scanned {
 }
 
 // A name is noted before the lengths are read, so that it's looked up even if they're bad.
-fn Scanned.add_any_line(edit self, line: [u8], is_accepting: Bool) {
-  if line.trim().is_empty() { return @blank_lines.push(@position()) }
-
-  var words = List<Str>()
-  lines.split(line, edit words)
-  match words {
+fn Scanned.add_any_line(edit self, line: Line, is_accepting: Bool) {
+  match line.words {
     [] => {}
-    ["move", name, _, _, _, _, _, _] => {
-      @moved.add(name, @line_count)
-      @bounds.push(lines.bounds(words[2..]))
+    ["move", _, _, _, _, _, _, _] => {
+      @moved.add(line.places[1])
+      @bounds.push(lines.bounds(line.words[2..]))
     }
-    ["clearance", name, length] => {
-      @corrected.add(name, @line_count)
+    ["clearance", _, length] => {
+      @corrected.add(line.places[1])
       @clearances.push(lines.clearance(length))
     }
     ["clearance", ..] => fail Problem.wrong_form(clearance_form)
     else => {
       if not is_accepting { fail Problem.wrong_form(line_forms) }
-      if not @decisions.add(words, @line_count) { fail Problem.wrong_form(accepting_line_forms) }
+      if not @decisions.add(line) { fail Problem.wrong_form(accepting_line_forms) }
     }
   }
 }
@@ -125,10 +128,10 @@ fn Scanned.add_any_line(edit self, line: [u8], is_accepting: Bool) {
 data Named { moved: List<PartId>, corrected: List<PartId>, decisions: List<Decision> }
 
 // It also returns the piece's first bad line.
-fn Scanned.look_up(self, known: Labels) -> (Named, BadLine?) {
-  (moved, bad_move) = @moved.look_up(known)
-  (corrected, bad_clearance) = @corrected.look_up(known)
-  (decisions, bad_decision) = @decisions.look_up(known)
+fn Scanned.look_up(self, known: Labels, piece: Piece) -> (Named, BadLine?) {
+  (moved, bad_move) = @moved.look_up(known, piece)
+  (corrected, bad_clearance) = @corrected.look_up(known, piece)
+  (decisions, bad_decision) = @decisions.look_up(known, piece)
 
   // A tie goes to the earlier of these, so a line's unknown part is told and not its bad length.
   faults = [bad_move, bad_clearance, bad_decision, @bad].filter_map(fault => fault)
