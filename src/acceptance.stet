@@ -218,15 +218,9 @@ pub spec fn Acceptance.are_changes_among(
 
 pub spec fn Acceptance.change_of(self, agenda: Agenda, round: Int, one: Verdicts) -> Change? {
   terms = @terms_of(one.pair)
-  change_in_standing(
-    one.pair,
-    Terms { ..terms, signed: agenda.signed_after(round, one.pair, terms.signed) }.standing_of(
-      one.before
-    ),
-    Terms { ..terms, signed: agenda.signed_after(round + 1, one.pair, terms.signed) }.standing_of(
-      one.after
-    ),
-  )
+  earlier = Terms { ..terms, signed: agenda.signed_after(round, one.pair, terms.signed) }
+  later = Terms { ..terms, signed: agenda.signed_after(round + 1, one.pair, terms.signed) }
+  change_in_standing(one.pair, earlier.standing_of(one.before), later.standing_of(one.after))
 }
 
 inline fn Acceptance.prefetch(self, pair: Pair) {
